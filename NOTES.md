@@ -1,0 +1,18 @@
+# Notes
+
+## Open questions about the spec
+- **How far back does "something used to define it" reach?** We take it to reach all the way: a point
+  isn't reported on a line or circle that appears anywhere in its construction. That also hides the
+  rare theorem in which a point comes back to a circle that it started from.
+- **Does it apply the other way round?** We take it that a curve isn't reported for passing through a
+  point that it was drawn through. But a line may be reported for passing through a point from
+  further back in its construction, as in "XY passes through A", since many good problems say that.
+
+## Rules that must always hold
+1. The fast search finds exactly the points on lines and circles that a plain test of each pair finds.
+2. I'm never told that a point lies on something that was used to define it.
+3. Nothing is built on a degenerate construction, such as the crossing of parallel lines.
+4. Every conjecture that I'm shown has passed all of its trials on new random figures.
+5. Every conjecture is labeled as unproved.
+6. The simplest conjectures come first.
+7. A conjecture lists every step that it needs, and no other.
