@@ -1,0 +1,140 @@
+// Construction steps, and how to carry them out on a random figure.
+import random { Rng }
+import ./field { Field }
+import ./geometry { Circle, Line, Point }
+
+pub type Kind = point | line | circle
+pub type Shape = point(Point) | line(Line) | circle(Circle)
+
+// `word` is what a figure's file calls the construction. Those that share one differ in their
+// inputs.
+pub table Construction   | word: Str                | inputs: [Kind]             | output: Kind {
+  any_point              | "point"                  | []                         | :point
+  any_on_line            | "on"                     | [:line]                    | :point
+  any_on_circle          | "on"                     | [:circle]                  | :point
+  any_collinear          | "on"                     | [:point, :point]           | :point
+  incenter               | "incenter"               | [:point, :point, :point]   | :point
+  midpoint               | "midpoint"               | [:point, :point]           | :point
+  reflect_in_point       | "reflect"                | [:point, :point]           | :point
+  reflect_in_line        | "reflect"                | [:point, :line]            | :point
+  foot                   | "foot"                   | [:point, :line]            | :point
+  intersect              | "intersect"              | [:line, :line]             | :point
+  second_on_line         | "second"                 | [:point, :line, :circle]   | :point
+  second_on_circle       | "second"                 | [:point, :circle, :circle] | :point
+  center                 | "center"                 | [:circle]                  | :point
+  line                   | "line"                   | [:point, :point]           | :line
+  parallel               | "parallel"               | [:point, :line]            | :line
+  perpendicular          | "perpendicular"          | [:point, :line]            | :line
+  perpendicular_bisector | "perpendicular_bisector" | [:point, :point]           | :line
+  tangent                | "tangent"                | [:point, :circle]          | :line
+  circle                 | "circle"                 | [:point, :point, :point]   | :circle
+  circle_around          | "circle_around"          | [:point, :point]           | :circle
+  circle_on_diameter     | "diameter"               | [:point, :point]           | :circle
+}
+
+// Says whether these two inputs can be swapped without changing the result.
+pub fn Construction.can_swap(self, first: Int, second: Int) -> Bool {
+  @inputs[first] == @inputs[second] and self is not :reflect_in_point | :circle_around
+}
+
+// An object's position in a list of steps. A step's inputs always come before it.
+pub type Id = Size
+
+pub type Step { pub readonly construction: Construction, slots: [Id; 3] }
+
+pub fn Step.new(construction: Construction, inputs: [Id]) -> Step {
+  require inputs.size == construction.inputs.size
+
+  var slots: [Id; 3] = [0; 3]
+  for position, input in inputs { slots[position] = input }
+  Step { construction, slots }
+}
+
+pub fn Step.inputs(self) -> [Id] { @slots[..@construction.inputs.size] }
+pub fn Step.kind(self) -> Kind { @construction.output }
+
+fn Shape.as_point(self) -> Point {
+  if self is :point(p) { p } else { panic("a step's inputs are of the right kinds") }
+}
+
+fn Shape.as_line(self) -> Line {
+  if self is :line(line) { line } else { panic("a step's inputs are of the right kinds") }
+}
+
+fn Shape.as_circle(self) -> Circle {
+  if self is :circle(circle) { circle } else { panic("a step's inputs are of the right kinds") }
+}
+
+// Returns none if the step is degenerate. `shapes` has what the steps before it made.
+pub fn Step.construct(self, field: Field, shapes: [Shape], edit rng: Rng) -> Shape? {
+  if @construction is :any_point { return :point(geometry.random_point(field, edit rng)) }
+
+  a = shapes[@slots[0]]
+  b = shapes[@slots[1]]
+  c = shapes[@slots[2]]
+  match @construction {
+    :any_point => panic("that was handled above")
+    :any_on_line => :point(geometry.random_point_on_line(field, a.as_line(), edit rng))
+    :any_on_circle => :point(geometry.random_point_on_circle(field, a.as_circle(), edit rng))
+    :any_collinear => {
+      line = try geometry.line_through(field, a.as_point(), b.as_point())
+      :point(geometry.random_point_on_line(field, line, edit rng))
+    }
+    :incenter => :point(try geometry.incenter(field, a.as_point(), b.as_point(), c.as_point()))
+    :midpoint => :point(try geometry.midpoint(field, a.as_point(), b.as_point()))
+    :reflect_in_point => :point(try geometry.reflect_in_point(field, a.as_point(), b.as_point()))
+    :reflect_in_line => :point(try geometry.reflect_in_line(field, a.as_point(), b.as_line()))
+    :foot => :point(try geometry.foot(field, a.as_point(), b.as_line()))
+    :intersect => :point(try geometry.intersect(field, a.as_line(), b.as_line()))
+    :second_on_line =>
+      :point(try geometry.second_on_line(field, a.as_point(), b.as_line(), c.as_circle()))
+    :second_on_circle =>
+      :point(try geometry.second_on_circle(field, a.as_point(), b.as_circle(), c.as_circle()))
+    :center => :point(geometry.center(field, a.as_circle()))
+    :line => :line(try geometry.line_through(field, a.as_point(), b.as_point()))
+    :parallel => :line(try geometry.parallel(field, a.as_point(), b.as_line()))
+    :perpendicular => :line(try geometry.perpendicular(field, a.as_point(), b.as_line()))
+    :perpendicular_bisector =>
+      :line(try geometry.perpendicular_bisector(field, a.as_point(), b.as_point()))
+    :tangent => :line(try geometry.tangent(field, a.as_point(), b.as_circle()))
+    :circle => :circle(try geometry.circle_through(field, a.as_point(), b.as_point(), c.as_point()))
+    :circle_around => :circle(try geometry.circle_around(field, a.as_point(), b.as_point()))
+    :circle_on_diameter =>
+      :circle(try geometry.circle_on_diameter(field, a.as_point(), b.as_point()))
+  }
+}
+
+pub fn lies_on(field: Field, point: Shape, curve: Shape) -> Bool {
+  match (point, curve) {
+    (:point(p), :line(line)) => geometry.is_on_line(field, p, line)
+    (:point(p), :circle(circle)) => geometry.is_on_circle(field, p, circle)
+    else => false
+  }
+}
+
+pub data Degenerate { step: Id }
+
+// An incenter exists in 1 of 8 random triangles. The chance of missing it this often is under
+// 10^-17.
+const max_attempts = 300
+
+// Carries out the steps on a new random figure, and starts again if one is degenerate. If that
+// keeps happening, it fails with the furthest step that it reached, since chance isn't to blame for
+// that one.
+pub fn draw(field: Field, steps: [Step], edit rng: Rng) -> List<Shape> {
+  claim if succeeds { result.size == steps.size }
+
+  var shapes = List<Shape>(), furthest: Id = 0
+  for _ in 0..max_attempts {
+    shapes.clear()
+    for step in steps {
+      shape = step.construct(field, shapes, edit rng) else break
+      shapes.push(shape)
+    }
+
+    if shapes.size == steps.size { return shapes }
+    furthest = max(furthest, shapes.size)
+  }
+
+  fail Degenerate { step: furthest }
+}
