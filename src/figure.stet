@@ -1,0 +1,134 @@
+// Reads a coach's description of a starting figure and of the constructions to try on it.
+import unicode
+import ./steps { Construction, Id, Kind, Step }
+
+pub data Figure {
+  steps: List<Step> = [],
+  names: List<Text> = [],  // one for each step
+  allowed: List<Construction> = [],
+}
+
+pub type Problem =
+  | not_understood
+  | bad_name(Text)
+  | name_reused(Text)
+  | unknown_name(Text)
+  | unknown_construction(Text)
+  | wrong_inputs(Text)
+  | only_for_start(Text)
+  | misplaced_incenter
+
+pub data Mistake { line_number: Int, problem: Problem }
+
+pub fn Problem.message(self) -> Text {
+  match self {
+    :not_understood =>
+      "expected `points NAME...`, `NAME = CONSTRUCTION INPUT...` or `allow CONSTRUCTION...`"
+    :bad_name(name) =>
+      "`{name}` isn't a name: start with a letter, and go on with letters, digits, _ or '"
+    :name_reused(name) => "{name} is already defined"
+    :unknown_name(name) => "{name} isn't defined above this line"
+    :unknown_construction(word) => {
+      var words = Construction.all.map(construction => construction.word)
+      words.dedup()
+      "`{word}` isn't a construction: choose from {words.join(", ")}"
+    }
+    :wrong_inputs(word) => "expected {called(word).map(each => usage(each)).join(" or ")}"
+    :only_for_start(word) => "`{word}` can only be used in the starting figure"
+    :misplaced_incenter => "a figure can have one incenter, of three points from `points`"
+  }
+}
+
+fn usage(construction: Construction) -> Text {
+  var text = "`{construction.word}"
+  for kind in construction.inputs { text.add(" {kind.name.upper_ascii()}") }
+  text + "`"
+}
+
+fn called(word: Str) -> List<Construction> {
+  Construction.all.filter(construction => construction.word == word)
+}
+
+// The search doesn't make free choices, and an incenter is only sound where `define` accepts it.
+fn can_be_allowed(construction: Construction) -> Bool {
+  construction is not :any_point | :any_on_line | :any_on_circle | :any_collinear | :incenter
+}
+
+fn is_name(word: Str) -> Bool {
+  chars = word.char_list()
+  chars.first() is some(first)
+    and unicode.is_letter(first)
+    and chars.all(c => unicode.is_letter(c) or c.is_digit() or c is '_' | '\'')
+}
+
+type Reader { figure: Figure = Figure {}, ids: Map<Text, Id> = Map() }
+
+fn Reader.add(edit self, name: Str, step: Step) {
+  if not is_name(name) { fail Problem.bad_name(name) }
+  if @ids.has(name) { fail Problem.name_reused(name) }
+  @ids[name] = @figure.steps.size
+  @figure.steps.push(step)
+  @figure.names.push(name)
+}
+
+fn Reader.define(edit self, name: Str, word: Str, input_names: [Str]) {
+  choices = called(word)
+  if choices.is_empty() { fail Problem.unknown_construction(word) }
+
+  var inputs = List<Id>(), kinds = List<Kind>()
+  for input_name in input_names {
+    input = @ids.get(input_name) else fail Problem.unknown_name(input_name)
+    inputs.push(input)
+    kinds.push(@figure.steps[input].kind())
+  }
+
+  construction =
+    choices.first_where(choice => choice.inputs == kinds) else fail Problem.wrong_inputs(word)
+
+  // Modulo a prime, an incenter can't be told from an excenter, which only does no harm if the
+  // vertices are free. A second one would make a figure that has both much harder to draw.
+  if construction is :incenter {
+    are_free = inputs.all(input => @figure.steps[input].construction is :any_point)
+    is_first = not @figure.steps.any(step => step.construction is :incenter)
+    if not are_free or not is_first { fail Problem.misplaced_incenter }
+  }
+
+  @add(name, Step(construction, inputs))
+}
+
+fn Reader.allow(edit self, word: Str) {
+  choices = called(word)
+  if choices.is_empty() { fail Problem.unknown_construction(word) }
+  for construction in choices {
+    if not can_be_allowed(construction) { fail Problem.only_for_start(word) }
+    @figure.allowed.push_unique(construction)
+  }
+}
+
+fn Reader.read_line(edit self, line: Str) {
+  (code, _) = line.cut('#')
+  (left, right) = code.cut('=')
+  if right is some(definition) {
+    words = definition.words().list()
+    word = words.first() else fail Problem.not_understood
+    @define(left.trim(), word, words[1..])
+    return
+  }
+
+  words = code.words().list()
+  match words {
+    [] => {}
+    ["points", _, ..] => for name in words[1..] { @add(name, Step(:any_point, [])) }
+    ["allow", _, ..] => for word in words[1..] { @allow(word) }
+    else => fail Problem.not_understood
+  }
+}
+
+pub fn parse(text: Str) -> Figure {
+  var reader = Reader {}
+  for index, line in text.trim_prefix("\u{feff}").lines() {
+    reader.read_line(line) catch problem { fail Mistake { line_number: index + 1, problem } }
+  }
+
+  reader.figure
+}
