@@ -1,0 +1,100 @@
+import random
+import ./figure
+import ./steps
+
+fn grown(text: Str, count: Size) -> Scene {
+  described = figure.parse(text)
+  var rng = random.new(1)
+  grow(described.steps, described.allowed, count, edit rng)
+}
+
+fn Scene.count(self, construction: Construction) -> Int {
+  @steps.count(step => step.construction == construction)
+}
+
+test "stops when there's nothing more to make" {
+  expect grown("", 100).steps.size == 0
+  expect grown("points A B C D E\nallow line circle", 100).steps.size == 5 + 10 + 10
+
+  // A triangle's sides only cross at its vertices.
+  expect grown("points A B C\nallow line intersect", 100).steps.size == 6
+}
+
+test "makes as many objects as it's asked for" {
+  count = each(0, 1, 500)
+  expect grown("points A B C\nallow line midpoint", count).steps.size == 3 + count
+}
+
+test "a figure that grows by one chain of objects keeps growing" {
+  expect grown("points A B C\nl = line A B\nm = line A C\nallow foot", 300).steps.size == 305
+}
+
+test "degenerate constructions are discarded" {
+  expect grown("points A B\nC = on A B\nallow circle", 9).count(:circle) == 0
+  expect grown("points A B C\nl = line A B\nm = parallel C l\nallow intersect", 9).count(:intersect)
+    == 0
+}
+
+test "a starting figure can't be degenerate, or name an object twice" {
+  expect grown("points A B\nM = midpoint A B\nk = circle A M B", 9) fails steps.Degenerate {
+    step: 3,
+  }
+
+  expect grown("points A B\nl = line A B\nM = on l\nm = line A M", 9) fails Duplicate {
+    first: 2,
+    second: 4,
+  }
+}
+
+test "constructions share the last objects" {
+  scene = grown("points A B C D E F\nallow midpoint diameter", 10)
+  expect scene.count(:midpoint) == 5 and scene.count(:circle_on_diameter) == 5
+}
+
+fn costs(scene: Scene, start_size: Size) -> List<Int> {
+  var found = List.filled(start_size, 0)
+  for step in scene.steps[start_size..] {
+    found.push(cost(step.construction) + step.inputs().sum(input => found[input]))
+  }
+
+  found
+}
+
+test "objects are distinct and in order of cost, and no cheaper one is missed" {
+  scene = grown(
+    """
+      points A B C
+      allow midpoint reflect foot intersect second center line parallel perpendicular
+      allow perpendicular_bisector tangent circle circle_around diameter
+      """,
+    400,
+  )
+
+  totals = costs(scene, 3)
+  known = Map.of_pairs(List.filled_by(scene.shapes.size, id => (scene.shapes[id], totals[id])))
+  expect known.size == 403 and totals.is_sorted()
+
+  // Try every construction on every list of inputs that's cheap enough, in every order.
+  var rng = random.new(2)
+  for construction in Construction.all[Int(Construction.midpoint)..] {
+    var partial = [(List<Id>(), cost(construction))].map(start => copy start)
+    for kind in construction.inputs {
+      var longer = List<(List<Id>, Int)>()
+      for (inputs, total) in partial {
+        for id, step in scene.steps {
+          if step.kind() == kind and total + totals[id] < totals[402] {
+            longer.push((inputs + [id], total + totals[id]))
+          }
+        }
+      }
+
+      partial = longer
+    }
+
+    for (inputs, total) in partial {
+      shape =
+        Step(construction, inputs).construct(scene.field, scene.shapes, edit rng) else continue
+      expect known.get(shape) is some(lowest) and lowest <= total
+    }
+  }
+}
