@@ -53,6 +53,12 @@ pub fn Step.new(construction: Construction, inputs: [Id]) -> Step {
 pub fn Step.inputs(self) -> [Id] { @slots[..@construction.inputs.size] }
 pub fn Step.kind(self) -> Kind { @construction.output }
 
+pub fn Step.with_inputs(self, renumber: fn(Id) -> Id) -> Step {
+  var slots = @slots
+  for position, input in @inputs() { slots[position] = renumber(input) }
+  Step { construction: @construction, slots }
+}
+
 fn Shape.as_point(self) -> Point {
   if self is :point(p) { p } else { panic("a step's inputs are of the right kinds") }
 }

@@ -1,0 +1,63 @@
+// A statement that a point lies on a line or circle, with the steps that construct the two.
+import ./steps { Id, Step }
+
+// It stands on its own: its ids are positions in its own steps.
+pub data Conjecture {
+  steps: List<Step>,
+  origins: List<Id>,  // each step's id in the scene, which is how a coach's names are found
+  point: Id,
+  curve: Id,
+}
+
+// Returns the ids of these objects and of everything that's used to define them, in order.
+fn needed_for(steps: [Step], goals: [Id]) -> List<Id> {
+  var needed = Set.of(goals), pending = copy goals
+  while pending.pop() is some(id) {
+    for input in steps[id].inputs() {
+      if needed.add(input) { pending.push(input) }
+    }
+  }
+
+  needed.keys().sorted()
+}
+
+// Takes just the steps that the point and the curve need, and numbers them from 0.
+pub fn Conjecture.extract(steps: [Step], point: Id, curve: Id) -> Conjecture {
+  origins = needed_for(steps, [point, curve])
+  Conjecture {
+    steps: origins.map(id => steps[id].with_inputs(input => position(origins, input))),
+    origins,
+    point: position(origins, point),
+    curve: position(origins, curve),
+  }
+}
+
+fn position(sorted_ids: [Id], id: Id) -> Id { sorted_ids.partition_point(other => other < id) }
+
+// Free points aren't counted as steps.
+pub fn Conjecture.step_count(self) -> Size { @steps.count(step => not step.inputs().is_empty()) }
+
+// Fewer steps make a simpler conjecture, and then fewer free points do.
+pub fn Conjecture.complexity(self) -> (Int, Int) { (@step_count(), @steps.size) }
+
+// `used` is an input of the object `id`, or of one of its inputs, and so on.
+pub spec fn is_used_to_define(steps: [Step], used: Int, id: Int) -> Bool {
+  0 <= id < steps.size and any input in steps[id].inputs() {
+    input == used or (input < id and is_used_to_define(steps, used, input))
+  }
+}
+
+// Says whether the curve was used to define the point, or was itself drawn through the point.
+pub fn Conjecture.is_by_definition(self) -> Bool {
+  claim result == (is_used_to_define(@steps, @curve, @point) or @steps[@curve].inputs().has(@point))
+
+  var uses_curve = List<Bool>()
+  for id, step in @steps {
+    invariant uses_curve.size == id
+    invariant every done in 0..id { uses_curve[done] == is_used_to_define(@steps, @curve, done) }
+
+    uses_curve.push(step.inputs().any(input => input == @curve or uses_curve[input]))
+  }
+
+  uses_curve[@point] or @steps[@curve].inputs().has(@point)
+}
