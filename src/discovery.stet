@@ -1,0 +1,71 @@
+// Turns a scene's incidences into findings: conjectures that have survived every trial.
+import parallel
+import ./conjecture { Conjecture }
+import ./geometry { Circle, Line, Point }
+import ./incidence
+import ./scene { Scene }
+import ./steps { Id }
+import ./trials { Trial }
+
+data Incidence { point: Id, curve: Id }
+
+pub data Discovery {
+  findings: List<Conjecture>,  // simplest first
+  hit_count: Size,
+  promising_count: Size,  // how many conjectures went to trial
+}
+
+fn incidences(scene: Scene) -> List<Incidence> {
+  var points = List<Point>(), lines = List<Line>(), circles = List<Circle>()
+  var point_ids = List<Id>(), line_ids = List<Id>(), circle_ids = List<Id>()
+  for id, shape in scene.shapes {
+    match shape {
+      :point(point) => {
+        points.push(point)
+        point_ids.push(id)
+      }
+      :line(line) => {
+        lines.push(line)
+        line_ids.push(id)
+      }
+      :circle(circle) => {
+        circles.push(circle)
+        circle_ids.push(id)
+      }
+    }
+  }
+
+  var found = List<Incidence>()
+  for hit in incidence.points_on_lines(scene.field, points, lines) {
+    found.push(Incidence { point: point_ids[hit.point], curve: line_ids[hit.curve] })
+  }
+
+  for hit in incidence.points_on_circles(scene.field, points, circles) {
+    found.push(Incidence { point: point_ids[hit.point], curve: circle_ids[hit.curve] })
+  }
+
+  found
+}
+
+fn promising(scene: Scene, hits: [Incidence]) -> List<Conjecture> {
+  hits
+    .map(hit => Conjecture.extract(scene.steps, hit.point, hit.curve))
+    .filter(conjecture => not conjecture.is_by_definition())
+}
+
+fn survivors(candidates: [Conjecture], trials: [Trial]) -> List<Conjecture> {
+  var passed =
+    parallel.filter(candidates, conjecture => trials.all(trial => trial.passes(conjecture)))
+  passed.sort_by(conjecture => conjecture.complexity())
+  passed
+}
+
+pub fn discover(scene: Scene, trials: [Trial]) -> Discovery {
+  hits = incidences(scene)
+  candidates = promising(scene, hits)
+  Discovery {
+    findings: survivors(candidates, trials),
+    hit_count: hits.size,
+    promising_count: candidates.size,
+  }
+}

@@ -1,0 +1,57 @@
+import random
+import ./figure
+import ./samples { medians }
+import ./scene { grow }
+import ./steps
+
+fn scene_of(text: Str, count: Size, seed: u64) -> Scene {
+  described = figure.parse(text)
+  var rng = random.new(seed)
+  grow(described.steps, described.allowed, count, edit rng)
+}
+
+fn some_trials(seed: u64) -> List<Trial> {
+  var rng = random.stream(seed, 1)
+  List.filled_by(3, _ => Trial.random(edit rng))
+}
+
+// Returns the scene's ids for each finding's point and curve.
+fn Discovery.pairs(self) -> List<(Id, Id)> {
+  @findings.map(found => (found.origins[found.point], found.origins[found.curve]))
+}
+
+test "finds that the medians meet, and nothing else" (seed: u64) {
+  discovery = discover(scene_of(medians, 0, seed), some_trials(seed))
+  expect discovery.pairs() == [(9, 8)]
+  expect discovery.hit_count == 9
+}
+
+test "a hit that's an accident of the first figure is tried, and dropped" {
+  var scene = scene_of(
+    "points A B C D\nl = line A B\nM = midpoint C D\nN = midpoint M C\nO = midpoint N M",
+    0,
+    1,
+  )
+  scene.shapes[7] = scene.shapes[0]
+  discovery = discover(scene, some_trials(1))
+  expect discovery.promising_count == 1 and discovery.findings.is_empty()
+}
+
+test "the hits are those of a plain test of every pair" {
+  scene = scene_of("{medians}\nallow midpoint foot line circle intersect", 400, 1)
+  var expected = Set<Incidence>()
+  for point, a in scene.shapes {
+    for curve, b in scene.shapes {
+      if steps.lies_on(scene.field, a, b) { expected.add(Incidence { point, curve }) }
+    }
+  }
+
+  found = incidences(scene)
+  expect found.size == expected.size and Set.of(found) == expected
+}
+
+test "findings come simplest first" {
+  scene = scene_of("{medians}\nallow midpoint foot line circle intersect", 400, 1)
+  sizes = discover(scene, some_trials(1)).findings.map(found => found.complexity())
+  expect sizes.is_sorted() and sizes.first() != sizes.last()
+}
