@@ -1,0 +1,74 @@
+// These tests run the real main on a simulated machine.
+import server/scenarios { CommandResult, run_command }
+import ./samples { medians }
+
+const triangle: [u8] = embed "../figures/triangle.txt"
+
+fn with_tool(scene: fn()) {
+  scenarios.run(main, autostart: false, files: [("medians", medians)], scene)
+}
+
+test "finds that the medians meet" with scenarios {
+  with_tool(() => {
+    expect run_command("medians --seed 5") == CommandResult {
+      stdout: """
+        Conjecture 1 (unproved): 7 steps, passed 8 fresh trials
+          Take any points A, B, C.
+          Let D be the midpoint of B and C.
+          Let E be the midpoint of C and A.
+          Let F be the midpoint of A and B.
+          Let a be the line through A and D.
+          Let b be the line through B and E.
+          Let c be the line through C and F.
+          Let G be the intersection of a and b.
+          Then G lies on c.
+
+        """,
+      stderr: "points: 7, lines: 3, circles: 0, hits: 9, tried again: 1, survived: 1, seed: 5\n",
+    }
+  })
+}
+
+fn headings(arguments: Str) -> List<Text> {
+  result = run_command("- --objects 600 {arguments}", input: triangle.utf8_lossy())
+  expect result.exit_code == 0
+  result.stdout.lines().filter(line => line.starts_with("Conjecture")).map(line => copy line)
+}
+
+test "options choose which conjectures are printed" with scenarios {
+  with_tool(() => {
+    all_headings = headings("")
+    expect all_headings.size > 2 and all_headings.all(heading => heading.contains("(unproved)"))
+    expect headings("--top 2") == all_headings[..2]
+    expect headings("--min-steps 5 --trials 2")[0]
+      == "Conjecture 1 (unproved): 5 steps, passed 2 fresh trials"
+    expect headings("--min-steps 99").is_empty()
+  })
+}
+
+fn refusal(message: Str) -> CommandResult {
+  CommandResult { exit_code: 1, stderr: "coincidences: {message}\n" }
+}
+
+test "says what's wrong with a figure" with scenarios {
+  with_tool(() => {
+    expect run_command("-", input: "points A\nM = midpoint A B")
+      == refusal("line 2: B isn't defined above this line")
+    expect run_command("-", input: "points A\nl = line A A")
+      == refusal("the construction of l is degenerate")
+    expect run_command("-", input: "points A B\nl = line A B\nm = line B A")
+      == refusal("m is always the same as l")
+    scenarios.write_file("binary", [u8(255)])
+    expect run_command("binary") == refusal("the figure isn't UTF-8 text")
+  })
+}
+
+test "says what's wrong with a command line" with scenarios {
+  with_tool(() => {
+    expect run_command("x")
+      == CommandResult { exit_code: 2, stderr: "coincidences: \"x\": no such file or folder\n" }
+
+    expect run_command("medians --trials 0").exit_code == 2
+    expect run_command("medians --objects -1").exit_code == 2
+  })
+}
