@@ -16,3 +16,9 @@
 5. Every conjecture is labeled as unproved.
 6. The simplest conjectures come first.
 7. A conjecture lists every step that it needs, and no other.
+
+## Other rules
+- A hit isn't reported if its point is the midpoint or reflection of, or any point collinear with, two
+  points that are on the same line.
+- Nor is one whose only constructions are midpoints, reflections in points, lines, parallels and free
+  choices on lines, since adding vectors settles it.

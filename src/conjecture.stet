@@ -1,5 +1,5 @@
 // A statement that a point lies on a line or circle, with the steps that construct the two.
-import ./steps { Id, Step }
+import ./steps { Construction, Id, Step }
 
 // It stands on its own: its ids are positions in its own steps.
 pub data Conjecture {
@@ -60,4 +60,17 @@ pub fn Conjecture.is_by_definition(self) -> Bool {
   }
 
   uses_curve[@point] or @steps[@curve].inputs().has(@point)
+}
+
+// Says whether the conjecture is no surprise: it holds by definition, or it's routine.
+pub fn Conjecture.is_obvious(self) -> Bool {
+  claim if not result { not is_used_to_define(@steps, @curve, @point) }
+
+  @is_by_definition() or @steps.all(step => is_linear(step.construction))
+}
+
+// What's made by these alone, with no right angle, circle or crossing, follows by adding vectors.
+fn is_linear(construction: Construction) -> Bool {
+  construction is :any_point | :any_on_line | :any_collinear | :midpoint | :reflect_in_point | :line
+    | :parallel
 }

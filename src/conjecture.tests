@@ -29,3 +29,9 @@ test "a curve passes through its own points by definition, but not through earli
   expect stated(medians, each("A", "D"), "a").is_by_definition()
   expect not stated("{medians}\nl = line F G", "C", "l").is_by_definition()
 }
+
+test "what follows by adding vectors is obvious, but concurrent lines aren't" {
+  expect stated("{medians}\nl = line B C\nm = parallel E l", "F", "m").is_obvious()
+  expect stated(medians, "G", "a").is_obvious()
+  expect not stated(medians, "G", "c").is_obvious()
+}

@@ -4,7 +4,7 @@ import ./conjecture { Conjecture }
 import ./geometry { Circle, Line, Point }
 import ./incidence
 import ./scene { Scene }
-import ./steps { Id }
+import ./steps { Id, lies_on }
 import ./trials { Trial }
 
 data Incidence { point: Id, curve: Id }
@@ -47,10 +47,23 @@ fn incidences(scene: Scene) -> List<Incidence> {
   found
 }
 
+// Rules out the commonest hits without looking beyond the two objects' own steps.
+fn is_immediate(scene: Scene, hit: Incidence) -> Bool {
+  step = scene.steps[hit.point]
+  if step.inputs().has(hit.curve) or scene.steps[hit.curve].inputs().has(hit.point) { return true }
+
+  // Once two points are on a line, it's no news that their midpoint is too.
+  step.construction is :midpoint | :reflect_in_point | :any_collinear
+    and scene.steps[hit.curve].kind() is :line
+    and step.inputs()
+      .all(input => lies_on(scene.field, scene.shapes[input], scene.shapes[hit.curve]))
+}
+
 fn promising(scene: Scene, hits: [Incidence]) -> List<Conjecture> {
   hits
+    .filter(hit => not is_immediate(scene, hit))
     .map(hit => Conjecture.extract(scene.steps, hit.point, hit.curve))
-    .filter(conjecture => not conjecture.is_by_definition())
+    .filter(conjecture => not conjecture.is_obvious())
 }
 
 fn survivors(candidates: [Conjecture], trials: [Trial]) -> List<Conjecture> {

@@ -2,7 +2,6 @@ import random
 import ./figure
 import ./samples { medians }
 import ./scene { grow }
-import ./steps
 
 fn scene_of(text: Str, count: Size, seed: u64) -> Scene {
   described = figure.parse(text)
@@ -26,12 +25,12 @@ test "finds that the medians meet, and nothing else" (seed: u64) {
   expect discovery.hit_count == 9
 }
 
+test "the midpoint of two points on a line isn't a second finding" {
+  expect discover(scene_of("{medians}\nM = midpoint G F", 0, 1), some_trials(1)).pairs() == [(9, 8)]
+}
+
 test "a hit that's an accident of the first figure is tried, and dropped" {
-  var scene = scene_of(
-    "points A B C D\nl = line A B\nM = midpoint C D\nN = midpoint M C\nO = midpoint N M",
-    0,
-    1,
-  )
+  var scene = scene_of("points A B C D E\nl = line A B\nk = circle C D E\nO = center k", 0, 1)
   scene.shapes[7] = scene.shapes[0]
   discovery = discover(scene, some_trials(1))
   expect discovery.promising_count == 1 and discovery.findings.is_empty()
@@ -42,7 +41,7 @@ test "the hits are those of a plain test of every pair" {
   var expected = Set<Incidence>()
   for point, a in scene.shapes {
     for curve, b in scene.shapes {
-      if steps.lies_on(scene.field, a, b) { expected.add(Incidence { point, curve }) }
+      if lies_on(scene.field, a, b) { expected.add(Incidence { point, curve }) }
     }
   }
 

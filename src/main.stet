@@ -16,7 +16,7 @@ data Options {
   file: cli.FileOrDash,    // the starting figure and the allowed constructions
   objects: Size = 20_000,  // how many points, lines and circles to construct
   trials: Positive = 8,    // how many new random figures a conjecture has to pass
-  min_steps: Size = 0,     // leave out conjectures with fewer steps
+  min_steps: Size = 4,     // leave out conjectures with fewer steps
   top: Size?,              // print only this many conjectures
   seed: u64?,              // repeat the random choices of an earlier run
 }
