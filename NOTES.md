@@ -22,3 +22,5 @@
   points that are on the same line.
 - Nor is one whose only constructions are midpoints, reflections in points, lines, parallels and free
   choices on lines, since adding vectors settles it.
+- A conjecture is printed in its general form, so it can have more free points than the coach's figure.
+  An object keeps the coach's name only if it's still defined as the coach defined it.

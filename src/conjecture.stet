@@ -4,35 +4,43 @@ import ./steps { Construction, Id, Step }
 // It stands on its own: its ids are positions in its own steps.
 pub data Conjecture {
   steps: List<Step>,
-  origins: List<Id>,  // each step's id in the scene, which is how a coach's names are found
+  origins: List<Id?>,  // each object's id in the scene, unless generalizing has changed it
   point: Id,
   curve: Id,
 }
 
-// Returns the ids of these objects and of everything that's used to define them, in order.
-fn needed_for(steps: [Step], goals: [Id]) -> List<Id> {
-  var needed = Set.of(goals), pending = copy goals
-  while pending.pop() is some(id) {
-    for input in steps[id].inputs() {
-      if needed.add(input) { pending.push(input) }
+// Returns the ids of the goals and of all that's used to define them, each after its inputs.
+pub fn construction_order(steps: [Step], goals: [Id]) -> List<Id> {
+  var order = List<Id>(), pending = goals.reversed()
+  while pending.last() is some(id) {
+    if steps[id].inputs().first_where(input => not order.has(input)) is some(input) {
+      pending.push(input)
+    } else {
+      order.push_unique(id)
+      _ = pending.pop()
     }
   }
 
-  needed.keys().sorted()
+  order
 }
 
 // Takes just the steps that the point and the curve need, and numbers them from 0.
-pub fn Conjecture.extract(steps: [Step], point: Id, curve: Id) -> Conjecture {
-  origins = needed_for(steps, [point, curve])
+pub fn Conjecture.extract(
+  steps: [Step],
+  point: Id,
+  curve: Id,
+  origin: fn(Id) -> Id?,
+) -> Conjecture {
+  order = construction_order(steps, [point, curve])
   Conjecture {
-    steps: origins.map(id => steps[id].with_inputs(input => position(origins, input))),
-    origins,
-    point: position(origins, point),
-    curve: position(origins, curve),
+    steps: order.map(id => steps[id].with_inputs(input => position(order, input))),
+    origins: order.map(origin),
+    point: position(order, point),
+    curve: position(order, curve),
   }
 }
 
-fn position(sorted_ids: [Id], id: Id) -> Id { sorted_ids.partition_point(other => other < id) }
+fn position(order: [Id], id: Id) -> Id { order.find(id) else panic("the order has every input") }
 
 // Free points aren't counted as steps.
 pub fn Conjecture.step_count(self) -> Size { @steps.count(step => not step.inputs().is_empty()) }

@@ -6,12 +6,12 @@ test "takes just the steps that are needed, and renumbers them" {
       steps: [
         Step(:any_point, []),
         Step(:any_point, []),
-        Step(:line, [1, 0]),
         Step(:midpoint, [0, 1]),
+        Step(:line, [1, 0]),
       ],
-      origins: [1, 3, 5, 6],
-      point: 3,
-      curve: 2,
+      origins: [1, 3, 6, 5],
+      point: 2,
+      curve: 3,
     }
 }
 

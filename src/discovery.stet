@@ -1,6 +1,8 @@
 // Turns a scene's incidences into findings: conjectures that have survived every trial.
 import parallel
+import random { Rng }
 import ./conjecture { Conjecture }
+import ./generalizing { generalize }
 import ./geometry { Circle, Line, Point }
 import ./incidence
 import ./scene { Scene }
@@ -59,11 +61,18 @@ fn is_immediate(scene: Scene, hit: Incidence) -> Bool {
       .all(input => lies_on(scene.field, scene.shapes[input], scene.shapes[hit.curve]))
 }
 
-fn promising(scene: Scene, hits: [Incidence]) -> List<Conjecture> {
-  hits
-    .filter(hit => not is_immediate(scene, hit))
-    .map(hit => Conjecture.extract(scene.steps, hit.point, hit.curve))
-    .filter(conjecture => not conjecture.is_obvious())
+// Returns what a hit says, in its most general form, unless that's no surprise.
+fn conjecture_from(scene: Scene, hit: Incidence, edit rng: Rng) -> Conjecture? {
+  if is_immediate(scene, hit) { return none }
+  special = Conjecture.extract(scene.steps, hit.point, hit.curve, id => id)
+  if special.is_obvious() { return none }
+  general = generalize(special, scene, edit rng)
+  if general.is_obvious() { none } else { general }
+}
+
+fn promising(scene: Scene, hits: [Incidence], seed: u64) -> List<Conjecture> {
+  var rng = random.new(seed)
+  hits.filter_map(hit => conjecture_from(scene, hit, edit rng))
 }
 
 fn survivors(candidates: [Conjecture], trials: [Trial]) -> List<Conjecture> {
@@ -73,9 +82,9 @@ fn survivors(candidates: [Conjecture], trials: [Trial]) -> List<Conjecture> {
   passed
 }
 
-pub fn discover(scene: Scene, trials: [Trial]) -> Discovery {
+pub fn discover(scene: Scene, trials: [Trial], seed: u64) -> Discovery {
   hits = incidences(scene)
-  candidates = promising(scene, hits)
+  candidates = promising(scene, hits, seed)
   Discovery {
     findings: survivors(candidates, trials),
     hit_count: hits.size,

@@ -1,4 +1,3 @@
-import random
 import ./figure
 import ./samples { medians }
 import ./scene { grow }
@@ -9,30 +8,33 @@ fn scene_of(text: Str, count: Size, seed: u64) -> Scene {
   grow(described.steps, described.allowed, count, edit rng)
 }
 
-fn some_trials(seed: u64) -> List<Trial> {
+// This mustn't share the scene's random numbers, or a point that's set free could land on an old
+// one.
+fn discover_with(scene: Scene, seed: u64) -> Discovery {
   var rng = random.stream(seed, 1)
-  List.filled_by(3, _ => Trial.random(edit rng))
+  trials = List.filled_by(3, _ => Trial.random(edit rng))
+  discover(scene, trials, rng.next())
 }
 
 // Returns the scene's ids for each finding's point and curve.
-fn Discovery.pairs(self) -> List<(Id, Id)> {
+fn Discovery.pairs(self) -> List<(Id?, Id?)> {
   @findings.map(found => (found.origins[found.point], found.origins[found.curve]))
 }
 
 test "finds that the medians meet, and nothing else" (seed: u64) {
-  discovery = discover(scene_of(medians, 0, seed), some_trials(seed))
+  discovery = discover_with(scene_of(medians, 0, seed), seed)
   expect discovery.pairs() == [(9, 8)]
   expect discovery.hit_count == 9
 }
 
 test "the midpoint of two points on a line isn't a second finding" {
-  expect discover(scene_of("{medians}\nM = midpoint G F", 0, 1), some_trials(1)).pairs() == [(9, 8)]
+  expect discover_with(scene_of("{medians}\nM = midpoint G F", 0, 1), 1).pairs() == [(9, 8)]
 }
 
 test "a hit that's an accident of the first figure is tried, and dropped" {
   var scene = scene_of("points A B C D E\nl = line A B\nk = circle C D E\nO = center k", 0, 1)
   scene.shapes[7] = scene.shapes[0]
-  discovery = discover(scene, some_trials(1))
+  discovery = discover_with(scene, 1)
   expect discovery.promising_count == 1 and discovery.findings.is_empty()
 }
 
@@ -51,6 +53,6 @@ test "the hits are those of a plain test of every pair" {
 
 test "findings come simplest first" {
   scene = scene_of("{medians}\nallow midpoint foot line circle intersect", 400, 1)
-  sizes = discover(scene, some_trials(1)).findings.map(found => found.complexity())
+  sizes = discover_with(scene, 1).findings.map(found => found.complexity())
   expect sizes.is_sorted() and sizes.first() != sizes.last()
 }

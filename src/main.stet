@@ -76,7 +76,8 @@ fn run(options: Options) {
   seed = options.seed else u64(Random.below(1_000_000_000))
   var rng = random.new(seed)
   built = build_scene(start, options.objects, edit rng)
-  found = discover(built, List.filled_by(options.trials, _ => Trial.random(edit rng)))
+  trials = List.filled_by(options.trials, _ => Trial.random(edit rng))
+  found = discover(built, trials, rng.next())
   io.print_error(summary(built, found, seed))
   print_findings(found.findings, start.names, options)
 }

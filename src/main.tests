@@ -15,12 +15,12 @@ test "finds that the medians meet" with scenarios {
         Conjecture 1 (unproved): 7 steps, passed 8 fresh trials
           Take any points A, B, C.
           Let D be the midpoint of B and C.
-          Let E be the midpoint of C and A.
-          Let F be the midpoint of A and B.
           Let a be the line through A and D.
+          Let E be the midpoint of C and A.
           Let b be the line through B and E.
-          Let c be the line through C and F.
           Let G be the intersection of a and b.
+          Let F be the midpoint of A and B.
+          Let c be the line through C and F.
           Then G lies on c.
 
         """,

@@ -38,8 +38,8 @@ table name_prefix(kind: Kind) -> Str {
 fn choose_names(conjecture: Conjecture, given: [Text]) -> List<Text> {
   var names = List<Text>(), last_numbers = [0; 3]
   for id, origin in conjecture.origins {
-    if origin < given.size {
-      names.push(given[origin])
+    if origin is some(in_scene) and in_scene < given.size {
+      names.push(given[in_scene])
       continue
     }
 

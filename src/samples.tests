@@ -20,5 +20,6 @@ pub fn stated(text: Str, point: Str, curve: Str) -> Conjecture {
     described.steps,
     described.names.find(point) else panic("the point is in the figure"),
     described.names.find(curve) else panic("the curve is in the figure"),
+    id => id,
   )
 }

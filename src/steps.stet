@@ -37,7 +37,7 @@ pub fn Construction.can_swap(self, first: Int, second: Int) -> Bool {
   @inputs[first] == @inputs[second] and self is not :reflect_in_point | :circle_around
 }
 
-// An object's position in a list of steps. A step's inputs always come before it.
+// An object's position in a list of steps.
 pub type Id = Size
 
 pub type Step { pub readonly construction: Construction, slots: [Id; 3] }

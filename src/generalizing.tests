@@ -1,0 +1,117 @@
+import ./figure
+import ./report
+import ./samples { medians, stated }
+import ./scene { grow }
+
+// Returns the general form of the conjecture, in words, without its heading.
+fn general(text: Str, point: Str, curve: Str, seed: u64) -> Text {
+  described = figure.parse(text)
+  var rng = random.new(seed)
+  drawn = grow(described.steps, [], 0, edit rng)
+  words(generalize(stated(text, point, curve), drawn, edit rng), described.names)
+}
+
+fn words(conjecture: Conjecture, names: [Text]) -> Text {
+  report.conjecture_text(1, conjecture, names, 1).lines()[1..].map(line => line.trim()).join("\n")
+}
+
+test "a conjecture that needs all of its steps keeps them, and its names" (seed: u64) {
+  expect general(medians, "G", "c", seed)
+    == words(stated(medians, "G", "c"), figure.parse(medians).names)
+}
+
+test "a point that could be anywhere loses its steps, and its name" (seed: u64) {
+  expect general(
+    """
+      points A B C
+      I = incenter A B C
+      c = line A B
+      F = foot I c
+      k = diameter A I
+      """,
+    "F",
+    "k",
+    seed,
+  ) == """
+    Take any points P1, A, B.
+    Let c be the line through A and B.
+    Let P2 be the foot of the perpendicular from P1 to c.
+    Let k1 be the circle whose diameter joins A and P1.
+    Then P2 lies on k1.
+    """
+}
+
+test "Simson's line only needs its point to be on the circumcircle" (seed: u64) {
+  text = general(
+    """
+      points A B C
+      k = circle A B C
+      t = tangent A k
+      m = parallel B t
+      Q = second B m k
+      a = line B C
+      b = line C A
+      c = line A B
+      D = foot Q a
+      E = foot Q b
+      F = foot Q c
+      l = line E F
+      """,
+    "D",
+    "l",
+    seed,
+  )
+
+  expect text.contains("Let P1 be any point on k.") and not text.contains("tangent")
+}
+
+test "a midpoint that could be anywhere on its line is loosened to that" (seed: u64) {
+  text = general(
+    """
+      points A B C
+      D = midpoint B C
+      M = midpoint A D
+      E = midpoint A B
+      F = midpoint A C
+      l = line E F
+      """,
+    "M",
+    "l",
+    seed,
+  )
+
+  expect text.contains("Let P1 be any point on the line through B and C.")
+}
+
+test "a line that only has to pass through a point is loosened to that" (seed: u64) {
+  text = general(
+    """
+      points A B C
+      a = line B C
+      h = perpendicular A a
+      F = foot B h
+      k = diameter A B
+      """,
+    "F",
+    "k",
+    seed,
+  )
+
+  expect text.contains("Let m1 be the line through A and P1.") and not text.contains("C")
+}
+
+test "a circle that only has to pass through two points is loosened to that" (seed: u64) {
+  text = general(
+    """
+      points A B
+      k = diameter A B
+      O = center k
+      l = perpendicular_bisector A B
+      """,
+    "O",
+    "l",
+    seed,
+  )
+
+  expect text.contains("Let k1 be the circle through A, B and P1.")
+}
