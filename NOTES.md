@@ -24,3 +24,4 @@
   choices on lines, since adding vectors settles it.
 - A conjecture is printed in its general form, so it can have more free points than the coach's figure.
   An object keeps the coach's name only if it's still defined as the coach defined it.
+- Conjectures that differ only in their labels are printed once.

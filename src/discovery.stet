@@ -1,6 +1,7 @@
 // Turns a scene's incidences into findings: conjectures that have survived every trial.
 import parallel
 import random { Rng }
+import ./canonical { canonical_form }
 import ./conjecture { Conjecture }
 import ./generalizing { generalize }
 import ./geometry { Circle, Line, Point }
@@ -70,9 +71,26 @@ fn conjecture_from(scene: Scene, hit: Incidence, edit rng: Rng) -> Conjecture? {
   if general.is_obvious() { none } else { general }
 }
 
+// The split is fixed, so the result doesn't depend on the number of cores.
+const parallel_parts = 64
+
+// Keeps the first of the hits that say the same thing.
 fn promising(scene: Scene, hits: [Incidence], seed: u64) -> List<Conjecture> {
-  var rng = random.new(seed)
-  hits.filter_map(hit => conjecture_from(scene, hit, edit rng))
+  by_form = parallel.fold(
+    hits.size,
+    parallel_parts,
+    Map<Conjecture, Conjecture>(),
+    (edit found, index) => {
+      var rng = random.stream(seed, index)
+      conjecture = conjecture_from(scene, hits[index], edit rng) else return
+      _ = found.get_or_insert(canonical_form(conjecture), conjecture)
+    },
+    (edit found, take later) => {
+      for form, conjecture in take later { _ = found.get_or_insert(form, conjecture) }
+    },
+  )
+
+  by_form.values()
 }
 
 fn survivors(candidates: [Conjecture], trials: [Trial]) -> List<Conjecture> {

@@ -1,5 +1,5 @@
 import ./figure
-import ./samples { medians }
+import ./samples { medians, stated }
 import ./scene { grow }
 
 fn scene_of(text: Str, count: Size, seed: u64) -> Scene {
@@ -55,4 +55,10 @@ test "findings come simplest first" {
   scene = scene_of("{medians}\nallow midpoint foot line circle intersect", 400, 1)
   sizes = discover_with(scene, 1).findings.map(found => found.complexity())
   expect sizes.is_sorted() and sizes.first() != sizes.last()
+}
+
+test "the medians are reported once, however many triangles they meet in" {
+  scene = scene_of("points A B C\nallow midpoint line intersect", 3000, 1)
+  wanted = canonical_form(stated(medians, "G", "c"))
+  expect discover_with(scene, 1).findings.count(found => canonical_form(found) == wanted) == 1
 }
