@@ -50,6 +50,8 @@ pub fn Conjecture.complexity(self) -> (Int, Int) { (@step_count(), @steps.size) 
 
 // `used` is an input of the object `id`, or of one of its inputs, and so on.
 pub spec fn is_used_to_define(steps: [Step], used: Int, id: Int) -> Bool {
+  decreases max(id, 0)
+
   0 <= id < steps.size and any input in steps[id].inputs() {
     input == used or (input < id and is_used_to_define(steps, used, input))
   }

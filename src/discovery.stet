@@ -2,7 +2,7 @@
 import parallel
 import random { Rng }
 import ./canonical { canonical_form }
-import ./conjecture { Conjecture }
+import ./conjecture { Conjecture, is_used_to_define }
 import ./generalizing { generalize }
 import ./geometry { Circle, Line, Point }
 import ./incidence
@@ -62,8 +62,14 @@ fn is_immediate(scene: Scene, hit: Incidence) -> Bool {
       .all(input => lies_on(scene.field, scene.shapes[input], scene.shapes[hit.curve]))
 }
 
+spec fn is_circular(conjecture: Conjecture) -> Bool {
+  is_used_to_define(conjecture.steps, conjecture.curve, conjecture.point)
+}
+
 // Returns what a hit says, in its most general form, unless that's no surprise.
 fn conjecture_from(scene: Scene, hit: Incidence, edit rng: Rng) -> Conjecture? {
+  claim if result is some(found) { not is_circular(found) }
+
   if is_immediate(scene, hit) { return none }
   special = Conjecture.extract(scene.steps, hit.point, hit.curve, id => id)
   if special.is_obvious() { return none }
@@ -74,26 +80,50 @@ fn conjecture_from(scene: Scene, hit: Incidence, edit rng: Rng) -> Conjecture? {
 // The split is fixed, so the result doesn't depend on the number of cores.
 const parallel_parts = 64
 
-// Keeps the first of the hits that say the same thing.
+// Keeps the first of the conjectures that say the same thing.
+type Shortlist { by_form: Map<Conjecture, Conjecture> = Map() }
+  claim every _, found in @by_form { not is_circular(found) }
+
+fn Shortlist.consider(edit self, scene: Scene, hit: Incidence, edit rng: Rng) {
+  conjecture = conjecture_from(scene, hit, edit rng) else return
+  form = canonical_form(conjecture)
+  if not @by_form.has(form) { @by_form[form] = conjecture }
+}
+
+fn Shortlist.merge(edit self, later: Shortlist) {
+  for form, conjecture in later.by_form {
+    if not @by_form.has(form) { @by_form[form] = conjecture }
+  }
+}
+
 fn promising(scene: Scene, hits: [Incidence], seed: u64) -> List<Conjecture> {
-  by_form = parallel.fold(
+  claim every found in result { not is_circular(found) }
+
+  shortlist = parallel.fold(
     hits.size,
     parallel_parts,
-    Map<Conjecture, Conjecture>(),
-    (edit found, index) => {
+    Shortlist {},
+    (edit part, index) => {
       var rng = random.stream(seed, index)
-      conjecture = conjecture_from(scene, hits[index], edit rng) else return
-      _ = found.get_or_insert(canonical_form(conjecture), conjecture)
+      part.consider(scene, hits[index], edit rng)
     },
-    (edit found, take later) => {
-      for form, conjecture in take later { _ = found.get_or_insert(form, conjecture) }
-    },
+    (edit part, take later) => part.merge(later),
   )
 
-  by_form.values()
+  shortlist.by_form.values()
 }
 
 fn survivors(candidates: [Conjecture], trials: [Trial]) -> List<Conjecture> {
+  claim every found in result {
+    candidates.has(found) and trials.all(trial => trial.passes(found))
+  }
+
+  claim every candidate in candidates {
+    if trials.all(trial => trial.passes(candidate)) { result.has(candidate) }
+  }
+
+  claim every i in 1..result.size { result[i - 1].complexity() <= result[i].complexity() }
+
   var passed =
     parallel.filter(candidates, conjecture => trials.all(trial => trial.passes(conjecture)))
   passed.sort_by(conjecture => conjecture.complexity())
@@ -101,6 +131,12 @@ fn survivors(candidates: [Conjecture], trials: [Trial]) -> List<Conjecture> {
 }
 
 pub fn discover(scene: Scene, trials: [Trial], seed: u64) -> Discovery {
+  claim every found in result.findings { not is_circular(found) }
+  claim every found in result.findings { trials.all(trial => trial.passes(found)) }
+  claim every i in 1..result.findings.size {
+    result.findings[i - 1].step_count() <= result.findings[i].step_count()
+  }
+
   hits = incidences(scene)
   candidates = promising(scene, hits, seed)
   Discovery {
