@@ -62,3 +62,21 @@ test "the medians are reported once, however many triangles they meet in" {
   wanted = canonical_form(stated(medians, "G", "c"))
   expect discover_with(scene, 1).findings.count(found => canonical_form(found) == wanted) == 1
 }
+
+test "rediscovers the altitudes and the nine-point circle from a bare triangle" {
+  sides = "points A B C\na = line B C\nb = line C A\nc = line A B\n"
+  (allowed, theorem) = each(
+    (
+      "line perpendicular intersect",
+      "p = perpendicular A a\nq = perpendicular B b\nP = intersect p q\nk = perpendicular C c",
+    ),
+    (
+      "line midpoint foot circle",
+      "D = midpoint B C\nE = midpoint C A\nF = midpoint A B\nk = circle D E F\nP = foot A a",
+    ),
+  )
+
+  findings = discover_with(scene_of("points A B C\nallow {allowed}", 4000, 1), 1).findings
+  wanted = canonical_form(stated(sides + theorem, "P", "k"))
+  expect findings.any(found => canonical_form(found) == wanted)
+}
