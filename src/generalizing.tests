@@ -33,7 +33,7 @@ test "a point that could be anywhere loses its steps, and its name" (seed: u64) 
     "k",
     seed,
   ) == """
-    Take any points P1, A, B.
+    Take any points A, B, P1.
     Let c be the line through A and B.
     Let P2 be the foot of the perpendicular from P1 to c.
     Let k1 be the circle whose diameter joins A and P1.

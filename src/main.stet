@@ -50,21 +50,26 @@ fn build_scene(start: Figure, count: Size, edit rng: random.Rng) -> Scene {
   }
 }
 
-fn summary(built: Scene, found: Discovery, seed: u64) -> Text {
+fn summary(built: Scene, found: Discovery, printed: Size, seed: u64) -> Text {
   points = built.steps.count(step => step.kind() is :point)
   lines = built.steps.count(step => step.kind() is :line)
   circles = built.steps.count(step => step.kind() is :circle)
   "points: {points}, lines: {lines}, circles: {circles}, hits: {found.hit_count}, "
-    + "tried again: {found.promising_count}, survived: {found.findings.size}, seed: {seed}"
+    + "tried again: {found.promising_count}, survived: {found.findings.size}, "
+    + "printed: {printed}, seed: {seed}"
 }
 
-fn print_findings(findings: [Conjecture], names: [Text], options: Options) {
-  long_enough =
-    findings[findings.partition_point(found => found.step_count() < options.min_steps)..]
+// The findings have to be in order, simplest first.
+fn selection(findings: [Conjecture], min_steps: Size, top: Size?) -> [Conjecture] {
+  long_enough = findings[findings.partition_point(found => found.step_count() < min_steps)..]
+  long_enough.first_items(top else long_enough.size)
+}
+
+fn print_findings(findings: [Conjecture], names: [Text], trial_count: Size) {
   io.with_stdout(add => {
-    for index, found in long_enough.first_items(options.top else long_enough.size) {
+    for index, found in findings {
       if index > 0 { add("\n") }
-      add(report.conjecture_text(index + 1, found, names, options.trials))
+      add(report.conjecture_text(index + 1, found, names, trial_count))
     }
   }) catch e {
     fail Failure { exit_code: 3, message: "the output is incomplete: {e}" }
@@ -78,8 +83,9 @@ fn run(options: Options) {
   built = build_scene(start, options.objects, edit rng)
   trials = List.filled_by(options.trials, _ => Trial.random(edit rng))
   found = discover(built, trials, rng.next())
-  io.print_error(summary(built, found, seed))
-  print_findings(found.findings, start.names, options)
+  chosen = selection(found.findings, options.min_steps, options.top)
+  print_findings(chosen, start.names, trials.size)
+  io.print_error(summary(built, found, chosen.size, seed))
 }
 
 fn main() -> u8 {

@@ -24,7 +24,7 @@ test "finds that the medians meet" with scenarios {
           Then G lies on c.
 
         """,
-      stderr: "points: 7, lines: 3, circles: 0, hits: 9, tried again: 1, survived: 1, seed: 5\n",
+      stderr: "points: 7, lines: 3, circles: 0, hits: 9, tried again: 1, survived: 1, printed: 1, seed: 5\n",
     }
   })
 }

@@ -78,7 +78,7 @@ pub fn conjecture_text(
   var text =
     "Conjecture {number} (unproved): {conjecture.step_count().with_noun("step", "steps")}, "
   text.add("passed {trial_count.with_noun("fresh trial", "fresh trials")}\n")
-  text.add("  Take any points {free_points.join(", ")}.\n")
+  text.add("  Take any points {free_points.sorted().join(", ")}.\n")
   text.add(definitions)
   text.add("  Then {names[conjecture.point]} lies on {names[conjecture.curve]}.\n")
   text
