@@ -25,3 +25,9 @@
 - A conjecture is printed in its general form, so it can have more free points than the coach's figure.
   An object keeps the coach's name only if it's still defined as the coach defined it.
 - Conjectures that differ only in their labels are printed once.
+- A starting figure is refused if one of its steps is always degenerate, or if two of its names are
+  always the same object. A step that would only give back its input, such as the foot from a point
+  that's on the line, counts as degenerate.
+- A trial whose random figure is degenerate by chance draws another. One that can't be drawn fails.
+- Free points aren't counted as steps. Among conjectures with as many steps, those with fewer free
+  points come first.
