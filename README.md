@@ -68,15 +68,15 @@ simplest objects first, so to reach deeper, allow fewer constructions or put mor
 ## Speed
 
 On four cores with AVX-512, the sample figures take about 0.1 s by default, 2 s for 200,000 objects,
-and 45 s and 600 MB for two million. A core tests some 7 billion pairs of a point and a circle each
-second (4 with AVX2), where a plain loop tests 0.7. A figure in which nearly everything coincides takes
+and 45 s and 600 MB for two million. A core tests some 6 billion pairs of a point and a circle each
+second, where a plain loop tests 0.7. A figure in which nearly everything coincides takes
 longer: four points with just `line` and `intersect` give 160,000 conjectures in 15 s.
 
 ## What's proved and what's tested
 
 The conjectures themselves are never proved. These things are proved of the search's list of findings:
-- Each one passed all of the trials, and no conjecture that passed them all was left off it. That a
-  trial draws a new figure and judges it correctly is only tested.
+- Each one passed all of the trials, and the trials drop nothing that passes them all. Choosing which
+  hits to try, and that a trial draws a new figure and judges it correctly, are only tested.
 - No finding's line or circle is among the steps that define its point, however far back. That those
   steps were copied correctly from the search is only tested.
 - Findings with fewer steps come first.
