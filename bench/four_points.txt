@@ -1,0 +1,3 @@
+# Four points and a ruler. Nearly everything coincides.
+points A B C D
+allow line intersect
