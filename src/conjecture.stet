@@ -40,7 +40,9 @@ pub fn Conjecture.extract(
   }
 }
 
-fn position(order: [Id], id: Id) -> Id { order.find(id) else panic("the order has every input") }
+fn position(order: [Id], id: Id) -> Id {
+  u32(order.find(id) else panic("the order has every input"))
+}
 
 // Free points aren't counted as steps.
 pub fn Conjecture.step_count(self) -> Size { @steps.count(step => not step.inputs().is_empty()) }

@@ -25,15 +25,15 @@ fn incidences(scene: Scene) -> List<Incidence> {
     match shape {
       :point(point) => {
         points.push(point)
-        point_ids.push(id)
+        point_ids.push(u32(id))
       }
       :line(line) => {
         lines.push(line)
-        line_ids.push(id)
+        line_ids.push(u32(id))
       }
       :circle(circle) => {
         circles.push(circle)
-        circle_ids.push(id)
+        circle_ids.push(u32(id))
       }
     }
   }

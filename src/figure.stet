@@ -66,7 +66,7 @@ type Reader { figure: Figure = Figure {}, ids: Map<Text, Id> = Map() }
 fn Reader.add(edit self, name: Str, step: Step) {
   if not is_name(name) { fail Problem.bad_name(name) }
   if @ids.has(name) { fail Problem.name_reused(name) }
-  @ids[name] = @figure.steps.size
+  @ids[name] = u32(@figure.steps.size)
   @figure.steps.push(step)
   @figure.names.push(name)
 }

@@ -92,7 +92,7 @@ fn Sketch.loosened(self, id: Id, dependents: [Id], loosening: Loosening, edit rn
   free_point = Step(:any_point, [])
   var shapes = copy @shapes, inputs = copy loosening.given
   while inputs.size < loosening.construction.inputs.size {
-    inputs.push(shapes.size)
+    inputs.push(u32(shapes.size))
     shapes.push(try free_point.construct(@field, shapes, edit rng))
   }
 
@@ -132,14 +132,14 @@ pub fn generalize(special: Conjecture, scene: Scene, edit rng: Rng) -> Conjectur
     steps: special.steps,
     shapes: special.origins.map(origin => scene.shapes[origin else panic("it's from the scene")]),
     origins: special.origins,
-    order: List.filled_by(special.steps.size, id => id),
+    order: List.filled_by(special.steps.size, id => u32(id)),
     point: special.point,
     curve: special.curve,
   }
 
   // Later objects go first, since loosening one of those can drop many steps at once. Curves wait
   // until the points are done, so that they don't get new free points where old ones would do.
-  turns = sketch.order.sorted_by(id => (special.steps[id].kind() is not :point, -id))
+  turns = sketch.order.sorted_by(id => (special.steps[id].kind() is not :point, -Int(id)))
   for id in turns {
     if id == special.point or id == special.curve or not sketch.order.has(id) { continue }
     dependents = sketch.dependents(id)

@@ -25,7 +25,7 @@ test "keeps the coach's names, and makes up others that don't clash with any" {
 
 test "each phrase mentions each of its construction's inputs" {
   construction = each(Construction.all)
-  ids: List<Size> = [0, 1, 2]
+  ids: List<u32> = [0, 1, 2]
   text = describe(Step(construction, ids[..construction.inputs.size]), ["X", "Y", "Z"])
   expect not text.contains("$")
   for position, name in ["X", "Y", "Z"] {

@@ -18,8 +18,8 @@ pub fn stated(text: Str, point: Str, curve: Str) -> Conjecture {
   described = figure.parse(text) catch _ { panic("a test's figure is valid") }
   Conjecture.extract(
     described.steps,
-    described.names.find(point) else panic("the point is in the figure"),
-    described.names.find(curve) else panic("the curve is in the figure"),
+    u32(described.names.find(point) else panic("the point is in the figure")),
+    u32(described.names.find(curve) else panic("the curve is in the figure")),
     id => id,
   )
 }

@@ -63,7 +63,7 @@ type Grower {
 }
 
 fn Grower.add(edit self, step: Step, shape: Shape, total_cost: Int) {
-  id = @scene.steps.size
+  id = u32(@scene.steps.size)
   @scene.steps.push(step)
   @scene.shapes.push(shape)
   @ids[shape] = id
@@ -124,7 +124,7 @@ pub fn grow(start: [Step], allowed: [Construction], count: Size, edit rng: Rng) 
   field = Field.random(edit rng)
   var grower = Grower { scene: Scene { field, steps: [], shapes: [] } }
   for id, shape in draw(field, start, edit rng) {
-    if grower.ids.get(shape) is some(first) { fail Duplicate { first, second: id } }
+    if grower.ids.get(shape) is some(first) { fail Duplicate { first, second: u32(id) } }
     grower.add(start[id], shape, 0)
   }
 

@@ -83,7 +83,7 @@ test "objects are distinct and in order of cost, and no cheaper one is missed" {
       for (inputs, total) in partial {
         for id, step in scene.steps {
           if step.kind() == kind and total + totals[id] < totals[402] {
-            longer.push((inputs + [id], total + totals[id]))
+            longer.push((inputs + [u32(id)], total + totals[id]))
           }
         }
       }

@@ -38,7 +38,7 @@ pub fn Construction.can_swap(self, first: Int, second: Int) -> Bool {
 }
 
 // An object's position in a list of steps.
-pub type Id = Size
+pub type Id = u32
 
 pub type Step { pub readonly construction: Construction, slots: [Id; 3] }
 
@@ -139,7 +139,7 @@ pub fn draw(field: Field, steps: [Step], edit rng: Rng) -> List<Shape> {
     }
 
     if shapes.size == steps.size { return shapes }
-    furthest = max(furthest, shapes.size)
+    furthest = max(furthest, u32(shapes.size))
   }
 
   fail Degenerate { step: furthest }

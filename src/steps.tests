@@ -40,13 +40,13 @@ test "each construction makes its kind of object, and just the inputs that can s
   var inputs = List<Id>()
   for position, kind in construction.inputs {
     earlier = construction.inputs[..position].count(other => other == kind)
-    inputs.push(
-      earlier + match kind {
-        :point => if takes_point_off_line { 2 } else { 0 }
-        :line => 3
-        :circle => 5
-      }
-    )
+    first = match kind {
+      :point => if takes_point_off_line { 2 } else { 0 }
+      :line => 3
+      :circle => 5
+    }
+
+    inputs.push(u32(first + earlier))
   }
 
   made = draw_with(1, curves_through_a_point[..] + [Step(construction, inputs)])[7]
