@@ -1,0 +1,40 @@
+// Multiplies modulo a prime with no division, by Plantard's form of Montgomery's method.
+//
+// `fold` reduces a sum of products, but also multiplies it by a constant, which is -2^-64. If each
+// product is folded once, that's the same field under other labels, in which 1 is called `one`.
+import ./field { Field, Prime, Residue }
+
+pub data Modulus {
+  prime: Prime,
+  inverse: u64,  // of the prime, modulo 2^64
+  one: Residue,
+}
+
+pub fn Modulus.new(field: Field) -> Modulus {
+  // Each round of Newton's method doubles the number of bits that are right, starting from three.
+  prime = u64(field.prime)
+  var inverse = prime
+  for _ in 0..5 { inverse *%= 2 -% prime *% inverse }
+
+  two_to_32 = field.reduce(1 << 32)
+  Modulus { prime: field.prime, inverse, one: field.reduce(-two_to_32 * two_to_32) }
+}
+
+// The sum can add up to eight products of two residues, and subtract up to four.
+pub inline fn Modulus.fold(self, sum: Int) -> Residue {
+  // This is the multiple of the prime whose low 64 bits are the sum's. We want its high bits, and
+  // adding 2^33 keeps them from coming out one too low.
+  multiple = u64.wrap(sum) *% @inverse +% (1 << 33)
+  Int(((multiple >> 32) * u64(@prime)) >> 32)
+}
+
+// Says whether the prime divides a sum that adds and subtracts up to four products each.
+pub inline fn Modulus.divides(self, sum: Int) -> Bool {
+  // If it does, this product is the quotient, which is small.
+  u64.wrap(sum) *% @inverse +% (1 << 32) < (1 << 33)
+}
+
+pub inline fn Modulus.add(self, a: Residue, b: Residue) -> Residue {
+  sum = u64(a + b)
+  Int(min(sum, sum -% u64(@prime)))
+}
