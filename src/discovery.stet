@@ -8,7 +8,7 @@ import ./geometry { Circle, Line, Point }
 import ./incidence
 import ./scene { Scene }
 import ./steps { Id, lies_on }
-import ./trials { Trial }
+import ./trials { Panel, Row, Trial, panel_size }
 
 data Incidence { point: Id, curve: Id }
 
@@ -114,25 +114,40 @@ fn promising(scene: Scene, hits: [Incidence], seed: u64) -> List<Conjecture> {
 }
 
 fn survivors(candidates: [Conjecture], trials: [Trial]) -> List<Conjecture> {
-  claim every found in result {
+  tested claim every found in result {
     candidates.has(found) and trials.all(trial => trial.passes(found))
   }
 
-  claim every candidate in candidates {
+  tested claim every candidate in candidates {
     if trials.all(trial => trial.passes(candidate)) { result.has(candidate) }
   }
 
   claim every i in 1..result.size { result[i - 1].complexity() <= result[i].complexity() }
 
-  var passed =
-    parallel.filter(candidates, conjecture => trials.all(trial => trial.passes(conjecture)))
+  most_steps = candidates.map(candidate => candidate.steps.size).max() else 0
+  var has_passed = List.filled(candidates.size, true)
+  for several in trials.chunks(panel_size) {
+    panel = Panel(several, most_steps)
+    has_passed.parallel_chunks(256, (first, edit verdicts) => {
+      var rows = List<Row>()
+      for i, edit verdict in verdicts {
+        verdict = verdict and panel.passes(candidates[first + i], edit rows)
+      }
+    })
+  }
+
+  var passed = List<Conjecture>()
+  for i, candidate in candidates {
+    if has_passed[i] { passed.push(candidate) }
+  }
+
   passed.sort_by(conjecture => conjecture.complexity())
   passed
 }
 
 pub fn discover(scene: Scene, trials: [Trial], seed: u64) -> Discovery {
-  claim every found in result.findings { not is_circular(found) }
-  claim every found in result.findings { trials.all(trial => trial.passes(found)) }
+  tested claim every found in result.findings { not is_circular(found) }
+  tested claim every found in result.findings { trials.all(trial => trial.passes(found)) }
   claim every i in 1..result.findings.size {
     result.findings[i - 1].step_count() <= result.findings[i].step_count()
   }

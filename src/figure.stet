@@ -51,7 +51,7 @@ fn called(word: Str) -> List<Construction> {
 
 // The search doesn't make free choices, and an incenter is only sound where `define` accepts it.
 fn can_be_allowed(construction: Construction) -> Bool {
-  construction is not :any_point | :any_on_line | :any_on_circle | :any_collinear | :incenter
+  not construction.makes_choice() and construction is not :incenter
 }
 
 fn is_name(word: Str) -> Bool {

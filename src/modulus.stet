@@ -2,10 +2,10 @@
 //
 // `fold` reduces a sum of products, but also multiplies it by a constant, which is -2^-64. If each
 // product is folded once, that's the same field under other labels, in which 1 is called `one`.
-import ./field { Field, Prime, Residue }
+import ./field { Field, Residue }
 
 pub data Modulus {
-  prime: Prime,
+  prime: Residue,
   inverse: u64,  // of the prime, modulo 2^64
   one: Residue,
 }
@@ -25,7 +25,7 @@ pub inline fn Modulus.fold(self, sum: Int) -> Residue {
   // This is the multiple of the prime whose low 64 bits are the sum's. We want its high bits, and
   // adding 2^33 keeps them from coming out one too low.
   multiple = u64.wrap(sum) *% @inverse +% (1 << 33)
-  Int(((multiple >> 32) * u64(@prime)) >> 32)
+  narrow(Int((multiple >> 32) * (u64(@prime) & 0xffff_ffff)) >> 32)
 }
 
 // Says whether the prime divides a sum that adds and subtracts up to four products each.
@@ -38,3 +38,7 @@ pub inline fn Modulus.add(self, a: Residue, b: Residue) -> Residue {
   sum = u64(a + b)
   Int(min(sum, sum -% u64(@prime)))
 }
+
+// Changes nothing. But it takes exactly this mask to show the vectorizer that it can use a 32-bit
+// multiplication, which is three times as fast as a 64-bit one.
+pub inline fn narrow(residue: Residue) -> Residue { residue & 0xffff_ffff }

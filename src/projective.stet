@@ -3,7 +3,7 @@
 // Nothing here branches on a number, so the same text also runs in the lanes of a vector.
 import ./field { Residue }
 import ./modulus { Modulus }
-import ./steps { Construction, Shape }
+import ./steps { Construction, Id, Shape, Step }
 
 // The point (x / z, y / z), or the curve of those (X, Y) where w(X² + Y²) + xX + yY + z = 0. Only a
 // circle has a w that isn't zero. Multiplying all four by one number changes nothing, so the
@@ -140,6 +140,15 @@ inline fn second(
   axis: Coordinates,
 ) -> Made {
   made(approach(m, p, axis, 2), is_on(m, p, first) & is_on(m, p, other) & is_off(m, p, axis))
+}
+
+// Returns where a step's formula finds its operands. A free choice expects a random point at its
+// own id. However a circle was made, its last input is on it.
+pub inline fn operands(step: Step, id: Id, step_at: fn(Id) -> Step) -> [Id; 3] {
+  if not step.construction.makes_choice() { return step.slots }
+  [first, second, _] = step.slots
+  if step.construction is not :any_on_circle { return [first, second, id] }
+  [first, step_at(first).inputs().last() else panic("a circle has inputs"), id]
 }
 
 // Calls `apply` with a construction's formula, so that a loop over lanes has no `match` inside it.

@@ -1,4 +1,5 @@
 // Construction steps, and how to carry them out on a random figure.
+import arrays
 import random { Rng }
 import ./field { Field }
 import ./geometry { Circle, Line, Point }
@@ -37,15 +38,20 @@ pub fn Construction.can_swap(self, first: Int, second: Int) -> Bool {
   @inputs[first] == @inputs[second] and self is not :reflect_in_point | :circle_around
 }
 
+pub fn Construction.makes_choice(self) -> Bool {
+  self is :any_point | :any_on_line | :any_on_circle | :any_collinear
+}
+
 // An object's position in a list of steps.
 pub type Id = u32
 
-pub type Step { pub readonly construction: Construction, slots: [Id; 3] }
+// The slots hold the inputs, and any that are left over repeat the first.
+pub type Step { pub readonly construction: Construction, pub readonly slots: [Id; 3] }
 
 pub fn Step.new(construction: Construction, inputs: [Id]) -> Step {
   require inputs.size == construction.inputs.size
 
-  var slots: [Id; 3] = [0; 3]
+  var slots: [Id; 3] = [inputs.first() else 0; 3]
   for position, input in inputs { slots[position] = input }
   Step { construction, slots }
 }
@@ -54,9 +60,8 @@ pub fn Step.inputs(self) -> [Id] { @slots[..@construction.inputs.size] }
 pub fn Step.kind(self) -> Kind { @construction.output }
 
 pub fn Step.with_inputs(self, renumber: fn(Id) -> Id) -> Step {
-  var slots = @slots
-  for position, input in @inputs() { slots[position] = renumber(input) }
-  Step { construction: @construction, slots }
+  if @construction is :any_point { return self }
+  Step { construction: @construction, slots: arrays.map(@slots, renumber) }
 }
 
 fn Shape.as_point(self) -> Point {

@@ -1,3 +1,4 @@
+import ./figure
 import ./samples { medians, stated }
 
 fn trial(seed: u64) -> Trial {
@@ -20,16 +21,82 @@ test "a degenerate figure doesn't pass" (seed: u64) {
   expect not trial(seed).passes(stated("points A B\nM = midpoint A B\nk = circle A M B", "A", "k"))
 }
 
-test "what's only true modulo one prime fails a trial with another" {
-  // X0 is 1,073,741,783 times as far from A as B is, so modulo that prime it's A.
-  prime = 1_073_741_783
+const lucky_prime = 1_073_741_783
+
+fn lucky_trial() -> Trial {
+  Trial { field: Field.of(lucky_prime) else panic("it's a prime"), seed: 1 }
+}
+
+// X0 is 1,073,741,783 times as far from A as B is, so modulo that prime it's A.
+fn true_modulo_one_prime() -> Conjecture {
   var text = "points A B C\nl = line A C\nminus = reflect B A\n", previous = "B"
   for bit in reverse 0..29 {
-    text.add("X{bit} = reflect {if (prime >> bit) % 2 == 1 { "minus" } else { "A" }} {previous}\n")
+    mirrored = if (lucky_prime >> bit) % 2 == 1 { "minus" } else { "A" }
+    text.add("X{bit} = reflect {mirrored} {previous}\n")
     previous = "X{bit}"
   }
 
-  conjecture = stated(text, "X0", "l")
-  expect Trial { field: Field.of(prime) else panic("it's a prime"), seed: 1 }.passes(conjecture)
-  expect not trial(1).passes(conjecture)
+  stated(text, "X0", "l")
+}
+
+test "what's only true modulo one prime fails a trial with another" {
+  expect lucky_trial().passes(true_modulo_one_prime())
+  expect not trial(1).passes(true_modulo_one_prime())
+}
+
+const every_construction = """
+  points A B C
+  I = incenter A B C
+  k = circle A B C
+  c = line A B
+  P = on k
+  Q = on c
+  R = on A B
+  j = circle_around I A
+  i = diameter A Q
+  S = on j
+  T = on i
+  O = center k
+  M = midpoint A B
+  N = reflect A M
+  F = foot O c
+  G = reflect C c
+  b = perpendicular_bisector A B
+  h = perpendicular C c
+  d = parallel C c
+  t = tangent A k
+  X = intersect t b
+  U = second A c j
+  V = second A k j
+  e = line G C
+  flat = circle A Q R
+  W = on flat
+  """
+
+test "a panel agrees with its trials, and they agree with figures that are drawn plainly" {
+  described = figure.parse(every_construction)
+  trials = List.filled_by(each(1, 3, panel_size), seed => trial(u64(seed)))
+  panel = Panel(trials, described.steps.size)
+  var rows = List<Row>(), passed = 0
+  for point, a in described.steps {
+    for curve, b in described.steps {
+      if a.kind() is not :point or b.kind() is :point { continue }
+      conjecture = Conjecture.extract(described.steps, u32(point), u32(curve), _ => none)
+      expected = trials[0].passes_when_redrawn(conjecture)
+      expect trials[0].passes(conjecture) == expected
+      expect panel.passes(conjecture, edit rows) == expected
+      passed += Int(expected)
+    }
+  }
+
+  expect passed > 30
+}
+
+test "a panel fails a conjecture that any one of its trials fails" {
+  var trials = List.filled(panel_size, lucky_trial())
+  conjecture = true_modulo_one_prime()
+  var rows = List<Row>()
+  expect Panel(trials, conjecture.steps.size).passes(conjecture, edit rows)
+  trials[each(0..panel_size)] = trial(1)
+  expect not Panel(trials, conjecture.steps.size).passes(conjecture, edit rows)
 }
