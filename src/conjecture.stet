@@ -3,10 +3,52 @@ import ./steps { Construction, Id, Step }
 
 // It stands on its own: its ids are positions in its own steps.
 pub data Conjecture {
-  steps: List<Step>,
-  origins: List<Id?>,  // each object's id in the scene, unless generalizing has changed it
-  point: Id,
-  curve: Id,
+  steps: List<Step> = [],
+  origins: List<Id?> = [],  // each object's id in the scene, unless generalizing has changed it
+  point: Id = 0,
+  curve: Id = 0,
+}
+
+// Picks out the steps that some goals need, each after its inputs, and numbers them from 0. It
+// keeps its buffers from one use to the next.
+pub type Extractor {
+  pub readonly steps: List<Step> = [],
+  pub readonly ids: List<Id> = [],  // the id that each of those steps had
+  // For each hash, the position of the latest id that has it. Stale ones are never cleared, since
+  // `ids` shows which they are.
+  latest: [Id; hashes] = [0; hashes],
+}
+
+const hashes = 1024
+
+pub fn Extractor.new() -> Extractor { Extractor {} }
+
+pub fn Extractor.clear(edit self) {
+  @steps.clear()
+  @ids.clear()
+}
+
+// Returns an id's new number, if its step has been picked.
+pub inline fn Extractor.position(self, id: Id) -> Id? {
+  guess = @latest[id % hashes]
+  found = try @ids.get(guess)
+  if found == id { return guess }
+  if found % hashes != id % hashes { return none }
+  u32(try @ids.find(id))
+}
+
+// Picks a step and all that's used to define it, and returns its new number.
+pub inline fn Extractor.pick(edit self, from: [Step], id: Id) -> Id {
+  @position(id) else @pick_new(from, id)
+}
+
+fn Extractor.pick_new(edit self, from: [Step], id: Id) -> Id {
+  step = from[id].with_inputs(input => @pick(from, input))
+  position = u32(@ids.size)
+  @latest[id % hashes] = position
+  @ids.push(id)
+  @steps.push(step)
+  position
 }
 
 // Returns the ids of the goals and of all that's used to define them, each after its inputs.
@@ -61,7 +103,11 @@ pub spec fn is_used_to_define(steps: [Step], used: Int, id: Int) -> Bool {
 
 // Says whether the curve was used to define the point, or was itself drawn through the point.
 pub fn Conjecture.is_by_definition(self) -> Bool {
-  claim result == (is_used_to_define(@steps, @curve, @point) or @steps[@curve].inputs().has(@point))
+  tested claim result
+    == (is_used_to_define(@steps, @curve, @point) or @steps[@curve].inputs().has(@point))
+
+  if @steps[@curve].inputs().has(@point) { return true }
+  if not @steps.any(step => step.slots.has(@curve)) { return false }
 
   var uses_curve = List<Bool>()
   for id, step in @steps {
@@ -71,7 +117,7 @@ pub fn Conjecture.is_by_definition(self) -> Bool {
     uses_curve.push(step.inputs().any(input => input == @curve or uses_curve[input]))
   }
 
-  uses_curve[@point] or @steps[@curve].inputs().has(@point)
+  uses_curve[@point]
 }
 
 // Says whether the conjecture is no surprise: it holds by definition, or it's routine.

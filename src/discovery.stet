@@ -3,7 +3,7 @@ import parallel
 import random { Rng }
 import ./canonical { canonical_form }
 import ./conjecture { Conjecture, is_used_to_define }
-import ./generalizing { generalize }
+import ./generalizing { Sketch }
 import ./geometry { Circle, Line, Point }
 import ./incidence
 import ./scene { Scene }
@@ -66,26 +66,27 @@ spec fn is_circular(conjecture: Conjecture) -> Bool {
   is_used_to_define(conjecture.steps, conjecture.curve, conjecture.point)
 }
 
-// Returns what a hit says, in its most general form, unless that's no surprise.
-fn conjecture_from(scene: Scene, hit: Incidence, edit rng: Rng) -> Conjecture? {
-  claim if result is some(found) { not is_circular(found) }
+// Leaves what a hit says in the sketch, in its most general form. Returns false if it's no
+// surprise.
+fn is_promising(scene: Scene, hit: Incidence, edit sketch: Sketch, edit rng: Rng) -> Bool {
+  tested claim if result { not is_circular(sketch.conjecture) }
 
-  if is_immediate(scene, hit) { return none }
-  special = Conjecture.extract(scene.steps, hit.point, hit.curve, id => id)
-  if special.is_obvious() { return none }
-  general = generalize(special, scene, edit rng)
-  if general.is_obvious() { none } else { general }
+  if is_immediate(scene, hit) { return false }
+  sketch.load(scene, hit.point, hit.curve)
+  if sketch.conjecture.is_obvious() { return false }
+  sketch.generalize(scene, edit rng)
+  not sketch.conjecture.is_obvious()
 }
 
 // The split is fixed, so the result doesn't depend on the number of cores.
 const parallel_parts = 64
+const hits_per_batch = 256
 
 // Keeps the first of the conjectures that say the same thing.
 type Shortlist { by_form: Map<Conjecture, Conjecture> = Map() }
-  claim every _, found in @by_form { not is_circular(found) }
+  tested claim every _, found in @by_form { not is_circular(found) }
 
-fn Shortlist.consider(edit self, scene: Scene, hit: Incidence, edit rng: Rng) {
-  conjecture = conjecture_from(scene, hit, edit rng) else return
+fn Shortlist.add(edit self, conjecture: Conjecture) {
   form = canonical_form(conjecture)
   if not @by_form.has(form) { @by_form[form] = conjecture }
 }
@@ -97,15 +98,17 @@ fn Shortlist.merge(edit self, later: Shortlist) {
 }
 
 fn promising(scene: Scene, hits: [Incidence], seed: u64) -> List<Conjecture> {
-  claim every found in result { not is_circular(found) }
+  tested claim every found in result { not is_circular(found) }
 
   shortlist = parallel.fold(
-    hits.size,
+    hits.size.ceil_div(hits_per_batch),
     parallel_parts,
     Shortlist {},
-    (edit part, index) => {
-      var rng = random.stream(seed, index)
-      part.consider(scene, hits[index], edit rng)
+    (edit part, batch) => {
+      var sketch = Sketch(scene.field), rng = random.stream(seed, batch)
+      for hit in hits.chunk_up_to(batch, hits_per_batch) {
+        if is_promising(scene, hit, edit sketch, edit rng) { part.add(sketch.conjecture) }
+      }
     },
     (edit part, take later) => part.merge(later),
   )

@@ -3,152 +3,359 @@
 // Many hits are special cases. What holds for the midpoint of BC may hold for any point on BC, or
 // for any point at all. So we loosen each object in turn, and keep the change if the hit survives
 // it. That's judged on one random figure, but the result still has to pass its trials.
+//
+// Most loosenings fail, and one pass of calculus finds those. If the point stays on the curve while
+// an object moves, then the curve's equation at the point has a slope of zero in that direction. So
+// we only redraw the figure for the loosenings that the object's gradient allows.
 import random { Rng }
-import ./conjecture { Conjecture, construction_order }
+import ./conjecture { Conjecture, Extractor }
 import ./field { Field }
+import ./gradients { attached, lift, pass_back, polar }
+import ./modulus { Modulus }
+import ./projective { Coordinates, cross, dot, is_on, random_point, with_formula }
 import ./scene { Scene }
-import ./steps { Construction, Id, Shape, Step, lies_on }
+import ./steps { Construction, Id, Step }
 
-// A conjecture on one figure, while it's being changed. Ids stay put: new free points go at the
-// end, and steps that are no longer needed only leave `order`.
-type Sketch {
+// What we know about an object of the sketch.
+data Object {
+  shape: Coordinates,
+  base: Coordinates = Coordinates {},  // for a point that's chosen on a curve: see `attached`
+}
+
+data Sensitivity {
+  gradient: Coordinates = Coordinates {},
+  users: Int = 0,
+  is_only_crossed: Bool = true,  // Its users are all `line` or `intersect`.
+}
+
+// A conjecture on one figure, while it's being changed. One sketch serves for many hits in turn.
+pub type Sketch {
   field: Field,
-  steps: List<Step>,
-  shapes: List<Shape>,
-  origins: List<Id?>,
-  order: List<Id>,
-  point: Id,
-  curve: Id,
+  modulus: Modulus,
+  pub readonly conjecture: Conjecture = Conjecture {},
+  objects: List<Object> = [],
+  sensitivities: List<Sensitivity> = [],
+  turns: List<Id> = [],  // the objects that are still to be loosened, last first
+  // The rest are scratch space.
+  extractor: Extractor = Extractor(),
+  redrawn: List<Object> = [],
+  moves: List<Bool> = [],
+  touching: List<Id> = [],
+  origins: List<Id?> = [],
 }
 
-// A freer way to make an object. The inputs that aren't given are new free points.
-data Loosening { construction: Construction, given: List<Id> }
+pub fn Sketch.new(field: Field) -> Sketch { Sketch { field, modulus: Modulus(field) } }
 
-// Returns the objects that this one is used to define, in order.
-fn Sketch.dependents(self, id: Id) -> List<Id> {
-  var found = List<Id>()
-  for other in @order {
-    if @steps[other].inputs().any(input => input == id or found.has(input)) { found.push(other) }
+// Starts again, with just the steps of the scene that a point and a curve need.
+pub fn Sketch.load(edit self, scene: Scene, point: Id, curve: Id) {
+  @extractor.clear()
+  @conjecture.point = @extractor.pick(scene.steps, point)
+  @conjecture.curve = @extractor.pick(scene.steps, curve)
+  @conjecture.steps.clear()
+  @conjecture.steps.extend(@extractor.steps)
+  @conjecture.origins.clear()
+  for id in @extractor.ids { @conjecture.origins.push(id) }
+}
+
+// Returns the object that a step makes when it chooses this point.
+fn chosen(m: Modulus, step: Step, objects: [Object], base: Coordinates) -> Object {
+  [a, b, _] = step.slots
+  match step.construction {
+    :any_on_line | :any_on_circle => Object { shape: attached(m, objects[a].shape, base), base }
+    :any_collinear => Object {
+      shape: attached(m, cross(m, objects[a].shape, objects[b].shape), base),
+      base,
+    }
+    else => Object { shape: base }
   }
-
-  found
 }
 
-// Returns the ways to loosen an object, freest first. It can only be tied to what doesn't move with
-// it.
-fn Sketch.loosenings(self, id: Id, dependents: [Id]) -> List<Loosening> {
-  touching = @order.filter(other => {
-    not dependents.has(other)
-      and (lies_on(@field, @shapes[id], @shapes[other])
-        or lies_on(@field, @shapes[other], @shapes[id]))
-  })
-
-  match @steps[id].kind() {
-    :point => @point_loosenings(@steps[id], touching)
-    :line => curve_loosenings(:line, touching)
-    :circle => curve_loosenings(:circle, touching)
-  }
-}
-
-fn Sketch.point_loosenings(self, step: Step, curves: [Id]) -> List<Loosening> {
-  if step.construction is :any_point { return [] }
-  var found: List<Loosening> = [Loosening { construction: :any_point, given: [] }]
-  if step.construction is :any_on_line | :any_on_circle | :any_collinear { return found }
-
-  for curve in curves {
-    construction: Construction = if @steps[curve].kind() is :line {
-      :any_on_line
-    } else {
-      :any_on_circle
+// Gradients need each shape exactly as its formula makes it, and not just a multiple of that.
+fn Sketch.draw_as_in(edit self, scene: Scene) {
+  m = @modulus
+  @objects.clear()
+  for id, step in @conjecture.steps {
+    if step.construction.makes_choice() or step.construction is :incenter {
+      origin = @conjecture.origins[id] else panic("it's from the scene")
+      @objects.push(chosen(m, step, @objects, Coordinates.of(scene.shapes[origin])))
+      continue
     }
 
-    found.push(Loosening { construction, given: [curve] })
-  }
+    [a, b, c] = step.slots
+    shape = with_formula(step.construction, formula => {
+      formula(m, @objects[a].shape, @objects[b].shape, @objects[c].shape).shape
+    })
 
-  if step.construction is :midpoint | :reflect_in_point {
-    found.push(Loosening { construction: :any_collinear, given: step.inputs() })
+    @objects.push(Object { shape })
   }
-
-  found
 }
 
-// A looser line goes through at most one of the same points, and a looser circle at most two.
-fn curve_loosenings(construction: Construction, points: [Id]) -> List<Loosening> {
-  var found: List<Loosening> = [Loosening { construction, given: [] }]
-  for point in points { found.push(Loosening { construction, given: [point] }) }
-  if construction is :circle {
-    for index, first in points {
-      for second in points[index + 1..] {
-        found.push(Loosening { construction, given: [first, second] })
+// Finds the gradient, with respect to each object, of the curve's equation at the point.
+fn Sketch.differentiate(edit self) {
+  m = @modulus
+  objects = @objects[..]
+  @sensitivities.clear()
+  @sensitivities.grow_to(objects.size, Sensitivity {})
+  edit found = @sensitivities[..]
+  point = objects[@conjecture.point].shape
+  found[@conjecture.point].gradient = polar(m, objects[@conjecture.curve].shape, point)
+  found[@conjecture.curve].gradient = lift(m, point)
+
+  for id, step in reverse @conjecture.steps {
+    if step.construction is :any_point { continue }
+    [a, b, c] = step.slots
+    third = if step.construction.makes_choice() { objects[id].base } else { objects[c].shape }
+    g = copy found[id].gradient
+    pass_back(
+      m,
+      step.construction,
+      objects[a].shape,
+      objects[b].shape,
+      third,
+      g,
+      (position, share) => {
+        edit input = found[step.slots[position]]
+        input.users += 1
+        input.is_only_crossed &= step.construction is :line | :intersect
+        input.gradient.x = m.add(input.gradient.x, share.x)
+        input.gradient.y = m.add(input.gradient.y, share.y)
+        input.gradient.z = m.add(input.gradient.z, share.z)
+        if share.w != 0 { input.gradient.w = m.add(input.gradient.w, share.w) }
+      },
+    )
+  }
+}
+
+// Marks an object and all that it's used to define.
+fn Sketch.mark_dependents(edit self, id: Id) {
+  steps = @conjecture.steps[..]
+  @moves.clear()
+  @moves.grow_to(steps.size, false)
+  edit moves = @moves[..]
+  moves[id] = true
+  for other in id + 1..steps.size {
+    [a, b, c] = steps[other].slots
+    moves[other] = moves[a] | moves[b] | moves[c]
+  }
+}
+
+// Draws the marked objects again, from `first` on. Says whether the point is still on the curve.
+fn Sketch.redraw(edit self, first: Id, edit rng: Rng) -> Bool {
+  m = @modulus
+  steps = @conjecture.steps[..]
+  edit objects = @redrawn[..]
+  for id in first..@moves.size {
+    if not @moves[id] { continue }
+    step = steps[id]
+    is_choice = step.construction.makes_choice()
+    if is_choice { objects[id].shape = random_point(@field, edit rng) }
+    [a, b, c] = projective.operands(step, u32(id), input => steps[input])
+    made = with_formula(step.construction, formula => {
+      formula(m, objects[a].shape, objects[b].shape, objects[c].shape)
+    })
+
+    if not made.is_sound { return false }
+    if is_choice {
+      objects[id] = chosen(m, step, objects, made.shape)
+    } else {
+      objects[id].shape = made.shape
+    }
+  }
+
+  is_on(m, objects[@conjecture.point].shape, objects[@conjecture.curve].shape)
+}
+
+// Makes the redrawn figure the sketch's own, with just the steps that the extractor has picked.
+fn Sketch.adopt(edit self, point: Id, curve: Id) {
+  swap(edit @origins, edit @conjecture.origins)
+  @conjecture.origins.clear()
+  @objects.clear()
+  for id in @extractor.ids {
+    @conjecture.origins.push(if id < @moves.size and not @moves[id] { @origins[id] } else { none })
+    @objects.push(@redrawn[id])
+  }
+
+  @conjecture.steps.clear()
+  @conjecture.steps.extend(@extractor.steps)
+  (@conjecture.point, @conjecture.curve) = (point, curve)
+
+  var kept = 0
+  for i in 0..@turns.size {
+    @turns[kept] = @extractor.position(@turns[i]) else continue
+    kept += 1
+  }
+
+  @turns.truncate(kept)
+  if kept > 0 { @differentiate() }
+}
+
+// Makes an object in a freer way, if the hit survives that, and says whether it does. The inputs
+// that aren't given are new free points.
+fn Sketch.loosen(
+  edit self,
+  id: Id,
+  construction: Construction,
+  given: [Id],
+  edit rng: Rng,
+) -> Bool {
+  // It can only be tied to what doesn't move with it.
+  @mark_dependents(id)
+  if given.any(input => @moves[input]) { return false }
+
+  size = @conjecture.steps.size
+  earlier = copy @conjecture.steps[id]
+  @redrawn.clear()
+  @redrawn.extend(@objects)
+  var inputs: [Id; 3] = [0; 3]
+  for position in 0..construction.inputs.size {
+    if position < given.size {
+      inputs[position] = given[position]
+    } else {
+      inputs[position] = u32(@redrawn.size)
+      @redrawn.push(Object { shape: random_point(@field, edit rng) })
+      @conjecture.steps.push(Step(:any_point, []))
+    }
+  }
+
+  @conjecture.steps[id] = Step(construction, inputs[..construction.inputs.size])
+  survives = @redraw(id, edit rng)
+  if survives {
+    @extractor.clear()
+    point = @extractor.pick(@conjecture.steps, @conjecture.point)
+    curve = @extractor.pick(@conjecture.steps, @conjecture.curve)
+
+    // Swapping a free point for a new one would gain nothing, and would lose the coach's names.
+    only_renames = construction == earlier.construction
+      and @extractor.steps.size == size
+      and free_points(@extractor.steps) == free_points(@conjecture.steps[..size])
+
+    if not only_renames {
+      @adopt(point, curve)
+      return true
+    }
+  }
+
+  @conjecture.steps.truncate(size)
+  @conjecture.steps[id] = earlier
+  survives
+}
+
+fn free_points(steps: [Step]) -> Int { steps.count(step => step.construction is :any_point) }
+
+fn Sensitivity.is_flat(self) -> Bool { (@gradient.x | @gradient.y | @gradient.z) == 0 }
+
+// If a point is only joined to one other, it can only slide along that line, which moves with it.
+// The same goes for a line that's only crossed with one other.
+fn Sensitivity.is_pinned(self) -> Bool { (@users == 1) & @is_only_crossed & (not @is_flat()) }
+
+// These three try an object's loosenings, freest first, until one survives.
+
+fn Sketch.loosen_point(edit self, id: Id, edit rng: Rng) {
+  m = @modulus
+  step = copy @conjecture.steps[id]
+  found = copy @sensitivities[id]
+  if found.is_flat() and @loosen(id, :any_point, [], edit rng) { return }
+  if step.construction.makes_choice() { return }
+
+  // The gradient is the line along which the point can start to move. A curve has to touch that.
+  g = found.gradient
+  if not found.is_pinned() {
+    p = copy @objects[id].shape
+    (for_x, for_y) = (m.fold(p.z * g.y), m.fold(-(p.z * g.x)))
+    for_w = m.fold(2 * (p.x * g.y - p.y * g.x))
+    for other in 0..@objects.size {
+      curve = copy @objects[other].shape
+      if not m.divides(curve.x * for_x + curve.y * for_y + curve.w * for_w) { continue }
+      construction: Construction = match @conjecture.steps[other].kind() {
+        :point => continue
+        :line => :any_on_line
+        :circle => :any_on_circle
+      }
+
+      if is_on(m, p, curve) and @loosen(id, construction, [u32(other)], edit rng) { return }
+    }
+  }
+
+  if step.construction is :midpoint | :reflect_in_point
+      and m.divides(dot(g, @objects[step.slots[0]].shape)) {
+    _ = @loosen(id, :any_collinear, step.inputs(), edit rng)
+  }
+}
+
+// A looser line goes through at most one of the same points. Its gradient is the point about which
+// it can start to turn.
+fn Sketch.loosen_line(edit self, id: Id, edit rng: Rng) {
+  m = @modulus
+  found = copy @sensitivities[id]
+  if found.is_pinned() or (found.is_flat() and @loosen(id, :line, [], edit rng)) { return }
+
+  g = found.gradient
+  for other in 0..@objects.size {
+    p = copy @objects[other].shape
+    if m.divides(g.x * p.z - g.z * p.x)
+        and @conjecture.steps[other].kind() is :point
+        and is_on(m, p, @objects[id].shape)
+        and @loosen(id, :line, [u32(other)], edit rng) {
+      return
+    }
+  }
+}
+
+// A looser circle goes through at most two of the same points. Its gradient, read as a point, has
+// to be the one, or on the line through the two.
+fn Sketch.loosen_circle(edit self, id: Id, edit rng: Rng) {
+  m = @modulus
+  g = copy @sensitivities[id].gradient
+  if @sensitivities[id].is_flat() and @loosen(id, :circle, [], edit rng) { return }
+
+  @touching.clear()
+  for other, step in @conjecture.steps {
+    if (step.kind() is :point) & is_on(m, @objects[other].shape, @objects[id].shape) {
+      @touching.push(u32(other))
+    }
+  }
+
+  for i in 0..@touching.size {
+    point = copy @touching[i]
+    p = copy @objects[point].shape
+    if m.divides(g.x * p.z - g.z * p.x) and @loosen(id, :circle, [point], edit rng) { return }
+  }
+
+  for i in 0..@touching.size {
+    line = cross(m, g, @objects[@touching[i]].shape)
+    for j in i + 1..@touching.size {
+      pair = [@touching[i], @touching[j]]
+      if m.divides(dot(line, @objects[pair[1]].shape)) and @loosen(id, :circle, pair, edit rng) {
+        return
       }
     }
   }
-
-  found
 }
 
-// Returns the changed sketch, if the point is still on the curve there.
-fn Sketch.loosened(self, id: Id, dependents: [Id], loosening: Loosening, edit rng: Rng) -> Sketch? {
-  free_point = Step(:any_point, [])
-  var shapes = copy @shapes, inputs = copy loosening.given
-  while inputs.size < loosening.construction.inputs.size {
-    inputs.push(u32(shapes.size))
-    shapes.push(try free_point.construct(@field, shapes, edit rng))
-  }
-
-  step = Step(loosening.construction, inputs)
-  shapes[id] = try step.construct(@field, shapes, edit rng)
-  for other in dependents {
-    shapes[other] = try @steps[other].construct(@field, shapes, edit rng)
-  }
-
-  if not lies_on(@field, shapes[@point], shapes[@curve]) { return none }
-
-  var steps = copy @steps, origins = copy @origins
-  steps[id] = step
-  steps.grow_to(shapes.size, free_point)
-  origins[id] = none
-  for other in dependents { origins[other] = none }
-  origins.grow_to(shapes.size, none)
-
-  order = construction_order(steps, [@point, @curve])
-  Sketch { field: @field, steps, shapes, origins, order, point: @point, curve: @curve }
-}
-
-fn Sketch.conjecture(self) -> Conjecture {
-  Conjecture.extract(@steps, @point, @curve, id => @origins[id])
-}
-
-// Swapping a free point for a new one would gain nothing, and would lose the coach's names.
-fn Sketch.only_renames(self, id: Id, earlier: Sketch) -> Bool {
-  @steps[id].construction == earlier.steps[id].construction
-    and @conjecture().complexity() == earlier.conjecture().complexity()
-}
-
-// `special` has to come straight from the scene. The result has no more steps than it has.
-pub fn generalize(special: Conjecture, scene: Scene, edit rng: Rng) -> Conjecture {
-  var sketch = Sketch {
-    field: scene.field,
-    steps: special.steps,
-    shapes: special.origins.map(origin => scene.shapes[origin else panic("it's from the scene")]),
-    origins: special.origins,
-    order: List.filled_by(special.steps.size, id => u32(id)),
-    point: special.point,
-    curve: special.curve,
-  }
-
+// The conjecture has to come straight from the scene. It ends with no more steps than it had.
+pub fn Sketch.generalize(edit self, scene: Scene, edit rng: Rng) {
   // Later objects go first, since loosening one of those can drop many steps at once. Curves wait
   // until the points are done, so that they don't get new free points where old ones would do.
-  turns = sketch.order.sorted_by(id => (special.steps[id].kind() is not :point, -Int(id)))
-  for id in turns {
-    if id == special.point or id == special.curve or not sketch.order.has(id) { continue }
-    dependents = sketch.dependents(id)
-    for loosening in sketch.loosenings(id, dependents) {
-      looser = sketch.loosened(id, dependents, loosening, edit rng) else continue
-      if not looser.only_renames(id, sketch) { sketch = looser }
-      break
+  @turns.clear()
+  @turns.grow_to(@conjecture.steps.size + 1, 0)
+  var count = 0
+  for wants_points in [false, true] {
+    for id, step in @conjecture.steps {
+      is_goal = (id == @conjecture.point) | (id == @conjecture.curve)
+      is_fixed = is_goal | (step.construction is :any_point)
+      @turns[count] = u32(id)
+      count += Int((not is_fixed) & ((step.kind() is :point) == wants_points))
     }
   }
 
-  sketch.conjecture()
+  @turns.truncate(count)
+  @draw_as_in(scene)
+  @differentiate()
+  while @turns.pop() is some(id) {
+    match @conjecture.steps[id].kind() {
+      :point => @loosen_point(id, edit rng)
+      :line => @loosen_line(id, edit rng)
+      :circle => @loosen_circle(id, edit rng)
+    }
+  }
 }

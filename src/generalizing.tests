@@ -1,14 +1,23 @@
+import arrays
 import ./figure
+import ./plain_generalizing { plain_generalize }
 import ./report
-import ./samples { medians, stated }
+import ./samples { any_figure, medians, stated }
 import ./scene { grow }
+import ./steps { lies_on }
 
 // Returns the general form of the conjecture, in words, without its heading.
 fn general(text: Str, point: Str, curve: Str, seed: u64) -> Text {
   described = figure.parse(text)
   var rng = random.new(seed)
   drawn = grow(described.steps, [], 0, edit rng)
-  words(generalize(stated(text, point, curve), drawn, edit rng), described.names)
+  special = stated(text, point, curve)
+  [point_id, curve_id] =
+    arrays.map([special.point, special.curve], id => special.origins[id] else 0)
+  var sketch = Sketch(drawn.field)
+  sketch.load(drawn, point_id, curve_id)
+  sketch.generalize(drawn, edit rng)
+  words(sketch.conjecture, described.names)
 }
 
 fn words(conjecture: Conjecture, names: [Text]) -> Text {
@@ -114,4 +123,22 @@ test "a circle that only has to pass through two points is loosened to that" (se
   )
 
   expect text.contains("Let k1 be the circle through A, B and P1.")
+}
+
+test "hits in generated figures are generalized as the plain version does" (seed: u64) {
+  var rng = random.new(seed)
+  described = any_figure(edit rng)
+  scene = grow(described.steps, described.allowed, 60, edit rng)
+  var sketch = Sketch(scene.field)
+  for point, p in scene.shapes {
+    for curve, k in scene.shapes {
+      if not lies_on(scene.field, p, k) { continue }
+      special = Conjecture.extract(scene.steps, u32(point), u32(curve), id => id)
+      sketch.load(scene, u32(point), u32(curve))
+      expect sketch.conjecture == special
+      if special.is_by_definition() { continue }
+      sketch.generalize(scene, edit rng)
+      expect sketch.conjecture == plain_generalize(special, scene, edit rng)
+    }
+  }
 }

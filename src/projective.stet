@@ -1,7 +1,8 @@
 // The constructions of ./geometry in homogeneous coordinates, where they need no inverses.
 //
 // Nothing here branches on a number, so the same text also runs in the lanes of a vector.
-import ./field { Residue }
+import random { Rng }
+import ./field { Field, Residue }
 import ./modulus { Modulus }
 import ./steps { Construction, Id, Shape, Step }
 
@@ -16,6 +17,10 @@ pub fn Coordinates.of(shape: Shape) -> Coordinates {
     :line(l) => Coordinates { x: l.a, y: l.b, z: l.c }
     :circle(k) => Coordinates { x: k.a, y: k.b, z: k.c, w: 1 }
   }
+}
+
+pub fn random_point(field: Field, edit rng: Rng) -> Coordinates {
+  Coordinates { x: field.random_residue(edit rng), y: field.random_residue(edit rng), z: 1 }
 }
 
 // Leaves out w.

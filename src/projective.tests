@@ -1,5 +1,3 @@
-import random
-import ./field { Field }
 import ./samples { every_step, tangled_figure }
 import ./steps { lies_on }
 

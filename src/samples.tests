@@ -2,7 +2,8 @@
 import random { Rng }
 import ./conjecture { Conjecture }
 import ./field { Field }
-import ./figure
+import ./figure { Figure }
+import ./scene { grow }
 import ./steps { Construction, Id, Shape, Step, draw }
 
 pub const medians = """
@@ -56,4 +57,29 @@ pub fn every_step(construction: Construction, steps: [Step]) -> List<Step> {
   }
 
   choices.map(inputs => Step(construction, inputs))
+}
+
+const starts = [
+  "points A B C",
+  "points A B C D",
+  "points A B C\na = line B C\nk = circle A B C\nI = incenter A B C\nD = foot I a",
+  "points A B C\nk = circle A B C\nD = on k\na = line A B\nE = on a\nF = on C D",
+  "points A B\nk = circle_around A B\nj = diameter A B\nP = on k\nQ = on j",
+]
+
+// Returns a valid figure, with some random steps after its start, that allows random constructions.
+pub fn any_figure(edit rng: Rng) -> Figure {
+  var made = figure.parse(starts[rng.below(starts.size)]) catch _ { panic("it's valid") }
+  searchable = Construction.all[Int(Construction.midpoint)..]
+  made.allowed = rng.sample(searchable, 2 + rng.below(searchable.size - 1))
+  for number in 0..rng.below(16) {
+    construction =
+      rng.choice(Construction.all[1..].filter(each => each is not :incenter)) else break
+    step = rng.choice(every_step(construction, made.steps)) else continue
+    _ = grow(made.steps + [step], [], 0, edit rng) catch _ { continue }
+    made.steps.push(step)
+    made.names.push(if number % 2 == 0 { "P{number}" } else { "ω".repeat(3 * number) })
+  }
+
+  made
 }

@@ -1,5 +1,4 @@
 // Construction steps, and how to carry them out on a random figure.
-import arrays
 import random { Rng }
 import ./field { Field }
 import ./geometry { Circle, Line, Point }
@@ -59,9 +58,11 @@ pub fn Step.new(construction: Construction, inputs: [Id]) -> Step {
 pub fn Step.inputs(self) -> [Id] { @slots[..@construction.inputs.size] }
 pub fn Step.kind(self) -> Kind { @construction.output }
 
-pub fn Step.with_inputs(self, renumber: fn(Id) -> Id) -> Step {
+pub inline fn Step.with_inputs(self, renumber: fn(Id) -> Id) -> Step {
   if @construction is :any_point { return self }
-  Step { construction: @construction, slots: arrays.map(@slots, renumber) }
+  first = renumber(@slots[0])
+  second = renumber(@slots[1])
+  Step { construction: @construction, slots: [first, second, renumber(@slots[2])] }
 }
 
 fn Shape.as_point(self) -> Point {

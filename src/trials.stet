@@ -18,7 +18,7 @@ pub fn Trial.random(edit rng: Rng) -> Trial {
 // The random point that a step uses if it makes a free choice.
 fn Trial.chance(self, id: Int) -> Coordinates {
   var rng = random.stream(@seed, 2 + id)
-  Coordinates.of(:point(geometry.random_point(@field, edit rng)))
+  projective.random_point(@field, edit rng)
 }
 
 // A random triangle's vertices, and then its incenter.
