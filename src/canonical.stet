@@ -1,74 +1,204 @@
 // Recognizes conjectures that differ only in their labels, and in the order of steps and inputs.
 //
 // Each object gets a color, which is a hash of its place in the conjecture, and the colors settle
-// every choice of order. The key is the reordered conjecture itself, and not a hash. So at worst a
-// repeat is missed, and different conjectures are never merged.
+// the order of each step's inputs. Conjectures are then compared step for step, and not by a hash.
+// So at worst a repeat is missed, and different conjectures are never merged.
+import arrays
 import ./conjecture { Conjecture }
-import ./steps { Step }
+import ./steps { Construction, Id, Step }
 
-pub fn canonical_form(conjecture: Conjecture) -> Conjecture {
-  colors = distinct_colors(conjecture)
-  reordered = conjecture.steps.map(step => with_sorted_inputs(step, colors))
-  Conjecture.extract(reordered, conjecture.point, conjecture.curve, _ => none)
+// How to put a step's inputs in order. Its bits say whether to swap the first two, then the last
+// two, and then the first two again.
+pub type Swaps = u8 where it < 8
+
+// What the colors need to know about a construction, for each of a step's three slots.
+data Layout {
+  roles: [u64; 3],      // Inputs that can be swapped have the same role.
+  weights: [u64; 3],    // a hash of the role, or zero if the slot has no input
+  can_swap: [Bool; 2],  // with the next
 }
 
-fn with_sorted_inputs(step: Step, colors: [u64]) -> Step {
-  var inputs = copy step.inputs()
-  for end in reverse 1..inputs.size {
-    for i in 0..end {
-      if step.construction.can_swap(i, i + 1) and colors[inputs[i]] > colors[inputs[i + 1]] {
-        inputs.swap(i, i + 1)
-      }
-    }
+fn Layout.of(construction: Construction) -> Layout {
+  count = construction.inputs.size
+  can_swap = arrays.map([0, 1], slot => slot + 1 < count and construction.can_swap(slot, slot + 1))
+  second: u64 = if can_swap[0] { 0 } else { 1 }
+  roles: [u64; 3] = [0, second, if can_swap[1] { second } else { 2 }]
+  weights = arrays.map([0, 1, 2], slot => if slot < count { mix(7, roles[slot]) | 1 } else { 0 })
+  Layout { roles, weights, can_swap }
+}
+
+const layouts: [Layout; Construction.all.size] =
+  arrays.filled_by(index => Layout.of(Construction.all[index]))
+
+fn mix(color: u64, other: u64) -> u64 { scramble(color *% 0x9e37_79b9_7f4a_7c15 +% other) }
+
+fn scramble(number: u64) -> u64 {
+  mixed = (number +% 1) *% 0xbf58_476d_1ce4_e5b9
+  mixed ^ (mixed >> 29)
+}
+
+// It keeps its buffers from one conjecture to the next.
+pub type Colorer { colors: List<u64> = [], from_users: List<u64> = [] }
+
+pub fn Colorer.new() -> Colorer { Colorer {} }
+
+// Finds each step's swaps, and returns a hash that conjectures which say the same have in common.
+pub fn Colorer.find_swaps(edit self, conjecture: Conjecture, edit swaps: List<Swaps>) -> u32 {
+  steps = conjecture.steps[..]
+  @colors.grow_to(steps.size, 0)
+  @from_users.grow_to(steps.size, 0)
+  edit colors = @colors[..steps.size]
+  edit from_users = @from_users[..steps.size]
+  total = color_quickly(steps, edit colors, edit from_users)
+  hash = u32(mix(total, colors[conjecture.point]) >> 32)
+
+  // If any two objects have one color, then so do two inputs of some step.
+  swaps.grow_to(steps.size, 0)
+  swaps.truncate(steps.size)
+  if not sort_inputs(steps, colors, edit swaps) {
+    color_distinctly(steps, edit colors, edit from_users)
+    _ = sort_inputs(steps, colors, edit swaps)
   }
 
-  Step(step.construction, inputs)
+  hash
 }
 
-fn distinct_colors(conjecture: Conjecture) -> List<u64> {
-  var colors = conjecture.steps.map(step => mix(0, u64(Int(step.construction))))
+// This is one `spread`, with cheaper mixing and no branches. Returns the sum of the colors.
+fn color_quickly(steps: [Step], edit colors: [u64], edit from_users: [u64]) -> u64 {
+  require colors.size == steps.size, from_users.size == steps.size
+
+  for id, step in steps {
+    var sum = u64(Int(step.construction))
+    weights = layouts[Int(step.construction)].weights
+    for slot in 0..3 { sum +%= weights[slot] *% colors[step.slots[slot]] }
+    colors[id] = scramble(sum)
+    from_users[id] = 0
+  }
+
+  var total: u64 = 0
+  for id, step in reverse steps {
+    color = scramble(colors[id] +% from_users[id])
+    colors[id] = color
+    total +%= color
+    weights = layouts[Int(step.construction)].weights
+    for slot in 0..3 { from_users[step.slots[slot]] +%= weights[slot] *% color }
+  }
+
+  total
+}
+
+// Returns false if two inputs that can be swapped have the same color.
+fn sort_inputs(steps: [Step], colors: [u64], edit swaps: [Swaps]) -> Bool {
+  require swaps.size == steps.size
+
+  var has_tie = false
+  for id, step in steps {
+    [front, back] = layouts[Int(step.construction)].can_swap
+    [a, b, c] = arrays.map(step.slots, input => colors[input])
+    has_tie |= (front & (a == b)) | (back & (b == c)) | (front & back & (a == c))
+
+    // If all three can be swapped, this is a bubble sort.
+    first = front & (a > b)
+    middle = if first { a } else { b }
+    second = back & (middle > c)
+    third = front & back & (min(a, b) > c)
+    swaps[id] = u8(Int(first) + 2 * Int(second) + 4 * Int(third))
+  }
+
+  not has_tie
+}
+
+fn color_distinctly(steps: [Step], edit colors: [u64], edit from_users: [u64]) {
+  for id, step in steps { colors[id] = mix(0, u64(Int(step.construction))) }
 
   // In a symmetric conjecture, some objects can't be told apart. Singling out any one of them is as
   // good as another, and then the rest follow from it.
-  for _ in conjecture.steps {
-    spread(conjecture.steps, edit colors)
-    spread(conjecture.steps, edit colors)
-    tied = colors.filter(color => colors.count(other => other == color) > 1).min() else break
-    chosen = colors.find(tied) else panic("it's one of the colors")
-    colors[chosen] = mix(tied, 1)
+  for _ in steps {
+    spread(steps, edit colors, edit from_users)
+    spread(steps, edit colors, edit from_users)
+    chosen = lowest_tied(colors) else break
+    colors[chosen] = mix(colors[chosen], 1)
+  }
+}
+
+// Returns the first object with the lowest of the colors that are shared.
+simd fn lowest_tied(colors: [u64]) -> Int? {
+  var chosen: Int? = none
+  for id, color in colors {
+    var count = 0
+    for other in colors { count += Int(other == color) }
+    if count > 1 and (chosen is none or (chosen is some(best) and color < colors[best])) {
+      chosen = id
+    }
   }
 
-  colors
+  chosen
 }
 
 // Mixes each object's color with those of its inputs, and then with those of the steps that use it.
-fn spread(steps: [Step], edit colors: [u64]) {
+fn spread(steps: [Step], edit colors: [u64], edit from_users: [u64]) {
   for id, step in steps {
+    layout = layouts[Int(step.construction)]
     var from_inputs: u64 = 0
-    for position, input in step.inputs() {
-      from_inputs +%= mix(colors[input], role(step, position))
+    for slot in 0..3 {
+      from_inputs +%= mix(colors[step.slots[slot]], layout.roles[slot])
+        *% (layout.weights[slot] & 1)
     }
 
     colors[id] = mix(colors[id], from_inputs)
+    from_users[id] = 0
   }
 
-  var from_users = List.filled(steps.size, u64(0))
   for id, step in reverse steps {
-    colors[id] = mix(colors[id], from_users[id])
-    for position, input in step.inputs() {
-      from_users[input] +%= mix(colors[id], role(step, position))
+    layout = layouts[Int(step.construction)]
+    color = mix(colors[id], from_users[id])
+    colors[id] = color
+    for slot in 0..3 {
+      from_users[step.slots[slot]] +%= mix(color, layout.roles[slot]) *% (layout.weights[slot] & 1)
     }
   }
 }
 
-// Inputs that can be swapped have the same role.
-fn role(step: Step, position: Size) -> u64 {
-  var first = position
-  while first > 0 and step.construction.can_swap(first - 1, first) { first -= 1 }
-  u64(first)
-}
+// For each Swaps, the slot that each input comes from.
+const orders: [[u8; 3]; 8] = arrays.filled_by(swaps => {
+  var order: [u8; 3] = [0, 1, 2]
+  for bit, slot in [0, 1, 0] {
+    if (swaps >> bit) % 2 == 1 { order.swap(slot, slot + 1) }
+  }
 
-fn mix(color: u64, other: u64) -> u64 {
-  mixed = (color *% 0x9e37_79b9_7f4a_7c15 +% other +% 1) *% 0xbf58_476d_1ce4_e5b9
-  mixed ^ (mixed >> 29)
+  order
+})
+
+// Says whether two conjectures have the same steps, once their inputs are in order. Neither can
+// have a step that it doesn't need. `partners` is only scratch space.
+pub fn says_the_same(
+  first: Conjecture,
+  first_swaps: [Swaps],
+  second: Conjecture,
+  second_swaps: [Swaps],
+  edit partners: List<Id>,
+) -> Bool {
+  if first.steps.size != second.steps.size { return false }
+
+  // Going backward, we reach each object after something that uses it has found its partner.
+  unknown = u32(second.steps.size)
+  partners.clear()
+  partners.grow_to(first.steps.size, unknown)
+  partners[first.point] = second.point
+  partners[first.curve] = second.curve
+  for id, step in reverse first.steps {
+    partner = copy partners[id]
+    other = second.steps[partner]
+    if step.construction != other.construction { return false }
+    order = orders[first_swaps[id]]
+    other_order = orders[second_swaps[partner]]
+    for position in 0..step.construction.inputs.size {
+      edit known = partners[step.slots[order[position]]]
+      wanted = other.slots[other_order[position]]
+      if (known != unknown) & (known != wanted) { return false }
+      known = wanted
+    }
+  }
+
+  true
 }

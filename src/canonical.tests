@@ -1,5 +1,12 @@
 import random
-import ./samples { medians, stated }
+import ./generalizing { Sketch }
+import ./plain_canonical { canonical_form, with_sorted_inputs }
+import ./plain_generalizing { extract }
+import ./samples { any_figure, medians, stated }
+import ./scene { grow }
+import ./steps { lies_on }
+
+data Form { conjecture: Conjecture, swaps: List<Swaps> = [], hash: u32 = 0 }
 
 const nine_point_circle = """
   points A B C
@@ -18,24 +25,64 @@ fn shuffled(conjecture: Conjecture, seed: u64) -> Conjecture {
     with_sorted_inputs(step, List.filled_by(conjecture.steps.size, _ => rng.next()))
   })
 
-  Conjecture.extract(reordered, conjecture.point, conjecture.curve, id => id)
+  extract(reordered, conjecture.point, conjecture.curve, id => id)
+}
+
+fn Conjecture.form(self) -> Form {
+  var form = Form { conjecture: self }, colorer = Colorer()
+  form.hash = colorer.find_swaps(self, edit form.swaps)
+  form
+}
+
+fn are_same(first: Form, second: Form) -> Bool {
+  var partners = List<Id>()
+  first.hash == second.hash
+    and says_the_same(first.conjecture, first.swaps, second.conjecture, second.swaps, edit partners)
 }
 
 test "labels and order make no difference, even in a symmetric conjecture" (seed: u64) {
   for conjecture in [stated(medians, "G", "c"), stated(nine_point_circle, "H", "k")] {
-    expect canonical_form(shuffled(conjecture, seed)) == canonical_form(conjecture)
+    expect are_same(shuffled(conjecture, seed).form(), conjecture.form())
   }
 
-  expect canonical_form(stated("{medians}\nJ = intersect c a", "J", "b"))
-    == canonical_form(stated(medians, "G", "c"))
+  expect are_same(
+    stated("{medians}\nJ = intersect c a", "J", "b").form(),
+    stated(medians, "G", "c").form(),
+  )
 }
 
 test "inputs that can't be swapped keep conjectures apart" {
   text =
     "points A B C\nP = reflect A B\nQ = reflect B A\nk = circle_around A C\nj = circle_around C A"
   forms = [("P", "k"), ("Q", "k"), ("P", "j"), ("Q", "j")].map(((point, curve)) => {
-    canonical_form(stated(text, point, curve))
+    Form { ..stated(text, point, curve).form(), hash: 0 }
   })
 
-  expect Set.of(forms).size == 4
+  for i, first in forms {
+    for j, second in forms { expect are_same(first, second) == (i == j) }
+  }
+}
+
+test "the same conjectures are merged as in the plain version" (seed: u64) {
+  var rng = random.new(seed)
+  described = any_figure(edit rng)
+  scene = grow(described.steps, described.allowed, 30, edit rng)
+  var sketch = Sketch(scene.field), forms = List<(Form, Conjecture)>()
+  for point, p in scene.shapes {
+    for curve, k in scene.shapes {
+      if not lies_on(scene.field, p, k) or forms.size >= 80 { continue }
+      sketch.load(scene, u32(point), u32(curve))
+      if not sketch.conjecture.is_by_definition() { sketch.generalize(scene, edit rng) }
+      for conjecture in [sketch.conjecture, shuffled(sketch.conjecture, rng.next())] {
+        forms.push((conjecture.form(), canonical_form(conjecture)))
+      }
+    }
+  }
+
+  for (first, plain_first) in forms {
+    for (second, plain_second) in forms {
+      expect are_same(first, second) == (plain_first == plain_second)
+      expect are_same(Form { ..first, hash: second.hash }, second) == (plain_first == plain_second)
+    }
+  }
 }

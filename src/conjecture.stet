@@ -51,41 +51,6 @@ fn Extractor.pick_new(edit self, from: [Step], id: Id) -> Id {
   position
 }
 
-// Returns the ids of the goals and of all that's used to define them, each after its inputs.
-pub fn construction_order(steps: [Step], goals: [Id]) -> List<Id> {
-  var order = List<Id>(), pending = goals.reversed()
-  while pending.last() is some(id) {
-    if steps[id].inputs().first_where(input => not order.has(input)) is some(input) {
-      pending.push(input)
-    } else {
-      order.push_unique(id)
-      _ = pending.pop()
-    }
-  }
-
-  order
-}
-
-// Takes just the steps that the point and the curve need, and numbers them from 0.
-pub fn Conjecture.extract(
-  steps: [Step],
-  point: Id,
-  curve: Id,
-  origin: fn(Id) -> Id?,
-) -> Conjecture {
-  order = construction_order(steps, [point, curve])
-  Conjecture {
-    steps: order.map(id => steps[id].with_inputs(input => position(order, input))),
-    origins: order.map(origin),
-    point: position(order, point),
-    curve: position(order, curve),
-  }
-}
-
-fn position(order: [Id], id: Id) -> Id {
-  u32(order.find(id) else panic("the order has every input"))
-}
-
 // Free points aren't counted as steps.
 pub fn Conjecture.step_count(self) -> Size { @steps.count(step => not step.inputs().is_empty()) }
 

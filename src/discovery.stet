@@ -1,19 +1,20 @@
 // Turns a scene's incidences into findings: conjectures that have survived every trial.
 import parallel
 import random { Rng }
-import ./canonical { canonical_form }
 import ./conjecture { Conjecture, is_used_to_define }
 import ./generalizing { Sketch }
 import ./geometry { Circle, Line, Point }
 import ./incidence
 import ./scene { Scene }
+import ./shelf { Shelf, Unpacked }
+import ./shortlist { Draft, Shortlist }
 import ./steps { Id, lies_on }
 import ./trials { Panel, Row, Trial, panel_size }
 
 data Incidence { point: Id, curve: Id }
 
 pub data Discovery {
-  findings: List<Conjecture>,  // simplest first
+  findings: Shelf,  // simplest first
   hit_count: Size,
   promising_count: Size,  // how many conjectures went to trial
 }
@@ -79,87 +80,83 @@ fn is_promising(scene: Scene, hit: Incidence, edit sketch: Sketch, edit rng: Rng
 }
 
 // The split is fixed, so the result doesn't depend on the number of cores.
-const parallel_parts = 64
-const hits_per_batch = 256
+const hits_per_page = 256
+const pages_per_round = 64
 
-// Keeps the first of the conjectures that say the same thing.
-type Shortlist { by_form: Map<Conjecture, Conjecture> = Map() }
-  tested claim every _, found in @by_form { not is_circular(found) }
+fn promising(scene: Scene, hits: [Incidence], seed: u64) -> Shelf {
+  tested claim every found in result.conjectures() { not is_circular(found) }
 
-fn Shortlist.add(edit self, conjecture: Conjecture) {
-  form = canonical_form(conjecture)
-  if not @by_form.has(form) { @by_form[form] = conjecture }
-}
-
-fn Shortlist.merge(edit self, later: Shortlist) {
-  for form, conjecture in later.by_form {
-    if not @by_form.has(form) { @by_form[form] = conjecture }
-  }
-}
-
-fn promising(scene: Scene, hits: [Incidence], seed: u64) -> List<Conjecture> {
-  tested claim every found in result { not is_circular(found) }
-
-  shortlist = parallel.fold(
-    hits.size.ceil_div(hits_per_batch),
-    parallel_parts,
-    Shortlist {},
-    (edit part, batch) => {
-      var sketch = Sketch(scene.field), rng = random.stream(seed, batch)
-      for hit in hits.chunk_up_to(batch, hits_per_batch) {
-        if is_promising(scene, hit, edit sketch, edit rng) { part.add(sketch.conjecture) }
+  var shortlist = Shortlist()
+  for round in hits.chunks(hits_per_page * pages_per_round) {
+    pages = parallel.filled_by(round.size.ceil_div(hits_per_page), index => {
+      number = shortlist.shelf.page_count() + index
+      var sketch = Sketch(scene.field), rng = random.stream(seed, number)
+      var draft = Draft(number, hits_per_page, scene.start_size)
+      for hit in round.chunk_up_to(index, hits_per_page) {
+        if is_promising(scene, hit, edit sketch, edit rng) {
+          draft.offer(sketch.conjecture, shortlist)
+        }
       }
-    },
-    (edit part, take later) => part.merge(later),
-  )
 
-  shortlist.by_form.values()
-}
-
-fn survivors(candidates: [Conjecture], trials: [Trial]) -> List<Conjecture> {
-  tested claim every found in result {
-    candidates.has(found) and trials.all(trial => trial.passes(found))
-  }
-
-  tested claim every candidate in candidates {
-    if trials.all(trial => trial.passes(candidate)) { result.has(candidate) }
-  }
-
-  claim every i in 1..result.size { result[i - 1].complexity() <= result[i].complexity() }
-
-  most_steps = candidates.map(candidate => candidate.steps.size).max() else 0
-  var has_passed = List.filled(candidates.size, true)
-  for several in trials.chunks(panel_size) {
-    panel = Panel(several, most_steps)
-    has_passed.parallel_chunks(256, (first, edit verdicts) => {
-      var rows = List<Row>()
-      for i, edit verdict in verdicts {
-        verdict = verdict and panel.passes(candidates[first + i], edit rows)
-      }
+      draft.finish()
     })
+
+    shortlist.add_pages(pages)
   }
 
-  var passed = List<Conjecture>()
-  for i, candidate in candidates {
-    if has_passed[i] { passed.push(candidate) }
+  shortlist.finish()
+}
+
+fn keep_those_that_pass(edit shelf: Shelf, panel: Panel) {
+  var has_passed = List.filled(shelf.entries.size, false)
+  has_passed.parallel_chunks(256, (first, edit verdicts) => {
+    var unpacked = Unpacked {}, rows = List<Row>()
+    for i, edit verdict in verdicts {
+      shelf.unpack(shelf.entries[first + i], edit unpacked)
+      verdict = panel.passes(unpacked.conjecture, edit rows)
+    }
+  })
+
+  var next = 0
+  shelf.entries.retain(_ => {
+    next += 1
+    has_passed[next - 1]
+  })
+}
+
+fn survivors(take candidates: Shelf, trials: [Trial]) -> Shelf {
+  tested claim every found in result.conjectures() {
+    (old candidates).conjectures().has(found) and trials.all(trial => trial.passes(found))
   }
 
-  passed.sort_by(conjecture => conjecture.complexity())
-  passed
+  tested claim every candidate in (old candidates).conjectures() {
+    if trials.all(trial => trial.passes(candidate)) { result.conjectures().has(candidate) }
+  }
+
+  tested claim result.conjectures().is_sorted_by(found => found.complexity())
+
+  most_steps = candidates.entries.max_by(entry => entry.size)?.size else 0
+  for several in trials.chunks(panel_size) {
+    keep_those_that_pass(edit candidates, Panel(several, most_steps))
+  }
+
+  candidates.entries.sort_by_int(
+    entry => Int(entry.step_count) * (Int(most_steps) + 1) + entry.size
+  )
+  candidates
 }
 
 pub fn discover(scene: Scene, trials: [Trial], seed: u64) -> Discovery {
-  tested claim every found in result.findings { not is_circular(found) }
-  tested claim every found in result.findings { trials.all(trial => trial.passes(found)) }
-  claim every i in 1..result.findings.size {
-    result.findings[i - 1].step_count() <= result.findings[i].step_count()
+  tested claim every found in result.findings.conjectures() { not is_circular(found) }
+  tested claim every found in result.findings.conjectures() {
+    trials.all(trial => trial.passes(found))
   }
 
+  tested claim result.findings.conjectures().is_sorted_by(found => found.step_count())
+
   hits = incidences(scene)
+  hit_count = hits.size
   candidates = promising(scene, hits, seed)
-  Discovery {
-    findings: survivors(candidates, trials),
-    hit_count: hits.size,
-    promising_count: candidates.size,
-  }
+  promising_count = candidates.entries.size
+  Discovery { findings: survivors(candidates, trials), hit_count, promising_count }
 }

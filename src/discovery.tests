@@ -1,5 +1,7 @@
 import ./figure
-import ./samples { medians, stated }
+import ./plain_canonical { canonical_form }
+import ./plain_generalizing { extract, plain_generalize }
+import ./samples { any_figure, medians, stated }
 import ./scene { grow }
 
 fn scene_of(text: Str, count: Size, seed: u64) -> Scene {
@@ -18,7 +20,7 @@ fn discover_with(scene: Scene, seed: u64) -> Discovery {
 
 // Returns the scene's ids for each finding's point and curve.
 fn Discovery.pairs(self) -> List<(Id?, Id?)> {
-  @findings.map(found => (found.origins[found.point], found.origins[found.curve]))
+  @findings.conjectures().map(found => (found.origins[found.point], found.origins[found.curve]))
 }
 
 test "finds that the medians meet, and nothing else" (seed: u64) {
@@ -35,7 +37,7 @@ test "a hit that's an accident of the first figure is tried, and dropped" {
   var scene = scene_of("points A B C D E\nl = line A B\nk = circle C D E\nO = center k", 0, 1)
   scene.shapes[7] = scene.shapes[0]
   discovery = discover_with(scene, 1)
-  expect discovery.promising_count == 1 and discovery.findings.is_empty()
+  expect discovery.promising_count == 1 and discovery.findings.entries.is_empty()
 }
 
 test "the hits are those of a plain test of every pair" {
@@ -55,14 +57,17 @@ test "the hits are those of a plain test of every pair" {
 
 test "findings come simplest first" {
   scene = scene_of("{medians}\nallow midpoint foot line circle intersect", 400, 1)
-  sizes = discover_with(scene, 1).findings.map(found => found.complexity())
+  sizes = discover_with(scene, 1).findings.conjectures().map(found => found.complexity())
   expect sizes.is_sorted() and sizes.first() != sizes.last()
 }
 
 test "the medians are reported once, however many triangles they meet in" {
   scene = scene_of("points A B C\nallow midpoint line intersect", 3000, 1)
   wanted = canonical_form(stated(medians, "G", "c"))
-  expect discover_with(scene, 1).findings.count(found => canonical_form(found) == wanted) == 1
+  expect discover_with(scene, 1).findings
+      .conjectures()
+      .count(found => canonical_form(found) == wanted)
+    == 1
 }
 
 test "rediscovers the altitudes and the nine-point circle from a bare triangle" {
@@ -80,5 +85,37 @@ test "rediscovers the altitudes and the nine-point circle from a bare triangle" 
 
   findings = discover_with(scene_of("points A B C\nallow {allowed}", 4000, 1), 1).findings
   wanted = canonical_form(stated(sides + theorem, "P", "k"))
-  expect findings.any(found => canonical_form(found) == wanted)
+  expect findings.conjectures().any(found => canonical_form(found) == wanted)
+}
+
+fn plain_candidates(scene: Scene, hits: [Incidence], edit rng: Rng) -> List<Conjecture> {
+  var by_form = Map<Conjecture, Conjecture>()
+  for hit in hits {
+    special = extract(scene.steps, hit.point, hit.curve, id => id)
+    if is_immediate(scene, hit) or special.is_obvious() { continue }
+    var general = plain_generalize(special, scene, edit rng)
+    if general.is_obvious() { continue }
+    for edit origin in general.origins {
+      if origin is some(id) and id >= scene.start_size { origin = none }
+    }
+
+    _ = by_form.get_or_insert(canonical_form(general), general)
+  }
+
+  by_form.values()
+}
+
+test "generated figures give the plain version's conjectures, in its order" (seed: u64) {
+  var rng = random.new(seed)
+  described = any_figure(edit rng)
+  scene = grow(described.steps, described.allowed, 200, edit rng)
+  hits = incidences(scene)
+  expect promising(scene, hits, rng.next()).conjectures() == plain_candidates(scene, hits, edit rng)
+}
+
+test "a conjecture isn't listed again in a later page or round" {
+  scene = scene_of("{medians}\nallow midpoint foot line circle intersect", 100, 1)
+  hits = incidences(scene)
+  repeated = hits.repeat((hits_per_page * pages_per_round).ceil_div(hits.size) + 1)
+  expect promising(scene, repeated, 1).conjectures() == promising(scene, hits, 1).conjectures()
 }

@@ -1,6 +1,6 @@
 import arrays
 import ./figure
-import ./plain_generalizing { plain_generalize }
+import ./plain_generalizing { extract, plain_generalize }
 import ./report
 import ./samples { any_figure, medians, stated }
 import ./scene { grow }
@@ -133,7 +133,7 @@ test "hits in generated figures are generalized as the plain version does" (seed
   for point, p in scene.shapes {
     for curve, k in scene.shapes {
       if not lies_on(scene.field, p, k) { continue }
-      special = Conjecture.extract(scene.steps, u32(point), u32(curve), id => id)
+      special = extract(scene.steps, u32(point), u32(curve), id => id)
       sketch.load(scene, u32(point), u32(curve))
       expect sketch.conjecture == special
       if special.is_by_definition() { continue }

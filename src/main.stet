@@ -2,11 +2,11 @@ import cli
 import io
 import random
 import system
-import ./conjecture { Conjecture }
 import ./discovery { Discovery, discover }
 import ./figure { Figure }
 import ./report
 import ./scene { Duplicate, Scene }
+import ./shelf { Entry, Shelf }
 import ./steps { Degenerate }
 import ./trials { Trial }
 
@@ -55,21 +55,21 @@ fn summary(built: Scene, found: Discovery, printed: Size, seed: u64) -> Text {
   lines = built.steps.count(step => step.kind() is :line)
   circles = built.steps.count(step => step.kind() is :circle)
   "points: {points}, lines: {lines}, circles: {circles}, hits: {found.hit_count}, "
-    + "tried again: {found.promising_count}, survived: {found.findings.size}, "
+    + "tried again: {found.promising_count}, survived: {found.findings.entries.size}, "
     + "printed: {printed}, seed: {seed}"
 }
 
 // The findings have to be in order, simplest first.
-fn selection(findings: [Conjecture], min_steps: Size, top: Size?) -> [Conjecture] {
-  long_enough = findings[findings.partition_point(found => found.step_count() < min_steps)..]
+fn selection(findings: [Entry], min_steps: Size, top: Size?) -> [Entry] {
+  long_enough = findings[findings.partition_point(found => found.step_count < min_steps)..]
   long_enough.first_items(top else long_enough.size)
 }
 
-fn print_findings(findings: [Conjecture], names: [Text], trial_count: Size) {
+fn print_findings(shelf: Shelf, findings: [Entry], names: [Text], trial_count: Size) {
   io.with_stdout(add => {
     for index, found in findings {
       if index > 0 { add("\n") }
-      add(report.conjecture_text(index + 1, found, names, trial_count))
+      add(report.conjecture_text(index + 1, shelf.conjecture(found), names, trial_count))
     }
   }) catch e {
     fail Failure { exit_code: 3, message: "the output is incomplete: {e}" }
@@ -83,8 +83,8 @@ fn run(options: Options) {
   built = build_scene(start, options.objects, edit rng)
   trials = List.filled_by(options.trials, _ => Trial.random(edit rng))
   found = discover(built, trials, rng.next())
-  chosen = selection(found.findings, options.min_steps, options.top)
-  print_findings(chosen, start.names, trials.size)
+  chosen = selection(found.findings.entries, options.min_steps, options.top)
+  print_findings(found.findings, chosen, start.names, trials.size)
   io.print_error(summary(built, found, chosen.size, seed))
 }
 

@@ -1,9 +1,39 @@
 // The plain way to generalize, which tries every loosening on a copy of the figure.
 import random { Rng }
-import ./conjecture { Conjecture, construction_order }
+import ./conjecture { Conjecture }
 import ./field { Field }
 import ./scene { Scene }
 import ./steps { Construction, Id, Shape, Step, lies_on }
+
+// Returns the ids of the goals and of all that's used to define them, each after its inputs.
+pub fn construction_order(steps: [Step], goals: [Id]) -> List<Id> {
+  var order = List<Id>(), pending = goals.reversed()
+  while pending.last() is some(id) {
+    if steps[id].inputs().first_where(input => not order.has(input)) is some(input) {
+      pending.push(input)
+    } else {
+      order.push_unique(id)
+      _ = pending.pop()
+    }
+  }
+
+  order
+}
+
+// Takes just the steps that the point and the curve need, and numbers them from 0.
+pub fn extract(steps: [Step], point: Id, curve: Id, origin: fn(Id) -> Id?) -> Conjecture {
+  order = construction_order(steps, [point, curve])
+  Conjecture {
+    steps: order.map(id => steps[id].with_inputs(input => position(order, input))),
+    origins: order.map(origin),
+    point: position(order, point),
+    curve: position(order, curve),
+  }
+}
+
+fn position(order: [Id], id: Id) -> Id {
+  u32(order.find(id) else panic("the order has every input"))
+}
 
 // A conjecture on one figure, while it's being changed. Ids stay put: new free points go at the
 // end, and steps that are no longer needed only leave `order`.
@@ -111,9 +141,7 @@ fn Sketch.loosened(self, id: Id, dependents: [Id], loosening: Loosening, edit rn
   Sketch { field: @field, steps, shapes, origins, order, point: @point, curve: @curve }
 }
 
-fn Sketch.conjecture(self) -> Conjecture {
-  Conjecture.extract(@steps, @point, @curve, id => @origins[id])
-}
+fn Sketch.conjecture(self) -> Conjecture { extract(@steps, @point, @curve, id => @origins[id]) }
 
 // Swapping a free point for a new one would gain nothing, and would lose the coach's names.
 fn Sketch.only_renames(self, id: Id, earlier: Sketch) -> Bool {

@@ -3,6 +3,7 @@ import random { Rng }
 import ./conjecture { Conjecture }
 import ./field { Field }
 import ./figure { Figure }
+import ./plain_generalizing { extract }
 import ./scene { grow }
 import ./steps { Construction, Id, Shape, Step, draw }
 
@@ -20,7 +21,7 @@ pub const medians = """
 // Returns the conjecture that a figure's named point is on its named curve.
 pub fn stated(text: Str, point: Str, curve: Str) -> Conjecture {
   described = figure.parse(text) catch _ { panic("a test's figure is valid") }
-  Conjecture.extract(
+  extract(
     described.steps,
     u32(described.names.find(point) else panic("the point is in the figure")),
     u32(described.names.find(curve) else panic("the curve is in the figure")),

@@ -7,7 +7,7 @@ import ./field { Field }
 import ./steps { Construction, Id, Kind, Shape, Step, draw }
 
 // Step i made shape i. The starting figure's steps come first.
-pub data Scene { field: Field, steps: List<Step>, shapes: List<Shape> }
+pub data Scene { field: Field, start_size: Size, steps: List<Step>, shapes: List<Shape> }
 
 // Two objects of the starting figure are the same.
 pub data Duplicate { first: Id, second: Id }
@@ -122,7 +122,7 @@ fn Grower.add_one(edit self, edit family: Family, total_cost: Int, edit rng: Rng
 // fewer.
 pub fn grow(start: [Step], allowed: [Construction], count: Size, edit rng: Rng) -> Scene {
   field = Field.random(edit rng)
-  var grower = Grower { scene: Scene { field, steps: [], shapes: [] } }
+  var grower = Grower { scene: Scene { field, start_size: start.size, steps: [], shapes: [] } }
   for id, shape in draw(field, start, edit rng) {
     if grower.ids.get(shape) is some(first) { fail Duplicate { first, second: u32(id) } }
     grower.add(start[id], shape, 0)

@@ -55,6 +55,11 @@ pub fn Step.new(construction: Construction, inputs: [Id]) -> Step {
   Step { construction, slots }
 }
 
+// The slots have to be those of a step with this construction.
+pub fn Step.of_slots(construction: Construction, slots: [Id; 3]) -> Step {
+  Step { construction, slots }
+}
+
 pub fn Step.inputs(self) -> [Id] { @slots[..@construction.inputs.size] }
 pub fn Step.kind(self) -> Kind { @construction.output }
 

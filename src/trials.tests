@@ -1,4 +1,5 @@
 import ./figure
+import ./plain_generalizing { extract }
 import ./samples { medians, stated }
 
 fn trial(seed: u64) -> Trial {
@@ -81,7 +82,7 @@ test "a panel agrees with its trials, and they agree with figures that are drawn
   for point, a in described.steps {
     for curve, b in described.steps {
       if a.kind() is not :point or b.kind() is :point { continue }
-      conjecture = Conjecture.extract(described.steps, u32(point), u32(curve), _ => none)
+      conjecture = extract(described.steps, u32(point), u32(curve), _ => none)
       expected = trials[0].passes_when_redrawn(conjecture)
       expect trials[0].passes(conjecture) == expected
       expect panel.passes(conjecture, edit rows) == expected

@@ -1,0 +1,71 @@
+// The plain way to recognize a repeat. Two conjectures say the same if their forms are equal.
+import ./conjecture { Conjecture }
+import ./plain_generalizing { extract }
+import ./steps { Step }
+
+pub fn canonical_form(conjecture: Conjecture) -> Conjecture {
+  colors = distinct_colors(conjecture)
+  reordered = conjecture.steps.map(step => with_sorted_inputs(step, colors))
+  extract(reordered, conjecture.point, conjecture.curve, _ => none)
+}
+
+pub fn with_sorted_inputs(step: Step, colors: [u64]) -> Step {
+  var inputs = copy step.inputs()
+  for end in reverse 1..inputs.size {
+    for i in 0..end {
+      if step.construction.can_swap(i, i + 1) and colors[inputs[i]] > colors[inputs[i + 1]] {
+        inputs.swap(i, i + 1)
+      }
+    }
+  }
+
+  Step(step.construction, inputs)
+}
+
+fn distinct_colors(conjecture: Conjecture) -> List<u64> {
+  var colors = conjecture.steps.map(step => mix(0, u64(Int(step.construction))))
+
+  // In a symmetric conjecture, some objects can't be told apart. Singling out any one of them is as
+  // good as another, and then the rest follow from it.
+  for _ in conjecture.steps {
+    spread(conjecture.steps, edit colors)
+    spread(conjecture.steps, edit colors)
+    tied = colors.filter(color => colors.count(other => other == color) > 1).min() else break
+    chosen = colors.find(tied) else panic("it's one of the colors")
+    colors[chosen] = mix(tied, 1)
+  }
+
+  colors
+}
+
+// Mixes each object's color with those of its inputs, and then with those of the steps that use it.
+fn spread(steps: [Step], edit colors: [u64]) {
+  for id, step in steps {
+    var from_inputs: u64 = 0
+    for position, input in step.inputs() {
+      from_inputs +%= mix(colors[input], role(step, position))
+    }
+
+    colors[id] = mix(colors[id], from_inputs)
+  }
+
+  var from_users = List.filled(steps.size, u64(0))
+  for id, step in reverse steps {
+    colors[id] = mix(colors[id], from_users[id])
+    for position, input in step.inputs() {
+      from_users[input] +%= mix(colors[id], role(step, position))
+    }
+  }
+}
+
+// Inputs that can be swapped have the same role.
+fn role(step: Step, position: Size) -> u64 {
+  var first = position
+  while first > 0 and step.construction.can_swap(first - 1, first) { first -= 1 }
+  u64(first)
+}
+
+fn mix(color: u64, other: u64) -> u64 {
+  mixed = (color *% 0x9e37_79b9_7f4a_7c15 +% other +% 1) *% 0xbf58_476d_1ce4_e5b9
+  mixed ^ (mixed >> 29)
+}

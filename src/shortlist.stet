@@ -1,0 +1,80 @@
+// Keeps the first of the conjectures that say the same thing.
+//
+// Cores draft pages side by side, and each leaves out what the shortlist or its own page already
+// has. The pages are then added in order, which drops the few repeats that are left.
+import ./canonical { Colorer, Swaps, says_the_same }
+import ./conjecture { Conjecture }
+import ./id_table { IdTable }
+import ./shelf { Entry, Page, Shelf, Unpacked }
+import ./steps { Id }
+
+pub type Shortlist { pub readonly shelf: Shelf = Shelf(), known: IdTable = IdTable(0) }
+
+pub fn Shortlist.new() -> Shortlist { Shortlist {} }
+
+// Scratch space for comparing a conjecture with packed ones.
+type Comparer { other: Unpacked = Unpacked {}, partners: List<Id> = [] }
+
+fn Comparer.other_says(edit self, conjecture: Conjecture, swaps: [Swaps]) -> Bool {
+  says_the_same(conjecture, swaps, @other.conjecture, @other.swaps, edit @partners)
+}
+
+pub type Draft {
+  page: Page,
+  on_page: IdTable,
+  named: Size,
+  colorer: Colorer = Colorer(),
+  swaps: List<Swaps> = [],
+  comparer: Comparer = Comparer {},
+}
+
+// It can be offered `most` conjectures. Scene ids below `named` have names from the coach.
+pub fn Draft.new(page_number: Size, most: Size, named: Size) -> Draft {
+  Draft { page: Page(page_number), on_page: IdTable(most), named }
+}
+
+pub fn Draft.offer(edit self, conjecture: Conjecture, shortlist: Shortlist) {
+  hash = @colorer.find_swaps(conjecture, edit @swaps)
+  is_repeat = @on_page.has(hash, index => {
+    @page.unpack(@page.entries[index], edit @comparer.other)
+    @comparer.other_says(conjecture, @swaps)
+  })
+    or shortlist.known.has(hash, index => {
+      shortlist.shelf.unpack(shortlist.shelf.entries[index], edit @comparer.other)
+      @comparer.other_says(conjecture, @swaps)
+    })
+
+  if not is_repeat {
+    @on_page.add(hash, u32(@page.entries.size))
+    @page.add(conjecture, @swaps, hash, @named)
+  }
+}
+
+pub fn Draft.finish(take self) -> Page { take @page }
+
+// The pages have to be numbered on from the shelf's last.
+pub fn Shortlist.add_pages(edit self, take pages: List<Page>) {
+  needed = @shelf.entries.size + pages.sum(page => page.entries.size)
+  if needed > @known.capacity() {
+    @known = IdTable(2 * needed)
+    for index, entry in @shelf.entries { @known.add(entry.hash, u32(index)) }
+  }
+
+  var comparer = Comparer {}, new = Unpacked {}
+  for page in take pages {
+    for entry in @shelf.add_page(page) {
+      is_repeat = @known.has(entry.hash, index => {
+        @shelf.unpack(entry, edit new)
+        @shelf.unpack(@shelf.entries[index], edit comparer.other)
+        comparer.other_says(new.conjecture, new.swaps)
+      })
+
+      if not is_repeat {
+        @known.add(entry.hash, u32(@shelf.entries.size))
+        @shelf.entries.push(entry)
+      }
+    }
+  }
+}
+
+pub fn Shortlist.finish(take self) -> Shelf { take @shelf }
