@@ -1,7 +1,7 @@
 import arrays
 import ./figure
 import ./plain_generalizing { extract, plain_generalize }
-import ./report
+import ./plain_report { plain_conjecture_text }
 import ./samples { any_figure, medians, stated }
 import ./scene { grow }
 import ./steps { lies_on }
@@ -21,7 +21,7 @@ fn general(text: Str, point: Str, curve: Str, seed: u64) -> Text {
 }
 
 fn words(conjecture: Conjecture, names: [Text]) -> Text {
-  report.conjecture_text(1, conjecture, names, 1).lines()[1..].map(line => line.trim()).join("\n")
+  plain_conjecture_text(1, conjecture, names, 1).lines()[1..].map(line => line.trim()).join("\n")
 }
 
 test "a conjecture that needs all of its steps keeps them, and its names" (seed: u64) {

@@ -4,9 +4,9 @@ import random
 import system
 import ./discovery { Discovery, discover }
 import ./figure { Figure }
-import ./report
+import ./report { Phrasebook, Printout }
 import ./scene { Duplicate, Scene }
-import ./shelf { Entry, Shelf }
+import ./shelf { Entry, Shelf, Unpacked }
 import ./steps { Degenerate }
 import ./trials { Trial }
 
@@ -65,12 +65,30 @@ fn selection(findings: [Entry], min_steps: Size, top: Size?) -> [Entry] {
   long_enough.first_items(top else long_enough.size)
 }
 
+const conjectures_per_write = 256
+
+// One core words the next batches of conjectures while another writes the last ones.
 fn print_findings(shelf: Shelf, findings: [Entry], names: [Text], trial_count: Size) {
-  io.with_stdout(add => {
-    for index, found in findings {
-      if index > 0 { add("\n") }
-      add(report.conjecture_text(index + 1, shelf.conjecture(found), names, trial_count))
-    }
+  most_steps = findings.max_by(found => found.size)?.size else 0
+  book = Phrasebook(names, most_steps, trial_count)
+  var printouts = List.filled(4, Printout())
+
+  // The pipeline can't call the function that this passes, but a lost write still makes it fail.
+  io.with_stdout(_ => {
+    _ = printouts.pipeline(
+      findings.size.ceil_div(conjectures_per_write),
+      (batch, edit printout) => {
+        var unpacked = Unpacked {}
+        printout.clear()
+        for index, found in findings.chunk_up_to(batch, conjectures_per_write) {
+          shelf.unpack(found, edit unpacked)
+          printout.add(batch * conjectures_per_write + index + 1, unpacked.conjecture, book)
+        }
+
+        true
+      },
+      (_, edit printout) => Stdout.write(printout.bytes()),
+    )
   }) catch e {
     fail Failure { exit_code: 3, message: "the output is incomplete: {e}" }
   }

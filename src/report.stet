@@ -1,9 +1,13 @@
 // Words a conjecture for students.
+//
+// A deep search prints millions of lines, so they're put together from ready-made pieces. A piece
+// is copied as a block of a fixed size, and the next one overwrites the excess.
+import arrays
 import ./conjecture { Conjecture }
-import ./steps { Construction, Kind, Step }
+import ./steps { Construction, Kind }
 
 // $1, $2 and $3 stand for the inputs.
-table phrase(construction: Construction) -> Str {
+pub table phrase(construction: Construction) -> Str {
   :any_point              => "any point"
   :any_on_line            => "any point on $1"
   :any_on_circle          => "any point on $1"
@@ -27,59 +31,199 @@ table phrase(construction: Construction) -> Str {
   :circle_on_diameter     => "the circle whose diameter joins $1 and $2"
 }
 
-table name_prefix(kind: Kind) -> Str {
+pub table name_prefix(kind: Kind) -> Str {
   :point  => "P"
   :line   => "m"
   :circle => "k"
 }
 
-// Objects of the starting figure keep the coach's names. Others get ones that the coach hasn't
-// used.
-fn choose_names(conjecture: Conjecture, given: [Text]) -> List<Text> {
-  var names = List<Text>(), last_numbers = [0; 3]
-  for id, origin in conjecture.origins {
-    if origin is some(in_scene) and in_scene < given.size {
-      names.push(given[in_scene])
-      continue
-    }
+// Fixed words, padded to a block.
+data Piece<n> { bytes: [u8; n], size: u8 }
 
-    kind = conjecture.steps[id].kind()
-    edit number = last_numbers[Int(kind)]
-    number += 1
-    while given.has("{name_prefix(kind)}{number}") { number += 1 }
-    names.push("{name_prefix(kind)}{number}")
+fn piece<n>(text: Str) -> Piece<n> {
+  var bytes: [u8; n] = [0; n]
+  bytes[..text.size].copy_from(text.bytes)
+  Piece { bytes, size: u8(text.size) }
+}
+
+// What comes after each name in a definition. Those after inputs that it doesn't have are empty.
+data Template { after_name: Piece<64>, after_inputs: [Piece<32>; 3], input_count: Size }
+
+fn Template.of(construction: Construction) -> Template {
+  parts = " be {phrase(construction)}.\n".split('$').list()
+  Template {
+    after_name: piece(parts[0]),
+    after_inputs: arrays.map(
+      [1, 2, 3],
+      i => piece(if i < parts.size { parts[i][1..] } else { "" }),
+    ),
+    input_count: parts.size - 1,
+  }
+}
+
+const templates: [Template; Construction.all.size] =
+  arrays.filled_by(index => Template.of(Construction.all[index]))
+
+// More than the fixed words and numbers of any line, with the excess of its last block.
+const room_for_words = 256
+const name_block = 16
+
+// A name's place in a phrasebook's spellings, and among all of its names in alphabetical order.
+data Name { start: Size, size: Size, rank: Size }
+
+// All the names and words that a run can need.
+pub type Phrasebook {
+  spellings: List<u8>,
+  given: List<Name>,
+  made_up: [List<Name>; 3],  // one for each Kind
+  longest_name: Size,
+  trials: Text,
+}
+
+// It can word conjectures of up to `most_steps`, counting free points.
+pub fn Phrasebook.new(given_names: [Text], most_steps: Size, trial_count: Int) -> Phrasebook {
+  // Objects of the starting figure keep the coach's names. Others get ones that the coach hasn't
+  // used.
+  taken = Set.of(given_names)
+  var texts = copy given_names
+  for kind in Kind.all {
+    var number = 0
+    for _ in 0..most_steps {
+      number += 1
+      while taken.has("{name_prefix(kind)}{number}") { number += 1 }
+      texts.push("{name_prefix(kind)}{number}")
+    }
   }
 
-  names
+  var spellings = List<u8>(), names = List<Name>()
+  for text in texts {
+    names.push(Name { start: spellings.size, size: text.size, rank: 0 })
+    spellings.extend(text)
+  }
+
+  spellings.grow_by(name_block, 0)
+  for rank, index in texts.sorted_indexes((a, b) => a < b) { names[index].rank = rank }
+  Phrasebook {
+    spellings,
+    given: copy names[..given_names.size],
+    made_up: arrays.filled_by(kind => copy names[given_names.size..].chunk(kind, most_steps)),
+    longest_name: names.max_by(name => name.size)?.size else 0,
+    trials: ", passed {trial_count.with_noun("fresh trial", "fresh trials")}\n  Take any points ",
+  }
 }
 
-fn describe(step: Step, names: [Text]) -> Text {
-  var text: Text = phrase(step.construction)
-  for position, input in step.inputs() { text = text.replace("${position + 1}", names[input]) }
-  text
+inline fn put(edit out: [u8], edit at: Size, text: Str) {
+  out[at..at + text.size].copy_from(text.bytes)
+  at += text.size
 }
 
-pub fn conjecture_text(
-  number: Int,
-  conjecture: Conjecture,
-  given_names: [Text],
-  trial_count: Int,
-) -> Text {
-  names = choose_names(conjecture, given_names)
-  var free_points = List<Text>(), definitions = ""
+inline fn put_piece<n>(edit out: [u8], edit at: Size, words: Piece<n>) {
+  out[at..at + n].copy_from(words.bytes)
+  at += words.size
+}
+
+inline fn put_name(edit out: [u8], edit at: Size, spellings: [u8], start: Size, size: Size) {
+  if size <= name_block {
+    out[at..at + name_block].copy_from(spellings[start..start + name_block])
+  } else {
+    out[at..at + size].copy_from(spellings[start..start + size])
+  }
+
+  at += size
+}
+
+inline fn put_number(edit out: [u8], edit at: Size, number: Size) {
+  end = at + u64(max(number, 1)).ilog10() + 1
+  var rest = number
+  for position in reverse at..end {
+    out[position] = '0' + u8(rest % 10)
+    rest /= 10
+  }
+
+  at = end
+}
+
+// Collects the text of conjectures. It keeps its buffers when it's cleared.
+pub type Printout {
+  buffer: List<u8> = [],
+  size: Size = 0,
+  names: List<Name> = [],
+  free_points: List<Name> = [],
+}
+
+pub fn Printout.new() -> Printout { Printout {} }
+pub fn Printout.bytes(self) -> [u8] { @buffer[..@size] }
+pub fn Printout.clear(edit self) { @size = 0 }
+
+fn Printout.choose_names(edit self, conjecture: Conjecture, book: Phrasebook) {
+  @names.clear()
+  @free_points.clear()
+  var counts = [0; 3]
   for id, step in conjecture.steps {
-    if step.construction is :any_point {
-      free_points.push(names[id])
+    if conjecture.origins[id] is some(in_scene) and in_scene < book.given.size {
+      @names.push(book.given[in_scene])
     } else {
-      definitions.add("  Let {names[id]} be {describe(step, names)}.\n")
+      kind = Int(step.kind())
+      @names.push(book.made_up[kind][counts[kind]])
+      counts[kind] += 1
+    }
+
+    if step.construction is :any_point { @free_points.push(@names[id]) }
+  }
+
+  @free_points.sort_by(name => name.rank)
+}
+
+// Any conjecture but number 1 follows a blank line.
+pub fn Printout.add(edit self, number: Size, conjecture: Conjecture, book: Phrasebook) {
+  @choose_names(conjecture, book)
+  room = (conjecture.steps.size + 3) * (room_for_words + 4 * book.longest_name)
+  @buffer.grow_to(@size + room, 0)
+  edit out = @buffer[..]
+  spellings = book.spellings[..]
+  names = @names[..]
+  var at = @size
+
+  if number > 1 { put(edit out, edit at, "\n") }
+  put(edit out, edit at, "Conjecture ")
+  put_number(edit out, edit at, number)
+  put(edit out, edit at, " (unproved): ")
+  step_count = conjecture.steps.size - @free_points.size
+  put_number(edit out, edit at, step_count)
+  if step_count == 1 { put(edit out, edit at, " step") } else { put(edit out, edit at, " steps") }
+  put(edit out, edit at, book.trials)
+  for index, name in @free_points {
+    if index > 0 { put(edit out, edit at, ", ") }
+    put_name(edit out, edit at, spellings, name.start, name.size)
+  }
+
+  put(edit out, edit at, ".\n")
+  for id, step in conjecture.steps {
+    if step.construction is :any_point { continue }
+    template = templates[Int(step.construction)]
+    put(edit out, edit at, "  Let ")
+    put_name(edit out, edit at, spellings, names[id].start, names[id].size)
+    put_piece(edit out, edit at, template.after_name)
+
+    // A spare slot adds nothing, which is quicker than a branch on the number of inputs.
+    for slot in 0..3 {
+      input = names[step.slots[slot]]
+      put_name(
+        edit out,
+        edit at,
+        spellings,
+        input.start,
+        input.size * Int(slot < template.input_count),
+      )
+      put_piece(edit out, edit at, template.after_inputs[slot])
     }
   }
 
-  var text =
-    "Conjecture {number} (unproved): {conjecture.step_count().with_noun("step", "steps")}, "
-  text.add("passed {trial_count.with_noun("fresh trial", "fresh trials")}\n")
-  text.add("  Take any points {free_points.sorted().join(", ")}.\n")
-  text.add(definitions)
-  text.add("  Then {names[conjecture.point]} lies on {names[conjecture.curve]}.\n")
-  text
+  (point, curve) = (names[conjecture.point], names[conjecture.curve])
+  put(edit out, edit at, "  Then ")
+  put_name(edit out, edit at, spellings, point.start, point.size)
+  put(edit out, edit at, " lies on ")
+  put_name(edit out, edit at, spellings, curve.start, curve.size)
+  put(edit out, edit at, ".\n")
+  @size = at
 }

@@ -1,4 +1,14 @@
-import ./samples { stated }
+import random
+import ./plain_generalizing { extract }
+import ./plain_report { plain_conjecture_text }
+import ./samples { any_figure, stated }
+import ./steps { Step }
+
+fn conjecture_text(number: Size, conjecture: Conjecture, given: [Text], trial_count: Int) -> Text {
+  var printout = Printout()
+  printout.add(number, conjecture, Phrasebook(given, conjecture.steps.size, trial_count))
+  printout.bytes().utf8_lossy().trim_prefix("\n")
+}
 
 test "keeps the coach's names, and makes up others that don't clash with any" {
   conjecture = stated(
@@ -26,9 +36,32 @@ test "keeps the coach's names, and makes up others that don't clash with any" {
 test "each phrase mentions each of its construction's inputs" {
   construction = each(Construction.all)
   ids: List<u32> = [0, 1, 2]
-  text = describe(Step(construction, ids[..construction.inputs.size]), ["X", "Y", "Z"])
+  steps =
+    List.filled(3, Step(:any_point, [])) + [Step(construction, ids[..construction.inputs.size])]
+  conjecture = Conjecture { steps, origins: [0, 1, 2, none], point: 3, curve: 3 }
+  text = conjecture_text(1, conjecture, ["X", "Y", "Z"], 1).cut_text("points X, Y, Z").1 else ""
   expect not text.contains("$")
   for position, name in ["X", "Y", "Z"] {
     expect text.count(name) == Int(position < construction.inputs.size)
   }
+}
+
+test "words generated conjectures as the plain version does, even with long names" (seed: u64) {
+  var rng = random.new(seed)
+  described = any_figure(edit rng)
+  trial_count = 1 + rng.below(3)
+  book = Phrasebook(described.names, described.steps.size, trial_count)
+  var printout = Printout(), expected = List<Text>()
+  for number in [1, 9, 10, 1_000_000_000_000] + List.filled_by(20, i => 95 + i) {
+    [point, curve] = arrays.map([0; 2], _ => u32(rng.below(described.steps.size)))
+    var conjecture = extract(described.steps, point, curve, id => id)
+    for edit origin in conjecture.origins {
+      if rng.chance(0.5) { origin = none }
+    }
+
+    printout.add(number, conjecture, book)
+    expected.push(plain_conjecture_text(number, conjecture, described.names, trial_count))
+  }
+
+  expect printout.bytes().utf8() == expected.join("\n")
 }
