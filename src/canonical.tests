@@ -70,7 +70,7 @@ test "the same conjectures are merged as in the plain version" (seed: u64) {
   var sketch = Sketch(scene.field), forms = List<(Form, Conjecture)>()
   for point, p in scene.shapes {
     for curve, k in scene.shapes {
-      if not lies_on(scene.field, p, k) or forms.size >= 80 { continue }
+      if not lies_on(scene.field, p.shape(), k.shape()) or forms.size >= 80 { continue }
       sketch.load(scene, u32(point), u32(curve))
       if not sketch.conjecture.is_by_definition() { sketch.generalize(scene, edit rng) }
       for conjecture in [sketch.conjecture, shuffled(sketch.conjecture, rng.next())] {

@@ -23,7 +23,7 @@ fn incidences(scene: Scene) -> List<Incidence> {
   var points = List<Point>(), lines = List<Line>(), circles = List<Circle>()
   var point_ids = List<Id>(), line_ids = List<Id>(), circle_ids = List<Id>()
   for id, shape in scene.shapes {
-    match shape {
+    match shape.shape() {
       :point(point) => {
         points.push(point)
         point_ids.push(u32(id))
@@ -59,8 +59,9 @@ fn is_immediate(scene: Scene, hit: Incidence) -> Bool {
   // Once two points are on a line, it's no news that their midpoint is too.
   step.construction is :midpoint | :reflect_in_point | :any_collinear
     and scene.steps[hit.curve].kind() is :line
-    and step.inputs()
-      .all(input => lies_on(scene.field, scene.shapes[input], scene.shapes[hit.curve]))
+    and step.inputs().all(
+      input => lies_on(scene.field, scene.shapes[input].shape(), scene.shapes[hit.curve].shape())
+    )
 }
 
 spec fn is_circular(conjecture: Conjecture) -> Bool {

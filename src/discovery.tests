@@ -45,7 +45,7 @@ test "the hits are those of a plain test of every pair" {
   var expected = Set<Incidence>()
   for point, a in scene.shapes {
     for curve, b in scene.shapes {
-      if lies_on(scene.field, a, b) {
+      if lies_on(scene.field, a.shape(), b.shape()) {
         expected.add(Incidence { point: u32(point), curve: u32(curve) })
       }
     }

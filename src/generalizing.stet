@@ -77,7 +77,7 @@ fn Sketch.draw_as_in(edit self, scene: Scene) {
   for id, step in @conjecture.steps {
     if step.construction.makes_choice() or step.construction is :incenter {
       origin = @conjecture.origins[id] else panic("it's from the scene")
-      @objects.push(chosen(m, step, @objects, Coordinates.of(scene.shapes[origin])))
+      @objects.push(chosen(m, step, @objects, scene.shapes[origin].coordinates()))
       continue
     }
 

@@ -132,7 +132,7 @@ test "hits in generated figures are generalized as the plain version does" (seed
   var sketch = Sketch(scene.field)
   for point, p in scene.shapes {
     for curve, k in scene.shapes {
-      if not lies_on(scene.field, p, k) { continue }
+      if not lies_on(scene.field, p.shape(), k.shape()) { continue }
       special = extract(scene.steps, u32(point), u32(curve), id => id)
       sketch.load(scene, u32(point), u32(curve))
       expect sketch.conjecture == special

@@ -154,7 +154,9 @@ pub fn plain_generalize(special: Conjecture, scene: Scene, edit rng: Rng) -> Con
   var sketch = Sketch {
     field: scene.field,
     steps: special.steps,
-    shapes: special.origins.map(origin => scene.shapes[origin else panic("it's from the scene")]),
+    shapes: special.origins.map(
+      origin => scene.shapes[origin else panic("it's from the scene")].shape()
+    ),
     origins: special.origins,
     order: List.filled_by(special.steps.size, id => u32(id)),
     point: special.point,

@@ -3,78 +3,77 @@
 // The starting figure is free, and any other object costs its inputs' costs plus its
 // construction's. An object that can be made in several ways keeps the first, and so the cheapest.
 import random { Rng }
+import ./family { Family, Pool }
 import ./field { Field }
-import ./steps { Construction, Id, Kind, Shape, Step, draw }
+import ./id_table { IdTable }
+import ./steps { Construction, Id, Kind, Step, draw }
+import ./stored { Stored }
 
 // Step i made shape i. The starting figure's steps come first.
-pub data Scene { field: Field, start_size: Size, steps: List<Step>, shapes: List<Shape> }
+pub data Scene { field: Field, start_size: Size, steps: List<Step>, shapes: List<Stored> }
 
 // Two objects of the starting figure are the same.
 pub data Duplicate { first: Id, second: Id }
 
 // Joining points and crossing lines are cheap, so that the search gets as far as the concurrent
 // lines and concyclic points that problems tend to ask about.
-table cost(construction: Construction) -> Int {
+pub table cost(construction: Construction) -> Int {
   :line or :circle => 1
   :intersect       => 2
   else             => 3
 }
 
-const max_cost = Construction.all.map(construction => cost(construction)).max() else 0
-
-// All the steps that apply one construction to inputs of particular costs. It counts through them
-// like an odometer, with a wheel for each input.
-type Family { construction: Construction, wheels: List<Wheel>, is_finished: Bool = false }
-type Wheel { choices: List<Id>, position: Size = 0 }
-
-fn Family.advance(edit self) {
-  for edit wheel in reverse @wheels {
-    wheel.position += 1
-    if wheel.position < wheel.choices.size { return }
-    wheel.position = 0
-  }
-
-  @is_finished = true
-}
-
-// Leaves out steps that repeat an input, or only swap the inputs of another step.
-fn Family.next_step(edit self) -> Step? {
-  while not @is_finished {
-    var inputs: [Id; 3] = [0; 3], is_wanted = true
-    for i, wheel in @wheels {
-      inputs[i] = wheel.choices[wheel.position]
-      if i > 0 and @construction.can_swap(i - 1, i) and inputs[i - 1] >= inputs[i] {
-        is_wanted = false
-      }
-    }
-
-    @advance()
-    if is_wanted { return Step(@construction, inputs[..@wheels.size]) }
-  }
-
-  none
-}
+pub const max_cost = Construction.all.map(construction => cost(construction)).max() else 0
 
 type Grower {
   scene: Scene,
-  ids: Map<Shape, Id> = Map(),
-  by_cost: [Map<Int, List<Id>>; 3] = [Map(), Map(), Map()],  // one for each Kind
+  final_size: Size,
+  known: IdTable = IdTable(0),
+  by_kind: [List<Id>; 3] = [[], [], []],
+  pools: [Map<Int, Pool>; 3] = [Map(), Map(), Map()],  // for each Kind, by cost
+  pooled: [Size; 3] = [0; 3],                          // how many of each Kind are in a pool
   highest_cost: Int = 0,
 }
 
-fn Grower.add(edit self, step: Step, shape: Shape, total_cost: Int) {
+fn Grower.room(self) -> Size { @final_size - @scene.steps.size }
+
+fn Grower.reserve(edit self, more: Size) {
+  needed = @scene.steps.size + min(more, @room())
+  if needed <= @known.capacity() { return }
+
+  // Growing in large jumps keeps rehashing cheap.
+  capacity = min(8 * needed, @final_size)
+  @known = IdTable(capacity)
+  for id, shape in @scene.shapes { @known.add(shape.hash(), u32(id)) }
+  @scene.steps.reserve_exact(capacity - @scene.steps.size)
+  @scene.shapes.reserve_exact(capacity - @scene.shapes.size)
+}
+
+// Returns false if the shape is already there.
+inline fn Grower.add(edit self, step: Step, shape: Stored, hash: u32) -> Bool {
+  if @known.has(hash, other => @scene.shapes[other] == shape) { return false }
   id = u32(@scene.steps.size)
+  @known.add(hash, id)
   @scene.steps.push(step)
   @scene.shapes.push(shape)
-  @ids[shape] = id
-  @by_cost[Int(step.kind())].get_or_insert(total_cost, []).push(id)
-  @highest_cost = total_cost
+  @by_kind[Int(shape.kind())].push(id)
+  true
+}
+
+// Puts the objects that are new since the last call in the pools for this cost.
+fn Grower.fill_pools(edit self, total_cost: Int) {
+  for kind, ids in @by_kind {
+    if ids.size == @pooled[kind] { continue }
+    @pools[kind][total_cost] = Pool { start: @pooled[kind], end: ids.size }
+    @pooled[kind] = ids.size
+    @highest_cost = total_cost
+  }
 }
 
 // Returns each way to share a total cost among inputs of these kinds, where there are such objects.
 fn Grower.splits(self, kinds: [Kind], total: Int) -> List<List<Int>> {
   last = kinds.last() else return []
-  pools = @by_cost[Int(last)]
+  pools = @pools[Int(last)]
   if kinds.size == 1 {
     return if pools.has(total) { [[total]] } else { [] }
   }
@@ -91,29 +90,63 @@ fn Grower.families(self, allowed: [Construction], total_cost: Int) -> List<Famil
   var families = List<Family>()
   for construction in allowed {
     for split in @splits(construction.inputs, total_cost - cost(construction)) {
-      var wheels = List<Wheel>(), is_wanted = true
+      var pools = List<Pool>(), is_wanted = true
       for i, kind in construction.inputs {
         if i > 0 and construction.can_swap(i - 1, i) and split[i - 1] > split[i] {
           is_wanted = false
         }
 
-        wheels.push(Wheel { choices: @by_cost[Int(kind)][split[i]] })
+        pools.push(@pools[Int(kind)][split[i]])
       }
 
-      if is_wanted { families.push(Family { construction, wheels }) }
+      if is_wanted { families.push(Family(construction, pools)) }
     }
   }
 
   families
 }
 
-// Adds the family's next object that's neither degenerate nor already there, if it has one.
-fn Grower.add_one(edit self, edit family: Family, total_cost: Int, edit rng: Rng) {
-  while family.next_step() is some(step) {
-    shape = step.construct(@scene.field, @scene.shapes, edit rng) else continue
-    if not @ids.has(shape) {
-      @add(step, shape, total_cost)
-      return
+// About how many objects the families make ahead of their turns, and the fewest steps for which it
+// pays to use other cores.
+const objects_ahead = 1 << 15
+const steps_worth_sharing = 1 << 11
+
+fn Grower.make_ahead(edit self, edit families: [Family]) {
+  wanted = min(@room(), objects_ahead) / families.size + 8
+  if families.sum(family => min(family.step_count(), steps_worth_sharing)) < steps_worth_sharing {
+    for edit family in families {
+      family.make_ahead(wanted, @scene.field, @scene.shapes, @by_kind, @known)
+    }
+  } else {
+    families.parallel_each((_, edit family) => {
+      family.make_ahead(wanted, @scene.field, @scene.shapes, @by_kind, @known)
+    })
+  }
+
+  @reserve(families.sum(family => family.waiting()))
+}
+
+// The families take turns to add one new object, so that each gets a share of the last ones.
+fn Grower.add_all(edit self, take families: List<Family>) {
+  while not families.is_empty() {
+    var has_ended = false
+    for turn in 0..families.size {
+      loop {
+        if @room() == 0 { return }
+        if families[turn].waiting() > 0 {
+          made = families[turn].next(@known)
+          if @add(made.step, made.shape, made.hash) { break }
+        } else if families[turn].is_finished {
+          has_ended = true
+          break
+        } else {
+          @make_ahead(edit families)
+        }
+      }
+    }
+
+    if has_ended {
+      families.retain(family => family.waiting() > 0 or not family.is_finished)
     }
   }
 }
@@ -122,26 +155,27 @@ fn Grower.add_one(edit self, edit family: Family, total_cost: Int, edit rng: Rng
 // fewer.
 pub fn grow(start: [Step], allowed: [Construction], count: Size, edit rng: Rng) -> Scene {
   field = Field.random(edit rng)
-  var grower = Grower { scene: Scene { field, start_size: start.size, steps: [], shapes: [] } }
-  for id, shape in draw(field, start, edit rng) {
-    if grower.ids.get(shape) is some(first) { fail Duplicate { first, second: u32(id) } }
-    grower.add(start[id], shape, 0)
+  var grower = Grower {
+    scene: Scene { field, start_size: start.size, steps: [], shapes: [] },
+    final_size: Size.of(start.size + count) else count,
   }
+
+  grower.reserve(start.size)
+  for id, drawn in draw(field, start, edit rng) {
+    shape = Stored.of(drawn)
+    if not grower.add(start[id], shape, shape.hash()) {
+      first = grower.scene.shapes.find(shape) else panic("it's already there")
+      fail Duplicate { first: u32(first), second: u32(id) }
+    }
+  }
+
+  grower.fill_pools(0)
 
   // No step has more than three inputs, which limits what the next new object can cost.
   var total_cost = 1
-  while total_cost <= max_cost + 3 * grower.highest_cost {
-    // The families take turns, so that each gets a share of the last objects.
-    var families = grower.families(allowed, total_cost)
-    while not families.is_empty() {
-      for edit family in families {
-        if grower.scene.steps.size - start.size == count { return grower.scene }
-        grower.add_one(edit family, total_cost, edit rng)
-      }
-
-      families.retain(family => not family.is_finished)
-    }
-
+  while grower.room() > 0 and total_cost <= max_cost + 3 * grower.highest_cost {
+    grower.add_all(grower.families(allowed, total_cost))
+    grower.fill_pools(total_cost)
     total_cost += 1
   }
 

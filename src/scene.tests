@@ -1,5 +1,7 @@
 import random
 import ./figure
+import ./plain_scene { plain_grow }
+import ./samples { any_figure }
 import ./steps
 
 fn grown(text: Str, count: Size) -> Scene {
@@ -71,7 +73,8 @@ test "objects are distinct and in order of cost, and no cheaper one is missed" {
   )
 
   totals = costs(scene, 3)
-  known = Map.of_pairs(List.filled_by(scene.shapes.size, id => (scene.shapes[id], totals[id])))
+  shapes = scene.shapes.map(shape => shape.shape())
+  known = Map.of_pairs(List.filled_by(shapes.size, id => (shapes[id], totals[id])))
   expect known.size == 403 and totals.is_sorted()
 
   // Try every construction on every list of inputs that's cheap enough, in every order.
@@ -92,9 +95,27 @@ test "objects are distinct and in order of cost, and no cheaper one is missed" {
     }
 
     for (inputs, total) in partial {
-      shape =
-        Step(construction, inputs).construct(scene.field, scene.shapes, edit rng) else continue
+      shape = Step(construction, inputs).construct(scene.field, shapes, edit rng) else continue
       expect known.get(shape) is some(lowest) and lowest <= total
     }
   }
+}
+
+fn expect_same_as_plain(described: figure.Figure, count: Size, seed: u64) {
+  var rng = random.new(seed), plain_rng = random.new(seed)
+  scene = grow(described.steps, described.allowed, count, edit rng)
+  plain = plain_grow(described.steps, described.allowed, count, edit plain_rng)
+  expect scene.steps == plain.steps and scene.shapes.map(shape => shape.shape()) == plain.shapes
+  expect scene.field == plain.field and rng.next() == plain_rng.next()
+}
+
+test "generated figures grow as in the plain version" (seed: u64, count: u8) {
+  var rng = random.new(seed)
+  expect_same_as_plain(any_figure(edit rng), 4 * Int(count), seed)
+}
+
+test "a figure grows as in the plain version when its families have to work ahead several times" {
+  set_time_limit(120s)
+  described = figure.parse("points A B C\nallow line intersect midpoint foot reflect circle center")
+  expect_same_as_plain(described, 3 * objects_ahead, 1)
 }
