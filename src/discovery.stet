@@ -3,15 +3,13 @@ import parallel
 import random { Rng }
 import ./conjecture { Conjecture, is_used_to_define }
 import ./generalizing { Sketch }
-import ./geometry { Circle, Line, Point }
-import ./incidence
+import ./incidence { Hits, Incidence, find_hits }
+import ./modulus { Modulus }
+import ./projective { is_on }
 import ./scene { Scene }
 import ./shelf { Shelf, Unpacked }
 import ./shortlist { Draft, Shortlist }
-import ./steps { Id, lies_on }
 import ./trials { Panel, Row, Trial, panel_size }
-
-data Incidence { point: Id, curve: Id }
 
 pub data Discovery {
   findings: Shelf,  // simplest first
@@ -19,49 +17,22 @@ pub data Discovery {
   promising_count: Size,  // how many conjectures went to trial
 }
 
-fn incidences(scene: Scene) -> List<Incidence> {
-  var points = List<Point>(), lines = List<Line>(), circles = List<Circle>()
-  var point_ids = List<Id>(), line_ids = List<Id>(), circle_ids = List<Id>()
-  for id, shape in scene.shapes {
-    match shape.shape() {
-      :point(point) => {
-        points.push(point)
-        point_ids.push(u32(id))
-      }
-      :line(line) => {
-        lines.push(line)
-        line_ids.push(u32(id))
-      }
-      :circle(circle) => {
-        circles.push(circle)
-        circle_ids.push(u32(id))
-      }
-    }
-  }
-
-  var found = List<Incidence>()
-  for hit in incidence.points_on_lines(scene.field, points, lines) {
-    found.push(Incidence { point: point_ids[hit.point], curve: line_ids[hit.curve] })
-  }
-
-  for hit in incidence.points_on_circles(scene.field, points, circles) {
-    found.push(Incidence { point: point_ids[hit.point], curve: circle_ids[hit.curve] })
-  }
-
-  found
-}
-
 // Rules out the commonest hits without looking beyond the two objects' own steps.
-fn is_immediate(scene: Scene, hit: Incidence) -> Bool {
+inline fn is_immediate(scene: Scene, m: Modulus, hit: Incidence) -> Bool {
+  // A spare slot repeats an input, and a free point's slots hold 0, which is never a curve.
   step = scene.steps[hit.point]
-  if step.inputs().has(hit.curve) or scene.steps[hit.curve].inputs().has(hit.point) { return true }
+  if scene.steps[hit.curve].slots.has(hit.point) or step.slots.has(hit.curve) { return true }
 
   // Once two points are on a line, it's no news that their midpoint is too.
+  curve = scene.shapes[hit.curve]
   step.construction is :midpoint | :reflect_in_point | :any_collinear
-    and scene.steps[hit.curve].kind() is :line
-    and step.inputs().all(
-      input => lies_on(scene.field, scene.shapes[input].shape(), scene.shapes[hit.curve].shape())
-    )
+    and curve.kind() is :line
+    and step.inputs().all(input => is_on(m, scene.shapes[input].coordinates(), curve.coordinates()))
+}
+
+fn notable_hits(scene: Scene) -> Hits {
+  m = Modulus(scene.field)
+  find_hits(scene, hit => not is_immediate(scene, m, hit))
 }
 
 spec fn is_circular(conjecture: Conjecture) -> Bool {
@@ -73,7 +44,6 @@ spec fn is_circular(conjecture: Conjecture) -> Bool {
 fn is_promising(scene: Scene, hit: Incidence, edit sketch: Sketch, edit rng: Rng) -> Bool {
   tested claim if result { not is_circular(sketch.conjecture) }
 
-  if is_immediate(scene, hit) { return false }
   sketch.load(scene, hit.point, hit.curve)
   if sketch.conjecture.is_obvious() { return false }
   sketch.generalize(scene, edit rng)
@@ -155,9 +125,8 @@ pub fn discover(scene: Scene, trials: [Trial], seed: u64) -> Discovery {
 
   tested claim result.findings.conjectures().is_sorted_by(found => found.step_count())
 
-  hits = incidences(scene)
-  hit_count = hits.size
-  candidates = promising(scene, hits, seed)
+  Hits { count: hit_count, kept } = notable_hits(scene)
+  candidates = promising(scene, kept, seed)
   promising_count = candidates.entries.size
   Discovery { findings: survivors(candidates, trials), hit_count, promising_count }
 }

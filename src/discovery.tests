@@ -3,6 +3,7 @@ import ./plain_canonical { canonical_form }
 import ./plain_generalizing { extract, plain_generalize }
 import ./samples { any_figure, medians, stated }
 import ./scene { grow }
+import ./steps { Id, lies_on }
 
 fn scene_of(text: Str, count: Size, seed: u64) -> Scene {
   described = figure.parse(text)
@@ -40,19 +41,29 @@ test "a hit that's an accident of the first figure is tried, and dropped" {
   expect discovery.promising_count == 1 and discovery.findings.entries.is_empty()
 }
 
-test "the hits are those of a plain test of every pair" {
-  scene = scene_of("{medians}\nallow midpoint foot line circle intersect", 400, 1)
-  var expected = Set<Incidence>()
-  for point, a in scene.shapes {
-    for curve, b in scene.shapes {
-      if lies_on(scene.field, a.shape(), b.shape()) {
+test "the hits are those of a plain test of every pair, less the immediate ones" {
+  scene = scene_of("{medians}\nallow midpoint reflect foot line circle intersect", 400, 1)
+  shapes = scene.shapes.map(shape => shape.shape())
+  var count = 0, expected = Set<Incidence>()
+  for point, a in shapes {
+    for curve, b in shapes {
+      if not lies_on(scene.field, a, b) { continue }
+      count += 1
+      step = scene.steps[point]
+      is_input = step.inputs().has(u32(curve)) or scene.steps[curve].inputs().has(u32(point))
+      is_between = step.construction is :midpoint | :reflect_in_point
+        and b is :line(_)
+        and step.inputs().all(input => lies_on(scene.field, shapes[input], b))
+
+      if not is_input and not is_between {
         expected.add(Incidence { point: u32(point), curve: u32(curve) })
       }
     }
   }
 
-  found = incidences(scene)
-  expect found.size == expected.size and Set.of(found) == expected
+  found = notable_hits(scene)
+  expect found.count == count
+  expect found.kept.size == expected.size and Set.of(found.kept) == expected
 }
 
 test "findings come simplest first" {
@@ -92,7 +103,7 @@ fn plain_candidates(scene: Scene, hits: [Incidence], edit rng: Rng) -> List<Conj
   var by_form = Map<Conjecture, Conjecture>()
   for hit in hits {
     special = extract(scene.steps, hit.point, hit.curve, id => id)
-    if is_immediate(scene, hit) or special.is_obvious() { continue }
+    if special.is_obvious() { continue }
     var general = plain_generalize(special, scene, edit rng)
     if general.is_obvious() { continue }
     for edit origin in general.origins {
@@ -109,13 +120,13 @@ test "generated figures give the plain version's conjectures, in its order" (see
   var rng = random.new(seed)
   described = any_figure(edit rng)
   scene = grow(described.steps, described.allowed, 200, edit rng)
-  hits = incidences(scene)
+  hits = notable_hits(scene).kept
   expect promising(scene, hits, rng.next()).conjectures() == plain_candidates(scene, hits, edit rng)
 }
 
 test "a conjecture isn't listed again in a later page or round" {
   scene = scene_of("{medians}\nallow midpoint foot line circle intersect", 100, 1)
-  hits = incidences(scene)
+  hits = notable_hits(scene).kept
   repeated = hits.repeat((hits_per_page * pages_per_round).ceil_div(hits.size) + 1)
   expect promising(scene, repeated, 1).conjectures() == promising(scene, hits, 1).conjectures()
 }

@@ -1,175 +1,219 @@
-// Tests every point against every line or circle.
+// Tests every point of a scene against every line and circle.
 //
-// A point is on a circle if n = (x² + y²) + ax + by + c is a multiple of the prime, which is to say
-// that n / prime has no fractional part. A sieve estimates that fractional part in 16-bit lanes,
-// where wrapping drops the whole part for free. The estimate is never too high, and is less than
-// `slack` too low, so the sieve can't lose a hit. It lets through about one other pair in 8,000,
-// and the exact test has the last word on each.
+// Most curves belong to a pencil, where a point is on a curve only if their keys are equal. Each
+// pair then takes one bit of a vector, so an AND tests a point against 512 curves. The other curves
+// go through ./sieve. Either way, the exact test has the last word on each pair that's left.
 import masks
 import parallel
-import ./field { Field, Residue }
-import ./geometry { Circle, Line, Point, is_on_circle, is_on_line }
+import ./geometry { Circle, Line, Point }
+import ./modulus { Modulus }
+import ./pencils { Pencil, Sorted, sort_curves }
+import ./projective { is_on }
+import ./readings { Keys, Reading, Vectors, block_size, blocks_of, find_keys, pair }
+import ./scene { Scene }
+import ./sieve
+import ./steps { Id }
 
-// These are positions in the lists that were searched.
-pub data Hit { curve: Size, point: Size }
+pub data Incidence { point: Id, curve: Id }
 
-const lanes = 64
-const blocks_per_tile = 32  // A tile stays in the L1 cache while a batch of curves passes over it.
-const curves_per_batch = 256
+pub data Hits { count: Size = 0, kept: List<Incidence> = [] }
 
-// In units of 2^-16, each of four products loses under 1.5, and each of two fractions under 1.
-const slack: u16 = 8
+// One bit for each of a group of curves.
+const words_per_row = 8
+const curves_per_group = 64 * words_per_row
+type Row = [u64; words_per_row]
 
-// A coordinate is split into two limbs, so that a limb times a 32-bit fraction is accurate enough.
-const limb_bits = 15
+// For each of a key's two lowest bytes, and each value of it, the curves whose key has that value.
+// It fits in the L1 cache.
+data Index { low: [Row; 256], high: [Row; 256] }
 
-data Limbs { low: [u16; lanes] = [0; lanes], high: [u16; lanes] = [0; lanes] }
-
-// What the sieve needs to know about `lanes` points.
-data Block {
-  x: Limbs = Limbs {},
-  y: Limbs = Limbs {},
-  y_fraction: [u16; lanes] = [0; lanes],
-  squares_fraction: [u16; lanes] = [0; lanes],  // of x² + y²
+inline fn Index.matches(self, key: u32, word: Int) -> u64 {
+  @low[key & 255][word] & @high[(key >> 8) & 255][word]
 }
 
-// The first 32 bits of the fractional part of a number divided by the prime.
-data Fraction { upper: u16, lower: u16 }
+// Adding the same keys again takes them out.
+fn Index.toggle(edit self, keys: [u32]) {
+  require keys.size <= curves_per_group
 
-// A coefficient, as the fractions that a coordinate's two limbs are multiplied by.
-data Factor { for_low: Fraction, for_high: Fraction }
-
-// A curve's equation, as the sieve needs it.
-data Equation { a: Factor, b: Factor, c: u16 }
-
-fn fraction(field: Field, number: Int) -> Fraction {
-  bits = (field.reduce(number) << 32) / field.prime
-  Fraction { upper: u16(bits >> 16), lower: u16.wrap(bits) }
-}
-
-fn factor(field: Field, coefficient: Residue) -> Factor {
-  Factor {
-    for_low: fraction(field, coefficient),
-    for_high: fraction(field, coefficient << limb_bits),
+  for curve, key in keys {
+    bit = u64(1) << (curve % 64)
+    @low[key & 255][curve / 64] ^= bit
+    @high[(key >> 8) & 255][curve / 64] ^= bit
   }
 }
 
-fn equation(field: Field, a: Residue, b: Residue, c: Residue) -> Equation {
-  // Adding slack - 1 moves a hit's estimate from just below zero into 0..slack.
-  Equation { a: factor(field, a), b: factor(field, b), c: fraction(field, c).upper +% (slack - 1) }
-}
+// A point and a curve whose keys are equal, as positions in their lists.
+data Match { point: u32, curve: u32 }
 
-fn Limbs.set(edit self, lane: Int, coordinate: Residue) {
-  @low[lane] = u16(coordinate % (1 << limb_bits))
-  @high[lane] = u16(coordinate >> limb_bits)
-}
+const points_per_run = 8
+const runs_per_block = block_size / points_per_run
 
-fn pack(field: Field, points: [Point]) -> List<Block> {
-  var blocks = List.filled(points.size.ceil_div(lanes), Block {})
-  for index, p in points {
-    edit block = blocks[index / lanes]
-    lane = index % lanes
-    block.x.set(lane, p.x)
-    block.y.set(lane, p.y)
-    block.y_fraction[lane] = fraction(field, p.y).upper
-    block.squares_fraction[lane] = fraction(field, p.x * p.x + p.y * p.y).upper
-  }
+// Compares each point's key with each curve's. `runs` is only scratch space.
+simd fn match_keys(points: [Keys], curves: [u32], edit runs: [u32], edit matches: List<Match>) {
+  require runs.size > points.size * runs_per_block
 
-  blocks
-}
+  var index = Index { low: [[0; words_per_row]; 256], high: [[0; words_per_row]; 256] }
+  for first in 0..curves.size by curves_per_group {
+    group = curves[first..].first_items(curves_per_group)
+    index.toggle(group)
 
-inline fn Fraction.times(self, limb: u16) -> u16 {
-  limb *% @upper +% u16((u32(limb) * u32(@lower)) >> 16)
-}
+    // Few runs of points have a match, so listing those first avoids most unpredictable branches.
+    var run_count = 0
+    for block, keys in points {
+      for run in 0..runs_per_block {
+        var found: Row = [0; words_per_row]
+        for i in 0..points_per_run {
+          key = keys[run * points_per_run + i]
+          for word in 0..words_per_row { found[word] |= index.matches(key, word) }
+        }
 
-inline fn Factor.times(self, limbs: Limbs, lane: Int) -> u16 {
-  @for_low.times(limbs.low[lane]) +% @for_high.times(limbs.high[lane])
-}
-
-// Adds the position in the tile of each point whose estimate is near enough to zero.
-inline fn sieve(tile: [Block], edit suspects: List<Size>, estimate: fn(Block, Int) -> u16) {
-  for index, block in tile {
-    var estimates = [u16(0); lanes]
-    for lane in 0..lanes { estimates[lane] = estimate(block, lane) }
-
-    var mask = masks.bitmask_x64(lane => estimates[lane] < slack)
-    while mask != 0 {
-      suspects.push(index * lanes + masks.first_set_bit(mask))
-      mask = masks.clear_first_set_bit(mask)
+        var any_word: u64 = 0
+        for word in 0..words_per_row { any_word |= found[word] }
+        runs[run_count] = u32(block * runs_per_block + run)
+        run_count += Int(any_word != 0)
+      }
     }
-  }
-}
 
-// The line can't be vertical. Then its b is 1, which saves half of the multiplications.
-simd fn sieve_line(tile: [Block], line: Equation, edit suspects: List<Size>) {
-  Equation { a, c, .. } = line
-  sieve(tile, edit suspects, (block, lane) => {
-    a.times(block.x, lane) +% block.y_fraction[lane] +% c
-  })
-}
+    for run in runs[..run_count] {
+      keys = points[run / runs_per_block].chunk(run % runs_per_block, points_per_run)
+      var words: u64 = 0
+      for i in 0..points_per_run {
+        key = keys[i]
+        var found: u64 = 0
+        for word in 0..words_per_row {
+          found |= if index.matches(key, word) != 0 { u64(1) << word } else { 0 }
+        }
 
-simd fn sieve_circle(tile: [Block], circle: Equation, edit suspects: List<Size>) {
-  Equation { a, b, c } = circle
-  sieve(tile, edit suspects, (block, lane) => {
-    block.squares_fraction[lane] +% a.times(block.x, lane) +% b.times(block.y, lane) +% c
-  })
-}
+        words |= found << (i * words_per_row)
+      }
 
-// Runs each curve over each tile, on all cores, and keeps the suspects that are hits.
-fn search(
-  blocks: [Block],
-  curve_count: Size,
-  add_suspects: pure fn([Block], Size, edit List<Size>),
-  is_hit: pure fn(Hit) -> Bool,
-) -> List<Hit> {
-  batches = parallel.filled_by(curve_count.ceil_div(curves_per_batch), batch => {
-    first_curve = batch * curves_per_batch
-    var hits = List<Hit>(), suspects = List<Size>()
-    for first_block in 0..blocks.size by blocks_per_tile {
-      tile = blocks[first_block..].first_items(blocks_per_tile)
-      for curve in first_curve..min(first_curve + curves_per_batch, curve_count) {
-        suspects.clear()
-        add_suspects(tile, curve, edit suspects)
-        for suspect in suspects {
-          hit = Hit { curve, point: first_block * lanes + suspect }
-          if is_hit(hit) { hits.push(hit) }
+      while words != 0 {
+        (i, word) =
+          (masks.first_set_bit(words) / words_per_row, masks.first_set_bit(words) % words_per_row)
+        words = masks.clear_first_set_bit(words)
+        var bits = index.matches(keys[i], word)
+        while bits != 0 {
+          curve = 64 * word + masks.first_set_bit(bits)
+          bits = masks.clear_first_set_bit(bits)
+          if group[curve] == keys[i] {
+            matches.push(Match { point: u32(run * points_per_run + i), curve: u32(first + curve) })
+          }
         }
       }
     }
 
-    hits.sort_by(hit => hit.curve)
-    hits
+    index.toggle(group)
+  }
+}
+
+// Tests some of the points against each pencil.
+fn search_pencils(scene: Scene, pencils: [Pencil], tile: [Id], add: fn(Incidence)) {
+  m = Modulus(scene.field)
+  points = blocks_of(tile.size, i => {
+    p = scene.shapes[tile[i]].coordinates()
+    pair(p.x, p.y)
   })
 
-  batches.join([])
+  // Few readings come first in a pencil, so we keep them all.
+  var firsts = Map<Reading, Vectors>(), second = Vectors {}
+  var keys = List<Keys>.filled(points.size, [0; block_size]), matches = List<Match>()
+  var runs = List.filled(points.size * runs_per_block + 1, u32(0))
+  for number, pencil in pencils {
+    first = firsts.get_or_insert_by(pencil.first, () => {
+      var vectors = Vectors {}
+      vectors.read(scene.field, m, pencil.first, points)
+      vectors
+    })
+
+    if number == 0 or pencils[number - 1].second != pencil.second {
+      second.read(scene.field, m, pencil.second, points)
+    }
+
+    poles = first.poles[..] + second.poles[..]
+    for position in poles {
+      point = tile.get(position) else continue  // It may be a spare lane.
+      for curve in pencil.curves { add(Incidence { point, curve }) }
+    }
+
+    find_keys(m, first.blocks, second.blocks, edit keys)
+    matches.clear()
+    match_keys(keys, pencil.keys, edit runs, edit matches)
+    for found in matches {
+      point = tile.get(found.point) else continue
+      curve = pencil.curves[found.curve]
+      is_hit = is_on(m, scene.shapes[point].coordinates(), scene.shapes[curve].coordinates())
+      if is_hit and not poles.has(found.point) { add(Incidence { point, curve }) }
+    }
+  }
 }
 
-// Returns every point on every line, ordered by line and then by point.
-pub fn points_on_lines(field: Field, points: [Point], lines: [Line]) -> List<Hit> {
-  equations = lines.map(line => equation(field, line.a, line.b, line.c))
-  search(
-    pack(field, points),
-    lines.size,
-    (tile, curve, edit suspects) => {
-      if lines[curve].b == 1 {
-        sieve_line(tile, equations[curve], edit suspects)
-      } else {
-        // Only one random line in a billion is vertical, so those skip the sieve.
-        for position in 0..tile.size * lanes { suspects.push(position) }
+fn search_loose(scene: Scene, point_ids: [Id], curve_ids: [Id], add: fn(Incidence)) {
+  points = point_ids.filter_map(id => if scene.shapes[id].shape() is :point(p) { p } else { none })
+  var lines = List<Line>(), circles = List<Circle>(), line_ids = List<Id>(), circle_ids = List<Id>()
+  for id in curve_ids {
+    match scene.shapes[id].shape() {
+      :point(_) => panic("it's a curve")
+      :line(line) => {
+        lines.push(line)
+        line_ids.push(id)
       }
-    },
-    // The last block's spare lanes have no point.
-    hit => points.get(hit.point) is some(p) and is_on_line(field, p, lines[hit.curve]),
-  )
+      :circle(circle) => {
+        circles.push(circle)
+        circle_ids.push(id)
+      }
+    }
+  }
+
+  for hit in sieve.points_on_lines(scene.field, points, lines) {
+    add(Incidence { point: point_ids[hit.point], curve: line_ids[hit.curve] })
+  }
+
+  for hit in sieve.points_on_circles(scene.field, points, circles) {
+    add(Incidence { point: point_ids[hit.point], curve: circle_ids[hit.curve] })
+  }
 }
 
-// Returns every point on every circle, ordered by circle and then by point.
-pub fn points_on_circles(field: Field, points: [Point], circles: [Circle]) -> List<Hit> {
-  equations = circles.map(circle => equation(field, circle.a, circle.b, circle.c))
-  search(
-    pack(field, points),
-    circles.size,
-    (tile, curve, edit suspects) => sieve_circle(tile, equations[curve], edit suspects),
-    hit => points.get(hit.point) is some(p) and is_on_circle(field, p, circles[hit.curve]),
-  )
+// A tile's readings should fit in the L2 cache, and the tiles should share out evenly among cores.
+const most_points_per_tile = 8192
+const tiles_multiple = 8
+
+// Counts every hit, and keeps the wanted ones. Those on lines come first, and they're ordered by
+// curve and then by point.
+pub fn find_hits(scene: Scene, is_wanted: pure fn(Incidence) -> Bool) -> Hits {
+  var point_ids = List<Id>()
+  for id, shape in scene.shapes {
+    if shape.kind() is :point { point_ids.push(u32(id)) }
+  }
+
+  if point_ids.is_empty() { return Hits {} }
+  Sorted { pencils, loose } = sort_curves(scene)
+  tile_count = point_ids.size.ceil_div(most_points_per_tile).round_up(tiles_multiple)
+  tiles = point_ids.chunks(point_ids.size.ceil_div(tile_count).round_up(block_size)).list()
+  parts = parallel.map(tiles, tile => {
+    var part = Hits {}
+    search_pencils(scene, pencils, tile, hit => {
+      part.count += 1
+      if is_wanted(hit) { part.kept.push(hit) }
+    })
+
+    part
+  })
+
+  var hits = Hits {}
+  for part in take parts {
+    hits.count += part.count
+    hits.kept.extend(part.kept)
+  }
+
+  search_loose(scene, point_ids, loose, hit => {
+    hits.count += 1
+    if is_wanted(hit) { hits.kept.push(hit) }
+  })
+
+  size = scene.shapes.size
+  parallel.sort_by_int(edit hits.kept, hit => {
+    (Int(scene.shapes[hit.curve].kind()) * size + hit.curve) * size + hit.point
+  })
+
+  hits
 }

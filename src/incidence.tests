@@ -1,89 +1,118 @@
 import random { Rng }
+import ./field { Field }
+import ./figure
+import ./samples { any_figure }
+import ./scene { grow }
+import ./steps { Construction, Shape, Step }
+import ./stored { Stored }
 
-// The plain versions share no code with the search, not even its exact test.
-fn plain_points_on_lines(prime: Int, points: [Point], lines: [Line]) -> List<Hit> {
-  var hits = List<Hit>()
-  for curve, l in lines {
-    for point, p in points {
-      if (l.a * p.x + l.b * p.y + l.c) % prime == 0 { hits.push(Hit { curve, point }) }
+// This shares no code with the search, not even its exact test.
+fn plain_hits(scene: Scene) -> List<Incidence> {
+  shapes = scene.shapes.map(shape => shape.shape())
+  var points = List<(Id, Point)>(), on_lines = List<Incidence>(), on_circles = List<Incidence>()
+  for id, shape in shapes {
+    if shape is :point(p) { points.push((u32(id), p)) }
+  }
+
+  prime = scene.field.prime
+  for id, shape in shapes {
+    curve = u32(id)
+    match shape {
+      :point(_) => {}
+      :line(l) => for (point, p) in points {
+        if (l.a * p.x + l.b * p.y + l.c) % prime == 0 { on_lines.push(Incidence { point, curve }) }
+      }
+      :circle(k) => for (point, p) in points {
+        value = p.x * p.x + p.y * p.y + k.a * p.x + k.b * p.y + k.c
+        if value % prime == 0 { on_circles.push(Incidence { point, curve }) }
+      }
     }
   }
 
-  hits
+  on_lines + on_circles
 }
 
-fn plain_points_on_circles(prime: Int, points: [Point], circles: [Circle]) -> List<Hit> {
-  var hits = List<Hit>()
-  for curve, k in circles {
-    for point, p in points {
-      value = p.x * p.x + p.y * p.y + k.a * p.x + k.b * p.y + k.c
-      if value % prime == 0 { hits.push(Hit { curve, point }) }
-    }
-  }
-
-  hits
+fn expect_same_as_plain(scene: Scene) {
+  expected = plain_hits(scene)
+  expect find_hits(scene, _ => true) == Hits { count: expected.size, kept: expected }
 }
 
-// Half of these have limbs at their extremes, where the sieve's estimate is furthest out.
-fn awkward_residue(field: Field, edit rng: Rng) -> Residue {
-  match rng.below(6) {
-    0 => rng.below(3)
-    1 => field.prime - 1 - rng.below(3)
-    2 => (field.prime >> 15 << 15) - 1 - (rng.below(99) << 15)
-    else => rng.below(field.prime)
-  }
+test "the search matches a plain one on generated figures" (seed: u64, count: u8) {
+  var rng = random.new(seed)
+  described = any_figure(edit rng)
+  expect_same_as_plain(grow(described.steps, described.allowed, 4 * Int(count), edit rng))
 }
 
-// Each curve goes through one of the points, or misses it by the least possible amount.
-fn expect_same_as_plain(seed: u64, point_count: Size, curve_count: Size) {
+// The points are on a small grid about the origin, so many coincide, and many lines are vertical.
+// Each curve is made from one or two of the first few objects, which makes large pencils.
+fn crowded_scene(seed: u64, point_count: Size, curve_count: Size) -> Scene {
   var rng = random.new(seed)
   field = Field.random(edit rng)
-  points = List.filled_by(point_count, _ => Point {
-    x: awkward_residue(field, edit rng),
-    y: awkward_residue(field, edit rng),
+  var steps = List.filled(point_count, Step(:any_point, []))
+  var shapes = List.filled_by(point_count, _ => {
+    x = field.reduce(rng.between(-6, 6))
+    Shape.point(Point { x, y: field.reduce(rng.between(-6, 6)) })
   })
 
-  var lines = List<Line>(), circles = List<Circle>()
-  for _ in 0..curve_count {
-    p = rng.choice(points) else Point { x: 0, y: 0 }
-    a = awkward_residue(field, edit rng)
-    b = awkward_residue(field, edit rng)
-    miss = if rng.chance(0.75) { 0 } else { rng.between(-1, 1) }
-    lines.push(
-      if rng.chance(0.1) {
-        Line { a: 1, b: 0, c: field.reduce(miss - p.x) }
-      } else {
-        Line { a, b: 1, c: field.reduce(miss - a * p.x - p.y) }
-      }
-    )
+  constructions: List<Construction> = [
+    :line,
+    :circle,
+    :circle,
+    :circle,
+    :parallel,
+    :perpendicular,
+    :circle_around,
+    :circle_on_diameter,
+  ]
 
-    circles.push(Circle { a, b, c: field.reduce(miss - (p.x + a) * p.x - (p.y + b) * p.y) })
+  var line: Id? = none
+  for _ in 0..curve_count {
+    construction = constructions[rng.below(constructions.size)]
+    (early, late) = (u32(rng.below(2)), u32(rng.below(point_count)))
+    inputs: List<Id> = match construction {
+      :circle => [0, early + 1, late]
+      :parallel | :perpendicular => [late, line else continue]
+      else => [early, late]
+    }
+
+    step = Step(construction, inputs)
+    shapes.push(step.construct(field, shapes, edit rng) else continue)
+    steps.push(step)
+    if line is none and construction is :line { line = u32(steps.size - 1) }
   }
 
-  expect points_on_lines(field, points, lines) == plain_points_on_lines(field.prime, points, lines)
-  expect points_on_circles(field, points, circles)
-    == plain_points_on_circles(field.prime, points, circles)
+  Scene { field, start_size: 0, steps, shapes: shapes.map(shape => Stored.of(shape)) }
 }
 
-test "the search matches a plain one" (seed: u64, points: u8, curves: u8) {
-  expect_same_as_plain(seed, points, curves)
+test "the search matches a plain one in a crowded figure" (seed: u64, points: u8, curves: u8) {
+  expect_same_as_plain(crowded_scene(seed, 3 + Int(points), 2 * Int(curves)))
 }
 
-test "the search matches a plain one at the edges of a block, a tile and a batch" {
-  expect_same_as_plain(1, each(0, 1, 63, 64, 65), each(0, 1, 257))
+test "the search matches a plain one when a pencil has several groups" {
+  scene = crowded_scene(1, 300, 8 * curves_per_group)
+  expect sort_curves(scene).pencils.any(pencil => pencil.curves.size > curves_per_group)
+  expect_same_as_plain(scene)
 }
 
-test "the search matches a plain one over several tiles and batches" {
-  expect_same_as_plain(2, 2 * lanes * blocks_per_tile + 1, curves_per_batch + 1)
+test "the search matches a plain one in each kind of pencil" {
+  described = figure.parse("""
+    points A B C
+    l = line A B
+    allow midpoint reflect line circle parallel perpendicular circle_around tangent
+    """)
+
+  var rng = random.new(1)
+  scene = grow(described.steps, described.allowed, 4000, edit rng)
+  pencils = sort_curves(scene).pencils
+  expect pencils.any(pencil => pencil.first is :constant(_))
+  expect pencils.any(pencil => pencil.first is :bearing(_))
+  expect pencils.any(pencil => pencil.second is :constant(_))
+  expect pencils.any(pencil => pencil.second is :shifted(_))
+  expect_same_as_plain(scene)
 }
 
-test "the sieve loses none of many hits" {
-  for seed in 0..20 { expect_same_as_plain(u64(seed), 16, 2000) }
-}
-
-test "a spare lane isn't mistaken for a point at the origin" {
-  field = Field.of(1_073_741_783) else panic("it's a prime")
-  points = [Point { x: 5, y: 5 }]
-  expect points_on_lines(field, points, [Line { a: 3, b: 1, c: 0 }]).is_empty()
-  expect points_on_circles(field, points, [Circle { a: 3, b: 1, c: 0 }]).is_empty()
+test "the search doesn't trust a step that disagrees with its shape" (seed: u64) {
+  var scene = crowded_scene(seed, 40, 300), rng = random.new(seed)
+  for _ in 0..3 { scene.shapes.swap(rng.below(3), rng.below(40)) }
+  expect_same_as_plain(scene)
 }
