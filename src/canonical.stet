@@ -4,6 +4,7 @@
 // the order of each step's inputs. Conjectures are then compared step for step, and not by a hash.
 // So at worst a repeat is missed, and different conjectures are never merged.
 import arrays
+import ./buffers { resized }
 import ./conjecture { Conjecture }
 import ./steps { Construction, Id, Step }
 
@@ -45,25 +46,39 @@ pub fn Colorer.new() -> Colorer { Colorer {} }
 // Finds each step's swaps, and returns a hash that conjectures which say the same have in common.
 pub fn Colorer.find_swaps(edit self, conjecture: Conjecture, edit swaps: List<Swaps>) -> u32 {
   steps = conjecture.steps[..]
-  @colors.grow_to(steps.size, 0)
-  @from_users.grow_to(steps.size, 0)
-  edit colors = @colors[..steps.size]
-  edit from_users = @from_users[..steps.size]
+  edit colors = resized(edit @colors, steps.size, 0)
+  edit from_users = resized(edit @from_users, steps.size, 0)
+  edit found = resized(edit swaps, steps.size, 0)
   total = color_quickly(steps, edit colors, edit from_users)
   hash = u32(mix(total, colors[conjecture.point]) >> 32)
 
   // If any two objects have one color, then so do two inputs of some step.
-  swaps.grow_to(steps.size, 0)
-  swaps.truncate(steps.size)
-  if not sort_inputs(steps, colors, edit swaps) {
+  if not sort_inputs(steps, colors, edit found) and not are_ties_harmless(conjecture, colors) {
     color_distinctly(steps, edit colors, edit from_users)
-    _ = sort_inputs(steps, colors, edit swaps)
+    _ = sort_inputs(steps, colors, edit found)
   }
 
   hash
 }
 
-// This is one `spread`, with cheaper mixing and no branches. Returns the sum of the colors.
+// The order of two loose ends makes no difference.
+fn are_ties_harmless(conjecture: Conjecture, colors: [u64]) -> Bool {
+  for step in conjecture.steps {
+    [front, back] = layouts[Int(step.construction)].can_swap
+    [a, b, c] = step.slots
+    for (can_swap, first, second) in [(front, a, b), (back, b, c), (front & back, a, c)] {
+      if can_swap & (colors[first] == colors[second])
+          and not (conjecture.is_loose_end(first) and conjecture.is_loose_end(second)) {
+        return false
+      }
+    }
+  }
+
+  true
+}
+
+// This is one and a half `spread`s, with cheaper mixing and no branches. Returns the sum of the
+// colors.
 fn color_quickly(steps: [Step], edit colors: [u64], edit from_users: [u64]) -> u64 {
   require colors.size == steps.size, from_users.size == steps.size
 
@@ -75,13 +90,20 @@ fn color_quickly(steps: [Step], edit colors: [u64], edit from_users: [u64]) -> u
     from_users[id] = 0
   }
 
-  var total: u64 = 0
   for id, step in reverse steps {
     color = scramble(colors[id] +% from_users[id])
     colors[id] = color
-    total +%= color
     weights = layouts[Int(step.construction)].weights
     for slot in 0..3 { from_users[step.slots[slot]] +%= weights[slot] *% color }
+  }
+
+  var total: u64 = 0
+  for id, step in steps {
+    var sum = colors[id]
+    weights = layouts[Int(step.construction)].weights
+    for slot in 0..3 { sum +%= weights[slot] *% colors[step.slots[slot]] }
+    colors[id] = scramble(sum)
+    total +%= colors[id]
   }
 
   total

@@ -1,4 +1,5 @@
 // A statement that a point lies on a line or circle, with the steps that construct the two.
+import hint
 import ./steps { Construction, Id, Step }
 
 // It stands on its own: its ids are positions in its own steps.
@@ -13,27 +14,31 @@ pub data Conjecture {
 // keeps its buffers from one use to the next.
 pub type Extractor {
   pub readonly steps: List<Step> = [],
-  pub readonly ids: List<Id> = [],  // the id that each of those steps had
-  // For each hash, the position of the latest id that has it. Stale ones are never cleared, since
-  // `ids` shows which they are.
-  latest: [Id; hashes] = [0; hashes],
+  pub readonly ids: List<Id> = [],               // the id that each of those steps had
+  places: [Place; hashes] = [Place {}; hashes],  // of the first id that has each hash
 }
+
+data Place { id: Id = 0, position_after: Id = 0 }
 
 const hashes = 1024
 
 pub fn Extractor.new() -> Extractor { Extractor {} }
 
 pub fn Extractor.clear(edit self) {
+  for id in @ids { @places[id % hashes] = Place {} }
   @steps.clear()
   @ids.clear()
 }
 
 // Returns an id's new number, if its step has been picked.
 pub inline fn Extractor.position(self, id: Id) -> Id? {
-  guess = @latest[id % hashes]
-  found = try @ids.get(guess)
-  if found == id { return guess }
-  if found % hashes != id % hashes { return none }
+  place = @places[id % hashes]
+  if place.position_after == 0 { return none }
+  if place.id == id { place.position_after - 1 } else { @search(id) }
+}
+
+fn Extractor.search(self, id: Id) -> Id? {
+  hint.no_inline()
   u32(try @ids.find(id))
 }
 
@@ -43,12 +48,23 @@ pub inline fn Extractor.pick(edit self, from: [Step], id: Id) -> Id {
 }
 
 fn Extractor.pick_new(edit self, from: [Step], id: Id) -> Id {
-  step = from[id].with_inputs(input => @pick(from, input))
-  position = u32(@ids.size)
-  @latest[id % hashes] = position
+  hint.no_inline()
+  step = from[id]
+  var a: Id = 0, b: Id = 0, c: Id = 0
+  if step.construction is not :any_point {
+    a = @pick(from, step.slots[0])
+    b = @pick(from, step.slots[1])
+    c = @pick(from, step.slots[2])
+  }
+
   @ids.push(id)
-  @steps.push(step)
-  position
+  @steps.push(Step.of_slots(step.construction, [a, b, c]))
+  position_after = u32(@ids.size)
+  if @places[id % hashes].position_after == 0 {
+    @places[id % hashes] = Place { id, position_after }
+  }
+
+  position_after - 1
 }
 
 // Free points aren't counted as steps.
@@ -56,6 +72,19 @@ pub fn Conjecture.step_count(self) -> Size { @steps.count(step => not step.input
 
 // Fewer steps make a simpler conjecture, and then fewer free points do.
 pub fn Conjecture.complexity(self) -> (Int, Int) { (@step_count(), @steps.size) }
+
+// Says whether an object is a free point that only one step uses, and that isn't the conjecture's
+// point.
+pub fn Conjecture.is_loose_end(self, id: Id) -> Bool {
+  if @steps[id].construction is not :any_point or id == @point { return false }
+  var users = 0
+  for step in @steps {
+    [a, b, c] = step.slots
+    users += Int(((a == id) | (b == id) | (c == id)) & (step.construction is not :any_point))
+  }
+
+  users == 1
+}
 
 // `used` is an input of the object `id`, or of one of its inputs, and so on.
 pub spec fn is_used_to_define(steps: [Step], used: Int, id: Int) -> Bool {

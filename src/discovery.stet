@@ -50,6 +50,15 @@ fn is_promising(scene: Scene, hit: Incidence, edit sketch: Sketch, edit rng: Rng
   not sketch.conjecture.is_obvious()
 }
 
+// The steps of a deep hit are far apart, so this starts to fetch those of the next two.
+fn prefetch_steps(scene: Scene, hits: [Incidence]) {
+  [_, next, after_next, ..] = hits else return
+  for goal in [after_next.point, after_next.curve] { scene.steps.prefetch(goal) }
+  for goal in [next.point, next.curve] {
+    for input in scene.steps[goal].slots { scene.steps.prefetch(input) }
+  }
+}
+
 // The split is fixed, so the result doesn't depend on the number of cores.
 const hits_per_page = 256
 const pages_per_round = 64
@@ -63,7 +72,9 @@ fn promising(scene: Scene, hits: [Incidence], seed: u64) -> Shelf {
       number = shortlist.shelf.page_count() + index
       var sketch = Sketch(scene.field), rng = random.stream(seed, number)
       var draft = Draft(number, hits_per_page, scene.start_size)
-      for hit in round.chunk_up_to(index, hits_per_page) {
+      page = round.chunk_up_to(index, hits_per_page)
+      for i, hit in page {
+        prefetch_steps(scene, page[i..])
         if is_promising(scene, hit, edit sketch, edit rng) {
           draft.offer(sketch.conjecture, shortlist)
         }

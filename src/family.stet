@@ -105,11 +105,11 @@ fn Family.turn_last_wheel(
       if needs_incidence and not is_on(m, a, c) { continue }
       made = formula(m, if last == 0 { c } else { a }, if last == 1 { c } else { b }, c)
       if made.is_sound {
-        slots = match last {
-          0 => [id, id, id]
-          1 => [inputs[0], id, inputs[0]]
-          else => [inputs[0], inputs[1], id]
-        }
+        slots = [
+          if last == 0 { id } else { inputs[0] },
+          if last == 2 { inputs[1] } else { id },
+          if last == 1 { inputs[0] } else { id },
+        ]
 
         batch.push(Unscaled { step: Step.of_slots(construction, slots), shape: made.shape })
       }

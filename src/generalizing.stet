@@ -8,6 +8,7 @@
 // an object moves, then the curve's equation at the point has a slope of zero in that direction. So
 // we only redraw the figure for the loosenings that the object's gradient allows.
 import random { Rng }
+import ./buffers { resized }
 import ./conjecture { Conjecture, Extractor }
 import ./field { Field }
 import ./gradients { attached, lift, pass_back, polar }
@@ -18,14 +19,13 @@ import ./steps { Construction, Id, Step }
 
 // What we know about an object of the sketch.
 data Object {
-  shape: Coordinates,
+  shape: Coordinates = Coordinates {},
   base: Coordinates = Coordinates {},  // for a point that's chosen on a curve: see `attached`
 }
 
 data Sensitivity {
   gradient: Coordinates = Coordinates {},
-  users: Int = 0,
-  is_only_crossed: Bool = true,  // Its users are all `line` or `intersect`.
+  ties: Int = 0,  // one for each `line` or `intersect` that uses it, and more for any other step
 }
 
 // A conjecture on one figure, while it's being changed. One sketch serves for many hits in turn.
@@ -35,7 +35,8 @@ pub type Sketch {
   pub readonly conjecture: Conjecture = Conjecture {},
   objects: List<Object> = [],
   sensitivities: List<Sensitivity> = [],
-  turns: List<Id> = [],  // the objects that are still to be loosened, last first
+  passed_back: Size = 0,  // The steps from here on have passed their gradients to their inputs.
+  turns: List<Id> = [],   // the objects that are still to be loosened, last first
   // The rest are scratch space.
   extractor: Extractor = Extractor(),
   redrawn: List<Object> = [],
@@ -57,55 +58,63 @@ pub fn Sketch.load(edit self, scene: Scene, point: Id, curve: Id) {
   for id in @extractor.ids { @conjecture.origins.push(id) }
 }
 
-// Returns the object that a step makes when it chooses this point.
-fn chosen(m: Modulus, step: Step, objects: [Object], base: Coordinates) -> Object {
-  [a, b, _] = step.slots
-  match step.construction {
-    :any_on_line | :any_on_circle => Object { shape: attached(m, objects[a].shape, base), base }
-    :any_collinear => Object {
-      shape: attached(m, cross(m, objects[a].shape, objects[b].shape), base),
-      base,
-    }
-    else => Object { shape: base }
+// Makes an object that has no formula, or that makes a free choice, from the point that it comes
+// to.
+inline fn choose(m: Modulus, step: Step, edit objects: [Object], id: Int, base: Coordinates) {
+  if step.construction is :any_point | :incenter {
+    objects[id].shape = base
+    return
   }
+
+  [a, b, _] = step.slots
+  var curve = objects[a].shape
+  if step.construction is :any_collinear { curve = cross(m, curve, objects[b].shape) }
+  objects[id] = Object { shape: attached(m, curve, base), base }
 }
 
 // Gradients need each shape exactly as its formula makes it, and not just a multiple of that.
 fn Sketch.draw_as_in(edit self, scene: Scene) {
   m = @modulus
-  @objects.clear()
+  edit objects = resized(edit @objects, @conjecture.steps.size, Object {})
   for id, step in @conjecture.steps {
     if step.construction.makes_choice() or step.construction is :incenter {
       origin = @conjecture.origins[id] else panic("it's from the scene")
-      @objects.push(chosen(m, step, @objects, scene.shapes[origin].coordinates()))
+      choose(m, step, edit objects, id, scene.shapes[origin].coordinates())
       continue
     }
 
     [a, b, c] = step.slots
-    shape = with_formula(step.construction, formula => {
-      formula(m, @objects[a].shape, @objects[b].shape, @objects[c].shape).shape
+    with_formula(step.construction, formula => {
+      objects[id].shape = formula(m, objects[a].shape, objects[b].shape, objects[c].shape).shape
     })
-
-    @objects.push(Object { shape })
   }
 }
 
-// Finds the gradient, with respect to each object, of the curve's equation at the point.
-fn Sketch.differentiate(edit self) {
+// Starts on the gradient, with respect to each object, of the curve's equation at the point.
+fn Sketch.start_gradients(edit self) {
   m = @modulus
-  objects = @objects[..]
   @sensitivities.clear()
-  @sensitivities.grow_to(objects.size, Sensitivity {})
-  edit found = @sensitivities[..]
-  point = objects[@conjecture.point].shape
-  found[@conjecture.point].gradient = polar(m, objects[@conjecture.curve].shape, point)
-  found[@conjecture.curve].gradient = lift(m, point)
+  @sensitivities.grow_to(@objects.size, Sensitivity {})
+  point = @objects[@conjecture.point].shape
+  @sensitivities[@conjecture.point].gradient = polar(m, @objects[@conjecture.curve].shape, point)
+  @sensitivities[@conjecture.curve].gradient = lift(m, point)
+  @passed_back = @objects.size
+}
 
-  for id, step in reverse @conjecture.steps {
+// Finishes the gradients of this object and later ones. Earlier ones may never be needed, since the
+// next change to the figure starts them all again.
+fn Sketch.finish_gradients(edit self, wanted: Id) {
+  m = @modulus
+  steps = @conjecture.steps[..]
+  objects = @objects[..steps.size]
+  edit found = @sensitivities[..steps.size]
+  for id in reverse wanted + 1..@passed_back {
+    step = steps[id]
     if step.construction is :any_point { continue }
     [a, b, c] = step.slots
     third = if step.construction.makes_choice() { objects[id].base } else { objects[c].shape }
     g = copy found[id].gradient
+    ties = if step.construction is :line | :intersect { 1 } else { 2 }
     pass_back(
       m,
       step.construction,
@@ -115,8 +124,7 @@ fn Sketch.differentiate(edit self) {
       g,
       (position, share) => {
         edit input = found[step.slots[position]]
-        input.users += 1
-        input.is_only_crossed &= step.construction is :line | :intersect
+        input.ties += ties
         input.gradient.x = m.add(input.gradient.x, share.x)
         input.gradient.y = m.add(input.gradient.y, share.y)
         input.gradient.z = m.add(input.gradient.z, share.z)
@@ -124,6 +132,8 @@ fn Sketch.differentiate(edit self) {
       },
     )
   }
+
+  @passed_back = wanted + 1
 }
 
 // Marks an object and all that it's used to define.
@@ -149,14 +159,14 @@ fn Sketch.redraw(edit self, first: Id, edit rng: Rng) -> Bool {
     step = steps[id]
     is_choice = step.construction.makes_choice()
     if is_choice { objects[id].shape = random_point(@field, edit rng) }
-    [a, b, c] = projective.operands(step, u32(id), input => steps[input])
+    (a, b, c) = projective.operands(step, u32(id), input => steps[input])
     made = with_formula(step.construction, formula => {
       formula(m, objects[a].shape, objects[b].shape, objects[c].shape)
     })
 
     if not made.is_sound { return false }
     if is_choice {
-      objects[id] = chosen(m, step, objects, made.shape)
+      choose(m, step, edit objects, id, made.shape)
     } else {
       objects[id].shape = made.shape
     }
@@ -186,7 +196,17 @@ fn Sketch.adopt(edit self, point: Id, curve: Id) {
   }
 
   @turns.truncate(kept)
-  if kept > 0 { @differentiate() }
+  if kept > 0 { @start_gradients() }
+}
+
+// Says whether a loosening is the step that the object already has, but for free points that
+// nothing else uses. That's common, and it's sure to survive and to change nothing.
+fn Sketch.only_swaps_free_points(self, id: Id, construction: Construction, given: [Id]) -> Bool {
+  steps = @conjecture.steps[..]
+  inputs = steps[id].inputs()
+  construction == steps[id].construction
+    and given.all(input => inputs.has(input))
+    and inputs.all(input => given.has(input) or @conjecture.is_loose_end(input))
 }
 
 // Makes an object in a freer way, if the hit survives that, and says whether it does. The inputs
@@ -199,6 +219,8 @@ fn Sketch.loosen(
   edit rng: Rng,
 ) -> Bool {
   // It can only be tied to what doesn't move with it.
+  if given.any(input => @conjecture.steps[input].slots.has(id)) { return false }
+  if @only_swaps_free_points(id, construction, given) { return true }
   @mark_dependents(id)
   if given.any(input => @moves[input]) { return false }
 
@@ -246,7 +268,7 @@ fn Sensitivity.is_flat(self) -> Bool { (@gradient.x | @gradient.y | @gradient.z)
 
 // If a point is only joined to one other, it can only slide along that line, which moves with it.
 // The same goes for a line that's only crossed with one other.
-fn Sensitivity.is_pinned(self) -> Bool { (@users == 1) & @is_only_crossed & (not @is_flat()) }
+fn Sensitivity.is_pinned(self) -> Bool { (@ties == 1) & (not @is_flat()) }
 
 // These three try an object's loosenings, freest first, until one survives.
 
@@ -350,8 +372,9 @@ pub fn Sketch.generalize(edit self, scene: Scene, edit rng: Rng) {
 
   @turns.truncate(count)
   @draw_as_in(scene)
-  @differentiate()
+  @start_gradients()
   while @turns.pop() is some(id) {
+    if id + 1 < @passed_back { @finish_gradients(id) }
     match @conjecture.steps[id].kind() {
       :point => @loosen_point(id, edit rng)
       :line => @loosen_line(id, edit rng)

@@ -24,7 +24,9 @@ pub fn construction_order(steps: [Step], goals: [Id]) -> List<Id> {
 pub fn extract(steps: [Step], point: Id, curve: Id, origin: fn(Id) -> Id?) -> Conjecture {
   order = construction_order(steps, [point, curve])
   Conjecture {
-    steps: order.map(id => steps[id].with_inputs(input => position(order, input))),
+    steps: order.map(
+      id => Step(steps[id].construction, steps[id].inputs().map(input => position(order, input)))
+    ),
     origins: order.map(origin),
     point: position(order, point),
     curve: position(order, curve),

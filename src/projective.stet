@@ -149,11 +149,11 @@ inline fn second(
 
 // Returns where a step's formula finds its operands. A free choice expects a random point at its
 // own id. However a circle was made, its last input is on it.
-pub inline fn operands(step: Step, id: Id, step_at: fn(Id) -> Step) -> [Id; 3] {
-  if not step.construction.makes_choice() { return step.slots }
-  [first, second, _] = step.slots
-  if step.construction is not :any_on_circle { return [first, second, id] }
-  [first, step_at(first).inputs().last() else panic("a circle has inputs"), id]
+pub inline fn operands(step: Step, id: Id, step_at: fn(Id) -> Step) -> (Id, Id, Id) {
+  [first, second, third] = step.slots
+  if not step.construction.makes_choice() { return (first, second, third) }
+  if step.construction is not :any_on_circle { return (first, second, id) }
+  (first, step_at(first).inputs().last() else panic("a circle has inputs"), id)
 }
 
 // Calls `apply` with a construction's formula, so that a loop over lanes has no `match` inside it.

@@ -2,6 +2,7 @@
 //
 // A conjecture is a run of rows: a heading, one for each step, and one for each object that has a
 // name from the coach. A row is a tag and three numbers, which nearly always fit in one word.
+import ./buffers { resized }
 import ./canonical { Swaps }
 import ./conjecture { Conjecture }
 import ./steps { Construction, Id, Step }
@@ -18,15 +19,15 @@ inline fn add_row(edit words: List<u32>, tag: u8, numbers: [u32; 3]) {
   }
 }
 
-inline fn next_row(words: [u32], edit at: Size) -> (u8, [u32; 3]) {
+inline fn next_row(words: [u32], edit at: Size) -> (u8, u32, u32, u32) {
   word = words[at]
   at += 1
   if word != wide {
-    return (u8.wrap(word), [(word >> 8) & 255, (word >> 16) & 255, word >> 24])
+    return (u8.wrap(word), (word >> 8) & 255, (word >> 16) & 255, word >> 24)
   }
 
   at += 4
-  (u8(words[at - 4]), [words[at - 3], words[at - 2], words[at - 1]])
+  (u8(words[at - 4]), words[at - 3], words[at - 2], words[at - 1])
 }
 
 // Where a conjecture is, and what it's sorted and looked up by.
@@ -65,20 +66,20 @@ pub data Unpacked { conjecture: Conjecture = Conjecture {}, swaps: List<Swaps> =
 
 fn Unpacked.fill(edit self, words: [u32], entry: Entry) {
   var at: Size = entry.start
-  (_, [point, curve, name_count]) = next_row(words, edit at)
+  (_, point, curve, name_count) = next_row(words, edit at)
   (@conjecture.point, @conjecture.curve) = (point, curve)
-  @conjecture.steps.clear()
-  @swaps.clear()
-  for _ in 0..entry.size {
-    (tag, slots) = next_row(words, edit at)
-    @conjecture.steps.push(Step.of_slots(Construction.all[tag / 8], slots))
-    @swaps.push(tag % 8)
+  edit steps = resized(edit @conjecture.steps, entry.size, Step(:any_point, []))
+  edit swaps = resized(edit @swaps, entry.size, 0)
+  for id in 0..entry.size {
+    (tag, a, b, c) = next_row(words, edit at)
+    steps[id] = Step.of_slots(Construction.all[tag / 8], [a, b, c])
+    swaps[id] = tag % 8
   }
 
   @conjecture.origins.clear()
   @conjecture.origins.grow_to(entry.size, none)
   for _ in 0..name_count {
-    (_, [id, in_scene, _]) = next_row(words, edit at)
+    (_, id, in_scene, _) = next_row(words, edit at)
     @conjecture.origins[id] = in_scene
   }
 }

@@ -63,13 +63,6 @@ pub fn Step.of_slots(construction: Construction, slots: [Id; 3]) -> Step {
 pub fn Step.inputs(self) -> [Id] { @slots[..@construction.inputs.size] }
 pub fn Step.kind(self) -> Kind { @construction.output }
 
-pub inline fn Step.with_inputs(self, renumber: fn(Id) -> Id) -> Step {
-  if @construction is :any_point { return self }
-  first = renumber(@slots[0])
-  second = renumber(@slots[1])
-  Step { construction: @construction, slots: [first, second, renumber(@slots[2])] }
-}
-
 fn Shape.as_point(self) -> Point {
   if self is :point(p) { p } else { panic("a step's inputs are of the right kinds") }
 }

@@ -53,7 +53,7 @@ pub fn Trial.passes(self, conjecture: Conjecture) -> Bool {
       continue
     }
 
-    [a, b, c] = projective.operands(step, u32(id), input => steps[input])
+    (a, b, c) = projective.operands(step, u32(id), input => steps[input])
     made = with_formula(step.construction, formula => formula(m, shapes[a], shapes[b], shapes[c]))
     if not made.is_sound { return @passes_when_redrawn(conjecture) }
     shapes[id] = made.shape
@@ -136,7 +136,7 @@ simd fn Panel.verdict(self, conjecture: Conjecture, edit rows: [Row]) -> Bool? {
     }
 
     if step.construction.makes_choice() { rows[id] = @chances[id] }
-    [a, b, c] = projective.operands(step, u32(id), input => steps[input])
+    (a, b, c) = projective.operands(step, u32(id), input => steps[input])
     first = rows[a]
     second = rows[b]
     third = rows[c]
