@@ -60,8 +60,8 @@ fn prefetch_steps(scene: Scene, hits: [Incidence]) {
 }
 
 // The split is fixed, so the result doesn't depend on the number of cores.
-const hits_per_page = 256
-const pages_per_round = 64
+const hits_per_page = 128
+const pages_per_round = 128
 
 fn promising(scene: Scene, hits: [Incidence], seed: u64) -> Shelf {
   tested claim every found in result.conjectures() { not is_circular(found) }

@@ -51,9 +51,7 @@ fn build_scene(start: Figure, count: Size, edit rng: random.Rng) -> Scene {
 }
 
 fn summary(built: Scene, found: Discovery, printed: Size, seed: u64) -> Text {
-  points = built.steps.count(step => step.kind() is :point)
-  lines = built.steps.count(step => step.kind() is :line)
-  circles = built.steps.count(step => step.kind() is :circle)
+  [points, lines, circles] = built.kind_counts
   "points: {points}, lines: {lines}, circles: {circles}, hits: {found.hit_count}, "
     + "tried again: {found.promising_count}, survived: {found.findings.entries.size}, "
     + "printed: {printed}, seed: {seed}"
@@ -65,29 +63,33 @@ fn selection(findings: [Entry], min_steps: Size, top: Size?) -> [Entry] {
   long_enough.first_items(top else long_enough.size)
 }
 
-const conjectures_per_write = 256
+const conjectures_per_write = 128
+const writes_per_batch = 12
 
-// One core words the next batches of conjectures while another writes the last ones.
+// Other cores word the next batch of conjectures while this one writes the last.
 fn print_findings(shelf: Shelf, findings: [Entry], names: [Text], trial_count: Size) {
   most_steps = findings.max_by(found => found.size)?.size else 0
   book = Phrasebook(names, most_steps, trial_count)
-  var printouts = List.filled(4, Printout())
+  var batches = List.filled(2, List.filled(writes_per_batch, Printout()))
 
   // The pipeline can't call the function that this passes, but a lost write still makes it fail.
   io.with_stdout(_ => {
-    _ = printouts.pipeline(
-      findings.size.ceil_div(conjectures_per_write),
-      (batch, edit printout) => {
-        var unpacked = Unpacked {}
-        printout.clear()
-        for index, found in findings.chunk_up_to(batch, conjectures_per_write) {
-          shelf.unpack(found, edit unpacked)
-          printout.add(batch * conjectures_per_write + index + 1, unpacked.conjecture, book)
-        }
+    _ = batches.pipeline(
+      findings.size.ceil_div(conjectures_per_write * writes_per_batch),
+      (batch, edit printouts) => {
+        printouts.parallel_each((i, edit printout) => {
+          first = min((batch * writes_per_batch + i) * conjectures_per_write, findings.size)
+          var unpacked = Unpacked {}
+          printout.clear()
+          for index, found in findings[first..].first_items(conjectures_per_write) {
+            shelf.unpack(found, edit unpacked)
+            printout.add(first + index + 1, unpacked.conjecture, book)
+          }
+        })
 
         true
       },
-      (_, edit printout) => Stdout.write(printout.bytes()),
+      (_, edit printouts) => for printout in printouts { Stdout.write(printout.bytes()) },
     )
   }) catch e {
     fail Failure { exit_code: 3, message: "the output is incomplete: {e}" }

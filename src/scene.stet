@@ -10,7 +10,13 @@ import ./steps { Construction, Id, Kind, Step, draw }
 import ./stored { Stored }
 
 // Step i made shape i. The starting figure's steps come first.
-pub data Scene { field: Field, start_size: Size, steps: List<Step>, shapes: List<Stored> }
+pub data Scene {
+  field: Field,
+  start_size: Size,
+  steps: List<Step>,
+  shapes: List<Stored>,
+  kind_counts: [Size; 3] = [0; 3],
+}
 
 // Two objects of the starting figure are the same.
 pub data Duplicate { first: Id, second: Id }
@@ -179,5 +185,5 @@ pub fn grow(start: [Step], allowed: [Construction], count: Size, edit rng: Rng) 
     total_cost += 1
   }
 
-  grower.scene
+  Scene { ..grower.scene, kind_counts: grower.pooled }
 }

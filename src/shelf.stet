@@ -61,6 +61,9 @@ pub fn Page.add(edit self, conjecture: Conjecture, swaps: [Swaps], hash: u32, na
   }
 }
 
+// Copying the words leaves no spare room, and frees a block that the next page can use.
+pub fn Page.trim(edit self) { @words = copy @words[..] }
+
 // A conjecture as it comes off the shelf. One can be used again and again.
 pub data Unpacked { conjecture: Conjecture = Conjecture {}, swaps: List<Swaps> = [] }
 

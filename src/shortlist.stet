@@ -50,30 +50,49 @@ pub fn Draft.offer(edit self, conjecture: Conjecture, shortlist: Shortlist) {
   }
 }
 
-pub fn Draft.finish(take self) -> Page { take @page }
+pub fn Draft.finish(take self) -> Page {
+  @page.trim()
+  take @page
+}
 
-// The pages have to be numbered on from the shelf's last.
+// Says of each entry whether an earlier one says the same.
+fn find_repeats(shelf: Shelf, entries: [Entry]) -> List<Bool> {
+  var table = IdTable(entries.size)
+  for index, entry in entries { table.add(entry.hash, u32(index)) }
+
+  var is_repeat = List.filled(entries.size, false)
+  is_repeat.parallel_chunks(256, (first, edit verdicts) => {
+    var comparer = Comparer {}, own = Unpacked {}
+    for i, edit verdict in verdicts {
+      entry = entries[first + i]
+      verdict = table.has(entry.hash, other => {
+        if other >= first + i { return false }
+        shelf.unpack(entry, edit own)
+        shelf.unpack(entries[other], edit comparer.other)
+        comparer.other_says(own.conjecture, own.swaps)
+      })
+    }
+  })
+
+  is_repeat
+}
+
+// The pages have to be numbered on from the shelf's last, and drafted since the last call.
 pub fn Shortlist.add_pages(edit self, take pages: List<Page>) {
-  needed = @shelf.entries.size + pages.sum(page => page.entries.size)
+  var entries = List<Entry>()
+  for page in take pages { entries.extend(@shelf.add_page(page)) }
+
+  needed = @shelf.entries.size + entries.size
   if needed > @known.capacity() {
     @known = IdTable(2 * needed)
     for index, entry in @shelf.entries { @known.add(entry.hash, u32(index)) }
   }
 
-  var comparer = Comparer {}, new = Unpacked {}
-  for page in take pages {
-    for entry in @shelf.add_page(page) {
-      is_repeat = @known.has(entry.hash, index => {
-        @shelf.unpack(entry, edit new)
-        @shelf.unpack(@shelf.entries[index], edit comparer.other)
-        comparer.other_says(new.conjecture, new.swaps)
-      })
-
-      if not is_repeat {
-        @known.add(entry.hash, u32(@shelf.entries.size))
-        @shelf.entries.push(entry)
-      }
-    }
+  for entry in entries { @known.prefetch(entry.hash) }
+  for index, is_repeat in find_repeats(@shelf, entries) {
+    if is_repeat { continue }
+    @known.add(entries[index].hash, u32(@shelf.entries.size))
+    @shelf.entries.push(entries[index])
   }
 }
 
