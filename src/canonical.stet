@@ -116,14 +116,18 @@ fn sort_inputs(steps: [Step], colors: [u64], edit swaps: [Swaps]) -> Bool {
   var has_tie = false
   for id, step in steps {
     [front, back] = layouts[Int(step.construction)].can_swap
-    [a, b, c] = arrays.map(step.slots, input => colors[input])
-    has_tie |= (front & (a == b)) | (back & (b == c)) | (front & back & (a == c))
+    (a, b) = (colors[step.slots[0]], colors[step.slots[1]])
+    has_tie |= front & (a == b)
+    first = front & (a > b)
+    swaps[id] = u8(Int(first))
+    if not back { continue }
 
     // If all three can be swapped, this is a bubble sort.
-    first = front & (a > b)
+    c = colors[step.slots[2]]
+    has_tie |= (b == c) | (front & (a == c))
     middle = if first { a } else { b }
-    second = back & (middle > c)
-    third = front & back & (min(a, b) > c)
+    second = middle > c
+    third = front & (min(a, b) > c)
     swaps[id] = u8(Int(first) + 2 * Int(second) + 4 * Int(third))
   }
 

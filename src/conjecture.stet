@@ -30,6 +30,9 @@ pub fn Extractor.clear(edit self) {
   @ids.clear()
 }
 
+// Gives away the steps that have been picked, and takes the old list as a spare buffer.
+pub fn Extractor.move_steps(edit self, edit to: List<Step>) { swap(edit @steps, edit to) }
+
 // Returns an id's new number, if its step has been picked.
 pub inline fn Extractor.position(self, id: Id) -> Id? {
   place = @places[id % hashes]
@@ -68,7 +71,9 @@ fn Extractor.pick_new(edit self, from: [Step], id: Id) -> Id {
 }
 
 // Free points aren't counted as steps.
-pub fn Conjecture.step_count(self) -> Size { @steps.count(step => not step.inputs().is_empty()) }
+pub fn Conjecture.step_count(self) -> Size {
+  @steps.count(step => step.construction is not :any_point)
+}
 
 // Fewer steps make a simpler conjecture, and then fewer free points do.
 pub fn Conjecture.complexity(self) -> (Int, Int) { (@step_count(), @steps.size) }

@@ -7,10 +7,11 @@
 // Most loosenings fail, and one pass of calculus finds those. If the point stays on the curve while
 // an object moves, then the curve's equation at the point has a slope of zero in that direction. So
 // we only redraw the figure for the loosenings that the object's gradient allows.
+import hint
 import random { Rng }
 import ./buffers { resized }
 import ./conjecture { Conjecture, Extractor }
-import ./field { Field }
+import ./field { Field, Residue }
 import ./gradients { attached, lift, pass_back, polar }
 import ./modulus { Modulus }
 import ./projective { Coordinates, cross, dot, is_on, random_point, with_formula }
@@ -37,6 +38,8 @@ pub type Sketch {
   sensitivities: List<Sensitivity> = [],
   passed_back: Size = 0,  // The steps from here on have passed their gradients to their inputs.
   turns: List<Id> = [],   // the objects that are still to be loosened, last first
+  points: List<Id> = [],
+  curves: List<Id> = [],
   // The rest are scratch space.
   extractor: Extractor = Extractor(),
   redrawn: List<Object> = [],
@@ -52,10 +55,10 @@ pub fn Sketch.load(edit self, scene: Scene, point: Id, curve: Id) {
   @extractor.clear()
   @conjecture.point = @extractor.pick(scene.steps, point)
   @conjecture.curve = @extractor.pick(scene.steps, curve)
-  @conjecture.steps.clear()
-  @conjecture.steps.extend(@extractor.steps)
-  @conjecture.origins.clear()
-  for id in @extractor.ids { @conjecture.origins.push(id) }
+  @extractor.move_steps(edit @conjecture.steps)
+  ids = @extractor.ids[..]
+  edit origins = resized(edit @conjecture.origins, ids.size, none)
+  for position, id in ids { origins[position] = id }
 }
 
 // Makes an object that has no formula, or that makes a free choice, from the point that it comes
@@ -101,9 +104,24 @@ fn Sketch.start_gradients(edit self) {
   @passed_back = @objects.size
 }
 
+// Lists the points and the curves, each in order.
+fn Sketch.sort_by_kind(edit self) {
+  steps = @conjecture.steps[..]
+  edit points = resized(edit @points, steps.size, 0)
+  edit curves = resized(edit @curves, steps.size, 0)
+  var point_count = 0
+  for id, step in steps {
+    (points[point_count], curves[id - point_count]) = (u32(id), u32(id))
+    point_count += Int(step.kind() is :point)
+  }
+
+  @points.truncate(point_count)
+  @curves.truncate(steps.size - point_count)
+}
+
 // Finishes the gradients of this object and later ones. Earlier ones may never be needed, since the
 // next change to the figure starts them all again.
-fn Sketch.finish_gradients(edit self, wanted: Id) {
+inline fn Sketch.finish_gradients(edit self, wanted: Id) {
   m = @modulus
   steps = @conjecture.steps[..]
   objects = @objects[..steps.size]
@@ -178,25 +196,32 @@ fn Sketch.redraw(edit self, first: Id, edit rng: Rng) -> Bool {
 // Makes the redrawn figure the sketch's own, with just the steps that the extractor has picked.
 fn Sketch.adopt(edit self, point: Id, curve: Id) {
   swap(edit @origins, edit @conjecture.origins)
-  @conjecture.origins.clear()
-  @objects.clear()
-  for id in @extractor.ids {
-    @conjecture.origins.push(if id < @moves.size and not @moves[id] { @origins[id] } else { none })
-    @objects.push(@redrawn[id])
+  ids = @extractor.ids[..]
+  edit origins = resized(edit @conjecture.origins, ids.size, none)
+  @origins.grow_to(@redrawn.size, none)
+  for id, moves in @moves {
+    if moves { @origins[id] = none }
   }
 
-  @conjecture.steps.clear()
-  @conjecture.steps.extend(@extractor.steps)
+  for position, id in ids { origins[position] = @origins[id] }
+  edit objects = resized(edit @objects, ids.size, Object {})
+  for position, id in ids { objects[position] = @redrawn[id] }
+
+  @extractor.move_steps(edit @conjecture.steps)
   (@conjecture.point, @conjecture.curve) = (point, curve)
 
   var kept = 0
-  for i in 0..@turns.size {
-    @turns[kept] = @extractor.position(@turns[i]) else continue
+  edit turns = @turns[..]
+  for i in 0..turns.size {
+    turns[kept] = @extractor.position(turns[i]) else continue
     kept += 1
   }
 
   @turns.truncate(kept)
-  if kept > 0 { @start_gradients() }
+  if kept > 0 {
+    @sort_by_kind()
+    @start_gradients()
+  }
 }
 
 // Says whether a loosening is the step that the object already has, but for free points that
@@ -270,6 +295,51 @@ fn Sensitivity.is_flat(self) -> Bool { (@gradient.x | @gradient.y | @gradient.z)
 // The same goes for a line that's only crossed with one other.
 fn Sensitivity.is_pinned(self) -> Bool { (@ties == 1) & (not @is_flat()) }
 
+// Returns the next of some objects for which the prime divides a number, and moves `next` past it.
+inline fn next_zero(
+  m: Modulus,
+  objects: [Object],
+  ids: [Id],
+  edit next: Size,
+  number: fn(Coordinates) -> Int,
+) -> Id? {
+  for position in next..ids.size {
+    if m.divides(number(objects[ids[position]].shape)) {
+      next = position + 1
+      return ids[position]
+    }
+  }
+
+  none
+}
+
+// These two aren't inlined, which keeps their loops in registers.
+
+fn next_curve(
+  m: Modulus,
+  objects: [Object],
+  ids: [Id],
+  edit next: Size,
+  x: Residue,
+  y: Residue,
+  w: Residue,
+) -> Id? {
+  hint.no_inline()
+  next_zero(m, objects, ids, edit next, curve => curve.x * x + curve.y * y + curve.w * w)
+}
+
+fn next_point(
+  m: Modulus,
+  objects: [Object],
+  ids: [Id],
+  edit next: Size,
+  x: Residue,
+  z: Residue,
+) -> Id? {
+  hint.no_inline()
+  next_zero(m, objects, ids, edit next, p => x * p.z - z * p.x)
+}
+
 // These three try an object's loosenings, freest first, until one survives.
 
 fn Sketch.loosen_point(edit self, id: Id, edit rng: Rng) {
@@ -285,16 +355,17 @@ fn Sketch.loosen_point(edit self, id: Id, edit rng: Rng) {
     p = copy @objects[id].shape
     (for_x, for_y) = (m.fold(p.z * g.y), m.fold(-(p.z * g.x)))
     for_w = m.fold(2 * (p.x * g.y - p.y * g.x))
-    for other in 0..@objects.size {
-      curve = copy @objects[other].shape
-      if not m.divides(curve.x * for_x + curve.y * for_y + curve.w * for_w) { continue }
-      construction: Construction = match @conjecture.steps[other].kind() {
-        :point => continue
-        :line => :any_on_line
-        :circle => :any_on_circle
+    var next: Size = 0
+    while next_curve(m, @objects, @curves, edit next, for_x, for_y, for_w) is some(other) {
+      construction: Construction = if @conjecture.steps[other].kind() is :line {
+        :any_on_line
+      } else {
+        :any_on_circle
       }
 
-      if is_on(m, p, curve) and @loosen(id, construction, [u32(other)], edit rng) { return }
+      if is_on(m, p, @objects[other].shape) and @loosen(id, construction, [other], edit rng) {
+        return
+      }
     }
   }
 
@@ -312,14 +383,10 @@ fn Sketch.loosen_line(edit self, id: Id, edit rng: Rng) {
   if found.is_pinned() or (found.is_flat() and @loosen(id, :line, [], edit rng)) { return }
 
   g = found.gradient
-  for other in 0..@objects.size {
-    p = copy @objects[other].shape
-    if m.divides(g.x * p.z - g.z * p.x)
-        and @conjecture.steps[other].kind() is :point
-        and is_on(m, p, @objects[id].shape)
-        and @loosen(id, :line, [u32(other)], edit rng) {
-      return
-    }
+  var next: Size = 0
+  while next_point(m, @objects, @points, edit next, g.x, g.z) is some(other) {
+    is_touching = is_on(m, @objects[other].shape, @objects[id].shape)
+    if is_touching and @loosen(id, :line, [other], edit rng) { return }
   }
 }
 
@@ -331,10 +398,9 @@ fn Sketch.loosen_circle(edit self, id: Id, edit rng: Rng) {
   if @sensitivities[id].is_flat() and @loosen(id, :circle, [], edit rng) { return }
 
   @touching.clear()
-  for other, step in @conjecture.steps {
-    if (step.kind() is :point) & is_on(m, @objects[other].shape, @objects[id].shape) {
-      @touching.push(u32(other))
-    }
+  circle = copy @objects[id].shape
+  for other in @points {
+    if is_on(m, @objects[other].shape, circle) { @touching.push(other) }
   }
 
   for i in 0..@touching.size {
@@ -358,16 +424,17 @@ fn Sketch.loosen_circle(edit self, id: Id, edit rng: Rng) {
 pub fn Sketch.generalize(edit self, scene: Scene, edit rng: Rng) {
   // Later objects go first, since loosening one of those can drop many steps at once. Curves wait
   // until the points are done, so that they don't get new free points where old ones would do.
-  @turns.clear()
-  @turns.grow_to(@conjecture.steps.size + 1, 0)
+  @sort_by_kind()
+  edit turns = resized(edit @turns, @conjecture.steps.size, 0)
   var count = 0
-  for wants_points in [false, true] {
-    for id, step in @conjecture.steps {
-      is_goal = (id == @conjecture.point) | (id == @conjecture.curve)
-      is_fixed = is_goal | (step.construction is :any_point)
-      @turns[count] = u32(id)
-      count += Int((not is_fixed) & ((step.kind() is :point) == wants_points))
-    }
+  for id in @curves {
+    turns[count] = id
+    count += Int(id != @conjecture.curve)
+  }
+
+  for id in @points {
+    turns[count] = id
+    count += Int((id != @conjecture.point) & (@conjecture.steps[id].construction is not :any_point))
   }
 
   @turns.truncate(count)
