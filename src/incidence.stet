@@ -3,6 +3,7 @@
 // Most curves belong to a pencil, where a point is on a curve only if their keys are equal. Each
 // pair then takes one bit of a vector, so an AND tests a point against 512 curves. The other curves
 // go through ./sieve. Either way, the exact test has the last word on each pair that's left.
+import arrays
 import masks
 import parallel
 import ./geometry { Circle, Line, Point }
@@ -18,27 +19,29 @@ pub data Incidence { point: Id, curve: Id }
 
 pub data Hits { count: Size = 0, kept: List<Incidence> = [] }
 
-// One bit for each of a group of curves.
-const words_per_row = 8
-const curves_per_group = 64 * words_per_row
-type Row = [u64; words_per_row]
+// A row has one bit for each of a group of curves.
+const words_per_row = 16
+const curves_per_group = 32 * words_per_row
 
-// For each of a key's two lowest bytes, and each value of it, the curves whose key has that value.
-// It fits in the L1 cache.
-data Index { low: [Row; 256], high: [Row; 256] }
+// For each of a key's two lowest bytes, and each value of it, the row of curves whose key has that
+// value. It fits in the L1 cache.
+type Index = [u32; 2 * 256 * words_per_row]
 
-inline fn Index.matches(self, key: u32, word: Int) -> u64 {
-  @low[key & 255][word] & @high[(key >> 8) & 255][word]
-}
+// Where a key's two rows start in the index.
+type RowStart = u16 where it <= 511 * words_per_row
+data Rows { low: [RowStart; block_size], high: [RowStart; block_size] }
 
-// Adding the same keys again takes them out.
-fn Index.toggle(edit self, keys: [u32]) {
+inline fn low_row(key: u32) -> RowStart { u16(key & 255) * words_per_row }
+inline fn high_row(key: u32) -> RowStart { u16(256 + ((key >> 8) & 255)) * words_per_row }
+
+inline fn fill_index(edit index: Index, keys: [u32]) {
   require keys.size <= curves_per_group
 
+  for edit word in index { word = 0 }
   for curve, key in keys {
-    bit = u64(1) << (curve % 64)
-    @low[key & 255][curve / 64] ^= bit
-    @high[(key >> 8) & 255][curve / 64] ^= bit
+    bit = u32(1) << (curve % 32)
+    index[low_row(key) + curve / 32] |= bit
+    index[high_row(key) + curve / 32] |= bit
   }
 }
 
@@ -48,66 +51,85 @@ data Match { point: u32, curve: u32 }
 const points_per_run = 8
 const runs_per_block = block_size / points_per_run
 
-// Compares each point's key with each curve's. `runs` is only scratch space.
-simd fn match_keys(points: [Keys], curves: [u32], edit runs: [u32], edit matches: List<Match>) {
-  require runs.size > points.size * runs_per_block
+// A few points, and the words of the rows in which at least one of them has a curve.
+data Run { number: u16, words: u16 }
 
-  var index = Index { low: [[0; words_per_row]; 256], high: [[0; words_per_row]; 256] }
+// Keeps its buffers from one pencil to the next.
+type Matcher { keys: List<Keys>, rows: List<Rows>, runs: List<Run>, matches: List<Match> = [] }
+
+fn Matcher.new(block_count: Size) -> Matcher {
+  Matcher {
+    keys: List.filled(block_count, [0; block_size]),
+    rows: List.filled(block_count, Rows { low: [0; block_size], high: [0; block_size] }),
+    runs: List.filled(block_count * runs_per_block, Run { number: 0, words: 0 }),
+  }
+}
+
+// Compares each point's key with each curve's. The index is only scratch space.
+inline fn Matcher.match_keys(edit self, curves: [u32], edit index: Index) {
+  points = @keys[..]
+  edit rows = @rows[..points.size]
+  edit runs = @runs[..]
+  for block, keys in points {
+    for k in 0..block_size {
+      (rows[block].low[k], rows[block].high[k]) = (low_row(keys[k]), high_row(keys[k]))
+    }
+  }
+
+  @matches.clear()
   for first in 0..curves.size by curves_per_group {
     group = curves[first..].first_items(curves_per_group)
-    index.toggle(group)
+    fill_index(edit index, group)
 
-    // Few runs of points have a match, so listing those first avoids most unpredictable branches.
+    // Few runs have a match, so listing those first avoids most unpredictable branches.
     var run_count = 0
-    for block, keys in points {
+    for block in 0..rows.size {
       for run in 0..runs_per_block {
-        var found: Row = [0; words_per_row]
+        var found = [u32(0); words_per_row]
         for i in 0..points_per_run {
-          key = keys[run * points_per_run + i]
-          for word in 0..words_per_row { found[word] |= index.matches(key, word) }
+          k = run * points_per_run + i
+          (low, high) = (Int(rows[block].low[k]), Int(rows[block].high[k]))
+          for word in 0..words_per_row { found[word] |= index[low + word] & index[high + word] }
         }
 
-        var any_word: u64 = 0
-        for word in 0..words_per_row { any_word |= found[word] }
-        runs[run_count] = u32(block * runs_per_block + run)
-        run_count += Int(any_word != 0)
+        words = masks.bitmask_x16(word => found[word] != 0)
+        runs[run_count] = Run { number: u16(block * runs_per_block + run), words }
+        run_count += Int(words != 0)
       }
     }
 
     for run in runs[..run_count] {
-      keys = points[run / runs_per_block].chunk(run % runs_per_block, points_per_run)
-      var words: u64 = 0
-      for i in 0..points_per_run {
-        key = keys[i]
-        var found: u64 = 0
-        for word in 0..words_per_row {
-          found |= if index.matches(key, word) != 0 { u64(1) << word } else { 0 }
+      keys = points[run.number / runs_per_block].chunk(run.number % runs_per_block, points_per_run)
+      var words = u64(run.words)
+      while words != 0 {
+        word = masks.first_set_bit(words)
+        words = masks.clear_first_set_bit(words)
+        var bits: u64 = 0
+        for i in 0..points_per_run {
+          bits |= index[low_row(keys[i]) + word] & index[high_row(keys[i]) + word]
         }
 
-        words |= found << (i * words_per_row)
-      }
-
-      while words != 0 {
-        (i, word) =
-          (masks.first_set_bit(words) / words_per_row, masks.first_set_bit(words) % words_per_row)
-        words = masks.clear_first_set_bit(words)
-        var bits = index.matches(keys[i], word)
         while bits != 0 {
-          curve = 64 * word + masks.first_set_bit(bits)
+          curve = 32 * word + masks.first_set_bit(bits)
           bits = masks.clear_first_set_bit(bits)
-          if group[curve] == keys[i] {
-            matches.push(Match { point: u32(run * points_per_run + i), curve: u32(first + curve) })
+          var equal: u64 = 0
+          for i in 0..points_per_run {
+            equal |= if keys[i] == group[curve] { u64(1) << i } else { 0 }
+          }
+
+          while equal != 0 {
+            point = Int(run.number) * points_per_run + masks.first_set_bit(equal)
+            equal = masks.clear_first_set_bit(equal)
+            @matches.push(Match { point: u32(point), curve: u32(first + curve) })
           }
         }
       }
     }
-
-    index.toggle(group)
   }
 }
 
 // Tests some of the points against each pencil.
-fn search_pencils(scene: Scene, pencils: [Pencil], tile: [Id], add: fn(Incidence)) {
+simd fn search_pencils(scene: Scene, pencils: [Pencil], tile: [Id], add: fn(Incidence)) {
   m = Modulus(scene.field)
   points = blocks_of(tile.size, i => {
     p = scene.shapes[tile[i]].coordinates()
@@ -116,8 +138,7 @@ fn search_pencils(scene: Scene, pencils: [Pencil], tile: [Id], add: fn(Incidence
 
   // Few readings come first in a pencil, so we keep them all.
   var firsts = Map<Reading, Vectors>(), second = Vectors {}
-  var keys = List<Keys>.filled(points.size, [0; block_size]), matches = List<Match>()
-  var runs = List.filled(points.size * runs_per_block + 1, u32(0))
+  var matcher = Matcher(points.size), index: Index = [0; 2 * 256 * words_per_row]
   for number, pencil in pencils {
     first = firsts.get_or_insert_by(pencil.first, () => {
       var vectors = Vectors {}
@@ -135,10 +156,9 @@ fn search_pencils(scene: Scene, pencils: [Pencil], tile: [Id], add: fn(Incidence
       for curve in pencil.curves { add(Incidence { point, curve }) }
     }
 
-    find_keys(m, first.blocks, second.blocks, edit keys)
-    matches.clear()
-    match_keys(keys, pencil.keys, edit runs, edit matches)
-    for found in matches {
+    find_keys(m, first.blocks, second.blocks, edit matcher.keys)
+    matcher.match_keys(pencil.keys, edit index)
+    for found in matcher.matches {
       point = tile.get(found.point) else continue
       curve = pencil.curves[found.curve]
       is_hit = is_on(m, scene.shapes[point].coordinates(), scene.shapes[curve].coordinates())
@@ -148,7 +168,12 @@ fn search_pencils(scene: Scene, pencils: [Pencil], tile: [Id], add: fn(Incidence
 }
 
 fn search_loose(scene: Scene, point_ids: [Id], curve_ids: [Id], add: fn(Incidence)) {
-  points = point_ids.filter_map(id => if scene.shapes[id].shape() is :point(p) { p } else { none })
+  if curve_ids.is_empty() { return }
+  points = parallel.map(point_ids, id => {
+    p = scene.shapes[id].coordinates()
+    Point { x: p.x, y: p.y }
+  })
+
   var lines = List<Line>(), circles = List<Circle>(), line_ids = List<Id>(), circle_ids = List<Id>()
   for id in curve_ids {
     match scene.shapes[id].shape() {
@@ -174,8 +199,22 @@ fn search_loose(scene: Scene, point_ids: [Id], curve_ids: [Id], add: fn(Incidenc
 }
 
 // A tile's readings should fit in the L2 cache, and the tiles should share out evenly among cores.
-const most_points_per_tile = 8192
+const most_points_per_tile = 4096
 const tiles_multiple = 8
+
+// Hits are sorted in bands, which are ranges of lines and then ranges of circles.
+const bands_per_kind = 16
+type Bands = [List<Incidence>; 2 * bands_per_kind]
+
+data Tally { count: Size = 0, bands: Bands = arrays.filled_by(_ => []) }
+
+inline fn Tally.add(edit self, scene: Scene, hit: Incidence, is_wanted: fn(Incidence) -> Bool) {
+  @count += 1
+  if not is_wanted(hit) { return }
+  kind = Int(scene.shapes[hit.curve].kind() is :circle)
+  band = (Int(hit.curve) * bands_per_kind) >> u64(scene.shapes.size).bit_width()
+  @bands[kind * bands_per_kind + band].push(hit)
+}
 
 // Counts every hit, and keeps the wanted ones. Those on lines come first, and they're ordered by
 // curve and then by point.
@@ -189,31 +228,31 @@ pub fn find_hits(scene: Scene, is_wanted: pure fn(Incidence) -> Bool) -> Hits {
   Sorted { pencils, loose } = sort_curves(scene)
   tile_count = point_ids.size.ceil_div(most_points_per_tile).round_up(tiles_multiple)
   tiles = point_ids.chunks(point_ids.size.ceil_div(tile_count).round_up(block_size)).list()
-  parts = parallel.map(tiles, tile => {
-    var part = Hits {}
-    search_pencils(scene, pencils, tile, hit => {
-      part.count += 1
-      if is_wanted(hit) { part.kept.push(hit) }
-    })
-
-    part
+  var tallies = parallel.map(tiles, tile => {
+    var tally = Tally {}
+    search_pencils(scene, pencils, tile, hit => tally.add(scene, hit, is_wanted))
+    tally
   })
 
-  var hits = Hits {}
-  for part in take parts {
-    hits.count += part.count
-    hits.kept.extend(part.kept)
+  var rest = Tally {}
+  search_loose(scene, point_ids, loose, hit => rest.add(scene, hit, is_wanted))
+  tallies.push(rest)
+
+  var bounds: List<Int> = [0]
+  for band in 0..2 * bands_per_kind {
+    bounds.push(bounds[band] + tallies.sum(tally => tally.bands[band].size))
   }
 
-  search_loose(scene, point_ids, loose, hit => {
-    hits.count += 1
-    if is_wanted(hit) { hits.kept.push(hit) }
+  var kept = List.filled(bounds[2 * bands_per_kind], Incidence { point: 0, curve: 0 })
+  parallel.parts(edit kept, bounds, (band, edit hits) => {
+    var at = 0
+    for tally in tallies {
+      hits[at..at + tally.bands[band].size].copy_from(tally.bands[band])
+      at += tally.bands[band].size
+    }
+
+    hits.sort_by_int(hit => Int(hit.curve) * scene.shapes.size + hit.point)
   })
 
-  size = scene.shapes.size
-  parallel.sort_by_int(edit hits.kept, hit => {
-    (Int(scene.shapes[hit.curve].kind()) * size + hit.curve) * size + hit.point
-  })
-
-  hits
+  Hits { count: tallies.sum(tally => tally.count), kept }
 }

@@ -47,8 +47,8 @@ fn Grower.reserve(edit self, more: Size) {
   needed = @scene.steps.size + min(more, @room())
   if needed <= @known.capacity() { return }
 
-  // Growing in large jumps keeps rehashing cheap.
-  capacity = min(8 * needed, @final_size)
+  // Rehashing is slow once the table outgrows the cache, so the last jump is a large one.
+  capacity = if 32 * needed >= @final_size { @final_size } else { 4 * needed }
   @known = IdTable(capacity)
   for id, shape in @scene.shapes { @known.add(shape.hash(), u32(id)) }
   @scene.steps.reserve_exact(capacity - @scene.steps.size)

@@ -65,17 +65,17 @@ fn Limbs.set(edit self, lane: Int, coordinate: Residue) {
 }
 
 fn pack(field: Field, points: [Point]) -> List<Block> {
-  var blocks = List.filled(points.size.ceil_div(lanes), Block {})
-  for index, p in points {
-    edit block = blocks[index / lanes]
-    lane = index % lanes
-    block.x.set(lane, p.x)
-    block.y.set(lane, p.y)
-    block.y_fraction[lane] = fraction(field, p.y).upper
-    block.squares_fraction[lane] = fraction(field, p.x * p.x + p.y * p.y).upper
-  }
+  parallel.filled_by(points.size.ceil_div(lanes), index => {
+    var block = Block {}
+    for lane, p in points.chunk_up_to(index, lanes) {
+      block.x.set(lane, p.x)
+      block.y.set(lane, p.y)
+      block.y_fraction[lane] = fraction(field, p.y).upper
+      block.squares_fraction[lane] = fraction(field, p.x * p.x + p.y * p.y).upper
+    }
 
-  blocks
+    block
+  })
 }
 
 inline fn Fraction.times(self, limb: u16) -> u16 {
@@ -146,7 +146,8 @@ fn search(
 
 // Returns every point on every line, ordered by line and then by point.
 pub fn points_on_lines(field: Field, points: [Point], lines: [Line]) -> List<Hit> {
-  equations = lines.map(line => equation(field, line.a, line.b, line.c))
+  if lines.is_empty() { return [] }
+  equations = parallel.map(lines, line => equation(field, line.a, line.b, line.c))
   search(
     pack(field, points),
     lines.size,
@@ -165,7 +166,8 @@ pub fn points_on_lines(field: Field, points: [Point], lines: [Line]) -> List<Hit
 
 // Returns every point on every circle, ordered by circle and then by point.
 pub fn points_on_circles(field: Field, points: [Point], circles: [Circle]) -> List<Hit> {
-  equations = circles.map(circle => equation(field, circle.a, circle.b, circle.c))
+  if circles.is_empty() { return [] }
+  equations = parallel.map(circles, circle => equation(field, circle.a, circle.b, circle.c))
   search(
     pack(field, points),
     circles.size,
