@@ -6,7 +6,7 @@
 import arrays
 import masks
 import parallel
-import ./geometry { Circle, Line, Point }
+import ./geometry { Circle, Line, Point, is_on_circle }
 import ./modulus { Modulus }
 import ./pencils { Pencil, Sorted, sort_curves }
 import ./projective { is_on }
@@ -167,6 +167,24 @@ simd fn search_pencils(scene: Scene, pencils: [Pencil], tile: [Id], add: fn(Inci
   }
 }
 
+// Returns a point that a circle was drawn through, if its shape agrees.
+fn pole_of(scene: Scene, id: Id, circle: Circle) -> Point? {
+  step = scene.steps[id]
+  input = step.slots[Int(step.construction is :circle_around)]
+  :point(pole) = scene.shapes[input].shape() else return none
+  if is_on_circle(scene.field, pole, circle) { pole } else { none }
+}
+
+data Curves<T> { ids: List<Id> = [], shapes: List<T> = [] }
+
+fn Curves.push<T: Plain>(edit self, id: Id, shape: T) {
+  @ids.push(id)
+  @shapes.push(shape)
+}
+
+// It takes about this many circles through one point to pay for moving all the points.
+const fewest_through_pole = 500
+
 fn search_loose(scene: Scene, point_ids: [Id], curve_ids: [Id], add: fn(Incidence)) {
   if curve_ids.is_empty() { return }
   points = parallel.map(point_ids, id => {
@@ -174,27 +192,33 @@ fn search_loose(scene: Scene, point_ids: [Id], curve_ids: [Id], add: fn(Incidenc
     Point { x: p.x, y: p.y }
   })
 
-  var lines = List<Line>(), circles = List<Circle>(), line_ids = List<Id>(), circle_ids = List<Id>()
+  var lines = Curves<Line> {}, by_pole = Map<Point?, Curves<Circle>>()
   for id in curve_ids {
     match scene.shapes[id].shape() {
       :point(_) => panic("it's a curve")
-      :line(line) => {
-        lines.push(line)
-        line_ids.push(id)
-      }
-      :circle(circle) => {
-        circles.push(circle)
-        circle_ids.push(id)
-      }
+      :line(line) => lines.push(id, line)
+      :circle(circle) =>
+        by_pole.get_or_insert(pole_of(scene, id, circle), Curves {}).push(id, circle)
     }
   }
 
-  for hit in sieve.points_on_lines(scene.field, points, lines) {
-    add(Incidence { point: point_ids[hit.point], curve: line_ids[hit.curve] })
+  for hit in sieve.points_on_lines(scene.field, points, lines.shapes) {
+    add(Incidence { point: point_ids[hit.point], curve: lines.ids[hit.curve] })
   }
 
-  for hit in sieve.points_on_circles(scene.field, points, circles) {
-    add(Incidence { point: point_ids[hit.point], curve: circle_ids[hit.curve] })
+  var others = Curves<Circle> {}
+  for shared, circles in by_pole {
+    if shared is some(pole) and circles.ids.size >= fewest_through_pole {
+      for hit in sieve.points_on_circles_through(scene.field, pole, points, circles.shapes) {
+        add(Incidence { point: point_ids[hit.point], curve: circles.ids[hit.curve] })
+      }
+    } else {
+      for i, id in circles.ids { others.push(id, circles.shapes[i]) }
+    }
+  }
+
+  for hit in sieve.points_on_circles(scene.field, points, others.shapes) {
+    add(Incidence { point: point_ids[hit.point], curve: others.ids[hit.curve] })
   }
 }
 

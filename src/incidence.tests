@@ -116,3 +116,10 @@ test "the search doesn't trust a step that disagrees with its shape" (seed: u64)
   for _ in 0..3 { scene.shapes.swap(rng.below(3), rng.below(40)) }
   expect_same_as_plain(scene)
 }
+
+test "the search matches a plain one when many loose circles share a point" {
+  scene = crowded_scene(2, 100, 24 * fewest_through_pole)
+  expect scene.steps.count(step => step.construction is :circle_on_diameter and step.slots[0] == 0)
+    > fewest_through_pole
+  expect_same_as_plain(scene)
+}

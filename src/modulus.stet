@@ -39,6 +39,10 @@ pub inline fn Modulus.add(self, a: Residue, b: Residue) -> Residue {
   Int(min(sum, sum -% u64(@prime)))
 }
 
+pub inline fn Modulus.subtract(self, a: Residue, b: Residue) -> Residue {
+  if a < b { a - b + @prime } else { a - b }
+}
+
 // Changes nothing. But it takes exactly this mask to show the vectorizer that it can use a 32-bit
 // multiplication, which is three times as fast as a 64-bit one.
 pub inline fn narrow(residue: Residue) -> Residue { residue & 0xffff_ffff }

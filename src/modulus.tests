@@ -23,7 +23,10 @@ test "folding, dividing and adding agree with plain remainders" (seed: u64) {
     }
 
     for a in [0, 1, field.prime - 1, field.random_residue(edit rng)] {
-      for b in [0, 1, field.prime - 1] { expect modulus.add(a, b) == field.reduce(a + b) }
+      for b in [0, 1, field.prime - 1] {
+        expect modulus.add(a, b) == field.reduce(a + b)
+        expect modulus.subtract(a, b) == field.reduce(a - b)
+      }
     }
   }
 }

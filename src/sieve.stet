@@ -9,6 +9,7 @@ import masks
 import parallel
 import ./field { Field, Residue }
 import ./geometry { Circle, Line, Point, is_on_circle, is_on_line }
+import ./modulus { Modulus }
 
 // These are positions in the lists that were searched.
 pub data Hit { curve: Size, point: Size }
@@ -174,4 +175,56 @@ pub fn points_on_circles(field: Field, points: [Point], circles: [Circle]) -> Li
     (tile, curve, edit suspects) => sieve_circle(tile, equations[curve], edit suspects),
     hit => points.get(hit.point) is some(p) and is_on_circle(field, p, circles[hit.curve]),
   )
+}
+
+// The same, but twice as fast, for circles that all pass through one point.
+//
+// Measured from there, a circle is x² + y² + ax + by = 0. Divided by y, that's the equation of a
+// line, for the point (x / y, (x² + y²) / y).
+pub fn points_on_circles_through(
+  field: Field,
+  pole: Point,
+  points: [Point],
+  circles: [Circle],
+) -> List<Hit> {
+  require circles.all(circle => is_on_circle(field, pole, circle))
+
+  var images = copy points
+  images.parallel_chunks(1024, (_, edit some_points) => project(field, pole, edit some_points))
+  lines = circles.map(circle => {
+    Line { a: field.reduce(circle.a + 2 * pole.x), b: 1, c: field.reduce(circle.b + 2 * pole.y) }
+  })
+
+  // A point that's level with the pole has no image, so it's tested directly.
+  var hits = points_on_lines(field, images, lines)
+  hits.retain(hit => points[hit.point].y != pole.y)
+  for point, p in points {
+    if p.y != pole.y { continue }
+    for curve, circle in circles {
+      if is_on_circle(field, p, circle) { hits.push(Hit { curve, point }) }
+    }
+  }
+
+  hits.sort_by(hit => (hit.curve, hit.point))
+  hits
+}
+
+// One inverse, of the product of the divisors, gives those of them all.
+fn project(field: Field, pole: Point, edit points: [Point]) {
+  m = Modulus(field)
+  var earlier = List<Residue>(), product = m.one
+  for edit p in points {
+    p = Point { x: m.subtract(p.x, pole.x), y: max(m.subtract(p.y, pole.y), 1) }
+    earlier.push(product)
+    product = m.fold(product * p.y)
+  }
+
+  one_squared = field.reduce(m.one * m.one)
+  var inverse = field.reduce(m.one * (field.inverse(product) else panic("no divisor is zero")))
+  for i, edit p in reverse points {
+    scale = m.fold(inverse * earlier[i])
+    inverse = m.fold(inverse * p.y)
+    squares = m.fold(m.fold(p.x * p.x + p.y * p.y) * one_squared)
+    p = Point { x: m.fold(p.x * scale), y: m.fold(squares * scale) }
+  }
 }

@@ -63,6 +63,18 @@ fn expect_same_as_plain(seed: u64, point_count: Size, curve_count: Size) {
   expect points_on_lines(field, points, lines) == plain_points_on_lines(field.prime, points, lines)
   expect points_on_circles(field, points, circles)
     == plain_points_on_circles(field.prime, points, circles)
+
+  pole = points.first() else return
+  through = circles.map(k => {
+    Circle { ..k, c: field.reduce(-(pole.x + k.a) * pole.x - (pole.y + k.b) * pole.y) }
+  })
+    + points
+      .filter_map(p => geometry.circle_on_diameter(field, pole, p))
+      .first_items(curve_count)
+      .list()
+
+  expect points_on_circles_through(field, pole, points, through)
+    == plain_points_on_circles(field.prime, points, through)
 }
 
 test "the search matches a plain one" (seed: u64, points: u8, curves: u8) {
