@@ -63,8 +63,11 @@ fn prefetch_steps(scene: Scene, hits: [Incidence]) {
 const hits_per_page = 128
 const pages_per_round = 128
 
-fn promising(scene: Scene, hits: [Incidence], seed: u64) -> Shelf {
+fn promising(take scene: Scene, take hits: List<Incidence>, seed: u64) -> Shelf {
   tested claim every found in result.conjectures() { not is_circular(found) }
+
+  // A sketch draws everything but the starting figure for itself.
+  scene.shapes = copy scene.shapes[..scene.start_size]
 
   var shortlist = Shortlist()
   for round in hits.chunks(hits_per_page * pages_per_round) {
@@ -128,7 +131,7 @@ fn survivors(take candidates: Shelf, trials: [Trial]) -> Shelf {
   candidates
 }
 
-pub fn discover(scene: Scene, trials: [Trial], seed: u64) -> Discovery {
+pub fn discover(take scene: Scene, trials: [Trial], seed: u64) -> Discovery {
   tested claim every found in result.findings.conjectures() { not is_circular(found) }
   tested claim every found in result.findings.conjectures() {
     trials.all(trial => trial.passes(found))

@@ -37,11 +37,21 @@ inline fn high_row(key: u32) -> RowStart { u16(256 + ((key >> 8) & 255)) * words
 inline fn fill_index(edit index: Index, keys: [u32]) {
   require keys.size <= curves_per_group
 
-  for edit word in index { word = 0 }
   for curve, key in keys {
     bit = u32(1) << (curve % 32)
     index[low_row(key) + curve / 32] |= bit
     index[high_row(key) + curve / 32] |= bit
+  }
+}
+
+inline fn empty_index(edit index: Index, keys: [u32]) {
+  if keys.size > curves_per_group / 2 {
+    index.fill(0)
+    return
+  }
+
+  for curve, key in keys {
+    (index[low_row(key) + curve / 32], index[high_row(key) + curve / 32]) = (0, 0)
   }
 }
 
@@ -65,7 +75,7 @@ fn Matcher.new(block_count: Size) -> Matcher {
   }
 }
 
-// Compares each point's key with each curve's. The index is only scratch space.
+// Compares each point's key with each curve's. The index starts and ends empty.
 inline fn Matcher.match_keys(edit self, curves: [u32], edit index: Index) {
   points = @keys[..]
   edit rows = @rows[..points.size]
@@ -125,6 +135,8 @@ inline fn Matcher.match_keys(edit self, curves: [u32], edit index: Index) {
         }
       }
     }
+
+    empty_index(edit index, group)
   }
 }
 

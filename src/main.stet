@@ -50,8 +50,8 @@ fn build_scene(start: Figure, count: Size, edit rng: random.Rng) -> Scene {
   }
 }
 
-fn summary(built: Scene, found: Discovery, printed: Size, seed: u64) -> Text {
-  [points, lines, circles] = built.kind_counts
+fn summary(kind_counts: [Size; 3], found: Discovery, printed: Size, seed: u64) -> Text {
+  [points, lines, circles] = kind_counts
   "points: {points}, lines: {lines}, circles: {circles}, hits: {found.hit_count}, "
     + "tried again: {found.promising_count}, survived: {found.findings.entries.size}, "
     + "printed: {printed}, seed: {seed}"
@@ -63,8 +63,8 @@ fn selection(findings: [Entry], min_steps: Size, top: Size?) -> [Entry] {
   long_enough.first_items(top else long_enough.size)
 }
 
-const conjectures_per_write = 128
-const writes_per_batch = 12
+const conjectures_per_write = 64
+const writes_per_batch = 16
 
 // Other cores word the next batch of conjectures while this one writes the last.
 fn print_findings(shelf: Shelf, findings: [Entry], names: [Text], trial_count: Size) {
@@ -101,11 +101,12 @@ fn run(options: Options) {
   seed = options.seed else u64(Random.below(1_000_000_000))
   var rng = random.new(seed)
   built = build_scene(start, options.objects, edit rng)
+  kind_counts = copy built.kind_counts
   trials = List.filled_by(options.trials, _ => Trial.random(edit rng))
   found = discover(built, trials, rng.next())
   chosen = selection(found.findings.entries, options.min_steps, options.top)
   print_findings(found.findings, chosen, start.names, trials.size)
-  io.print_error(summary(built, found, chosen.size, seed))
+  io.print_error(summary(kind_counts, found, chosen.size, seed))
 }
 
 fn main() -> u8 {

@@ -185,5 +185,6 @@ pub fn grow(start: [Step], allowed: [Construction], count: Size, edit rng: Rng) 
     total_cost += 1
   }
 
-  Scene { ..grower.scene, kind_counts: grower.pooled }
+  grower.scene.kind_counts = grower.pooled
+  take grower.scene
 }
