@@ -15,6 +15,7 @@ pub data Conjecture {
 pub type Extractor {
   pub readonly steps: List<Step> = [],
   pub readonly ids: List<Id> = [],               // the id that each of those steps had
+  pending: List<Id> = [],                        // steps that are waiting for an input
   places: [Place; hashes] = [Place {}; hashes],  // of the first id that has each hash
 }
 
@@ -46,28 +47,40 @@ fn Extractor.search(self, id: Id) -> Id? {
 }
 
 // Picks a step and all that's used to define it, and returns its new number.
-pub inline fn Extractor.pick(edit self, from: [Step], id: Id) -> Id {
-  @position(id) else @pick_new(from, id)
-}
+pub fn Extractor.pick(edit self, from: [Step], goal: Id) -> Id {
+  if @position(goal) is some(known) { return known }
 
-fn Extractor.pick_new(edit self, from: [Step], id: Id) -> Id {
-  hint.no_inline()
-  step = from[id]
-  var a: Id = 0, b: Id = 0, c: Id = 0
-  if step.construction is not :any_point {
-    a = @pick(from, step.slots[0])
-    b = @pick(from, step.slots[1])
-    c = @pick(from, step.slots[2])
+  // A figure can be deeper than the stack, so this keeps its own.
+  var id = goal
+  loop {
+    step = from[id]
+    var a: Id = 0, b: Id = 0, c: Id = 0
+    if step.construction is not :any_point {
+      a = @position(step.slots[0]) else {
+        @pending.push(replace(edit id, step.slots[0]))
+        continue
+      }
+
+      b = @position(step.slots[1]) else {
+        @pending.push(replace(edit id, step.slots[1]))
+        continue
+      }
+
+      c = @position(step.slots[2]) else {
+        @pending.push(replace(edit id, step.slots[2]))
+        continue
+      }
+    }
+
+    @ids.push(id)
+    @steps.push(Step.of_slots(step.construction, [a, b, c]))
+    position_after = u32(@ids.size)
+    if @places[id % hashes].position_after == 0 {
+      @places[id % hashes] = Place { id, position_after }
+    }
+
+    id = @pending.pop() else return position_after - 1
   }
-
-  @ids.push(id)
-  @steps.push(Step.of_slots(step.construction, [a, b, c]))
-  position_after = u32(@ids.size)
-  if @places[id % hashes].position_after == 0 {
-    @places[id % hashes] = Place { id, position_after }
-  }
-
-  position_after - 1
 }
 
 // Free points aren't counted as steps.

@@ -11,3 +11,9 @@ tried=$(sed 's/.*tried again: \([0-9]*\).*/\1/' summary)
 survived=$(sed 's/.*survived: \([0-9]*\).*/\1/' summary)
 test "$survived" -gt 10000
 test "$survived" -lt "$tried"
+
+# A deep search and one that's rich in hits print what the plain version did, on any number of cores.
+four_points="$(dirname "$0")/../bench/four_points.txt"
+test "$("$PROGRAM" "$figure" --objects 500000 --seed 1 | cksum)" = "3703196348 46532597"
+test "$("$PROGRAM" "$four_points" --seed 1 | cksum)" = "333000630 235481163"
+STET_CORES=1 "$PROGRAM" "$figure" --objects 100000 --seed 1 | cmp - first
