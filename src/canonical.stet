@@ -3,8 +3,7 @@
 // Each object gets a color, which is a hash of its place in the conjecture, and the colors settle
 // the order of each step's inputs. Conjectures are then compared step for step, and not by a hash.
 // So at worst a repeat is missed, and different conjectures are never merged.
-import arrays
-import ./buffers { resized }
+import ./buffers { array_of, resized }
 import ./conjecture { Conjecture }
 import ./steps { Construction, Id, Step }
 
@@ -21,15 +20,15 @@ data Layout {
 
 fn Layout.of(construction: Construction) -> Layout {
   count = construction.inputs.size
-  can_swap = arrays.map([0, 1], slot => slot + 1 < count and construction.can_swap(slot, slot + 1))
+  can_swap: [Bool; 2] = array_of(slot => slot + 1 < count and construction.can_swap(slot, slot + 1))
   second: u64 = if can_swap[0] { 0 } else { 1 }
   roles: [u64; 3] = [0, second, if can_swap[1] { second } else { 2 }]
-  weights = arrays.map([0, 1, 2], slot => if slot < count { mix(7, roles[slot]) | 1 } else { 0 })
+  weights: [u64; 3] = array_of(slot => if slot < count { mix(7, roles[slot]) | 1 } else { 0 })
   Layout { roles, weights, can_swap }
 }
 
 const layouts: [Layout; Construction.all.size] =
-  arrays.filled_by(index => Layout.of(Construction.all[index]))
+  array_of(index => Layout.of(Construction.all[index]))
 
 fn mix(color: u64, other: u64) -> u64 { scramble(color *% 0x9e37_79b9_7f4a_7c15 +% other) }
 
@@ -186,7 +185,7 @@ fn spread(steps: [Step], edit colors: [u64], edit from_users: [u64]) {
 }
 
 // For each Swaps, the slot that each input comes from.
-const orders: [[u8; 3]; 8] = arrays.filled_by(swaps => {
+const orders: [[u8; 3]; 8] = array_of(swaps => {
   var order: [u8; 3] = [0, 1, 2]
   for bit, slot in [0, 1, 0] {
     if (swaps >> bit) % 2 == 1 { order.swap(slot, slot + 1) }

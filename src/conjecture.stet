@@ -1,5 +1,4 @@
 // A statement that a point lies on a line or circle, with the steps that construct the two.
-import hint
 import ./steps { Construction, Id, Step }
 
 // It stands on its own: its ids are positions in its own steps.
@@ -38,12 +37,7 @@ pub fn Extractor.move_steps(edit self, edit to: List<Step>) { swap(edit @steps, 
 pub inline fn Extractor.position(self, id: Id) -> Id? {
   place = @places[id % hashes]
   if place.position_after == 0 { return none }
-  if place.id == id { place.position_after - 1 } else { @search(id) }
-}
-
-fn Extractor.search(self, id: Id) -> Id? {
-  hint.no_inline()
-  u32(try @ids.find(id))
+  if place.id == id { place.position_after - 1 } else { u32(try @ids.find(id)) }
 }
 
 // Picks a step and all that's used to define it, and returns its new number.
@@ -113,13 +107,29 @@ pub spec fn is_used_to_define(steps: [Step], used: Int, id: Int) -> Bool {
   }
 }
 
+proof fn no_input_defines_nothing(steps: [Step], unused: Id, id: Int) {
+  require every step in steps { not step.slots.has(unused) }
+  claim not is_used_to_define(steps, unused, id)
+  decreases max(id, 0)
+
+  if 0 <= id < steps.size {
+    prove every input in steps[id].inputs() {
+      if input < id { not is_used_to_define(steps, unused, input) }
+    } by {
+      if input < id { no_input_defines_nothing(steps, unused, input) }
+    }
+  }
+}
+
 // Says whether the curve was used to define the point, or was itself drawn through the point.
 pub fn Conjecture.is_by_definition(self) -> Bool {
-  tested claim result
-    == (is_used_to_define(@steps, @curve, @point) or @steps[@curve].inputs().has(@point))
+  claim result == (is_used_to_define(@steps, @curve, @point) or @steps[@curve].inputs().has(@point))
 
   if @steps[@curve].inputs().has(@point) { return true }
-  if not @steps.any(step => step.slots.has(@curve)) { return false }
+  if not @steps.any(step => step.slots.has(@curve)) {
+    proof no_input_defines_nothing(@steps, @curve, @point)
+    return false
+  }
 
   var uses_curve = List<Bool>()
   for id, step in @steps {

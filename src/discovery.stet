@@ -42,7 +42,7 @@ spec fn is_circular(conjecture: Conjecture) -> Bool {
 // Leaves what a hit says in the sketch, in its most general form. Returns false if it's no
 // surprise.
 fn is_promising(scene: Scene, hit: Incidence, edit sketch: Sketch, edit rng: Rng) -> Bool {
-  tested claim if result { not is_circular(sketch.conjecture) }
+  claim if result { not is_circular(sketch.conjecture) }
 
   sketch.load(scene, hit.point, hit.curve)
   if sketch.conjecture.is_obvious() { return false }

@@ -7,11 +7,10 @@
 // Most loosenings fail, and one pass of calculus finds those. If the point stays on the curve while
 // an object moves, then the curve's equation at the point has a slope of zero in that direction. So
 // we only redraw the figure for the loosenings that the object's gradient allows.
-import hint
 import random { Rng }
 import ./buffers { resized }
 import ./conjecture { Conjecture, Extractor }
-import ./field { Field, Residue }
+import ./field { Field }
 import ./gradients { attached, lift, pass_back, polar }
 import ./modulus { Modulus }
 import ./projective { Coordinates, cross, dot, is_on, random_point, with_formula }
@@ -313,33 +312,6 @@ inline fn next_zero(
   none
 }
 
-// These two aren't inlined, which keeps their loops in registers.
-
-fn next_curve(
-  m: Modulus,
-  objects: [Object],
-  ids: [Id],
-  edit next: Size,
-  x: Residue,
-  y: Residue,
-  w: Residue,
-) -> Id? {
-  hint.no_inline()
-  next_zero(m, objects, ids, edit next, curve => curve.x * x + curve.y * y + curve.w * w)
-}
-
-fn next_point(
-  m: Modulus,
-  objects: [Object],
-  ids: [Id],
-  edit next: Size,
-  x: Residue,
-  z: Residue,
-) -> Id? {
-  hint.no_inline()
-  next_zero(m, objects, ids, edit next, p => x * p.z - z * p.x)
-}
-
 // These three try an object's loosenings, freest first, until one survives.
 
 fn Sketch.loosen_point(edit self, id: Id, edit rng: Rng) {
@@ -356,7 +328,8 @@ fn Sketch.loosen_point(edit self, id: Id, edit rng: Rng) {
     (for_x, for_y) = (m.fold(p.z * g.y), m.fold(-(p.z * g.x)))
     for_w = m.fold(2 * (p.x * g.y - p.y * g.x))
     var next: Size = 0
-    while next_curve(m, @objects, @curves, edit next, for_x, for_y, for_w) is some(other) {
+    while next_zero(m, @objects, @curves, edit next, k => k.x * for_x + k.y * for_y + k.w * for_w)
+        is some(other) {
       construction: Construction = if @conjecture.steps[other].kind() is :line {
         :any_on_line
       } else {
@@ -384,7 +357,7 @@ fn Sketch.loosen_line(edit self, id: Id, edit rng: Rng) {
 
   g = found.gradient
   var next: Size = 0
-  while next_point(m, @objects, @points, edit next, g.x, g.z) is some(other) {
+  while next_zero(m, @objects, @points, edit next, p => g.x * p.z - g.z * p.x) is some(other) {
     is_touching = is_on(m, @objects[other].shape, @objects[id].shape)
     if is_touching and @loosen(id, :line, [other], edit rng) { return }
   }

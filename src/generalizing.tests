@@ -1,4 +1,3 @@
-import arrays
 import ./figure
 import ./plain_generalizing { extract, plain_generalize }
 import ./plain_report { plain_conjecture_text }
@@ -12,8 +11,10 @@ fn general(text: Str, point: Str, curve: Str, seed: u64) -> Text {
   var rng = random.new(seed)
   drawn = grow(described.steps, [], 0, edit rng)
   special = stated(text, point, curve)
-  [point_id, curve_id] =
-    arrays.map([special.point, special.curve], id => special.origins[id] else 0)
+  [point_id, curve_id] = [
+    special.origins[special.point] else 0,
+    special.origins[special.curve] else 0,
+  ]
   var sketch = Sketch(drawn.field)
   sketch.load(drawn, point_id, curve_id)
   sketch.generalize(drawn, edit rng)

@@ -1,12 +1,11 @@
-import arrays
 import random { Rng }
 import ./field { Field }
 import ./projective { with_formula }
 import ./steps { Kind }
 
 fn any_coordinates(field: Field, kind: Kind, edit rng: Rng) -> Coordinates {
-  [x, y, z, w] = arrays.map([0; 4], _ => field.random_residue(edit rng))
-  Coordinates { x, y, z, w: if kind is :circle { w } else { 0 } }
+  n = List.filled_by(4, _ => field.random_residue(edit rng))
+  Coordinates { x: n[0], y: n[1], z: n[2], w: if kind is :circle { n[3] } else { 0 } }
 }
 
 fn moved(field: Field, a: Coordinates, times: Int, by: Coordinates) -> Coordinates {
@@ -33,7 +32,7 @@ test "each gradient is the slope of its formula" (seed: u64) {
     g = any_coordinates(field, construction.output, edit rng)
     for position, kind in construction.inputs {
       change = any_coordinates(field, kind, edit rng)
-      [after, before] = arrays.map([1, -1], times => {
+      values = [1, -1].map(times => {
         var near = copy inputs
         near[position] = moved(field, inputs[position], times, change)
         made = with_formula(construction, formula => formula(m, near[0], near[1], near[2]))
@@ -45,7 +44,7 @@ test "each gradient is the slope of its formula" (seed: u64) {
         if input == position { slope += along(m, share, change) }
       })
 
-      expect field.reduce(after - before) == field.reduce(2 * slope)
+      expect field.reduce(values[0] - values[1]) == field.reduce(2 * slope)
     }
   }
 }

@@ -3,7 +3,6 @@
 // Most curves belong to a pencil, where a point is on a curve only if their keys are equal. Each
 // pair then takes one bit of a vector, so an AND tests a point against 512 curves. The other curves
 // go through ./sieve. Either way, the exact test has the last word on each pair that's left.
-import arrays
 import masks
 import parallel
 import ./geometry { Circle, Line, Point, is_on_circle }
@@ -75,11 +74,40 @@ fn Matcher.new(block_count: Size) -> Matcher {
   }
 }
 
+// Tests each point against each curve in the index, and returns how many runs it has listed. Few
+// have a match, so listing those first avoids most unpredictable branches.
+inline fn scan(index: Index, points: [Rows], edit runs: [Run]) -> Size {
+  var run_count = 0
+  for block in 0..points.size {
+    for run in 0..runs_per_block {
+      var found = [u32(0); words_per_row]
+      for i in 0..points_per_run {
+        k = run * points_per_run + i
+        (low, high) = (Int(points[block].low[k]), Int(points[block].high[k]))
+        for word in 0..words_per_row { found[word] |= index[low + word] & index[high + word] }
+      }
+
+      words = masks.bitmask_x16(word => found[word] != 0)
+      runs[run_count] = Run { number: u16(block * runs_per_block + run), words }
+      run_count += Int(words != 0)
+    }
+  }
+
+  run_count
+}
+
+inline fn each_bit(mask: u64, visit: fn(Int)) {
+  var left = mask
+  while left != 0 {
+    visit(masks.first_set_bit(left))
+    left = masks.clear_first_set_bit(left)
+  }
+}
+
 // Compares each point's key with each curve's. The index starts and ends empty.
 inline fn Matcher.match_keys(edit self, curves: [u32], edit index: Index) {
   points = @keys[..]
   edit rows = @rows[..points.size]
-  edit runs = @runs[..]
   for block, keys in points {
     for k in 0..block_size {
       (rows[block].low[k], rows[block].high[k]) = (low_row(keys[k]), high_row(keys[k]))
@@ -90,50 +118,28 @@ inline fn Matcher.match_keys(edit self, curves: [u32], edit index: Index) {
   for first in 0..curves.size by curves_per_group {
     group = curves[first..].first_items(curves_per_group)
     fill_index(edit index, group)
-
-    // Few runs have a match, so listing those first avoids most unpredictable branches.
-    var run_count = 0
-    for block in 0..rows.size {
-      for run in 0..runs_per_block {
-        var found = [u32(0); words_per_row]
-        for i in 0..points_per_run {
-          k = run * points_per_run + i
-          (low, high) = (Int(rows[block].low[k]), Int(rows[block].high[k]))
-          for word in 0..words_per_row { found[word] |= index[low + word] & index[high + word] }
-        }
-
-        words = masks.bitmask_x16(word => found[word] != 0)
-        runs[run_count] = Run { number: u16(block * runs_per_block + run), words }
-        run_count += Int(words != 0)
-      }
-    }
-
-    for run in runs[..run_count] {
+    run_count = scan(index, rows, edit @runs)
+    for run in @runs[..run_count] {
       keys = points[run.number / runs_per_block].chunk(run.number % runs_per_block, points_per_run)
-      var words = u64(run.words)
-      while words != 0 {
-        word = masks.first_set_bit(words)
-        words = masks.clear_first_set_bit(words)
-        var bits: u64 = 0
+      each_bit(run.words, word => {
+        var bits: u32 = 0
         for i in 0..points_per_run {
           bits |= index[low_row(keys[i]) + word] & index[high_row(keys[i]) + word]
         }
 
-        while bits != 0 {
-          curve = 32 * word + masks.first_set_bit(bits)
-          bits = masks.clear_first_set_bit(bits)
+        each_bit(bits, bit => {
+          curve = 32 * word + bit
           var equal: u64 = 0
           for i in 0..points_per_run {
             equal |= if keys[i] == group[curve] { u64(1) << i } else { 0 }
           }
 
-          while equal != 0 {
-            point = Int(run.number) * points_per_run + masks.first_set_bit(equal)
-            equal = masks.clear_first_set_bit(equal)
+          each_bit(equal, i => {
+            point = Int(run.number) * points_per_run + i
             @matches.push(Match { point: u32(point), curve: u32(first + curve) })
-          }
-        }
-      }
+          })
+        })
+      })
     }
 
     empty_index(edit index, group)
@@ -240,9 +246,8 @@ const tiles_multiple = 8
 
 // Hits are sorted in bands, which are ranges of lines and then ranges of circles.
 const bands_per_kind = 16
-type Bands = [List<Incidence>; 2 * bands_per_kind]
 
-data Tally { count: Size = 0, bands: Bands = arrays.filled_by(_ => []) }
+data Tally { count: Size = 0, bands: List<List<Incidence>> = List.filled(2 * bands_per_kind, []) }
 
 inline fn Tally.add(edit self, scene: Scene, hit: Incidence, is_wanted: fn(Incidence) -> Bool) {
   @count += 1

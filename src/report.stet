@@ -2,7 +2,7 @@
 //
 // A deep search prints millions of lines, so they're put together from ready-made pieces. A piece
 // is copied as a block of a fixed size, and the next one overwrites the excess.
-import arrays
+import ./buffers { array_of }
 import ./conjecture { Conjecture }
 import ./steps { Construction, Kind }
 
@@ -53,16 +53,13 @@ fn Template.of(construction: Construction) -> Template {
   parts = " be {phrase(construction)}.\n".split('$').list()
   Template {
     after_name: piece(parts[0]),
-    after_inputs: arrays.map(
-      [1, 2, 3],
-      i => piece(if i < parts.size { parts[i][1..] } else { "" }),
-    ),
+    after_inputs: array_of(i => piece(if i + 1 < parts.size { parts[i + 1][1..] } else { "" })),
     input_count: parts.size - 1,
   }
 }
 
 const templates: [Template; Construction.all.size] =
-  arrays.filled_by(index => Template.of(Construction.all[index]))
+  array_of(index => Template.of(Construction.all[index]))
 
 // More than the fixed words and numbers of any line, with the excess of its last block.
 const room_for_words = 256
@@ -75,7 +72,7 @@ data Name { start: Size, size: Size, rank: Size }
 pub type Phrasebook {
   spellings: List<u8>,
   given: List<Name>,
-  made_up: [List<Name>; 3],  // one for each Kind
+  made_up: List<List<Name>>,  // one for each Kind
   longest_name: Size,
   trials: Text,
 }
@@ -106,7 +103,10 @@ pub fn Phrasebook.new(given_names: [Text], most_steps: Size, trial_count: Int) -
   Phrasebook {
     spellings,
     given: copy names[..given_names.size],
-    made_up: arrays.filled_by(kind => copy names[given_names.size..].chunk(kind, most_steps)),
+    made_up: List.filled_by(
+      Kind.all.size,
+      kind => copy names[given_names.size..].chunk(kind, most_steps),
+    ),
     longest_name: names.max_by(name => name.size)?.size else 0,
     trials: ", passed {trial_count.with_noun("fresh trial", "fresh trials")}\n  Take any points ",
   }

@@ -53,7 +53,8 @@ test "words generated conjectures as the plain version does, even with long name
   book = Phrasebook(described.names, described.steps.size, trial_count)
   var printout = Printout(), expected = List<Text>()
   for number in [1, 9, 10, 1_000_000_000_000] + List.filled_by(20, i => 95 + i) {
-    [point, curve] = arrays.map([0; 2], _ => u32(rng.below(described.steps.size)))
+    point = u32(rng.below(described.steps.size))
+    curve = u32(rng.below(described.steps.size))
     var conjecture = extract(described.steps, point, curve, id => id)
     for edit origin in conjecture.origins {
       if rng.chance(0.5) { origin = none }

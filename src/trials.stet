@@ -1,6 +1,6 @@
 // Repeats a conjecture on new random figures.
-import arrays
 import random { Rng }
+import ./buffers { array_of }
 import ./conjecture { Conjecture }
 import ./field { Field, Residue }
 import ./geometry
@@ -29,7 +29,7 @@ fn Trial.triangle(self) -> [Coordinates; 4] {
     q = geometry.random_point(@field, edit rng)
     r = geometry.random_point(@field, edit rng)
     middle = geometry.incenter(@field, p, q, r) else continue
-    return arrays.map([p, q, r, middle], point => Coordinates.of(:point(point)))
+    return array_of(i => Coordinates.of(:point([p, q, r, middle][i])))
   }
 }
 
@@ -101,22 +101,28 @@ pub type Panel {
   chances: List<Row>,
   triangle: [Row; 4],
 }
+  // Each lane holds its trial's numbers.
+  tested claim every lane in 0..panel_size {
+    @modulus(lane) == Modulus(@trials[lane].field)
+      and (every i in 0..4 { @triangle[i].at(lane) == @trials[lane].triangle()[i] })
+      and every id in 0..@chances.size { @chances[id].at(lane) == @trials[lane].chance(id) }
+  }
 
 // It can judge conjectures of up to `most_steps`, counting free points.
 pub fn Panel.new(given: [Trial], most_steps: Size) -> Panel {
   require 1 <= given.size <= panel_size
 
   // Spare lanes repeat a trial.
-  trials: [Trial; panel_size] = arrays.filled_by(lane => given[lane % given.size])
-  moduli = arrays.map(trials, trial => Modulus(trial.field))
-  triangles = arrays.map(trials, trial => trial.triangle())
+  trials: [Trial; panel_size] = array_of(lane => given[lane % given.size])
+  moduli = trials.map(trial => Modulus(trial.field))
+  triangles = trials.map(trial => trial.triangle())
   Panel {
     trials,
-    primes: arrays.map(moduli, m => m.prime),
-    inverses: arrays.map(moduli, m => m.inverse),
-    ones: arrays.map(moduli, m => m.one),
+    primes: array_of(lane => moduli[lane].prime),
+    inverses: array_of(lane => moduli[lane].inverse),
+    ones: array_of(lane => moduli[lane].one),
     chances: List.filled_by(most_steps, id => Row.of(lane => trials[lane].chance(id))),
-    triangle: arrays.map([0, 1, 2, 3], position => Row.of(lane => triangles[lane][position])),
+    triangle: array_of(position => Row.of(lane => triangles[lane][position])),
   }
 }
 
