@@ -67,22 +67,35 @@ simplest objects first, so to reach deeper, allow fewer constructions or put mor
 
 ## Speed
 
-On four cores with AVX-512, the sample figures take about 0.1 s by default, 2 s for 200,000 objects,
-and 45 s and 600 MB for two million. A core tests some 6 billion pairs of a point and a circle each
-second, where a plain loop tests 0.7. A figure in which nearly everything coincides takes
-longer: four points with just `line` and `intersect` give 160,000 conjectures in 15 s.
+On four cores with AVX-512, the sample figures take about 0.02 s by default, 0.6 s and 40 MB for
+500,000 objects, and 3.5 s and 140 MB for two million. Four points with just `line` and `intersect`,
+where nearly everything coincides, give 160,000 conjectures in 0.5 s and 50 MB. With only AVX2 it takes
+about a third longer. `bench/time.sh tmp/main` times these loads.
+
+- Nearly every line shares a point with many others, and nearly every circle shares two. Within such
+  a pencil, one vector instruction tests a point against 512 curves. The rest go through a 16-bit
+  sieve, so `perpendicular_bisector`, `diameter` and `circle_around` cost more to test.
+- To generalize a hit, one pass of derivatives rules out most loosenings without trying them.
+- Eight trials run side by side, one in each lane of a vector.
+
+src/main.counts guides the optimizer, and bench/train.sh says how to take it again.
 
 ## What's proved and what's tested
 
-The conjectures themselves are never proved. These things are proved of the search's list of findings:
-- Each one passed all of the trials, and the trials drop nothing that passes them all. Choosing which
-  hits to try, and that a trial draws a new figure and judges it correctly, are only tested.
-- No finding's line or circle is among the steps that define its point, however far back. That those
-  steps were copied correctly from the search is only tested.
+The conjectures themselves are never proved. One thing is proved of the search:
+- A hit is only passed on as promising if its line or circle isn't among the steps that define its
+  point, however far back. That those steps were copied correctly from the search, and that they're
+  then stored and printed unchanged, is only tested.
+
+These are stated as claims in the code, but are only tested:
+- Each finding passed all of the trials, and the trials drop nothing that passes them all.
+- No finding's line or circle is used to define its point.
 - Findings with fewer steps come first.
 
-The rest is only tested:
+The rest is only tested too:
 - The SIMD search gives exactly the hits of a plain version, including on awkward numbers.
+- Growing the figure, generalizing, merging repeats and wording give what the plain versions in
+  src/plain_*.tests do, on generated figures. The trials agree with figures that are drawn plainly.
 - Constructions are right, degenerate ones are discarded, and no simpler object is skipped.
 - What's printed is labeled as unproved, is in order, has no unused step and is true in the real plane.
   test/real_plane.py reads thousands of printed conjectures and redraws each with 150-digit decimals.
