@@ -98,6 +98,13 @@ pub fn Conjecture.is_loose_end(self, id: Id) -> Bool {
   users == 1
 }
 
+// Each step comes after its inputs.
+pub spec fn is_in_order(steps: [Step]) -> Bool {
+  every id in 0..steps.size {
+    every input in steps[id].inputs() { input < id }
+  }
+}
+
 // `used` is an input of the object `id`, or of one of its inputs, and so on.
 pub spec fn is_used_to_define(steps: [Step], used: Int, id: Int) -> Bool {
   decreases max(id, 0)

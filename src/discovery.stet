@@ -102,11 +102,7 @@ fn keep_those_that_pass(edit shelf: Shelf, panel: Panel) {
     }
   })
 
-  var next = 0
-  shelf.entries.retain(_ => {
-    next += 1
-    has_passed[next - 1]
-  })
+  shelf.keep_last(has_passed)
 }
 
 fn survivors(take candidates: Shelf, trials: [Trial]) -> Shelf {
@@ -120,14 +116,12 @@ fn survivors(take candidates: Shelf, trials: [Trial]) -> Shelf {
 
   tested claim result.conjectures().is_sorted_by(found => found.complexity())
 
-  most_steps = candidates.entries.max_by(entry => entry.size)?.size else 0
+  most_steps = candidates.most_steps()
   for several in trials.chunks(panel_size) {
     keep_those_that_pass(edit candidates, Panel(several, most_steps))
   }
 
-  candidates.entries.sort_by_int(
-    entry => Int(entry.step_count) * (Int(most_steps) + 1) + entry.size
-  )
+  candidates.sort_by_complexity()
   candidates
 }
 

@@ -4,7 +4,7 @@
 // name from the coach. A row is a tag and three numbers, which nearly always fit in one word.
 import ./buffers { resized }
 import ./canonical { Swaps }
-import ./conjecture { Conjecture }
+import ./conjecture { Conjecture, is_in_order }
 import ./steps { Construction, Id, Step }
 
 // This word comes before a row that takes four. It's no row itself, since no tag is 255.
@@ -90,19 +90,48 @@ fn Unpacked.fill(edit self, words: [u32], entry: Entry) {
 pub fn Page.unpack(self, entry: Entry, edit into: Unpacked) { into.fill(@words, entry) }
 
 // Its conjectures are those of `entries`, in that order. Its pages may have others too.
-pub type Shelf { pages: List<List<u32>> = [], pub entries: List<Entry> = [] }
+pub type Shelf { pages: List<List<u32>> = [], pub readonly entries: List<Entry> = [] }
+  // An entry gives its conjecture's true complexity.
+  tested claim every entry in @entries {
+    @conjecture(entry).complexity() == (Int(entry.step_count), Int(entry.size))
+  }
+
+  tested claim every entry in @entries { is_in_order(@conjecture(entry).steps) }
 
 pub fn Shelf.new() -> Shelf { Shelf {} }
 
 pub fn Shelf.page_count(self) -> Size { @pages.size }
 
-// Returns the page's entries, which the caller can add or leave out.
-pub fn Shelf.add_page(edit self, take page: Page) -> List<Entry> {
-  require page.number == @pages.size
+// The pages have to be numbered on from the shelf's last.
+pub fn Shelf.add_pages(edit self, take pages: List<Page>) {
+  for page in take pages {
+    if page.number != @pages.size { panic("the pages are in order") }
+    Page { words, entries, .. } = take page
+    @pages.push(words)
+    @entries.extend(entries)
+  }
+}
 
-  Page { words, entries, .. } = take page
-  @pages.push(words)
-  entries
+// Decides which of the last conjectures stay, with one verdict for each.
+pub fn Shelf.keep_last(edit self, stays: [Bool]) {
+  require stays.size <= @entries.size
+
+  first = @entries.size - stays.size
+  var kept = first
+  for i, verdict in stays {
+    @entries[kept] = @entries[first + i]
+    kept += Int(verdict)
+  }
+
+  @entries.truncate(kept)
+}
+
+// Counts free points too.
+pub fn Shelf.most_steps(self) -> Size { @entries.max_by(entry => entry.size)?.size else 0 }
+
+pub fn Shelf.sort_by_complexity(edit self) {
+  sizes = @most_steps() + 1
+  @entries.sort_by_int(entry => Int(entry.step_count) * sizes + entry.size)
 }
 
 pub fn Shelf.unpack(self, entry: Entry, edit into: Unpacked) {

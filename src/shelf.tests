@@ -17,7 +17,7 @@ test "conjectures come back as they were, but for the origins that have no name"
       page.add(conjecture, List.filled_by(conjecture.steps.size, id => u8(id % 8)), 9, named)
     }
 
-    shelf.entries.append(shelf.add_page(page))
+    shelf.add_pages([page])
   }
 
   expect shelf.entries.size == 6

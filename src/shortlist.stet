@@ -55,17 +55,17 @@ pub fn Draft.finish(take self) -> Page {
   take @page
 }
 
-// Says of each entry whether an earlier one says the same.
-fn find_repeats(shelf: Shelf, entries: [Entry]) -> List<Bool> {
+// Says of each entry whether it's the first to say what it does.
+fn find_firsts(shelf: Shelf, entries: [Entry]) -> List<Bool> {
   var table = IdTable(entries.size)
   for index, entry in entries { table.add(entry.hash, u32(index)) }
 
-  var is_repeat = List.filled(entries.size, false)
-  is_repeat.parallel_chunks(256, (first, edit verdicts) => {
+  var is_first = List.filled(entries.size, false)
+  is_first.parallel_chunks(256, (first, edit verdicts) => {
     var comparer = Comparer {}, own = Unpacked {}
     for i, edit verdict in verdicts {
       entry = entries[first + i]
-      verdict = table.has(entry.hash, other => {
+      verdict = not table.has(entry.hash, other => {
         if other >= first + i { return false }
         shelf.unpack(entry, edit own)
         shelf.unpack(entries[other], edit comparer.other)
@@ -74,26 +74,24 @@ fn find_repeats(shelf: Shelf, entries: [Entry]) -> List<Bool> {
     }
   })
 
-  is_repeat
+  is_first
 }
 
 // The pages have to be numbered on from the shelf's last, and drafted since the last call.
 pub fn Shortlist.add_pages(edit self, take pages: List<Page>) {
-  var entries = List<Entry>()
-  for page in take pages { entries.extend(@shelf.add_page(page)) }
+  var first_unknown = @shelf.entries.size
+  @shelf.add_pages(pages)
+  stays = find_firsts(@shelf, @shelf.entries[first_unknown..])
+  @shelf.keep_last(stays)
 
-  needed = @shelf.entries.size + entries.size
-  if needed > @known.capacity() {
-    @known = IdTable(2 * needed)
-    for index, entry in @shelf.entries { @known.add(entry.hash, u32(index)) }
+  entries = @shelf.entries[..]
+  if entries.size > @known.capacity() {
+    @known = IdTable(2 * entries.size)
+    first_unknown = 0
   }
 
-  for entry in entries { @known.prefetch(entry.hash) }
-  for index, is_repeat in find_repeats(@shelf, entries) {
-    if is_repeat { continue }
-    @known.add(entries[index].hash, u32(@shelf.entries.size))
-    @shelf.entries.push(entries[index])
-  }
+  for entry in entries[first_unknown..] { @known.prefetch(entry.hash) }
+  for index in first_unknown..entries.size { @known.add(entries[index].hash, u32(index)) }
 }
 
 pub fn Shortlist.finish(take self) -> Shelf { take @shelf }
