@@ -128,9 +128,14 @@ proof fn no_input_defines_nothing(steps: [Step], unused: Id, id: Int) {
   }
 }
 
-// Says whether the curve was used to define the point, or was itself drawn through the point.
+// The curve was used to define the point, or was itself drawn through the point.
+pub spec fn Conjecture.is_circular(self) -> Bool {
+  is_used_to_define(@steps, @curve, @point)
+    or (@curve < @steps.size and @steps[@curve].inputs().has(@point))
+}
+
 pub fn Conjecture.is_by_definition(self) -> Bool {
-  claim result == (is_used_to_define(@steps, @curve, @point) or @steps[@curve].inputs().has(@point))
+  claim result == @is_circular()
 
   if @steps[@curve].inputs().has(@point) { return true }
   if not @steps.any(step => step.slots.has(@curve)) {
@@ -151,7 +156,7 @@ pub fn Conjecture.is_by_definition(self) -> Bool {
 
 // Says whether the conjecture is no surprise: it holds by definition, or it's routine.
 pub fn Conjecture.is_obvious(self) -> Bool {
-  claim if not result { not is_used_to_define(@steps, @curve, @point) }
+  claim result == (@is_circular() or @steps.all(step => is_linear(step.construction)))
 
   @is_by_definition() or @steps.all(step => is_linear(step.construction))
 }

@@ -1,7 +1,6 @@
 // Turns a scene's incidences into findings: conjectures that have survived every trial.
 import parallel
 import random { Rng }
-import ./conjecture { Conjecture, is_used_to_define }
 import ./generalizing { Sketch }
 import ./incidence { Hits, Incidence, find_hits }
 import ./modulus { Modulus }
@@ -35,14 +34,10 @@ fn notable_hits(scene: Scene) -> Hits {
   find_hits(scene, hit => not is_immediate(scene, m, hit))
 }
 
-spec fn is_circular(conjecture: Conjecture) -> Bool {
-  is_used_to_define(conjecture.steps, conjecture.curve, conjecture.point)
-}
-
 // Leaves what a hit says in the sketch, in its most general form. Returns false if it's no
 // surprise.
 fn is_promising(scene: Scene, hit: Incidence, edit sketch: Sketch, edit rng: Rng) -> Bool {
-  claim if result { not is_circular(sketch.conjecture) }
+  claim if result { not sketch.conjecture.is_circular() }
 
   sketch.load(scene, hit.point, hit.curve)
   if sketch.conjecture.is_obvious() { return false }
@@ -64,7 +59,7 @@ const hits_per_page = 128
 const pages_per_round = 128
 
 fn promising(take scene: Scene, take hits: List<Incidence>, seed: u64) -> Shelf {
-  tested claim every found in result.conjectures() { not is_circular(found) }
+  tested claim every found in result.conjectures() { not found.is_circular() }
 
   // A sketch draws everything but the starting figure for itself.
   scene.shapes = copy scene.shapes[..scene.start_size]
@@ -126,7 +121,7 @@ fn survivors(take candidates: Shelf, trials: [Trial]) -> Shelf {
 }
 
 pub fn discover(take scene: Scene, trials: [Trial], seed: u64) -> Discovery {
-  tested claim every found in result.findings.conjectures() { not is_circular(found) }
+  tested claim every found in result.findings.conjectures() { not found.is_circular() }
   tested claim every found in result.findings.conjectures() {
     trials.all(trial => trial.passes(found))
   }

@@ -4,6 +4,7 @@ import ./plain_generalizing { extract, plain_generalize }
 import ./samples { any_figure, medians, stated }
 import ./scene { grow }
 import ./steps { Id, lies_on }
+import ./conjecture { Conjecture }
 
 fn scene_of(text: Str, count: Size, seed: u64) -> Scene {
   described = figure.parse(text)

@@ -108,6 +108,7 @@ def check(conjecture):
     assert re.fullmatch(rf"Conjecture \d+ \(unproved\): {len(steps)} steps, passed 8 fresh trials", heading)
     objects = {name: (number(), number()) for name in re.fullmatch(r"Take any points (.*)\.", take)[1].split(", ")}
     uses = {name: {name} for name in objects}
+    inputs_of = {}
     for step in steps:
         name, words = re.fullmatch(r"Let (\w+) be (.*)\.", step).groups()
         [(phrase, inputs)] = [(p, m.groups()) for p in PHRASES if (m := PATTERNS[p].fullmatch(words))]
@@ -117,11 +118,13 @@ def check(conjecture):
         if len(made) == 2:
             assert all(distance(made, p) > TINY for p in objects.values() if len(p) == 2), "two points coincide"
         objects[name] = made
+        inputs_of[name] = inputs
         uses[name] = {name}.union(*(uses[each] for each in inputs))
 
     point, curve = re.fullmatch(r"Then (\w+) lies on (\w+)\.", conclusion).groups()
     assert lies_on(objects[point], objects[curve]), "it's false"
     assert curve not in uses[point], "the curve was used to define the point"
+    assert point not in inputs_of[curve], "the curve was drawn through the point"
     assert uses[point] | uses[curve] == set(objects), "a step isn't needed"
     return len(steps)
 
