@@ -1,6 +1,8 @@
 // A statement that a point lies on a line or circle, with the steps that construct the two.
 import ./steps { Construction, Id, Step }
 
+part proofs/conjecture
+
 // It stands on its own: its ids are positions in its own steps.
 pub data Conjecture {
   steps: List<Step> = [],
@@ -17,6 +19,7 @@ pub type Extractor {
   pending: List<Id> = [],                        // steps that are waiting for an input
   places: [Place; hashes] = [Place {}; hashes],  // of the first id that has each hash
 }
+  claim are_places_of(@places, @ids)
 
 data Place { id: Id = 0, position_after: Id = 0 }
 
@@ -24,8 +27,25 @@ const hashes = 1024
 
 pub fn Extractor.new() -> Extractor { Extractor {} }
 
+// It holds copies of some steps, under new numbers, and each comes after its inputs.
+pub spec fn Extractor.has_copied(self, from: [Step]) -> Bool {
+  @pending.is_empty() and are_copies(@steps, @ids, from)
+}
+
 pub fn Extractor.clear(edit self) {
-  for id in @ids { @places[id % hashes] = Place {} }
+  claim @steps.is_empty() and @ids.is_empty() and @pending.is_empty()
+
+  for done, id in @ids {
+    invariant every hash in 0..hashes {
+      @places[hash] == Place {} or @places[hash] == (old @places)[hash]
+    }
+
+    invariant every i in 0..done { @places[@ids[i] % hashes].position_after == 0 }
+
+    @places[id % hashes] = Place {}
+  }
+
+  @pending.clear()
   @steps.clear()
   @ids.clear()
 }
@@ -35,18 +55,53 @@ pub fn Extractor.move_steps(edit self, edit to: List<Step>) { swap(edit @steps, 
 
 // Returns an id's new number, if its step has been picked.
 pub inline fn Extractor.position(self, id: Id) -> Id? {
+  claim if result is some(at) { at < @ids.size and @ids[at] == id } else { not @ids.has(id) }
+
   place = @places[id % hashes]
   if place.position_after == 0 { return none }
   if place.id == id { place.position_after - 1 } else { u32(try @ids.find(id)) }
 }
 
+// Starts again, with just the steps that a point and a curve need. Returns their new numbers.
+pub inline fn Extractor.pick_both(edit self, from: [Step], point: Id, curve: Id) -> (Id, Id) {
+  claim @has_copied(from)
+  claim are_just_the_steps(@steps, result.0, result.1)
+  claim @ids[result.0] == point and @ids[result.1] == curve
+
+  @clear()
+  new_point = @pick(from, point)
+  spec for_point = @steps
+  new_curve = @pick(from, curve)
+  prove every id in 0..for_point.size {
+    if is_an_input(for_point, id) { is_an_input(@steps, id) }
+  }
+
+  proof inputs_are_needed(@steps, new_point, new_curve)
+  (new_point, new_curve)
+}
+
 // Picks a step and all that's used to define it, and returns its new number.
-pub fn Extractor.pick(edit self, from: [Step], goal: Id) -> Id {
+fn Extractor.pick(edit self, from: [Step], goal: Id) -> Id {
+  proved require @has_copied(from)
+  claim @has_copied(from)
+  claim result < @ids.size and @ids[result] == goal
+  claim (old @steps).is_prefix_of(@steps) and (old @ids).is_prefix_of(@ids)
+
+  // It picks nothing that the goal doesn't need.
+  claim every id in old @steps.size..@steps.size { id == result or is_an_input(@steps, id) }
+
   if @position(goal) is some(known) { return known }
 
   // A figure can be deeper than the stack, so this keeps its own.
   var id = goal
   loop {
+    invariant are_copies(@steps, @ids, from)
+    invariant (old @steps).is_prefix_of(@steps) and (old @ids).is_prefix_of(@ids)
+    invariant is_trail(@pending + [id], goal, @ids, from)
+    invariant every at in old @steps.size..@steps.size {
+      is_an_input(@steps, at) or is_awaited(@ids[at], @pending + [id], from)
+    }
+
     step = from[id]
     var a: Id = 0, b: Id = 0, c: Id = 0
     if step.construction is not :any_point {
@@ -100,9 +155,7 @@ pub fn Conjecture.is_loose_end(self, id: Id) -> Bool {
 
 // Each step comes after its inputs.
 pub spec fn is_in_order(steps: [Step]) -> Bool {
-  every id in 0..steps.size {
-    every input in steps[id].inputs() { input < id }
-  }
+  every id in 0..steps.size { steps[id].is_before(id) }
 }
 
 // `used` is an input of the object `id`, or of one of its inputs, and so on.
@@ -114,18 +167,20 @@ pub spec fn is_used_to_define(steps: [Step], used: Int, id: Int) -> Bool {
   }
 }
 
-proof fn no_input_defines_nothing(steps: [Step], unused: Id, id: Int) {
-  require every step in steps { not step.slots.has(unused) }
-  claim not is_used_to_define(steps, unused, id)
-  decreases max(id, 0)
+spec fn is_needed(steps: [Step], id: Int, goal: Int) -> Bool {
+  id == goal or is_used_to_define(steps, id, goal)
+}
 
-  if 0 <= id < steps.size {
-    prove every input in steps[id].inputs() {
-      if input < id { not is_used_to_define(steps, unused, input) }
-    } by {
-      if input < id { no_input_defines_nothing(steps, unused, input) }
-    }
-  }
+// They include every step that the point and the curve need, each after its inputs, and no other.
+pub spec fn are_just_the_steps(steps: [Step], point: Id, curve: Id) -> Bool {
+  point < steps.size
+    and curve < steps.size
+    and is_in_order(steps)
+    and every id in 0..steps.size { is_needed(steps, id, point) or is_needed(steps, id, curve) }
+}
+
+pub spec fn Conjecture.has_just_its_steps(self) -> Bool {
+  are_just_the_steps(@steps, @point, @curve) and @origins.size == @steps.size
 }
 
 // The curve was used to define the point, or was itself drawn through the point.

@@ -37,7 +37,9 @@ fn notable_hits(scene: Scene) -> Hits {
 // Leaves what a hit says in the sketch, in its most general form. Returns false if it's no
 // surprise.
 fn is_promising(scene: Scene, hit: Incidence, edit sketch: Sketch, edit rng: Rng) -> Bool {
-  claim if result { not sketch.conjecture.is_circular() }
+  claim if result {
+    sketch.conjecture.has_just_its_steps() and not sketch.conjecture.is_circular()
+  }
 
   sketch.load(scene, hit.point, hit.curve)
   if sketch.conjecture.is_obvious() { return false }

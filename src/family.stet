@@ -24,8 +24,11 @@ pub type Family {
   queue: List<Made> = [],
   taken: Size = 0,
 }
+  claim @wheels.size == @construction.inputs.size
 
 pub fn Family.new(construction: Construction, pools: [Pool]) -> Family {
+  require pools.size == construction.inputs.size
+
   wheels = List.filled_by(pools.size, i => {
     Wheel { kind: construction.inputs[i], pool: pools[i], position: pools[i].start }
   })

@@ -51,9 +51,9 @@ pub fn Sketch.new(field: Field) -> Sketch { Sketch { field, modulus: Modulus(fie
 
 // Starts again, with just the steps of the scene that a point and a curve need.
 pub fn Sketch.load(edit self, scene: Scene, point: Id, curve: Id) {
-  @extractor.clear()
-  @conjecture.point = @extractor.pick(scene.steps, point)
-  @conjecture.curve = @extractor.pick(scene.steps, curve)
+  claim @conjecture.has_just_its_steps()
+
+  (@conjecture.point, @conjecture.curve) = @extractor.pick_both(scene.steps, point, curve)
   @extractor.move_steps(edit @conjecture.steps)
   ids = @extractor.ids[..]
   edit origins = resized(edit @conjecture.origins, ids.size, none)
@@ -194,6 +194,10 @@ fn Sketch.redraw(edit self, first: Id, edit rng: Rng) -> Bool {
 
 // Makes the redrawn figure the sketch's own, with just the steps that the extractor has picked.
 fn Sketch.adopt(edit self, point: Id, curve: Id) {
+  claim @conjecture.steps == old @extractor.steps
+  claim @conjecture.point == point and @conjecture.curve == curve
+  claim @conjecture.origins.size == old @extractor.ids.size
+
   swap(edit @origins, edit @conjecture.origins)
   ids = @extractor.ids[..]
   edit origins = resized(edit @conjecture.origins, ids.size, none)
@@ -242,6 +246,8 @@ fn Sketch.loosen(
   given: [Id],
   edit rng: Rng,
 ) -> Bool {
+  claim if (old @conjecture).has_just_its_steps() { @conjecture.has_just_its_steps() }
+
   // It can only be tied to what doesn't move with it.
   if given.any(input => @conjecture.steps[input].slots.has(id)) { return false }
   if @only_swaps_free_points(id, construction, given) { return true }
@@ -266,9 +272,7 @@ fn Sketch.loosen(
   @conjecture.steps[id] = Step(construction, inputs[..construction.inputs.size])
   survives = @redraw(id, edit rng)
   if survives {
-    @extractor.clear()
-    point = @extractor.pick(@conjecture.steps, @conjecture.point)
-    curve = @extractor.pick(@conjecture.steps, @conjecture.curve)
+    (point, curve) = @extractor.pick_both(@conjecture.steps, @conjecture.point, @conjecture.curve)
 
     // Swapping a free point for a new one would gain nothing, and would lose the coach's names.
     only_renames = construction == earlier.construction
@@ -315,6 +319,8 @@ inline fn next_zero(
 // These three try an object's loosenings, freest first, until one survives.
 
 fn Sketch.loosen_point(edit self, id: Id, edit rng: Rng) {
+  claim if (old @conjecture).has_just_its_steps() { @conjecture.has_just_its_steps() }
+
   m = @modulus
   step = copy @conjecture.steps[id]
   found = copy @sensitivities[id]
@@ -351,6 +357,8 @@ fn Sketch.loosen_point(edit self, id: Id, edit rng: Rng) {
 // A looser line goes through at most one of the same points. Its gradient is the point about which
 // it can start to turn.
 fn Sketch.loosen_line(edit self, id: Id, edit rng: Rng) {
+  claim if (old @conjecture).has_just_its_steps() { @conjecture.has_just_its_steps() }
+
   m = @modulus
   found = copy @sensitivities[id]
   if found.is_pinned() or (found.is_flat() and @loosen(id, :line, [], edit rng)) { return }
@@ -366,6 +374,8 @@ fn Sketch.loosen_line(edit self, id: Id, edit rng: Rng) {
 // A looser circle goes through at most two of the same points. Its gradient, read as a point, has
 // to be the one, or on the line through the two.
 fn Sketch.loosen_circle(edit self, id: Id, edit rng: Rng) {
+  claim if (old @conjecture).has_just_its_steps() { @conjecture.has_just_its_steps() }
+
   m = @modulus
   g = copy @sensitivities[id].gradient
   if @sensitivities[id].is_flat() and @loosen(id, :circle, [], edit rng) { return }
@@ -395,6 +405,8 @@ fn Sketch.loosen_circle(edit self, id: Id, edit rng: Rng) {
 
 // The conjecture has to come straight from the scene. It ends with no more steps than it had.
 pub fn Sketch.generalize(edit self, scene: Scene, edit rng: Rng) {
+  claim if (old @conjecture).has_just_its_steps() { @conjecture.has_just_its_steps() }
+
   // Later objects go first, since loosening one of those can drop many steps at once. Curves wait
   // until the points are done, so that they don't get new free points where old ones would do.
   @sort_by_kind()

@@ -75,7 +75,8 @@ fn Unpacked.fill(edit self, words: [u32], entry: Entry) {
   edit swaps = resized(edit @swaps, entry.size, 0)
   for id in 0..entry.size {
     (tag, a, b, c) = next_row(words, edit at)
-    steps[id] = Step.of_slots(Construction.all[tag / 8], [a, b, c])
+    construction = Construction.all[tag / 8]
+    steps[id] = Step(construction, [a, b, c][..construction.inputs.size])
     swaps[id] = tag % 8
   }
 

@@ -46,22 +46,43 @@ pub type Id = u32
 
 // The slots hold the inputs, and any that are left over repeat the first.
 pub type Step { pub readonly construction: Construction, pub readonly slots: [Id; 3] }
+  claim are_slots_of(@construction, @slots)
+
+// A free point has no input to repeat, so its slots hold 0.
+pub spec fn are_slots_of(construction: Construction, slots: [Id; 3]) -> Bool {
+  count = construction.inputs.size
+  (count > 0 or slots[0] == 0)
+    and (count > 1 or slots[1] == slots[0])
+    and (count > 2 or slots[2] == slots[0])
+}
 
 pub fn Step.new(construction: Construction, inputs: [Id]) -> Step {
   require inputs.size == construction.inputs.size
+  claim result.construction == construction and result.inputs() == inputs
 
   var slots: [Id; 3] = [inputs.first() else 0; 3]
   for position, input in inputs { slots[position] = input }
   Step { construction, slots }
 }
 
-// The slots have to be those of a step with this construction.
 pub fn Step.of_slots(construction: Construction, slots: [Id; 3]) -> Step {
+  proved require are_slots_of(construction, slots)
+
   Step { construction, slots }
 }
 
 pub fn Step.inputs(self) -> [Id] { @slots[..@construction.inputs.size] }
 pub fn Step.kind(self) -> Kind { @construction.output }
+
+// All of its inputs come before this id.
+pub spec fn Step.is_before(self, id: Int) -> Bool {
+  @construction is :any_point or (@slots[0] < id and @slots[1] < id and @slots[2] < id)
+}
+
+pub spec fn Step.takes(self, input: Int) -> Bool {
+  @construction is not :any_point
+    and (@slots[0] == input or @slots[1] == input or @slots[2] == input)
+}
 
 fn Shape.as_point(self) -> Point {
   if self is :point(p) { p } else { panic("a step's inputs are of the right kinds") }
