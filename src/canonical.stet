@@ -44,6 +44,8 @@ pub fn Colorer.new() -> Colorer { Colorer {} }
 
 // Finds each step's swaps, and returns a hash that conjectures which say the same have in common.
 pub fn Colorer.find_swaps(edit self, conjecture: Conjecture, edit swaps: List<Swaps>) -> u32 {
+  claim swaps.size == conjecture.steps.size
+
   steps = conjecture.steps[..]
   edit colors = resized(edit @colors, steps.size, 0)
   edit from_users = resized(edit @from_users, steps.size, 0)

@@ -68,6 +68,8 @@ const writes_per_batch = 16
 
 // Other cores word the next batch of conjectures while this one writes the last.
 fn print_findings(shelf: Shelf, findings: [Entry], names: [Text], trial_count: Size) {
+  proved require every found in findings { shelf.entries.has(found) }
+
   most_steps = findings.max_by(found => found.size)?.size else 0
   book = Phrasebook(names, most_steps, trial_count)
   var batches = List.filled(2, List.filled(writes_per_batch, Printout()))

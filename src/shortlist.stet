@@ -34,9 +34,11 @@ pub fn Draft.new(page_number: Size, most: Size, named: Size) -> Draft {
 }
 
 pub fn Draft.offer(edit self, conjecture: Conjecture, shortlist: Shortlist) {
+  proved require conjecture.has_just_its_steps()
+
   hash = @colorer.find_swaps(conjecture, edit @swaps)
   is_repeat = @on_page.has(hash, index => {
-    @page.unpack(@page.entries[index], edit @comparer.other)
+    @page.unpack(index, edit @comparer.other)
     @comparer.other_says(conjecture, @swaps)
   })
     or shortlist.known.has(hash, index => {
@@ -56,7 +58,8 @@ pub fn Draft.finish(take self) -> Page {
 }
 
 // Says of each entry whether it's the first to say what it does.
-fn find_firsts(shelf: Shelf, entries: [Entry]) -> List<Bool> {
+fn find_firsts(shelf: Shelf, start: Size) -> List<Bool> {
+  entries = shelf.entries[start..]
   var table = IdTable(entries.size)
   for index, entry in entries { table.add(entry.hash, u32(index)) }
 
@@ -81,7 +84,7 @@ fn find_firsts(shelf: Shelf, entries: [Entry]) -> List<Bool> {
 pub fn Shortlist.add_pages(edit self, take pages: List<Page>) {
   var first_unknown = @shelf.entries.size
   @shelf.add_pages(pages)
-  stays = find_firsts(@shelf, @shelf.entries[first_unknown..])
+  stays = find_firsts(@shelf, first_unknown)
   @shelf.keep_last(stays)
 
   entries = @shelf.entries[..]
