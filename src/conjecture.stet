@@ -189,6 +189,9 @@ pub spec fn Conjecture.is_circular(self) -> Bool {
     or (@curve < @steps.size and @steps[@curve].inputs().has(@point))
 }
 
+// What has to be true of any conjecture that goes to trial.
+pub spec fn Conjecture.is_proper(self) -> Bool { @has_just_its_steps() and not @is_circular() }
+
 pub fn Conjecture.is_by_definition(self) -> Bool {
   claim result == @is_circular()
 

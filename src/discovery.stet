@@ -6,7 +6,7 @@ import ./incidence { Hits, Incidence, find_hits }
 import ./modulus { Modulus }
 import ./projective { is_on }
 import ./scene { Scene }
-import ./shelf { Shelf, Unpacked }
+import ./shelf { Page, Shelf, Unpacked }
 import ./shortlist { Draft, Shortlist }
 import ./trials { Panel, Row, Trial, panel_size }
 
@@ -37,9 +37,7 @@ fn notable_hits(scene: Scene) -> Hits {
 // Leaves what a hit says in the sketch, in its most general form. Returns false if it's no
 // surprise.
 fn is_promising(scene: Scene, hit: Incidence, edit sketch: Sketch, edit rng: Rng) -> Bool {
-  claim if result {
-    sketch.conjecture.has_just_its_steps() and not sketch.conjecture.is_circular()
-  }
+  claim if result { sketch.conjecture.is_proper() }
 
   sketch.load(scene, hit.point, hit.curve)
   if sketch.conjecture.is_obvious() { return false }
@@ -60,8 +58,27 @@ fn prefetch_steps(scene: Scene, hits: [Incidence]) {
 const hits_per_page = 128
 const pages_per_round = 128
 
+fn draft_page(
+  scene: Scene,
+  hits: [Incidence],
+  number: Size,
+  seed: u64,
+  shortlist: Shortlist,
+) -> Page {
+  claim every found in result.entries { found.conjecture.is_proper() }
+
+  var sketch = Sketch(scene.field), rng = random.stream(seed, number)
+  var draft = Draft(number, hits_per_page, scene.start_size)
+  for i, hit in hits {
+    prefetch_steps(scene, hits[i..])
+    if is_promising(scene, hit, edit sketch, edit rng) { draft.offer(sketch.conjecture, shortlist) }
+  }
+
+  draft.finish()
+}
+
 fn promising(take scene: Scene, take hits: List<Incidence>, seed: u64) -> Shelf {
-  tested claim every found in result.conjectures() { not found.is_circular() }
+  claim every found in result.entries { found.conjecture.is_proper() }
 
   // A sketch draws everything but the starting figure for itself.
   scene.shapes = copy scene.shapes[..scene.start_size]
@@ -70,17 +87,7 @@ fn promising(take scene: Scene, take hits: List<Incidence>, seed: u64) -> Shelf 
   for round in hits.chunks(hits_per_page * pages_per_round) {
     pages = parallel.filled_by(round.size.ceil_div(hits_per_page), index => {
       number = shortlist.shelf.page_count() + index
-      var sketch = Sketch(scene.field), rng = random.stream(seed, number)
-      var draft = Draft(number, hits_per_page, scene.start_size)
-      page = round.chunk_up_to(index, hits_per_page)
-      for i, hit in page {
-        prefetch_steps(scene, page[i..])
-        if is_promising(scene, hit, edit sketch, edit rng) {
-          draft.offer(sketch.conjecture, shortlist)
-        }
-      }
-
-      draft.finish()
+      draft_page(scene, round.chunk_up_to(index, hits_per_page), number, seed, shortlist)
     })
 
     shortlist.add_pages(pages)

@@ -9,6 +9,11 @@ import ./shelf { Entry, Page, Shelf, Unpacked }
 import ./steps { Id }
 
 pub type Shortlist { pub readonly shelf: Shelf = Shelf(), known: IdTable = IdTable(0) }
+  claim are_proper(@shelf.entries)
+
+pub spec fn are_proper(entries: [Entry]) -> Bool {
+  every entry in entries { entry.conjecture.is_proper() }
+}
 
 pub fn Shortlist.new() -> Shortlist { Shortlist {} }
 
@@ -27,6 +32,7 @@ pub type Draft {
   swaps: List<Swaps> = [],
   comparer: Comparer = Comparer {},
 }
+  claim are_proper(@page.entries)
 
 // It can be offered `most` conjectures. Scene ids below `named` have names from the coach.
 pub fn Draft.new(page_number: Size, most: Size, named: Size) -> Draft {
@@ -34,7 +40,7 @@ pub fn Draft.new(page_number: Size, most: Size, named: Size) -> Draft {
 }
 
 pub fn Draft.offer(edit self, conjecture: Conjecture, shortlist: Shortlist) {
-  proved require conjecture.has_just_its_steps()
+  proved require conjecture.is_proper()
 
   hash = @colorer.find_swaps(conjecture, edit @swaps)
   is_repeat = @on_page.has(hash, index => {
@@ -53,6 +59,8 @@ pub fn Draft.offer(edit self, conjecture: Conjecture, shortlist: Shortlist) {
 }
 
 pub fn Draft.finish(take self) -> Page {
+  claim are_proper(result.entries)
+
   @page.trim()
   take @page
 }
@@ -82,6 +90,8 @@ fn find_firsts(shelf: Shelf, start: Size) -> List<Bool> {
 
 // The pages have to be numbered on from the shelf's last, and drafted since the last call.
 pub fn Shortlist.add_pages(edit self, take pages: List<Page>) {
+  proved require every page in pages { are_proper(page.entries) }
+
   var first_unknown = @shelf.entries.size
   @shelf.add_pages(pages)
   stays = find_firsts(@shelf, first_unknown)
@@ -97,4 +107,8 @@ pub fn Shortlist.add_pages(edit self, take pages: List<Page>) {
   for index in first_unknown..entries.size { @known.add(entries[index].hash, u32(index)) }
 }
 
-pub fn Shortlist.finish(take self) -> Shelf { take @shelf }
+pub fn Shortlist.finish(take self) -> Shelf {
+  claim are_proper(result.entries)
+
+  take @shelf
+}
