@@ -1,14 +1,15 @@
 // Turns a scene's incidences into findings: conjectures that have survived every trial.
 import parallel
 import random { Rng }
+import ./conjecture { Conjecture }
 import ./generalizing { Sketch }
 import ./incidence { Hits, Incidence, find_hits }
 import ./modulus { Modulus }
 import ./projective { is_on }
 import ./scene { Scene }
-import ./shelf { Page, Shelf, Unpacked }
-import ./shortlist { Draft, Shortlist }
-import ./trials { Panel, Row, Trial, panel_size }
+import ./shelf { Page, Shelf, Unpacked, are_simplest_first }
+import ./shortlist { Draft, Shortlist, are_proper }
+import ./trials { Panel, Row, Trial, has_passed, panel_size }
 
 pub data Discovery {
   findings: Shelf,  // simplest first
@@ -96,33 +97,72 @@ fn promising(take scene: Scene, take hits: List<Incidence>, seed: u64) -> Shelf 
   shortlist.finish()
 }
 
-fn keep_those_that_pass(edit shelf: Shelf, panel: Panel) {
-  var has_passed = List.filled(shelf.entries.size, false)
-  has_passed.parallel_chunks(256, (first, edit verdicts) => {
-    var unpacked = Unpacked {}, rows = List<Row>()
-    for i, edit verdict in verdicts {
-      shelf.unpack(shelf.entries[first + i], edit unpacked)
-      verdict = panel.passes(unpacked.conjecture, edit rows)
+fn judge(shelf: Shelf, first: Size, panel: Panel, edit verdicts: [Bool]) {
+  proved require are_proper(shelf.entries) and first + verdicts.size <= shelf.entries.size
+  claim every i in 0..verdicts.size {
+    verdicts[i] == has_passed(shelf.entries[first + i].conjecture, panel.trials)
+  }
+
+  var unpacked = Unpacked {}, rows = List<Row>()
+  for i, edit verdict in verdicts {
+    invariant every done in 0..i {
+      verdicts[done] == has_passed(shelf.entries[first + done].conjecture, panel.trials)
     }
+
+    shelf.unpack(shelf.entries[first + i], edit unpacked)
+    verdict = panel.passes(unpacked.conjecture, edit rows)
+  }
+}
+
+fn keep_those_that_pass(edit shelf: Shelf, panel: Panel) {
+  proved require are_proper(shelf.entries)
+  claim every found in shelf.entries {
+    (old shelf.entries).has(found) and has_passed(found.conjecture, panel.trials)
+  }
+
+  claim every candidate in old shelf.entries {
+    if has_passed(candidate.conjecture, panel.trials) { shelf.entries.has(candidate) }
+  }
+
+  var stays = List.filled(shelf.entries.size, false)
+  stays.parallel_chunks(256, (first, edit verdicts) => {
+    invariant every done in 0..min(first, shelf.entries.size) {
+      stays[done] == has_passed(shelf.entries[done].conjecture, panel.trials)
+    }
+
+    judge(shelf, first, panel, edit verdicts)
   })
 
-  shelf.keep_last(has_passed)
+  shelf.keep_last(stays)
 }
 
 fn survivors(take candidates: Shelf, trials: [Trial]) -> Shelf {
-  tested claim every found in result.conjectures() {
-    (old candidates).conjectures().has(found) and trials.all(trial => trial.passes(found))
+  proved require are_proper(candidates.entries)
+  claim every found in result.entries {
+    candidates.entries.has(found) and has_passed(found.conjecture, trials)
   }
 
-  tested claim every candidate in (old candidates).conjectures() {
-    if trials.all(trial => trial.passes(candidate)) { result.conjectures().has(candidate) }
+  claim every candidate in candidates.entries {
+    if has_passed(candidate.conjecture, trials) { result.entries.has(candidate) }
   }
 
-  tested claim result.conjectures().is_sorted_by(found => found.complexity())
+  claim are_simplest_first(result.entries)
 
   most_steps = candidates.most_steps()
-  for several in trials.chunks(panel_size) {
-    keep_those_that_pass(edit candidates, Panel(several, most_steps))
+  for first in 0..trials.size by panel_size {
+    invariant every found in candidates.entries {
+      (old candidates).entries.has(found)
+        and has_passed(found.conjecture, trials[..min(first, trials.size)])
+    }
+
+    invariant every candidate in (old candidates).entries {
+      if has_passed(candidate.conjecture, trials) { candidates.entries.has(candidate) }
+    }
+
+    keep_those_that_pass(
+      edit candidates,
+      Panel(trials[first..].first_items(panel_size), most_steps),
+    )
   }
 
   candidates.sort_by_complexity()
@@ -130,12 +170,9 @@ fn survivors(take candidates: Shelf, trials: [Trial]) -> Shelf {
 }
 
 pub fn discover(take scene: Scene, trials: [Trial], seed: u64) -> Discovery {
-  tested claim every found in result.findings.conjectures() { not found.is_circular() }
-  tested claim every found in result.findings.conjectures() {
-    trials.all(trial => trial.passes(found))
-  }
-
-  tested claim result.findings.conjectures().is_sorted_by(found => found.step_count())
+  claim every found in result.findings.entries { found.conjecture.is_proper() }
+  claim every found in result.findings.entries { has_passed(found.conjecture, trials) }
+  claim are_simplest_first(result.findings.entries)
 
   Hits { count: hit_count, kept } = notable_hits(scene)
   candidates = promising(scene, kept, seed)

@@ -4,7 +4,6 @@ import ./plain_generalizing { extract, plain_generalize }
 import ./samples { any_figure, medians, stated }
 import ./scene { grow }
 import ./steps { Id, lies_on }
-import ./conjecture { Conjecture }
 
 fn scene_of(text: Str, count: Size, seed: u64) -> Scene {
   described = figure.parse(text)
@@ -18,6 +17,16 @@ fn discover_with(scene: Scene, seed: u64) -> Discovery {
   var rng = random.stream(seed, 1)
   trials = List.filled_by(3, _ => Trial.random(edit rng))
   discover(scene, trials, rng.next())
+}
+
+fn Shelf.conjectures(self) -> List<Conjecture> {
+  var unpacked = Unpacked {}, found = List<Conjecture>()
+  for entry in @entries {
+    @unpack(entry, edit unpacked)
+    found.push(unpacked.conjecture)
+  }
+
+  found
 }
 
 // Returns the scene's ids for each finding's point and curve.

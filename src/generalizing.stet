@@ -176,7 +176,7 @@ fn Sketch.redraw(edit self, first: Id, edit rng: Rng) -> Bool {
     step = steps[id]
     is_choice = step.construction.makes_choice()
     if is_choice { objects[id].shape = random_point(@field, edit rng) }
-    (a, b, c) = projective.operands(step, u32(id), input => steps[input])
+    (a, b, c) = projective.operands(step, id, steps)
     made = with_formula(step.construction, formula => {
       formula(m, objects[a].shape, objects[b].shape, objects[c].shape)
     })

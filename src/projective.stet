@@ -4,7 +4,7 @@
 import random { Rng }
 import ./field { Field, Residue }
 import ./modulus { Modulus }
-import ./steps { Construction, Id, Shape, Step }
+import ./steps { Construction, Shape, Step }
 
 // The point (x / z, y / z), or the curve of those (X, Y) where w(X² + Y²) + xX + yY + z = 0. Only a
 // circle has a w that isn't zero. Multiplying all four by one number changes nothing, so the
@@ -149,11 +149,24 @@ inline fn second(
 
 // Returns where a step's formula finds its operands. A free choice expects a random point at its
 // own id. However a circle was made, its last input is on it.
-pub inline fn operands(step: Step, id: Id, step_at: fn(Id) -> Step) -> (Id, Id, Id) {
+pub inline fn operands(step: Step, id: Size, steps: [Step]) -> (Size, Size, Size) {
   [first, second, third] = step.slots
   if not step.construction.makes_choice() { return (first, second, third) }
   if step.construction is not :any_on_circle { return (first, second, id) }
-  (first, step_at(first).inputs().last() else panic("a circle has inputs"), id)
+  (first, steps[first].slots[if steps[first].construction is :circle { 2 } else { 1 }], id)
+}
+
+pub fn construct(
+  construction: Construction,
+  m: Modulus,
+  a: Coordinates,
+  b: Coordinates,
+  c: Coordinates,
+) -> Made {
+  claim never panics
+  claim if construction is :any_point { result == Made { shape: c, is_sound: true } }
+
+  with_formula(construction, formula => formula(m, a, b, c))
 }
 
 // Calls `apply` with a construction's formula, so that a loop over lanes has no `match` inside it.

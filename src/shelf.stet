@@ -305,13 +305,3 @@ pub fn Shelf.unpack(self, entry: Entry, edit into: Unpacked) {
 
   into.fill(@pages[entry.page], entry)
 }
-
-pub fn Shelf.conjectures(self) -> List<Conjecture> {
-  var unpacked = Unpacked {}, found = List<Conjecture>()
-  for entry in @entries {
-    @unpack(entry, edit unpacked)
-    found.push(unpacked.conjecture)
-  }
-
-  found
-}

@@ -5,15 +5,19 @@ import ./conjecture { Conjecture, is_in_order }
 import ./field { Field, Residue }
 import ./geometry
 import ./modulus { Modulus, narrow }
-import ./projective { Coordinates, is_on, with_formula }
-import ./steps { Id, Step, draw, lies_on }
+import ./projective { Coordinates, Made, construct, is_on, with_formula }
+import ./steps { Construction, Step, draw }
+
+part proofs/trials
 
 // Each trial has a prime of its own, so an accident of one prime can't pass them all.
-pub data Trial { field: Field, seed: u64 }
+pub type Trial { field: Field, seed: u64, triangle: [Coordinates; 4] }
 
-pub fn Trial.random(edit rng: Rng) -> Trial {
-  Trial { field: Field.random(edit rng), seed: rng.next() }
+pub fn Trial.new(field: Field, seed: u64) -> Trial {
+  Trial { field, seed, triangle: random_triangle(field, seed) }
 }
+
+pub fn Trial.random(edit rng: Rng) -> Trial { Trial(Field.random(edit rng), rng.next()) }
 
 // The random point that a step uses if it makes a free choice.
 fn Trial.chance(self, id: Int) -> Coordinates {
@@ -22,50 +26,74 @@ fn Trial.chance(self, id: Int) -> Coordinates {
 }
 
 // A random triangle's vertices, and then its incenter.
-fn Trial.triangle(self) -> [Coordinates; 4] {
-  var rng = random.stream(@seed, 1)
+fn random_triangle(field: Field, seed: u64) -> [Coordinates; 4] {
+  var rng = random.stream(seed, 1)
   loop {
-    p = geometry.random_point(@field, edit rng)
-    q = geometry.random_point(@field, edit rng)
-    r = geometry.random_point(@field, edit rng)
-    middle = geometry.incenter(@field, p, q, r) else continue
+    p = geometry.random_point(field, edit rng)
+    q = geometry.random_point(field, edit rng)
+    r = geometry.random_point(field, edit rng)
+    middle = geometry.incenter(field, p, q, r) else continue
     return array_of(i => Coordinates.of(:point([p, q, r, middle][i])))
   }
 }
 
 // Returns the objects that `Trial.triangle` stands for, if the steps have an incenter.
-fn triangle_ids(steps: [Step]) -> [Id; 4]? {
+fn triangle_ids(steps: [Step]) -> [Int; 4]? {
   id = try steps.find_where(step => step.construction is :incenter)
   [p, q, r] = steps[id].slots
   are_free = [p, q, r].all(vertex => steps[vertex].construction is :any_point)
-  if are_free and p != q and q != r and r != p { [p, q, r, u32(id)] } else { none }
+  if are_free and p != q and q != r and r != p { [p, q, r, id] } else { none }
+}
+
+// The figure that a trial tries first. It's no use if any of its steps isn't sound.
+fn Trial.first_figure(self, steps: [Step]) -> List<Made> {
+  proved require is_in_order(steps)
+  claim never panics
+  claim terminates
+  claim result.size == steps.size and every id in 0..steps.size { @has_made(steps, result, id) }
+
+  m = Modulus(@field)
+  triangle = triangle_ids(steps)
+  var figure = List.filled_by(steps.size, id => Made { shape: @chance(id), is_sound: true })
+  for id, step in steps {
+    invariant figure.size == steps.size
+    invariant every later in id..steps.size { figure[later].shape == @chance(later) }
+    invariant every done in 0..id { @has_made(steps, figure, done) }
+
+    if triangle is some(ids) and ids.find(id) is some(position) {
+      figure[id] = Made { shape: @triangle[position], is_sound: true }
+      continue
+    }
+
+    (a, b, c) = projective.operands(step, id, steps)
+    figure[id] = construct(step.construction, m, figure[a].shape, figure[b].shape, figure[c].shape)
+  }
+
+  figure
+}
+
+// Draws the steps on the trial's random figure, or returns none if that can't be done.
+fn Trial.figure(self, steps: [Step]) -> List<Coordinates>? {
+  proved require is_in_order(steps)
+
+  tried = @first_figure(steps)
+  if tried.all(made => made.is_sound) { return tried.map(made => made.shape) }
+
+  var rng = random.new(@seed)
+  shapes = draw(@field, steps, edit rng) catch _ { return none }
+  shapes.map(shape => Coordinates.of(shape))
 }
 
 // A conjecture whose figure can't be drawn doesn't pass.
 pub fn Trial.passes(self, conjecture: Conjecture) -> Bool {
-  m = Modulus(@field)
-  steps = conjecture.steps
-  triangle = triangle_ids(steps)
-  var shapes = List.filled_by(steps.size, id => @chance(id))
-  for id, step in steps {
-    if triangle is some(ids) and ids.find(u32(id)) is some(position) {
-      shapes[id] = @triangle()[position]
-      continue
-    }
+  proved require conjecture.has_just_its_steps()
 
-    (a, b, c) = projective.operands(step, u32(id), input => steps[input])
-    made = with_formula(step.construction, formula => formula(m, shapes[a], shapes[b], shapes[c]))
-    if not made.is_sound { return @passes_when_redrawn(conjecture) }
-    shapes[id] = made.shape
-  }
-
-  is_on(m, shapes[conjecture.point], shapes[conjecture.curve])
+  shapes = @figure(conjecture.steps) else return false
+  is_on(Modulus(@field), shapes[conjecture.point], shapes[conjecture.curve])
 }
 
-fn Trial.passes_when_redrawn(self, conjecture: Conjecture) -> Bool {
-  var rng = random.new(@seed)
-  shapes = draw(@field, conjecture.steps, edit rng) catch _ { return false }
-  lies_on(@field, shapes[conjecture.point], shapes[conjecture.curve])
+pub spec fn has_passed(conjecture: Conjecture, trials: [Trial]) -> Bool {
+  conjecture.has_just_its_steps() and every trial in trials { trial.passes(conjecture) }
 }
 
 pub const panel_size = 8
@@ -83,6 +111,8 @@ inline fn Row.at(self, lane: Int) -> Coordinates {
 }
 
 inline fn Row.of(shape_in: fn(Int) -> Coordinates) -> Row {
+  claim every lane in 0..panel_size { result.at(lane) == shape_in(lane) }
+
   var row = Row {}
   for lane in 0..panel_size {
     shape = shape_in(lane)
@@ -94,7 +124,7 @@ inline fn Row.of(shape_in: fn(Int) -> Coordinates) -> Row {
 
 // Several trials that run side by side, one in each lane of a vector.
 pub type Panel {
-  trials: [Trial; panel_size],
+  pub readonly trials: [Trial; panel_size],
   primes: [Residue; panel_size],
   inverses: [u64; panel_size],
   ones: [Residue; panel_size],
@@ -102,27 +132,39 @@ pub type Panel {
   triangle: [Row; 4],
 }
   // Each lane holds its trial's numbers.
-  tested claim every lane in 0..panel_size {
-    @modulus(lane) == Modulus(@trials[lane].field)
-      and (every i in 0..4 { @triangle[i].at(lane) == @trials[lane].triangle()[i] })
-      and every id in 0..@chances.size { @chances[id].at(lane) == @trials[lane].chance(id) }
+  claim every lane in 0..panel_size {
+    m = Modulus(@trials[lane].field)
+    @primes[lane] == m.prime and @inverses[lane] == m.inverse and @ones[lane] == m.one
   }
+
+  claim every lane in 0..panel_size {
+    every i in 0..4 { @triangle[i].at(lane) == @trials[lane].triangle[i] }
+  }
+
+  claim every lane in 0..panel_size {
+    every id in 0..@chances.size { @chances[id].at(lane) == @trials[lane].chance(id) }
+  }
+
+fn corner(trials: [Trial; panel_size], position: Size) -> Row {
+  Row.of(lane => trials[lane].triangle[position])
+}
 
 // It can judge conjectures of up to `most_steps`, counting free points.
 pub fn Panel.new(given: [Trial], most_steps: Size) -> Panel {
   require 1 <= given.size <= panel_size
+  claim every trial in given { result.trials.has(trial) }
+  claim every trial in result.trials { given.has(trial) }
 
   // Spare lanes repeat a trial.
   trials: [Trial; panel_size] = array_of(lane => given[lane % given.size])
   moduli = trials.map(trial => Modulus(trial.field))
-  triangles = trials.map(trial => trial.triangle())
   Panel {
     trials,
     primes: array_of(lane => moduli[lane].prime),
     inverses: array_of(lane => moduli[lane].inverse),
     ones: array_of(lane => moduli[lane].one),
     chances: List.filled_by(most_steps, id => Row.of(lane => trials[lane].chance(id))),
-    triangle: array_of(position => Row.of(lane => triangles[lane][position])),
+    triangle: [corner(trials, 0), corner(trials, 1), corner(trials, 2), corner(trials, 3)],
   }
 }
 
@@ -130,46 +172,136 @@ inline fn Panel.modulus(self, lane: Int) -> Modulus {
   Modulus { prime: @primes[lane], inverse: @inverses[lane], one: narrow(@ones[lane]) }
 }
 
+inline fn Panel.apply(
+  self,
+  formula: fn(Modulus, Coordinates, Coordinates, Coordinates) -> Made,
+  a: Row,
+  b: Row,
+  c: Row,
+  edit flaws: [Int; panel_size],
+) -> Row {
+  claim every lane in 0..panel_size {
+    made = formula(@modulus(lane), a.at(lane), b.at(lane), c.at(lane))
+    result.at(lane) == made.shape
+      and flaws[lane] == if made.is_sound { (old flaws)[lane] } else { 1 }
+  }
+
+  var row = Row {}
+  for lane in 0..panel_size {
+    invariant every later in lane..panel_size { flaws[later] == (old flaws)[later] }
+    invariant every done in 0..lane {
+      made = formula(@modulus(done), a.at(done), b.at(done), c.at(done))
+      row.at(done) == made.shape
+        and flaws[done] == if made.is_sound { (old flaws)[done] } else { 1 }
+    }
+
+    Made { shape, is_sound } = formula(@modulus(lane), a.at(lane), b.at(lane), c.at(lane))
+    flaws[lane] = if is_sound { flaws[lane] } else { 1 }
+    (row.x[lane], row.y[lane], row.z[lane], row.w[lane]) = (shape.x, shape.y, shape.z, shape.w)
+  }
+
+  row
+}
+
+// Carries out a step in each lane, and flags the lanes where it's degenerate.
+inline fn Panel.construct(
+  self,
+  construction: Construction,
+  a: Row,
+  b: Row,
+  c: Row,
+  edit flaws: [Int; panel_size],
+) -> Row {
+  claim every lane in 0..panel_size {
+    made = construct(construction, @modulus(lane), a.at(lane), b.at(lane), c.at(lane))
+    result.at(lane) == made.shape
+      and flaws[lane] == if made.is_sound { (old flaws)[lane] } else { 1 }
+  }
+
+  with_formula(construction, formula => @apply(formula, a, b, c, edit flaws))
+}
+
+inline fn are_all_zero(flags: [Int; panel_size]) -> Bool {
+  claim result == every flag in flags { flag == 0 }
+
+  var either = 0
+  for flag in flags { either |= flag }
+  either == 0
+}
+
 // Returns none if any lane's figure is degenerate.
 simd fn Panel.verdict(self, conjecture: Conjecture, edit rows: [Row]) -> Bool? {
+  proved require conjecture.has_just_its_steps()
+  claim if result is some(verdict) { verdict == has_passed(conjecture, @trials) }
+
   steps = conjecture.steps
   triangle = triangle_ids(steps)
   var flaws = [0; panel_size]
   for id, step in steps {
-    if triangle is some(ids) and ids.find(u32(id)) is some(position) {
+    invariant every lane in 0..panel_size {
+      every done in 0..id {
+        made = @trials[lane].first_figure(steps)[done]
+        done < rows.size
+          and rows[done].at(lane) == made.shape
+          and (made.is_sound or flaws[lane] != 0)
+      }
+    }
+
+    prove every lane in 0..panel_size {
+      @trials[lane].has_made(steps, @trials[lane].first_figure(steps), id)
+    }
+
+    if triangle is some(ids) and ids.find(id) is some(position) {
       rows[id] = @triangle[position]
       continue
     }
 
     if step.construction.makes_choice() { rows[id] = @chances[id] }
-    (a, b, c) = projective.operands(step, u32(id), input => steps[input])
-    first = rows[a]
-    second = rows[b]
-    third = rows[c]
-    rows[id] = with_formula(step.construction, formula => Row.of(lane => {
-      made = formula(@modulus(lane), first.at(lane), second.at(lane), third.at(lane))
-      flaws[lane] = if made.is_sound { flaws[lane] } else { 1 }
-      made.shape
-    }))
+    (a, b, c) = projective.operands(step, id, steps)
+    prove step.construction is :any_point or (a < id and b < id and c <= id)
+    prove (c == id) == step.construction.makes_choice()
+    prove every lane in 0..panel_size {
+      @trials[lane].first_figure(steps)[id] == construct(
+        step.construction,
+        @modulus(lane),
+        rows[a].at(lane),
+        rows[b].at(lane),
+        rows[c].at(lane),
+      )
+    }
+
+    rows[id] = @construct(step.construction, rows[a], rows[b], rows[c], edit flaws)
   }
 
   point = rows[conjecture.point]
   curve = rows[conjecture.curve]
-  var flawed = 0, missed = 0
+  var misses = [0; panel_size]
   for lane in 0..panel_size {
-    flawed |= flaws[lane]
-    missed |= if is_on(@modulus(lane), point.at(lane), curve.at(lane)) { 0 } else { 1 }
+    invariant every done in 0..lane {
+      (misses[done] == 0) == is_on(@modulus(done), point.at(done), curve.at(done))
+    }
+
+    misses[lane] = if is_on(@modulus(lane), point.at(lane), curve.at(lane)) { 0 } else { 1 }
   }
 
-  if flawed != 0 { none } else { missed == 0 }
+  if not are_all_zero(flaws) { return none }
+  prove every lane in 0..panel_size {
+    every made in @trials[lane].first_figure(steps) { made.is_sound }
+  }
+
+  prove every lane in 0..panel_size {
+    trial = @trials[lane]
+    trial.passes(conjecture) returns _ and trial.passes(conjecture) == (misses[lane] == 0)
+  }
+
+  are_all_zero(misses)
 }
 
 // `rows` is only scratch space.
 pub fn Panel.passes(self, conjecture: Conjecture, edit rows: List<Row>) -> Bool {
   require conjecture.steps.size <= @chances.size
-  tested claim if is_in_order(conjecture.steps) {
-    result == @trials.all(trial => trial.passes(conjecture))
-  }
+  proved require conjecture.has_just_its_steps()
+  claim result == has_passed(conjecture, @trials)
 
   rows.grow_to(conjecture.steps.size, Row {})
   @verdict(conjecture, edit rows) else @trials.all(trial => trial.passes(conjecture))

@@ -1,6 +1,7 @@
 import ./figure
 import ./plain_generalizing { extract }
 import ./samples { medians, stated }
+import ./steps { lies_on }
 
 fn trial(seed: u64) -> Trial {
   var rng = random.new(seed)
@@ -24,9 +25,7 @@ test "a degenerate figure doesn't pass" (seed: u64) {
 
 const lucky_prime = 1_073_741_783
 
-fn lucky_trial() -> Trial {
-  Trial { field: Field.of(lucky_prime) else panic("it's a prime"), seed: 1 }
-}
+fn lucky_trial() -> Trial { Trial(Field.of(lucky_prime) else panic("it's a prime"), 1) }
 
 // X0 is 1,073,741,783 times as far from A as B is, so modulo that prime it's A.
 fn true_modulo_one_prime() -> Conjecture {
@@ -74,6 +73,12 @@ const every_construction = """
   W = on flat
   """
 
+fn Trial.passes_plainly(self, conjecture: Conjecture) -> Bool {
+  var rng = random.new(@seed)
+  shapes = draw(@field, conjecture.steps, edit rng) catch _ { return false }
+  lies_on(@field, shapes[conjecture.point], shapes[conjecture.curve])
+}
+
 test "a panel agrees with its trials, and they agree with figures that are drawn plainly" {
   described = figure.parse(every_construction)
   trials = List.filled_by(each(1, 3, panel_size), seed => trial(u64(seed)))
@@ -83,7 +88,7 @@ test "a panel agrees with its trials, and they agree with figures that are drawn
     for curve, b in described.steps {
       if a.kind() is not :point or b.kind() is :point { continue }
       conjecture = extract(described.steps, u32(point), u32(curve), _ => none)
-      expected = trials[0].passes_when_redrawn(conjecture)
+      expected = trials[0].passes_plainly(conjecture)
       expect trials[0].passes(conjecture) == expected
       expect panel.passes(conjecture, edit rows) == expected
       passed += Int(expected)
