@@ -4,7 +4,9 @@
 // is copied as a block of a fixed size, and the next one overwrites the excess.
 import ./buffers { array_of }
 import ./conjecture { Conjecture }
-import ./steps { Construction, Kind }
+import ./steps { Construction, Kind, Step }
+
+part proofs/report
 
 // $1, $2 and $3 stand for the inputs.
 pub table phrase(construction: Construction) -> Str {
@@ -38,7 +40,7 @@ pub table name_prefix(kind: Kind) -> Str {
 }
 
 // Fixed words, padded to a block.
-data Piece<n> { bytes: [u8; n], size: u8 }
+data Piece<n> { bytes: [u8; n], size: u8 } where size <= n
 
 fn piece<n>(text: Str) -> Piece<n> {
   var bytes: [u8; n] = [0; n]
@@ -113,16 +115,22 @@ pub fn Phrasebook.new(given_names: [Text], most_steps: Size, trial_count: Int) -
 }
 
 inline fn put(edit out: [u8], edit at: Size, text: Str) {
+  claim at <= out.size and out[..at] == (old out)[..old at] + text
+
   out[at..at + text.size].copy_from(text.bytes)
   at += text.size
 }
 
 inline fn put_piece<n>(edit out: [u8], edit at: Size, words: Piece<n>) {
+  claim at <= out.size and out[..at] == (old out)[..old at] + words.bytes[..words.size]
+
   out[at..at + n].copy_from(words.bytes)
   at += words.size
 }
 
 inline fn put_name(edit out: [u8], edit at: Size, spellings: [u8], start: Size, size: Size) {
+  claim at <= out.size and out[..at] == (old out)[..old at] + spelled(spellings, start, size)
+
   if size <= name_block {
     out[at..at + name_block].copy_from(spellings[start..start + name_block])
   } else {
@@ -133,9 +141,18 @@ inline fn put_name(edit out: [u8], edit at: Size, spellings: [u8], start: Size, 
 }
 
 inline fn put_number(edit out: [u8], edit at: Size, number: Size) {
+  claim at <= out.size and out[..at] == (old out)[..old at] + decimal(number)
+
   end = at + u64(max(number, 1)).ilog10() + 1
   var rest = number
   for position in reverse at..end {
+    invariant position == end or end <= out.size
+    invariant every i in 0..min(at, out.size) { out[i] == (old out)[i] }
+    invariant position == at or has_digits(rest, position - at)
+    invariant (if position == at { [] } else { decimal(rest) })
+        + spelled(out, position, end - position)
+      == decimal(number)
+
     out[position] = '0' + u8(rest % 10)
     rest /= 10
   }
@@ -150,16 +167,30 @@ pub type Printout {
   names: List<Name> = [],
   free_points: List<Name> = [],
 }
+  claim @size <= @buffer.size
 
 pub fn Printout.new() -> Printout { Printout {} }
 pub fn Printout.bytes(self) -> [u8] { @buffer[..@size] }
 pub fn Printout.clear(edit self) { @size = 0 }
 
 fn Printout.choose_names(edit self, conjecture: Conjecture, book: Phrasebook) {
+  claim @names == book.names_for(conjecture)
+  claim @free_points == free_names(conjecture.steps, @names).sorted_by(name => name.rank)
+  claim @free_points.size == conjecture.steps.size - conjecture.step_count()
+
   @names.clear()
   @free_points.clear()
   var counts = [0; 3]
   for id, step in conjecture.steps {
+    invariant @names == book.names_for(conjecture)[..id]
+    invariant every kind in Kind.all {
+      counts[Int(kind)] == book.made_up_before(conjecture, kind, id)
+    }
+
+    invariant @free_points == free_names(conjecture.steps[..id], book.names_for(conjecture))
+    invariant @free_points.size
+      == id - conjecture.steps[..id].count(each => each.construction is not :any_point)
+
     if conjecture.origins[id] is some(in_scene) and in_scene < book.given.size {
       @names.push(book.given[in_scene])
     } else {
@@ -171,11 +202,96 @@ fn Printout.choose_names(edit self, conjecture: Conjecture, book: Phrasebook) {
     if step.construction is :any_point { @free_points.push(@names[id]) }
   }
 
+  spec unsorted = @free_points
   @free_points.sort_by(name => name.rank)
+  prove unsorted == free_names(conjecture.steps, @names)
+  proof stable_sorts_agree(
+    @free_points,
+    unsorted.sorted_by(name => name.rank),
+    unsorted,
+    (a, b) => a.rank < b.rank,
+  )
 }
 
 // Any conjecture but number 1 follows a blank line.
+pub spec fn wording(number: Int, conjecture: Conjecture, book: Phrasebook) -> [u8] {
+  names = book.names_for(conjecture)
+  heading(number, conjecture.step_count(), book)
+    + with_commas(free_names(conjecture.steps, names).sorted_by(name => name.rank), book)
+    + ".\n"
+    + definitions(conjecture.steps, names, book)
+    + conclusion(conjecture, names, book)
+}
+
+spec fn heading(number: Int, step_count: Int, book: Phrasebook) -> [u8] {
+  gap = if number > 1 { "\n" } else { "" }
+  noun = if step_count == 1 { "step" } else { "steps" }
+  "{gap}Conjecture {number} (unproved): {step_count} {noun}".bytes + book.trials
+}
+
+spec fn conclusion(conjecture: Conjecture, names: [Name], book: Phrasebook) -> [u8] {
+  "  Then ".bytes
+    + book.spell(names, conjecture.point)
+    + " lies on "
+    + book.spell(names, conjecture.curve)
+    + ".\n"
+}
+
+inline fn put_heading(
+  edit out: [u8],
+  edit at: Size,
+  number: Size,
+  step_count: Size,
+  book: Phrasebook,
+) {
+  claim at <= out.size and out[..at] == (old out)[..old at] + heading(number, step_count, book)
+
+  if number > 1 { put(edit out, edit at, "\n") }
+  put(edit out, edit at, "Conjecture ")
+  put_number(edit out, edit at, number)
+  put(edit out, edit at, " (unproved): ")
+  put_number(edit out, edit at, step_count)
+  if step_count == 1 { put(edit out, edit at, " step") } else { put(edit out, edit at, " steps") }
+  put(edit out, edit at, book.trials)
+}
+
+inline fn put_definition(
+  edit out: [u8],
+  edit at: Size,
+  step: Step,
+  id: Size,
+  names: [Name],
+  book: Phrasebook,
+) {
+  claim at <= out.size and out[..at] == (old out)[..old at] + definition(step, id, names, book)
+
+  template = templates[Int(step.construction)]
+  put(edit out, edit at, "  Let ")
+  put_name(edit out, edit at, book.spellings, names[id].start, names[id].size)
+  put_piece(edit out, edit at, template.after_name)
+  spec start = out[..at]
+
+  // A spare slot adds nothing, which is quicker than a branch on the number of inputs.
+  for slot in 0..3 {
+    invariant at <= out.size
+    invariant out[..at]
+      == start + range_list(0, slot).flat_map(done => mention(step, done, names, book))
+
+    input = names[step.slots[slot]]
+    put_name(
+      edit out,
+      edit at,
+      book.spellings,
+      input.start,
+      input.size * Int(slot < template.input_count),
+    )
+    put_piece(edit out, edit at, template.after_inputs[slot])
+  }
+}
+
 pub fn Printout.add(edit self, number: Size, conjecture: Conjecture, book: Phrasebook) {
+  claim @bytes() == (old self).bytes() + wording(number, conjecture, book)
+
   @choose_names(conjecture, book)
   room = (conjecture.steps.size + 3) * (room_for_words + 4 * book.longest_name)
   @buffer.grow_to(@size + room, 0)
@@ -184,38 +300,24 @@ pub fn Printout.add(edit self, number: Size, conjecture: Conjecture, book: Phras
   names = @names[..]
   var at = @size
 
-  if number > 1 { put(edit out, edit at, "\n") }
-  put(edit out, edit at, "Conjecture ")
-  put_number(edit out, edit at, number)
-  put(edit out, edit at, " (unproved): ")
-  step_count = conjecture.steps.size - @free_points.size
-  put_number(edit out, edit at, step_count)
-  if step_count == 1 { put(edit out, edit at, " step") } else { put(edit out, edit at, " steps") }
-  put(edit out, edit at, book.trials)
+  put_heading(edit out, edit at, number, conjecture.steps.size - @free_points.size, book)
+  spec before_points = out[..at]
   for index, name in @free_points {
+    invariant at <= out.size
+      and out[..at] == before_points + with_commas(@free_points[..index], book)
+
     if index > 0 { put(edit out, edit at, ", ") }
     put_name(edit out, edit at, spellings, name.start, name.size)
   }
 
   put(edit out, edit at, ".\n")
+  spec before_steps = out[..at]
   for id, step in conjecture.steps {
-    if step.construction is :any_point { continue }
-    template = templates[Int(step.construction)]
-    put(edit out, edit at, "  Let ")
-    put_name(edit out, edit at, spellings, names[id].start, names[id].size)
-    put_piece(edit out, edit at, template.after_name)
+    invariant at <= out.size
+      and out[..at] == before_steps + definitions(conjecture.steps[..id], names, book)
 
-    // A spare slot adds nothing, which is quicker than a branch on the number of inputs.
-    for slot in 0..3 {
-      input = names[step.slots[slot]]
-      put_name(
-        edit out,
-        edit at,
-        spellings,
-        input.start,
-        input.size * Int(slot < template.input_count),
-      )
-      put_piece(edit out, edit at, template.after_inputs[slot])
+    if step.construction is not :any_point {
+      put_definition(edit out, edit at, step, id, names, book)
     }
   }
 
