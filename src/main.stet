@@ -4,11 +4,12 @@ import random
 import system
 import ./discovery { Discovery, discover }
 import ./figure { Figure }
-import ./report { Phrasebook, Printout }
+import ./printing { print_findings }
+import ./report { Phrasebook }
 import ./scene { Duplicate, Scene }
-import ./shelf { Entry, Shelf, Unpacked }
+import ./shelf { Entry, are_simplest_first }
 import ./steps { Degenerate }
-import ./trials { Trial }
+import ./trials { Trial, has_passed }
 
 // Looks for points that lie on lines and circles of a geometry figure, and prints them as unproved
 // conjectures, simplest first.
@@ -57,48 +58,38 @@ fn summary(kind_counts: [Size; 3], found: Discovery, printed: Size, seed: u64) -
     + "printed: {printed}, seed: {seed}"
 }
 
-// The findings have to be in order, simplest first.
+// The findings that the options ask for, in the same order.
+spec fn wanted(findings: [Entry], min_steps: Size, top: Size?) -> [Entry] {
+  long_enough = findings.filter(found => found.conjecture.step_count() >= min_steps)
+  long_enough[..min(top else long_enough.size, long_enough.size)]
+}
+
 fn selection(findings: [Entry], min_steps: Size, top: Size?) -> [Entry] {
+  proved require are_simplest_first(findings)
+  claim result == wanted(findings, min_steps, top)
+  claim are_simplest_first(result) and every chosen in result { findings.has(chosen) }
+
   long_enough = findings[findings.partition_point(found => found.step_count < min_steps)..]
+  prove long_enough == findings.filter(found => found.conjecture.step_count() >= min_steps)
   long_enough.first_items(top else long_enough.size)
 }
 
-const conjectures_per_write = 64
-const writes_per_batch = 16
-
-// Other cores word the next batch of conjectures while this one writes the last.
-fn print_findings(shelf: Shelf, findings: [Entry], names: [Text], trial_count: Size) {
-  proved require every found in findings { shelf.entries.has(found) }
-
-  most_steps = findings.max_by(found => found.size)?.size else 0
-  book = Phrasebook(names, most_steps, trial_count)
-  var batches = List.filled(2, List.filled(writes_per_batch, Printout()))
-
-  // The pipeline can't call the function that this passes, but a lost write still makes it fail.
-  io.with_stdout(_ => {
-    _ = batches.pipeline(
-      findings.size.ceil_div(conjectures_per_write * writes_per_batch),
-      (batch, edit printouts) => {
-        printouts.parallel_each((i, edit printout) => {
-          first = min((batch * writes_per_batch + i) * conjectures_per_write, findings.size)
-          var unpacked = Unpacked {}
-          printout.clear()
-          for index, found in findings[first..].first_items(conjectures_per_write) {
-            shelf.unpack(found, edit unpacked)
-            printout.add(first + index + 1, unpacked.conjecture, book)
-          }
-        })
-
-        true
-      },
-      (_, edit printouts) => for printout in printouts { Stdout.write(printout.bytes()) },
-    )
-  }) catch e {
-    fail Failure { exit_code: 3, message: "the output is incomplete: {e}" }
-  }
-}
-
 fn run(options: Options) {
+  // What's printed is what the options ask for, out of what has passed that many trials.
+  claim before print_findings(_, chosen, _) {
+    any discover(_, trials, _) returned found {
+      trials.size == options.trials
+        and chosen == wanted(found.findings.entries, options.min_steps, options.top)
+        and are_simplest_first(chosen)
+        and every entry in chosen {
+          entry.conjecture.is_proper() and has_passed(entry.conjecture, trials)
+        }
+    }
+  }
+
+  claim before Phrasebook.new(_, _, trial_count) { trial_count == options.trials }
+  claim print_findings.calls.size <= 1 and if succeeds { print_findings returned _ }
+
   start = read_figure(options.file)
   seed = options.seed else u64(Random.below(1_000_000_000))
   var rng = random.new(seed)
@@ -107,9 +98,21 @@ fn run(options: Options) {
   trials = List.filled_by(options.trials, _ => Trial.random(edit rng))
   found = discover(built, trials, rng.next())
   chosen = selection(found.findings.entries, options.min_steps, options.top)
-  print_findings(found.findings, chosen, start.names, trials.size)
+  most_steps = chosen.max_by(entry => entry.size)?.size else 0
+  _ = print_findings(
+    found.findings,
+    chosen,
+    Phrasebook(start.names, most_steps, trials.size),
+  ) catch e {
+    fail Failure { exit_code: 3, message: "the output is incomplete: {e}" }
+  }
+
   io.print_error(summary(kind_counts, found, chosen.size, seed))
 }
+
+// Apart from --help, nothing else is printed, and only `run` prints findings.
+claim never uses Stdout except [cli.read, cli.report, print_findings]
+claim never uses print_findings except [run]
 
 fn main() -> u8 {
   options = cli.read<Options>("coincidences") catch e { return cli.report(e) }

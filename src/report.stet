@@ -215,6 +215,8 @@ fn Printout.choose_names(edit self, conjecture: Conjecture, book: Phrasebook) {
 
 // Any conjecture but number 1 follows a blank line.
 pub spec fn wording(number: Int, conjecture: Conjecture, book: Phrasebook) -> [u8] {
+  opaque
+
   names = book.names_for(conjecture)
   heading(number, conjecture.step_count(), book)
     + with_commas(free_names(conjecture.steps, names).sorted_by(name => name.rank), book)
