@@ -169,7 +169,15 @@ pub fn Panel.new(given: [Trial], most_steps: Size) -> Panel {
 }
 
 inline fn Panel.modulus(self, lane: Int) -> Modulus {
-  Modulus { prime: @primes[lane], inverse: @inverses[lane], one: narrow(@ones[lane]) }
+  require 0 <= lane < panel_size
+  claim result == Modulus(@trials[lane].field)
+
+  Modulus.of_parts(
+    proof_only(@trials[lane].field),
+    @primes[lane],
+    @inverses[lane],
+    narrow(@ones[lane]),
+  )
 }
 
 inline fn Panel.apply(
