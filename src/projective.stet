@@ -2,9 +2,16 @@
 //
 // Nothing here branches on a number, so the same text also runs in the lanes of a vector.
 import random { Rng }
+import ./definitions {
+  across, across_at, are_collinear, are_inputs_for, are_parallel, are_perpendicular, is_midpoint,
+  between, coincide, equation_at, is_a, is_center, is_degenerate, is_incident, is_mirror,
+  is_reduced, is_result, linear_part,
+}
 import ./field { Field, Residue }
 import ./modulus { Modulus }
 import ./steps { Construction, Shape, Step }
+
+part proofs/projective
 
 // The point (x / z, y / z), or the curve of those (X, Y) where w(X² + Y²) + xX + yY + z = 0. Only a
 // circle has a w that isn't zero. Multiplying all four by one number changes nothing, so the
@@ -28,6 +35,10 @@ pub inline fn dot(a: Coordinates, b: Coordinates) -> Int { a.x * b.x + a.y * b.y
 
 // Returns the line through two points, or the point on two lines.
 pub inline fn cross(m: Modulus, a: Coordinates, b: Coordinates) -> Coordinates {
+  claim if are_reduced(m, a, b) {
+    is_folded(m, result, a.y * b.z - a.z * b.y, a.z * b.x - a.x * b.z, a.x * b.y - a.y * b.x, 0)
+  }
+
   Coordinates {
     x: m.fold(a.y * b.z - a.z * b.y),
     y: m.fold(a.z * b.x - a.x * b.z),
@@ -37,11 +48,19 @@ pub inline fn cross(m: Modulus, a: Coordinates, b: Coordinates) -> Coordinates {
 
 // Returns the value of a curve's equation at a point, still to be folded.
 pub inline fn power(m: Modulus, curve: Coordinates, p: Coordinates) -> Int {
+  claim if are_reduced(m, curve, p) {
+    0 <= result < m.prime << 31 and m.field.is_zero(result - m.scale() * equation_at(curve, p))
+  }
+
   curve.w * m.fold(p.x * p.x + p.y * p.y) + p.z * m.fold(dot(curve, p))
 }
 
 pub inline fn is_on(m: Modulus, p: Coordinates, curve: Coordinates) -> Bool {
-  m.divides(power(m, curve, p))
+  claim if are_reduced(m, curve, p) { result == is_incident(m.field, p, curve) }
+
+  value = power(m, curve, p)
+  proof if are_reduced(m, curve, p) { m.field.scaling(value, m.scale(), equation_at(curve, p)) }
+  m.divides(value)
 }
 
 // Returns the weighted average of two points.
@@ -52,6 +71,17 @@ pub inline fn average(
   q: Coordinates,
   q_weight: Int,
 ) -> Coordinates {
+  claim if are_reduced(m, p, q) and -1 <= p_weight <= 1 and 1 <= q_weight <= 2 {
+    is_folded(
+      m,
+      result,
+      p_weight * p.x * q.z + q_weight * q.x * p.z,
+      p_weight * p.y * q.z + q_weight * q.y * p.z,
+      (p_weight + q_weight) * p.z * q.z,
+      0,
+    )
+  }
+
   Coordinates {
     x: m.fold(p_weight * (p.x * q.z) + q_weight * (q.x * p.z)),
     y: m.fold(p_weight * (p.y * q.z) + q_weight * (q.y * p.z)),
@@ -61,6 +91,19 @@ pub inline fn average(
 
 // Moves a point straight toward a line, by so many times its distance from it.
 pub inline fn approach(m: Modulus, p: Coordinates, line: Coordinates, times: Int) -> Coordinates {
+  spec exact_norm = m.scale() * (line.x * line.x + line.y * line.y)
+  spec shift = m.scale() * times * linear_part(line, p)
+  claim if are_reduced(m, p, line) and 1 <= times <= 2 {
+    is_folded(
+      m,
+      result,
+      exact_norm * p.x - shift * line.x,
+      exact_norm * p.y - shift * line.y,
+      exact_norm * p.z,
+      0,
+    )
+  }
+
   norm = m.fold(line.x * line.x + line.y * line.y)
   value = m.fold(dot(line, p))
   Coordinates {
@@ -78,6 +121,10 @@ pub inline fn perpendicular(m: Modulus, p: Coordinates, line: Coordinates) -> Co
 }
 
 pub inline fn parallel_line(m: Modulus, p: Coordinates, line: Coordinates) -> Coordinates {
+  claim if are_reduced(m, p, line) {
+    is_folded(m, result, line.x * p.z, line.y * p.z, -line.x * p.x - line.y * p.y, 0)
+  }
+
   Coordinates {
     x: m.fold(line.x * p.z),
     y: m.fold(line.y * p.z),
@@ -86,10 +133,26 @@ pub inline fn parallel_line(m: Modulus, p: Coordinates, line: Coordinates) -> Co
 }
 
 pub inline fn center(m: Modulus, circle: Coordinates) -> Coordinates {
+  claim result.x == circle.x and result.y == circle.y and result.w == 0
+  claim if is_reduced(m.field, circle) {
+    result.z < m.prime and m.field.is_zero(result.z + 2 * circle.w)
+  }
+
   Coordinates { x: circle.x, y: circle.y, z: m.fold(-2 * (circle.w * m.one)) }
 }
 
 pub inline fn on_diameter(m: Modulus, p: Coordinates, q: Coordinates) -> Coordinates {
+  claim if are_reduced(m, p, q) {
+    is_folded(
+      m,
+      result,
+      -p.x * q.z - q.x * p.z,
+      -p.y * q.z - q.y * p.z,
+      p.x * q.x + p.y * q.y,
+      p.z * q.z,
+    )
+  }
+
   Coordinates {
     x: m.fold(-(p.x * q.z) - q.x * p.z),
     y: m.fold(-(p.y * q.z) - q.y * p.z),
@@ -106,6 +169,17 @@ pub inline fn blend(
   b: Residue,
   second: Coordinates,
 ) -> Coordinates {
+  claim if are_reduced(m, first, second) {
+    is_folded(
+      m,
+      result,
+      a * first.x - b * second.x,
+      a * first.y - b * second.y,
+      a * first.z - b * second.z,
+      a * first.w - b * second.w,
+    )
+  }
+
   Coordinates {
     x: m.fold(a * first.x - b * second.x),
     y: m.fold(a * first.y - b * second.y),
@@ -122,10 +196,14 @@ inline fn circle(m: Modulus, p: Coordinates, q: Coordinates, r: Coordinates) -> 
 }
 
 inline fn are_apart(m: Modulus, p: Coordinates, q: Coordinates) -> Bool {
+  claim if are_reduced(m, p, q) { result != coincide(m.field, p, q) }
+
   (not m.divides(p.x * q.z - q.x * p.z)) | (not m.divides(p.y * q.z - q.y * p.z))
 }
 
 inline fn is_off(m: Modulus, p: Coordinates, line: Coordinates) -> Bool {
+  claim if are_reduced(m, p, line) { result != m.field.is_zero(linear_part(line, p)) }
+
   not m.divides(dot(line, p))
 }
 
@@ -167,6 +245,39 @@ pub fn construct(
   claim if construction is :any_point { result == Made { shape: c, is_sound: true } }
 
   with_formula(construction, formula => formula(m, a, b, c))
+}
+
+pub spec fn are_operands_for(
+  field: Field,
+  construction: Construction,
+  a: Coordinates,
+  b: Coordinates,
+  c: Coordinates,
+) -> Bool {
+  are_inputs_for(field, construction, a, b, c)
+    and (not construction.makes_choice() or is_a(field, :point, c))
+    and (construction is not :any_on_circle
+      or (is_a(field, :point, b) and is_incident(field, b, a)))
+}
+
+// Each formula makes what ./definitions says, and is never sound for a degenerate step. One that
+// makes no choice is sound for every other step.
+pub proof fn formulas_are_right(
+  construction: Construction,
+  m: Modulus,
+  a: Coordinates,
+  b: Coordinates,
+  c: Coordinates,
+) {
+  require are_operands_for(m.field, construction, a, b, c)
+
+  spec made = construct(construction, m, a, b, c)
+  claim if made.is_sound { is_result(m.field, construction, a, b, c, made.shape) }
+  claim if not construction.makes_choice() and construction is not :incenter {
+    made.is_sound != is_degenerate(m.field, construction, a, b, c)
+  }
+
+  each_is_right(construction, m, a, b, c)
 }
 
 // Calls `apply` with a construction's formula, so that a loop over lanes has no `match` inside it.

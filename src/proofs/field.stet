@@ -83,3 +83,46 @@ pub proof fn Field.squares(self, x: Int, y: Int) {
     minus_one_is_no_square(@prime, x * @reciprocal(y.floor_mod(@prime)))
   }
 }
+
+pub proof fn Field.product_of_three(self, a: Int, b: Int, c: Int) {
+  claim @is_zero(a * b * c) == (@is_zero(a) or @is_zero(b) or @is_zero(c))
+
+  @product(a, b)
+  @product(a * b, c)
+}
+
+pub proof fn Field.product_of_four(self, a: Int, b: Int, c: Int, d: Int) {
+  claim @is_zero(a * b * c * d) == (@is_zero(a) or @is_zero(b) or @is_zero(c) or @is_zero(d))
+
+  @product_of_three(a, b, c)
+  @product(a * b * c, d)
+}
+
+// If one number is a nonzero multiple of another, then both are zero or neither is.
+pub proof fn Field.scaling(self, multiple: Int, factor: Int, number: Int) {
+  require not @is_zero(factor), @is_zero(multiple - factor * number)
+  claim @is_zero(multiple) == @is_zero(number)
+
+  @product(factor, number)
+}
+
+pub proof fn Field.combination(self, a: Int, zero: Int, b: Int, other_zero: Int) {
+  require @is_zero(zero), @is_zero(other_zero)
+  claim @is_zero(a * zero + b * other_zero)
+}
+
+pub proof fn Field.cross_cancels(
+  self,
+  total: Int,
+  factor: Int,
+  a: Int,
+  x: Int,
+  b: Int,
+  y: Int,
+  ratio: Int,
+) {
+  require @is_zero(total - factor * (a * x - b * y)),
+    @is_zero(a - ratio * y),
+    @is_zero(b - ratio * x)
+  claim @is_zero(total)
+}
