@@ -180,3 +180,18 @@ pub spec fn is_result(
     and is_a(field, construction.output, made)
     and fits(field, construction, a, b, c, made)
 }
+
+// If the inputs are of the right kinds, the outcome is none just when the step is degenerate.
+pub spec fn is_outcome(
+  field: Field,
+  construction: Construction,
+  inputs: [Coordinates],
+  outcome: Coordinates?,
+) -> Bool {
+  a = inputs.get(0) else Coordinates {}
+  b = inputs.get(1) else a
+  c = inputs.get(2) else a
+  if not are_inputs_for(field, construction, a, b, c) { return true }
+  made = outcome else return is_degenerate(field, construction, a, b, c)
+  is_result(field, construction, a, b, c, made)
+}

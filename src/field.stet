@@ -40,7 +40,11 @@ pub fn Field.random(edit rng: Rng) -> Field {
 
 pub fn Field.random_residue(self, edit rng: Rng) -> Residue { rng.below(@prime) }
 
-pub fn Field.reduce(self, number: Int) -> Residue { number.floor_mod(@prime) }
+pub fn Field.reduce(self, number: Int) -> Residue {
+  claim result < @prime and @is_zero(result - number)
+
+  number.floor_mod(@prime)
+}
 
 // Returns none for a multiple of the prime. That's how a degenerate construction shows itself.
 pub fn Field.inverse(self, number: Int) -> Residue? {
@@ -64,6 +68,7 @@ pub fn Field.inverse(self, number: Int) -> Residue? {
     spec shares = (shares.0 * quotient + shares.1, shares.0)
   }
 
+  proof @product(factor, number)
   if remainder == 1 { @reduce(factor) } else { none }
 }
 

@@ -3,9 +3,9 @@
 // Nothing here branches on a number, so the same text also runs in the lanes of a vector.
 import random { Rng }
 import ./definitions {
-  across, across_at, are_collinear, are_inputs_for, are_parallel, are_perpendicular, is_midpoint,
-  between, coincide, equation_at, is_a, is_center, is_degenerate, is_incident, is_mirror,
-  is_reduced, is_result, linear_part,
+  across, across_at, are_collinear, are_inputs_for, are_parallel, is_shifted, is_axis_of,
+  are_perpendicular, is_midpoint, between, coincide, equation_at, is_a, is_center, is_degenerate,
+  is_incident, is_mirror, is_reduced, is_result, linear_part,
 }
 import ./field { Field, Residue }
 import ./modulus { Modulus }

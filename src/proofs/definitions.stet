@@ -60,3 +60,73 @@ pub proof fn two_right_angles(field: Field, u: Vector, v: Vector, both: Vector) 
   factor = if field.is_zero(both.x) { both.y } else { both.x }
   field.scaling(0, factor, u.x * v.y - u.y * v.x)
 }
+
+// `moved` is p, scaled by `stretch` and shifted across the line by so many times its distance.
+pub spec fn is_shifted(
+  field: Field,
+  moved: Coordinates,
+  p: Coordinates,
+  line: Coordinates,
+  times: Int,
+  stretch: Int,
+  shift: Int,
+) -> Bool {
+  field.is_zero(moved.x - stretch * p.x + shift * line.x)
+    and field.is_zero(moved.y - stretch * p.y + shift * line.y)
+    and field.is_zero(moved.z - stretch * p.z)
+    and field.is_zero(
+      shift * (line.x * line.x + line.y * line.y) - times * stretch * linear_part(line, p)
+    )
+}
+
+pub spec fn is_axis_of(field: Field, axis: Coordinates, curve: Coordinates) -> Bool {
+  field.is_zero(curve.x * axis.x + curve.y * axis.y - 2 * curve.w * axis.z)
+}
+
+pub proof fn shifts_onto(
+  field: Field,
+  moved: Coordinates,
+  p: Coordinates,
+  curve: Coordinates,
+  axis: Coordinates,
+  stretch: Int,
+  shift: Int,
+) {
+  require is_shifted(field, moved, p, axis, 2, stretch, shift)
+  require is_incident(field, p, curve), is_axis_of(field, axis, curve)
+  claim is_incident(field, moved, curve)
+
+  (x, y, z) = (stretch * p.x - shift * axis.x, stretch * p.y - shift * axis.y, stretch * p.z)
+  value = curve.w * (x * x + y * y) + z * (curve.x * x + curve.y * y + curve.z * z)
+  excess = shift * (axis.x * axis.x + axis.y * axis.y) - 2 * stretch * linear_part(axis, p)
+  prove value
+    == stretch * stretch * equation_at(curve, p)
+      - shift * stretch * p.z * (curve.x * axis.x + curve.y * axis.y - 2 * curve.w * axis.z)
+      + shift * curve.w * excess
+  field.combination(
+    stretch * stretch,
+    equation_at(curve, p),
+    -shift * stretch * p.z,
+    curve.x * axis.x + curve.y * axis.y - 2 * curve.w * axis.z,
+  )
+  field.combination(1, value - shift * curve.w * excess, shift * curve.w, excess)
+  same_equation(field, curve, moved, x, y, z)
+}
+
+pub proof fn one_right_angle(field: Field, u: Vector, v: Vector, normal: Vector) {
+  require are_perpendicular(field, u, normal), not is_null(field, u), not is_null(field, normal)
+  claim are_parallel(field, u, v) == are_perpendicular(field, v, normal)
+
+  if are_perpendicular(field, v, normal) { two_right_angles(field, u, v, normal) }
+  if are_parallel(field, u, v) {
+    two_right_angles(field, Vector { x: -v.y, y: v.x }, normal, u)
+  }
+}
+
+pub proof fn parallels(field: Field, u: Vector, like_u: Vector, v: Vector) {
+  require are_parallel(field, u, like_u), not is_null(field, u), not is_null(field, like_u)
+  claim are_parallel(field, u, v) == are_parallel(field, like_u, v)
+  claim are_parallel(field, v, u) == are_parallel(field, v, like_u)
+
+  one_right_angle(field, u, v, Vector { x: like_u.y, y: -like_u.x })
+}

@@ -54,24 +54,6 @@ proof fn averages(m: Modulus, p: Coordinates, p_weight: Int, q: Coordinates, q_w
   m.field.scaling(made.z, m.scale() * (p_weight + q_weight) * p.z * q.z, 1)
 }
 
-// `moved` is p, scaled by `stretch` and shifted across the line by so many times its distance.
-spec fn is_shifted(
-  field: Field,
-  moved: Coordinates,
-  p: Coordinates,
-  line: Coordinates,
-  times: Int,
-  stretch: Int,
-  shift: Int,
-) -> Bool {
-  field.is_zero(moved.x - stretch * p.x + shift * line.x)
-    and field.is_zero(moved.y - stretch * p.y + shift * line.y)
-    and field.is_zero(moved.z - stretch * p.z)
-    and field.is_zero(
-      shift * (line.x * line.x + line.y * line.y) - times * stretch * linear_part(line, p)
-    )
-}
-
 spec fn stretch_of(m: Modulus, line: Coordinates) -> Int {
   m.scale() * m.scale() * (line.x * line.x + line.y * line.y)
 }
@@ -174,47 +156,13 @@ proof fn centers(m: Modulus, circle: Coordinates) {
   m.field.product(2, circle.w)
 }
 
-spec fn is_axis_of(field: Field, axis: Coordinates, curve: Coordinates) -> Bool {
-  field.is_zero(curve.x * axis.x + curve.y * axis.y - 2 * curve.w * axis.z)
-}
-
-proof fn shifts_onto(
-  field: Field,
-  moved: Coordinates,
-  p: Coordinates,
-  curve: Coordinates,
-  axis: Coordinates,
-  stretch: Int,
-  shift: Int,
-) {
-  require is_shifted(field, moved, p, axis, 2, stretch, shift)
-  require is_incident(field, p, curve), is_axis_of(field, axis, curve)
-  claim is_incident(field, moved, curve)
-
-  (x, y, z) = (stretch * p.x - shift * axis.x, stretch * p.y - shift * axis.y, stretch * p.z)
-  value = curve.w * (x * x + y * y) + z * (curve.x * x + curve.y * y + curve.z * z)
-  excess = shift * (axis.x * axis.x + axis.y * axis.y) - 2 * stretch * linear_part(axis, p)
-  prove value
-    == stretch * stretch * equation_at(curve, p)
-      - shift * stretch * p.z * (curve.x * axis.x + curve.y * axis.y - 2 * curve.w * axis.z)
-      + shift * curve.w * excess
-  field.combination(
-    stretch * stretch,
-    equation_at(curve, p),
-    -shift * stretch * p.z,
-    curve.x * axis.x + curve.y * axis.y - 2 * curve.w * axis.z,
-  )
-  field.combination(1, value - shift * curve.w * excess, shift * curve.w, excess)
-  definitions.same_equation(field, curve, moved, x, y, z)
-}
-
 // A curve is its own reflection in an axis that crosses it at right angles.
 proof fn reflects_onto(m: Modulus, p: Coordinates, curve: Coordinates, axis: Coordinates) {
   require are_reduced(m, p, axis), is_incident(m.field, p, curve), is_axis_of(m.field, axis, curve)
   claim is_incident(m.field, approach(m, p, axis, 2), curve)
 
   approach_shifts(m, p, axis, 2)
-  shifts_onto(
+  definitions.shifts_onto(
     m.field,
     approach(m, p, axis, 2),
     p,
