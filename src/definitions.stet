@@ -4,7 +4,7 @@
 // out, so it shares no formula with ./geometry or ./projective.
 import ./field { Field }
 import ./projective { Coordinates }
-import ./steps { Construction, Kind }
+import ./steps { Construction, Kind, Step }
 
 part proofs/definitions
 
@@ -176,6 +176,10 @@ pub spec fn is_result(
   c: Coordinates,
   made: Coordinates,
 ) -> Bool {
+  opaque
+
+  claim if result { is_a(field, construction.output, made) }
+
   not is_degenerate(field, construction, a, b, c)
     and is_a(field, construction.output, made)
     and fits(field, construction, a, b, c, made)
@@ -194,4 +198,16 @@ pub spec fn is_outcome(
   if not are_inputs_for(field, construction, a, b, c) { return true }
   made = outcome else return is_degenerate(field, construction, a, b, c)
   is_result(field, construction, a, b, c, made)
+}
+
+// The figure's object is what its step makes from earlier ones, and that step isn't degenerate.
+pub spec fn is_drawn(field: Field, step: Step, figure: [Coordinates], id: Int) -> Bool {
+  if id < 0 or id >= figure.size or not step.is_before(id) { return false }
+  if step.construction is :any_point { return is_a(field, :point, figure[id]) }
+  [a, b, c] = step.slots
+  is_result(field, step.construction, figure[a], figure[b], figure[c], figure[id])
+}
+
+pub spec fn is_drawing(field: Field, steps: [Step], figure: [Coordinates]) -> Bool {
+  figure.size == steps.size and every id in 0..steps.size { is_drawn(field, steps[id], figure, id) }
 }

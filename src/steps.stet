@@ -1,7 +1,9 @@
 // Construction steps, and how to carry them out on a random figure.
 import random { Rng }
+import ./definitions { are_inputs_for, is_a, is_drawing, is_drawn, is_result }
 import ./field { Field }
 import ./geometry { Circle, Line, Point }
+import ./projective { Coordinates }
 
 pub type Kind = point | line | circle
 pub type Shape = point(Point) | line(Line) | circle(Circle)
@@ -84,6 +86,30 @@ pub spec fn Step.takes(self, input: Int) -> Bool {
     and (@slots[0] == input or @slots[1] == input or @slots[2] == input)
 }
 
+// Each step comes after its inputs, and they're of the kinds that it takes.
+pub spec fn are_well_formed(steps: [Step]) -> Bool {
+  every id in 0..steps.size { steps[id].is_before(id) and steps[id].has_inputs_in(steps) }
+}
+
+pub spec fn Step.has_inputs_in(self, steps: [Step]) -> Bool {
+  every slot in 0..3 {
+    slot >= @construction.inputs.size
+      or (@slots[slot] < steps.size and steps[@slots[slot]].kind() == @construction.inputs[slot])
+  }
+}
+
+pub fn Shape.kind(self) -> Kind {
+  match self {
+    :point(_) => :point
+    :line(_) => :line
+    :circle(_) => :circle
+  }
+}
+
+pub spec fn figure_of(shapes: [Shape]) -> [Coordinates] {
+  shapes.map(shape => Coordinates.of(shape))
+}
+
 fn Shape.as_point(self) -> Point {
   if self is :point(p) { p } else { panic("a step's inputs are of the right kinds") }
 }
@@ -96,8 +122,25 @@ fn Shape.as_circle(self) -> Circle {
   if self is :circle(circle) { circle } else { panic("a step's inputs are of the right kinds") }
 }
 
+spec fn shape_at(shapes: [Shape], id: Id) -> Coordinates {
+  if id < shapes.size { Coordinates.of(shapes[id]) } else { Coordinates {} }
+}
+
 // Returns none if the step is degenerate. `shapes` has what the steps before it made.
 pub fn Step.construct(self, field: Field, shapes: [Shape], edit rng: Rng) -> Shape? {
+  claim if result is some(made) {
+    made.kind() == @kind() and @is_before(shapes.size) and every slot in 0..3 {
+      slot >= @construction.inputs.size or shapes[@slots[slot]].kind() == @construction.inputs[slot]
+    }
+  }
+
+  spec first = shape_at(shapes, @slots[0])
+  spec second = shape_at(shapes, @slots[1])
+  spec third = shape_at(shapes, @slots[2])
+  claim if result is some(made) and are_inputs_for(field, @construction, first, second, third) {
+    is_result(field, @construction, first, second, third, Coordinates.of(made))
+  }
+
   if @construction is :any_point { return :point(geometry.random_point(field, edit rng)) }
 
   a = shapes[@slots[0]]
@@ -109,7 +152,9 @@ pub fn Step.construct(self, field: Field, shapes: [Shape], edit rng: Rng) -> Sha
     :any_on_circle => :point(geometry.random_point_on_circle(field, a.as_circle(), edit rng))
     :any_collinear => {
       line = try geometry.line_through(field, a.as_point(), b.as_point())
-      :point(geometry.random_point_on_line(field, line, edit rng))
+      chosen = geometry.random_point_on_line(field, line, edit rng)
+      proof geometry.on_line_through(field, line, a.as_point(), b.as_point(), chosen)
+      :point(chosen)
     }
     :incenter => :point(try geometry.incenter(field, a.as_point(), b.as_point(), c.as_point()))
     :midpoint => :point(try geometry.midpoint(field, a.as_point(), b.as_point()))
@@ -153,12 +198,25 @@ const max_attempts = 300
 // keeps happening, it fails with the furthest step that it reached, since chance isn't to blame for
 // that one.
 pub fn draw(field: Field, steps: [Step], edit rng: Rng) -> List<Shape> {
-  claim if succeeds { result.size == steps.size }
+  claim if succeeds {
+    are_well_formed(steps) and is_drawing(field, steps, figure_of(result))
+  }
+
+  claim if succeeds {
+    every id in 0..steps.size { result[id].kind() == steps[id].kind() }
+  }
 
   var shapes = List<Shape>(), furthest: Id = 0
   for _ in 0..max_attempts {
     shapes.clear()
-    for step in steps {
+    for id, step in steps {
+      invariant shapes.size == id
+      invariant every done in 0..id {
+        shapes[done].kind() == steps[done].kind()
+          and steps[done].has_inputs_in(steps)
+          and is_drawn(field, steps[done], figure_of(shapes), done)
+      }
+
       shape = step.construct(field, shapes, edit rng) else break
       shapes.push(shape)
     }

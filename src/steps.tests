@@ -26,14 +26,6 @@ const curves_through_a_point = [
   Step(:circle_around, [1, 0]),
 ]
 
-fn Shape.kind(self) -> Kind {
-  match self {
-    :point(_) => :point
-    :line(_) => :line
-    :circle(_) => :circle
-  }
-}
-
 test "each construction makes its kind of object, and just the inputs that can swap do" {
   construction = each(Construction.all)
   takes_point_off_line = construction is :foot | :reflect_in_line | :parallel

@@ -60,7 +60,7 @@ proof fn axis_of_line(
   }
 }
 
-proof fn on_line_through(field: Field, line: Line, p: Point, q: Point, r: Point) {
+pub proof fn on_line_through(field: Field, line: Line, p: Point, q: Point, r: Point) {
   claim if is_incident(field, p.at(), line.at())
       and is_incident(field, q.at(), line.at())
       and not coincide(field, p.at(), q.at()) {
