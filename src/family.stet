@@ -2,12 +2,15 @@
 //
 // Their inputs are cheaper than they are, so a family can make its objects ahead of its turn, on
 // any core. It makes a batch at a time, which needs just one inverse.
+import ./definitions { is_a }
 import ./field { Field, Residue }
 import ./id_table { IdTable }
 import ./modulus { Modulus }
 import ./projective { Coordinates, is_on, with_formula }
 import ./steps { Construction, Id, Kind, Step }
-import ./stored { Stored }
+import ./stored { Stored, makes }
+
+part proofs/family
 
 // The objects of one kind that have one cost, as positions among all those of the kind.
 pub data Pool { start: Size, end: Size }
@@ -24,10 +27,32 @@ pub type Family {
   queue: List<Made> = [],
   taken: Size = 0,
 }
+  claim can_be_searched(@construction)
   claim @wheels.size == @construction.inputs.size
+  claim every i in 0..@wheels.size { @wheels[i].kind == @construction.inputs[i] }
+
+// The search doesn't make free choices, and an incenter has no formula.
+pub fn can_be_searched(construction: Construction) -> Bool {
+  not construction.makes_choice() and construction is not :incenter
+}
+
+// Each object in its queue is made from these shapes, by a step that isn't degenerate.
+pub spec fn Family.is_sound(self, field: Field, shapes: [Stored]) -> Bool {
+  every made in @queue { made.shape.is_made_by(field, made.step, shapes, shapes.size) }
+}
+
+// The shapes are standard, and each kind's ids are of that kind.
+pub spec fn are_sorted_by_kind(field: Field, shapes: [Stored], by_kind: [List<Id>; 3]) -> Bool {
+  (every shape in shapes { shape.is_standard(field) }) and every kind in 0..3 {
+    every id in by_kind[kind] { id < shapes.size and Int(shapes[id].kind()) == kind }
+  }
+}
+
+pub spec fn Family.is_new(self) -> Bool { @queue.is_empty() }
 
 pub fn Family.new(construction: Construction, pools: [Pool]) -> Family {
-  require pools.size == construction.inputs.size
+  require can_be_searched(construction), pools.size == construction.inputs.size
+  claim result.is_new()
 
   wheels = List.filled_by(pools.size, i => {
     Wheel { kind: construction.inputs[i], pool: pools[i], position: pools[i].start }
@@ -49,12 +74,16 @@ pub inline fn Family.waiting(self) -> Size { @queue.size - @taken }
 
 // Starts to fetch the part of the table that a later call will need.
 pub inline fn Family.next(edit self, known: IdTable) -> Made {
+  claim @queue == old @queue and @queue.has(result)
+
   if @queue.get(@taken + 4) is some(later) { known.prefetch(later.hash) }
   @taken += 1
   @queue[@taken - 1]
 }
 
 fn Family.carry(edit self) {
+  claim @queue == old @queue and @construction == old @construction
+
   last = @wheels.size - 1
   @wheels[last].position = @wheels[last].pool.end - 1
   for edit wheel in reverse @wheels {
@@ -71,6 +100,62 @@ data Unscaled { step: Step, shape: Coordinates, divisor: Residue = 0, before: Re
 
 const batch_size = 256
 
+// Few of these have their point on their curves, so that's tested first.
+inline fn needs_incidence(construction: Construction) -> Bool {
+  construction is :second_on_line | :second_on_circle | :tangent
+}
+
+// Tries each choice from `first` on as the last input, and returns where it stopped.
+inline fn try_choices(
+  construction: Construction,
+  formula: fn(Modulus, Coordinates, Coordinates, Coordinates) -> projective.Made,
+  m: Modulus,
+  shapes: [Stored],
+  inputs: [Id; 3],
+  choices: [Id],
+  first: Size,
+  limit: Size,
+  edit batch: List<Unscaled>,
+) -> Size {
+  proved require every a: Coordinates {
+    every b: Coordinates {
+      every c: Coordinates {
+        formula(m, a, b, c) == projective.construct(construction, m, a, b, c)
+      }
+    }
+  }
+
+  proved require can_try(m.field, construction, shapes, inputs, choices)
+  proved require are_sound(batch, m.field, construction, shapes)
+  claim are_sound(batch, m.field, construction, shapes)
+
+  last = construction.inputs.size - 1
+  (a, b) = (shapes[inputs[0]].coordinates(), shapes[inputs[1]].coordinates())
+  for position in first..choices.size {
+    invariant are_sound(batch, m.field, construction, shapes)
+
+    if batch.size == limit { return position }
+    id = choices[position]
+    c = shapes[id].coordinates()
+    if needs_incidence(construction) and not is_on(m, a, c) { continue }
+    (p, q) = (if last == 0 { c } else { a }, if last == 1 { c } else { b })
+    made = formula(m, p, q, c)
+    if made.is_sound {
+      slots = [
+        if last == 0 { id } else { inputs[0] },
+        if last == 2 { inputs[1] } else { id },
+        if last == 1 { inputs[0] } else { id },
+      ]
+
+      step = Step.of_slots(construction, slots)
+      proof formula_makes(m, step, shapes, p, q, c, made)
+      batch.push(Unscaled { step, shape: made.shape })
+    }
+  }
+
+  choices.size
+}
+
 // Turns the last wheel until it comes round or the batch is full. Leaves out degenerate steps, and
 // those that repeat an input or only swap the inputs of another step.
 fn Family.turn_last_wheel(
@@ -81,17 +166,25 @@ fn Family.turn_last_wheel(
   limit: Size,
   edit batch: List<Unscaled>,
 ) {
+  proved require are_sorted_by_kind(m.field, shapes, by_kind)
+  proved require are_sound(batch, m.field, @construction, shapes)
+  claim are_sound(batch, m.field, @construction, shapes)
+  claim @queue == old @queue and @construction == old @construction
+
   construction = @construction
   last = @wheels.size - 1
   var inputs: [Id; 3] = [0; 3]
-  for i, wheel in @wheels { inputs[i] = by_kind[Int(wheel.kind)][wheel.position] }
+  for i, wheel in @wheels {
+    invariant every done in 0..min(i, 3) { is_input(shapes, inputs[done], construction, done) }
+
+    inputs[i] = by_kind[Int(wheel.kind)][wheel.position]
+  }
+
   (a, b) = (shapes[inputs[0]].coordinates(), shapes[inputs[1]].coordinates())
 
-  // Few of these have their point on their curves, so that's tested first.
-  needs_incidence = construction is :second_on_line | :second_on_circle | :tangent
   if last == 2 {
     is_swapped = construction.can_swap(0, 1) and inputs[0] >= inputs[1]
-    if is_swapped or (needs_incidence and not is_on(m, a, b)) { return @carry() }
+    if is_swapped or (needs_incidence(construction) and not is_on(m, a, b)) { return @carry() }
   }
 
   var first = @wheels[last].position
@@ -100,54 +193,86 @@ fn Family.turn_last_wheel(
   }
 
   choices = by_kind[Int(@wheels[last].kind)][..@wheels[last].pool.end]
+  prove can_try(m.field, construction, shapes, inputs, choices)
   stopped_at = with_formula(construction, formula => {
-    for position in first..choices.size {
-      if batch.size == limit { return position }
-      id = choices[position]
-      c = shapes[id].coordinates()
-      if needs_incidence and not is_on(m, a, c) { continue }
-      made = formula(m, if last == 0 { c } else { a }, if last == 1 { c } else { b }, c)
-      if made.is_sound {
-        slots = [
-          if last == 0 { id } else { inputs[0] },
-          if last == 2 { inputs[1] } else { id },
-          if last == 1 { inputs[0] } else { id },
-        ]
-
-        batch.push(Unscaled { step: Step.of_slots(construction, slots), shape: made.shape })
-      }
-    }
-
-    choices.size
+    try_choices(construction, formula, m, shapes, inputs, choices, first, limit, edit batch)
   })
 
   if stopped_at == choices.size { @carry() } else { @wheels[last].position = stopped_at }
 }
 
-// Scales the batch's shapes so that each has just one form, and adds them to the queue. One inverse
-// of the product of their divisors gives them all.
-fn Family.enqueue(edit self, field: Field, m: Modulus, edit batch: [Unscaled]) {
-  kind = @construction.output
+// The coordinate that a shape's standard form has as 1.
+inline fn leading(kind: Kind, shape: Coordinates) -> Residue {
+  match kind {
+    :point => shape.z
+    :line => if shape.y != 0 { shape.y } else { shape.x }
+    :circle => shape.w
+  }
+}
+
+// Sets each divisor to the inverse of its shape's leading coordinate. One inverse of their product
+// gives them all.
+inline fn invert_all(field: Field, m: Modulus, kind: Kind, edit batch: [Unscaled]) {
+  proved require m.field == field
+  claim every i in 0..batch.size {
+    is_same_shape(batch[i], (old batch)[i]) and is_inverted(m, kind, batch[i])
+  }
+
   var product = m.one
-  for edit item in batch {
-    item.divisor = match kind {
-      :point => item.shape.z
-      :line => if item.shape.y != 0 { item.shape.y } else { item.shape.x }
-      :circle => item.shape.w
+  for at, edit item in batch {
+    invariant every i in 0..batch.size { is_same_shape(batch[i], (old batch)[i]) }
+    invariant every i in 0..at {
+      is_link(m, kind, batch[i], if i + 1 == at { product } else { batch[i + 1].before })
     }
 
+    item.divisor = leading(kind, item.shape)
     item.before = product
     product = m.fold(product * item.divisor)
   }
 
   var inverse = field.reduce(m.one * (field.inverse(product) else panic("the steps are sound")))
-  for edit item in reverse batch {
+  spec linked = batch
+  for at, edit item in reverse batch {
+    spec after = if at == linked.size { product } else { linked[at].before }
+
+    invariant field.is_zero(inverse * after - m.one)
+    invariant every i in 0..at { batch[i] == linked[i] }
+    invariant every i in at..batch.size {
+      is_same_shape(batch[i], linked[i]) and is_inverted(m, kind, batch[i])
+    }
+
+    proof m.unwinds(
+      inverse,
+      item.before,
+      item.divisor,
+      if at + 1 == linked.size { product } else { linked[at + 1].before },
+      m.one,
+    )
     (item.divisor, inverse) = (m.fold(inverse * item.before), m.fold(inverse * item.divisor))
   }
+}
 
+// Scales the batch's shapes so that each has just one form, and adds them to the queue.
+fn Family.enqueue(
+  edit self,
+  field: Field,
+  m: Modulus,
+  shapes: ProofOnly<List<Stored>>,
+  edit batch: [Unscaled],
+) {
+  proved require m.field == field and @is_sound(field, shapes)
+  proved require are_sound(batch, field, @construction, shapes)
+  claim @is_sound(field, shapes) and @construction == old @construction
+
+  kind = @construction.output
+  invert_all(field, m, kind, edit batch)
+  prove are_sound(batch, field, @construction, shapes)
   for item in batch {
+    invariant @is_sound(field, shapes) and @construction == old @construction
+
     (raw, scale) = (item.shape, item.divisor)
     shape = Stored(kind, m.fold(raw.x * scale), m.fold(raw.y * scale), m.fold(raw.z * scale))
+    proof scaling_keeps(m, item, shapes, shape)
     @queue.push(Made { step: item.step, shape, hash: shape.hash() })
   }
 }
@@ -161,6 +286,9 @@ pub fn Family.make_ahead(
   by_kind: [List<Id>; 3],
   known: IdTable,
 ) {
+  proved require are_sorted_by_kind(field, shapes, by_kind) and @is_sound(field, shapes)
+  claim @is_sound(field, shapes)
+
   if @is_finished or @waiting() >= wanted { return }
   @queue.remove_range(0, @taken)
   @taken = 0
@@ -168,16 +296,22 @@ pub fn Family.make_ahead(
   m = Modulus(field)
   var batch = List<Unscaled>()
   while @queue.size < wanted and not @is_finished {
+    invariant @is_sound(field, shapes)
+
     limit = (wanted - @queue.size).clamp(16, batch_size)
     batch.clear()
     while batch.size < limit and not @is_finished {
+      invariant @is_sound(field, shapes) and are_sound(batch, field, @construction, shapes)
+
       @turn_last_wheel(m, shapes, by_kind, limit, edit batch)
     }
 
     var kept = @queue.size
-    @enqueue(field, m, edit batch)
+    @enqueue(field, m, proof_only(shapes), edit batch)
     for made in @queue[kept..] { known.prefetch(made.hash) }
     for i in kept..@queue.size {
+      invariant @is_sound(field, shapes)
+
       made = copy @queue[i]
       @queue[kept] = made
       kept += Int(not known.has(made.hash, id => shapes[id] == made.shape))

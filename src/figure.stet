@@ -1,5 +1,6 @@
 // Reads a coach's description of a starting figure and of the constructions to try on it.
 import unicode
+import ./family { can_be_searched }
 import ./steps { Construction, Id, Kind, Step }
 
 pub data Figure {
@@ -49,11 +50,6 @@ fn called(word: Str) -> List<Construction> {
   Construction.all.filter(construction => construction.word == word)
 }
 
-// The search doesn't make free choices, and an incenter is only sound where `define` accepts it.
-fn can_be_allowed(construction: Construction) -> Bool {
-  not construction.makes_choice() and construction is not :incenter
-}
-
 fn is_name(word: Str) -> Bool {
   chars = word.char_list()
   chars.first() is some(first)
@@ -100,7 +96,7 @@ fn Reader.allow(edit self, word: Str) {
   choices = called(word)
   if choices.is_empty() { fail Problem.unknown_construction(word) }
   for construction in choices {
-    if not can_be_allowed(construction) { fail Problem.only_for_start(word) }
+    if not can_be_searched(construction) { fail Problem.only_for_start(word) }
     @figure.allowed.push_unique(construction)
   }
 }

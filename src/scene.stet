@@ -3,11 +3,12 @@
 // The starting figure is free, and any other object costs its inputs' costs plus its
 // construction's. An object that can be made in several ways keeps the first, and so the cheapest.
 import random { Rng }
-import ./family { Family, Pool }
+import ./family { Family, Pool, are_sorted_by_kind }
 import ./field { Field }
 import ./id_table { IdTable }
 import ./steps { Construction, Id, Kind, Step, draw }
 import ./stored { Stored }
+import ./definitions
 
 // Step i made shape i. The starting figure's steps come first.
 pub data Scene {
@@ -16,6 +17,12 @@ pub data Scene {
   steps: List<Step>,
   shapes: List<Stored>,
   kind_counts: [Size; 3] = [0; 3],
+}
+
+// Each shape is what its step defines, from earlier shapes, and no step is degenerate.
+pub spec fn Scene.is_sound(self) -> Bool {
+  @shapes.size == @steps.size
+    and every id in 0..@steps.size { @shapes[id].is_made_by(@field, @steps[id], @shapes, id) }
 }
 
 // Two objects of the starting figure are the same.
@@ -40,10 +47,17 @@ type Grower {
   pooled: [Size; 3] = [0; 3],                          // how many of each Kind are in a pool
   highest_cost: Int = 0,
 }
+  claim @scene.is_sound() and are_sorted_by_kind(@scene.field, @scene.shapes, @by_kind)
+
+spec fn Grower.can_use(self, families: [Family]) -> Bool {
+  every family in families { family.is_sound(@scene.field, @scene.shapes) }
+}
 
 fn Grower.room(self) -> Size { @final_size - @scene.steps.size }
 
 fn Grower.reserve(edit self, more: Size) {
+  claim @scene == old @scene
+
   needed = @scene.steps.size + min(more, @room())
   if needed <= @known.capacity() { return }
 
@@ -57,6 +71,10 @@ fn Grower.reserve(edit self, more: Size) {
 
 // Returns false if the shape is already there.
 inline fn Grower.add(edit self, step: Step, shape: Stored, hash: u32) -> Bool {
+  proved require shape.is_made_by(@scene.field, step, @scene.shapes, @scene.shapes.size)
+  claim @scene.field == old @scene.field
+  claim @scene.shapes == if result { old @scene.shapes + [shape] } else { old @scene.shapes }
+
   if @known.has(hash, other => @scene.shapes[other] == shape) { return false }
   id = u32(@scene.steps.size)
   @known.add(hash, id)
@@ -93,6 +111,8 @@ fn Grower.splits(self, kinds: [Kind], total: Int) -> List<List<Int>> {
 }
 
 fn Grower.families(self, allowed: [Construction], total_cost: Int) -> List<Family> {
+  claim every family in result { family.is_new() }
+
   var families = List<Family>()
   for construction in allowed {
     for split in @splits(construction.inputs, total_cost - cost(construction)) {
@@ -118,13 +138,20 @@ const objects_ahead = 1 << 15
 const steps_worth_sharing = 1 << 11
 
 fn Grower.make_ahead(edit self, edit families: [Family]) {
+  proved require @can_use(families)
+  claim @can_use(families) and @scene == old @scene
+
   wanted = min(@room(), objects_ahead) / families.size + 8
   if families.sum(family => min(family.step_count(), steps_worth_sharing)) < steps_worth_sharing {
     for edit family in families {
+      invariant @can_use(families)
+
       family.make_ahead(wanted, @scene.field, @scene.shapes, @by_kind, @known)
     }
   } else {
     families.parallel_each((_, edit family) => {
+      invariant @can_use(families)
+
       family.make_ahead(wanted, @scene.field, @scene.shapes, @by_kind, @known)
     })
   }
@@ -134,10 +161,18 @@ fn Grower.make_ahead(edit self, edit families: [Family]) {
 
 // The families take turns to add one new object, so that each gets a share of the last ones.
 fn Grower.add_all(edit self, take families: List<Family>) {
+  proved require @can_use(families)
+
   while not families.is_empty() {
+    invariant @can_use(families)
+
     var has_ended = false
     for turn in 0..families.size {
+      invariant @can_use(families)
+
       loop {
+        invariant @can_use(families)
+
         if @room() == 0 { return }
         if families[turn].waiting() > 0 {
           made = families[turn].next(@known)
@@ -160,6 +195,8 @@ fn Grower.add_all(edit self, take families: List<Family>) {
 // Draws the starting figure at random, and adds `count` objects, or all that there are if that's
 // fewer.
 pub fn grow(start: [Step], allowed: [Construction], count: Size, edit rng: Rng) -> Scene {
+  claim if succeeds { result.is_sound() }
+
   field = Field.random(edit rng)
   var grower = Grower {
     scene: Scene { field, start_size: start.size, steps: [], shapes: [] },
@@ -167,8 +204,13 @@ pub fn grow(start: [Step], allowed: [Construction], count: Size, edit rng: Rng) 
   }
 
   grower.reserve(start.size)
-  for id, drawn in draw(field, start, edit rng) {
-    shape = Stored.of(drawn)
+  drawn = draw(field, start, edit rng)
+  for id in 0..drawn.size {
+    invariant grower.scene.field == field and grower.scene.shapes.size == id
+    invariant every done in 0..id { grower.scene.shapes[done] == Stored.of(drawn[done]) }
+
+    shape = Stored.of(drawn[id])
+    prove definitions.is_drawn(field, start[id], steps.figure_of(drawn), id)
     if not grower.add(start[id], shape, shape.hash()) {
       first = grower.scene.shapes.find(shape) else panic("it's already there")
       fail Duplicate { first: u32(first), second: u32(id) }

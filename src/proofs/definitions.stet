@@ -130,3 +130,99 @@ pub proof fn parallels(field: Field, u: Vector, like_u: Vector, v: Vector) {
 
   one_right_angle(field, u, v, Vector { x: like_u.y, y: -like_u.x })
 }
+
+pub proof fn spare_inputs_are_ignored(
+  field: Field,
+  construction: Construction,
+  a: Coordinates,
+  b: Coordinates,
+  c: Coordinates,
+  other_b: Coordinates,
+  other_c: Coordinates,
+  made: Coordinates,
+) {
+  require is_result(field, construction, a, b, c, made)
+  require construction.inputs.size < 2 or other_b == b, construction.inputs.size < 3 or other_c == c
+  claim is_result(field, construction, a, other_b, other_c, made) by { cases construction }
+}
+
+pub spec fn is_multiple(field: Field, scaled: Coordinates, factor: Int, a: Coordinates) -> Bool {
+  is_reduced(field, scaled)
+    and not field.is_zero(factor)
+    and field.is_zero(scaled.x - factor * a.x)
+    and field.is_zero(scaled.y - factor * a.y)
+    and field.is_zero(scaled.z - factor * a.z)
+    and field.is_zero(scaled.w - factor * a.w)
+}
+
+proof fn multiple_is_a(field: Field, scaled: Coordinates, factor: Int, a: Coordinates, kind: Kind) {
+  require is_multiple(field, scaled, factor, a), is_a(field, kind, a)
+  claim is_a(field, kind, scaled)
+
+  field.scaling(scaled.x, factor, a.x)
+  field.scaling(scaled.y, factor, a.y)
+  field.scaling(scaled.z, factor, a.z)
+  field.scaling(scaled.w, factor, a.w)
+  field.product(factor, factor)
+  field.scaling(
+    scaled.x * scaled.x + scaled.y * scaled.y - 4 * scaled.w * scaled.z,
+    factor * factor,
+    a.x * a.x + a.y * a.y - 4 * a.w * a.z,
+  )
+}
+
+proof fn multiple_meets(
+  field: Field,
+  scaled: Coordinates,
+  factor: Int,
+  a: Coordinates,
+  other: Coordinates,
+) {
+  require is_multiple(field, scaled, factor, a)
+  claim if is_incident(field, a, other) { is_incident(field, scaled, other) }
+  claim if is_incident(field, other, a) { is_incident(field, other, scaled) }
+  claim coincide(field, other, a) == coincide(field, other, scaled)
+
+  prove field.is_zero(equation_at(other, scaled) - factor * factor * equation_at(other, a))
+  prove field.is_zero(equation_at(scaled, other) - factor * equation_at(a, other))
+
+  field.scaling(between(other, scaled).x, factor, between(other, a).x)
+  field.scaling(between(other, scaled).y, factor, between(other, a).y)
+}
+
+proof fn multiple_fits(
+  field: Field,
+  construction: Construction,
+  a: Coordinates,
+  b: Coordinates,
+  c: Coordinates,
+  made: Coordinates,
+  factor: Int,
+  scaled: Coordinates,
+) {
+  require not construction.makes_choice(), construction is not :incenter
+  require is_multiple(field, scaled, factor, made), fits(field, construction, a, b, c, made)
+  claim fits(field, construction, a, b, c, scaled) by { cases construction }
+
+  multiple_meets(field, scaled, factor, made, a)
+  multiple_meets(field, scaled, factor, made, b)
+  multiple_meets(field, scaled, factor, made, c)
+}
+
+pub proof fn multiple_is_result(
+  field: Field,
+  construction: Construction,
+  a: Coordinates,
+  b: Coordinates,
+  c: Coordinates,
+  made: Coordinates,
+  factor: Int,
+  scaled: Coordinates,
+) {
+  require not construction.makes_choice(), construction is not :incenter
+  require is_multiple(field, scaled, factor, made), is_result(field, construction, a, b, c, made)
+  claim is_result(field, construction, a, b, c, scaled)
+
+  multiple_is_a(field, scaled, factor, made, construction.output)
+  multiple_fits(field, construction, a, b, c, made, factor, scaled)
+}

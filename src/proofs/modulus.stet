@@ -69,3 +69,19 @@ proof fn Modulus.finds_quotient(self, sum: Int, shifted: u64) {
     prove (quotient - exact) % (1 << 64) == 0
   }
 }
+
+// To invert many numbers, we fold them into a product one at a time, invert that, and work back.
+// This is one step back, where `ratio` is the product times its inverse.
+pub proof fn Modulus.unwinds(
+  self,
+  inverse: Residue,
+  before: Residue,
+  number: Residue,
+  after: Int,
+  ratio: Int,
+) {
+  require @field.is_zero(after - @scale() * before * number),
+    @field.is_zero(inverse * after - ratio)
+  claim @field.is_zero(@fold(inverse * before) * number - ratio)
+  claim @field.is_zero(@fold(inverse * number) * before - ratio)
+}
