@@ -5,7 +5,7 @@
 // go through ./sieve. Either way, the exact test has the last word on each pair that's left.
 import masks
 import parallel
-import ./geometry { Circle, Line, Point, is_on_circle }
+import ./geometry { Point, is_on_circle }
 import ./modulus { Modulus }
 import ./pencils { Pencil, Sorted, sort_curves }
 import ./projective { is_on }
@@ -186,18 +186,12 @@ simd fn search_pencils(scene: Scene, pencils: [Pencil], tile: [Id], add: fn(Inci
 }
 
 // Returns a point that a circle was drawn through, if its shape agrees.
-fn pole_of(scene: Scene, id: Id, circle: Circle) -> Point? {
+fn pole_of(scene: Scene, id: Id) -> Point? {
   step = scene.steps[id]
   input = step.slots[Int(step.construction is :circle_around)]
   :point(pole) = scene.shapes[input].shape() else return none
+  :circle(circle) = scene.shapes[id].shape() else return none
   if is_on_circle(scene.field, pole, circle) { pole } else { none }
-}
-
-data Curves<T> { ids: List<Id> = [], shapes: List<T> = [] }
-
-fn Curves.push<T: Plain>(edit self, id: Id, shape: T) {
-  @ids.push(id)
-  @shapes.push(shape)
 }
 
 // It takes about this many circles through one point to pay for moving all the points.
@@ -210,33 +204,27 @@ fn search_loose(scene: Scene, point_ids: [Id], curve_ids: [Id], add: fn(Incidenc
     Point { x: p.x, y: p.y }
   })
 
-  var lines = Curves<Line> {}, by_pole = Map<Point?, Curves<Circle>>()
-  for id in curve_ids {
-    match scene.shapes[id].shape() {
-      :point(_) => panic("it's a curve")
-      :line(line) => lines.push(id, line)
-      :circle(circle) =>
-        by_pole.get_or_insert(pole_of(scene, id, circle), Curves {}).push(id, circle)
-    }
-  }
+  var by_pole = Map<Point?, List<Id>>()
+  for id in curve_ids { by_pole.get_or_insert(pole_of(scene, id), []).push(id) }
 
-  for hit in sieve.points_on_lines(scene.field, points, lines.shapes) {
-    add(Incidence { point: point_ids[hit.point], curve: lines.ids[hit.curve] })
-  }
-
-  var others = Curves<Circle> {}
-  for shared, circles in by_pole {
-    if shared is some(pole) and circles.ids.size >= fewest_through_pole {
-      for hit in sieve.points_on_circles_through(scene.field, pole, points, circles.shapes) {
-        add(Incidence { point: point_ids[hit.point], curve: circles.ids[hit.curve] })
+  var others = List<Id>()
+  for shared, ids in by_pole {
+    if shared is some(pole) and ids.size >= fewest_through_pole {
+      circles = ids.map(id => scene.shapes[id].coordinates())
+      for hit in sieve.points_on_circles_through(scene.field, pole, points, circles) {
+        add(Incidence { point: point_ids[hit.point], curve: ids[hit.curve] })
       }
     } else {
-      for i, id in circles.ids { others.push(id, circles.shapes[i]) }
+      others.extend(ids)
     }
   }
 
-  for hit in sieve.points_on_circles(scene.field, points, others.shapes) {
-    add(Incidence { point: point_ids[hit.point], curve: others.ids[hit.curve] })
+  for hit in sieve.points_on(
+    scene.field,
+    points,
+    others.map(id => scene.shapes[id].coordinates()),
+  ) {
+    add(Incidence { point: point_ids[hit.point], curve: others[hit.curve] })
   }
 }
 

@@ -7,15 +7,20 @@
 // and the exact test has the last word on each.
 import masks
 import parallel
+import ./definitions { is_a, is_incident }
 import ./field { Field, Residue }
-import ./geometry { Circle, Line, Point, is_on_circle, is_on_line }
+import ./geometry { Point }
 import ./modulus { Modulus }
+import ./projective { Coordinates }
+
+part proofs/sieve
 
 // These are positions in the lists that were searched.
 pub data Hit { curve: Size, point: Size }
 
 const lanes = 64
 const blocks_per_tile = 32  // A tile stays in the L1 cache while a batch of curves passes over it.
+const points_per_tile = blocks_per_tile * lanes
 const curves_per_batch = 256
 
 // In units of 2^-16, each of four products loses under 1.5, and each of two fractions under 1.
@@ -44,6 +49,8 @@ data Factor { for_low: Fraction, for_high: Fraction }
 data Equation { a: Factor, b: Factor, c: u16 }
 
 fn fraction(field: Field, number: Int) -> Fraction {
+  claim result.upper * 65_536 + result.lower == exact_fraction(field, number)
+
   bits = (field.reduce(number) << 32) / field.prime
   Fraction { upper: u16(bits >> 16), lower: u16.wrap(bits) }
 }
@@ -65,21 +72,35 @@ fn Limbs.set(edit self, lane: Int, coordinate: Residue) {
   @high[lane] = u16(coordinate >> limb_bits)
 }
 
-fn pack(field: Field, points: [Point]) -> List<Block> {
-  parallel.filled_by(points.size.ceil_div(lanes), index => {
-    var block = Block {}
-    for lane, p in points.chunk_up_to(index, lanes) {
-      block.x.set(lane, p.x)
-      block.y.set(lane, p.y)
-      block.y_fraction[lane] = fraction(field, p.y).upper
-      block.squares_fraction[lane] = fraction(field, p.x * p.x + p.y * p.y).upper
-    }
+fn Block.of(field: Field, points: [Point]) -> Block {
+  claim points.size <= lanes
+    and every lane in 0..points.size { holds(field, result, lane, points[lane]) }
 
-    block
-  })
+  var block = Block {}
+  for lane, p in points {
+    invariant lane <= lanes and every done in 0..lane { holds(field, block, done, points[done]) }
+
+    block.x.set(lane, p.x)
+    block.y.set(lane, p.y)
+    block.y_fraction[lane] = fraction(field, p.y).upper
+    block.squares_fraction[lane] = fraction(field, p.x * p.x + p.y * p.y).upper
+  }
+
+  block
+}
+
+fn pack(field: Field, points: [Point]) -> List<Block> {
+  claim are_packed(field, result, points)
+
+  parallel.filled_by(
+    points.size.ceil_div(lanes),
+    index => Block.of(field, points.chunk_up_to(index, lanes)),
+  )
 }
 
 inline fn Fraction.times(self, limb: u16) -> u16 {
+  claim result == limb * (@upper * 65_536 + @lower) / 65_536 % 65_536
+
   limb *% @upper +% u16((u32(limb) * u32(@lower)) >> 16)
 }
 
@@ -87,94 +108,227 @@ inline fn Factor.times(self, limbs: Limbs, lane: Int) -> u16 {
   @for_low.times(limbs.low[lane]) +% @for_high.times(limbs.high[lane])
 }
 
-// Adds the position in the tile of each point whose estimate is near enough to zero.
+// The line can't be vertical. Then its b is 1, which saves half of the multiplications.
+inline fn line_estimate(line: Equation, block: Block, lane: Int) -> u16 {
+  line.a.times(block.x, lane) +% block.y_fraction[lane] +% line.c
+}
+
+inline fn circle_estimate(circle: Equation, block: Block, lane: Int) -> u16 {
+  block.squares_fraction[lane]
+    +% circle.a.times(block.x, lane)
+    +% circle.b.times(block.y, lane)
+    +% circle.c
+}
+
+// Lists the position in the tile of each point whose estimate is near enough to zero.
 inline fn sieve(tile: [Block], edit suspects: List<Size>, estimate: fn(Block, Int) -> u16) {
+  claim are_increasing(suspects, tile.size * lanes)
+  claim every index in 0..tile.size {
+    every lane in 0..lanes {
+      estimate(tile[index], lane) >= slack or suspects.has(index * lanes + lane)
+    }
+  }
+
+  suspects.clear()
   for index, block in tile {
+    invariant are_increasing(suspects, index * lanes)
+    invariant every done in 0..index {
+      every lane in 0..lanes {
+        estimate(tile[done], lane) >= slack or suspects.has(done * lanes + lane)
+      }
+    }
+
     var estimates = [u16(0); lanes]
     for lane in 0..lanes { estimates[lane] = estimate(block, lane) }
 
     var mask = masks.bitmask_x64(lane => estimates[lane] < slack)
+    spec earlier = suspects
+    spec var from = 0
     while mask != 0 {
+      invariant 0 <= from <= lanes
+        and are_increasing(suspects, index * lanes + from)
+        and earlier.is_prefix_of(suspects)
+      invariant every lane in 0..lanes {
+        has_bit(mask, lane) == (lane >= from and estimates[lane] < slack)
+      }
+
+      invariant every lane in 0..from {
+        estimates[lane] >= slack or suspects.has(index * lanes + lane)
+      }
+
       suspects.push(index * lanes + masks.first_set_bit(mask))
+      spec from = masks.first_set_bit(mask) + 1
       mask = masks.clear_first_set_bit(mask)
+    }
+
+    prove every position in earlier { suspects.has(position) }
+    prove every lane in 0..lanes { estimates[lane] == estimate(tile[index], lane) }
+    prove every lane in 0..lanes { not has_bit(mask, lane) }
+    prove every lane in 0..lanes {
+      estimate(tile[index], lane) >= slack or suspects.has(index * lanes + lane)
     }
   }
 }
 
-// The line can't be vertical. Then its b is 1, which saves half of the multiplications.
-simd fn sieve_line(tile: [Block], line: Equation, edit suspects: List<Size>) {
-  Equation { a, c, .. } = line
-  sieve(tile, edit suspects, (block, lane) => {
-    a.times(block.x, lane) +% block.y_fraction[lane] +% c
-  })
+// Lists the positions in the tile of some points, in order. They include all that are on the curve.
+simd fn find_suspects(
+  tile: [Block],
+  curve: Coordinates,
+  equation: Equation,
+  edit suspects: List<Size>,
+) {
+  claim are_increasing(suspects, tile.size * lanes)
+  claim every index in 0..tile.size {
+    every lane in 0..lanes {
+      not is_suspect(curve, equation, tile[index], lane) or suspects.has(index * lanes + lane)
+    }
+  }
+
+  if curve.w == 1 {
+    sieve(tile, edit suspects, (block, lane) => circle_estimate(equation, block, lane))
+  } else if curve.w == 0 and curve.y == 1 {
+    sieve(tile, edit suspects, (block, lane) => line_estimate(equation, block, lane))
+  } else {
+    // Only one random line in a billion is vertical, so those skip the sieve.
+    suspects = List.filled_by(tile.size * lanes, position => position)
+    prove every position in 0..tile.size * lanes {
+      suspects[position] == position and suspects.has(position)
+    }
+  }
 }
 
-simd fn sieve_circle(tile: [Block], circle: Equation, edit suspects: List<Size>) {
-  Equation { a, b, c } = circle
-  sieve(tile, edit suspects, (block, lane) => {
-    block.squares_fraction[lane] +% a.times(block.x, lane) +% b.times(block.y, lane) +% c
-  })
-}
+// Adds the suspects that are hits. The last block's spare lanes have no point.
+inline fn confirm(
+  field: Field,
+  points: [Point],
+  curves: [Coordinates],
+  curve: Size,
+  first: Size,
+  suspects: [Size],
+  edit hits: List<Hit>,
+) {
+  proved require every j in 0..suspects.size {
+    every i in 0..j { suspects[i] < suspects[j] }
+  }
 
-// Runs each curve over each tile, on all cores, and keeps the suspects that are hits.
-fn search(
-  blocks: [Block],
-  curve_count: Size,
-  add_suspects: pure fn([Block], Size, edit List<Size>),
-  is_hit: pure fn(Hit) -> Bool,
-) -> List<Hit> {
-  batches = parallel.filled_by(curve_count.ceil_div(curves_per_batch), batch => {
-    first_curve = batch * curves_per_batch
-    var hits = List<Hit>(), suspects = List<Size>()
-    for first_block in 0..blocks.size by blocks_per_tile {
-      tile = blocks[first_block..].first_items(blocks_per_tile)
-      for curve in first_curve..min(first_curve + curves_per_batch, curve_count) {
-        suspects.clear()
-        add_suspects(tile, curve, edit suspects)
-        for suspect in suspects {
-          hit = Hit { curve, point: first_block * lanes + suspect }
-          if is_hit(hit) { hits.push(hit) }
-        }
-      }
+  claim every hit: Hit {
+    hits.count_of(hit)
+      == (old hits).count_of(hit) + Int(
+        hit.curve == curve
+          and hit.point >= first
+          and suspects.has(hit.point - first)
+          and is_hit(field, points, curves, hit)
+      )
+  }
+
+  for at, suspect in suspects {
+    invariant every hit: Hit {
+      hits.count_of(hit)
+        == (old hits).count_of(hit) + Int(
+          hit.curve == curve
+            and hit.point >= first
+            and suspects[..at].has(hit.point - first)
+            and is_hit(field, points, curves, hit)
+        )
     }
 
-    hits.sort_by(hit => hit.curve)
-    hits
+    p = points.get(first + suspect) else continue
+    k = curves[curve]
+    if field.reduce(k.w * field.reduce(p.x * p.x + p.y * p.y) + k.x * p.x + k.y * p.y + k.z) == 0 {
+      hits.push(Hit { curve, point: first + suspect })
+    }
+  }
+}
+
+// Runs a batch of the curves over each tile.
+fn search_batch(
+  field: Field,
+  points: [Point],
+  blocks: [Block],
+  curves: [Coordinates],
+  batch: Size,
+) -> List<Hit> {
+  proved require are_packed(field, blocks, points)
+  claim every hit: Hit {
+    result.count_of(hit)
+      == Int(hit.curve / curves_per_batch == batch and is_hit(field, points, curves, hit))
+  }
+
+  first_curve = batch * curves_per_batch
+  equations = curves.chunk_up_to(batch, curves_per_batch)
+    .map(curve => equation(field, curve.x, curve.y, curve.z))
+  var hits = List<Hit>(), suspects = List<Size>()
+  for number in 0..blocks.size.ceil_div(blocks_per_tile) {
+    spec start = number * points_per_tile
+
+    invariant every hit: Hit {
+      hits.count_of(hit) == Int(
+        hit.curve / curves_per_batch == batch
+          and hit.point < start
+          and is_hit(field, points, curves, hit)
+      )
+    }
+
+    tile = blocks.chunk_up_to(number, blocks_per_tile)
+    for i, each in equations {
+      invariant every hit: Hit {
+        end = start + if hit.curve < first_curve + i { points_per_tile } else { 0 }
+        hits.count_of(hit) == Int(
+          hit.curve / curves_per_batch == batch
+            and hit.point < end
+            and is_hit(field, points, curves, hit)
+        )
+      }
+
+      find_suspects(tile, curves[first_curve + i], each, edit suspects)
+      proof hits_are_suspects(field, points, blocks, number, curves[first_curve + i], suspects)
+      confirm(field, points, curves, first_curve + i, number * points_per_tile, suspects, edit hits)
+    }
+  }
+
+  hits.sort_by_int(hit => hit.curve)
+  hits
+}
+
+pub spec fn is_hit(field: Field, points: [Point], curves: [Coordinates], hit: Hit) -> Bool {
+  hit.point < points.size
+    and hit.curve < curves.size
+    and is_incident(field, points[hit.point].at(), curves[hit.curve])
+}
+
+// They have each point that's on each curve, once, and nothing else.
+pub spec fn are_the_hits(
+  hits: [Hit],
+  field: Field,
+  points: [Point],
+  curves: [Coordinates],
+) -> Bool {
+  every hit: Hit {
+    hits.count_of(hit) == Int(is_hit(field, points, curves, hit))
+  }
+}
+
+// Returns every point on every line or circle, ordered by curve and then by point.
+pub fn points_on(field: Field, points: [Point], curves: [Coordinates]) -> List<Hit> {
+  claim are_the_hits(result, field, points, curves)
+
+  if curves.is_empty() { return [] }
+  blocks = pack(field, points)
+  batches = parallel.filled_by(curves.size.ceil_div(curves_per_batch), batch => {
+    search_batch(field, points, blocks, curves, batch)
   })
 
-  batches.join([])
-}
+  var hits = List<Hit>()
+  for batch, found in batches {
+    invariant every hit: Hit {
+      hits.count_of(hit)
+        == Int(hit.curve / curves_per_batch < batch and is_hit(field, points, curves, hit))
+    }
 
-// Returns every point on every line, ordered by line and then by point.
-pub fn points_on_lines(field: Field, points: [Point], lines: [Line]) -> List<Hit> {
-  if lines.is_empty() { return [] }
-  equations = parallel.map(lines, line => equation(field, line.a, line.b, line.c))
-  search(
-    pack(field, points),
-    lines.size,
-    (tile, curve, edit suspects) => {
-      if lines[curve].b == 1 {
-        sieve_line(tile, equations[curve], edit suspects)
-      } else {
-        // Only one random line in a billion is vertical, so those skip the sieve.
-        for position in 0..tile.size * lanes { suspects.push(position) }
-      }
-    },
-    // The last block's spare lanes have no point.
-    hit => points.get(hit.point) is some(p) and is_on_line(field, p, lines[hit.curve]),
-  )
-}
+    hits.extend(found)
+  }
 
-// Returns every point on every circle, ordered by circle and then by point.
-pub fn points_on_circles(field: Field, points: [Point], circles: [Circle]) -> List<Hit> {
-  if circles.is_empty() { return [] }
-  equations = parallel.map(circles, circle => equation(field, circle.a, circle.b, circle.c))
-  search(
-    pack(field, points),
-    circles.size,
-    (tile, curve, edit suspects) => sieve_circle(tile, equations[curve], edit suspects),
-    hit => points.get(hit.point) is some(p) and is_on_circle(field, p, circles[hit.curve]),
-  )
+  hits
 }
 
 // The same, but twice as fast, for circles that all pass through one point.
@@ -185,23 +339,54 @@ pub fn points_on_circles_through(
   field: Field,
   pole: Point,
   points: [Point],
-  circles: [Circle],
+  circles: [Coordinates],
 ) -> List<Hit> {
-  require circles.all(circle => is_on_circle(field, pole, circle))
+  spec can_project = is_a(field, :point, pole.at())
+    and (every p in points { is_a(field, :point, p.at()) })
+    and every circle in circles { circle.w == 1 and is_incident(field, pole.at(), circle) }
+
+  claim if can_project { are_the_hits(result, field, points, circles) }
 
   var images = copy points
-  images.parallel_chunks(1024, (_, edit some_points) => project(field, pole, edit some_points))
-  lines = circles.map(circle => {
-    Line { a: field.reduce(circle.a + 2 * pole.x), b: 1, c: field.reduce(circle.b + 2 * pole.y) }
+  images.parallel_chunks(1024, (first, edit some_points) => {
+    invariant images.size == points.size and every i in 0..points.size {
+      if i < first { is_image(field, pole, points[i], images[i]) } else { images[i] == points[i] }
+    }
+
+    project(field, pole, edit some_points)
   })
 
+  lines = circles.map(circle => line_for(field, pole, circle))
+  prove every hit: Hit {
+    if can_project
+        and hit.point < points.size
+        and hit.curve < circles.size
+        and points[hit.point].y != pole.y {
+      is_hit(field, images, lines, hit) == is_hit(field, points, circles, hit)
+    }
+  } by {
+    image_is_on_line(field, pole, points[hit.point], images[hit.point], circles[hit.curve])
+  }
+
   // A point that's level with the pole has no image, so it's tested directly.
-  var hits = points_on_lines(field, images, lines)
-  hits.retain(hit => points[hit.point].y != pole.y)
+  var hits = points_on(field, images, lines)
+  hits.retain(hit => points.get(hit.point)?.y != pole.y)
   for point, p in points {
+    invariant not can_project or every hit: Hit {
+      hits.count_of(hit) == Int(
+        is_hit(field, points, circles, hit) and (hit.point < point or points[hit.point].y != pole.y)
+      )
+    }
+
     if p.y != pole.y { continue }
-    for curve, circle in circles {
-      if is_on_circle(field, p, circle) { hits.push(Hit { curve, point }) }
+    for curve in 0..circles.size {
+      invariant not can_project or every hit: Hit {
+        is_done = hit.point < point or (hit.point == point and hit.curve < curve)
+        hits.count_of(hit)
+          == Int(is_hit(field, points, circles, hit) and (is_done or points[hit.point].y != pole.y))
+      }
+
+      confirm(field, points, circles, curve, point, [0], edit hits)
     }
   }
 
@@ -209,11 +394,28 @@ pub fn points_on_circles_through(
   hits
 }
 
+fn line_for(field: Field, pole: Point, circle: Coordinates) -> Coordinates {
+  Coordinates {
+    x: field.reduce(circle.x + 2 * pole.x),
+    y: 1,
+    z: field.reduce(circle.y + 2 * pole.y),
+  }
+}
+
 // One inverse, of the product of the divisors, gives those of them all.
 fn project(field: Field, pole: Point, edit points: [Point]) {
+  claim every i in 0..points.size { is_image(field, pole, (old points)[i], points[i]) }
+
   m = Modulus(field)
   var earlier = List<Residue>(), product = m.one
-  for edit p in points {
+  for at, edit p in points {
+    invariant earlier.size == at and every i in at..points.size { points[i] == (old points)[i] }
+    invariant every i in 0..at {
+      after = if i + 1 == at { product } else { earlier[i + 1] }
+      is_offset(field, pole, (old points)[i], points[i])
+        and field.is_zero(after - m.scale() * earlier[i] * points[i].y)
+    }
+
     p = Point { x: m.subtract(p.x, pole.x), y: max(m.subtract(p.y, pole.y), 1) }
     earlier.push(product)
     product = m.fold(product * p.y)
@@ -221,10 +423,29 @@ fn project(field: Field, pole: Point, edit points: [Point]) {
 
   one_squared = field.reduce(m.one * m.one)
   var inverse = field.reduce(m.one * (field.inverse(product) else panic("no divisor is zero")))
-  for i, edit p in reverse points {
-    scale = m.fold(inverse * earlier[i])
+  spec offsets = points
+  for at, edit p in reverse points {
+    invariant field.is_zero(
+      inverse * (if at == points.size { product } else { earlier[at] }) - m.one
+    )
+    invariant every i in 0..at { points[i] == offsets[i] }
+    invariant every i in at..points.size { is_image(field, pole, (old points)[i], points[i]) }
+
+    proof m.unwinds(
+      inverse,
+      earlier[at],
+      p.y,
+      if at + 1 == offsets.size { product } else { earlier[at + 1] },
+      m.one,
+    )
+    scale = m.fold(inverse * earlier[at])
     inverse = m.fold(inverse * p.y)
-    squares = m.fold(m.fold(p.x * p.x + p.y * p.y) * one_squared)
-    p = Point { x: m.fold(p.x * scale), y: m.fold(squares * scale) }
+    proof divides_offset(m, pole, (old points)[at], p, scale, one_squared)
+    p = divided(m, p, scale, one_squared)
   }
+}
+
+inline fn divided(m: Modulus, p: Point, scale: Residue, one_squared: Residue) -> Point {
+  squares = m.fold(m.fold(p.x * p.x + p.y * p.y) * one_squared)
+  Point { x: m.fold(p.x * scale), y: m.fold(squares * scale) }
 }

@@ -1,4 +1,17 @@
 import random { Rng }
+import ./geometry { Circle, Line }
+
+fn points_on_lines(field: Field, points: [Point], lines: [Line]) -> List<Hit> {
+  points_on(field, points, lines.map(line => Coordinates.of(:line(line))))
+}
+
+fn as_curves(circles: [Circle]) -> List<Coordinates> {
+  circles.map(k => Coordinates.of(:circle(k)))
+}
+
+fn points_on_circles(field: Field, points: [Point], circles: [Circle]) -> List<Hit> {
+  points_on(field, points, as_curves(circles))
+}
 
 // The plain versions share no code with the search, not even its exact test.
 fn plain_points_on_lines(prime: Int, points: [Point], lines: [Line]) -> List<Hit> {
@@ -73,7 +86,7 @@ fn expect_same_as_plain(seed: u64, point_count: Size, curve_count: Size) {
       .first_items(curve_count)
       .list()
 
-  expect points_on_circles_through(field, pole, points, through)
+  expect points_on_circles_through(field, pole, points, as_curves(through))
     == plain_points_on_circles(field.prime, points, through)
 }
 

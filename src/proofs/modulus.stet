@@ -85,3 +85,12 @@ pub proof fn Modulus.unwinds(
   claim @field.is_zero(@fold(inverse * before) * number - ratio)
   claim @field.is_zero(@fold(inverse * number) * before - ratio)
 }
+
+pub proof fn Modulus.unfolds(self, number: Int, folded: Residue, one_squared: Residue) {
+  require @field.is_zero(folded - @scale() * number), @field.is_zero(one_squared - @one * @one)
+  claim @field.is_zero(@fold(folded * one_squared) - number)
+
+  unit = @scale() * @one
+  prove @field.is_zero(@scale() * folded * one_squared - unit * unit * number)
+  @field.combination((unit + 1) * number, unit - 1, 0, 0)
+}
