@@ -31,6 +31,8 @@ inline fn is_immediate(scene: Scene, m: Modulus, hit: Incidence) -> Bool {
 }
 
 fn notable_hits(scene: Scene) -> Hits {
+  proved require scene.is_well_formed()
+
   m = Modulus(scene.field)
   find_hits(scene, hit => not is_immediate(scene, m, hit))
 }
@@ -170,6 +172,7 @@ fn survivors(take candidates: Shelf, trials: [Trial]) -> Shelf {
 }
 
 pub fn discover(take scene: Scene, trials: [Trial], seed: u64) -> Discovery {
+  proved require scene.is_well_formed()
   claim every found in result.findings.entries { found.conjecture.is_proper() }
   claim every found in result.findings.entries { has_passed(found.conjecture, trials) }
   claim are_simplest_first(result.findings.entries)

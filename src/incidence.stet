@@ -248,6 +248,8 @@ inline fn Tally.add(edit self, scene: Scene, hit: Incidence, is_wanted: fn(Incid
 // Counts every hit, and keeps the wanted ones. Those on lines come first, and they're ordered by
 // curve and then by point.
 pub fn find_hits(scene: Scene, is_wanted: pure fn(Incidence) -> Bool) -> Hits {
+  proved require scene.is_well_formed()
+
   var point_ids = List<Id>()
   for id, shape in scene.shapes {
     if shape.kind() is :point { point_ids.push(u32(id)) }

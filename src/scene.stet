@@ -25,6 +25,19 @@ pub spec fn Scene.is_sound(self) -> Bool {
     and every id in 0..@steps.size { @shapes[id].is_made_by(@field, @steps[id], @shapes, id) }
 }
 
+// That's all that the search needs to know of a sound scene.
+pub spec fn Scene.is_well_formed(self) -> Bool {
+  @shapes.size == @steps.size and steps.are_well_formed(@steps) and every id in 0..@steps.size {
+    @shapes[id].is_standard(@field) and @shapes[id].kind() == @steps[id].kind()
+  }
+}
+
+pub spec fn Scene.is_point(self, id: Int) -> Bool { @shapes.get(id)?.kind() is some(:point) }
+
+pub spec fn Scene.is_curve(self, id: Int) -> Bool {
+  @shapes.get(id)?.kind() is some(:line | :circle)
+}
+
 // Two objects of the starting figure are the same.
 pub data Duplicate { first: Id, second: Id }
 
@@ -195,7 +208,7 @@ fn Grower.add_all(edit self, take families: List<Family>) {
 // Draws the starting figure at random, and adds `count` objects, or all that there are if that's
 // fewer.
 pub fn grow(start: [Step], allowed: [Construction], count: Size, edit rng: Rng) -> Scene {
-  claim if succeeds { result.is_sound() }
+  claim if succeeds { result.is_sound() and result.is_well_formed() }
 
   field = Field.random(edit rng)
   var grower = Grower {

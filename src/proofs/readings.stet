@@ -236,3 +236,34 @@ pub proof fn keys_are_right(
     key_is_right(m, first, second, item(points, i), item(firsts, i), item(seconds, i))
   }
 }
+
+pub proof fn all_are_pairs(field: Field, points: [Block]) {
+  require every i in 0..points.size * block_size { is_pair(field, item(points, i)) }
+  claim are_pairs(field, points)
+
+  prove every i in 0..points.size {
+    every k in 0..block_size { is_pair(field, points[i][k]) }
+  } by {
+    prove is_pair(field, item(points, i * block_size + k))
+  }
+}
+
+// A point has just one key.
+pub proof fn keys_agree(
+  m: Modulus,
+  first: Reading,
+  second: Reading,
+  point: Pair,
+  key: Int,
+  other: Int,
+) {
+  require first.is_valid(m.field), second.is_valid(m.field), is_pair(m.field, point)
+  require first != :bearing(point), second != :bearing(point)
+  require is_key(m, first, second, point, key), is_key(m, first, second, point, other)
+  claim key == other
+
+  if first is :bearing(pole) { only_pole_has_no_distance(m.field, pole, point) }
+  if second is :bearing(pole) { only_pole_has_no_distance(m.field, pole, point) }
+  m.field.product(first.denominator(point), second.denominator(point))
+  m.field.scaling(0, first.denominator(point) * second.denominator(point), key - other)
+}
