@@ -3,9 +3,9 @@
 // Most curves belong to a pencil, where a point is on a curve only if their keys are equal. Each
 // pair then takes one bit of a vector, so an AND tests a point against 512 curves. The other curves
 // go through ./sieve. Either way, the exact test has the last word on each pair that's left.
-import masks
 import parallel
 import ./geometry { Point, is_on_circle }
+import ./matching { Index, Matcher, empty_index }
 import ./modulus { Modulus }
 import ./pencils { Pencil, Sorted, sort_curves }
 import ./projective { is_on }
@@ -18,134 +18,6 @@ pub data Incidence { point: Id, curve: Id }
 
 pub data Hits { count: Size = 0, kept: List<Incidence> = [] }
 
-// A row has one bit for each of a group of curves.
-const words_per_row = 16
-const curves_per_group = 32 * words_per_row
-
-// For each of a key's two lowest bytes, and each value of it, the row of curves whose key has that
-// value. It fits in the L1 cache.
-type Index = [u32; 2 * 256 * words_per_row]
-
-// Where a key's two rows start in the index.
-type RowStart = u16 where it <= 511 * words_per_row
-data Rows { low: [RowStart; block_size], high: [RowStart; block_size] }
-
-inline fn low_row(key: u32) -> RowStart { u16(key & 255) * words_per_row }
-inline fn high_row(key: u32) -> RowStart { u16(256 + ((key >> 8) & 255)) * words_per_row }
-
-inline fn fill_index(edit index: Index, keys: [u32]) {
-  require keys.size <= curves_per_group
-
-  for curve, key in keys {
-    bit = u32(1) << (curve % 32)
-    index[low_row(key) + curve / 32] |= bit
-    index[high_row(key) + curve / 32] |= bit
-  }
-}
-
-inline fn empty_index(edit index: Index, keys: [u32]) {
-  if keys.size > curves_per_group / 2 {
-    index.fill(0)
-    return
-  }
-
-  for curve, key in keys {
-    (index[low_row(key) + curve / 32], index[high_row(key) + curve / 32]) = (0, 0)
-  }
-}
-
-// A point and a curve whose keys are equal, as positions in their lists.
-data Match { point: u32, curve: u32 }
-
-const points_per_run = 8
-const runs_per_block = block_size / points_per_run
-
-// A few points, and the words of the rows in which at least one of them has a curve.
-data Run { number: u16, words: u16 }
-
-// Keeps its buffers from one pencil to the next.
-type Matcher { keys: List<Keys>, rows: List<Rows>, runs: List<Run>, matches: List<Match> = [] }
-
-fn Matcher.new(block_count: Size) -> Matcher {
-  Matcher {
-    keys: List.filled(block_count, [0; block_size]),
-    rows: List.filled(block_count, Rows { low: [0; block_size], high: [0; block_size] }),
-    runs: List.filled(block_count * runs_per_block, Run { number: 0, words: 0 }),
-  }
-}
-
-// Tests each point against each curve in the index, and returns how many runs it has listed. Few
-// have a match, so listing those first avoids most unpredictable branches.
-inline fn scan(index: Index, points: [Rows], edit runs: [Run]) -> Size {
-  var run_count = 0
-  for block in 0..points.size {
-    for run in 0..runs_per_block {
-      var found = [u32(0); words_per_row]
-      for i in 0..points_per_run {
-        k = run * points_per_run + i
-        (low, high) = (Int(points[block].low[k]), Int(points[block].high[k]))
-        for word in 0..words_per_row { found[word] |= index[low + word] & index[high + word] }
-      }
-
-      words = masks.bitmask_x16(word => found[word] != 0)
-      runs[run_count] = Run { number: u16(block * runs_per_block + run), words }
-      run_count += Int(words != 0)
-    }
-  }
-
-  run_count
-}
-
-inline fn each_bit(mask: u64, visit: fn(Int)) {
-  var left = mask
-  while left != 0 {
-    visit(masks.first_set_bit(left))
-    left = masks.clear_first_set_bit(left)
-  }
-}
-
-// Compares each point's key with each curve's. The index starts and ends empty.
-inline fn Matcher.match_keys(edit self, curves: [u32], edit index: Index) {
-  points = @keys[..]
-  edit rows = @rows[..points.size]
-  for block, keys in points {
-    for k in 0..block_size {
-      (rows[block].low[k], rows[block].high[k]) = (low_row(keys[k]), high_row(keys[k]))
-    }
-  }
-
-  @matches.clear()
-  for first in 0..curves.size by curves_per_group {
-    group = curves[first..].first_items(curves_per_group)
-    fill_index(edit index, group)
-    run_count = scan(index, rows, edit @runs)
-    for run in @runs[..run_count] {
-      keys = points[run.number / runs_per_block].chunk(run.number % runs_per_block, points_per_run)
-      each_bit(run.words, word => {
-        var bits: u32 = 0
-        for i in 0..points_per_run {
-          bits |= index[low_row(keys[i]) + word] & index[high_row(keys[i]) + word]
-        }
-
-        each_bit(bits, bit => {
-          curve = 32 * word + bit
-          var equal: u64 = 0
-          for i in 0..points_per_run {
-            equal |= if keys[i] == group[curve] { u64(1) << i } else { 0 }
-          }
-
-          each_bit(equal, i => {
-            point = Int(run.number) * points_per_run + i
-            @matches.push(Match { point: u32(point), curve: u32(first + curve) })
-          })
-        })
-      })
-    }
-
-    empty_index(edit index, group)
-  }
-}
-
 // Tests some of the points against each pencil.
 simd fn search_pencils(scene: Scene, pencils: [Pencil], tile: [Id], add: fn(Incidence)) {
   m = Modulus(scene.field)
@@ -156,7 +28,8 @@ simd fn search_pencils(scene: Scene, pencils: [Pencil], tile: [Id], add: fn(Inci
 
   // Few readings come first in a pencil, so we keep them all.
   var firsts = Map<Reading, Vectors>(), second = Vectors {}
-  var matcher = Matcher(points.size), index: Index = [0; 2 * 256 * words_per_row]
+  var matcher = Matcher(points.size), index: Index = empty_index
+  var keys = List<Keys>.filled(points.size, [0; block_size]), matches = List<sieve.Hit>()
   for number, pencil in pencils {
     first = firsts.get_or_insert_by(pencil.first, () => {
       var vectors = Vectors {}
@@ -174,9 +47,9 @@ simd fn search_pencils(scene: Scene, pencils: [Pencil], tile: [Id], add: fn(Inci
       for curve in pencil.curves { add(Incidence { point, curve }) }
     }
 
-    find_keys(m, first.blocks, second.blocks, edit matcher.keys)
-    matcher.match_keys(pencil.keys, edit index)
-    for found in matcher.matches {
+    find_keys(m, first.blocks, second.blocks, edit keys)
+    matcher.match_keys(keys, pencil.keys, edit index, edit matches)
+    for found in matches {
       point = tile.get(found.point) else continue
       curve = pencil.curves[found.curve]
       is_hit = is_on(m, scene.shapes[point].coordinates(), scene.shapes[curve].coordinates())

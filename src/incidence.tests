@@ -1,6 +1,7 @@
 import random { Rng }
 import ./field { Field }
 import ./figure
+import ./matching { curves_per_group }
 import ./samples { any_figure }
 import ./scene { grow }
 import ./steps { Construction, Shape, Step }
