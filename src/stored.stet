@@ -85,7 +85,8 @@ pub inline fn Stored.coordinates(self) -> Coordinates {
 
 pub fn Stored.shape(self) -> Shape {
   claim result.kind() == @kind()
-  claim @kind() is :point or Coordinates.of(result) == @coordinates()
+  claim Coordinates.of(result)
+    == if @kind() is :point { Coordinates { ..@coordinates(), z: 1 } } else { @coordinates() }
 
   Coordinates { x, y, z, .. } = @coordinates()
   match @kind() {
