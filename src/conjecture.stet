@@ -67,6 +67,7 @@ pub inline fn Extractor.pick_both(edit self, from: [Step], point: Id, curve: Id)
   claim @has_copied(from)
   claim are_just_the_steps(@steps, result.0, result.1)
   claim @ids[result.0] == point and @ids[result.1] == curve
+  claim if are_of_right_kinds(from, point, curve) { are_of_right_kinds(@steps, result.0, result.1) }
 
   @clear()
   new_point = @pick(from, point)
@@ -77,6 +78,7 @@ pub inline fn Extractor.pick_both(edit self, from: [Step], point: Id, curve: Id)
   }
 
   proof inputs_are_needed(@steps, new_point, new_curve)
+  proof if are_of_right_kinds(from, point, curve) { copies_keep_kinds(@steps, @ids, from) }
   (new_point, new_curve)
 }
 
@@ -183,6 +185,19 @@ pub spec fn Conjecture.has_just_its_steps(self) -> Bool {
   are_just_the_steps(@steps, @point, @curve) and @origins.size == @steps.size
 }
 
+// It's about a point and a curve, and each step's inputs are of the kinds that it takes.
+pub spec fn are_of_right_kinds(steps: [Step], point: Id, curve: Id) -> Bool {
+  point < steps.size
+    and steps[point].kind() is :point
+    and curve < steps.size
+    and steps[curve].kind() is not :point
+    and every id in 0..steps.size { steps[id].has_inputs_in(steps) }
+}
+
+pub spec fn Conjecture.is_well_formed(self) -> Bool {
+  @has_just_its_steps() and are_of_right_kinds(@steps, @point, @curve)
+}
+
 // The curve was used to define the point, or was itself drawn through the point.
 pub spec fn Conjecture.is_circular(self) -> Bool {
   is_used_to_define(@steps, @curve, @point)
@@ -190,7 +205,7 @@ pub spec fn Conjecture.is_circular(self) -> Bool {
 }
 
 // What has to be true of any conjecture that goes to trial.
-pub spec fn Conjecture.is_proper(self) -> Bool { @has_just_its_steps() and not @is_circular() }
+pub spec fn Conjecture.is_proper(self) -> Bool { @is_well_formed() and not @is_circular() }
 
 pub fn Conjecture.is_by_definition(self) -> Bool {
   claim result == @is_circular()

@@ -1,9 +1,9 @@
 // Turns a scene's incidences into findings: conjectures that have survived every trial.
 import parallel
 import random { Rng }
-import ./conjecture { Conjecture }
+import ./conjecture { Conjecture, are_of_right_kinds }
 import ./generalizing { Sketch }
-import ./incidence { Hits, Incidence, find_hits }
+import ./incidence { Hits, Incidence, find_hits, is_hit }
 import ./modulus { Modulus }
 import ./projective { is_on }
 import ./scene { Scene }
@@ -32,6 +32,10 @@ inline fn is_immediate(scene: Scene, m: Modulus, hit: Incidence) -> Bool {
 
 fn notable_hits(scene: Scene) -> Hits {
   proved require scene.is_well_formed()
+  claim every hit: Incidence {
+    result.kept.count_of(hit)
+      == Int(is_hit(scene, hit) and not is_immediate(scene, Modulus(scene.field), hit))
+  }
 
   m = Modulus(scene.field)
   find_hits(scene, hit => not is_immediate(scene, m, hit))
@@ -40,6 +44,7 @@ fn notable_hits(scene: Scene) -> Hits {
 // Leaves what a hit says in the sketch, in its most general form. Returns false if it's no
 // surprise.
 fn is_promising(scene: Scene, hit: Incidence, edit sketch: Sketch, edit rng: Rng) -> Bool {
+  proved require are_of_right_kinds(scene.steps, hit.point, hit.curve)
   claim if result { sketch.conjecture.is_proper() }
 
   sketch.load(scene, hit.point, hit.curve)
@@ -57,6 +62,10 @@ fn prefetch_steps(scene: Scene, hits: [Incidence]) {
   }
 }
 
+spec fn can_examine(scene: Scene, hits: [Incidence]) -> Bool {
+  every hit in hits { are_of_right_kinds(scene.steps, hit.point, hit.curve) }
+}
+
 // The split is fixed, so the result doesn't depend on the number of cores.
 const hits_per_page = 128
 const pages_per_round = 128
@@ -68,6 +77,7 @@ fn draft_page(
   seed: u64,
   shortlist: Shortlist,
 ) -> Page {
+  proved require can_examine(scene, hits)
   claim every found in result.entries { found.conjecture.is_proper() }
 
   var sketch = Sketch(scene.field), rng = random.stream(seed, number)
@@ -81,16 +91,24 @@ fn draft_page(
 }
 
 fn promising(take scene: Scene, take hits: List<Incidence>, seed: u64) -> Shelf {
+  proved require can_examine(scene, hits)
   claim every found in result.entries { found.conjecture.is_proper() }
 
   // A sketch draws everything but the starting figure for itself.
   scene.shapes = copy scene.shapes[..scene.start_size]
 
   var shortlist = Shortlist()
-  for round in hits.chunks(hits_per_page * pages_per_round) {
-    pages = parallel.filled_by(round.size.ceil_div(hits_per_page), index => {
-      number = shortlist.shelf.page_count() + index
-      draft_page(scene, round.chunk_up_to(index, hits_per_page), number, seed, shortlist)
+  page_count = hits.size.ceil_div(hits_per_page)
+  for round in 0..page_count.ceil_div(pages_per_round) {
+    first = round * pages_per_round
+    pages = parallel.filled_by(min(page_count - first, pages_per_round), index => {
+      draft_page(
+        scene,
+        hits.chunk_up_to(first + index, hits_per_page),
+        first + index,
+        seed,
+        shortlist,
+      )
     })
 
     shortlist.add_pages(pages)
@@ -178,6 +196,7 @@ pub fn discover(take scene: Scene, trials: [Trial], seed: u64) -> Discovery {
   claim are_simplest_first(result.findings.entries)
 
   Hits { count: hit_count, kept } = notable_hits(scene)
+  prove every hit in kept { is_hit(scene, hit) }
   candidates = promising(scene, kept, seed)
   promising_count = candidates.entries.size
   Discovery { findings: survivors(candidates, trials), hit_count, promising_count }

@@ -9,13 +9,15 @@
 // we only redraw the figure for the loosenings that the object's gradient allows.
 import random { Rng }
 import ./buffers { resized }
-import ./conjecture { Conjecture, Extractor }
+import ./conjecture { Conjecture, Extractor, are_of_right_kinds }
 import ./field { Field }
 import ./gradients { attached, lift, pass_back, polar }
 import ./modulus { Modulus }
 import ./projective { Coordinates, cross, dot, is_on, random_point, with_formula }
 import ./scene { Scene }
-import ./steps { Construction, Id, Step }
+import ./steps { Construction, Id, Kind, Step }
+
+part proofs/generalizing
 
 // What we know about an object of the sketch.
 data Object {
@@ -51,7 +53,7 @@ pub fn Sketch.new(field: Field) -> Sketch { Sketch { field, modulus: Modulus(fie
 
 // Starts again, with just the steps of the scene that a point and a curve need.
 pub fn Sketch.load(edit self, scene: Scene, point: Id, curve: Id) {
-  claim @conjecture.has_just_its_steps()
+  claim if are_of_right_kinds(scene.steps, point, curve) { @conjecture.is_well_formed() }
 
   (@conjecture.point, @conjecture.curve) = @extractor.pick_both(scene.steps, point, curve)
   @extractor.move_steps(edit @conjecture.steps)
@@ -105,11 +107,16 @@ fn Sketch.start_gradients(edit self) {
 
 // Lists the points and the curves, each in order.
 fn Sketch.sort_by_kind(edit self) {
+  claim are_sorted_by_kind(@points, @curves, @conjecture.steps)
+
   steps = @conjecture.steps[..]
   edit points = resized(edit @points, steps.size, 0)
   edit curves = resized(edit @curves, steps.size, 0)
   var point_count = 0
   for id, step in steps {
+    invariant 0 <= point_count <= id
+    invariant are_sorted_by_kind(points[..point_count], curves[..id - point_count], steps)
+
     (points[point_count], curves[id - point_count]) = (u32(id), u32(id))
     point_count += Int(step.kind() is :point)
   }
@@ -197,6 +204,7 @@ fn Sketch.adopt(edit self, point: Id, curve: Id) {
   claim @conjecture.steps == old @extractor.steps
   claim @conjecture.point == point and @conjecture.curve == curve
   claim @conjecture.origins.size == old @extractor.ids.size
+  claim @turns.is_empty() or are_sorted_by_kind(@points, @curves, @conjecture.steps)
 
   swap(edit @origins, edit @conjecture.origins)
   ids = @extractor.ids[..]
@@ -246,7 +254,14 @@ fn Sketch.loosen(
   given: [Id],
   edit rng: Rng,
 ) -> Bool {
-  claim if (old @conjecture).has_just_its_steps() { @conjecture.has_just_its_steps() }
+  proved require @can_loosen(id, construction.output)
+  proved require are_first_inputs(given, construction, @conjecture.steps)
+  claim @is_ready()
+  claim result
+    or (@conjecture == old @conjecture
+      and @points == old @points
+      and @curves == old @curves
+      and @touching == old @touching)
 
   // It can only be tied to what doesn't move with it.
   if given.any(input => @conjecture.steps[input].slots.has(id)) { return false }
@@ -260,16 +275,27 @@ fn Sketch.loosen(
   @redrawn.extend(@objects)
   var inputs: [Id; 3] = [0; 3]
   for position in 0..construction.inputs.size {
+    invariant (old @conjecture.steps).is_prefix_of(@conjecture.steps)
+    invariant every added in size..@conjecture.steps.size {
+      @conjecture.steps[added].construction is :any_point
+    }
+
+    invariant every done in 0..position {
+      is_input(inputs[done], construction, done, @conjecture.steps)
+    }
+
     if position < given.size {
       inputs[position] = given[position]
     } else {
-      inputs[position] = u32(@redrawn.size)
+      inputs[position] = u32(@conjecture.steps.size)
       @redrawn.push(Object { shape: random_point(@field, edit rng) })
       @conjecture.steps.push(Step(:any_point, []))
     }
   }
 
+  spec before = @conjecture.steps
   @conjecture.steps[id] = Step(construction, inputs[..construction.inputs.size])
+  proof loosening_keeps_kinds(old @conjecture, before, @conjecture.steps, id)
   survives = @redraw(id, edit rng)
   if survives {
     (point, curve) = @extractor.pick_both(@conjecture.steps, @conjecture.point, @conjecture.curve)
@@ -306,6 +332,8 @@ inline fn next_zero(
   edit next: Size,
   number: fn(Coordinates) -> Int,
 ) -> Id? {
+  claim if result is some(id) { ids.has(id) }
+
   for position in next..ids.size {
     if m.divides(number(objects[ids[position]].shape)) {
       next = position + 1
@@ -319,7 +347,8 @@ inline fn next_zero(
 // These three try an object's loosenings, freest first, until one survives.
 
 fn Sketch.loosen_point(edit self, id: Id, edit rng: Rng) {
-  claim if (old @conjecture).has_just_its_steps() { @conjecture.has_just_its_steps() }
+  proved require @can_loosen(id, :point)
+  claim @is_ready()
 
   m = @modulus
   step = copy @conjecture.steps[id]
@@ -336,6 +365,8 @@ fn Sketch.loosen_point(edit self, id: Id, edit rng: Rng) {
     var next: Size = 0
     while next_zero(m, @objects, @curves, edit next, k => k.x * for_x + k.y * for_y + k.w * for_w)
         is some(other) {
+      invariant @can_loosen(id, :point) and @conjecture == old @conjecture
+
       construction: Construction = if @conjecture.steps[other].kind() is :line {
         :any_on_line
       } else {
@@ -357,7 +388,8 @@ fn Sketch.loosen_point(edit self, id: Id, edit rng: Rng) {
 // A looser line goes through at most one of the same points. Its gradient is the point about which
 // it can start to turn.
 fn Sketch.loosen_line(edit self, id: Id, edit rng: Rng) {
-  claim if (old @conjecture).has_just_its_steps() { @conjecture.has_just_its_steps() }
+  proved require @can_loosen(id, :line)
+  claim @is_ready()
 
   m = @modulus
   found = copy @sensitivities[id]
@@ -366,6 +398,8 @@ fn Sketch.loosen_line(edit self, id: Id, edit rng: Rng) {
   g = found.gradient
   var next: Size = 0
   while next_zero(m, @objects, @points, edit next, p => g.x * p.z - g.z * p.x) is some(other) {
+    invariant @can_loosen(id, :line)
+
     is_touching = is_on(m, @objects[other].shape, @objects[id].shape)
     if is_touching and @loosen(id, :line, [other], edit rng) { return }
   }
@@ -374,7 +408,8 @@ fn Sketch.loosen_line(edit self, id: Id, edit rng: Rng) {
 // A looser circle goes through at most two of the same points. Its gradient, read as a point, has
 // to be the one, or on the line through the two.
 fn Sketch.loosen_circle(edit self, id: Id, edit rng: Rng) {
-  claim if (old @conjecture).has_just_its_steps() { @conjecture.has_just_its_steps() }
+  proved require @can_loosen(id, :circle)
+  claim @is_ready()
 
   m = @modulus
   g = copy @sensitivities[id].gradient
@@ -387,14 +422,20 @@ fn Sketch.loosen_circle(edit self, id: Id, edit rng: Rng) {
   }
 
   for i in 0..@touching.size {
+    invariant @can_loosen(id, :circle) and every other in @touching { @points.has(other) }
+
     point = copy @touching[i]
     p = copy @objects[point].shape
     if m.divides(g.x * p.z - g.z * p.x) and @loosen(id, :circle, [point], edit rng) { return }
   }
 
   for i in 0..@touching.size {
+    invariant @can_loosen(id, :circle) and every other in @touching { @points.has(other) }
+
     line = cross(m, g, @objects[@touching[i]].shape)
     for j in i + 1..@touching.size {
+      invariant @can_loosen(id, :circle) and every other in @touching { @points.has(other) }
+
       pair = [@touching[i], @touching[j]]
       if m.divides(dot(line, @objects[pair[1]].shape)) and @loosen(id, :circle, pair, edit rng) {
         return
@@ -405,7 +446,8 @@ fn Sketch.loosen_circle(edit self, id: Id, edit rng: Rng) {
 
 // The conjecture has to come straight from the scene. It ends with no more steps than it had.
 pub fn Sketch.generalize(edit self, scene: Scene, edit rng: Rng) {
-  claim if (old @conjecture).has_just_its_steps() { @conjecture.has_just_its_steps() }
+  proved require @conjecture.is_well_formed()
+  claim @conjecture.is_well_formed()
 
   // Later objects go first, since loosening one of those can drop many steps at once. Curves wait
   // until the points are done, so that they don't get new free points where old ones would do.
@@ -426,6 +468,8 @@ pub fn Sketch.generalize(edit self, scene: Scene, edit rng: Rng) {
   @draw_as_in(scene)
   @start_gradients()
   while @turns.pop() is some(id) {
+    invariant @is_ready()
+
     if id + 1 < @passed_back { @finish_gradients(id) }
     match @conjecture.steps[id].kind() {
       :point => @loosen_point(id, edit rng)

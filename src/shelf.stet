@@ -220,8 +220,6 @@ pub type Shelf { pages: List<List<u32>> = [], pub readonly entries: List<Entry> 
 
 pub fn Shelf.new() -> Shelf { Shelf {} }
 
-pub fn Shelf.page_count(self) -> Size { @pages.size }
-
 // The pages have to be numbered on from the shelf's last.
 pub fn Shelf.add_pages(edit self, take pages: List<Page>) {
   claim @entries == old @entries + pages.flat_map(page => page.entries)

@@ -101,3 +101,10 @@ proof fn no_input_defines_nothing(steps: [Step], unused: Id, id: Int) {
     }
   }
 }
+
+proof fn copies_keep_kinds(steps: [Step], ids: [Id], from: [Step]) {
+  require are_copies(steps, ids, from), every id in 0..from.size { from[id].has_inputs_in(from) }
+  claim every at in 0..steps.size { steps[at].has_inputs_in(steps) } by {
+    prove from[ids[at]].has_inputs_in(from) and is_copy(steps[at], ids, from[ids[at]])
+  }
+}
