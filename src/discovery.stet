@@ -9,7 +9,7 @@ import ./projective { is_on }
 import ./scene { Scene }
 import ./shelf { Page, Shelf, Unpacked, are_simplest_first }
 import ./shortlist { Draft, Shortlist, are_proper }
-import ./trials { Panel, Row, Trial, has_passed, panel_size }
+import ./trials { Panel, Row, Trial, has_passed, panel_size, passing_confirms }
 
 pub data Discovery {
   findings: Shelf,  // simplest first
@@ -193,11 +193,22 @@ pub fn discover(take scene: Scene, trials: [Trial], seed: u64) -> Discovery {
   proved require scene.is_well_formed()
   claim every found in result.findings.entries { found.conjecture.is_proper() }
   claim every found in result.findings.entries { has_passed(found.conjecture, trials) }
+  claim every found in result.findings.entries {
+    every trial in trials { trial.confirms(found.conjecture) }
+  }
+
   claim are_simplest_first(result.findings.entries)
 
   Hits { count: hit_count, kept } = notable_hits(scene)
   prove every hit in kept { is_hit(scene, hit) }
   candidates = promising(scene, kept, seed)
   promising_count = candidates.entries.size
-  Discovery { findings: survivors(candidates, trials), hit_count, promising_count }
+  findings = survivors(candidates, trials)
+  prove every found in findings.entries {
+    every trial in trials { trial.confirms(found.conjecture) }
+  } by {
+    passing_confirms(found.conjecture, trials)
+  }
+
+  Discovery { findings, hit_count, promising_count }
 }

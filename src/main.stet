@@ -9,7 +9,7 @@ import ./report { Phrasebook }
 import ./scene { Duplicate, Scene }
 import ./shelf { Entry, are_simplest_first }
 import ./steps { Degenerate }
-import ./trials { Trial, has_passed }
+import ./trials { Trial }
 
 // Looks for points that lie on lines and circles of a geometry figure, and prints them as unproved
 // conjectures, simplest first.
@@ -82,7 +82,8 @@ fn run(options: Options) {
         and chosen == wanted(found.findings.entries, options.min_steps, options.top)
         and are_simplest_first(chosen)
         and every entry in chosen {
-          entry.conjecture.is_proper() and has_passed(entry.conjecture, trials)
+          entry.conjecture.is_proper()
+            and every trial in trials { trial.confirms(entry.conjecture) }
         }
     }
   }

@@ -2,16 +2,18 @@
 import random { Rng }
 import ./buffers { array_of }
 import ./conjecture { Conjecture, is_in_order }
+import ./definitions { is_a, is_drawing, is_drawn, is_incident, is_result }
 import ./field { Field, Residue }
 import ./geometry
 import ./modulus { Modulus, narrow }
 import ./projective { Coordinates, Made, construct, is_on, with_formula }
-import ./steps { Construction, Step, draw }
+import ./steps { Construction, Step, are_well_formed, draw }
 
 part proofs/trials
 
 // Each trial has a prime of its own, so an accident of one prime can't pass them all.
 pub type Trial { field: Field, seed: u64, triangle: [Coordinates; 4] }
+  claim is_triangle(@field, @triangle)
 
 pub fn Trial.new(field: Field, seed: u64) -> Trial {
   Trial { field, seed, triangle: random_triangle(field, seed) }
@@ -21,19 +23,28 @@ pub fn Trial.random(edit rng: Rng) -> Trial { Trial(Field.random(edit rng), rng.
 
 // The random point that a step uses if it makes a free choice.
 fn Trial.chance(self, id: Int) -> Coordinates {
+  claim is_a(@field, :point, result)
+
   var rng = random.stream(@seed, 2 + id)
   projective.random_point(@field, edit rng)
 }
 
 // A random triangle's vertices, and then its incenter.
 fn random_triangle(field: Field, seed: u64) -> [Coordinates; 4] {
+  claim is_triangle(field, result)
+
   var rng = random.stream(seed, 1)
   loop {
     p = geometry.random_point(field, edit rng)
     q = geometry.random_point(field, edit rng)
     r = geometry.random_point(field, edit rng)
     middle = geometry.incenter(field, p, q, r) else continue
-    return array_of(i => Coordinates.of(:point([p, q, r, middle][i])))
+    return [
+      Coordinates.of(:point(p)),
+      Coordinates.of(:point(q)),
+      Coordinates.of(:point(r)),
+      Coordinates.of(:point(middle)),
+    ]
   }
 }
 
@@ -75,25 +86,50 @@ fn Trial.first_figure(self, steps: [Step]) -> List<Made> {
 // Draws the steps on the trial's random figure, or returns none if that can't be done.
 fn Trial.figure(self, steps: [Step]) -> List<Coordinates>? {
   proved require is_in_order(steps)
+  claim if result is some(shapes) and are_well_formed(steps) { is_drawing(@field, steps, shapes) }
 
   tried = @first_figure(steps)
-  if tried.all(made => made.is_sound) { return tried.map(made => made.shape) }
+  if tried.all(made => made.is_sound) {
+    shapes = tried.map(made => made.shape)
+    proof if are_well_formed(steps) { @sound_steps_are_drawn(steps, tried, shapes, steps.size) }
+    return shapes
+  }
 
   var rng = random.new(@seed)
   shapes = draw(@field, steps, edit rng) catch _ { return none }
   shapes.map(shape => Coordinates.of(shape))
 }
 
+// On the trial's figure, each object is what ./definitions says, no step is degenerate, and the
+// point is on the curve.
+pub spec fn Trial.confirms(self, conjecture: Conjecture) -> Bool {
+  conjecture.is_well_formed()
+    and @figure(conjecture.steps) is some(shapes)
+    and is_drawing(@field, conjecture.steps, shapes)
+    and is_incident(@field, shapes[conjecture.point], shapes[conjecture.curve])
+}
+
 // A conjecture whose figure can't be drawn doesn't pass.
 pub fn Trial.passes(self, conjecture: Conjecture) -> Bool {
   proved require conjecture.has_just_its_steps()
+  claim if conjecture.is_well_formed() { result == @confirms(conjecture) }
 
   shapes = @figure(conjecture.steps) else return false
+  prove if conjecture.is_well_formed() {
+    is_drawn(@field, conjecture.steps[conjecture.point], shapes, conjecture.point)
+      and is_drawn(@field, conjecture.steps[conjecture.curve], shapes, conjecture.curve)
+  }
+
   is_on(Modulus(@field), shapes[conjecture.point], shapes[conjecture.curve])
 }
 
 pub spec fn has_passed(conjecture: Conjecture, trials: [Trial]) -> Bool {
   conjecture.has_just_its_steps() and every trial in trials { trial.passes(conjecture) }
+}
+
+pub proof fn passing_confirms(conjecture: Conjecture, trials: [Trial]) {
+  require conjecture.is_well_formed(), has_passed(conjecture, trials)
+  claim every trial in trials { trial.confirms(conjecture) }
 }
 
 pub const panel_size = 8
