@@ -7,9 +7,58 @@ import ./buffers { array_of, resized }
 import ./conjecture { Conjecture }
 import ./steps { Construction, Id, Step }
 
+part proofs/canonical
+
 // How to put a step's inputs in order. Its bits say whether to swap the first two, then the last
 // two, and then the first two again.
 pub type Swaps = u8 where it < 8
+
+// They only swap inputs that can be swapped.
+pub spec fn are_swaps_for(swaps: [Swaps], steps: [Step]) -> Bool {
+  swaps.size == steps.size
+    and every id in 0..steps.size { is_swap_for(swaps[id], steps[id].construction) }
+}
+
+// Each of the first one's objects has a partner in the second, which is made in the same way from
+// the partners of its inputs.
+pub spec fn are_partners(first: Conjecture, second: Conjecture, partners: [Id]) -> Bool {
+  second.steps.size == first.steps.size
+    and partners.size == first.steps.size
+    and partners.get(first.point) == second.point
+    and partners.get(first.curve) == second.curve
+    and every id in 0..partners.size {
+      partners[id] < second.steps.size
+        and is_made_alike(first.steps[id], second.steps[partners[id]], partners)
+    }
+}
+
+pub spec fn is_made_alike(step: Step, other: Step, partners: [Id]) -> Bool {
+  [a, b, c] = step.slots
+  count = step.construction.inputs.size
+  if step.construction != other.construction or not step.is_before(partners.size) { return false }
+  if count == 0 { return true }
+  (p, q, r) = (partners[a], partners[b], partners[c])
+  [x, y, z] = other.slots
+  if count == 1 { return p == x }
+  if count == 2 {
+    return (p == x and q == y) or (step.construction.can_swap(0, 1) and p == y and q == x)
+  }
+
+  (p == x and q == y and r == z)
+    or (step.construction.can_swap(1, 2) and p == x and q == z and r == y)
+    or (step.construction.can_swap(0, 1)
+      and ((p == y and q == x and r == z)
+        or (p == y and q == z and r == x)
+        or (p == z and q == x and r == y)
+        or (p == z and q == y and r == x)))
+}
+
+// They differ only in their labels, and in the order of their steps and of inputs that can swap.
+pub spec fn is_repeat_of(first: Conjecture, second: Conjecture) -> Bool {
+  opaque
+
+  any partners: List<Id> { are_partners(first, second, partners) }
+}
 
 // What the colors need to know about a construction, for each of a step's three slots.
 data Layout {
@@ -44,7 +93,7 @@ pub fn Colorer.new() -> Colorer { Colorer {} }
 
 // Finds each step's swaps, and returns a hash that conjectures which say the same have in common.
 pub fn Colorer.find_swaps(edit self, conjecture: Conjecture, edit swaps: List<Swaps>) -> u32 {
-  claim swaps.size == conjecture.steps.size
+  claim are_swaps_for(swaps, conjecture.steps)
 
   steps = conjecture.steps[..]
   edit colors = resized(edit @colors, steps.size, 0)
@@ -113,9 +162,12 @@ fn color_quickly(steps: [Step], edit colors: [u64], edit from_users: [u64]) -> u
 // Returns false if two inputs that can be swapped have the same color.
 fn sort_inputs(steps: [Step], colors: [u64], edit swaps: [Swaps]) -> Bool {
   require swaps.size == steps.size
+  claim are_swaps_for(swaps, steps)
 
   var has_tie = false
   for id, step in steps {
+    invariant every done in 0..id { is_swap_for(swaps[done], steps[done].construction) }
+
     [front, back] = layouts[Int(step.construction)].can_swap
     (a, b) = (colors[step.slots[0]], colors[step.slots[1]])
     has_tie |= front & (a == b)
@@ -205,6 +257,12 @@ pub fn says_the_same(
   second_swaps: [Swaps],
   edit partners: List<Id>,
 ) -> Bool {
+  spec is_usual = first.is_well_formed()
+    and second.is_well_formed()
+    and are_swaps_for(first_swaps, first.steps)
+    and are_swaps_for(second_swaps, second.steps)
+  claim if result and is_usual { is_repeat_of(first, second) }
+
   if first.steps.size != second.steps.size { return false }
 
   // Going backward, we reach each object after something that uses it has found its partner.
@@ -214,18 +272,42 @@ pub fn says_the_same(
   partners[first.point] = second.point
   partners[first.curve] = second.curve
   for id, step in reverse first.steps {
+    invariant partners.size == first.steps.size
+    invariant not is_usual
+      or (partners[first.point] == second.point and partners[first.curve] == second.curve)
+    invariant not is_usual or every done in id..first.steps.size {
+      is_settled(first.steps, second.steps, partners, done)
+    }
+
+    spec before = partners
     partner = copy partners[id]
     other = second.steps[partner]
     if step.construction != other.construction { return false }
     order = orders[first_swaps[id]]
     other_order = orders[second_swaps[partner]]
     for position in 0..step.construction.inputs.size {
+      invariant is_filled_in(before, partners, unknown)
+      invariant not is_usual or every done in 0..position {
+        partners.get(step.slots[order[done]]) == other.slots[other_order[done]]
+      }
+
       edit known = partners[step.slots[order[position]]]
       wanted = other.slots[other_order[position]]
       if (known != unknown) & (known != wanted) { return false }
       known = wanted
     }
+
+    proof if is_usual {
+      prove other.is_before(partner) and step.is_before(id)
+      settles(step, other, first_swaps[id], second_swaps[partner], partners, unknown)
+      prove every done in id + 1..first.steps.size {
+        is_settled(first.steps, second.steps, partners, done)
+      } by {
+        stays_settled(first.steps, second.steps, before, partners, done)
+      }
+    }
   }
 
+  prove if is_usual { are_partners(first, second, partners) }
   true
 }

@@ -78,7 +78,7 @@ fn draft_page(
   shortlist: Shortlist,
 ) -> Page {
   proved require can_examine(scene, hits)
-  claim every found in result.entries { found.conjecture.is_proper() }
+  claim are_proper(result.entries)
 
   var sketch = Sketch(scene.field), rng = random.stream(seed, number)
   var draft = Draft(number, hits_per_page, scene.start_size)
@@ -92,7 +92,7 @@ fn draft_page(
 
 fn promising(take scene: Scene, take hits: List<Incidence>, seed: u64) -> Shelf {
   proved require can_examine(scene, hits)
-  claim every found in result.entries { found.conjecture.is_proper() }
+  claim are_proper(result.entries)
 
   // A sketch draws everything but the starting figure for itself.
   scene.shapes = copy scene.shapes[..scene.start_size]

@@ -2,17 +2,26 @@
 //
 // Cores draft pages side by side, and each leaves out what the shortlist or its own page already
 // has. The pages are then added in order, which drops the few repeats that are left.
-import ./canonical { Colorer, Swaps, says_the_same }
+import ./canonical { Colorer, Swaps, are_swaps_for, is_repeat_of, says_the_same }
 import ./conjecture { Conjecture }
 import ./id_table { IdTable }
 import ./shelf { Entry, Page, Shelf, Unpacked }
 import ./steps { Id }
 
+part proofs/shortlist
+
 pub type Shortlist { pub readonly shelf: Shelf = Shelf(), known: IdTable = IdTable(0) }
   claim are_proper(@shelf.entries)
 
 pub spec fn are_proper(entries: [Entry]) -> Bool {
-  every entry in entries { entry.conjecture.is_proper() }
+  every entry in entries {
+    entry.conjecture.is_proper() and are_swaps_for(entry.swaps, entry.conjecture.steps)
+  }
+}
+
+// One of the entries says what the conjecture does.
+pub spec fn is_listed(conjecture: Conjecture, entries: [Entry]) -> Bool {
+  any entry in entries { is_repeat_of(conjecture, entry.conjecture) }
 }
 
 pub fn Shortlist.new() -> Shortlist { Shortlist {} }
@@ -25,7 +34,7 @@ fn Comparer.other_says(edit self, conjecture: Conjecture, swaps: [Swaps]) -> Boo
 }
 
 pub type Draft {
-  page: Page,
+  pub readonly page: Page,
   on_page: IdTable,
   named: Size,
   colorer: Colorer = Colorer(),
@@ -41,6 +50,8 @@ pub fn Draft.new(page_number: Size, most: Size, named: Size) -> Draft {
 
 pub fn Draft.offer(edit self, conjecture: Conjecture, shortlist: Shortlist) {
   proved require conjecture.is_proper()
+  claim is_listed(conjecture, @page.entries) or is_listed(conjecture, shortlist.shelf.entries)
+  claim every entry in old @page.entries { @page.entries.has(entry) }
 
   hash = @colorer.find_swaps(conjecture, edit @swaps)
   is_repeat = @on_page.has(hash, index => {
@@ -55,34 +66,56 @@ pub fn Draft.offer(edit self, conjecture: Conjecture, shortlist: Shortlist) {
   if not is_repeat {
     @on_page.add(hash, u32(@page.entries.size))
     @page.add(conjecture, @swaps, hash, @named)
+    proof canonical.repeats_itself(conjecture, @page.entries[@page.entries.size - 1].conjecture)
   }
 }
 
 pub fn Draft.finish(take self) -> Page {
-  claim are_proper(result.entries)
+  claim result.entries == @page.entries
 
   @page.trim()
   take @page
 }
 
+// Says of some entries, from `first` on, whether each is the first to say what it does.
+fn judge_firsts(shelf: Shelf, start: Size, table: IdTable, first: Size, edit verdicts: [Bool]) {
+  proved require are_proper(shelf.entries) and start <= shelf.entries.size
+  claim every i in 0..verdicts.size {
+    verdicts[i] or repeats_earlier(shelf.entries[start..], first + i)
+  }
+
+  entries = shelf.entries[start..]
+  var comparer = Comparer {}, own = Unpacked {}
+  for i, edit verdict in verdicts {
+    invariant every done in 0..i { verdicts[done] or repeats_earlier(entries, first + done) }
+
+    entry = entries[first + i]
+    verdict = not table.has(entry.hash, other => {
+      if other >= first + i { return false }
+      shelf.unpack(entry, edit own)
+      shelf.unpack(entries[other], edit comparer.other)
+      comparer.other_says(own.conjecture, own.swaps)
+    })
+  }
+}
+
 // Says of each entry whether it's the first to say what it does.
 fn find_firsts(shelf: Shelf, start: Size) -> List<Bool> {
+  proved require are_proper(shelf.entries) and start <= shelf.entries.size
+  claim result.size == shelf.entries.size - start
+  claim every i in 0..result.size { result[i] or repeats_earlier(shelf.entries[start..], i) }
+
   entries = shelf.entries[start..]
   var table = IdTable(entries.size)
   for index, entry in entries { table.add(entry.hash, u32(index)) }
 
   var is_first = List.filled(entries.size, false)
   is_first.parallel_chunks(256, (first, edit verdicts) => {
-    var comparer = Comparer {}, own = Unpacked {}
-    for i, edit verdict in verdicts {
-      entry = entries[first + i]
-      verdict = not table.has(entry.hash, other => {
-        if other >= first + i { return false }
-        shelf.unpack(entry, edit own)
-        shelf.unpack(entries[other], edit comparer.other)
-        comparer.other_says(own.conjecture, own.swaps)
-      })
+    invariant every done in 0..min(first, entries.size) {
+      is_first[done] or repeats_earlier(entries, done)
     }
+
+    judge_firsts(shelf, start, table, first, edit verdicts)
   })
 
   is_first
@@ -92,10 +125,24 @@ fn find_firsts(shelf: Shelf, start: Size) -> List<Bool> {
 pub fn Shortlist.add_pages(edit self, take pages: List<Page>) {
   proved require every page in pages { are_proper(page.entries) }
 
+  // Only repeats are dropped.
+  claim every entry in old @shelf.entries { @shelf.entries.has(entry) }
+  claim every page in pages {
+    every entry in page.entries { is_listed(entry.conjecture, @shelf.entries) }
+  }
+
   var first_unknown = @shelf.entries.size
   @shelf.add_pages(pages)
+  spec added = @shelf.entries[first_unknown..]
+  prove every page in old pages {
+    every entry in page.entries { added.has(entry) }
+  }
+
   stays = find_firsts(@shelf, first_unknown)
   @shelf.keep_last(stays)
+  prove every i in 0..added.size { is_listed(added[i].conjecture, @shelf.entries) } by {
+    firsts_cover(added, stays, @shelf.entries, i)
+  }
 
   entries = @shelf.entries[..]
   if entries.size > @known.capacity() {
@@ -108,7 +155,7 @@ pub fn Shortlist.add_pages(edit self, take pages: List<Page>) {
 }
 
 pub fn Shortlist.finish(take self) -> Shelf {
-  claim are_proper(result.entries)
+  claim result.entries == @shelf.entries
 
   take @shelf
 }

@@ -108,3 +108,25 @@ proof fn copies_keep_kinds(steps: [Step], ids: [Id], from: [Step]) {
     prove from[ids[at]].has_inputs_in(from) and is_copy(steps[at], ids, from[ids[at]])
   }
 }
+
+proof fn users_come_later(steps: [Step], used: Int, id: Int) {
+  require is_in_order(steps), is_used_to_define(steps, used, id)
+  claim used < id
+  decreases max(id, 0)
+
+  prove every input in steps[id].inputs() {
+    if input < id and is_used_to_define(steps, used, input) { used < id }
+  } by {
+    users_come_later(steps, used, input)
+  }
+}
+
+pub proof fn Conjecture.last_step_is_a_goal(self) {
+  require @has_just_its_steps()
+  claim @steps.size == max(@point, @curve) + 1
+
+  last = @steps.size - 1
+  prove is_needed(@steps, last, @point) or is_needed(@steps, last, @curve)
+  if is_used_to_define(@steps, last, @point) { users_come_later(@steps, last, @point) }
+  if is_used_to_define(@steps, last, @curve) { users_come_later(@steps, last, @curve) }
+}

@@ -1,0 +1,135 @@
+part of canonical
+
+spec fn is_swap_for(swaps: Swaps, construction: Construction) -> Bool {
+  [front, back] = layouts[Int(construction)].can_swap
+  swaps == 0 or (front and back) or (front and swaps == 1) or (back and swaps == 2)
+}
+
+// It only differs where a partner was unknown.
+spec fn is_filled_in(before: [Id], after: [Id], unknown: Int) -> Bool {
+  after.size == before.size
+    and every id in 0..before.size { before[id] == unknown or after[id] == before[id] }
+}
+
+spec fn has_known_inputs(step: Step, partners: [Id]) -> Bool {
+  every slot in 0..3 {
+    slot >= step.construction.inputs.size
+      or (step.slots[slot] < partners.size and partners[step.slots[slot]] < partners.size)
+  }
+}
+
+spec fn is_settled(first: [Step], second: [Step], partners: [Id], id: Int) -> Bool {
+  0 <= id < first.size
+    and partners.size == first.size
+    and second.size == first.size
+    and partners[id] < second.size
+    and has_known_inputs(first[id], partners)
+    and is_made_alike(first[id], second[partners[id]], partners)
+}
+
+proof fn stays_settled(first: [Step], second: [Step], before: [Id], after: [Id], id: Int) {
+  require is_settled(first, second, before, id), is_filled_in(before, after, second.size)
+  claim is_settled(first, second, after, id)
+}
+
+proof fn layout_is_true(construction: Construction) {
+  spec count = construction.inputs.size
+  spec layout = layouts[Int(construction)]
+  claim count <= 3 and layout.can_swap[0] == (count >= 2 and construction.can_swap(0, 1)) by {
+    cases construction
+  }
+
+  claim layout.can_swap[1] == (count == 3 and construction.can_swap(1, 2)) by { cases construction }
+  claim count < 3 or layout.can_swap[1] or not layout.can_swap[0] by { cases construction }
+}
+
+proof fn settles(
+  step: Step,
+  other: Step,
+  swaps: Swaps,
+  other_swaps: Swaps,
+  partners: [Id],
+  unknown: Int,
+) {
+  require step.construction == other.construction,
+    partners.size == unknown,
+    step.is_before(unknown),
+    other.is_before(unknown)
+  require is_swap_for(swaps, step.construction), is_swap_for(other_swaps, step.construction)
+  require every position in 0..step.construction.inputs.size {
+    partners.get(step.slots[orders[swaps][position]]) == other.slots[orders[other_swaps][position]]
+  }
+
+  claim has_known_inputs(step, partners) and is_made_alike(step, other, partners) by {
+    cases swaps, other_swaps
+  }
+
+  layout_is_true(step.construction)
+  prove every position in 0..3 {
+    position >= step.construction.inputs.size
+      or partners.get(step.slots[orders[swaps][position]])
+        == other.slots[orders[other_swaps][position]]
+  }
+}
+
+// A conjecture is a repeat of itself, whatever its names.
+pub proof fn repeats_itself(first: Conjecture, second: Conjecture) {
+  require first.has_just_its_steps(),
+    second.steps == first.steps,
+    second.point == first.point,
+    second.curve == first.curve
+  claim is_repeat_of(first, second)
+
+  ids_fit(first)
+  partners = range_list(0, first.steps.size).map(id => u32.wrap(id))
+  prove every id in 0..partners.size { partners[id] == id }
+  prove are_partners(first, second, partners)
+}
+
+proof fn ids_fit(conjecture: Conjecture) {
+  require conjecture.has_just_its_steps()
+  claim conjecture.steps.size <= 1 << 32
+
+  conjecture.last_step_is_a_goal()
+}
+
+proof fn alike_in_turn(a: Step, b: Step, c: Step, first: [Id], second: [Id], both: [Id]) {
+  require is_made_alike(a, b, first), is_made_alike(b, c, second), both.size == first.size
+  require every id in 0..first.size { first[id] < second.size and both[id] == second[first[id]] }
+  claim is_made_alike(a, c, both)
+
+  layout_is_true(a.construction)
+}
+
+proof fn partners_in_turn(
+  a: Conjecture,
+  b: Conjecture,
+  c: Conjecture,
+  first: List<Id>,
+  second: List<Id>,
+) {
+  require are_partners(a, b, first), are_partners(b, c, second)
+  claim is_repeat_of(a, c)
+
+  both = first.map(id => second.get(id) else 0)
+  prove every id in 0..both.size {
+    both[id] < c.steps.size and is_made_alike(a.steps[id], c.steps[both[id]], both)
+  } by {
+    alike_in_turn(a.steps[id], b.steps[first[id]], c.steps[both[id]], first, second, both)
+  }
+
+  prove are_partners(a, c, both)
+}
+
+pub proof fn repeats_in_turn(a: Conjecture, b: Conjecture, c: Conjecture) {
+  require is_repeat_of(a, b), is_repeat_of(b, c)
+  claim is_repeat_of(a, c)
+
+  prove every first: List<Id> {
+    every second: List<Id> {
+      if are_partners(a, b, first) and are_partners(b, c, second) { is_repeat_of(a, c) }
+    }
+  } by {
+    partners_in_turn(a, b, c, first, second)
+  }
+}
