@@ -7,14 +7,19 @@ import ./incidence { Hits, Incidence, find_hits, is_hit }
 import ./modulus { Modulus }
 import ./projective { is_on }
 import ./scene { Scene }
-import ./shelf { Page, Shelf, Unpacked, are_simplest_first }
-import ./shortlist { Draft, Shortlist, are_proper }
+import ./shelf { Entry, Page, Shelf, Unpacked, are_simplest_first }
+import ./shortlist { Draft, Shortlist, are_proper, is_listed, listed_in_turn }
 import ./trials { Panel, Row, Trial, has_passed, panel_size, passing_confirms }
+
+part proofs/discovery
 
 pub data Discovery {
   findings: Shelf,  // simplest first
   hit_count: Size,
   promising_count: Size,  // how many conjectures went to trial
+  // For claims: the hits that were examined, and the conjectures that went to trial.
+  hits: ProofOnly<List<Incidence>>,
+  candidates: ProofOnly<List<Entry>>,
 }
 
 // Rules out the commonest hits without looking beyond the two objects' own steps.
@@ -45,7 +50,7 @@ fn notable_hits(scene: Scene) -> Hits {
 // surprise.
 fn is_promising(scene: Scene, hit: Incidence, edit sketch: Sketch, edit rng: Rng) -> Bool {
   proved require are_of_right_kinds(scene.steps, hit.point, hit.curve)
-  claim if result { sketch.conjecture.is_proper() }
+  claim if result { sketch.conjecture.is_proper() } else { sketch.conjecture.is_obvious() }
 
   sketch.load(scene, hit.point, hit.curve)
   if sketch.conjecture.is_obvious() { return false }
@@ -70,6 +75,26 @@ spec fn can_examine(scene: Scene, hits: [Incidence]) -> Bool {
 const hits_per_page = 128
 const pages_per_round = 128
 
+// What a hit says, in its most general form. Only claims call this.
+fn general_form(scene: Scene, hit: Incidence, last_sketch: Sketch, last_rng: Rng) -> Conjecture {
+  proved require are_of_right_kinds(scene.steps, hit.point, hit.curve)
+
+  var sketch = copy last_sketch, rng = copy last_rng
+  _ = is_promising(scene, hit, edit sketch, edit rng)
+  sketch.conjecture
+}
+
+// The hit was generalized with some random choices. What it then said is obvious, or is among the
+// entries, or repeats one.
+spec fn is_accounted_for(scene: Scene, hit: Incidence, entries: [Entry]) -> Bool {
+  are_of_right_kinds(scene.steps, hit.point, hit.curve) and any sketch: Sketch {
+    any rng: Rng {
+      general_form(scene, hit, sketch, rng) returns _
+        and is_obvious_or_listed(general_form(scene, hit, sketch, rng), entries)
+    }
+  }
+}
+
 fn draft_page(
   scene: Scene,
   hits: [Incidence],
@@ -79,12 +104,25 @@ fn draft_page(
 ) -> Page {
   proved require can_examine(scene, hits)
   claim are_proper(result.entries)
+  claim every hit in hits {
+    is_accounted_for(scene, hit, result.entries)
+      or is_accounted_for(scene, hit, shortlist.shelf.entries)
+  }
 
   var sketch = Sketch(scene.field), rng = random.stream(seed, number)
   var draft = Draft(number, hits_per_page, scene.start_size)
   for i, hit in hits {
+    invariant every done in hits[..i] {
+      is_accounted_for(scene, done, draft.page.entries)
+        or is_accounted_for(scene, done, shortlist.shelf.entries)
+    }
+
     prefetch_steps(scene, hits[i..])
+    spec last_sketch = sketch
+    spec last_rng = rng
     if is_promising(scene, hit, edit sketch, edit rng) { draft.offer(sketch.conjecture, shortlist) }
+    prove general_form(scene, hit, last_sketch, last_rng) returns _
+    prove identical(general_form(scene, hit, last_sketch, last_rng), sketch.conjecture)
   }
 
   draft.finish()
@@ -93,13 +131,15 @@ fn draft_page(
 fn promising(take scene: Scene, take hits: List<Incidence>, seed: u64) -> Shelf {
   proved require can_examine(scene, hits)
   claim are_proper(result.entries)
-
-  // A sketch draws everything but the starting figure for itself.
-  scene.shapes = copy scene.shapes[..scene.start_size]
+  claim every hit in hits { is_accounted_for(scene, hit, result.entries) }
 
   var shortlist = Shortlist()
   page_count = hits.size.ceil_div(hits_per_page)
   for round in 0..page_count.ceil_div(pages_per_round) {
+    invariant every done in 0..min(round * pages_per_round * hits_per_page, hits.size) {
+      is_accounted_for(scene, hits[done], shortlist.shelf.entries)
+    }
+
     first = round * pages_per_round
     pages = parallel.filled_by(min(page_count - first, pages_per_round), index => {
       draft_page(
@@ -111,7 +151,29 @@ fn promising(take scene: Scene, take hits: List<Incidence>, seed: u64) -> Shelf 
       )
     })
 
+    spec drafted = pages
+    spec before = shortlist.shelf.entries
     shortlist.add_pages(pages)
+    spec after = shortlist.shelf.entries
+    prove every hit in hits {
+      if is_accounted_for(scene, hit, before) { is_accounted_for(scene, hit, after) }
+    } by {
+      accounted_for_in_turn(scene, hit, before, after)
+    }
+
+    prove every done in first * hits_per_page
+        ..min((first + drafted.size) * hits_per_page, hits.size) {
+      is_accounted_for(scene, hits[done], after)
+    } by {
+      number = done / hits_per_page
+      page = drafted[number - first]
+      prove hits.chunk_up_to(number, hits_per_page)[done % hits_per_page] == hits[done]
+      prove is_accounted_for(scene, hits[done], page.entries)
+        or is_accounted_for(scene, hits[done], before)
+      if is_accounted_for(scene, hits[done], page.entries) {
+        accounted_for_in_turn(scene, hits[done], page.entries, after)
+      }
+    }
   }
 
   shortlist.finish()
@@ -189,6 +251,12 @@ fn survivors(take candidates: Shelf, trials: [Trial]) -> Shelf {
   candidates
 }
 
+// A sketch draws everything but the starting figure for itself, so this frees the other shapes.
+fn with_start_shapes(take scene: Scene) -> Scene {
+  scene.shapes = copy scene.shapes[..scene.start_size]
+  scene
+}
+
 pub fn discover(take scene: Scene, trials: [Trial], seed: u64) -> Discovery {
   proved require scene.is_well_formed()
   claim every found in result.findings.entries { found.conjecture.is_proper() }
@@ -199,16 +267,33 @@ pub fn discover(take scene: Scene, trials: [Trial], seed: u64) -> Discovery {
 
   claim are_simplest_first(result.findings.entries)
 
+  // Nothing is lost on the way. Each hit is examined unless it's immediate, each one that's
+  // promising goes to trial unless it's a repeat, and each candidate that passes is a finding.
+  claim every hit: Incidence {
+    result.hits.has(hit)
+      == (is_hit(scene, hit) and not is_immediate(scene, Modulus(scene.field), hit))
+  }
+
+  claim every hit in result.hits {
+    is_accounted_for(with_start_shapes(scene), hit, result.candidates)
+  }
+
+  claim every candidate in result.candidates {
+    if has_passed(candidate.conjecture, trials) { result.findings.entries.has(candidate) }
+  }
+
   Hits { count: hit_count, kept } = notable_hits(scene)
   prove every hit in kept { is_hit(scene, hit) }
-  candidates = promising(scene, kept, seed)
-  promising_count = candidates.entries.size
-  findings = survivors(candidates, trials)
+  hits: ProofOnly<List<Incidence>> = proof_only(kept)
+  shortlisted = promising(with_start_shapes(scene), kept, seed)
+  candidates: ProofOnly<List<Entry>> = proof_only(shortlisted.entries)
+  promising_count = shortlisted.entries.size
+  findings = survivors(shortlisted, trials)
   prove every found in findings.entries {
     every trial in trials { trial.confirms(found.conjecture) }
   } by {
     passing_confirms(found.conjecture, trials)
   }
 
-  Discovery { findings, hit_count, promising_count }
+  Discovery { findings, hit_count, promising_count, hits, candidates }
 }
