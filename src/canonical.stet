@@ -166,8 +166,6 @@ fn sort_inputs(steps: [Step], colors: [u64], edit swaps: [Swaps]) -> Bool {
 
   var has_tie = false
   for id, step in steps {
-    invariant every done in 0..id { is_swap_for(swaps[done], steps[done].construction) }
-
     [front, back] = layouts[Int(step.construction)].can_swap
     (a, b) = (colors[step.slots[0]], colors[step.slots[1]])
     has_tie |= front & (a == b)
@@ -298,7 +296,6 @@ pub fn says_the_same(
     }
 
     proof if is_usual {
-      prove other.is_before(partner) and step.is_before(id)
       settles(step, other, first_swaps[id], second_swaps[partner], partners, unknown)
       prove every done in id + 1..first.steps.size {
         is_settled(first.steps, second.steps, partners, done)
@@ -308,6 +305,5 @@ pub fn says_the_same(
     }
   }
 
-  prove if is_usual { are_partners(first, second, partners) }
   true
 }

@@ -35,15 +35,7 @@ pub spec fn Extractor.has_copied(self, from: [Step]) -> Bool {
 pub fn Extractor.clear(edit self) {
   claim @steps.is_empty() and @ids.is_empty() and @pending.is_empty()
 
-  for done, id in @ids {
-    invariant every hash in 0..hashes {
-      @places[hash] == Place {} or @places[hash] == (old @places)[hash]
-    }
-
-    invariant every i in 0..done { @places[@ids[i] % hashes].position_after == 0 }
-
-    @places[id % hashes] = Place {}
-  }
+  for id in @ids { @places[id % hashes] = Place {} }
 
   @pending.clear()
   @steps.clear()
@@ -71,11 +63,7 @@ pub inline fn Extractor.pick_both(edit self, from: [Step], point: Id, curve: Id)
 
   @clear()
   new_point = @pick(from, point)
-  spec for_point = @steps
   new_curve = @pick(from, curve)
-  prove every id in 0..for_point.size {
-    if is_an_input(for_point, id) { is_an_input(@steps, id) }
-  }
 
   proof inputs_are_needed(@steps, new_point, new_curve)
   proof if are_of_right_kinds(from, point, curve) { copies_keep_kinds(@steps, @ids, from) }
@@ -98,7 +86,6 @@ fn Extractor.pick(edit self, from: [Step], goal: Id) -> Id {
   var id = goal
   loop {
     invariant are_copies(@steps, @ids, from)
-    invariant (old @steps).is_prefix_of(@steps) and (old @ids).is_prefix_of(@ids)
     invariant is_trail(@pending + [id], goal, @ids, from)
     invariant every at in old @steps.size..@steps.size {
       is_an_input(@steps, at) or is_awaited(@ids[at], @pending + [id], from)

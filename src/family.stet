@@ -193,7 +193,6 @@ fn Family.turn_last_wheel(
   }
 
   choices = by_kind[Int(@wheels[last].kind)][..@wheels[last].pool.end]
-  prove can_try(m.field, construction, shapes, inputs, choices)
   stopped_at = with_formula(construction, formula => {
     try_choices(construction, formula, m, shapes, inputs, choices, first, limit, edit batch)
   })
@@ -220,7 +219,6 @@ inline fn invert_all(field: Field, m: Modulus, kind: Kind, edit batch: [Unscaled
 
   var product = m.one
   for at, edit item in batch {
-    invariant every i in 0..batch.size { is_same_shape(batch[i], (old batch)[i]) }
     invariant every i in 0..at {
       is_link(m, kind, batch[i], if i + 1 == at { product } else { batch[i + 1].before })
     }
@@ -296,13 +294,9 @@ pub fn Family.make_ahead(
   m = Modulus(field)
   var batch = List<Unscaled>()
   while @queue.size < wanted and not @is_finished {
-    invariant @is_sound(field, shapes)
-
     limit = (wanted - @queue.size).clamp(16, batch_size)
     batch.clear()
     while batch.size < limit and not @is_finished {
-      invariant @is_sound(field, shapes) and are_sound(batch, field, @construction, shapes)
-
       @turn_last_wheel(m, shapes, by_kind, limit, edit batch)
     }
 
@@ -310,8 +304,6 @@ pub fn Family.make_ahead(
     @enqueue(field, m, proof_only(shapes), edit batch)
     for made in @queue[kept..] { known.prefetch(made.hash) }
     for i in kept..@queue.size {
-      invariant @is_sound(field, shapes)
-
       made = copy @queue[i]
       @queue[kept] = made
       kept += Int(not known.has(made.hash, id => shapes[id] == made.shape))

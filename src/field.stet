@@ -22,8 +22,6 @@ pub spec fn Field.is_zero(self, number: Int) -> Bool { number % @prime == 0 }
 pub fn Field.of(number: Int) -> Field? {
   prime = try Prime.of(number)
   for divisor in 3..=prime.isqrt() by 2 {
-    invariant has_no_divisor(prime, divisor)
-
     if prime % divisor == 0 { return none }
     proof odd_has_no_even_divisor(prime, divisor + 1)
   }

@@ -114,9 +114,6 @@ fn Sketch.sort_by_kind(edit self) {
   edit curves = resized(edit @curves, steps.size, 0)
   var point_count = 0
   for id, step in steps {
-    invariant 0 <= point_count <= id
-    invariant are_sorted_by_kind(points[..point_count], curves[..id - point_count], steps)
-
     (points[point_count], curves[id - point_count]) = (u32(id), u32(id))
     point_count += Int(step.kind() is :point)
   }
@@ -275,11 +272,6 @@ fn Sketch.loosen(
   @redrawn.extend(@objects)
   var inputs: [Id; 3] = [0; 3]
   for position in 0..construction.inputs.size {
-    invariant (old @conjecture.steps).is_prefix_of(@conjecture.steps)
-    invariant every added in size..@conjecture.steps.size {
-      @conjecture.steps[added].construction is :any_point
-    }
-
     invariant every done in 0..position {
       is_input(inputs[done], construction, done, @conjecture.steps)
     }
@@ -398,8 +390,6 @@ fn Sketch.loosen_line(edit self, id: Id, edit rng: Rng) {
   g = found.gradient
   var next: Size = 0
   while next_zero(m, @objects, @points, edit next, p => g.x * p.z - g.z * p.x) is some(other) {
-    invariant @can_loosen(id, :line)
-
     is_touching = is_on(m, @objects[other].shape, @objects[id].shape)
     if is_touching and @loosen(id, :line, [other], edit rng) { return }
   }
@@ -422,8 +412,6 @@ fn Sketch.loosen_circle(edit self, id: Id, edit rng: Rng) {
   }
 
   for i in 0..@touching.size {
-    invariant @can_loosen(id, :circle) and every other in @touching { @points.has(other) }
-
     point = copy @touching[i]
     p = copy @objects[point].shape
     if m.divides(g.x * p.z - g.z * p.x) and @loosen(id, :circle, [point], edit rng) { return }
@@ -434,8 +422,6 @@ fn Sketch.loosen_circle(edit self, id: Id, edit rng: Rng) {
 
     line = cross(m, g, @objects[@touching[i]].shape)
     for j in i + 1..@touching.size {
-      invariant @can_loosen(id, :circle) and every other in @touching { @points.has(other) }
-
       pair = [@touching[i], @touching[j]]
       if m.divides(dot(line, @objects[pair[1]].shape)) and @loosen(id, :circle, pair, edit rng) {
         return

@@ -125,11 +125,6 @@ inline fn confirm(
   }
 
   for at, point in poles {
-    invariant every hit: Hit {
-      hits.count_of(hit)
-        == Int(is_hit_among(scene, hit, tile, curves) and not poles[at..].has(hit.point))
-    }
-
     prove poles.count_of(point) <= 1 and not poles[at + 1..].has(point) or curves.is_empty()
     if point >= tile.size { continue }
     for curve in 0..curves.size {
@@ -138,7 +133,6 @@ inline fn confirm(
         hits.count_of(hit) == Int(is_hit_among(scene, hit, tile, curves) and is_done)
       }
 
-      prove is_hit_among(scene, Hit { point, curve }, tile, curves)
       hits.push(Hit { point, curve })
     }
   }
@@ -240,12 +234,7 @@ fn group_by_pole(scene: Scene, curves: [Id]) -> List<(Point?, List<Id>)> {
   claim every group in result { are_through(scene, group.1, group.0) }
 
   var groups = List<(Point?, List<Id>)>(), positions = Map<Point?, Size>()
-  for at, id in curves {
-    invariant every each: Id {
-      groups.sum(group => group.1.count_of(each)) == curves[..at].count_of(each)
-    }
-
-    invariant every group in groups { are_through(scene, group.1, group.0) }
+  for id in curves {
     invariant every pole, position in positions {
       position < groups.size and groups[position].0 == pole
     }
@@ -367,13 +356,7 @@ fn gather_band(tallies: [Tally], band: Size, object_count: Size) -> List<Inciden
 
   var hits = List<Incidence>()
   hits.reserve_exact(tallies.sum(tally => tally.bands[band].size))
-  for at, tally in tallies {
-    invariant every hit: Incidence {
-      hits.count_of(hit) == tallies[..at].sum(each => each.times_in(band, hit))
-    }
-
-    hits.extend(tally.bands[band])
-  }
+  for tally in tallies { hits.extend(tally.bands[band]) }
 
   hits.sort_by_int(hit => Int(hit.curve) * object_count + hit.point)
   hits
@@ -411,8 +394,6 @@ fn list_points(scene: Scene) -> List<Id> {
 
   var ids = List<Id>()
   for at, shape in scene.shapes {
-    invariant every id: Id { ids.count_of(id) == Int(id < at and scene.is_point(id)) }
-
     if shape.kind() is :point { ids.push(u32(at)) }
   }
 
@@ -461,13 +442,8 @@ fn split(ids: [Id], tile_size: Size) -> List<List<Id>> {
 
   var tiles = List<List<Id>>(), at: Size = 0
   while at < ids.size {
-    invariant at <= ids.size and every id: Id {
-      tiles.sum(tile => tile.count_of(id)) == ids[..at].count_of(id)
-    }
-
     end = min(at + tile_size, ids.size)
     tiles.push(copy ids[at..end])
-    prove ids[..end] == ids[..at] + ids[at..end]
     at = end
   }
 

@@ -27,8 +27,6 @@ inline fn fill_index(edit index: Index, keys: [u32]) {
   claim every curve in 0..keys.size { lists(index, keys[curve], curve) }
 
   for curve, key in keys {
-    invariant every done in 0..curve { lists(index, keys[done], done) }
-
     set_bit(edit index, low_row(key) + curve / 32, curve % 32)
     set_bit(edit index, high_row(key) + curve / 32, curve % 32)
   }
@@ -100,11 +98,7 @@ inline fn words_found(index: Index, rows: Rows, run: Size) -> u16 {
 
     k = run * points_per_run + i
     (low, high) = (Int(rows.low[k]), Int(rows.high[k]))
-    spec before = found
     for word in 0..words_per_row { found[word] |= index[low + word] & index[high + word] }
-    prove every word in 0..words_per_row {
-      (found[word] == 0) == (before[word] == 0 and index[low + word] & index[high + word] == 0)
-    }
   }
 
   masks.bitmask_x16(word => found[word] != 0)
@@ -118,20 +112,14 @@ inline fn scan(index: Index, points: [Rows], edit runs: [Run]) -> Size {
 
   var run_count = 0
   for block in 0..points.size {
-    invariant 0 <= run_count <= runs.size
-      and are_the_runs(runs[..run_count], index, points, block * runs_per_block)
-
     for run in 0..runs_per_block {
       invariant 0 <= run_count <= runs.size
         and are_the_runs(runs[..run_count], index, points, block * runs_per_block + run)
 
       words = words_found(index, points[block], run)
-      spec before = runs[..run_count]
       found = Run { number: u16(block * runs_per_block + run), words }
       runs[run_count] = found
       run_count += Int(words != 0)
-      prove runs[..run_count] == if words == 0 { before } else { before + [found] }
-      proof one_more_run(before, index, points, found)
     }
   }
 
@@ -149,8 +137,6 @@ inline fn match_curve(keys: [u32], start: Size, key: u32, curve: Size, edit matc
 
   var equal: u64 = 0
   for i in 0..points_per_run {
-    invariant every k in 0..64 { has_bit(equal, k) == (k < i and keys[k] == key) }
-
     equal |= if keys[i] == key { u64(1) << i } else { 0 }
   }
 
@@ -241,7 +227,6 @@ inline fn match_run(
 
   keys = points[run.number / runs_per_block].chunk(run.number % runs_per_block, points_per_run)
   start = Int(run.number) * points_per_run
-  prove every i in start..start + points_per_run { item(points, i) == keys[i - start] }
   var words = u64(run.words)
   spec var from = 0
   while words != 0 {
@@ -285,8 +270,6 @@ inline fn match_group(
     if is_in_group(points, group, first, hit) {
       is_listed(listed, hit.point, (hit.curve - first) / 32)
     }
-  } by {
-    match_is_found(points, rows, index, hit.point, hit.curve - first)
   }
 
   for at, run in listed {
@@ -299,11 +282,6 @@ inline fn match_group(
     }
 
     match_run(points, run, group, first, index, edit matches)
-    prove every hit: Hit {
-      word = (hit.curve - first) / 32
-      Int(is_listed(listed[..at + 1], hit.point, word))
-        == Int(is_listed(listed[..at], hit.point, word)) + Int(is_in_run(run, hit.point, word))
-    }
   }
 
   clear_index(edit index, group)

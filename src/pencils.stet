@@ -418,9 +418,7 @@ pub fn sort_curves(scene: Scene) -> Sorted {
     loose.extend(each.left_out)
   }
 
-  spec before = pencils
   pencils.retain(each => not each.curves.is_empty())
-  prove every id: Id { times_in(pencils, id) == times_in(before, id) }
   pencils.sort_by(each => if each.second is :bearing(pole) { pole } else { 0 })
   Sorted { pencils, loose }
 }

@@ -41,7 +41,6 @@ pub fn blocks_of(count: Size, pair_at: fn(Int) -> Pair) -> List<Block> {
 
   var blocks = List<Block>.filled(count.ceil_div(block_size), [0; block_size])
   for i in 0..count {
-    invariant blocks.size == count.ceil_div(block_size)
     invariant every j in 0..blocks.size * block_size {
       item(blocks, j) == if j < i { pair_at(j) } else { 0 }
     }
@@ -178,7 +177,6 @@ fn inverted(field: Field, m: Modulus, numbers: Lanes) -> Lanes {
   var inverse = field.reduce(field.reduce(m.one * m.one) * plain_inverse)
   spec before = inverses
   for k, number in reverse numbers {
-    invariant are_inverses(m, inverse, if k == block_size { product } else { before[k] })
     invariant every left in 0..k { inverses[left] == before[left] }
     invariant every done in k..block_size { are_inverses(m, inverses[done], numbers[done]) }
 
@@ -237,19 +235,11 @@ inline fn wind(
       products[left] == (old products)[left] and has_pole[left] == (old has_pole)[left]
     }
 
-    invariant every done in 0..k {
-      y_of(saved[done]) == (old products)[done]
-        and is_saved(m, to_origin, block[done], saved[done], products[done])
-        and has_pole[done]
-          == if folded_norm(m, to_origin, block[done]) == 0 { 1 } else { (old has_pole)[done] }
-    }
-
     norm = folded_norm(m, to_origin, block[k])
     has_pole[k] = if norm == 0 { 1 } else { has_pole[k] }
     divisor = narrow(max(norm, 1))
     saved[k] = pair(divisor, products[k])
     products[k] = m.fold(narrow(products[k]) * divisor)
-    prove is_saved(m, to_origin, block[k], saved[k], products[k])
   }
 
   saved
@@ -269,19 +259,6 @@ inline fn unwind(
 
   var bearings: Block = [0; block_size]
   for k in 0..block_size {
-    invariant every left in k..block_size { inverses[left] == (old inverses)[left] }
-    invariant every done in 0..k {
-      is_unwound(
-        m,
-        to_origin,
-        block[done],
-        saved[done],
-        (old inverses)[done],
-        bearings[done],
-        inverses[done],
-      )
-    }
-
     scale = m.fold(narrow(inverses[k]) * y_of(saved[k]))
     inverses[k] = m.fold(narrow(inverses[k]) * x_of(saved[k]))
     bearings[k] = bearing(m, to_origin, block[k], scale)
@@ -331,9 +308,6 @@ simd fn read_bearings(
     }
 
     invariant every left in 0..i { out[left] == saved[left] }
-    invariant every done in i..points.size {
-      every k in 0..block_size { is_read(m, :bearing(pole), points[done][k], out[done][k]) }
-    }
 
     spec before = inverses
     out[i] = unwind(m, to_origin, block, copy out[i], edit inverses)

@@ -147,7 +147,6 @@ inline fn put_number(edit out: [u8], edit at: Size, number: Size) {
   var rest = number
   for position in reverse at..end {
     invariant position == end or end <= out.size
-    invariant every i in 0..min(at, out.size) { out[i] == (old out)[i] }
     invariant position == at or has_digits(rest, position - at)
     invariant (if position == at { [] } else { decimal(rest) })
         + spelled(out, position, end - position)

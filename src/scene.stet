@@ -157,14 +157,10 @@ fn Grower.make_ahead(edit self, edit families: [Family]) {
   wanted = min(@room(), objects_ahead) / families.size + 8
   if families.sum(family => min(family.step_count(), steps_worth_sharing)) < steps_worth_sharing {
     for edit family in families {
-      invariant @can_use(families)
-
       family.make_ahead(wanted, @scene.field, @scene.shapes, @by_kind, @known)
     }
   } else {
     families.parallel_each((_, edit family) => {
-      invariant @can_use(families)
-
       family.make_ahead(wanted, @scene.field, @scene.shapes, @by_kind, @known)
     })
   }
@@ -181,11 +177,7 @@ fn Grower.add_all(edit self, take families: List<Family>) {
 
     var has_ended = false
     for turn in 0..families.size {
-      invariant @can_use(families)
-
       loop {
-        invariant @can_use(families)
-
         if @room() == 0 { return }
         if families[turn].waiting() > 0 {
           made = families[turn].next(@known)

@@ -38,7 +38,6 @@ inline fn append_row(
   claim rows == old rows + [Row { tag, numbers }] and ends_with_rows(words, rows)
 
   add_row(edit words, tag, numbers)
-  proof one_more_row(old words, words, rows, Row { tag, numbers })
   rows = proof_only(rows + [Row { tag, numbers }])
 }
 
@@ -114,19 +113,15 @@ inline fn pack(
   }
 
   spec before_names = rows
-  spec origins = with_names(conjecture, named).origins
   for id, origin in conjecture.origins {
     invariant (old words).is_prefix_of(words)
       and ends_with_rows(words, rows)
       and words.size == start + rows.sum(row => width(row))
-    invariant before_names.is_prefix_of(rows)
     invariant rows.size
       == before_names.size + conjecture.origins[..id].count(each => is_named(each, named))
-    invariant are_names(rows, before_names.size, origins, id)
 
     if origin is some(in_scene) and in_scene < named {
       append_row(edit words, edit rows, 0, [u32(id), in_scene, 0])
-      prove rows[rows.size - 1].numbers[0] == id
     }
   }
 
@@ -142,9 +137,6 @@ pub fn Page.add(edit self, conjecture: Conjecture, swaps: [Swaps], hash: u32, na
 
   start = u32(@words.size)
   rows = pack(edit @words, conjecture, swaps, named)
-  prove every entry in @entries { is_in(@words, entry) } by {
-    more_words(old @words, @words, entry.start, entry.rows)
-  }
 
   @entries.push(Entry {
     page: @number,
@@ -169,7 +161,6 @@ fn Unpacked.fill(edit self, words: [u32], entry: Entry) {
   claim @conjecture == entry.conjecture and @swaps == entry.swaps
 
   var at: Size = entry.start
-  prove has_row(words, row_start(entry.start, entry.rows, 0), entry.rows[0])
   (_, point, curve, name_count) = next_row(words, edit at)
   (@conjecture.point, @conjecture.curve) = (point, curve)
   edit steps = resized(edit @conjecture.steps, entry.size, Step(:any_point, []))
@@ -191,7 +182,6 @@ fn Unpacked.fill(edit self, words: [u32], entry: Entry) {
   spec first_name = 1 + entry.size
   for name in 0..name_count {
     invariant at == row_start(entry.start, entry.rows, first_name + name)
-    invariant @conjecture.origins.size == entry.size
     invariant every id in 0..entry.size {
       @conjecture.origins[id] is none or @conjecture.origins[id] == entry.conjecture.origins[id]
     }
@@ -224,12 +214,7 @@ pub fn Shelf.new() -> Shelf { Shelf {} }
 pub fn Shelf.add_pages(edit self, take pages: List<Page>) {
   claim @entries == old @entries + pages.flat_map(page => page.entries)
 
-  for done, page in take pages {
-    invariant @entries == old @entries + (old pages)[..done].flat_map(each => each.entries)
-    invariant every entry in @entries {
-      entry.page < @pages.size and is_in(@pages[entry.page], entry)
-    }
-
+  for page in take pages {
     if page.number != @pages.size { panic("the pages are in order") }
     Page { words, entries, .. } = take page
     @pages.push(words)
@@ -260,12 +245,6 @@ pub fn Shelf.keep_last(edit self, stays: [Bool]) {
 
     invariant every at in first..kept {
       any j in 0..i { stays[j] and (old @entries)[first + j] == @entries[at] }
-    }
-
-    invariant every j in 0..i {
-      if stays[j] {
-        any at in first..kept { (old @entries)[first + j] == @entries[at] }
-      }
     }
 
     @entries[kept] = @entries[first + i]

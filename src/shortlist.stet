@@ -87,8 +87,6 @@ fn judge_firsts(shelf: Shelf, start: Size, table: IdTable, first: Size, edit ver
   entries = shelf.entries[start..]
   var comparer = Comparer {}, own = Unpacked {}
   for i, edit verdict in verdicts {
-    invariant every done in 0..i { verdicts[done] or repeats_earlier(entries, first + done) }
-
     entry = entries[first + i]
     verdict = not table.has(entry.hash, other => {
       if other >= first + i { return false }
@@ -111,10 +109,6 @@ fn find_firsts(shelf: Shelf, start: Size) -> List<Bool> {
 
   var is_first = List.filled(entries.size, false)
   is_first.parallel_chunks(256, (first, edit verdicts) => {
-    invariant every done in 0..min(first, entries.size) {
-      is_first[done] or repeats_earlier(entries, done)
-    }
-
     judge_firsts(shelf, start, table, first, edit verdicts)
   })
 
@@ -134,9 +128,6 @@ pub fn Shortlist.add_pages(edit self, take pages: List<Page>) {
   var first_unknown = @shelf.entries.size
   @shelf.add_pages(pages)
   spec added = @shelf.entries[first_unknown..]
-  prove every page in old pages {
-    every entry in page.entries { added.has(entry) }
-  }
 
   stays = find_firsts(@shelf, first_unknown)
   @shelf.keep_last(stays)

@@ -78,8 +78,6 @@ fn Block.of(field: Field, points: [Point]) -> Block {
 
   var block = Block {}
   for lane, p in points {
-    invariant lane <= lanes and every done in 0..lane { holds(field, block, done, points[done]) }
-
     block.x.set(lane, p.x)
     block.y.set(lane, p.y)
     block.y_fraction[lane] = fraction(field, p.y).upper
@@ -131,7 +129,6 @@ inline fn sieve(tile: [Block], edit suspects: List<Size>, estimate: fn(Block, In
 
   suspects.clear()
   for index, block in tile {
-    invariant are_increasing(suspects, index * lanes)
     invariant every done in 0..index {
       every lane in 0..lanes {
         estimate(tile[done], lane) >= slack or suspects.has(done * lanes + lane)
@@ -161,9 +158,9 @@ inline fn sieve(tile: [Block], edit suspects: List<Size>, estimate: fn(Block, In
       mask = masks.clear_first_set_bit(mask)
     }
 
-    prove every position in earlier { suspects.has(position) }
     prove every lane in 0..lanes { estimates[lane] == estimate(tile[index], lane) }
-    prove every lane in 0..lanes { not has_bit(mask, lane) }
+
+    // A point is only let go if its estimate is too far from zero.
     prove every lane in 0..lanes {
       estimate(tile[index], lane) >= slack or suspects.has(index * lanes + lane)
     }
@@ -260,14 +257,6 @@ fn search_batch(
   var hits = List<Hit>(), suspects = List<Size>()
   for number in 0..blocks.size.ceil_div(blocks_per_tile) {
     spec start = number * points_per_tile
-
-    invariant every hit: Hit {
-      hits.count_of(hit) == Int(
-        hit.curve / curves_per_batch == batch
-          and hit.point < start
-          and is_hit(field, points, curves, hit)
-      )
-    }
 
     tile = blocks.chunk_up_to(number, blocks_per_tile)
     for i, each in equations {

@@ -115,10 +115,6 @@ pub fn Trial.passes(self, conjecture: Conjecture) -> Bool {
   claim if conjecture.is_well_formed() { result == @confirms(conjecture) }
 
   shapes = @figure(conjecture.steps) else return false
-  prove if conjecture.is_well_formed() {
-    is_drawn(@field, conjecture.steps[conjecture.point], shapes, conjecture.point)
-      and is_drawn(@field, conjecture.steps[conjecture.curve], shapes, conjecture.curve)
-  }
 
   is_on(Modulus(@field), shapes[conjecture.point], shapes[conjecture.curve])
 }

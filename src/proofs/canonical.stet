@@ -35,12 +35,10 @@ proof fn stays_settled(first: [Step], second: [Step], before: [Id], after: [Id],
 proof fn layout_is_true(construction: Construction) {
   spec count = construction.inputs.size
   spec layout = layouts[Int(construction)]
-  claim count <= 3 and layout.can_swap[0] == (count >= 2 and construction.can_swap(0, 1)) by {
-    cases construction
-  }
+  claim count <= 3 and layout.can_swap[0] == (count >= 2 and construction.can_swap(0, 1))
 
-  claim layout.can_swap[1] == (count == 3 and construction.can_swap(1, 2)) by { cases construction }
-  claim count < 3 or layout.can_swap[1] or not layout.can_swap[0] by { cases construction }
+  claim layout.can_swap[1] == (count == 3 and construction.can_swap(1, 2))
+  claim count < 3 or layout.can_swap[1] or not layout.can_swap[0]
 }
 
 proof fn settles(
@@ -60,16 +58,9 @@ proof fn settles(
     partners.get(step.slots[orders[swaps][position]]) == other.slots[orders[other_swaps][position]]
   }
 
-  claim has_known_inputs(step, partners) and is_made_alike(step, other, partners) by {
-    cases swaps, other_swaps
-  }
+  claim has_known_inputs(step, partners) and is_made_alike(step, other, partners)
 
   layout_is_true(step.construction)
-  prove every position in 0..3 {
-    position >= step.construction.inputs.size
-      or partners.get(step.slots[orders[swaps][position]])
-        == other.slots[orders[other_swaps][position]]
-  }
 }
 
 // A conjecture is a repeat of itself, whatever its names.
@@ -93,14 +84,6 @@ proof fn ids_fit(conjecture: Conjecture) {
   conjecture.last_step_is_a_goal()
 }
 
-proof fn alike_in_turn(a: Step, b: Step, c: Step, first: [Id], second: [Id], both: [Id]) {
-  require is_made_alike(a, b, first), is_made_alike(b, c, second), both.size == first.size
-  require every id in 0..first.size { first[id] < second.size and both[id] == second[first[id]] }
-  claim is_made_alike(a, c, both)
-
-  layout_is_true(a.construction)
-}
-
 proof fn partners_in_turn(
   a: Conjecture,
   b: Conjecture,
@@ -114,11 +97,7 @@ proof fn partners_in_turn(
   both = first.map(id => second.get(id) else 0)
   prove every id in 0..both.size {
     both[id] < c.steps.size and is_made_alike(a.steps[id], c.steps[both[id]], both)
-  } by {
-    alike_in_turn(a.steps[id], b.steps[first[id]], c.steps[both[id]], first, second, both)
   }
-
-  prove are_partners(a, c, both)
 }
 
 pub proof fn repeats_in_turn(a: Conjecture, b: Conjecture, c: Conjecture) {

@@ -48,9 +48,7 @@ proof fn input_is_needed(steps: [Step], id: Int, user: Int, goal: Int) {
   claim is_used_to_define(steps, id, goal)
   decreases max(goal, 0)
 
-  if user == goal {
-    prove any input in steps[user].inputs() { input == id }
-  } else {
+  if user != goal {
     prove every input in steps[goal].inputs() {
       if input < goal and is_needed(steps, user, input) { is_used_to_define(steps, id, input) }
     } by {
@@ -67,6 +65,8 @@ proof fn one_input_is_needed(steps: [Step], point: Id, curve: Id, id: Int) {
 
   if id != point and id != curve and steps.find_where(step => step.takes(id)) is some(user) {
     one_input_is_needed(steps, point, curve, user)
+
+    // Whichever goal needs the user needs its input too.
     if is_needed(steps, user, point) {
       input_is_needed(steps, id, user, point)
     } else {
@@ -104,9 +104,7 @@ proof fn no_input_defines_nothing(steps: [Step], unused: Id, id: Int) {
 
 proof fn copies_keep_kinds(steps: [Step], ids: [Id], from: [Step]) {
   require are_copies(steps, ids, from), every id in 0..from.size { from[id].has_inputs_in(from) }
-  claim every at in 0..steps.size { steps[at].has_inputs_in(steps) } by {
-    prove from[ids[at]].has_inputs_in(from) and is_copy(steps[at], ids, from[ids[at]])
-  }
+  claim every at in 0..steps.size { steps[at].has_inputs_in(steps) }
 }
 
 proof fn users_come_later(steps: [Step], used: Int, id: Int) {
@@ -126,7 +124,6 @@ pub proof fn Conjecture.last_step_is_a_goal(self) {
   claim @steps.size == max(@point, @curve) + 1
 
   last = @steps.size - 1
-  prove is_needed(@steps, last, @point) or is_needed(@steps, last, @curve)
   if is_used_to_define(@steps, last, @point) { users_come_later(@steps, last, @point) }
   if is_used_to_define(@steps, last, @curve) { users_come_later(@steps, last, @curve) }
 }

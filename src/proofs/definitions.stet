@@ -30,9 +30,7 @@ pub proof fn has_size(field: Field, circle: Coordinates, p: Coordinates, other: 
   claim is_a(field, :circle, circle)
 
   center_is_off(field, circle, p)
-  if is_incident(field, other, circle) { center_is_off(field, circle, other) }
   if is_center(field, p, circle) and is_center(field, other, circle) {
-    field.product(2, circle.w)
     field.scaling(0, 2 * circle.w, between(p, other).x)
     field.scaling(0, 2 * circle.w, between(p, other).y)
   }
@@ -103,13 +101,6 @@ pub proof fn shifts_onto(
     == stretch * stretch * equation_at(curve, p)
       - shift * stretch * p.z * (curve.x * axis.x + curve.y * axis.y - 2 * curve.w * axis.z)
       + shift * curve.w * excess
-  field.combination(
-    stretch * stretch,
-    equation_at(curve, p),
-    -shift * stretch * p.z,
-    curve.x * axis.x + curve.y * axis.y - 2 * curve.w * axis.z,
-  )
-  field.combination(1, value - shift * curve.w * excess, shift * curve.w, excess)
   same_equation(field, curve, moved, x, y, z)
 }
 
@@ -117,7 +108,6 @@ pub proof fn one_right_angle(field: Field, u: Vector, v: Vector, normal: Vector)
   require are_perpendicular(field, u, normal), not is_null(field, u), not is_null(field, normal)
   claim are_parallel(field, u, v) == are_perpendicular(field, v, normal)
 
-  if are_perpendicular(field, v, normal) { two_right_angles(field, u, v, normal) }
   if are_parallel(field, u, v) {
     two_right_angles(field, Vector { x: -v.y, y: v.x }, normal, u)
   }
@@ -143,7 +133,7 @@ pub proof fn spare_inputs_are_ignored(
 ) {
   require is_result(field, construction, a, b, c, made)
   require construction.inputs.size < 2 or other_b == b, construction.inputs.size < 3 or other_c == c
-  claim is_result(field, construction, a, other_b, other_c, made) by { cases construction }
+  claim is_result(field, construction, a, other_b, other_c, made)
 }
 
 pub spec fn is_multiple(field: Field, scaled: Coordinates, factor: Int, a: Coordinates) -> Bool {
@@ -183,9 +173,6 @@ proof fn multiple_meets(
   claim if is_incident(field, other, a) { is_incident(field, other, scaled) }
   claim coincide(field, other, a) == coincide(field, other, scaled)
 
-  prove field.is_zero(equation_at(other, scaled) - factor * factor * equation_at(other, a))
-  prove field.is_zero(equation_at(scaled, other) - factor * equation_at(a, other))
-
   field.scaling(between(other, scaled).x, factor, between(other, a).x)
   field.scaling(between(other, scaled).y, factor, between(other, a).y)
 }
@@ -202,7 +189,7 @@ proof fn multiple_fits(
 ) {
   require not construction.makes_choice(), construction is not :incenter
   require is_multiple(field, scaled, factor, made), fits(field, construction, a, b, c, made)
-  claim fits(field, construction, a, b, c, scaled) by { cases construction }
+  claim fits(field, construction, a, b, c, scaled)
 
   multiple_meets(field, scaled, factor, made, a)
   multiple_meets(field, scaled, factor, made, b)

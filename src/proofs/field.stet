@@ -9,8 +9,6 @@ spec fn has_no_divisor(number: Int, below: Int) -> Bool {
 proof fn odd_has_no_even_divisor(number: Int, divisor: Int) {
   require number % 2 == 1, divisor > 0, divisor % 2 == 0
   claim number % divisor != 0
-
-  prove number == 2 * (divisor / 2 * (number / divisor)) + number % divisor
 }
 
 proof fn small_divisors_are_enough(number: Int, root: Int) {
@@ -19,7 +17,6 @@ proof fn small_divisors_are_enough(number: Int, root: Int) {
 
   prove every divisor in 2..number { number % divisor != 0 } by {
     other = number / divisor
-    prove divisor > root and number == divisor * other and 2 <= other <= root
     prove number % other == 0
   }
 }
@@ -37,7 +34,7 @@ proof fn Field.cancel(self, a: Int, b: Int) {
   decreases a
 
   if a > 1 {
-    prove @prime % a != 0
+    // As in Euclid's algorithm, the remainder is a smaller factor that gives zero too.
     prove (@prime % a) * b == @prime * b - (@prime / a) * (a * b)
     @cancel(@prime % a, b)
   }
@@ -54,10 +51,9 @@ proof fn minus_one_is_no_square(modulus: Int, x: Int) {
     even = if reduced % 2 == 0 { reduced } else { modulus - reduced }
     prove 0 <= even < modulus and (even * even + 1) % modulus == 0
     smaller = (even * even + 1) / modulus
-    prove smaller * modulus == 4 * ((even / 2) * (even / 2)) + 1
-    prove 0 < smaller < modulus
-    prove 3 * smaller + 4 * (smaller * (modulus / 4)) == 4 * ((even / 2) * (even / 2)) + 1
-    prove smaller % 4 == 3
+
+    // It would be a square modulo a smaller number of the form 4k + 3 too, and so on for ever.
+    prove 0 < smaller < modulus and smaller % 4 == 3
     minus_one_is_no_square(smaller, even)
   }
 }
@@ -87,7 +83,6 @@ pub proof fn Field.squares(self, x: Int, y: Int) {
 pub proof fn Field.product_of_three(self, a: Int, b: Int, c: Int) {
   claim @is_zero(a * b * c) == (@is_zero(a) or @is_zero(b) or @is_zero(c))
 
-  @product(a, b)
   @product(a * b, c)
 }
 

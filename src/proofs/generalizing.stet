@@ -44,6 +44,4 @@ proof fn loosening_keeps_kinds(conjecture: Conjecture, longer: [Step], changed: 
     changed == longer.with_item_at(id, changed[id])
   require changed[id].kind() == longer[id].kind(), changed[id].has_inputs_in(longer)
   claim are_of_right_kinds(changed, conjecture.point, conjecture.curve)
-
-  prove every at in 0..changed.size { changed[at].kind() == longer[at].kind() }
 }

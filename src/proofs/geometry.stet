@@ -135,8 +135,6 @@ proof fn weights_bisect(
   claim bisects_angle(field, made.at(), p.at(), q.at(), r.at())
 
   (u, v, to) = (between(p.at(), q.at()), between(p.at(), r.at()), between(p.at(), made.at()))
-  prove field.is_zero(to.x - scale * (b * u.x + c * v.x))
-  prove field.is_zero(to.y - scale * (b * u.y + c * v.y))
   sides_balance(field, u, v, to, b, c, scale)
 }
 
@@ -212,8 +210,6 @@ proof fn is_equidistant(field: Field, p: Point, q: Point, bisector: Line, middle
     definitions.parallels(field, across(bisector.at()), between(p.at(), q.at()), turned)
     prove are_parallel(field, across(bisector.at()), turned)
     along = between(p.at(), q.at())
-    prove along.x * turned.y - along.y * turned.x
-      == distance_squared(middle, q) - distance_squared(middle, p)
     field.scaling(
       distance_squared(middle, p) - distance_squared(middle, q),
       -1,

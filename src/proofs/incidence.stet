@@ -37,9 +37,6 @@ spec fn times_among(hits: [Hit], points: [Id], curves: [Id], hit: Incidence) -> 
 proof fn has_one_position(ids: [Id], at: Int) {
   require are_distinct(ids), 0 <= at < ids.size
   claim every other in 0..ids.size { other == at or ids[other] != ids[at] }
-
-  prove ids == ids[..at] + [ids[at]] + ids[at + 1..]
-  prove not ids[..at].has(ids[at]) and not ids[at + 1..].has(ids[at])
 }
 
 proof fn named_by_one(hits: [Hit], points: [Id], curves: [Id], hit: Incidence, only: Hit) {
@@ -136,11 +133,6 @@ proof fn hit_has_key(
   }
 
   pair_agrees(scene, pencil, points, hit.point, hit.curve)
-  prove is_hit_among(scene, hit, tile, pencil.curves) == is_incident(
-    scene.field,
-    point_at(point),
-    scene.shapes[pencil.curves[hit.curve]].coordinates(),
-  )
   if not is_pole and is_hit_among(scene, hit, tile, pencil.curves) {
     readings.keys_agree(
       m,
@@ -182,8 +174,6 @@ proof fn hits_are_matches(
 
   prove every hit: Hit { is_covered(scene, tile, pencil.curves, poles, matches, hit) } by {
     hit_has_key(scene, pencil, tile, points, keys, hit)
-    prove poles.has(hit.point)
-      == (first.poles.count_of(hit.point) + second.poles.count_of(hit.point) > 0)
   }
 }
 
@@ -212,14 +202,6 @@ spec fn are_points_for(scene: Scene, ids: [Id], points: [Point]) -> Bool {
   }
 }
 
-proof fn one_more_band(tallies: [Tally], band: Int, hit: Incidence) {
-  require 0 <= band < band_count
-  claim times_below(tallies, band + 1, hit)
-    == times_below(tallies, band, hit) + tallies.sum(tally => tally.times_in(band, hit))
-
-  if tallies.size > 0 { one_more_band(tallies[..tallies.size - 1], band, hit) }
-}
-
 spec fn times_below(tallies: [Tally], band: Int, hit: Incidence) -> Int {
   require 0 <= band <= band_count
 
@@ -234,10 +216,7 @@ proof fn bands_add_up(tallies: [Tally], bands: [List<Incidence>], hit: Incidence
 
   claim bands.sum(band => band.count_of(hit)) == times_below(tallies, bands.size, hit)
 
-  if bands.size > 0 {
-    bands_add_up(tallies, bands[..bands.size - 1], hit)
-    one_more_band(tallies, bands.size - 1, hit)
-  }
+  if bands.size > 0 { bands_add_up(tallies, bands[..bands.size - 1], hit) }
 }
 
 proof fn tile_has_points(scene: Scene, tiles: [List<Id>], tile: List<Id>) {
@@ -247,8 +226,6 @@ proof fn tile_has_points(scene: Scene, tiles: [List<Id>], tile: List<Id>) {
     }
 
   claim are_points(scene, tile)
-
-  prove every id: Id { tile.count_of(id) <= tiles.sum(each => each.count_of(id)) }
 }
 
 proof fn tiles_add_up(tallies: [Tally], tiles: [List<Id>], hit: Incidence, is_counted: Bool) {

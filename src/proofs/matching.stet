@@ -46,31 +46,6 @@ spec fn are_the_runs(runs: [Run], index: Index, points: [Rows], count: Int) -> B
     }
 }
 
-proof fn one_more_run(runs: [Run], index: Index, points: [Rows], run: Run) {
-  require are_the_runs(runs, index, points, run.number)
-  require every point in run.number * points_per_run..(run.number + 1) * points_per_run {
-    every word in 0..words_per_row {
-      not is_found(index, points, point, word) or has_bit(run.words, word)
-    }
-  }
-
-  spec more = if run.words == 0 { runs } else { runs + [run] }
-  claim are_the_runs(more, index, points, run.number + 1)
-
-  prove every each in runs { more.has(each) }
-  prove run.words == 0 or more[runs.size] == run
-}
-
-proof fn match_is_found(points: [Keys], rows: [Rows], index: Index, point: Int, curve: Int) {
-  require are_rows_of(rows, points),
-    0 <= point < points.size * block_size,
-    lists(index, item(points, point), curve)
-  claim is_found(index, rows, point, curve / 32)
-
-  key = item(points, point)
-  prove has_bit(index[low_row(key) + curve / 32] & index[high_row(key) + curve / 32], curve % 32)
-}
-
 // `keys` are those of the points from `start` on.
 spec fn has_key(keys: [u32], start: Int, point: Int, key: u32) -> Bool {
   start <= point < start + keys.size and keys[point - start] == key

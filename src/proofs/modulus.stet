@@ -25,6 +25,8 @@ proof fn newton(prime: u64, inverse: u64, round: Int) {
   claim (prime * next - 1) % right_modulo(round + 1) == 0
 
   error = prime * inverse - 1
+
+  // Newton's step squares the error.
   prove (prime * next - 1 + error * error) % (1 << 64) == 0
   square_has_twice_the_zeros(error, prime * next - 1, round)
 }
@@ -33,7 +35,7 @@ proof fn square_has_twice_the_zeros(error: Int, next_error: Int, round: Int) {
   require 0 <= round < 5,
     error % right_modulo(round) == 0,
     (next_error + error * error) % (1 << 64) == 0
-  claim next_error % right_modulo(round + 1) == 0 by { cases round }
+  claim next_error % right_modulo(round + 1) == 0
 }
 
 proof fn Modulus.folds(self, sum: Int, multiple: u64) {
@@ -44,10 +46,8 @@ proof fn Modulus.folds(self, sum: Int, multiple: u64) {
   claim folded < @prime and @field.is_zero(folded - @scale() * sum)
 
   low = multiple % (1 << 32)
-  prove ((multiple - (1 << 33)) * @prime - sum) % (1 << 64) == 0
   high = ((multiple - (1 << 33)) * @prime - sum) / (1 << 64)
   excess = sum + ((1 << 33) - low) * @prime
-  prove 0 <= excess < 1 << 64
   prove multiple / (1 << 32) * @prime * (1 << 32) == high * (1 << 64) + excess
   prove folded == high
   prove @field.is_zero(high * @one - sum)
@@ -61,7 +61,6 @@ proof fn Modulus.finds_quotient(self, sum: Int, shifted: u64) {
   quotient = shifted - (1 << 32)
   if shifted < 1 << 33 {
     prove (quotient * @prime - sum) % (1 << 64) == 0
-    prove -(1 << 62) <= quotient * @prime <= 1 << 62
     prove quotient * @prime == sum
   } else if @field.is_zero(sum) {
     exact = sum / @prime
@@ -89,8 +88,4 @@ pub proof fn Modulus.unwinds(
 pub proof fn Modulus.unfolds(self, number: Int, folded: Residue, one_squared: Residue) {
   require @field.is_zero(folded - @scale() * number), @field.is_zero(one_squared - @one * @one)
   claim @field.is_zero(@fold(folded * one_squared) - number)
-
-  unit = @scale() * @one
-  prove @field.is_zero(@scale() * folded * one_squared - unit * unit * number)
-  @field.combination((unit + 1) * number, unit - 1, 0, 0)
 }

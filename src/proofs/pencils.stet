@@ -44,11 +44,6 @@ proof fn parallels_share_cosine(field: Field, key: Int, factor: Int, u: Vector, 
   )
 }
 
-proof fn line_key(m: Modulus, pole: Pair, point: Pair, key: Int) {
-  claim is_key(m, :constant(pair(1, 0)), :bearing(pole), point, key)
-    == (0 <= key < m.prime and is_cosine(m.field, key, m.scale() * m.one, from_pole(pole, point)))
-}
-
 proof fn line_agrees(
   m: Modulus,
   pole: Pair,
@@ -66,8 +61,6 @@ proof fn line_agrees(
   claim agrees_at(m, :constant(pair(1, 0)), :bearing(pole), line, key, point)
 
   if is_incident(m.field, point_at(point), line) {
-    line_key(m, pole, sample, key)
-    line_key(m, pole, point, key)
     readings.only_pole_has_no_distance(m.field, pole, sample)
     definitions.two_right_angles(
       m.field,
@@ -96,7 +89,6 @@ proof fn typical_of_line(m: Modulus, pole: Pair, line: Coordinates, sample: Pair
   spec first = Reading.constant(pair(1, 0))
   claim is_typical(m, first, :bearing(pole), line, sample)
 
-  prove sample != pole and is_incident(m.field, point_at(sample), line)
   prove every key: u32 {
     if is_key(m, first, :bearing(pole), sample, key) {
       is_curve_key(m, first, :bearing(pole), line, key)
@@ -120,16 +112,6 @@ proof fn circle_key(m: Modulus, p: Pair, q: Pair, point: Pair, key: Int) {
     == Reading.bearing(p).denominator(point) * Reading.bearing(q).denominator(point)
   claim is_key(m, :bearing(p), :bearing(q), point, key)
     == (0 <= key < m.prime and is_cosine(m.field, key, m.scale() * m.one * m.one, seen))
-
-  angles_subtract(from_pole(p, point), from_pole(q, point), seen, m.one)
-}
-
-proof fn angles_subtract(u: Vector, v: Vector, seen: Vector, one: Int) {
-  require seen == Vector { x: u.x * v.x + u.y * v.y, y: u.x * v.y - u.y * v.x }
-  claim seen.x * seen.x + seen.y * seen.y == (u.x * u.x + u.y * u.y) * (v.x * v.x + v.y * v.y)
-  claim one * one * (seen.x * seen.x - seen.y * seen.y)
-    == one * (u.x * u.x - u.y * u.y) * (one * (v.x * v.x - v.y * v.y))
-      + one * 2 * u.x * u.y * (one * 2 * v.x * v.y)
 }
 
 // Angles in the same arc are equal.
@@ -163,12 +145,6 @@ proof fn views_are_parallel(
   require field.is_zero(from_v.x + normal.x * v.x + normal.y * v.y),
     from_v.y == chord.x * v.y - chord.y * v.x
   claim definitions.are_parallel(field, from_u, from_v)
-
-  prove field.is_zero(
-    from_u.x * from_v.y
-      - from_u.y * from_v.x
-      + (normal.x * chord.x + normal.y * chord.y) * (u.x * v.y - u.y * v.x)
-  )
 }
 
 spec fn are_three_on(field: Field, p: Pair, q: Pair, sample: Pair, circle: Coordinates) -> Bool {
@@ -199,9 +175,7 @@ proof fn circle_agrees(
 
   if is_incident(m.field, point_at(point), circle) {
     circle_key(m, p, q, sample, key)
-    circle_key(m, p, q, point, key)
     readings.only_pole_has_no_distance(m.field, p, sample)
-    readings.only_pole_has_no_distance(m.field, q, sample)
     m.field.product(Reading.bearing(p).denominator(sample), Reading.bearing(q).denominator(sample))
     inscribed_angles(m.field, p, q, circle, sample, point)
     parallels_share_cosine(
@@ -278,8 +252,6 @@ spec fn has_bond(scene: Scene, id: Id, shared: Bond) -> Bool {
 proof fn bond_is_true(scene: Scene, id: Id, shared: Bond) {
   require scene.is_well_formed(), scene.is_curve(id), bond(scene, id) == shared
   claim has_bond(scene, id, shared)
-
-  prove scene.steps[id].has_inputs_in(scene.steps)
 }
 
 spec fn group(groups: Groups, key: Bond?) -> [Id] {

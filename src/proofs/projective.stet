@@ -83,13 +83,6 @@ proof fn shifts_across(
   claim are_parallel(field, across(line), between(p, moved))
   claim if times == 1 { field.is_zero(linear_part(line, moved)) }
   claim if times == 2 { is_mirror(field, line, p, moved) }
-
-  prove field.is_zero(
-    linear_part(line, moved)
-      - stretch * linear_part(line, p)
-      + shift * (line.x * line.x + line.y * line.y)
-  )
-  prove field.is_zero(linear_part(line, moved) - (1 - times) * stretch * linear_part(line, p))
 }
 
 proof fn shifts_apart(
@@ -107,7 +100,6 @@ proof fn shifts_apart(
   claim coincide(field, p, moved) == field.is_zero(shift)
 
   prove field.is_zero(between(p, moved).x + shift * p.z * line.x)
-  prove field.is_zero(between(p, moved).y + shift * p.z * line.y)
 
   field.product(shift, p.z)
   if not field.is_zero(shift) {
@@ -152,8 +144,6 @@ proof fn erects(m: Modulus, p: Coordinates, line: Coordinates) {
 proof fn centers(m: Modulus, circle: Coordinates) {
   require is_a(m.field, :circle, circle)
   claim is_a(m.field, :point, center(m, circle))
-
-  m.field.product(2, circle.w)
 }
 
 // A curve is its own reflection in an axis that crosses it at right angles.
@@ -247,7 +237,6 @@ proof fn foot_is_right(m: Modulus, a: Coordinates, b: Coordinates, c: Coordinate
 
   approaches(m, a, b, 1)
   definitions.on_line(m.field, a, b)
-  definitions.on_line(m.field, approach(m, a, b, 1), b)
 }
 
 proof fn intersect_is_right(m: Modulus, a: Coordinates, b: Coordinates, c: Coordinates) {
@@ -337,8 +326,6 @@ proof fn halfway(m: Modulus, p: Coordinates, q: Coordinates, line: Coordinates) 
 
   spec sides = linear_part(line, p) * q.z + linear_part(line, q) * p.z
   claim m.field.is_zero(sides)
-
-  m.field.scaling(linear_part(line, average(m, p, 1, q, 1)), m.scale(), sides)
 }
 
 proof fn perpendicular_bisector_is_right(
@@ -403,7 +390,6 @@ proof fn folds_power(m: Modulus, curve: Coordinates, p: Coordinates) {
   claim m.field.is_zero(folded - m.scale() * m.scale() * equation_at(curve, p))
   claim m.field.is_zero(folded) == is_incident(m.field, p, curve)
 
-  m.field.product(m.scale(), m.scale())
   m.field.scaling(folded, m.scale() * m.scale(), equation_at(curve, p))
 }
 
@@ -460,7 +446,6 @@ proof fn circle_is_right(m: Modulus, a: Coordinates, b: Coordinates, c: Coordina
   prove through == blend(m, on_line, smallest, on_smallest, line)
   joins(m, a, b)
   diameters(m, a, b)
-  definitions.on_line(m.field, a, line)
   definitions.on_line(m.field, b, line)
   definitions.on_line(m.field, c, line)
   blends(m, on_line, smallest, on_smallest, line, a)

@@ -97,10 +97,6 @@ proof fn divides_by_norm(
 
   spec quotient = m.fold(m.fold(number) * scale)
   claim quotient < m.prime and m.field.is_zero(quotient * distance - m.one * exact)
-
-  prove m.field.is_zero(m.scale() * scale * distance - m.one * m.one)
-  prove m.field.is_zero(quotient * distance - m.fold(number) * m.one * m.one)
-  prove m.field.is_zero(m.fold(number) * m.one - exact)
 }
 
 proof fn bearing_is_read(
@@ -117,8 +113,6 @@ proof fn bearing_is_read(
   (dx, dy) = (x_of(point) + to_origin.0, y_of(point) + to_origin.1)
   Vector { x, y } = from_pole(pole, point)
   norm = folded_norm(m, to_origin, point)
-  folds_norm(m, pole, to_origin, point)
-  prove dy * dy <= m.prime << 32
   divides_by_norm(m, dx * dx - dy * dy, x * x - y * y, scale, norm, x * x + y * y)
   divides_by_norm(m, 2 * (dx * dy), 2 * x * y, scale, norm, x * x + y * y)
 }
@@ -155,26 +149,6 @@ pub spec fn are_keys_from(m: Modulus, first: [Block], second: [Block], keys: [Ke
 proof fn key_is_product(m: Modulus, a: Pair, b: Pair) {
   require is_pair(m.field, a), is_pair(m.field, b)
   claim key_of(m, a, b) == m.fold(x_of(a) * x_of(b) + y_of(a) * y_of(b))
-
-  prove a & 0xffff_ffff == x_of(a) and a >> 32 == y_of(a)
-  prove b & 0xffff_ffff == x_of(b) and b >> 32 == y_of(b)
-}
-
-proof fn fractions_multiply(
-  field: Field,
-  key: Int,
-  scale: Int,
-  a: Vector,
-  b: Vector,
-  u: Vector,
-  v: Vector,
-  under_u: Int,
-  under_v: Int,
-) {
-  require field.is_zero(key - scale * (a.x * b.x + a.y * b.y))
-  require field.is_zero(u.x - a.x * under_u), field.is_zero(u.y - a.y * under_u)
-  require field.is_zero(v.x - b.x * under_v), field.is_zero(v.y - b.y * under_v)
-  claim field.is_zero(key * (under_u * under_v) - scale * (u.x * v.x + u.y * v.y))
 }
 
 proof fn key_is_right(m: Modulus, first: Reading, second: Reading, point: Pair, a: Pair, b: Pair) {
@@ -185,17 +159,6 @@ proof fn key_is_right(m: Modulus, first: Reading, second: Reading, point: Pair, 
   claim is_key(m, first, second, point, key_of(m, a, b))
 
   key_is_product(m, a, b)
-  fractions_multiply(
-    m.field,
-    key_of(m, a, b),
-    m.scale(),
-    Vector { x: x_of(a), y: y_of(a) },
-    Vector { x: x_of(b), y: y_of(b) },
-    first.numerator(m, point),
-    second.numerator(m, point),
-    first.denominator(point),
-    second.denominator(point),
-  )
 }
 
 pub spec fn are_keys(

@@ -66,17 +66,3 @@ spec fn are_rows_of(rows: [Row], conjecture: Conjecture, swaps: [Swaps]) -> Bool
     and (every id in 0..size { is_row_of(rows[1 + id], conjecture.steps[id], swaps[id]) })
     and are_names(rows, 1 + size, conjecture.origins, size)
 }
-
-proof fn more_words(words: [u32], longer: [u32], start: Int, rows: [Row]) {
-  require words.is_prefix_of(longer), has_rows(words, start, rows)
-  claim has_rows(longer, start, rows)
-}
-
-proof fn one_more_row(words: [u32], longer: [u32], rows: [Row], row: Row) {
-  require words.is_prefix_of(longer), longer.size == words.size + width(row)
-  require ends_with_rows(words, rows), has_row(longer, words.size, row)
-  claim ends_with_rows(longer, rows + [row])
-
-  more_words(words, longer, words.size - rows.sum(each => width(each)), rows)
-  prove every index in 0..=rows.size { (rows + [row])[..index] == rows[..index] }
-}

@@ -49,9 +49,7 @@ proof fn fraction_is_close(field: Field, number: Int) {
   claim is_estimate(field, exact_fraction(field, number) / 65_536, number.floor_mod(field.prime), 2)
 
   bits = exact_fraction(field, number)
-  prove bits * field.prime <= number.floor_mod(field.prime) * (1 << 32) < (bits + 1) * field.prime
   prove bits / 65_536 * 65_536 * field.prime <= bits * field.prime
-  prove (bits + 1) * field.prime <= (bits / 65_536 + 1) * 65_536 * field.prime
 }
 
 spec fn exact_times(field: Field, number: Int, limb: Int) -> Int {
@@ -73,9 +71,6 @@ proof fn product_is_close(field: Field, number: Int, limb: Int) {
   dropped = limb * bits % 65_536
   prove 0 <= limb * lost <= 32_767 * field.prime
   prove 0 <= dropped * field.prime <= 65_535 * field.prime
-  prove 65_536 * (
-    limb * number.floor_mod(field.prime) * 65_536 - exact_times(field, number, limb) * field.prime
-  ) == limb * lost + dropped * field.prime
 }
 
 // A coefficient times a coordinate: the estimate before it wraps, and the number that it's of.
@@ -115,7 +110,6 @@ proof fn sum_is_near_zero(field: Field, estimate: Int, number: Int, wrapped: u16
 
   whole = number / field.prime
   prove 0 <= (whole * 65_536 - estimate) * field.prime < slack * field.prime
-  prove 0 <= whole * 65_536 - estimate < slack
 }
 
 proof fn line_hit_is_suspect(field: Field, p: Point, line: Coordinates, block: Block, lane: Int) {
@@ -259,9 +253,7 @@ proof fn divides_offset(
 
   norm = offset.x * offset.x + offset.y * offset.y
   squares = m.fold(m.fold(norm) * one_squared)
-  prove m.field.is_zero(m.fold(norm) - m.scale() * norm)
   m.unfolds(norm, m.fold(norm), one_squared)
-  prove m.field.is_zero(m.fold(offset.x * scale) * offset.y - offset.x)
   prove m.field.is_zero(m.fold(squares * scale) * offset.y - squares)
   image_of_offset(m.field, pole, p, offset, divided(m, offset, scale, one_squared), squares)
 }

@@ -47,16 +47,6 @@ proof fn Trial.corner_is_drawn(
 ) {
   require @is_sound_figure(steps, figure, shapes), triangle_ids(steps) == ids, ids.has(id)
   claim id < steps.size and is_drawn(@field, steps[id], shapes, id)
-
-  prove every position in 0..4 {
-    0 <= ids[position] < steps.size and ids.find(ids[position]) == position
-  } by {
-    cases position
-  }
-
-  prove every position in 0..4 { shapes[ids[position]] == @triangle[position] } by {
-    prove @has_made(steps, figure, ids[position])
-  }
 }
 
 // However a circle was made, `operands` finds a point that's on it.
@@ -70,9 +60,6 @@ proof fn circle_has_point(field: Field, steps: [Step], shapes: [Coordinates], id
   claim known < id
     and steps[known].kind() is :point
     and is_incident(field, shapes[known], shapes[id])
-
-  prove steps[id].has_inputs_in(steps)
-  prove steps[id].construction is :circle | :circle_around | :circle_on_diameter
 }
 
 proof fn Trial.formula_is_drawn(
