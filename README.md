@@ -82,20 +82,56 @@ src/main.counts guides the optimizer, and bench/train.sh says how to take it aga
 
 ## What's proved and what's tested
 
-The conjectures themselves are never proved. One thing is proved of the search:
-- A hit is only passed on as promising if its line or circle isn't among the steps that define its
-  point, however far back. That those steps were copied correctly from the search, and that they're
-  then stored and printed unchanged, is only tested.
+The conjectures themselves are never proved. What follows is about the program. Its proofs hold for
+any run that finishes, and don't show that a run won't panic or run out of memory. The lemmas are in
+src/proofs.
 
-These are stated as claims in the code, but are only tested:
-- Each finding passed all of the trials, and the trials drop nothing that passes them all.
-- No finding's line or circle is used to define its point.
-- Findings with fewer steps come first.
+**Constructions**
+- Proved: in the figure that's searched and in each trial's, every object is what its construction
+  means, and no step is degenerate. The formula for a construction that may follow `allow` refuses
+  nothing else. The meanings are in src/definitions.stet, which shares no formula with the code that
+  draws.
+- The proof is modulo a prime, where an incenter can't be told from an excenter. That conjectures are
+  true in the real plane is only tested: test/real_plane.py reads thousands of printed ones and redraws
+  each with 150-digit decimals.
+- Only tested: reading the coach's figure, and which objects are added to it. That is, that there are
+  as many as were asked for, all different, made by allowed constructions and simplest first.
+- Checked on every call: the search only uses constructions that may follow `allow`.
 
-The rest is only tested too:
-- The SIMD search gives exactly the hits of a plain version, including on awkward numbers.
-- Growing the figure, generalizing, merging repeats and wording give what the plain versions in
-  src/plain_*.tests do, on generated figures. The trials agree with figures that are drawn plainly.
-- Constructions are right, degenerate ones are discarded, and no simpler object is skipped.
-- What's printed is labeled as unproved, is in order, has no unused step and is true in the real plane.
-  test/real_plane.py reads thousands of printed conjectures and redraws each with 150-digit decimals.
+**The search**
+- Proved: the pencils and the sieve together find exactly the points on lines and circles that a plain
+  test of each pair finds, once each. All of those are kept, except the immediate ones.
+- The claims use the code's own test of which hits are immediate, so that's only tested. So are the
+  order of the hits, and the counts on standard error.
+
+**From hits to conjectures**
+- Proved: no printed conjecture's line or circle is used to define its point, however far back, or is
+  drawn through that point.
+- Proved: a conjecture has each step that its point and its curve are built from, after that step's
+  inputs, and no other step.
+- Proved: each hit that's kept is generalized, and then goes to trial unless it's obvious or differs
+  from another only in its labels and order. Obvious means that it's circular as above, or has only
+  constructions that adding vectors settles. The claims use the code's own list of those.
+- Only tested: that generalizing gives the right general form of the hit, and that every repeat is
+  noticed.
+
+**Trials**
+- Proved: each printed conjecture holds on the figure of every trial, and there are as many trials as
+  `--trials` asks for. The trials drop no conjecture that holds on them all. Eight trials side by side
+  give the same answer as one at a time.
+- A trial whose first figure is degenerate draws others, and fails if it gives up. That it doesn't give
+  up too soon is only tested. Nothing is proved about how random or how different the trials are.
+
+**What's printed**
+- Proved: of the conjectures that pass, just those that `--min-steps` and `--top` ask for are printed,
+  with fewer steps first and then fewer free points. Storing them changes none of their steps.
+- Proved: each is worded in full, under a heading with its number, "(unproved)" and its count of steps.
+  Nothing else goes to standard output, apart from `--help`.
+- The prover can't follow writes that run beside other work. So it's proved that each batch is written
+  as it's recorded, and that the record is the whole list. That the record and the output go in the
+  same order is only tested.
+- Only tested: the phrase for each construction, the spelling of the names and of "passed 8 fresh
+  trials", and the messages and exit codes.
+
+The tests also compare growing the figure, the search, generalizing, merging repeats, the trials and
+the wording with plain versions, on generated figures.
