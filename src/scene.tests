@@ -31,6 +31,11 @@ test "a figure that grows by one chain of objects keeps growing" {
   expect grown("points A B C\nl = line A B\nm = line A C\nallow foot", 300).steps.size == 305
 }
 
+test "a figure keeps growing when each new object costs twice as much as the last" {
+  text = "points A B C\nk = circle A B C\nO = center k\nM = midpoint A B\nallow line second"
+  expect grown(text, 20_000).steps.size == 20_006
+}
+
 test "degenerate constructions are discarded" {
   expect grown("points A B\nC = on A B\nallow circle", 9).count(:circle) == 0
   expect grown("points A B C\nl = line A B\nm = parallel C l\nallow intersect", 9).count(:intersect)
