@@ -28,6 +28,9 @@
 - A starting figure is refused if one of its steps is always degenerate, or if two of its names are
   always the same object. A step that would only give back its input, such as the foot from a point
   that's on the line, counts as degenerate.
+- Objects are added in order of cost: 1 for a line or circle through points, 2 for a crossing and 3 for
+  any other step, plus the costs of its inputs. Past a cost of 100, which only a narrow search reaches,
+  they're added a generation at a time: all that can be made from the objects so far.
 - A trial whose random figure is degenerate by chance draws another. One that can't be drawn fails.
 - Free points aren't counted as steps. Among conjectures with as many steps, those with fewer free
   points come first.

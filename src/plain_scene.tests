@@ -1,7 +1,7 @@
 // The plain way to grow a figure, which makes one object at a time.
 import random { Rng }
 import ./field { Field }
-import ./scene { Duplicate, cost, max_cost }
+import ./scene { Duplicate, cost, cost_limit }
 import ./steps { Construction, Id, Kind, Shape, Step, draw }
 
 pub data PlainScene { field: Field, steps: List<Step>, shapes: List<Shape> }
@@ -43,7 +43,6 @@ type Grower {
   scene: PlainScene,
   ids: Map<Shape, Id> = Map(),
   by_cost: [Map<Int, List<Id>>; 3] = [Map(), Map(), Map()],  // one for each Kind
-  highest_cost: Int = 0,
 }
 
 fn Grower.add(edit self, step: Step, shape: Shape, total_cost: Int) {
@@ -52,7 +51,6 @@ fn Grower.add(edit self, step: Step, shape: Shape, total_cost: Int) {
   @scene.shapes.push(shape)
   @ids[shape] = id
   @by_cost[Int(step.kind())].get_or_insert(total_cost, []).push(id)
-  @highest_cost = total_cost
 }
 
 // Returns each way to share a total cost among inputs of these kinds, where there are such objects.
@@ -91,6 +89,30 @@ fn Grower.families(self, allowed: [Construction], total_cost: Int) -> List<Famil
   families
 }
 
+// Returns all the steps that take an object whose id is `older` or more.
+fn Grower.generation(self, allowed: [Construction], older: Size) -> List<Family> {
+  steps = @scene.steps
+  var families = List<Family>()
+  for construction in allowed {
+    for first_new in 0..construction.inputs.size {
+      var wheels = List<Wheel>()
+      for i, kind in construction.inputs {
+        choices = List.filled_by(steps.size, id => u32(id)).filter(id => {
+          steps[id].kind() == kind and (i > first_new or (id >= older) == (i == first_new))
+        })
+
+        wheels.push(Wheel { choices })
+      }
+
+      if wheels.all(wheel => not wheel.choices.is_empty()) {
+        families.push(Family { construction, wheels })
+      }
+    }
+  }
+
+  families
+}
+
 // Adds the family's next object that's neither degenerate nor already there, if it has one.
 fn Grower.add_one(edit self, edit family: Family, total_cost: Int, edit rng: Rng) {
   while family.next_step() is some(step) {
@@ -117,11 +139,15 @@ pub fn plain_grow(
     grower.add(start[id], shape, 0)
   }
 
-  // No step has more than three inputs, which limits what the next new object can cost.
-  var total_cost = 1
-  while total_cost <= max_cost + 3 * grower.highest_cost {
+  var total_cost = 1, older: Size = 0
+  while older < grower.scene.steps.size {
+    var families = if total_cost <= cost_limit {
+      grower.families(allowed, total_cost)
+    } else {
+      grower.generation(allowed, replace(edit older, grower.scene.steps.size))
+    }
+
     // The families take turns, so that each gets a share of the last objects.
-    var families = grower.families(allowed, total_cost)
     while not families.is_empty() {
       for edit family in families {
         if grower.scene.steps.size - start.size == count { return grower.scene }

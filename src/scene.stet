@@ -2,10 +2,14 @@
 //
 // The starting figure is free, and any other object costs its inputs' costs plus its
 // construction's. An object that can be made in several ways keeps the first, and so the cheapest.
+// Past a limit, costs are no longer counted, and the figure grows a generation at a time.
+import arrays
 import random { Rng }
 import ./family { Family, Pool, are_sorted_by_kind }
 import ./field { Field }
 import ./id_table { IdTable }
+import ./modulus { Modulus }
+import ./projective { is_on }
 import ./steps { Construction, Id, Kind, Step, draw }
 import ./stored { Stored }
 import ./definitions
@@ -49,7 +53,9 @@ pub table cost(construction: Construction) -> Int {
   else             => 3
 }
 
-pub const max_cost = Construction.all.map(construction => cost(construction)).max() else 0
+// Only a narrow search gets this far. Its costs can double with each step, as when `second` takes a
+// point and a line that was drawn through it, so there's no end of them to count through.
+pub const cost_limit = 100
 
 type Grower {
   scene: Scene,
@@ -58,7 +64,6 @@ type Grower {
   by_kind: [List<Id>; 3] = [[], [], []],
   pools: [Map<Int, Pool>; 3] = [Map(), Map(), Map()],  // for each Kind, by cost
   pooled: [Size; 3] = [0; 3],                          // how many of each Kind are in a pool
-  highest_cost: Int = 0,
 }
   claim @scene.is_sound() and are_sorted_by_kind(@scene.field, @scene.shapes, @by_kind)
 
@@ -67,6 +72,8 @@ spec fn Grower.can_use(self, families: [Family]) -> Bool {
 }
 
 fn Grower.room(self) -> Size { @final_size - @scene.steps.size }
+
+fn Grower.kind_counts(self) -> [Size; 3] { arrays.map(@by_kind, ids => ids.size) }
 
 fn Grower.reserve(edit self, more: Size) {
   claim @scene == old @scene
@@ -103,7 +110,6 @@ fn Grower.fill_pools(edit self, total_cost: Int) {
     if ids.size == @pooled[kind] { continue }
     @pools[kind][total_cost] = Pool { start: @pooled[kind], end: ids.size }
     @pooled[kind] = ids.size
-    @highest_cost = total_cost
   }
 }
 
@@ -139,6 +145,39 @@ fn Grower.families(self, allowed: [Construction], total_cost: Int) -> List<Famil
       }
 
       if is_wanted { families.push(Family(construction, pools)) }
+    }
+  }
+
+  families
+}
+
+fn Grower.are_points_concyclic(self) -> Bool {
+  m = Modulus(@scene.field)
+  @by_kind[Int(Kind.circle)].any(circle => {
+    curve = @scene.shapes[circle].coordinates()
+    @by_kind[Int(Kind.point)].all(point => is_on(m, @scene.shapes[point].coordinates(), curve))
+  })
+}
+
+// Returns all the steps that take a new object. `older` says how many of each Kind aren't new.
+fn Grower.generation(self, allowed: [Construction], older: [Size; 3]) -> List<Family> {
+  claim every family in result { family.is_new() }
+
+  var families = List<Family>()
+  for construction in allowed {
+    // Thousands of points on one circle would give it back billions of times.
+    if construction is :circle and @are_points_concyclic() { continue }
+
+    for first_new in 0..construction.inputs.size {
+      pools = List.filled_by(construction.inputs.size, i => {
+        kind = Int(construction.inputs[i])
+        Pool {
+          start: if i == first_new { older[kind] } else { 0 },
+          end: if i < first_new { older[kind] } else { @by_kind[kind].size },
+        }
+      })
+
+      if pools.all(pool => pool.start < pool.end) { families.push(Family(construction, pools)) }
     }
   }
 
@@ -224,14 +263,19 @@ pub fn grow(start: [Step], allowed: [Construction], count: Size, edit rng: Rng) 
 
   grower.fill_pools(0)
 
-  // No step has more than three inputs, which limits what the next new object can cost.
-  var total_cost = 1
-  while grower.room() > 0 and total_cost <= max_cost + 3 * grower.highest_cost {
+  for total_cost in 1..=cost_limit {
+    if grower.room() == 0 { break }
     grower.add_all(grower.families(allowed, total_cost))
     grower.fill_pools(total_cost)
-    total_cost += 1
   }
 
-  grower.scene.kind_counts = grower.pooled
+  var older: [Size; 3] = [0; 3]
+  while grower.room() > 0 and older != grower.kind_counts() {
+    families = grower.generation(allowed, older)
+    older = grower.kind_counts()
+    grower.add_all(families)
+  }
+
+  grower.scene.kind_counts = grower.kind_counts()
   take grower.scene
 }

@@ -1,7 +1,7 @@
 import random
 import ./figure
 import ./plain_scene { plain_grow }
-import ./samples { any_figure }
+import ./samples { any_figure, every_step }
 import ./steps
 
 fn grown(text: Str, count: Size) -> Scene {
@@ -123,4 +123,34 @@ test "a figure grows as in the plain version when its families have to work ahea
   set_time_limit(120s)
   described = figure.parse("points A B C\nallow line intersect midpoint foot reflect circle center")
   expect_same_as_plain(described, 3 * objects_ahead, 1)
+}
+
+// A figure, and a number of objects that takes it past the cost limit.
+fn narrow_figure() -> (Text, Size) {
+  each(
+    ("points A B C\nl = line A B\nm = line A C\nallow foot", 100),
+    ("points A B C\nl = line A B\nm = line A C\nallow second parallel circle", 100),
+    ("points A B C\nk = circle A B C\nO = center k\nM = midpoint A B\nallow line second", 500),
+  )
+}
+
+test "a figure grows as in the plain version past the cost limit" {
+  (text, count) = narrow_figure()
+  expect_same_as_plain(figure.parse(text), 2 * count, 1)
+}
+
+test "no step is missed past the cost limit" {
+  (text, count) = narrow_figure()
+  (early, late) = (grown(text, count), grown(text, 4 * count))
+  expect costs(early, early.start_size).any(total => total > cost_limit)
+
+  shapes = late.shapes.map(shape => shape.shape())
+  known = Set.of(shapes)
+  var rng = random.new(2)
+  for construction in figure.parse(text).allowed {
+    for step in every_step(construction, early.steps) {
+      shape = step.construct(late.field, shapes, edit rng) else continue
+      expect known.has(shape)
+    }
+  }
 }

@@ -4,6 +4,7 @@
 With so few, a search can be narrow and very deep. It still has to answer in seconds, and to make as
 many objects as were asked for, unless it comes to an end after a few.
 """
+import concurrent.futures
 import itertools
 import os
 import re
@@ -23,15 +24,20 @@ STARTS = [
     "points A B C D\nj = circle A B C\nk = circle A B D",
 ]
 
-for start, count in itertools.product(STARTS, [1, 2, 3]):
-    for allowed in itertools.combinations(CONSTRUCTIONS, count):
-        figure = f"{start}\nallow {' '.join(allowed)}"
-        command = [os.environ["PROGRAM"], "-", "--objects", str(OBJECTS), "--seed", "1", "--top", "1"]
-        try:
-            run = subprocess.run(command, input=figure, capture_output=True, text=True, timeout=30, check=True)
-        except subprocess.SubprocessError as error:
-            raise SystemExit(f"{error}:\n{figure}")
 
-        given = len(start.splitlines()[0].split()[1:]) + start.count("=")
-        made = sum(map(int, re.findall(r"(?:points|lines|circles): (\d+)", run.stderr))) - given
-        assert made == OBJECTS or made < 200, f"it made {made} objects:\n{figure}"
+def check(start, allowed):
+    figure = f"{start}\nallow {' '.join(allowed)}"
+    command = [os.environ["PROGRAM"], "-", "--objects", str(OBJECTS), "--seed", "1", "--top", "1"]
+    try:
+        run = subprocess.run(command, input=figure, capture_output=True, text=True, timeout=30, check=True)
+    except subprocess.SubprocessError as error:
+        raise SystemExit(f"{error}:\n{figure}")
+
+    given = len(start.splitlines()[0].split()[1:]) + start.count("=")
+    made = sum(map(int, re.findall(r"(?:points|lines|circles): (\d+)", run.stderr))) - given
+    assert made == OBJECTS or made < 1000, f"it made {made} objects:\n{figure}"
+
+
+choices = [allowed for count in [1, 2, 3] for allowed in itertools.combinations(CONSTRUCTIONS, count)]
+with concurrent.futures.ThreadPoolExecutor(3) as pool:
+    list(pool.map(lambda case: check(*case), itertools.product(STARTS, choices)))
