@@ -126,6 +126,43 @@ test "a circle that only has to pass through two points is loosened to that" (se
   expect text.contains("Let k1 be the circle through A, B and P1.")
 }
 
+test "a point is loosened if it can be once a line has been" (seed: u64) {
+  text = general(
+    """
+      points A B C X
+      a = line B C
+      D = foot A a
+      Y = foot X a
+      h = perpendicular X a
+      F = foot A h
+      k = circle A D Y
+      """,
+    "F",
+    "k",
+    seed,
+  )
+
+  expect text.contains("be any point on a.") and not text.contains("X")
+}
+
+test "the conjecture's own point is set free if the curve moves with it" (seed: u64) {
+  text = general(
+    """
+      points A B C D
+      M = midpoint C D
+      l = line A B
+      F = foot M l
+      R = reflect M l
+      m = line F R
+      """,
+    "M",
+    "m",
+    seed,
+  )
+
+  expect text.contains("foot") and not text.contains("midpoint")
+}
+
 test "hits in generated figures are generalized as the plain version does" (seed: u64) {
   var rng = random.new(seed)
   described = any_figure(edit rng)
