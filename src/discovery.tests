@@ -1,9 +1,9 @@
 import ./figure
 import ./plain_canonical { canonical_form }
-import ./plain_generalizing { extract, plain_generalize }
+import ./plain_generalizing { construction_order, extract, plain_generalize }
 import ./samples { any_figure, medians, stated }
 import ./scene { grow }
-import ./steps { Id, lies_on }
+import ./steps { Construction, Id, Step, lies_on }
 
 fn scene_of(text: Str, count: Size, seed: u64) -> Scene {
   described = figure.parse(text)
@@ -139,4 +139,41 @@ test "a conjecture isn't listed again in a later page or round" {
   hits = notable_hits(scene).kept
   repeated = hits.repeat((hits_per_page * pages_per_round).ceil_div(hits.size) + 1)
   expect promising(scene, repeated, 1).conjectures() == promising(scene, hits, 1).conjectures()
+}
+
+// Returns the steps that would leave one of a conjecture's points freer than it is.
+fn freer_steps(found: Conjecture, id: Id, trial: Trial) -> List<Step> {
+  construction = found.steps[id].construction
+  if construction is :any_point { return [] }
+  var freer: List<Step> = [Step(:any_point, [])]
+  if construction.makes_choice() { return freer }
+
+  for index, step in found.steps {
+    curve = u32(index)
+    if step.kind() is :point or (id, curve) == (found.point, found.curve) { continue }
+    if construction_order(found.steps, [curve]).has(id) { continue }
+    if trial.passes(extract(found.steps, id, curve, _ => none)) {
+      choice: Construction = if step.kind() is :line { :any_on_line } else { :any_on_circle }
+      freer.push(Step(choice, [curve]))
+    }
+  }
+
+  freer
+}
+
+test "no finding still holds with one of its points any freer" (seed: u64) {
+  var rng = random.new(seed)
+  described = any_figure(edit rng)
+  scene = grow(described.steps, described.allowed, 600, edit rng)
+  trial = Trial.random(edit rng)
+  for found in discover_with(scene, seed).findings.conjectures().first_items(30) {
+    for id, step in found.steps {
+      if step.kind() is not :point { continue }
+      for freer in freer_steps(found, u32(id), trial) {
+        var changed = copy found.steps
+        changed[id] = freer
+        expect not trial.passes(extract(changed, found.point, found.curve, _ => none))
+      }
+    }
+  }
 }
