@@ -2,7 +2,8 @@
 //
 // Many hits are special cases. What holds for the midpoint of BC may hold for any point on BC, or
 // for any point at all. So we loosen each object in turn, and keep the change if the hit survives
-// it. That's judged on one random figure, but the result still has to pass its trials.
+// it, until nothing more can change. That's judged on one random figure, but the result still has
+// to pass its trials.
 //
 // Most loosenings fail, and one pass of calculus finds those. If the point stays on the curve while
 // an object moves, then the curve's equation at the point has a slope of zero in that direction. So
@@ -37,8 +38,9 @@ pub type Sketch {
   pub readonly conjecture: Conjecture = Conjecture {},
   objects: List<Object> = [],
   sensitivities: List<Sensitivity> = [],
-  passed_back: Size = 0,  // The steps from here on have passed their gradients to their inputs.
-  turns: List<Id> = [],   // the objects that are still to be loosened, last first
+  passed_back: Size = 0,      // The steps from here on have passed their gradients to their inputs.
+  turns: List<Id> = [],       // the objects that are still to be loosened, last first
+  has_changed: Bool = false,  // since the turns were listed
   points: List<Id> = [],
   curves: List<Id> = [],
   // The rest are scratch space.
@@ -101,6 +103,7 @@ fn Sketch.start_gradients(edit self) {
   @sensitivities.grow_to(@objects.size, Sensitivity {})
   point = @objects[@conjecture.point].shape
   @sensitivities[@conjecture.point].gradient = polar(m, @objects[@conjecture.curve].shape, point)
+  @sensitivities[@conjecture.point].ties = 2  // The conclusion uses it.
   @sensitivities[@conjecture.curve].gradient = lift(m, point)
   @passed_back = @objects.size
 }
@@ -217,6 +220,7 @@ fn Sketch.adopt(edit self, point: Id, curve: Id) {
 
   @extractor.move_steps(edit @conjecture.steps)
   (@conjecture.point, @conjecture.curve) = (point, curve)
+  @has_changed = true
 
   var kept = 0
   edit turns = @turns[..]
@@ -342,6 +346,9 @@ fn Sketch.loosen_point(edit self, id: Id, edit rng: Rng) {
   proved require @can_loosen(id, :point)
   claim @is_ready()
 
+  // Unless the curve moves with the conjecture's own point, that could only be put on the curve.
+  if id == @conjecture.point and not @conjecture.steps.any(user => user.slots.has(id)) { return }
+
   m = @modulus
   step = copy @conjecture.steps[id]
   found = copy @sensitivities[id]
@@ -430,8 +437,8 @@ fn Sketch.loosen_circle(edit self, id: Id, edit rng: Rng) {
   }
 }
 
-// The conjecture has to come straight from the scene. It ends with no more steps than it had.
-pub fn Sketch.generalize(edit self, scene: Scene, edit rng: Rng) {
+// Gives each object one turn to be loosened.
+fn Sketch.loosen_each(edit self, edit rng: Rng) {
   proved require @conjecture.is_well_formed()
   claim @conjecture.is_well_formed()
 
@@ -447,11 +454,11 @@ pub fn Sketch.generalize(edit self, scene: Scene, edit rng: Rng) {
 
   for id in @points {
     turns[count] = id
-    count += Int((id != @conjecture.point) & (@conjecture.steps[id].construction is not :any_point))
+    count += Int(@conjecture.steps[id].construction is not :any_point)
   }
 
   @turns.truncate(count)
-  @draw_as_in(scene)
+  @has_changed = false
   @start_gradients()
   while @turns.pop() is some(id) {
     invariant @is_ready()
@@ -462,5 +469,21 @@ pub fn Sketch.generalize(edit self, scene: Scene, edit rng: Rng) {
       :line => @loosen_line(id, edit rng)
       :circle => @loosen_circle(id, edit rng)
     }
+  }
+}
+
+// The conjecture has to come straight from the scene. It ends with no more steps than it had.
+pub fn Sketch.generalize(edit self, scene: Scene, edit rng: Rng) {
+  proved require @conjecture.is_well_formed()
+  claim @conjecture.is_well_formed()
+
+  // One change can allow another, as when a line no longer holds a point in place. This ends, since
+  // each change drops a step, or leaves one freer than it was.
+  @draw_as_in(scene)
+  loop {
+    invariant @conjecture.is_well_formed()
+
+    @loosen_each(edit rng)
+    if not @has_changed { return }
   }
 }

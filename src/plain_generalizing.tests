@@ -151,6 +151,30 @@ fn Sketch.only_renames(self, id: Id, earlier: Sketch) -> Bool {
     and @conjecture().complexity() == earlier.conjecture().complexity()
 }
 
+// Gives each object one turn, and says whether any has changed.
+fn Sketch.loosen_each(edit self, edit rng: Rng) -> Bool {
+  // Later objects go first, since loosening one of those can drop many steps at once. Curves wait
+  // until the points are done, so that they don't get new free points where old ones would do.
+  turns = @order.reversed().sorted_by(id => @steps[id].kind() is not :point)
+  var has_changed = false
+  for id in turns {
+    if id == @curve or not @order.has(id) { continue }
+    dependents = @dependents(id)
+    if id == @point and dependents.is_empty() { continue }
+    for loosening in @loosenings(id, dependents) {
+      looser = @loosened(id, dependents, loosening, edit rng) else continue
+      if not looser.only_renames(id, self) {
+        self = looser
+        has_changed = true
+      }
+
+      break
+    }
+  }
+
+  has_changed
+}
+
 // `special` has to come straight from the scene. The result has no more steps than it has.
 pub fn plain_generalize(special: Conjecture, scene: Scene, edit rng: Rng) -> Conjecture {
   var sketch = Sketch {
@@ -165,18 +189,6 @@ pub fn plain_generalize(special: Conjecture, scene: Scene, edit rng: Rng) -> Con
     curve: special.curve,
   }
 
-  // Later objects go first, since loosening one of those can drop many steps at once. Curves wait
-  // until the points are done, so that they don't get new free points where old ones would do.
-  turns = sketch.order.sorted_by(id => (special.steps[id].kind() is not :point, -Int(id)))
-  for id in turns {
-    if id == special.point or id == special.curve or not sketch.order.has(id) { continue }
-    dependents = sketch.dependents(id)
-    for loosening in sketch.loosenings(id, dependents) {
-      looser = sketch.loosened(id, dependents, loosening, edit rng) else continue
-      if not looser.only_renames(id, sketch) { sketch = looser }
-      break
-    }
-  }
-
+  while sketch.loosen_each(edit rng) {}
   sketch.conjecture()
 }
