@@ -44,6 +44,18 @@ test "the midpoint of two points on a line isn't a second finding" {
   expect discover_with(scene_of("{medians}\nM = midpoint G F", 0, 1), 1).pairs() == [(9, 8)]
 }
 
+test "a point isn't reported on the line that an earlier one was chosen on" (seed: u64) {
+  text = """
+    points A B
+    E = on A B
+    b = perpendicular_bisector A B
+    P = reflect E b
+    l = line {each("A B", "A E")}
+    """
+
+  expect discover_with(scene_of(text, 0, seed), seed).pairs().is_empty()
+}
+
 test "a hit that's an accident of the first figure is tried, and dropped" {
   var scene = scene_of("points A B C D E\nl = line A B\nk = circle C D E\nO = center k", 0, 1)
   scene.shapes[7] = scene.shapes[0]
