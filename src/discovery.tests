@@ -1,9 +1,10 @@
+import ./field { Field }
 import ./figure
 import ./plain_canonical { canonical_form }
 import ./plain_generalizing { construction_order, extract, plain_generalize }
 import ./samples { any_figure, medians, stated }
 import ./scene { grow }
-import ./steps { Construction, Id, Step, lies_on }
+import ./steps { Construction, Id, Step, draw, lies_on }
 
 fn scene_of(text: Str, count: Size, seed: u64) -> Scene {
   described = figure.parse(text)
@@ -119,6 +120,33 @@ test "rediscovers the altitudes and the nine-point circle from a bare triangle" 
   findings = discover_with(scene_of("points A B C\nallow {allowed}", 4000, 1), 1).findings
   wanted = canonical_form(stated(sides + theorem, "P", "k"))
   expect findings.conjectures().any(found => canonical_form(found) == wanted)
+}
+
+// Compares shapes, so it doesn't matter how a curve is made, or whether it has a step of its own.
+fn is_built_on_its_curve(found: Conjecture, field: Field, edit rng: Rng) -> Bool {
+  shapes = draw(field, found.steps, edit rng) catch _ { return false }
+  for id in construction_order(found.steps, [found.point]) {
+    step = found.steps[id]
+    used = if step.construction is :any_collinear {
+      Step(:line, step.inputs()).construct(field, shapes, edit rng)
+    } else {
+      some(shapes[id])
+    }
+
+    if used == shapes[found.curve] { return true }
+  }
+
+  false
+}
+
+test "no finding's point is built on its curve, under any name" (seed: u64) {
+  var rng = random.new(seed)
+  described = any_figure(edit rng)
+  start = described.steps + [Step(:any_collinear, [0, 1])]
+  scene = grow(start, described.allowed, 3000, edit rng)
+  for found in discover_with(scene, seed).findings.conjectures() {
+    expect not is_built_on_its_curve(found, scene.field, edit rng)
+  }
 }
 
 fn plain_candidates(scene: Scene, hits: [Incidence], edit rng: Rng) -> List<Conjecture> {
