@@ -22,6 +22,8 @@
   points that are on the same line.
 - Nor is one whose only constructions are midpoints, reflections in points, lines, parallels and free
   choices on lines, since adding vectors settles it.
+- "Any point on the line through A and B" uses that line, though it has no name. So nothing that's built
+  from the point is reported on that line, however the line is made.
 - A conjecture is printed in its general form, so it can have more free points than the coach's figure.
   An object keeps the coach's name only if it's still defined as the coach defined it.
 - Conjectures that differ only in their labels are printed once.

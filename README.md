@@ -106,12 +106,14 @@ src/proofs.
 
 **From hits to conjectures**
 - Proved: no printed conjecture's line or circle is used to define its point, however far back, or is
-  drawn through that point.
+  drawn through that point. That leaves out the unnamed line in "any point on the line through A and B",
+  for which the rule is only tested.
 - Proved: a conjecture has each step that its point and its curve are built from, after that step's
   inputs, and no other step.
 - Proved: each hit that's kept is generalized, and then goes to trial unless it's obvious or differs
   from another only in its labels and order. Obvious means that it's circular as above, or has only
-  constructions that adding vectors settles. The claims use the code's own list of those.
+  constructions that adding vectors settles. The claims use the code's own list of those, and its own
+  test for the unnamed line.
 - Only tested: that generalizing gives the right general form of the hit, and that every repeat is
   noticed.
 

@@ -46,16 +46,20 @@ fn notable_hits(scene: Scene) -> Hits {
   find_hits(scene, hit => not is_immediate(scene, m, hit))
 }
 
+fn is_no_surprise(sketch: Sketch) -> Bool {
+  sketch.conjecture.is_obvious() or sketch.was_chosen_on_curve()
+}
+
 // Leaves what a hit says in the sketch, in its most general form. Returns false if it's no
 // surprise.
 fn is_promising(scene: Scene, hit: Incidence, edit sketch: Sketch, edit rng: Rng) -> Bool {
   proved require are_of_right_kinds(scene.steps, hit.point, hit.curve)
-  claim if result { sketch.conjecture.is_proper() } else { sketch.conjecture.is_obvious() }
+  claim if result { sketch.conjecture.is_proper() } else { is_no_surprise(sketch) }
 
   sketch.load(scene, hit.point, hit.curve)
   if sketch.conjecture.is_obvious() { return false }
   sketch.generalize(scene, edit rng)
-  not sketch.conjecture.is_obvious()
+  not is_no_surprise(sketch)
 }
 
 // The steps of a deep hit are far apart, so this starts to fetch those of the next two.
@@ -76,21 +80,21 @@ const hits_per_page = 128
 const pages_per_round = 128
 
 // What a hit says, in its most general form. Only claims call this.
-fn general_form(scene: Scene, hit: Incidence, last_sketch: Sketch, last_rng: Rng) -> Conjecture {
+fn general_form(scene: Scene, hit: Incidence, last_sketch: Sketch, last_rng: Rng) -> Sketch {
   proved require are_of_right_kinds(scene.steps, hit.point, hit.curve)
 
   var sketch = copy last_sketch, rng = copy last_rng
   _ = is_promising(scene, hit, edit sketch, edit rng)
-  sketch.conjecture
+  sketch
 }
 
-// The hit was generalized with some random choices. What it then said is obvious, or is among the
-// entries, or repeats one.
+// The hit was generalized with some random choices. What it then said is no surprise, or is among
+// the entries, or repeats one.
 spec fn is_accounted_for(scene: Scene, hit: Incidence, entries: [Entry]) -> Bool {
   are_of_right_kinds(scene.steps, hit.point, hit.curve) and any sketch: Sketch {
     any rng: Rng {
       general_form(scene, hit, sketch, rng) returns _
-        and is_obvious_or_listed(general_form(scene, hit, sketch, rng), entries)
+        and is_dismissed_or_listed(general_form(scene, hit, sketch, rng), entries)
     }
   }
 }
@@ -122,7 +126,7 @@ fn draft_page(
     spec last_rng = rng
     if is_promising(scene, hit, edit sketch, edit rng) { draft.offer(sketch.conjecture, shortlist) }
     prove general_form(scene, hit, last_sketch, last_rng) returns _
-    prove identical(general_form(scene, hit, last_sketch, last_rng), sketch.conjecture)
+    prove identical(general_form(scene, hit, last_sketch, last_rng), sketch)
   }
 
   draft.finish()

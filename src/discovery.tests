@@ -155,7 +155,7 @@ fn plain_candidates(scene: Scene, hits: [Incidence], edit rng: Rng) -> List<Conj
     special = extract(scene.steps, hit.point, hit.curve, id => id)
     if special.is_obvious() { continue }
     var general = plain_generalize(special, scene, edit rng)
-    if general.is_obvious() { continue }
+    if general.is_obvious() or is_built_on_its_curve(general, scene.field, edit rng) { continue }
     for edit origin in general.origins {
       if origin is some(id) and id >= scene.start_size { origin = none }
     }

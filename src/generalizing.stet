@@ -487,3 +487,16 @@ pub fn Sketch.generalize(edit self, scene: Scene, edit rng: Rng) {
     if not @has_changed { return }
   }
 }
+
+// Says of a generalized conjecture whether its point is built from one that was chosen on its
+// curve. The line of an `any_collinear` has no step of its own, so only the figure can tell.
+pub fn Sketch.was_chosen_on_curve(self) -> Bool {
+  if @conjecture.steps[@conjecture.curve].kind() is not :line { return false }
+  line = @objects[@conjecture.curve].shape
+
+  // The steps that the point needs are picked first.
+  @conjecture.steps[..@conjecture.point + 1].any(step => {
+    step.construction is :any_collinear
+      and step.inputs().all(input => is_on(@modulus, @objects[input].shape, line))
+  })
+}

@@ -1,7 +1,7 @@
 part of discovery
 
-spec fn is_obvious_or_listed(conjecture: Conjecture, entries: [Entry]) -> Bool {
-  conjecture.is_obvious() or is_listed(conjecture, entries)
+spec fn is_dismissed_or_listed(sketch: Sketch, entries: [Entry]) -> Bool {
+  is_no_surprise(sketch) or is_listed(sketch.conjecture, entries)
 }
 
 proof fn accounted_for_in_turn(scene: Scene, hit: Incidence, entries: [Entry], kept: [Entry]) {
