@@ -51,6 +51,27 @@ test "labels and order make no difference, even in a symmetric conjecture" (seed
   )
 }
 
+test "labels make no difference when only one step breaks a symmetry" (seed: u64) {
+  text = """
+    points A B C D
+    j = circle A B C
+    k = circle A B D
+    s = tangent A j
+    t = tangent B k
+    X = intersect s t
+    i = circle A B X
+    P = center i
+    J = center j
+    K = center k
+    a = circle A J K
+    b = circle B J K
+    l = tangent A a
+    m = tangent B b
+    """
+
+  expect are_same(shuffled(stated(text, "P", "l"), seed).form(), stated(text, "P", "m").form())
+}
+
 test "inputs that can't be swapped keep conjectures apart" {
   text =
     "points A B C\nP = reflect A B\nQ = reflect B A\nk = circle_around A C\nj = circle_around C A"
