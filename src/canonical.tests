@@ -72,6 +72,38 @@ test "labels make no difference when only one step breaks a symmetry" (seed: u64
   expect are_same(shuffled(stated(text, "P", "l"), seed).form(), stated(text, "P", "m").form())
 }
 
+// Returns a conjecture, which needn't be true, whose steps come in mirrored pairs or are their own
+// mirror images. Only its choice of a point and a curve breaks that symmetry.
+fn nearly_symmetric(edit rng: random.Rng) -> Conjecture {
+  var steps = List.filled(4, Step(:any_point, [])), images: List<Id> = [1, 0, 3, 2]
+  for _ in 0..12 {
+    id = u32(steps.size)
+    (first, second) = (u32(rng.below(id)), u32(rng.below(id)))
+    if first == second { continue }
+    if images[first] != first and rng.chance(0.5) {
+      steps.push(Step(:midpoint, [first, images[first]]))
+      images.push(id)
+    } else {
+      construction: Construction = if rng.chance(0.5) { :midpoint } else { :reflect_in_point }
+      steps.push(Step(construction, [first, second]))
+      steps.push(Step(construction, [images[first], images[second]]))
+      images.extend([id + 1, id])
+    }
+  }
+
+  last = u32(steps.size - 1)
+  steps.push(Step(:circle, rng.sample(List.filled_by(last, id => u32(id)), 3)))
+  extract(steps, last, last + 1, _ => none)
+}
+
+test "labels and order make no difference to a nearly symmetric conjecture" (seed: u64) {
+  var rng = random.new(seed)
+  for _ in 0..500 {
+    conjecture = nearly_symmetric(edit rng)
+    expect are_same(shuffled(conjecture, rng.next()).form(), conjecture.form())
+  }
+}
+
 test "inputs that can't be swapped keep conjectures apart" {
   text =
     "points A B C\nP = reflect A B\nQ = reflect B A\nk = circle_around A C\nj = circle_around C A"
