@@ -191,11 +191,32 @@ fn color_distinctly(steps: [Step], edit colors: [u64], edit from_users: [u64]) {
   // In a symmetric conjecture, some objects can't be told apart. Singling out any one of them is as
   // good as another, and then the rest follow from it.
   for _ in steps {
-    spread(steps, edit colors, edit from_users)
-    spread(steps, edit colors, edit from_users)
+    spread_fully(steps, edit colors, edit from_users)
     chosen = lowest_tied(colors) else break
     colors[chosen] = mix(colors[chosen], 1)
   }
+}
+
+// A difference can take many spreads to get from one object to another. Once a spread tells no more
+// objects apart, no later one will.
+fn spread_fully(steps: [Step], edit colors: [u64], edit from_users: [u64]) {
+  var ties = count_ties(colors)
+  while ties > 0 {
+    spread(steps, edit colors, edit from_users)
+    left = count_ties(colors)
+    if left >= ties { return }
+    ties = left
+  }
+}
+
+// Counts the pairs of objects that have the same color.
+simd fn count_ties(colors: [u64]) -> Int {
+  var count = 0
+  for id, color in colors {
+    for other in colors[..id] { count += Int(other == color) }
+  }
+
+  count
 }
 
 // Returns the first object with the lowest of the colors that are shared.

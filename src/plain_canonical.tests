@@ -28,8 +28,12 @@ fn distinct_colors(conjecture: Conjecture) -> List<u64> {
   // In a symmetric conjecture, some objects can't be told apart. Singling out any one of them is as
   // good as another, and then the rest follow from it.
   for _ in conjecture.steps {
-    spread(conjecture.steps, edit colors)
-    spread(conjecture.steps, edit colors)
+    loop {
+      distinct = Set.of(colors).size
+      spread(conjecture.steps, edit colors)
+      if Set.of(colors).size <= distinct { break }
+    }
+
     tied = colors.filter(color => colors.count(other => other == color) > 1).min() else break
     chosen = colors.find(tied) else panic("it's one of the colors")
     colors[chosen] = mix(tied, 1)
