@@ -72,6 +72,25 @@ test "labels make no difference when only one step breaks a symmetry" (seed: u64
   expect are_same(shuffled(stated(text, "P", "l"), seed).form(), stated(text, "P", "m").form())
 }
 
+test "labels make no difference where objects look alike without being symmetric" (seed: u64) {
+  text = """
+    points A B C D E F
+    P = midpoint A C
+    Q = midpoint B D
+    R = midpoint B E
+    S = midpoint A F
+    M = midpoint P Q
+    N = midpoint R S
+    U = midpoint M A
+    V = midpoint N B
+    W = midpoint U V
+    k = circle M N W
+    """
+
+  conjecture = stated(text, each("W", "A", "U"), "k")
+  expect are_same(shuffled(conjecture, seed).form(), conjecture.form())
+}
+
 // Returns a conjecture, which needn't be true, whose steps come in mirrored pairs or are their own
 // mirror images. Only its choice of a point and a curve breaks that symmetry.
 fn nearly_symmetric(edit rng: random.Rng) -> Conjecture {
@@ -91,9 +110,9 @@ fn nearly_symmetric(edit rng: random.Rng) -> Conjecture {
     }
   }
 
-  last = u32(steps.size - 1)
-  steps.push(Step(:circle, rng.sample(List.filled_by(last, id => u32(id)), 3)))
-  extract(steps, last, last + 1, _ => none)
+  count = u32(steps.size)
+  steps.push(Step(:circle, rng.sample(List.filled_by(count, id => u32(id)), 3)))
+  extract(steps, u32(rng.below(count)), count, _ => none)
 }
 
 test "labels and order make no difference to a nearly symmetric conjecture" (seed: u64) {
