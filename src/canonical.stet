@@ -1,8 +1,9 @@
 // Recognizes conjectures that differ only in their labels, and in the order of steps and inputs.
 //
 // Each object gets a color, which is a hash of its place in the conjecture, and the colors settle
-// the order of each step's inputs. Conjectures are then compared step for step, and not by a hash.
-// So at worst a repeat is missed, and different conjectures are never merged.
+// the order of each step's inputs. Conjectures are then compared step for step, and not by a hash,
+// so different ones are never merged. If they don't match, that may be because some colors were
+// tied, so the other orders that the colors allow are tried too.
 import ./buffers { array_of, resized }
 import ./conjecture { Conjecture }
 import ./steps { Construction, Id, Step }
@@ -62,8 +63,7 @@ pub spec fn is_repeat_of(first: Conjecture, second: Conjecture) -> Bool {
 
 // What the colors need to know about a construction, for each of a step's three slots.
 data Layout {
-  roles: [u64; 3],      // Inputs that can be swapped have the same role.
-  weights: [u64; 3],    // a hash of the role, or zero if the slot has no input
+  weights: [u64; 3],    // the same for inputs that can be swapped, and zero if there's no input
   can_swap: [Bool; 2],  // with the next
 }
 
@@ -73,7 +73,7 @@ fn Layout.of(construction: Construction) -> Layout {
   second: u64 = if can_swap[0] { 0 } else { 1 }
   roles: [u64; 3] = [0, second, if can_swap[1] { second } else { 2 }]
   weights: [u64; 3] = array_of(slot => if slot < count { mix(7, roles[slot]) | 1 } else { 0 })
-  Layout { roles, weights, can_swap }
+  Layout { weights, can_swap }
 }
 
 const layouts: [Layout; Construction.all.size] =
@@ -99,37 +99,14 @@ pub fn Colorer.find_swaps(edit self, conjecture: Conjecture, edit swaps: List<Sw
   edit colors = resized(edit @colors, steps.size, 0)
   edit from_users = resized(edit @from_users, steps.size, 0)
   edit found = resized(edit swaps, steps.size, 0)
-  total = color_quickly(steps, edit colors, edit from_users)
-  hash = u32(mix(total, colors[conjecture.point]) >> 32)
-
-  // If any two objects have one color, then so do two inputs of some step.
-  if not sort_inputs(steps, colors, edit found) and not are_ties_harmless(conjecture, colors) {
-    color_distinctly(steps, edit colors, edit from_users)
-    _ = sort_inputs(steps, colors, edit found)
-  }
-
-  hash
+  total = paint(steps, edit colors, edit from_users)
+  sort_inputs(steps, colors, edit found)
+  u32(mix(total, colors[conjecture.point]) >> 32)
 }
 
-// The order of two loose ends makes no difference.
-fn are_ties_harmless(conjecture: Conjecture, colors: [u64]) -> Bool {
-  for step in conjecture.steps {
-    [front, back] = layouts[Int(step.construction)].can_swap
-    [a, b, c] = step.slots
-    for (can_swap, first, second) in [(front, a, b), (back, b, c), (front & back, a, c)] {
-      if can_swap & (colors[first] == colors[second])
-          and not (conjecture.is_loose_end(first) and conjecture.is_loose_end(second)) {
-        return false
-      }
-    }
-  }
-
-  true
-}
-
-// This is one and a half `spread`s, with cheaper mixing and no branches. Returns the sum of the
-// colors.
-fn color_quickly(steps: [Step], edit colors: [u64], edit from_users: [u64]) -> u64 {
+// Mixes each object's color with those of its inputs, then with those of the steps that use it, and
+// then with its inputs' again. Returns the sum of the colors.
+fn paint(steps: [Step], edit colors: [u64], edit from_users: [u64]) -> u64 {
   require colors.size == steps.size, from_users.size == steps.size
 
   for id, step in steps {
@@ -159,101 +136,23 @@ fn color_quickly(steps: [Step], edit colors: [u64], edit from_users: [u64]) -> u
   total
 }
 
-// Returns false if two inputs that can be swapped have the same color.
-fn sort_inputs(steps: [Step], colors: [u64], edit swaps: [Swaps]) -> Bool {
+fn sort_inputs(steps: [Step], colors: [u64], edit swaps: [Swaps]) {
   require swaps.size == steps.size
   claim are_swaps_for(swaps, steps)
 
-  var has_tie = false
   for id, step in steps {
     [front, back] = layouts[Int(step.construction)].can_swap
     (a, b) = (colors[step.slots[0]], colors[step.slots[1]])
-    has_tie |= front & (a == b)
     first = front & (a > b)
     swaps[id] = u8(Int(first))
     if not back { continue }
 
     // If all three can be swapped, this is a bubble sort.
     c = colors[step.slots[2]]
-    has_tie |= (b == c) | (front & (a == c))
     middle = if first { a } else { b }
     second = middle > c
     third = front & (min(a, b) > c)
     swaps[id] = u8(Int(first) + 2 * Int(second) + 4 * Int(third))
-  }
-
-  not has_tie
-}
-
-fn color_distinctly(steps: [Step], edit colors: [u64], edit from_users: [u64]) {
-  for id, step in steps { colors[id] = mix(0, u64(Int(step.construction))) }
-
-  // In a symmetric conjecture, some objects can't be told apart. Singling out any one of them is as
-  // good as another, and then the rest follow from it.
-  for _ in steps {
-    spread_fully(steps, edit colors, edit from_users)
-    chosen = lowest_tied(colors) else break
-    colors[chosen] = mix(colors[chosen], 1)
-  }
-}
-
-// A difference can take many spreads to get from one object to another. Once a spread tells no more
-// objects apart, no later one will.
-fn spread_fully(steps: [Step], edit colors: [u64], edit from_users: [u64]) {
-  var ties = count_ties(colors)
-  while ties > 0 {
-    spread(steps, edit colors, edit from_users)
-    left = count_ties(colors)
-    if left >= ties { return }
-    ties = left
-  }
-}
-
-// Counts the pairs of objects that have the same color.
-simd fn count_ties(colors: [u64]) -> Int {
-  var count = 0
-  for id, color in colors {
-    for other in colors[..id] { count += Int(other == color) }
-  }
-
-  count
-}
-
-// Returns the first object with the lowest of the colors that are shared.
-simd fn lowest_tied(colors: [u64]) -> Int? {
-  var chosen: Int? = none
-  for id, color in colors {
-    var count = 0
-    for other in colors { count += Int(other == color) }
-    if count > 1 and (chosen is none or (chosen is some(best) and color < colors[best])) {
-      chosen = id
-    }
-  }
-
-  chosen
-}
-
-// Mixes each object's color with those of its inputs, and then with those of the steps that use it.
-fn spread(steps: [Step], edit colors: [u64], edit from_users: [u64]) {
-  for id, step in steps {
-    layout = layouts[Int(step.construction)]
-    var from_inputs: u64 = 0
-    for slot in 0..3 {
-      from_inputs +%= mix(colors[step.slots[slot]], layout.roles[slot])
-        *% (layout.weights[slot] & 1)
-    }
-
-    colors[id] = mix(colors[id], from_inputs)
-    from_users[id] = 0
-  }
-
-  for id, step in reverse steps {
-    layout = layouts[Int(step.construction)]
-    color = mix(colors[id], from_users[id])
-    colors[id] = color
-    for slot in 0..3 {
-      from_users[step.slots[slot]] +%= mix(color, layout.roles[slot]) *% (layout.weights[slot] & 1)
-    }
   }
 }
 
@@ -267,9 +166,8 @@ const orders: [[u8; 3]; 8] = array_of(swaps => {
   order
 })
 
-// Says whether two conjectures have the same steps, once their inputs are in order. Neither can
-// have a step that it doesn't need. `partners` is only scratch space.
-pub fn says_the_same(
+// Says whether two conjectures have the same steps, once their inputs are in order.
+fn have_same_steps(
   first: Conjecture,
   first_swaps: [Swaps],
   second: Conjecture,
@@ -327,4 +225,80 @@ pub fn says_the_same(
   }
 
   true
+}
+
+fn colors_of(steps: [Step]) -> List<u64> {
+  var colors = List.filled(steps.size, u64(0)), from_users = List.filled(steps.size, u64(0))
+  _ = paint(steps, edit colors, edit from_users)
+  colors
+}
+
+// One Swaps for each order that a step's inputs can be in.
+table ways_to_swap(front: Bool, back: Bool) -> [Swaps] {
+  false | false => [0]
+  true  | false => [0, 1]
+  false | true  => [0, 2]
+  true  | true  => [0, 1, 2, 3, 6, 7]
+}
+
+// Part of a match between two conjectures. The steps from `left` on have their swaps.
+data Guess { left: Size, swaps: List<Swaps>, partners: List<Id?> }
+
+// Looks for swaps that put the first one's inputs in the same order as the second's.
+fn matching_swaps(first: Conjecture, second: Conjecture, second_swaps: [Swaps]) -> List<Swaps>? {
+  claim if result is some(swaps) { are_swaps_for(swaps, first.steps) }
+
+  size = first.steps.size
+  (colors, other_colors) = (colors_of(first.steps), colors_of(second.steps))
+  var start = Guess { left: size, swaps: List.filled(size, 0), partners: List.filled(size, none) }
+  start.partners[first.point] = second.point
+  start.partners[first.curve] = second.curve
+
+  var guesses: List<Guess> = [start]
+  while guesses.pop() is some(guess) {
+    invariant every each in guesses { are_swaps_for(each.swaps, first.steps) }
+
+    if guess.left == 0 { return guess.swaps }
+    id = guess.left - 1
+    partner = guess.partners[id] else panic("a step that uses it has found its partner")
+    (step, other) = (first.steps[id], second.steps[partner])
+    if step.construction != other.construction { continue }
+
+    [front, back] = layouts[Int(step.construction)].can_swap
+    for swaps in ways_to_swap(front, back) {
+      var next = Guess { ..guess, left: id }, fits = true
+      next.swaps[id] = swaps
+      for position in 0..step.construction.inputs.size {
+        input = step.slots[orders[swaps][position]]
+        wanted = other.slots[orders[second_swaps[partner]][position]]
+        fits &= colors[input] == other_colors[wanted]
+          and (next.partners[input] else wanted) == wanted
+        next.partners[input] = wanted
+      }
+
+      if fits { guesses.push(next) }
+    }
+  }
+
+  none
+}
+
+// Says whether two conjectures differ only in their labels and order. Neither can have a step that
+// it doesn't need. `partners` is only scratch space.
+pub fn says_the_same(
+  first: Conjecture,
+  first_swaps: [Swaps],
+  second: Conjecture,
+  second_swaps: [Swaps],
+  edit partners: List<Id>,
+) -> Bool {
+  spec is_usual = first.is_well_formed()
+    and second.is_well_formed()
+    and are_swaps_for(first_swaps, first.steps)
+    and are_swaps_for(second_swaps, second.steps)
+  claim if result and is_usual { is_repeat_of(first, second) }
+
+  have_same_steps(first, first_swaps, second, second_swaps, edit partners)
+    or (matching_swaps(first, second, second_swaps) is some(swaps)
+      and have_same_steps(first, swaps, second, second_swaps, edit partners))
 }

@@ -4,7 +4,9 @@ import ./plain_generalizing { extract }
 import ./steps { Step }
 
 pub fn canonical_form(conjecture: Conjecture) -> Conjecture {
-  colors = distinct_colors(conjecture)
+  var start = conjecture.steps.map(step => mix(0, u64(Int(step.construction))))
+  for goal in [conjecture.point, conjecture.curve] { start[goal] = mix(start[goal], 1) }
+  colors = distinct_colors(conjecture.steps, start)
   reordered = conjecture.steps.map(step => with_sorted_inputs(step, colors))
   extract(reordered, conjecture.point, conjecture.curve, _ => none)
 }
@@ -22,24 +24,24 @@ pub fn with_sorted_inputs(step: Step, colors: [u64]) -> Step {
   Step(step.construction, inputs)
 }
 
-fn distinct_colors(conjecture: Conjecture) -> List<u64> {
-  var colors = conjecture.steps.map(step => mix(0, u64(Int(step.construction))))
-
-  // In a symmetric conjecture, some objects can't be told apart. Singling out any one of them is as
-  // good as another, and then the rest follow from it.
-  for _ in conjecture.steps {
-    loop {
-      distinct = Set.of(colors).size
-      spread(conjecture.steps, edit colors)
-      if Set.of(colors).size <= distinct { break }
-    }
-
-    tied = colors.filter(color => colors.count(other => other == color) > 1).min() else break
-    chosen = colors.find(tied) else panic("it's one of the colors")
-    colors[chosen] = mix(tied, 1)
+// Where objects can't be told apart, this tries singling out each, and keeps the lowest outcome.
+fn distinct_colors(steps: [Step], take colors: List<u64>) -> List<u64> {
+  loop {
+    distinct = Set.of(colors).size
+    spread(steps, edit colors)
+    if Set.of(colors).size <= distinct { break }
   }
 
-  colors
+  tied = colors.filter(color => colors.count(other => other == color) > 1).min() else return colors
+  var outcomes = List<List<u64>>()
+  for id, color in colors {
+    if color != tied { continue }
+    var singled_out = copy colors
+    singled_out[id] = mix(tied, 1)
+    outcomes.push(distinct_colors(steps, singled_out))
+  }
+
+  outcomes.min_by(outcome => outcome.sorted()) else panic("some object has that color")
 }
 
 // Mixes each object's color with those of its inputs, and then with those of the steps that use it.
