@@ -2,11 +2,15 @@
 
 ## Open questions about the spec
 - **How far back does "something used to define it" reach?** We take it to reach all the way: a point
-  isn't reported on a line or circle that appears anywhere in its construction. That also hides the
-  rare theorem in which a point comes back to a circle that it started from.
+  isn't reported on a line or circle that appears anywhere in its construction. That also hides a
+  theorem in which a point comes back to a circle that it started from. For example, the orthocenter's
+  reflection in a side isn't reported on the circumcircle k if it was built from `center k`.
 - **Does it apply the other way round?** We take it that a curve isn't reported for passing through a
   point that it was drawn through. But a line may be reported for passing through a point from
   further back in its construction, as in "XY passes through A", since many good problems say that.
+- **Does a foot use its perpendicular?** We take it that it uses only the point and the line that it's
+  given. So "the foot from A to l lies on the perpendicular from A to l" is a conjecture, as is "a
+  midpoint lies on the perpendicular bisector". Both are too short for the default `--min-steps`.
 
 ## Rules that must always hold
 1. The fast search finds exactly the points on lines and circles that a plain test of each pair finds.

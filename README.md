@@ -21,7 +21,7 @@ The last of those four is a well-known lemma:
       Then P1 lies on m2.
 
 A conjecture has only the steps that it needs. If a hit still holds when one of its points is any
-point on a line or circle, or any point at all, then that's how it's printed.
+point on one of its lines or circles, or any point at all, then that's how it's printed.
 
 | Option | Meaning | Default |
 |-|-|-|
@@ -75,6 +75,8 @@ about a third longer. `bench/time.sh tmp/main` times these loads.
 - Nearly every line shares a point with many others, and nearly every circle shares two. Within such
   a pencil, one vector instruction tests a point against 512 curves. The rest go through a 16-bit
   sieve, so `perpendicular_bisector`, `diameter` and `circle_around` cost more to test.
+- A narrow search, such as `parallel` and `second` with one circle, tries nearly every pair of objects.
+  That takes about 3 s by default, and the time grows with the square of `--objects`.
 - To generalize a hit, one pass of derivatives rules out most loosenings without trying them.
 - Eight trials run side by side, one in each lane of a vector.
 
@@ -95,7 +97,8 @@ src/proofs.
   true in the real plane is only tested: test/real_plane.py reads thousands of printed ones and redraws
   each with 150-digit decimals.
 - Only tested: reading the coach's figure, and which objects are added to it. That is, that there are
-  as many as were asked for, all different, made by allowed constructions and simplest first.
+  as many as were asked for, all different, made by allowed constructions and simplest first (up to the
+  limit in NOTES.md).
 - Checked on every call: the search only uses constructions that may follow `allow`.
 
 **The search**
@@ -136,4 +139,6 @@ src/proofs.
   trials", and the messages and exit codes.
 
 The tests also compare growing the figure, the search, generalizing, merging repeats, the trials and
-the wording with plain versions, on generated figures.
+the wording with plain versions, on generated figures. Since a plain version can share a mistake, others
+check the results directly: that no point could be any freer, that none is built on its own curve, and
+that shuffling a conjecture makes no difference. test/few_constructions.py times the narrow searches.
