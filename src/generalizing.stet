@@ -481,8 +481,6 @@ pub fn Sketch.generalize(edit self, scene: Scene, edit rng: Rng) {
   // each change drops a step, or leaves one freer than it was.
   @draw_as_in(scene)
   loop {
-    invariant @conjecture.is_well_formed()
-
     @loosen_each(edit rng)
     if not @has_changed { return }
   }

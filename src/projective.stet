@@ -59,6 +59,8 @@ pub inline fn is_on(m: Modulus, p: Coordinates, curve: Coordinates) -> Bool {
   claim if are_reduced(m, curve, p) { result == is_incident(m.field, p, curve) }
 
   value = power(m, curve, p)
+
+  // The factor that folding brings in isn't zero, so it can't make or hide a hit.
   proof if are_reduced(m, curve, p) { m.field.scaling(value, m.scale(), equation_at(curve, p)) }
   m.divides(value)
 }

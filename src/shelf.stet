@@ -243,6 +243,7 @@ pub fn Shelf.keep_last(edit self, stays: [Bool]) {
       if at < first or at >= first + i { @entries[at] == (old @entries)[at] }
     }
 
+    // Each one that's been kept had a verdict in its favor.
     invariant every at in first..kept {
       any j in 0..i { stays[j] and (old @entries)[first + j] == @entries[at] }
     }

@@ -50,6 +50,8 @@ proof fn Modulus.folds(self, sum: Int, multiple: u64) {
   excess = sum + ((1 << 33) - low) * @prime
   prove multiple / (1 << 32) * @prime * (1 << 32) == high * (1 << 64) + excess
   prove folded == high
+
+  // The excess differs from the sum by a multiple of the prime.
   prove @field.is_zero(high * @one - sum)
 }
 
@@ -61,6 +63,8 @@ proof fn Modulus.finds_quotient(self, sum: Int, shifted: u64) {
   quotient = shifted - (1 << 32)
   if shifted < 1 << 33 {
     prove (quotient * @prime - sum) % (1 << 64) == 0
+
+    // Both are too small to differ by 2^64.
     prove quotient * @prime == sum
   } else if @field.is_zero(sum) {
     exact = sum / @prime
