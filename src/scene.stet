@@ -3,8 +3,8 @@
 // The starting figure is free, and any other object costs its inputs' costs plus its
 // construction's. An object that can be made in several ways keeps the first, and so the cheapest.
 // Past a limit, costs are no longer counted, and the figure grows a generation at a time.
-import arrays
 import random { Rng }
+import ./buffers { array_of }
 import ./family { Family, Pool, are_sorted_by_kind }
 import ./field { Field }
 import ./id_table { IdTable }
@@ -73,7 +73,7 @@ spec fn Grower.can_use(self, families: [Family]) -> Bool {
 
 fn Grower.room(self) -> Size { @final_size - @scene.steps.size }
 
-fn Grower.kind_counts(self) -> [Size; 3] { arrays.map(@by_kind, ids => ids.size) }
+fn Grower.kind_counts(self) -> [Size; 3] { array_of(kind => @by_kind[kind].size) }
 
 fn Grower.reserve(edit self, more: Size) {
   claim @scene == old @scene
