@@ -1,16 +1,7 @@
 # Notes
 
 ## Open questions about the spec
-- **How far back does "something used to define it" reach?** We take it to reach all the way: a point
-  isn't reported on a line or circle that appears anywhere in its construction. That also hides a
-  theorem in which a point comes back to a circle that it started from. For example, the orthocenter's
-  reflection in a side isn't reported on the circumcircle k if it was built from `center k`.
-- **Does it apply the other way round?** We take it that a curve isn't reported for passing through a
-  point that it was drawn through. But a line may be reported for passing through a point from
-  further back in its construction, as in "XY passes through A", since many good problems say that.
-- **Does a foot use its perpendicular?** We take it that it uses only the point and the line that it's
-  given. So "the foot from A to l lies on the perpendicular from A to l" is a conjecture, as is "a
-  midpoint lies on the perpendicular bisector". Both are too short for the default `--min-steps`.
+None.
 
 ## Rules that must always hold
 1. The fast search finds exactly the points on lines and circles that a plain test of each pair finds.
@@ -20,8 +11,19 @@
 5. Every conjecture is labeled as unproved.
 6. The simplest conjectures come first.
 7. A conjecture lists every step that it needs, and no other.
+8. I'm never shown a problem that's in my known files, or the same problem twice.
+9. A survivor is counted as known or restated only if it really is that same problem.
+10. If I save a run's `--top N` and repeat the run without `--top`, adding that file as known, I get
+    exactly the rest.
 
 ## Other rules
+- "Used to define it" reaches all the way back: a point isn't reported on a line or circle that appears
+  anywhere in its construction. So the orthocenter's reflection in a side isn't reported on the
+  circumcircle k if it was built from `center k`.
+- A curve isn't reported for passing through a point that it was drawn through. It may be for a point
+  from further back in its construction, as in "XY passes through A".
+- A foot uses only the point and the line that it's given. So "the foot from A to l lies on the
+  perpendicular from A to l" is a conjecture, as is "a midpoint lies on the perpendicular bisector".
 - A hit isn't reported if its point is the midpoint or reflection of, or any point collinear with, two
   points that are on the same line.
 - Nor is one whose only constructions are midpoints, reflections in points, lines, parallels and free
@@ -30,7 +32,9 @@
   from the point is reported on that line, however the line is made.
 - A conjecture is printed in its general form, so it can have more free points than the coach's figure.
   An object keeps the coach's name only if it's still defined as the coach defined it.
-- Conjectures that differ only in their labels are printed once.
+- Conjectures that differ only in their labels are one survivor, so they aren't counted as restated.
+- Being the same problem doesn't pass along a chain. If X and Y share their collinear points, and Y and Z
+  their concurrent lines, then knowing X makes Y known but not Z. Z is restated if Y comes before it.
 - A starting figure is refused if one of its steps is always degenerate, or if two of its names are
   always the same object. A step that would only give back its input, such as the foot from a point
   that's on the line, counts as degenerate.
@@ -40,3 +44,10 @@
 - A trial whose random figure is degenerate by chance draws another. One that can't be drawn fails.
 - Free points aren't counted as steps. Among conjectures with as many steps, those with fewer free
   points come first.
+- A known file's lines are worded exactly as they're printed, with single spaces and the final period.
+  Free points go in the "Take" line, and a line comes before the circle that it "meets".
+- A "Take" line that comes before the last conjecture's "Then" leaves that conjecture unfinished.
+- A known conjecture may be obvious, or have two names for one object. A step that it doesn't need may be
+  degenerate, but still has to follow the rules for names, kinds and incenters.
+- A line of a known file that isn't UTF-8 is a mistake, even in a comment.
+- Only the first mistake is reported. The figure is checked first, and then each known file in turn.
