@@ -1,11 +1,13 @@
-// Recognizes conjectures that differ only in their labels, and in the order of steps and inputs.
+// Recognizes conjectures that differ only in their labels, and in the order of steps and inputs. It
+// can also compare just some of their objects, the goals, and ignore the steps that those don't
+// need.
 //
 // Each object gets a color, which is a hash of its place in the conjecture, and the colors settle
 // the order of each step's inputs. Conjectures are then compared step for step, and not by a hash,
 // so different ones are never merged. If they don't match, that may be because some colors were
 // tied, so the other orders that the colors allow are tried too.
 import ./buffers { array_of, resized }
-import ./conjecture { Conjecture }
+import ./conjecture { Conjecture, is_in_order }
 import ./steps { Construction, Id, Step }
 
 part proofs/canonical
@@ -61,6 +63,47 @@ pub spec fn is_repeat_of(first: Conjecture, second: Conjecture) -> Bool {
   any partners: List<Id> { are_partners(first, second, partners) }
 }
 
+// Its inputs have partners, and its own is made in the same way from those. An object has no
+// partner if the list gives it an id that the second steps don't have.
+spec fn is_settled(first: [Step], second: [Step], partners: [Id], id: Int) -> Bool {
+  0 <= id < first.size
+    and partners.size == first.size
+    and partners[id] < second.size
+    and has_known_inputs(first[id], partners, second.size)
+    and is_made_alike(first[id], second[partners[id]], partners)
+}
+
+// The goals have partners that are made alike. So do their inputs, and so on all the way back.
+spec fn are_matched(first: [Step], goals: [Id], second: [Step], partners: [Id]) -> Bool {
+  partners.size == first.size
+    and (every goal in goals { goal < first.size and partners[goal] < second.size })
+    and every id in 0..first.size {
+      partners[id] >= second.size or is_settled(first, second, partners, id)
+    }
+}
+
+spec fn is_one_to_one(partners: [Id], count: Int) -> Bool {
+  every j in 0..partners.size {
+    every i in 0..j { partners[j] >= count or partners[i] != partners[j] }
+  }
+}
+
+// The steps that the two sets of goals need match one to one. The goals may come in any order.
+pub spec fn are_constructed_alike(
+  first: [Step],
+  first_goals: [Id],
+  second: [Step],
+  second_goals: [Id],
+) -> Bool {
+  opaque
+
+  any partners: List<Id> {
+    are_matched(first, first_goals, second, partners)
+      and is_one_to_one(partners, second.size)
+      and is_permutation(first_goals.map(goal => partners.get(goal) else 0), second_goals)
+  }
+}
+
 // What the colors need to know about a construction, for each of a step's three slots.
 data Layout {
   weights: [u64; 3],    // the same for inputs that can be swapped, and zero if there's no input
@@ -91,22 +134,26 @@ pub type Colorer { colors: List<u64> = [], from_users: List<u64> = [] }
 
 pub fn Colorer.new() -> Colorer { Colorer {} }
 
-// Finds each step's swaps, and returns a hash that conjectures which say the same have in common.
-pub fn Colorer.find_swaps(edit self, conjecture: Conjecture, edit swaps: List<Swaps>) -> u32 {
-  claim are_swaps_for(swaps, conjecture.steps)
-
-  steps = conjecture.steps[..]
+// Returns a hash that goals which are constructed alike have in common.
+pub fn Colorer.hash(edit self, steps: [Step], goals: [Id]) -> u32 {
   edit colors = resized(edit @colors, steps.size, 0)
   edit from_users = resized(edit @from_users, steps.size, 0)
+  u32(scramble(paint(steps, goals, edit colors, edit from_users)) >> 32)
+}
+
+// Finds each step's swaps, and returns the hash.
+pub fn Colorer.find_swaps(edit self, steps: [Step], goals: [Id], edit swaps: List<Swaps>) -> u32 {
+  claim are_swaps_for(swaps, steps)
+
+  hash = @hash(steps, goals)
   edit found = resized(edit swaps, steps.size, 0)
-  total = paint(steps, edit colors, edit from_users)
-  sort_inputs(steps, colors, edit found)
-  u32(mix(total, colors[conjecture.point]) >> 32)
+  sort_inputs(steps, @colors, edit found)
+  hash
 }
 
 // Mixes each object's color with those of its inputs, then with those of the steps that use it, and
-// then with its inputs' again. Returns the sum of the colors.
-fn paint(steps: [Step], edit colors: [u64], edit from_users: [u64]) -> u64 {
+// then with its inputs' again. Returns the sum of the colors that the goals need.
+fn paint(steps: [Step], goals: [Id], edit colors: [u64], edit from_users: [u64]) -> u64 {
   require colors.size == steps.size, from_users.size == steps.size
 
   for id, step in steps {
@@ -117,8 +164,10 @@ fn paint(steps: [Step], edit colors: [u64], edit from_users: [u64]) -> u64 {
     from_users[id] = 0
   }
 
+  // A step that isn't needed gets nothing from its users, and passes nothing on.
+  for goal in goals { from_users[goal] +%= 1 }
   for id, step in reverse steps {
-    color = scramble(colors[id] +% from_users[id])
+    color = if from_users[id] == 0 { 0 } else { scramble(colors[id] +% from_users[id]) }
     colors[id] = color
     weights = layouts[Int(step.construction)].weights
     for slot in 0..3 { from_users[step.slots[slot]] +%= weights[slot] *% color }
@@ -130,7 +179,7 @@ fn paint(steps: [Step], edit colors: [u64], edit from_users: [u64]) -> u64 {
     weights = layouts[Int(step.construction)].weights
     for slot in 0..3 { sum +%= weights[slot] *% colors[step.slots[slot]] }
     colors[id] = scramble(sum)
-    total +%= colors[id]
+    if from_users[id] != 0 { total +%= colors[id] }
   }
 
   total
@@ -166,44 +215,41 @@ const orders: [[u8; 3]; 8] = array_of(swaps => {
   order
 })
 
-// Says whether two conjectures have the same steps, once their inputs are in order.
-fn have_same_steps(
-  first: Conjecture,
-  first_swaps: [Swaps],
-  second: Conjecture,
-  second_swaps: [Swaps],
-  edit partners: List<Id>,
-) -> Bool {
-  spec is_usual = first.is_well_formed()
-    and second.is_well_formed()
-    and are_swaps_for(first_swaps, first.steps)
-    and are_swaps_for(second_swaps, second.steps)
-  claim if result and is_usual { is_repeat_of(first, second) }
+// One side of a comparison.
+data Side { steps: [Step], goals: [Id], swaps: [Swaps] }
 
-  if first.steps.size != second.steps.size { return false }
+// Says whether two lists of goals need the same steps, once their inputs are in order.
+fn have_same_steps(first: Side, second: Side, edit partners: List<Id>) -> Bool {
+  require first.goals.size == second.goals.size
+  spec is_usual = first.is_usual() and second.is_usual()
+  claim if result and is_usual { match_in_order(first, second, partners) }
 
   // Going backward, we reach each object after something that uses it has found its partner.
   unknown = u32(second.steps.size)
   partners.clear()
   partners.grow_to(first.steps.size, unknown)
-  partners[first.point] = second.point
-  partners[first.curve] = second.curve
+  for i, goal in first.goals {
+    if partners[goal] != unknown and partners[goal] != second.goals[i] { return false }
+    partners[goal] = second.goals[i]
+  }
+
   for id, step in reverse first.steps {
     invariant partners.size == first.steps.size
-    invariant not is_usual
-      or (partners[first.point] == second.point and partners[first.curve] == second.curve)
+    invariant not is_usual or are_paired(first.goals, second.goals, partners)
     invariant not is_usual or every done in id..first.steps.size {
-      is_settled(first.steps, second.steps, partners, done)
+      partners[done] == unknown or is_settled(first.steps, second.steps, partners, done)
     }
 
     spec before = partners
     partner = copy partners[id]
+    if partner == unknown { continue }
     other = second.steps[partner]
     if step.construction != other.construction { return false }
-    order = orders[first_swaps[id]]
-    other_order = orders[second_swaps[partner]]
+    order = orders[first.swaps[id]]
+    other_order = orders[second.swaps[partner]]
     for position in 0..step.construction.inputs.size {
       invariant is_filled_in(before, partners, unknown)
+      invariant not is_usual or every later in id..before.size { partners[later] == before[later] }
       invariant not is_usual or every done in 0..position {
         partners.get(step.slots[order[done]]) == other.slots[other_order[done]]
       }
@@ -215,9 +261,9 @@ fn have_same_steps(
     }
 
     proof if is_usual {
-      settles(step, other, first_swaps[id], second_swaps[partner], partners, unknown)
+      settles(step, other, first.swaps[id], second.swaps[partner], partners, unknown)
       prove every done in id + 1..first.steps.size {
-        is_settled(first.steps, second.steps, partners, done)
+        if before[done] != unknown { is_settled(first.steps, second.steps, partners, done) }
       } by {
         stays_settled(first.steps, second.steps, before, partners, done)
       }
@@ -227,9 +273,9 @@ fn have_same_steps(
   true
 }
 
-fn colors_of(steps: [Step]) -> List<u64> {
-  var colors = List.filled(steps.size, u64(0)), from_users = List.filled(steps.size, u64(0))
-  _ = paint(steps, edit colors, edit from_users)
+fn Side.colors(self) -> List<u64> {
+  var colors = List.filled(@steps.size, u64(0)), from_users = List.filled(@steps.size, u64(0))
+  _ = paint(@steps, @goals, edit colors, edit from_users)
   colors
 }
 
@@ -245,14 +291,13 @@ table ways_to_swap(front: Bool, back: Bool) -> [Swaps] {
 data Guess { left: Size, swaps: List<Swaps>, partners: List<Id?> }
 
 // Looks for swaps that put the first one's inputs in the same order as the second's.
-fn matching_swaps(first: Conjecture, second: Conjecture, second_swaps: [Swaps]) -> List<Swaps>? {
+fn matching_swaps(first: Side, second: Side) -> List<Swaps>? {
   claim if result is some(swaps) { are_swaps_for(swaps, first.steps) }
 
   size = first.steps.size
-  (colors, other_colors) = (colors_of(first.steps), colors_of(second.steps))
+  (colors, other_colors) = (first.colors(), second.colors())
   var start = Guess { left: size, swaps: List.filled(size, 0), partners: List.filled(size, none) }
-  start.partners[first.point] = second.point
-  start.partners[first.curve] = second.curve
+  for i, goal in first.goals { start.partners[goal] = second.goals[i] }
 
   var guesses: List<Guess> = [start]
   while guesses.pop() is some(guess) {
@@ -260,7 +305,11 @@ fn matching_swaps(first: Conjecture, second: Conjecture, second_swaps: [Swaps]) 
 
     if guess.left == 0 { return guess.swaps }
     id = guess.left - 1
-    partner = guess.partners[id] else panic("a step that uses it has found its partner")
+    partner = guess.partners[id] else {
+      guesses.push(Guess { ..guess, left: id })  // The goals don't need this step.
+      continue
+    }
+
     (step, other) = (first.steps[id], second.steps[partner])
     if step.construction != other.construction { continue }
 
@@ -270,7 +319,7 @@ fn matching_swaps(first: Conjecture, second: Conjecture, second_swaps: [Swaps]) 
       next.swaps[id] = swaps
       for position in 0..step.construction.inputs.size {
         input = step.slots[orders[swaps][position]]
-        wanted = other.slots[orders[second_swaps[partner]][position]]
+        wanted = other.slots[orders[second.swaps[partner]][position]]
         fits &= colors[input] == other_colors[wanted]
           and (next.partners[input] else wanted) == wanted
         next.partners[input] = wanted
@@ -281,6 +330,16 @@ fn matching_swaps(first: Conjecture, second: Conjecture, second_swaps: [Swaps]) 
   }
 
   none
+}
+
+fn can_match(first: Side, second: Side, edit partners: List<Id>) -> Bool {
+  claim if result and first.is_usual() and second.is_usual() {
+    match_in_order(first, second, partners)
+  }
+
+  have_same_steps(first, second, edit partners)
+    or (matching_swaps(first, second) is some(swaps)
+      and have_same_steps(Side { ..first, swaps }, second, edit partners))
 }
 
 // Says whether two conjectures differ only in their labels and order. Neither can have a step that
@@ -298,7 +357,83 @@ pub fn says_the_same(
     and are_swaps_for(second_swaps, second.steps)
   claim if result and is_usual { is_repeat_of(first, second) }
 
-  have_same_steps(first, first_swaps, second, second_swaps, edit partners)
-    or (matching_swaps(first, second, second_swaps) is some(swaps)
-      and have_same_steps(first, swaps, second, second_swaps, edit partners))
+  first.steps.size == second.steps.size
+    and can_match(
+      Side { steps: first.steps, goals: [first.point, first.curve], swaps: first_swaps },
+      Side { steps: second.steps, goals: [second.point, second.curve], swaps: second_swaps },
+      edit partners,
+    )
+}
+
+// Compares goals that may come in any order. It keeps its buffers from one use to the next.
+pub type Matcher {
+  first_colorer: Colorer = Colorer(),
+  second_colorer: Colorer = Colorer(),
+  first_swaps: List<Swaps> = [],
+  second_swaps: List<Swaps> = [],
+  partners: List<Id> = [],
+}
+
+pub fn Matcher.new() -> Matcher { Matcher {} }
+
+pub fn Matcher.are_alike(
+  edit self,
+  first: [Step],
+  first_goals: [Id],
+  second: [Step],
+  second_goals: [Id],
+) -> Bool {
+  require first_goals.size == second_goals.size
+  claim if result and are_goals_in(first, first_goals) and are_goals_in(second, second_goals) {
+    are_constructed_alike(first, first_goals, second, second_goals)
+  }
+
+  _ = @first_colorer.find_swaps(first, first_goals, edit @first_swaps)
+  _ = @second_colorer.find_swaps(second, second_goals, edit @second_swaps)
+  var goals = copy second_goals
+  for number in 0..factorial(goals.size) {
+    goals.copy_from(second_goals)
+    reorder(edit goals, number)
+    var colors_fit = true
+    for i, goal in goals {
+      colors_fit &= @first_colorer.colors[first_goals[i]] == @second_colorer.colors[goal]
+    }
+
+    one = Side { steps: first, goals: first_goals, swaps: @first_swaps }
+    other = Side { steps: second, goals, swaps: @second_swaps }
+    if colors_fit
+        and can_match(one, other, edit @partners)
+        and share_no_partner(@partners, second.size) {
+      return true
+    }
+  }
+
+  false
+}
+
+fn factorial(count: Size) -> Size {
+  if count == 0 { 1 } else { count * factorial(count - 1) }
+}
+
+// Each number below the factorial of their count gives another order.
+fn reorder(edit ids: [Id], number: Size) {
+  claim is_permutation(ids, old ids)
+
+  var rest = number
+  for last in 1..ids.size {
+    ids.swap(last, rest % (last + 1))
+    rest /= last + 1
+  }
+}
+
+// Two steps can be made alike, so a match may have given them one partner.
+fn share_no_partner(partners: [Id], count: Size) -> Bool {
+  claim if result { is_one_to_one(partners, count) }
+
+  var is_taken = List.filled(count, false)
+  for partner in partners {
+    if partner < count and replace(edit is_taken[partner], true) { return false }
+  }
+
+  true
 }

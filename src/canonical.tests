@@ -1,4 +1,5 @@
 import random
+import ./figure
 import ./generalizing { Sketch }
 import ./plain_canonical { canonical_form, with_sorted_inputs }
 import ./plain_generalizing { extract }
@@ -30,7 +31,7 @@ fn shuffled(conjecture: Conjecture, seed: u64) -> Conjecture {
 
 fn Conjecture.form(self) -> Form {
   var form = Form { conjecture: self }, colorer = Colorer()
-  form.hash = colorer.find_swaps(self, edit form.swaps)
+  form.hash = colorer.find_swaps(@steps, [@point, @curve], edit form.swaps)
   form
 }
 
@@ -156,5 +157,52 @@ test "the same conjectures are merged as in the plain version" (seed: u64) {
       expect are_same(first, second) == (plain_first == plain_second)
       expect are_same(Form { ..first, hash: second.hash }, second) == (plain_first == plain_second)
     }
+  }
+}
+
+// Compares two lists of a figure's objects, by name.
+fn are_named_alike(first: Str, second: Str) -> Bool {
+  described = figure.parse("""
+    points A B C D
+    M = midpoint A B
+    M' = midpoint B A
+    N = midpoint C D
+    R = reflect A B
+    X = midpoint M C
+    Y = midpoint M D
+    Y' = midpoint M' D
+    """)
+
+  [one, other] = [first, second].map(names => {
+    names.words().map(name => u32(described.names.find(name) else panic("it's in the figure")))
+  }) else panic("there are two")
+
+  var matcher = Matcher()
+  matcher.are_alike(described.steps, one, described.steps, other)
+}
+
+test are_named_alike {
+  "A M C", "B D N"     => true
+  "A M C", "A M B"     => false
+  "R A", "B R"         => false
+  "X Y A B", "B X A Y" => true
+  "X Y'", "X Y"        => false
+  "X Y", "X Y'"        => false
+  "A A B", "C D D"     => true
+  "A A B", "A B C"     => false
+  "A B C", "A A B"     => false
+}
+
+test "goals are alike in any order, whatever other steps there are" (seed: u64) {
+  var rng = random.new(seed), matcher = Matcher(), colorer = Colorer()
+  for _ in 0..200 {
+    drawn = nearly_symmetric(edit rng)
+    other = shuffled(drawn, rng.next())
+    goals = rng.sample(List.filled_by(drawn.steps.size, id => u32(id)), 2 + rng.below(3))
+    var others = goals.map(goal => u32(other.origins.find(goal) else panic("it has every step")))
+    rng.shuffle(edit others)
+    steps = drawn.steps + [Step(:reflect_in_point, goals[..2])]
+    expect matcher.are_alike(steps, goals, other.steps, others)
+    expect colorer.hash(steps, goals) == colorer.hash(other.steps, others)
   }
 }

@@ -53,7 +53,7 @@ pub fn Draft.offer(edit self, conjecture: Conjecture, shortlist: Shortlist) {
   claim is_listed(conjecture, @page.entries) or is_listed(conjecture, shortlist.shelf.entries)
   claim every entry in old @page.entries { @page.entries.has(entry) }
 
-  hash = @colorer.find_swaps(conjecture, edit @swaps)
+  hash = @colorer.find_swaps(conjecture.steps, [conjecture.point, conjecture.curve], edit @swaps)
   is_repeat = @on_page.has(hash, index => {
     @page.unpack(index, edit @comparer.other)
     @comparer.other_says(conjecture, @swaps)

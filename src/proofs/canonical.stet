@@ -11,20 +11,28 @@ spec fn is_filled_in(before: [Id], after: [Id], unknown: Int) -> Bool {
     and every id in 0..before.size { before[id] == unknown or after[id] == before[id] }
 }
 
-spec fn has_known_inputs(step: Step, partners: [Id]) -> Bool {
+spec fn has_known_inputs(step: Step, partners: [Id], unknown: Int) -> Bool {
   every slot in 0..3 {
     slot >= step.construction.inputs.size
-      or (step.slots[slot] < partners.size and partners[step.slots[slot]] < partners.size)
+      or (step.slots[slot] < partners.size and partners[step.slots[slot]] < unknown)
   }
 }
 
-spec fn is_settled(first: [Step], second: [Step], partners: [Id], id: Int) -> Bool {
-  0 <= id < first.size
-    and partners.size == first.size
-    and second.size == first.size
-    and partners[id] < second.size
-    and has_known_inputs(first[id], partners)
-    and is_made_alike(first[id], second[partners[id]], partners)
+pub spec fn are_goals_in(steps: [Step], goals: [Id]) -> Bool {
+  is_in_order(steps) and every goal in goals { goal < steps.size }
+}
+
+spec fn Side.is_usual(self) -> Bool {
+  are_goals_in(@steps, @goals) and are_swaps_for(@swaps, @steps)
+}
+
+spec fn are_paired(goals: [Id], others: [Id], partners: [Id]) -> Bool {
+  goals.size == others.size and every i in 0..goals.size { partners.get(goals[i]) == others[i] }
+}
+
+spec fn match_in_order(first: Side, second: Side, partners: [Id]) -> Bool {
+  are_matched(first.steps, first.goals, second.steps, partners)
+    and are_paired(first.goals, second.goals, partners)
 }
 
 proof fn stays_settled(first: [Step], second: [Step], before: [Id], after: [Id], id: Int) {
@@ -50,15 +58,14 @@ proof fn settles(
   unknown: Int,
 ) {
   require step.construction == other.construction,
-    partners.size == unknown,
-    step.is_before(unknown),
+    step.is_before(partners.size),
     other.is_before(unknown)
   require is_swap_for(swaps, step.construction), is_swap_for(other_swaps, step.construction)
   require every position in 0..step.construction.inputs.size {
     partners.get(step.slots[orders[swaps][position]]) == other.slots[orders[other_swaps][position]]
   }
 
-  claim has_known_inputs(step, partners) and is_made_alike(step, other, partners)
+  claim has_known_inputs(step, partners, unknown) and is_made_alike(step, other, partners)
 
   layout_is_true(step.construction)
 }
