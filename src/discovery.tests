@@ -2,7 +2,7 @@ import ./field { Field }
 import ./figure
 import ./plain_canonical { canonical_form }
 import ./plain_generalizing { construction_order, extract, plain_generalize }
-import ./samples { any_figure, medians, stated }
+import ./samples { any_figure, conjectures_on, medians, stated }
 import ./scene { grow }
 import ./steps { Construction, Id, Step, draw, lies_on }
 
@@ -20,15 +20,7 @@ fn discover_with(scene: Scene, seed: u64) -> Discovery {
   discover(scene, trials, rng.next())
 }
 
-fn Shelf.conjectures(self) -> List<Conjecture> {
-  var unpacked = Unpacked {}, found = List<Conjecture>()
-  for entry in @entries {
-    @unpack(entry, edit unpacked)
-    found.push(unpacked.conjecture)
-  }
-
-  found
-}
+fn Shelf.conjectures(self) -> List<Conjecture> { conjectures_on(self) }
 
 // Returns the scene's ids for each finding's point and curve.
 fn Discovery.pairs(self) -> List<(Id?, Id?)> {

@@ -4,6 +4,7 @@ import random
 import system
 import ./discovery { Discovery, discover }
 import ./figure { Figure }
+import ./freshness { Verdict, are_deserved, fresh_ones, just_the_fresh, sift }
 import ./printing { print_findings }
 import ./report { Phrasebook }
 import ./scene { Duplicate, Scene }
@@ -51,10 +52,17 @@ fn build_scene(start: Figure, count: Size, edit rng: random.Rng) -> Scene {
   }
 }
 
-fn summary(kind_counts: [Size; 3], found: Discovery, printed: Size, seed: u64) -> Text {
+fn summary(
+  kind_counts: [Size; 3],
+  found: Discovery,
+  verdicts: [Verdict],
+  printed: Size,
+  seed: u64,
+) -> Text {
   [points, lines, circles] = kind_counts
   "points: {points}, lines: {lines}, circles: {circles}, hits: {found.hit_count}, "
     + "tried again: {found.promising_count}, survived: {found.findings.entries.size}, "
+    + "known: 0, restated: {verdicts.count(verdict => verdict is :restated)}, "
     + "printed: {printed}, seed: {seed}"
 }
 
@@ -75,11 +83,16 @@ fn selection(findings: [Entry], min_steps: Size, top: Size?) -> [Entry] {
 }
 
 fn run(options: Options) {
-  // What's printed is what the options ask for, out of what has passed that many trials.
+  // What's printed is what the options ask for, out of what has passed that many trials and is
+  // fresh. Whatever isn't fresh really is the same problem as another.
   claim before print_findings(_, chosen, _) {
     any discover(_, trials, _) returned found {
       trials.size == options.trials
-        and chosen == wanted(found.findings.entries, options.min_steps, options.top)
+        and (any sift(_) returned verdicts {
+          fresh = just_the_fresh(found.findings.entries, verdicts)
+          are_deserved(verdicts, found.findings.entries)
+            and chosen == wanted(fresh, options.min_steps, options.top)
+        })
         and are_simplest_first(chosen)
         and every entry in chosen {
           entry.conjecture.is_proper()
@@ -98,7 +111,9 @@ fn run(options: Options) {
   kind_counts = copy built.kind_counts
   trials = List.filled_by(options.trials, _ => Trial.random(edit rng))
   found = discover(built, trials, rng.next())
-  chosen = selection(found.findings.entries, options.min_steps, options.top)
+  verdicts = sift(found.findings)
+  fresh = fresh_ones(found.findings.entries, verdicts)
+  chosen = selection(fresh, options.min_steps, options.top)
   most_steps = chosen.max_by(entry => entry.size)?.size else 0
   _ = print_findings(
     found.findings,
@@ -108,7 +123,7 @@ fn run(options: Options) {
     fail Failure { exit_code: 3, message: "the output is incomplete: {e}" }
   }
 
-  io.print_error(summary(kind_counts, found, chosen.size, seed))
+  io.print_error(summary(kind_counts, found, verdicts, chosen.size, seed))
 }
 
 // Apart from --help, nothing else is printed, and only `run` prints findings.

@@ -24,7 +24,7 @@ test "finds that the medians meet" with scenarios {
           Then G lies on c.
 
         """,
-      stderr: "points: 7, lines: 3, circles: 0, hits: 9, tried again: 1, survived: 1, printed: 1, seed: 5\n",
+      stderr: "points: 7, lines: 3, circles: 0, hits: 9, tried again: 1, survived: 1, known: 0, restated: 0, printed: 1, seed: 5\n",
     }
   })
 }
@@ -70,5 +70,42 @@ test "says what's wrong with a command line" with scenarios {
 
     expect run_command("medians --trials 0").exit_code == 2
     expect run_command("medians --objects -1").exit_code == 2
+  })
+}
+
+// M, I and N are collinear, and so in the same way are K, I and L.
+const touch_points = """
+  points A B C
+  a = line B C
+  c = line A B
+  I = incenter A B C
+  D = foot I a
+  F = foot I c
+  M = midpoint B C
+  N = midpoint A D
+  K = midpoint A B
+  L = midpoint C F
+  u = line I N
+  v = line I K
+  allow line
+  """
+
+test "a problem isn't printed again in other words" with scenarios {
+  with_tool(() => {
+    result = run_command("- --objects 0 --seed 1", input: touch_points)
+    expect result.exit_code == 0
+    expect result.stderr.contains("survived: 2, known: 0, restated: 1, printed: 1,")
+    expect result.stdout == """
+      Conjecture 1 (unproved): 6 steps, passed 8 fresh trials
+        Take any points A, B, C.
+        Let M be the midpoint of B and C.
+        Let I be the incenter of A, B and C.
+        Let a be the line through B and C.
+        Let D be the foot of the perpendicular from I to a.
+        Let N be the midpoint of A and D.
+        Let u be the line through I and N.
+        Then M lies on u.
+
+      """
   })
 }

@@ -1,11 +1,14 @@
 // Figures that several modules' tests share.
 import random { Rng }
 import ./conjecture { Conjecture }
+import ./discovery { discover }
 import ./field { Field }
 import ./figure { Figure }
 import ./plain_generalizing { extract }
 import ./scene { grow }
+import ./shelf { Shelf, Unpacked }
 import ./steps { Construction, Id, Shape, Step, draw }
+import ./trials { Trial }
 
 pub const medians = """
   points A B C
@@ -83,4 +86,22 @@ pub fn any_figure(edit rng: Rng) -> Figure {
   }
 
   made
+}
+
+pub fn conjectures_on(shelf: Shelf) -> List<Conjecture> {
+  var unpacked = Unpacked {}, found = List<Conjecture>()
+  for entry in shelf.entries {
+    shelf.unpack(entry, edit unpacked)
+    found.push(unpacked.conjecture)
+  }
+
+  found
+}
+
+// Returns the simplest survivors of a search on a random figure.
+pub fn any_survivors(edit rng: Rng) -> List<Conjecture> {
+  described = any_figure(edit rng)
+  scene = grow(described.steps, described.allowed, 600, edit rng) catch _ { panic("it's valid") }
+  trial = Trial.random(edit rng)
+  copy conjectures_on(discover(scene, [trial], rng.next()).findings).first_items(40)
 }

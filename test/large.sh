@@ -14,6 +14,6 @@ test "$survived" -lt "$tried"
 
 # A deep search and one that's rich in hits print what the plain version did, on any number of cores.
 four_points="$(dirname "$0")/../bench/four_points.txt"
-test "$("$PROGRAM" "$figure" --objects 500000 --seed 1 | cksum)" = "3521467489 46471953"
-test "$("$PROGRAM" "$four_points" --seed 1 | cksum)" = "2045364982 235469724"
+test "$("$PROGRAM" "$figure" --objects 500000 --seed 1 | cksum)" = "2576894911 45579226"
+test "$("$PROGRAM" "$four_points" --seed 1 | cksum)" = "3643556774 234143056"
 STET_CORES=1 "$PROGRAM" "$figure" --objects 100000 --seed 1 | cmp - first
