@@ -57,9 +57,14 @@ fn is_name(word: Str) -> Bool {
     and chars.all(c => unicode.is_letter(c) or c.is_digit() or c is '_' | '\'')
 }
 
-type Reader { figure: Figure = Figure {}, ids: Map<Text, Id> = Map() }
+// Keeps the rules for names, kinds and incenters, in a figure or a known conjecture.
+pub type Reader { pub readonly figure: Figure = Figure {}, ids: Map<Text, Id> = Map() }
 
-fn Reader.add(edit self, name: Str, step: Step) {
+pub fn Reader.new() -> Reader { Reader {} }
+
+pub fn Reader.id_of(self, name: Str) -> Id { @ids.get(name) else fail Problem.unknown_name(name) }
+
+pub fn Reader.add(edit self, name: Str, step: Step) {
   if not is_name(name) { fail Problem.bad_name(name) }
   if @ids.has(name) { fail Problem.name_reused(name) }
   @ids[name] = u32(@figure.steps.size)
@@ -67,19 +72,19 @@ fn Reader.add(edit self, name: Str, step: Step) {
   @figure.names.push(name)
 }
 
-fn Reader.define(edit self, name: Str, word: Str, input_names: [Str]) {
-  choices = called(word)
-  if choices.is_empty() { fail Problem.unknown_construction(word) }
+// Uses whichever of the constructions takes inputs of those kinds.
+pub fn Reader.define(edit self, name: Str, choices: [Construction], input_names: [Str]) {
+  require not choices.is_empty()
 
   var inputs = List<Id>(), kinds = List<Kind>()
   for input_name in input_names {
-    input = @ids.get(input_name) else fail Problem.unknown_name(input_name)
+    input = @id_of(input_name)
     inputs.push(input)
     kinds.push(@figure.steps[input].kind())
   }
 
-  construction =
-    choices.first_where(choice => choice.inputs == kinds) else fail Problem.wrong_inputs(word)
+  construction = choices.first_where(choice => choice.inputs == kinds)
+    else fail Problem.wrong_inputs(choices[0].word)
 
   // Modulo a prime, an incenter can't be told from an excenter, which only does no harm if the
   // vertices are free. A second one would make a figure that has both much harder to draw.
@@ -107,7 +112,9 @@ fn Reader.read_line(edit self, line: Str) {
   if right is some(definition) {
     words = definition.words().list()
     word = words.first() else fail Problem.not_understood
-    @define(left.trim(), word, words[1..])
+    choices = called(word)
+    if choices.is_empty() { fail Problem.unknown_construction(word) }
+    @define(left.trim(), choices, words[1..])
     return
   }
 
