@@ -5,13 +5,9 @@
 import parallel
 import ./canonical { Colorer, Matcher }
 import ./problems { Relation, are_same_by, is_same_problem, subjects }
-import ./shelf { Entry, Shelf, Unpacked, are_simplest_first }
+import ./shelf { Entry, Shelf, Unpacked, are_complete, are_simplest_first }
 
 pub type Verdict = fresh | restated
-
-pub spec fn are_complete(entries: [Entry]) -> Bool {
-  every entry in entries { entry.conjecture.has_just_its_steps() }
-}
 
 // One of the first `count` entries is the same problem.
 spec fn is_among(survivor: Entry, entries: [Entry], count: Int) -> Bool {

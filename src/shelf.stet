@@ -262,6 +262,10 @@ pub fn Shelf.most_steps(self) -> Size {
   @entries.max_by(entry => entry.size)?.size else 0
 }
 
+pub spec fn are_complete(entries: [Entry]) -> Bool {
+  every entry in entries { entry.conjecture.has_just_its_steps() }
+}
+
 pub spec fn are_simplest_first(entries: [Entry]) -> Bool {
   every j in 0..entries.size {
     every i in 0..j {

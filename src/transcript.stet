@@ -11,6 +11,8 @@ pub type Problem =
   | wrong_kind
   | as_in_figure(figure.Problem)
   | unfinished
+  | degenerate
+  | untrue
 
 pub data Mistake { line_number: Int, problem: Problem }
 
@@ -24,6 +26,8 @@ pub fn Problem.message(self) -> Text {
       "a conjecture can have one incenter, of three points from its `Take` line"
     :as_in_figure(problem) => problem.message()
     :unfinished => "this conjecture has no `Then` line"
+    :degenerate => "one of this conjecture's steps is degenerate"
+    :untrue => "this conjecture is false"
   }
 }
 

@@ -100,6 +100,12 @@ fn Trial.figure(self, steps: [Step]) -> List<Coordinates>? {
   shapes.map(shape => Coordinates.of(shape))
 }
 
+pub fn Trial.can_draw(self, conjecture: Conjecture) -> Bool {
+  proved require conjecture.has_just_its_steps()
+
+  @figure(conjecture.steps) is not none
+}
+
 // On the trial's figure, each object is what ./definitions says, no step is degenerate, and the
 // point is on the curve.
 pub spec fn Trial.confirms(self, conjecture: Conjecture) -> Bool {

@@ -1,0 +1,88 @@
+// Reads a file of the problems that a coach already has, and tries each one to catch typing slips.
+import parallel
+import ./conjecture { Conjecture }
+import ./shelf { Page, Unpacked, are_complete }
+import ./transcript { Mistake, Problem, Transcript }
+import ./trials { Panel, Row, Trial, has_passed, panel_size }
+
+pub type KnownFile {
+  page: Page,
+  take_lines: List<Int> = [],  // one for each of the page's conjectures
+  transcript: Transcript = Transcript(),
+  mistake: Mistake? = none,  // It's kept until the end, since a trial may find an earlier one.
+}
+  claim are_complete(@page.entries)
+
+pub fn KnownFile.new(page_number: Size) -> KnownFile { KnownFile { page: Page(page_number) } }
+
+pub fn KnownFile.read_line(edit self, line: [u8]) {
+  if @mistake is not none { return }
+  finished = @transcript.read_line(line) catch mistake {
+    @mistake = mistake
+    return
+  }
+
+  // Only the shortlist looks at an entry's swaps and hash.
+  conjecture = finished else return
+  @page.add(conjecture, swaps: List.filled(conjecture.steps.size, 0), hash: 0, named: 0)
+  @take_lines.push(@transcript.take_line)
+}
+
+fn conjecture_at(page: Page, index: Size) -> Conjecture {
+  claim result == page.entries[index].conjecture
+
+  var unpacked = Unpacked {}
+  page.unpack(index, edit unpacked)
+  unpacked.conjecture
+}
+
+fn passes(page: Page, index: Size, panel: Panel) -> Bool {
+  proved require are_complete(page.entries)
+  claim result == has_passed(page.entries[index].conjecture, panel.trials)
+
+  var rows = List<Row>()
+  panel.passes(conjecture_at(page, index), edit rows)
+}
+
+// Returns how many conjectures come before the first that fails a trial. It stops there, since a
+// degenerate one is slow to fail.
+fn count_passing(page: Page, trials: [Trial]) -> Size {
+  proved require are_complete(page.entries)
+  claim result <= page.entries.size
+  claim every i in 0..result { has_passed(page.entries[i].conjecture, trials) }
+  claim result == page.entries.size or not has_passed(page.entries[result].conjecture, trials)
+
+  most_steps = page.entries.max_by(entry => entry.size)?.size else 0
+  var passing: List<Size> = List.filled_by(page.entries.size, index => index)
+  for first in 0..trials.size by panel_size {
+    panel = Panel(trials[first..].first_items(panel_size), most_steps)
+    if parallel.find_where(passing, index => not passes(page, index, panel)) is some(failed) {
+      passing.truncate(failed)
+    }
+  }
+
+  passing.size
+}
+
+// Returns the file's conjectures, or fails with its first mistake.
+pub fn KnownFile.finish(take self, trials: [Trial]) -> Page {
+  claim if succeeds {
+    every entry in result.entries { has_passed(entry.conjecture, trials) }
+  }
+
+  passing = count_passing(@page, trials)
+  if passing < @page.entries.size {
+    failed = conjecture_at(@page, passing)
+    problem: Problem = if trials.all(trial => trial.can_draw(failed)) {
+      :untrue
+    } else {
+      :degenerate
+    }
+
+    fail Mistake { line_number: @take_lines[passing], problem }
+  }
+
+  if @mistake is some(mistake) { fail mistake }
+  @transcript.check_finished()
+  take @page
+}

@@ -1,0 +1,44 @@
+import random
+
+// It takes five lines, and only holds if X is the midpoint of A and B.
+fn with_x(definition: Str) -> Text {
+  """
+    Take any points A, B, C.
+    Let unneeded be the line through C and C.
+    Let X be {definition}.
+    Let m be the perpendicular bisector of A and B.
+    Then X lies on m.
+
+    """
+}
+
+const right = with_x("the midpoint of A and B")
+const slip = with_x("the midpoint of A and C")
+
+fn count_in(text: Str, seed: u64) -> Size {
+  var rng = random.new(seed), file = KnownFile(0)
+  for line in text.lines() { file.read_line(line) }
+  count = 1 + rng.below(20)
+  file.finish(List.filled_by(count, _ => Trial.random(edit rng))).entries.size
+}
+
+test "true conjectures are kept, even repeats, or none at all" (seed: u64) {
+  count = each(0, 1, 3)
+  expect count_in(right.repeat(count), seed) == count
+}
+
+test "a false or degenerate conjecture is a mistake at its first line" (seed: u64) {
+  expect count_in(right + slip, seed) fails Mistake { line_number: 6, problem: :untrue }
+  flat = with_x(each("the midpoint of A and A", "the incenter of A, B and A"))
+  expect count_in(right + flat, seed) fails Mistake { line_number: 6, problem: :degenerate }
+}
+
+test "the first mistake is the one that's reported" {
+  (first, problem) = each(
+    (slip, Problem.untrue),
+    ("Oops.\n", :not_understood),
+    ("Take any points A.\n", :unfinished),
+  )
+  text = right + first + each("", slip, slip + "Oops.\n", "Take any points A.\n")
+  expect count_in(text, 1) fails Mistake { line_number: 6, problem }
+}
