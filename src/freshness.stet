@@ -7,7 +7,7 @@ import ./canonical { Colorer, Matcher }
 import ./problems { Relation, are_same_by, is_same_problem, subjects }
 import ./shelf { Entry, Shelf, Unpacked, are_complete, are_simplest_first }
 
-pub type Verdict = fresh | restated
+pub type Verdict = fresh | restated | known
 
 // One of the first `count` entries is the same problem.
 spec fn is_among(survivor: Entry, entries: [Entry], count: Int) -> Bool {
@@ -16,16 +16,17 @@ spec fn is_among(survivor: Entry, entries: [Entry], count: Int) -> Bool {
   }
 }
 
-spec fn is_deserved(verdict: Verdict, survivors: [Entry], position: Int) -> Bool {
+spec fn is_deserved(verdict: Verdict, survivors: [Entry], known: [Entry], position: Int) -> Bool {
   0 <= position < survivors.size and match verdict {
     :fresh => true
     :restated => is_among(survivors[position], survivors, position)
+    :known => is_among(survivors[position], known, known.size)
   }
 }
 
-pub spec fn are_deserved(verdicts: [Verdict], survivors: [Entry]) -> Bool {
+pub spec fn are_deserved(verdicts: [Verdict], survivors: [Entry], known: [Entry]) -> Bool {
   verdicts.size == survivors.size
-    and every i in 0..verdicts.size { is_deserved(verdicts[i], survivors, i) }
+    and every i in 0..verdicts.size { is_deserved(verdicts[i], survivors, known, i) }
 }
 
 data Card { hash: u32, position: u32, relation: Relation }
@@ -88,24 +89,29 @@ fn Comparer.finds(
   false
 }
 
-// Returns a verdict for each survivor.
-pub fn sift(survivors: Shelf) -> List<Verdict> {
-  proved require are_complete(survivors.entries)
-  claim are_deserved(result, survivors.entries)
+// Returns a verdict for each survivor. One that's both known and restated counts as known.
+pub fn sift(survivors: Shelf, known: Shelf) -> List<Verdict> {
+  proved require are_complete(survivors.entries) and are_complete(known.entries)
+  claim are_deserved(result, survivors.entries, known.entries)
 
-  cards = catalog(survivors)
+  (cards, known_cards) = (catalog(survivors), catalog(known))
   var by_card = List.filled(cards.size, Verdict.fresh)
   by_card.parallel_chunks(chunk_size, (first, edit chunk) => {
     var comparer = Comparer {}
     for i, edit verdict in chunk {
       card = cards[first + i]
-      if comparer.finds(survivors, card, survivors, cards, card.position) { verdict = :restated }
+      if comparer.finds(survivors, card, known, known_cards, known.entries.size) {
+        verdict = :known
+      } else if comparer.finds(survivors, card, survivors, cards, card.position) {
+        verdict = :restated
+      }
     }
   })
 
   var verdicts = List.filled(survivors.entries.size, Verdict.fresh)
   for i, verdict in by_card {
-    if verdict is not :fresh { verdicts[cards[i].position] = verdict }
+    position = cards[i].position
+    if verdict is :known or verdicts[position] is :fresh { verdicts[position] = verdict }
   }
 
   verdicts

@@ -22,17 +22,26 @@ fn chain() -> [Conjecture; 3] {
 
 test "a survivor restates an earlier one even if that's left out, but not through a later one" {
   [x, y, z] = chain()
-  expect sift(shelf_of([x, y, z])) == [:fresh, :restated, :restated]
-  expect sift(shelf_of([x, z, y])) == [:fresh, :fresh, :restated]
-  expect sift(shelf_of([])) == []
+  expect sift(shelf_of([x, y, z]), Shelf()) == [:fresh, :restated, :restated]
+  expect sift(shelf_of([x, z, y]), Shelf()) == [:fresh, :fresh, :restated]
+  expect sift(shelf_of([]), Shelf()) == []
+}
+
+test "a survivor that's known isn't counted as restated, and doesn't make others known" {
+  [x, y, z] = chain()
+  expect sift(shelf_of([x, y, z]), shelf_of([x])) == [:known, :known, :restated]
+  expect sift(shelf_of([x, y, z]), shelf_of([z, z])) == [:fresh, :known, :known]
+  expect sift(shelf_of([z, y, x]), shelf_of([x])) == [:fresh, :known, :known]
 }
 
 test "generated figures get the plain version's verdicts" (seed: u64) {
   var rng = random.new(seed)
   survivors = any_survivors(edit rng)
-  for position, verdict in sift(shelf_of(survivors)) {
+  known = any_survivors(edit rng) + rng.sample(survivors, survivors.size / 4)
+  for position, verdict in sift(shelf_of(survivors), shelf_of(known)) {
     survivor = survivors[position]
+    is_known = known.any(other => plain_is_same_problem(survivor, other))
     is_restated = survivors[..position].any(other => plain_is_same_problem(survivor, other))
-    expect verdict == if is_restated { :restated } else { :fresh }
+    expect verdict == if is_known { :known } else if is_restated { :restated } else { :fresh }
   }
 }

@@ -5,12 +5,13 @@ import system
 import ./discovery { Discovery, discover }
 import ./figure { Figure }
 import ./freshness { Verdict, are_deserved, fresh_ones, just_the_fresh, sift }
+import ./known { KnownFile }
 import ./printing { print_findings }
 import ./report { Phrasebook }
 import ./scene { Duplicate, Scene }
-import ./shelf { Entry, are_simplest_first }
+import ./shelf { Entry, Shelf, are_simplest_first }
 import ./steps { Degenerate }
-import ./trials { Trial }
+import ./trials { Trial, has_passed }
 
 // Looks for points that lie on lines and circles of a geometry figure, and prints them as unproved
 // conjectures, simplest first.
@@ -21,9 +22,10 @@ data Options {
   min_steps: Size = 4,     // leave out conjectures with fewer steps
   top: Size?,              // print only this many conjectures
   seed: u64?,              // repeat the random choices of an earlier run
+  known: List<cli.File>,   // leave out the problems that are in this file
 }
 
-Options is cli.Cli { file as "FILE" }
+Options is cli.Cli { file as "FILE", known as "--known FILE" }
 
 type Positive = Int where it >= 1
 
@@ -52,6 +54,29 @@ fn build_scene(start: Figure, count: Size, edit rng: random.Rng) -> Scene {
   }
 }
 
+fn read_known(files: [cli.File], trials: [Trial]) -> Shelf {
+  claim if succeeds {
+    every entry in result.entries { has_passed(entry.conjecture, trials) }
+  }
+
+  var problems = Shelf()
+  for number, file in files {
+    var contents = KnownFile(number)
+    io.reader(file.path()).each_line(line => contents.read_line(line)) catch e {
+      fail Failure { exit_code: 2, message: "{e}" }
+    }
+
+    page = contents.finish(trials) catch mistake {
+      message = "{file.text()}: line {mistake.line_number}: {mistake.problem.message()}"
+      fail Failure { exit_code: 1, message }
+    }
+
+    problems.add_pages([page])
+  }
+
+  problems
+}
+
 fn summary(
   kind_counts: [Size; 3],
   found: Discovery,
@@ -62,7 +87,8 @@ fn summary(
   [points, lines, circles] = kind_counts
   "points: {points}, lines: {lines}, circles: {circles}, hits: {found.hit_count}, "
     + "tried again: {found.promising_count}, survived: {found.findings.entries.size}, "
-    + "known: 0, restated: {verdicts.count(verdict => verdict is :restated)}, "
+    + "known: {verdicts.count(verdict => verdict is :known)}, "
+    + "restated: {verdicts.count(verdict => verdict is :restated)}, "
     + "printed: {printed}, seed: {seed}"
 }
 
@@ -88,9 +114,9 @@ fn run(options: Options) {
   claim before print_findings(_, chosen, _) {
     any discover(_, trials, _) returned found {
       trials.size == options.trials
-        and (any sift(_) returned verdicts {
+        and (any sift(_, had) returned verdicts {
           fresh = just_the_fresh(found.findings.entries, verdicts)
-          are_deserved(verdicts, found.findings.entries)
+          are_deserved(verdicts, found.findings.entries, had.entries)
             and chosen == wanted(fresh, options.min_steps, options.top)
         })
         and are_simplest_first(chosen)
@@ -99,6 +125,11 @@ fn run(options: Options) {
             and every trial in trials { trial.confirms(entry.conjecture) }
         }
     }
+  }
+
+  // The known problems are those of the coach's files, which have been through the same trials.
+  claim before sift(_, had) {
+    any discover(_, trials, _) returned _ { read_known(options.known, trials) returned had }
   }
 
   claim before Phrasebook.new(_, _, trial_count) { trial_count == options.trials }
@@ -110,8 +141,9 @@ fn run(options: Options) {
   built = build_scene(start, options.objects, edit rng)
   kind_counts = copy built.kind_counts
   trials = List.filled_by(options.trials, _ => Trial.random(edit rng))
+  known_problems = read_known(options.known, trials)
   found = discover(built, trials, rng.next())
-  verdicts = sift(found.findings)
+  verdicts = sift(found.findings, known_problems)
   fresh = fresh_ones(found.findings.entries, verdicts)
   chosen = selection(fresh, options.min_steps, options.top)
   most_steps = chosen.max_by(entry => entry.size)?.size else 0

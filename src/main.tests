@@ -109,3 +109,45 @@ test "a problem isn't printed again in other words" with scenarios {
       """
   })
 }
+
+// Returns each conjecture that a run printed, without its number.
+fn problems_in(result: CommandResult) -> List<Text> {
+  expect result.exit_code == 0
+  result.stdout.split_text("Conjecture ")
+    .filter_map(text => text.cut(' ').1.map(rest => copy rest.trim()))
+}
+
+test "a run's first few, once they're known, leave exactly the rest" with scenarios {
+  with_tool(() => {
+    scenarios.write_file("figure", triangle)
+    command = "figure --objects 3000 --seed 1 --min-steps {each(0, 7)}"
+    everything = problems_in(run_command(command))
+    expect everything.size > 20
+    for top in [0, 1, 20, everything.size] {
+      scenarios.write_file("saved", run_command("{command} --top {top}").stdout)
+      expect problems_in(run_command("{command} --known saved")) == everything[top..]
+    }
+  })
+}
+
+test "reads a known file from Windows, and counts what the options wouldn't print" with scenarios {
+  with_tool(() => {
+    scenarios.write_file("saved", "\u{feff}" + run_command("medians").stdout.replace("\n", "\r\n"))
+    result = run_command("medians --known saved {each("", "--top 0", "--min-steps 99")}")
+    expect problems_in(result).is_empty()
+    expect result.stderr.contains("survived: 1, known: 1, restated: 0, printed: 0,")
+  })
+}
+
+test "names a known file that can't be read, or isn't text" with scenarios {
+  with_tool(() => {
+    expect run_command("medians --known lemmas.txt") == CommandResult {
+      exit_code: 2,
+      stderr: "coincidences: \"lemmas.txt\": no such file or folder\n",
+    }
+
+    scenarios.write_file("binary", [u8(10), 255])
+    expect run_command("medians --known binary")
+      == refusal("binary: line 2: the line isn't UTF-8 text")
+  })
+}
