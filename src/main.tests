@@ -3,6 +3,7 @@ import server/scenarios { CommandResult, run_command }
 import ./samples { medians }
 
 const triangle: [u8] = embed "../figures/triangle.txt"
+const incircle: [u8] = embed "../figures/incircle.txt"
 
 fn with_tool(scene: fn()) {
   scenarios.run(main, autostart: false, files: [("medians", medians)], scene)
@@ -149,5 +150,256 @@ test "names a known file that can't be read, or isn't text" with scenarios {
     scenarios.write_file("binary", [u8(10), 255])
     expect run_command("medians --known binary")
       == refusal("binary: line 2: the line isn't UTF-8 text")
+  })
+}
+
+fn run_with_known(start: Str, options: Str, files: [(Str, Str)]) -> CommandResult {
+  var command = "- --seed 1 {options}"
+  for (name, text) in files {
+    scenarios.write_file(name, text)
+    command.add(" --known {name}")
+  }
+
+  run_command(command, input: start)
+}
+
+test "--top applies to what's left by several known files" with scenarios {
+  camp = """
+    Conjecture 1 (unproved): 5 steps, passed 8 fresh trials
+      Take any points A, B, C, P1.
+      Let c be the line through A and B.
+      Let P2 be the foot of the perpendicular from P1 to c.
+      Let b be the line through C and A.
+      Let P3 be the foot of the perpendicular from P1 to b.
+      Let k1 be the circle through A, P1 and P3.
+      Then P2 lies on k1.
+
+    Conjecture 2 (unproved): 5 steps, passed 8 fresh trials
+      Take any points A, B, C, P1.
+      Let m1 be the line through B and P1.
+      Let P2 be the foot of the perpendicular from A to m1.
+      Let b be the line through C and A.
+      Let P3 be the foot of the perpendicular from P1 to b.
+      Let k1 be the circle through A, P1 and P3.
+      Then P2 lies on k1.
+    Conjecture 1 (unproved): 6 steps, passed 8 fresh trials
+      Take any points A, B, C.
+      Let I be the incenter of A, B and C.
+      Let k1 be the circle through A, B and I.
+      Let m1 be the tangent at A to k1.
+      Let Γ be the circle through A, B and C.
+      Let P1 be the point other than A where m1 meets Γ.
+      Let m2 be the tangent at B to k1.
+      Then P1 lies on m2.
+    """
+
+  exam = """
+    Conjecture 1 (unproved): 6 steps, passed 8 fresh trials
+      Take any points A, B, C.
+      Let I be the incenter of A, B and C.
+      Let c be the line through A and B.
+      Let F be the foot of the perpendicular from I to c.
+      Let P1 be the midpoint of C and F.
+      Let P2 be the midpoint of A and B.
+      Let m1 be the line through I and P2.
+      Then P1 lies on m1.
+    """
+
+  with_tool(() => {
+    result = run_with_known(incircle.utf8_lossy(), "--objects 20000 --top 2", [
+      ("camp.txt", camp),
+      ("exam.txt", exam),
+    ])
+    expect result.exit_code == 0 and result.stderr.contains("known: 5, restated: 27,")
+    expect result.stdout == """
+      Conjecture 1 (unproved): 6 steps, passed 8 fresh trials
+        Take any points A, B, C.
+        Let I be the incenter of A, B and C.
+        Let m1 be the line through B and I.
+        Let P1 be the foot of the perpendicular from A to m1.
+        Let P2 be the midpoint of A and B.
+        Let P3 be the midpoint of A and C.
+        Let m2 be the line through P2 and P3.
+        Then P1 lies on m2.
+
+      Conjecture 2 (unproved): 6 steps, passed 8 fresh trials
+        Take any points A, B, C.
+        Let Γ be the circle through A, B and C.
+        Let P1 be any point on Γ.
+        Let P2 be the midpoint of A and P1.
+        Let P3 be the midpoint of A and B.
+        Let P4 be the midpoint of A and C.
+        Let k1 be the circle through A, P3 and P4.
+        Then P2 lies on k1.
+
+      """
+  })
+}
+
+test "a problem is known under other names, and with another point on its circle" with scenarios {
+  start = """
+    points A B C
+    a = line B C
+    b = line C A
+    c = line A B
+    F = foot C c
+    X = foot F a
+    Y = foot F b
+    k = circle A B X
+    j = circle C F X
+    allow line
+    """
+
+  lemmas = """
+    # Typed by hand.
+    Take any points U, V, W, Z.
+    Let base be the line through W and V.
+    Let T be the foot of the perpendicular from U to base.   # the altitude's foot
+
+    Let M be the midpoint of U and Z.
+    Let left be the line through V and U.
+    Let right be the line through U and W.
+    Let T' be the foot of the perpendicular from T to right.
+    Let T_2 be the foot of the perpendicular from T to left.
+    Let Ω be the circle through T_2, W and T'.
+    Then V lies on Ω.
+    """
+
+  with_tool(() => {
+    result = run_with_known(start, "--objects 0", [("lemmas.txt", lemmas)])
+    expect result.exit_code == 0 and result.stderr.contains("known: 1, restated: 0,")
+    expect result.stdout == """
+      Conjecture 1 (unproved): 5 steps, passed 8 fresh trials
+        Take any points A, B, C, P1.
+        Let b be the line through C and A.
+        Let P2 be the foot of the perpendicular from P1 to b.
+        Let a be the line through B and C.
+        Let P3 be the foot of the perpendicular from P1 to a.
+        Let k1 be the circle through C, P1 and P3.
+        Then P2 lies on k1.
+
+      """
+  })
+}
+
+test "concurrent lines are known whichever two of them cross" with scenarios {
+  start = """
+    points A B C D
+    a = line B C
+    b = line C A
+    c = line A B
+    ha = perpendicular A a
+    hb = perpendicular B b
+    H = intersect ha hb
+    F = foot C c
+    hc = line C F
+    d = line B D
+    e = line D A
+    ja = perpendicular A d
+    jb = perpendicular B e
+    J = intersect ja jb
+    G = foot D c
+    jd = line D J
+    allow line
+    """
+
+  altitudes = """
+    Take any points A, B, C.
+    Let a be the line through B and C.
+    Let b be the line through C and A.
+    Let c be the line through A and B.
+    Let x be the line through A perpendicular to a.
+    Let y be the line through B perpendicular to b.
+    Let F be the foot of the perpendicular from C to c.
+    Let z be the line through F and C.
+    Let H be the intersection of z and x.
+    Then H lies on y.
+    """
+
+  with_tool(() => {
+    result = run_with_known(start, "--objects 0", [("altitudes.txt", altitudes)])
+    expect result.exit_code == 0 and result.stderr.contains("known: 1, restated: 1,")
+    expect result.stdout == ""
+  })
+}
+
+test "a known special case doesn't hide its general form" with scenarios {
+  start = """
+    points A B C
+    b = line C A
+    c = line A B
+    I = incenter A B C
+    E = foot I b
+    F = foot I c
+    k = circle A I E
+    allow line
+    """
+
+  special = """
+    Take any points A, B, C.
+    Let b be the line through C and A.
+    Let c be the line through A and B.
+    Let I be the incenter of A, B and C.
+    Let E be the foot of the perpendicular from I to b.
+    Let F be the foot of the perpendicular from I to c.
+    Let k be the circle through A, I and E.
+    Then F lies on k.
+    """
+
+  with_tool(() => {
+    result = run_with_known(start, "--objects 0", [("empty.txt", ""), ("special.txt", special)])
+    expect result.exit_code == 0 and result.stderr.contains("known: 0, restated: 0,")
+    expect result.stdout == """
+      Conjecture 1 (unproved): 5 steps, passed 8 fresh trials
+        Take any points A, B, C, P1.
+        Let c be the line through A and B.
+        Let P2 be the foot of the perpendicular from P1 to c.
+        Let b be the line through C and A.
+        Let P3 be the foot of the perpendicular from P1 to b.
+        Let k1 be the circle through A, P1 and P3.
+        Then P2 lies on k1.
+
+      """
+  })
+}
+
+test "a false conjecture is refused at its `Take` line" with scenarios {
+  lemmas = """
+    # The last step should be the midpoint of A and B.
+
+    Conjecture 1 (unproved): 7 steps, passed 8 fresh trials
+      Take any points A, B, C.
+      Let D be the midpoint of B and C.
+      Let E be the midpoint of C and A.
+      Let x be the line through A and D.
+      Let y be the line through B and E.
+      Let G be the intersection of x and y.
+      Let z be the line through C and G.
+      Let F be the midpoint of A and D.
+      Then F lies on z.
+    """
+
+  with_tool(() => {
+    expect run_with_known(touch_points, "--objects 0", [("lemmas.txt", lemmas)])
+      == refusal("lemmas.txt: line 4: this conjecture is false")
+  })
+}
+
+test "a name belongs to its own conjecture" with scenarios {
+  lemmas = """
+    Take any points A, B, C.
+    Let a be the line through B and C.
+    Let M be the midpoint of A and B.
+    Let m be the perpendicular bisector of A and B.
+    Then M lies on m.
+    Take any points A, B, C.
+    Let D be the foot of the perpendicular from A to a.
+    Let h be the line through A perpendicular to a.
+    Then D lies on h.
+    """
+
+  with_tool(() => {
+    expect run_with_known(touch_points, "--objects 0", [("lemmas.txt", lemmas)])
+      == refusal("lemmas.txt: line 7: a isn't defined above this line")
   })
 }
