@@ -7,7 +7,7 @@
 // so different ones are never merged. If they don't match, that may be because some colors were
 // tied, so the other orders that the colors allow are tried too.
 import ./buffers { array_of, resized }
-import ./conjecture { Conjecture, is_in_order }
+import ./conjecture { Conjecture, is_in_order, is_used_to_define }
 import ./steps { Construction, Id, Step }
 
 part proofs/canonical
@@ -357,12 +357,14 @@ pub fn says_the_same(
     and are_swaps_for(second_swaps, second.steps)
   claim if result and is_usual { is_repeat_of(first, second) }
 
-  first.steps.size == second.steps.size
-    and can_match(
-      Side { steps: first.steps, goals: [first.point, first.curve], swaps: first_swaps },
-      Side { steps: second.steps, goals: [second.point, second.curve], swaps: second_swaps },
-      edit partners,
-    )
+  if first.steps.size != second.steps.size { return false }
+  (goals, others) = ([first.point, first.curve], [second.point, second.curve])
+  one = Side { steps: first.steps, goals, swaps: first_swaps }
+  other = Side { steps: second.steps, goals: others, swaps: second_swaps }
+  if not can_match(one, other, edit partners) { return false }
+
+  proof if is_usual { match_is_repeat(first, second, partners) }
+  true
 }
 
 // Compares goals that may come in any order. It keeps its buffers from one use to the next.

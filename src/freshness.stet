@@ -17,10 +17,11 @@ spec fn is_among(survivor: Entry, entries: [Entry], count: Int) -> Bool {
 }
 
 spec fn is_deserved(verdict: Verdict, survivors: [Entry], known: [Entry], position: Int) -> Bool {
-  0 <= position < survivors.size and match verdict {
+  survivor = survivors.get(position) else return verdict is :fresh
+  match verdict {
     :fresh => true
-    :restated => is_among(survivors[position], survivors, position)
-    :known => is_among(survivors[position], known, known.size)
+    :restated => is_among(survivor, survivors, position)
+    :known => is_among(survivor, known, known.size)
   }
 }
 
@@ -97,8 +98,16 @@ pub fn sift(survivors: Shelf, known: Shelf) -> List<Verdict> {
   (cards, known_cards) = (catalog(survivors), catalog(known))
   var by_card = List.filled(cards.size, Verdict.fresh)
   by_card.parallel_chunks(chunk_size, (first, edit chunk) => {
+    invariant every at in 0..cards.size {
+      is_deserved(by_card[at], survivors.entries, known.entries, cards[at].position)
+    }
+
     var comparer = Comparer {}
     for i, edit verdict in chunk {
+      invariant every at in 0..chunk.size {
+        is_deserved(chunk[at], survivors.entries, known.entries, cards[first + at].position)
+      }
+
       card = cards[first + i]
       if comparer.finds(survivors, card, known, known_cards, known.entries.size) {
         verdict = :known
@@ -110,6 +119,8 @@ pub fn sift(survivors: Shelf, known: Shelf) -> List<Verdict> {
 
   var verdicts = List.filled(survivors.entries.size, Verdict.fresh)
   for i, verdict in by_card {
+    invariant are_deserved(verdicts, survivors.entries, known.entries)
+
     position = cards[i].position
     if verdict is :known or verdicts[position] is :fresh { verdicts[position] = verdict }
   }

@@ -1,6 +1,4 @@
 // Reads a file of the problems that a coach already has, and tries each one to catch typing slips.
-import parallel
-import ./conjecture { Conjecture }
 import ./shelf { Page, Unpacked, are_complete }
 import ./transcript { Mistake, Problem, Transcript }
 import ./trials { Panel, Row, Trial, has_passed, panel_size }
@@ -28,24 +26,28 @@ pub fn KnownFile.read_line(edit self, line: [u8]) {
   @take_lines.push(@transcript.take_line)
 }
 
-fn conjecture_at(page: Page, index: Size) -> Conjecture {
-  claim result == page.entries[index].conjecture
+// Looks among the first `count` conjectures. It stops early, since a degenerate one is slow to
+// fail.
+fn first_failure(page: Page, count: Size, panel: Panel) -> Size? {
+  proved require are_complete(page.entries) and count <= page.entries.size
+  claim if result is some(failed) {
+    failed < count and not has_passed(page.entries[failed].conjecture, panel.trials)
+  }
 
-  var unpacked = Unpacked {}
-  page.unpack(index, edit unpacked)
-  unpacked.conjecture
+  claim every i in 0..(result else count) { has_passed(page.entries[i].conjecture, panel.trials) }
+
+  var unpacked = Unpacked {}, rows = List<Row>()
+  for index in 0..count {
+    invariant every done in 0..index { has_passed(page.entries[done].conjecture, panel.trials) }
+
+    page.unpack(index, edit unpacked)
+    if not panel.passes(unpacked.conjecture, edit rows) { return index }
+  }
+
+  none
 }
 
-fn passes(page: Page, index: Size, panel: Panel) -> Bool {
-  proved require are_complete(page.entries)
-  claim result == has_passed(page.entries[index].conjecture, panel.trials)
-
-  var rows = List<Row>()
-  panel.passes(conjecture_at(page, index), edit rows)
-}
-
-// Returns how many conjectures come before the first that fails a trial. It stops there, since a
-// degenerate one is slow to fail.
+// Returns how many conjectures come before the first that fails a trial.
 fn count_passing(page: Page, trials: [Trial]) -> Size {
   proved require are_complete(page.entries)
   claim result <= page.entries.size
@@ -53,15 +55,19 @@ fn count_passing(page: Page, trials: [Trial]) -> Size {
   claim result == page.entries.size or not has_passed(page.entries[result].conjecture, trials)
 
   most_steps = page.entries.max_by(entry => entry.size)?.size else 0
-  var passing: List<Size> = List.filled_by(page.entries.size, index => index)
+  var count: Size = page.entries.size
   for first in 0..trials.size by panel_size {
-    panel = Panel(trials[first..].first_items(panel_size), most_steps)
-    if parallel.find_where(passing, index => not passes(page, index, panel)) is some(failed) {
-      passing.truncate(failed)
+    invariant count <= page.entries.size and every i in 0..count {
+      has_passed(page.entries[i].conjecture, trials[..min(first, trials.size)])
     }
+
+    invariant count == page.entries.size or not has_passed(page.entries[count].conjecture, trials)
+
+    panel = Panel(trials[first..].first_items(panel_size), most_steps)
+    count = first_failure(page, count, panel) else count
   }
 
-  passing.size
+  count
 }
 
 // Returns the file's conjectures, or fails with its first mistake.
@@ -72,8 +78,9 @@ pub fn KnownFile.finish(take self, trials: [Trial]) -> Page {
 
   passing = count_passing(@page, trials)
   if passing < @page.entries.size {
-    failed = conjecture_at(@page, passing)
-    problem: Problem = if trials.all(trial => trial.can_draw(failed)) {
+    var failed = Unpacked {}
+    @page.unpack(passing, edit failed)
+    problem: Problem = if trials.all(trial => trial.can_draw(failed.conjecture)) {
       :untrue
     } else {
       :degenerate

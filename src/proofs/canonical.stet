@@ -70,6 +70,38 @@ proof fn settles(
   layout_is_true(step.construction)
 }
 
+proof fn used_has_partner(first: [Step], second: [Step], partners: [Id], used: Int, id: Id) {
+  require are_matched(first, [id], second, partners), is_used_to_define(first, used, id)
+  claim 0 <= used < partners.size and partners[used] < second.size
+  decreases id
+
+  prove every input in first[id].inputs() {
+    if input < id and is_used_to_define(first, used, input) {
+      0 <= used < partners.size and partners[used] < second.size
+    }
+  } by {
+    used_has_partner(first, second, partners, used, input)
+  }
+}
+
+// A conjecture's point and curve need all of its steps, so a match leaves none out.
+proof fn match_is_repeat(first: Conjecture, second: Conjecture, partners: List<Id>) {
+  require first.has_just_its_steps(), first.steps.size == second.steps.size
+  require are_matched(first.steps, [first.point, first.curve], second.steps, partners)
+  require partners.get(first.point) == second.point, partners.get(first.curve) == second.curve
+  claim is_repeat_of(first, second)
+
+  prove every id in 0..partners.size { partners[id] < second.steps.size } by {
+    if is_used_to_define(first.steps, id, first.point) {
+      used_has_partner(first.steps, second.steps, partners, id, first.point)
+    } else if is_used_to_define(first.steps, id, first.curve) {
+      used_has_partner(first.steps, second.steps, partners, id, first.curve)
+    }
+  }
+
+  prove are_partners(first, second, partners)
+}
+
 // A conjecture is a repeat of itself, whatever its names.
 pub proof fn repeats_itself(first: Conjecture, second: Conjecture) {
   require first.has_just_its_steps(),
