@@ -129,7 +129,11 @@ fn run(options: Options) {
 
   // The known problems are those of the coach's files, which have been through the same trials.
   claim before sift(_, had) {
-    any discover(_, trials, _) returned _ { read_known(options.known, trials) returned had }
+    any discover(_, trials, _) returned _ {
+      any read_known(files, tried) returned saved {
+        identical(files, options.known) and tried == trials and saved.entries == had.entries
+      }
+    }
   }
 
   claim before Phrasebook.new(_, _, trial_count) { trial_count == options.trials }
