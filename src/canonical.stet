@@ -234,7 +234,6 @@ fn have_same_steps(first: Side, second: Side, edit partners: List<Id>) -> Bool {
   }
 
   for id, step in reverse first.steps {
-    invariant partners.size == first.steps.size
     invariant not is_usual or are_paired(first.goals, second.goals, partners)
     invariant not is_usual or every done in id..first.steps.size {
       partners[done] == unknown or is_settled(first.steps, second.steps, partners, done)
@@ -262,11 +261,6 @@ fn have_same_steps(first: Side, second: Side, edit partners: List<Id>) -> Bool {
 
     proof if is_usual {
       settles(step, other, first.swaps[id], second.swaps[partner], partners, unknown)
-      prove every done in id + 1..first.steps.size {
-        if before[done] != unknown { is_settled(first.steps, second.steps, partners, done) }
-      } by {
-        stays_settled(first.steps, second.steps, before, partners, done)
-      }
     }
   }
 

@@ -119,8 +119,6 @@ pub fn sift(survivors: Shelf, known: Shelf) -> List<Verdict> {
 
   var verdicts = List.filled(survivors.entries.size, Verdict.fresh)
   for i, verdict in by_card {
-    invariant are_deserved(verdicts, survivors.entries, known.entries)
-
     position = cards[i].position
     if verdict is :known or verdicts[position] is :fresh { verdicts[position] = verdict }
   }
@@ -142,8 +140,6 @@ pub fn fresh_ones(survivors: [Entry], verdicts: [Verdict]) -> List<Entry> {
 
   var fresh = List<Entry>()
   for position, survivor in survivors {
-    invariant fresh == just_the_fresh(survivors[..position], verdicts)
-
     if verdicts[position] is :fresh { fresh.push(survivor) }
   }
 

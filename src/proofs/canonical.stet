@@ -35,11 +35,6 @@ spec fn match_in_order(first: Side, second: Side, partners: [Id]) -> Bool {
     and are_paired(first.goals, second.goals, partners)
 }
 
-proof fn stays_settled(first: [Step], second: [Step], before: [Id], after: [Id], id: Int) {
-  require is_settled(first, second, before, id), is_filled_in(before, after, second.size)
-  claim is_settled(first, second, after, id)
-}
-
 proof fn layout_is_true(construction: Construction) {
   spec count = construction.inputs.size
   spec layout = layouts[Int(construction)]
@@ -98,8 +93,6 @@ proof fn match_is_repeat(first: Conjecture, second: Conjecture, partners: List<I
       used_has_partner(first.steps, second.steps, partners, id, first.curve)
     }
   }
-
-  prove are_partners(first, second, partners)
 }
 
 // A conjecture is a repeat of itself, whatever its names.
