@@ -11,3 +11,6 @@ tmp/main bench/four_points.txt --objects 10000 --seed 3 > /dev/null
   cat bench/quadrilateral.txt
   echo "allow reflect parallel perpendicular_bisector diameter circle_around"
 } | tmp/main - --objects 200000 --seed 3 > /dev/null
+
+tmp/main figures/incircle.txt --objects 100000 --seed 3 > tmp/known.txt
+tmp/main bench/altitudes.txt --seed 3 --known tmp/known.txt > /dev/null
