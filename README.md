@@ -6,9 +6,9 @@ point against every line and circle with SIMD, and repeats the promising hits on
 each with a new prime. It prints the survivors as unproved conjectures, simplest first.
 
     stet build -o tmp/coincidences
-    tmp/coincidences figures/incircle.txt --min-steps 6 --top 4
+    tmp/coincidences figures/incircle.txt --min-steps 6 --top 3
 
-The last of those four is a well-known lemma:
+The last of those three is a well-known lemma:
 
     Conjecture 4 (unproved): 6 steps, passed 8 fresh trials
       Take any points A, B, C.
@@ -30,9 +30,11 @@ point on one of its lines or circles, or any point at all, then that's how it's 
 | `--min-steps N` | leave out conjectures with fewer steps | 4 |
 | `--top N` | print only the first N | all |
 | `--seed N` | repeat an earlier run's random choices | random |
+| `--known FILE` | leave out the problems in FILE, which may be given several times | none |
 
 Give `-` as the file to read standard input. A line of counts goes to standard error. The exit code is
-1 for a mistake in the figure, 2 for a bad option or an unreadable file, and 3 if output was lost.
+1 for a mistake in the figure or a known file, 2 for a bad option or an unreadable file, and 3 if output
+was lost.
 
 ## Describing a figure
 
@@ -65,12 +67,37 @@ Below, P, Q and R are points, l and m are lines, and k and j are circles.
 The last two rows are only for the starting figure, and can't follow `allow`. The search makes the
 simplest objects first, so to reach deeper, allow fewer constructions or put more in the figure.
 
+## Leaving out the problems that you have
+
+    tmp/coincidences figures/triangle.txt --top 100 >> camp.txt
+    tmp/coincidences figures/incircle.txt --known camp.txt
+
+A survivor is left out as *known* if it's the same problem as one in a known file, or else as *restated*
+if it's the same problem as an earlier survivor, printed or not. Standard error counts all of each.
+`--min-steps` and `--top` apply to what's left.
+
+A conjecture says that its point lies on its curve. It also says that:
+- three points are collinear, if its curve is "the line through Q and R";
+- four points are concyclic, if its curve is "the circle through Q, R and S";
+- three lines are concurrent, if its point is "the intersection of l and m" and its curve is a line.
+
+Two conjectures are the same problem if they say one of these four things about objects that are
+constructed alike. The steps that those objects need have to match one to one, apart from names and any
+order that makes no difference. **Nothing else counts.** A special case and its general form are different
+problems, so knowing a lemma for the incenter doesn't hide the same lemma for any point.
+
+A known file holds conjectures in the program's own wording, saved or typed by hand. Each goes from a
+"Take any points" line to a "Then" line, and has its own names. Lines that begin with "Conjecture", blank
+lines, spaces around a line, `#` comments and steps that the conclusion doesn't need are ignored. Each
+conjecture has to pass the run's trials, so that a typing slip is reported, with its file and line.
+
 ## Speed
 
 On four cores with AVX-512, the sample figures take about 0.02 s by default, 0.6 s and 40 MB for
 500,000 objects, and 3.5 s and 140 MB for two million. Four points with just `line` and `intersect`,
-where nearly everything coincides, give 160,000 conjectures in 0.5 s and 50 MB. With only AVX2 it takes
-about a third longer. `bench/time.sh tmp/main` times these loads.
+where nearly everything coincides, give 160,000 conjectures in 0.5 s and 55 MB. With only AVX2 it takes
+about a third longer. `bench/time.sh tmp/main` times these loads. Giving those 160,000 as a known file,
+of 235 MB, adds about 1.2 s and 35 MB.
 
 - Nearly every line shares a point with many others, and nearly every circle shares two. Within such
   a pencil, one vector instruction tests a point against 512 curves. The rest go through a 16-bit
@@ -127,9 +154,19 @@ src/proofs.
 - A trial whose first figure is degenerate draws others, and fails if it gives up. That it doesn't give
   up too soon is only tested. Nothing is proved about how random or how different the trials are.
 
+**Known and restated problems**
+- Proved: a survivor is only left out as known if it's the same problem as a conjecture that was read from
+  a known file, and as restated if it's the same problem as an earlier survivor. The claims use the code's
+  own list of the inputs whose order makes no difference.
+- Proved: each known conjecture that's used has passed the run's trials.
+- Only tested: that every known or restated problem is noticed, that known comes before restated, and the
+  two counts. So is reading a known file, and that a saved `--top N` leaves exactly the rest, which
+  test/known.sh tries with 160,000 conjectures.
+
 **What's printed**
-- Proved: of the conjectures that pass, just those that `--min-steps` and `--top` ask for are printed,
-  with fewer steps first and then fewer free points. Storing them changes none of their steps.
+- Proved: of the conjectures that pass and aren't left out as above, just those that `--min-steps` and
+  `--top` ask for are printed, with fewer steps first and then fewer free points. Storing them changes
+  none of their steps.
 - Proved: each is worded in full, under a heading with its number, "(unproved)" and its count of steps.
   Nothing else goes to standard output, apart from `--help`.
 - The prover can't follow writes that run beside other work. So it's proved that each batch is written
@@ -138,7 +175,8 @@ src/proofs.
 - Only tested: the phrase for each construction, the spelling of the names and of "passed 8 fresh
   trials", and the messages and exit codes.
 
-The tests also compare growing the figure, the search, generalizing, merging repeats, the trials and
-the wording with plain versions, on generated figures. Since a plain version can share a mistake, others
-check the results directly: that no point could be any freer, that none is built on its own curve, and
-that shuffling a conjecture makes no difference. test/few_constructions.py times the narrow searches.
+The tests also compare growing the figure, the search, generalizing, merging repeats, the trials, telling
+the same problem and the wording with plain versions, on generated figures. Since a plain version can
+share a mistake, others check the results directly: that no point could be any freer, that none is built
+on its own curve, and that shuffling a conjecture makes no difference. test/few_constructions.py times
+the narrow searches.
