@@ -15,6 +15,8 @@ None.
 9. A survivor is counted as known or restated only if it really is that same problem.
 10. If I save a run's `--top N` and repeat the run without `--top`, adding that file as known, I get
     exactly the rest.
+11. With `--using`, every conjecture that I'm shown has all the objects that I named.
+12. No problem about those objects is lost because it can also be put without them.
 
 ## Other rules
 - "Used to define it" reaches all the way back: a point isn't reported on a line or circle that appears
@@ -33,6 +35,8 @@ None.
 - A conjecture is printed in its general form, so it can have more free points than the coach's figure.
   An object keeps the coach's name only if it's still defined as the coach defined it.
 - Conjectures that differ only in their labels are one survivor, so they aren't counted as restated.
+- `--using` chooses among the hits that the search finds, and doesn't relabel one to give it an object.
+  If several labelings or wordings have all the objects, the first is printed, as usual.
 - Being the same problem doesn't pass along a chain. If X and Y share their collinear points, and Y and Z
   their concurrent lines, then knowing X makes Y known but not Z. Z is restated if Y comes before it.
 - A starting figure is refused if one of its steps is always degenerate, or if two of its names are
@@ -50,4 +54,5 @@ None.
 - A known conjecture may be obvious, or have two names for one object. A step that it doesn't need may be
   degenerate, but still has to follow the rules for names, kinds and incenters.
 - A line of a known file that isn't UTF-8 is a mistake, even in a comment.
-- Only the first mistake is reported. The figure is checked first, and then each known file in turn.
+- Only the first mistake is reported. The figure is checked first, even for a degenerate step or two names
+  for one object. Then comes each `--using` name in turn, and then each known file.
