@@ -10,7 +10,7 @@ each with a new prime. It prints the survivors as unproved conjectures, simplest
 
 The last of those three is a well-known lemma:
 
-    Conjecture 4 (unproved): 6 steps, passed 8 fresh trials
+    Conjecture 3 (unproved): 6 steps, passed 8 fresh trials
       Take any points A, B, C.
       Let I be the incenter of A, B and C.
       Let m1 be the line through B and I.
