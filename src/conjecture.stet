@@ -129,6 +129,11 @@ pub fn Conjecture.step_count(self) -> Size {
 // Fewer steps make a simpler conjecture, and then fewer free points do.
 pub fn Conjecture.complexity(self) -> (Int, Int) { (@step_count(), @steps.size) }
 
+// Says whether it has all of these objects of the scene, each still defined as it is there.
+pub fn Conjecture.has_objects(self, objects: [Id]) -> Bool {
+  objects.all(object => @origins.has(some(object)))
+}
+
 // Says whether an object is a free point that only one step uses, and that isn't the conjecture's
 // point.
 pub fn Conjecture.is_loose_end(self, id: Id) -> Bool {

@@ -9,6 +9,7 @@ import ./projective { is_on }
 import ./scene { Scene }
 import ./shelf { Entry, Page, Shelf, Unpacked, are_simplest_first }
 import ./shortlist { Draft, Shortlist, are_proper, is_listed, listed_in_turn }
+import ./steps { Id }
 import ./trials { Panel, Row, Trial, has_passed, panel_size, passing_confirms }
 
 part proofs/discovery
@@ -102,6 +103,7 @@ spec fn is_accounted_for(scene: Scene, hit: Incidence, entries: [Entry]) -> Bool
 fn draft_page(
   scene: Scene,
   hits: [Incidence],
+  using: [Id],
   number: Size,
   seed: u64,
   shortlist: Shortlist,
@@ -124,7 +126,12 @@ fn draft_page(
     prefetch_steps(scene, hits[i..])
     spec last_sketch = sketch
     spec last_rng = rng
-    if is_promising(scene, hit, edit sketch, edit rng) { draft.offer(sketch.conjecture, shortlist) }
+
+    // One that lacks an object is never listed, so it can't hide another labeling or wording.
+    if is_promising(scene, hit, edit sketch, edit rng) and sketch.conjecture.has_objects(using) {
+      draft.offer(sketch.conjecture, shortlist)
+    }
+
     prove general_form(scene, hit, last_sketch, last_rng) returns _
     prove identical(general_form(scene, hit, last_sketch, last_rng), sketch)
   }
@@ -132,7 +139,7 @@ fn draft_page(
   draft.finish()
 }
 
-fn promising(take scene: Scene, take hits: List<Incidence>, seed: u64) -> Shelf {
+fn promising(take scene: Scene, take hits: List<Incidence>, using: [Id], seed: u64) -> Shelf {
   proved require can_examine(scene, hits)
   claim are_proper(result.entries)
   claim every hit in hits { is_accounted_for(scene, hit, result.entries) }
@@ -149,6 +156,7 @@ fn promising(take scene: Scene, take hits: List<Incidence>, seed: u64) -> Shelf 
       draft_page(
         scene,
         hits.chunk_up_to(first + index, hits_per_page),
+        using,
         first + index,
         seed,
         shortlist,
@@ -261,7 +269,8 @@ fn with_start_shapes(take scene: Scene) -> Scene {
   scene
 }
 
-pub fn discover(take scene: Scene, trials: [Trial], seed: u64) -> Discovery {
+// Finds just the conjectures that have all of the starting figure's objects in `using`.
+pub fn discover(take scene: Scene, trials: [Trial], using: [Id], seed: u64) -> Discovery {
   proved require scene.is_well_formed()
   claim every found in result.findings.entries { found.conjecture.is_proper() }
   claim every found in result.findings.entries { has_passed(found.conjecture, trials) }
@@ -289,7 +298,7 @@ pub fn discover(take scene: Scene, trials: [Trial], seed: u64) -> Discovery {
   Hits { count: hit_count, kept } = notable_hits(scene)
   prove every hit in kept { is_hit(scene, hit) }
   hits: ProofOnly<List<Incidence>> = proof_only(kept)
-  shortlisted = promising(with_start_shapes(scene), kept, seed)
+  shortlisted = promising(with_start_shapes(scene), kept, using, seed)
   candidates: ProofOnly<List<Entry>> = proof_only(shortlisted.entries)
   promising_count = shortlisted.entries.size
   findings = survivors(shortlisted, trials)

@@ -14,10 +14,10 @@ fn scene_of(text: Str, count: Size, seed: u64) -> Scene {
 
 // This mustn't share the scene's random numbers, or a point that's set free could land on an old
 // one.
-fn discover_with(scene: Scene, seed: u64) -> Discovery {
+fn discover_with(scene: Scene, seed: u64, using: [Id] = []) -> Discovery {
   var rng = random.stream(seed, 1)
   trials = List.filled_by(3, _ => Trial.random(edit rng))
-  discover(scene, trials, rng.next())
+  discover(scene, trials, using, rng.next())
 }
 
 fn Shelf.conjectures(self) -> List<Conjecture> { conjectures_on(self) }
@@ -47,6 +47,34 @@ test "a point isn't reported on the line that an earlier one was chosen on" (see
     """
 
   expect discover_with(scene_of(text, 0, seed), seed).pairs().is_empty()
+}
+
+// Objects 10 to 19 are the same figure again, on other points.
+fn medians_twice(seed: u64) -> Scene {
+  again = """
+    points U V W
+    X = midpoint V W
+    Y = midpoint W U
+    Z = midpoint U V
+    u = line U X
+    v = line V Y
+    w = line W Z
+    H = intersect u v
+    """
+
+  scene_of("{medians}\n{again}", 0, seed)
+}
+
+test "a conjecture is found in the labels that have the chosen objects" (seed: u64) {
+  scene = medians_twice(seed)
+  expect discover_with(scene, seed).pairs() == [(9, 8)]
+  expect discover_with(scene, seed, [each(u32(0), 6, 9)]).pairs() == [(9, 8)]
+  expect discover_with(scene, seed, [each(u32(10), 16, 19)]).pairs() == [(19, 18)]
+}
+
+test "a conjecture isn't tried unless one labeling has all the chosen objects" (seed: u64) {
+  discovery = discover_with(medians_twice(seed), seed, [9, 19])
+  expect discovery.hit_count == 18 and discovery.promising_count == 0
 }
 
 test "a hit that's an accident of the first figure is tried, and dropped" {
@@ -141,7 +169,12 @@ test "no finding's point is built on its curve, under any name" (seed: u64) {
   }
 }
 
-fn plain_candidates(scene: Scene, hits: [Incidence], edit rng: Rng) -> List<Conjecture> {
+fn plain_candidates(
+  scene: Scene,
+  hits: [Incidence],
+  using: [Id],
+  edit rng: Rng,
+) -> List<Conjecture> {
   var by_form = Map<Conjecture, Conjecture>()
   for hit in hits {
     special = extract(scene.steps, hit.point, hit.curve, id => id)
@@ -152,6 +185,7 @@ fn plain_candidates(scene: Scene, hits: [Incidence], edit rng: Rng) -> List<Conj
       if origin is some(id) and id >= scene.start_size { origin = none }
     }
 
+    if using.any(object => general.origins.find(some(object)) is none) { continue }
     _ = by_form.get_or_insert(canonical_form(general), general)
   }
 
@@ -163,14 +197,19 @@ test "generated figures give the plain version's conjectures, in its order" (see
   described = any_figure(edit rng)
   scene = grow(described.steps, described.allowed, 200, edit rng)
   hits = notable_hits(scene).kept
-  expect promising(scene, hits, rng.next()).conjectures() == plain_candidates(scene, hits, edit rng)
+  for count in 0..=2 {
+    using = List.filled_by(count, _ => u32(rng.below(scene.start_size)))
+    expect promising(scene, hits, using, rng.next()).conjectures()
+      == plain_candidates(scene, hits, using, edit rng)
+  }
 }
 
 test "a conjecture isn't listed again in a later page or round" {
   scene = scene_of("{medians}\nallow midpoint foot line circle intersect", 100, 1)
   hits = notable_hits(scene).kept
   repeated = hits.repeat((hits_per_page * pages_per_round).ceil_div(hits.size) + 1)
-  expect promising(scene, repeated, 1).conjectures() == promising(scene, hits, 1).conjectures()
+  expect promising(scene, repeated, [], 1).conjectures()
+    == promising(scene, hits, [], 1).conjectures()
 }
 
 // Returns the steps that would leave one of a conjecture's points freer than it is.

@@ -112,7 +112,7 @@ fn run(options: Options) {
   // What's printed is what the options ask for, out of what has passed that many trials and is
   // fresh. Whatever isn't fresh really is the same problem as another.
   claim before print_findings(_, chosen, _) {
-    any discover(_, trials, _) returned found {
+    any discover(_, trials, _, _) returned found {
       trials.size == options.trials
         and (any sift(_, had) returned verdicts {
           fresh = just_the_fresh(found.findings.entries, verdicts)
@@ -129,7 +129,7 @@ fn run(options: Options) {
 
   // The known problems are those of the coach's files, which have been through the same trials.
   claim before sift(_, had) {
-    any discover(_, trials, _) returned _ {
+    any discover(_, trials, _, _) returned _ {
       any read_known(files, tried) returned saved {
         identical(files, options.known) and tried == trials and saved.entries == had.entries
       }
@@ -146,7 +146,7 @@ fn run(options: Options) {
   kind_counts = copy built.kind_counts
   trials = List.filled_by(options.trials, _ => Trial.random(edit rng))
   known_problems = read_known(options.known, trials)
-  found = discover(built, trials, rng.next())
+  found = discover(built, trials, [], rng.next())
   verdicts = sift(found.findings, known_problems)
   fresh = fresh_ones(found.findings.entries, verdicts)
   chosen = selection(fresh, options.min_steps, options.top)

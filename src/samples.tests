@@ -103,5 +103,5 @@ pub fn any_survivors(edit rng: Rng) -> List<Conjecture> {
   described = any_figure(edit rng)
   scene = grow(described.steps, described.allowed, 600, edit rng) catch _ { panic("it's valid") }
   trial = Trial.random(edit rng)
-  copy conjectures_on(discover(scene, [trial], rng.next()).findings).first_items(40)
+  copy conjectures_on(discover(scene, [trial], [], rng.next()).findings).first_items(40)
 }
