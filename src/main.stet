@@ -10,7 +10,7 @@ import ./printing { print_findings }
 import ./report { Phrasebook }
 import ./scene { Duplicate, Scene }
 import ./shelf { Entry, Shelf, are_simplest_first }
-import ./steps { Degenerate }
+import ./steps { Degenerate, Id }
 import ./trials { Trial, has_passed }
 
 // Looks for points that lie on lines and circles of a geometry figure, and prints them as unproved
@@ -23,9 +23,12 @@ data Options {
   top: Size?,              // print only this many conjectures
   seed: u64?,              // repeat the random choices of an earlier run
   known: List<cli.File>,   // leave out the problems that are in this file
+  using: List<Text>,       // print only the conjectures that have this object of the figure
 }
 
-Options is cli.Cli { file as "FILE", known as "--known FILE" }
+Options is cli.Cli {
+  file as "FILE", known as "--known FILE", using as "--using NAME"
+}
 
 type Positive = Int where it >= 1
 
@@ -52,6 +55,17 @@ fn build_scene(start: Figure, count: Size, edit rng: random.Rng) -> Scene {
         "{start.names[found.second]} is always the same as {start.names[found.first]}"
     })
   }
+}
+
+fn objects_named(names: [Text], start: Figure) -> List<Id> {
+  var objects = List<Id>()
+  for name in names {
+    id = start.names.find(name)
+      else fail Failure { exit_code: 2, message: "--using: the figure doesn't define `{name}`" }
+    objects.push_unique(u32(id))
+  }
+
+  objects
 }
 
 fn read_known(files: [cli.File], trials: [Trial]) -> Shelf {
@@ -143,10 +157,11 @@ fn run(options: Options) {
   seed = options.seed else u64(Random.below(1_000_000_000))
   var rng = random.new(seed)
   built = build_scene(start, options.objects, edit rng)
+  using = objects_named(options.using, start)
   kind_counts = copy built.kind_counts
   trials = List.filled_by(options.trials, _ => Trial.random(edit rng))
   known_problems = read_known(options.known, trials)
-  found = discover(built, trials, [], rng.next())
+  found = discover(built, trials, using, rng.next())
   verdicts = sift(found.findings, known_problems)
   fresh = fresh_ones(found.findings.entries, verdicts)
   chosen = selection(fresh, options.min_steps, options.top)

@@ -403,3 +403,117 @@ test "a name belongs to its own conjecture" with scenarios {
       == refusal("lemmas.txt: line 7: a isn't defined above this line")
   })
 }
+
+fn run_using(start: Str, options: Str) -> CommandResult {
+  run_command("- --objects 0 --seed 1 {options}", input: start)
+}
+
+test "--using prints a problem in the wording that has the object" with scenarios {
+  with_tool(() => {
+    expect run_using(touch_points, "--using F") == CommandResult {
+      stdout: """
+        Conjecture 1 (unproved): 6 steps, passed 8 fresh trials
+          Take any points A, B, C.
+          Let I be the incenter of A, B and C.
+          Let c be the line through A and B.
+          Let F be the foot of the perpendicular from I to c.
+          Let L be the midpoint of C and F.
+          Let K be the midpoint of A and B.
+          Let v be the line through I and K.
+          Then L lies on v.
+
+        """,
+      stderr: "points: 10, lines: 4, circles: 0, hits: 14, tried again: 1, survived: 1, known: 0, restated: 0, printed: 1, seed: 1\n",
+    }
+  })
+}
+
+test "--using prints a problem in the labeling that has the object" with scenarios {
+  with_tool(() => {
+    result = run_using(touch_points.replace("line I K", "line I L"), "--using F")
+    expect result.exit_code == 0
+    expect result.stdout == """
+      Conjecture 1 (unproved): 6 steps, passed 8 fresh trials
+        Take any points A, B, C.
+        Let K be the midpoint of A and B.
+        Let I be the incenter of A, B and C.
+        Let c be the line through A and B.
+        Let F be the foot of the perpendicular from I to c.
+        Let L be the midpoint of C and F.
+        Let v be the line through I and L.
+        Then K lies on v.
+
+      """
+  })
+}
+
+test "with several --using, one conjecture has to have them all" with scenarios {
+  with_tool(() => {
+    expect run_using(touch_points, "--using D --using F") == CommandResult {
+      stderr: "points: 10, lines: 4, circles: 0, hits: 14, tried again: 0, survived: 0, known: 0, restated: 0, printed: 0, seed: 1\n",
+    }
+  })
+}
+
+// F is on ω wherever I is.
+const two_feet = """
+  points A B C
+  b = line C A
+  c = line A B
+  I = incenter A B C
+  E = foot I b
+  F = foot I c
+  ω = circle A I E
+  allow line
+  """
+
+test "--using goes by the general form" with scenarios {
+  with_tool(() => {
+    result = run_using(two_feet, "--using {each("I", "F", "ω")}")
+    expect problems_in(result).is_empty() and result.stderr.contains("tried again: 0, survived: 0,")
+  })
+}
+
+test "--using takes lines and free points, and a name may be given twice" with scenarios {
+  with_tool(() => {
+    result = run_using(two_feet, "--using b --using A --using b")
+    expect result.exit_code == 0
+    expect result.stdout == """
+      Conjecture 1 (unproved): 5 steps, passed 8 fresh trials
+        Take any points A, B, C, P1.
+        Let c be the line through A and B.
+        Let P2 be the foot of the perpendicular from P1 to c.
+        Let b be the line through C and A.
+        Let P3 be the foot of the perpendicular from P1 to b.
+        Let k1 be the circle through A, P1 and P3.
+        Then P2 lies on k1.
+
+      """
+  })
+}
+
+test "--using refuses a name that the figure doesn't define, before any known file" with scenarios {
+  with_tool(() => {
+    scenarios.write_file("slip.txt", "Take any points A, B, C.\n")
+
+    // P1 is printed, but it isn't the coach's name.
+    name = each("Omega", "Ω", "i", "P1")
+    start = if name == "Omega" { two_feet.replace("ω", "omega") } else { copy two_feet }
+    expect run_using(start, "--using A --using {name} --using Z --known slip.txt")
+      == CommandResult {
+        exit_code: 2,
+        stderr: "coincidences: --using: the figure doesn't define `{name}`\n",
+      }
+  })
+}
+
+test "a mistake in the figure comes before one in --using" with scenarios {
+  with_tool(() => {
+    expect run_using("points A\nM = midpoint A B", "--using Z")
+      == refusal("line 2: B isn't defined above this line")
+    expect run_using("points A\nl = line A A", "--using Z")
+      == refusal("the construction of l is degenerate")
+    expect run_using("points A B\nl = line A B\nm = line B A", "--using Z")
+      == refusal("m is always the same as l")
+  })
+}
