@@ -121,7 +121,7 @@ fn problems_in(result: CommandResult) -> List<Text> {
 test "a run's first few, once they're known, leave exactly the rest" with scenarios {
   with_tool(() => {
     scenarios.write_file("figure", triangle)
-    command = "figure --objects 3000 --seed 1 --min-steps {each(0, 7)}"
+    command = "figure --objects 3000 --seed 1 --min-steps {each(0, 7)} {each("", "--using C")}"
     everything = problems_in(run_command(command))
     expect everything.size > 20
     for top in [0, 1, 20, everything.size] {
@@ -515,5 +515,120 @@ test "a mistake in the figure comes before one in --using" with scenarios {
       == refusal("the construction of l is degenerate")
     expect run_using("points A B\nl = line A B\nm = line B A", "--using Z")
       == refusal("m is always the same as l")
+  })
+}
+
+test "--using goes straight to a problem about the orthocenter" with scenarios {
+  start = """
+    points A B C
+    a = line B C
+    b = line C A
+    c = line A B
+    w = circle A B C
+    O = center w
+    D = foot A a
+    E = foot B b
+    F = foot C c
+    ha = line A D
+    hb = line B E
+    H = intersect ha hb
+    M = midpoint B C
+    allow line intersect midpoint foot reflect circle center second tangent parallel perpendicular
+    """
+
+  with_tool(() => {
+    result = run_command("- --objects 20000 --seed 1 --top 1 --using H", input: start)
+    expect result.exit_code == 0
+    expect result.stdout == """
+      Conjecture 1 (unproved): 9 steps, passed 8 fresh trials
+        Take any points A, B, C.
+        Let a be the line through B and C.
+        Let D be the foot of the perpendicular from A to a.
+        Let ha be the line through A and D.
+        Let P1 be the reflection of C in the line ha.
+        Let b be the line through C and A.
+        Let E be the foot of the perpendicular from B to b.
+        Let hb be the line through B and E.
+        Let H be the intersection of ha and hb.
+        Let k1 be the circle through A, B and H.
+        Then P1 lies on k1.
+
+      """
+  })
+}
+
+test "--min-steps and --top apply to what --using leaves" with scenarios {
+  start = """
+    points A B C
+    a = line B C
+    b = line C A
+    c = line A B
+    I = incenter A B C
+    D = foot I a
+    M = midpoint B C
+    N = midpoint A D
+    u = line I N
+    R = reflect A a
+    S = foot A a
+    h = line A S
+    F = foot C c
+    X = foot F a
+    Y = foot F b
+    ω = circle A B X
+    allow line
+    """
+
+  with_tool(() => {
+    result = run_using(start, "--min-steps 5 --top 1 --using b")
+    expect result.exit_code == 0
+    expect result.stdout == """
+      Conjecture 1 (unproved): 7 steps, passed 8 fresh trials
+        Take any points A, B, C.
+        Let c be the line through A and B.
+        Let F be the foot of the perpendicular from C to c.
+        Let b be the line through C and A.
+        Let Y be the foot of the perpendicular from F to b.
+        Let a be the line through B and C.
+        Let X be the foot of the perpendicular from F to a.
+        Let ω be the circle through A, B and X.
+        Then Y lies on ω.
+
+      """
+  })
+}
+
+test "a problem that's known without the object is still known with --using" with scenarios {
+  with_tool(() => {
+    scenarios.write_file("saved", run_using(touch_points, "--using D").stdout)
+    result = run_using(touch_points, "--using F --known saved")
+    expect problems_in(result).is_empty()
+    expect result.stderr.contains("survived: 1, known: 1, restated: 0, printed: 0,")
+  })
+}
+
+// Goes by the printed words alone.
+fn introduces(problem: Str, name: Str) -> Bool {
+  problem.contains("  Let {name} be ") or problem.lines().any(line => {
+    line.strip_prefix("  Take any points ") is some(points)
+      and points.replace(".", "").split_text(", ").has(name)
+  })
+}
+
+test "--using shows only problems that have the objects, and loses none that do" with scenarios {
+  with_tool(() => {
+    scenarios.write_file("figure", incircle)
+    command = "figure --objects 3000 --seed 1 --min-steps 0"
+    names = each("A", "b", "Γ", "I", "D", "F", "ω", "D F", "Γ I c").words().list()
+    using = names.map(name => " --using {name}").join("")
+    (everything, chosen) = (run_command(command), run_command(command + using))
+    expect chosen.stderr.cut_text("tried").0 == everything.stderr.cut_text("tried").0
+
+    shown = problems_in(chosen)
+    expect shown.all(problem => names.all(name => introduces(problem, name)))
+
+    // Searching the whole output by hand finds nothing more.
+    by_hand =
+      problems_in(everything).filter(problem => names.all(name => introduces(problem, name)))
+    expect not by_hand.is_empty() and by_hand.all(problem => shown.has(problem))
   })
 }
