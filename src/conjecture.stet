@@ -129,8 +129,16 @@ pub fn Conjecture.step_count(self) -> Size {
 // Fewer steps make a simpler conjecture, and then fewer free points do.
 pub fn Conjecture.complexity(self) -> (Int, Int) { (@step_count(), @steps.size) }
 
-// Says whether it has all of these objects of the scene, each still defined as it is there.
+// All of these objects of the scene are in it, each still defined as it is there.
+pub spec fn Conjecture.is_about(self, objects: [Id]) -> Bool {
+  every object in objects {
+    any origin in @origins { origin == some(object) }
+  }
+}
+
 pub fn Conjecture.has_objects(self, objects: [Id]) -> Bool {
+  claim result == @is_about(objects)
+
   objects.all(object => @origins.has(some(object)))
 }
 

@@ -89,13 +89,22 @@ fn general_form(scene: Scene, hit: Incidence, last_sketch: Sketch, last_rng: Rng
   sketch
 }
 
-// The hit was generalized with some random choices. What it then said is no surprise, or is among
-// the entries, or repeats one.
-spec fn is_accounted_for(scene: Scene, hit: Incidence, entries: [Entry]) -> Bool {
+// Only the starting figure's objects can be asked for, since only they keep their names.
+spec fn are_in_start(scene: Scene, objects: [Id]) -> Bool {
+  every object in objects { object < scene.start_size }
+}
+
+spec fn are_about(entries: [Entry], objects: [Id]) -> Bool {
+  every entry in entries { entry.conjecture.is_about(objects) }
+}
+
+// The hit was generalized with some random choices. What it then said is no surprise, or lacks one
+// of the objects, or is among the entries, or repeats one.
+spec fn is_accounted_for(scene: Scene, hit: Incidence, using: [Id], entries: [Entry]) -> Bool {
   are_of_right_kinds(scene.steps, hit.point, hit.curve) and any sketch: Sketch {
     any rng: Rng {
       general_form(scene, hit, sketch, rng) returns _
-        and is_dismissed_or_listed(general_form(scene, hit, sketch, rng), entries)
+        and is_dismissed_or_listed(general_form(scene, hit, sketch, rng), using, entries)
     }
   }
 }
@@ -108,19 +117,20 @@ fn draft_page(
   seed: u64,
   shortlist: Shortlist,
 ) -> Page {
-  proved require can_examine(scene, hits)
-  claim are_proper(result.entries)
+  proved require can_examine(scene, hits) and are_in_start(scene, using)
+  claim are_proper(result.entries) and are_about(result.entries, using)
   claim every hit in hits {
-    is_accounted_for(scene, hit, result.entries)
-      or is_accounted_for(scene, hit, shortlist.shelf.entries)
+    is_accounted_for(scene, hit, using, result.entries)
+      or is_accounted_for(scene, hit, using, shortlist.shelf.entries)
   }
 
   var sketch = Sketch(scene.field), rng = random.stream(seed, number)
   var draft = Draft(number, hits_per_page, scene.start_size)
   for i, hit in hits {
+    invariant draft.named == scene.start_size and are_about(draft.page.entries, using)
     invariant every done in hits[..i] {
-      is_accounted_for(scene, done, draft.page.entries)
-        or is_accounted_for(scene, done, shortlist.shelf.entries)
+      is_accounted_for(scene, done, using, draft.page.entries)
+        or is_accounted_for(scene, done, using, shortlist.shelf.entries)
     }
 
     prefetch_steps(scene, hits[i..])
@@ -140,15 +150,16 @@ fn draft_page(
 }
 
 fn promising(take scene: Scene, take hits: List<Incidence>, using: [Id], seed: u64) -> Shelf {
-  proved require can_examine(scene, hits)
-  claim are_proper(result.entries)
-  claim every hit in hits { is_accounted_for(scene, hit, result.entries) }
+  proved require can_examine(scene, hits) and are_in_start(scene, using)
+  claim are_proper(result.entries) and are_about(result.entries, using)
+  claim every hit in hits { is_accounted_for(scene, hit, using, result.entries) }
 
   var shortlist = Shortlist()
   page_count = hits.size.ceil_div(hits_per_page)
   for round in 0..page_count.ceil_div(pages_per_round) {
+    invariant are_about(shortlist.shelf.entries, using)
     invariant every done in 0..min(round * pages_per_round * hits_per_page, hits.size) {
-      is_accounted_for(scene, hits[done], shortlist.shelf.entries)
+      is_accounted_for(scene, hits[done], using, shortlist.shelf.entries)
     }
 
     first = round * pages_per_round
@@ -168,22 +179,22 @@ fn promising(take scene: Scene, take hits: List<Incidence>, using: [Id], seed: u
     shortlist.add_pages(pages)
     spec after = shortlist.shelf.entries
     prove every hit in hits {
-      if is_accounted_for(scene, hit, before) { is_accounted_for(scene, hit, after) }
+      if is_accounted_for(scene, hit, using, before) { is_accounted_for(scene, hit, using, after) }
     } by {
-      accounted_for_in_turn(scene, hit, before, after)
+      accounted_for_in_turn(scene, hit, using, before, after)
     }
 
     prove every done in first * hits_per_page
         ..min((first + drafted.size) * hits_per_page, hits.size) {
-      is_accounted_for(scene, hits[done], after)
+      is_accounted_for(scene, hits[done], using, after)
     } by {
       number = done / hits_per_page
       page = drafted[number - first]
       prove hits.chunk_up_to(number, hits_per_page)[done % hits_per_page] == hits[done]
-      prove is_accounted_for(scene, hits[done], page.entries)
-        or is_accounted_for(scene, hits[done], before)
-      if is_accounted_for(scene, hits[done], page.entries) {
-        accounted_for_in_turn(scene, hits[done], page.entries, after)
+      prove is_accounted_for(scene, hits[done], using, page.entries)
+        or is_accounted_for(scene, hits[done], using, before)
+      if is_accounted_for(scene, hits[done], using, page.entries) {
+        accounted_for_in_turn(scene, hits[done], using, page.entries, after)
       }
     }
   }
@@ -272,6 +283,7 @@ fn with_start_shapes(take scene: Scene) -> Scene {
 // Finds just the conjectures that have all of the starting figure's objects in `using`.
 pub fn discover(take scene: Scene, trials: [Trial], using: [Id], seed: u64) -> Discovery {
   proved require scene.is_well_formed()
+  require using.all(object => object < scene.start_size)
   claim every found in result.findings.entries { found.conjecture.is_proper() }
   claim every found in result.findings.entries { has_passed(found.conjecture, trials) }
   claim every found in result.findings.entries {
@@ -280,15 +292,19 @@ pub fn discover(take scene: Scene, trials: [Trial], using: [Id], seed: u64) -> D
 
   claim are_simplest_first(result.findings.entries)
 
+  // A conjecture that lacks one of the objects isn't even tried, so it hides no other.
+  claim are_about(result.candidates, using) and are_about(result.findings.entries, using)
+
   // Nothing is lost on the way. Each hit is examined unless it's immediate, each one that's
-  // promising goes to trial unless it's a repeat, and each candidate that passes is a finding.
+  // promising and has the objects goes to trial unless it repeats a candidate, and each candidate
+  // that passes is a finding.
   claim every hit: Incidence {
     result.hits.has(hit)
       == (is_hit(scene, hit) and not is_immediate(scene, Modulus(scene.field), hit))
   }
 
   claim every hit in result.hits {
-    is_accounted_for(with_start_shapes(scene), hit, result.candidates)
+    is_accounted_for(with_start_shapes(scene), hit, using, result.candidates)
   }
 
   claim every candidate in result.candidates {

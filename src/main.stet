@@ -2,6 +2,7 @@ import cli
 import io
 import random
 import system
+import ./conjecture { Conjecture }
 import ./discovery { Discovery, discover }
 import ./figure { Figure }
 import ./freshness { Verdict, are_deserved, fresh_ones, just_the_fresh, sift }
@@ -57,7 +58,29 @@ fn build_scene(start: Figure, count: Size, edit rng: random.Rng) -> Scene {
   }
 }
 
+// They are the objects that have these names in the figure, and no others.
+spec fn are_called(objects: [Id], names: [Text], start: Figure) -> Bool {
+  (every name in names {
+    any object in objects { is_called(object, name, start) }
+  })
+    and every object in objects {
+      any name in names { is_called(object, name, start) }
+    }
+}
+
+spec fn is_called(object: Id, name: Text, start: Figure) -> Bool {
+  object < start.names.size and start.names[object] == name
+}
+
+// One of its objects is printed under this name of the coach's.
+spec fn has_name(conjecture: Conjecture, name: Text, start: Figure) -> Bool {
+  any origin in conjecture.origins { origin is some(object) and is_called(object, name, start) }
+}
+
 fn objects_named(names: [Text], start: Figure) -> List<Id> {
+  claim succeeds == every name in names { start.names.has(name) }
+  claim if succeeds { are_called(result, names, start) }
+
   var objects = List<Id>()
   for name in names {
     id = start.names.find(name)
@@ -147,6 +170,20 @@ fn run(options: Options) {
       any read_known(files, tried) returned saved {
         identical(files, options.known) and tried == trials and saved.entries == had.entries
       }
+    }
+  }
+
+  // The search is asked for just the objects that the coach named, and all that's printed has them.
+  claim before discover(_, _, objects, _) {
+    any read_figure(_) returned described { are_called(objects, options.using, described) }
+  }
+
+  claim before print_findings(_, chosen, _) {
+    any read_figure(_) returned described {
+      (any Phrasebook.new(names, _, _) returned _ { names == described.names })
+        and every entry in chosen {
+          every name in options.using { has_name(entry.conjecture, name, described) }
+        }
     }
   }
 

@@ -5,7 +5,7 @@
 import ./canonical { Colorer, Swaps, are_swaps_for, is_repeat_of, says_the_same }
 import ./conjecture { Conjecture }
 import ./id_table { IdTable }
-import ./shelf { Entry, Page, Shelf, Unpacked }
+import ./shelf { Entry, Page, Shelf, Unpacked, with_names }
 import ./steps { Id }
 
 part proofs/shortlist
@@ -36,7 +36,7 @@ fn Comparer.other_says(edit self, conjecture: Conjecture, swaps: [Swaps]) -> Boo
 pub type Draft {
   pub readonly page: Page,
   on_page: IdTable,
-  named: Size,
+  pub readonly named: Size,
   colorer: Colorer = Colorer(),
   swaps: List<Swaps> = [],
   comparer: Comparer = Comparer {},
@@ -52,6 +52,9 @@ pub fn Draft.offer(edit self, conjecture: Conjecture, shortlist: Shortlist) {
   proved require conjecture.is_proper()
   claim is_listed(conjecture, @page.entries) or is_listed(conjecture, shortlist.shelf.entries)
   claim every entry in old @page.entries { @page.entries.has(entry) }
+  claim every entry in @page.entries {
+    (old @page.entries).has(entry) or entry.conjecture == with_names(conjecture, @named)
+  }
 
   hash = @colorer.find_swaps(conjecture.steps, [conjecture.point, conjecture.curve], edit @swaps)
   is_repeat = @on_page.has(hash, index => {
@@ -123,6 +126,11 @@ pub fn Shortlist.add_pages(edit self, take pages: List<Page>) {
   claim every entry in old @shelf.entries { @shelf.entries.has(entry) }
   claim every page in pages {
     every entry in page.entries { is_listed(entry.conjecture, @shelf.entries) }
+  }
+
+  // Nothing else is added.
+  claim every entry in @shelf.entries {
+    (old @shelf.entries).has(entry) or any page in pages { page.entries.has(entry) }
   }
 
   var first_unknown = @shelf.entries.size

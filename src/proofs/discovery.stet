@@ -1,14 +1,22 @@
 part of discovery
 
-spec fn is_dismissed_or_listed(sketch: Sketch, entries: [Entry]) -> Bool {
-  is_no_surprise(sketch) or is_listed(sketch.conjecture, entries)
+spec fn is_dismissed_or_listed(sketch: Sketch, using: [Id], entries: [Entry]) -> Bool {
+  is_no_surprise(sketch)
+    or not sketch.conjecture.is_about(using)
+    or is_listed(sketch.conjecture, entries)
 }
 
-proof fn accounted_for_in_turn(scene: Scene, hit: Incidence, entries: [Entry], kept: [Entry]) {
-  require is_accounted_for(scene, hit, entries)
+proof fn accounted_for_in_turn(
+  scene: Scene,
+  hit: Incidence,
+  using: [Id],
+  entries: [Entry],
+  kept: [Entry],
+) {
+  require is_accounted_for(scene, hit, using, entries)
   require (every entry in entries { kept.has(entry) })
     or (every entry in entries { is_listed(entry.conjecture, kept) })
-  claim is_accounted_for(scene, hit, kept)
+  claim is_accounted_for(scene, hit, using, kept)
 
   prove every found: Conjecture {
     if is_listed(found, entries) { is_listed(found, kept) }
