@@ -31,6 +31,7 @@ point on one of its lines or circles, or any point at all, then that's how it's 
 | `--top N` | print only the first N | all |
 | `--seed N` | repeat an earlier run's random choices | random |
 | `--known FILE` | leave out the problems in FILE, which may be given several times | none |
+| `--using NAME` | print only conjectures that have the object NAME, which may be given several times | none |
 
 Give `-` as the file to read standard input. A line of counts goes to standard error. The exit code is
 1 for a mistake in the figure or a known file, 2 for a bad option or an unreadable file, and 3 if output
@@ -66,6 +67,21 @@ Below, P, Q and R are points, l and m are lines, and k and j are circles.
 
 The last two rows are only for the starting figure, and can't follow `allow`. The search makes the
 simplest objects first, so to reach deeper, allow fewer constructions or put more in the figure.
+
+## Asking for problems about an object
+
+    tmp/coincidences figures/incircle.txt --using D --using Γ
+
+NAME is any point, line or circle of the starting figure, and capitals matter. A name that the figure
+doesn't define is a bad option. A conjecture is printed only if it has every object that you name, in its
+"Take" line or in a "Let" line of its own. That goes by the general form, so a hit on the incenter I that
+holds for any point doesn't have I.
+
+This finds more than searching the output does. A lemma that's otherwise printed with F for D, or in
+another wording without D, is shown in the labels and wording that have D.
+
+The same objects are constructed as without `--using`, and the other options apply to what's left. On
+standard error, `tried again` and the counts after it cover only the conjectures that have the objects.
 
 ## Leaving out the problems that you have
 
@@ -140,12 +156,20 @@ src/proofs.
   for which the rule is only tested.
 - Proved: a conjecture has each step that its point and its curve are built from, after that step's
   inputs, and no other step.
-- Proved: each hit that's kept is generalized, and then goes to trial unless it's obvious or differs
-  from another only in its labels and order. Obvious means that it's circular as above, or has only
-  constructions that adding vectors settles. The claims use the code's own list of those, and its own
-  test for the unnamed line.
+- Proved: each hit that's kept is generalized, and then goes to trial unless it's obvious, lacks an object
+  that `--using` names, or differs only in its labels and order from one that does go. Obvious means that
+  it's circular as above, or has only constructions that adding vectors settles. The claims use the code's
+  own list of those, and its own test for the unnamed line.
 - Only tested: that generalizing gives the right general form of the hit, and that every repeat is
   noticed.
+
+**Chosen objects**
+- Proved: every printed conjecture has each object that `--using` names, and the search is asked for no
+  others. A conjecture that lacks one never goes to trial, so no problem is left out as a repeat or a
+  restatement of it.
+- The claims go by the program's record of which of a conjecture's objects are the coach's. That
+  generalizing keeps that record right is only tested, as is the spelling of the names. test/using.sh
+  checks the printed words of 25,000 conjectures.
 
 **Trials**
 - Proved: each printed conjecture holds on the figure of every trial, and there are as many trials as
