@@ -133,43 +133,43 @@ src/proofs.
 
 **Constructions**
 - Proved: in the figure that's searched and in each trial's, every object is what its construction
-  means, and no step is degenerate. The formula for a construction that may follow `allow` refuses
-  nothing else. The meanings are in src/definitions.stet, which shares no formula with the code that
+  means, and no step is degenerate. A construction that may follow `allow` is only judged degenerate if
+  it really is. The meanings are in src/definitions.stet, which shares no formula with the code that
   draws.
 - The proof is modulo a prime, where an incenter can't be told from an excenter. That conjectures are
   true in the real plane is only tested: test/real_plane.py reads thousands of printed ones and redraws
   each with 150-digit decimals.
-- Only tested: reading the coach's figure, and which objects are added to it. That is, that there are
-  as many as were asked for, all different, made by allowed constructions and simplest first (up to the
-  limit in NOTES.md).
+- Only tested: that the search starts from the figure that you wrote, and that it adds as many objects
+  as you asked for, all different, made by allowed constructions and simplest first (up to the limit in
+  NOTES.md).
 - Checked on every call: the search only uses constructions that may follow `allow`.
 
 **The search**
-- Proved: the pencils and the sieve together find exactly the points on lines and circles that a plain
-  test of each pair finds, once each. All of those are kept, except the immediate ones.
-- The claims use the code's own test of which hits are immediate, so that's only tested. So are the
-  order of the hits, and the counts on standard error.
+- Proved: the fast search finds exactly the *hits*, or points on lines and circles, that a plain test of
+  each pair finds, once each. It keeps all but those that it judges immediate, such as the midpoint of A
+  and B lying on the line AB.
+- Only tested: which hits are judged immediate, and the order of the hits.
 
 **From hits to conjectures**
 - Proved: no printed conjecture's line or circle is used to define its point, however far back, or is
-  drawn through that point. That leaves out the unnamed line in "any point on the line through A and B",
-  for which the rule is only tested.
+  drawn through that point. The proof goes by the listed steps. So the rule is only tested for a curve
+  that has two names, or none, as in "any point on the line through A and B".
 - Proved: a conjecture has each step that its point and its curve are built from, after that step's
   inputs, and no other step.
-- Proved: each hit that's kept is generalized, and then goes to trial unless it's obvious, lacks an object
-  that `--using` names, or differs only in its labels and order from one that does go. Obvious means that
-  it's circular as above, or has only constructions that adding vectors settles. The claims use the code's
-  own list of those, and its own test for the unnamed line.
-- Only tested: that generalizing gives the right general form of the hit, and that every repeat is
-  noticed.
+- Proved: the general form of each hit that's kept goes to trial, unless it's judged obvious, lacks an
+  object that `--using` names, or differs only in its labels and order from one that does go.
+- Only tested: that the general form is right, and that it's only judged obvious if it breaks the first
+  rule above or adding vectors settles it. A mistake in either could lose a good problem. It's also only
+  tested that every repeat is noticed.
 
 **Chosen objects**
 - Proved: every printed conjecture has each object that `--using` names, and the search is asked for no
   others. A conjecture that lacks one never goes to trial, so no problem is left out as a repeat or a
   restatement of it.
-- The claims go by the program's record of which of a conjecture's objects are the coach's. That
-  generalizing keeps that record right is only tested, as is the spelling of the names. test/using.sh
-  checks the printed words of 25,000 conjectures.
+- Only tested: that an object of yours keeps its name for just as long as it's defined as you defined it.
+  Both proofs rely on that. test/using.sh looks for the names in 25,000 printed conjectures.
+- Nothing says that every problem about the object is found. The search may reach a lemma with F and
+  not its mirror image with D, and then `--using D` doesn't show it.
 
 **Trials**
 - Proved: each printed conjecture holds on the figure of every trial, and there are as many trials as
@@ -180,24 +180,24 @@ src/proofs.
 
 **Known and restated problems**
 - Proved: a survivor is only left out as known if it's the same problem as a conjecture that was read from
-  a known file, and as restated if it's the same problem as an earlier survivor. The claims use the code's
-  own list of the inputs whose order makes no difference.
+  a known file, and as restated if it's the same problem as an earlier survivor.
 - Proved: each known conjecture that's used has passed the run's trials.
-- Only tested: that every known or restated problem is noticed, that known comes before restated, and the
-  two counts. So is reading a known file, and that a saved `--top N` leaves exactly the rest, which
-  test/known.sh tries with 160,000 conjectures.
+- Only tested: that every known or restated problem is noticed, and that one that's both counts as known.
+  So are reading a known file and reporting its mistakes, and that a saved `--top N` leaves exactly the
+  rest, which test/known.sh tries with 160,000 conjectures.
+- Only tested: which of a construction's inputs can swap places, as a midpoint's can. Every proof that
+  compares two conjectures relies on that list.
 
 **What's printed**
 - Proved: of the conjectures that pass and aren't left out as above, just those that `--min-steps` and
-  `--top` ask for are printed, with fewer steps first and then fewer free points. Storing them changes
-  none of their steps.
-- Proved: each is worded in full, under a heading with its number, "(unproved)" and its count of steps.
-  Nothing else goes to standard output, apart from `--help`.
-- The prover can't follow writes that run beside other work. So it's proved that each batch is written
-  as it's recorded, and that the record is the whole list. That the record and the output go in the
-  same order is only tested.
-- Only tested: the phrase for each construction, the spelling of the names and of "passed 8 fresh
-  trials", and the messages and exit codes.
+  `--top` ask for are printed, with fewer steps first and then fewer free points.
+- Proved: each is printed with all the steps that went to trial, under a heading with its number,
+  "(unproved)" and its count of steps. Nothing else goes to standard output, apart from `--help`.
+- The text is written in batches, and those two proofs are about what's in the batches. That each batch
+  reaches standard output just once, and in order, is only tested.
+- Only tested: the phrase for each construction, the words "passed 8 fresh trials", and that names are
+  spelled right and no two objects share one. So are the messages, the exit codes and all the counts on
+  standard error.
 
 The tests also compare growing the figure, the search, generalizing, merging repeats, the trials, telling
 the same problem and the wording with plain versions, on generated figures. Since a plain version can
