@@ -236,20 +236,22 @@ test "--top applies to what's left by several known files" with scenarios {
   })
 }
 
-test "a problem is known under other names, and with another point on its circle" with scenarios {
-  start = """
-    points A B C
-    a = line B C
-    b = line C A
-    c = line A B
-    F = foot C c
-    X = foot F a
-    Y = foot F b
-    k = circle A B X
-    j = circle C F X
-    allow line
-    """
+const altitude_feet = """
+  # Feet from the foot of an altitude.
+  points A B C
+  a = line B C
+  b = line C A
+  c = line A B
+  F = foot C c
+  X = foot F a
+  Y = foot F b
+  k = circle A B X
+  j = circle C F X
+  allow line
 
+  """
+
+test "a problem is known under other names, and with another point on its circle" with scenarios {
   lemmas = """
     # Typed by hand.
     Take any points U, V, W, Z.
@@ -266,7 +268,7 @@ test "a problem is known under other names, and with another point on its circle
     """
 
   with_tool(() => {
-    result = run_with_known(start, "--objects 0", [("lemmas.txt", lemmas)])
+    result = run_with_known(altitude_feet, "--objects 0", [("lemmas.txt", lemmas)])
     expect result.exit_code == 0 and result.stderr.contains("known: 1, restated: 0,")
     expect result.stdout == """
       Conjecture 1 (unproved): 5 steps, passed 8 fresh trials
@@ -630,5 +632,72 @@ test "--using shows only problems that have the objects, and loses none that do"
     by_hand =
       problems_in(everything).filter(problem => names.all(name => introduces(problem, name)))
     expect not by_hand.is_empty() and by_hand.all(problem => shown.has(problem))
+  })
+}
+
+// The first of the two conjectures that `altitude_feet` gives.
+const right_angles = """
+  Conjecture 1 (unproved): 5 steps, passed 8 fresh trials
+    Take any points A, B, C, P1.
+    Let c be the line through A and B.
+    Let P2 be the foot of the perpendicular from P1 to c.
+    Let b be the line through C and A.
+    Let P3 be the foot of the perpendicular from P1 to b.
+    Let k1 be the circle through A, P1 and P3.
+    Then P2 lies on k1.
+
+  """
+
+// It's true, but no run prints it, since R is built from k.
+const reflected_orthocenter = """
+  Take any points A, B, C.
+  Let k be the circle through A, B and C.
+  Let O be the center of k.
+  Let a be the line through B and C.
+  Let Q be the reflection of O in the line a.
+  Let N be the midpoint of A and Q.
+  Let H be the reflection of O in the point N.
+  Let R be the reflection of H in the line a.
+  Then R lies on k.
+  """
+
+test "reads a figure and a known file whose lines end in carriage returns" with scenarios {
+  with_tool(() => {
+    camp = right_angles.replace("\n", "\r")
+    result = run_with_known(altitude_feet.replace("\n", "\r"), "--objects 0", [("camp.txt", camp)])
+    expect result.exit_code == 0 and result.stderr.contains("known: 1, restated: 0, printed: 1,")
+    expect result.stdout == """
+      Conjecture 1 (unproved): 7 steps, passed 8 fresh trials
+        Take any points A, B, C.
+        Let c be the line through A and B.
+        Let F be the foot of the perpendicular from C to c.
+        Let b be the line through C and A.
+        Let Y be the foot of the perpendicular from F to b.
+        Let a be the line through B and C.
+        Let X be the foot of the perpendicular from F to a.
+        Let k be the circle through A, B and X.
+        Then Y lies on k.
+
+      """
+  })
+}
+
+test "a conjecture that was pasted onto its heading is a mistake" with scenarios {
+  with_tool(() => {
+    camp = "# From last year's camp.\r\n\r\n"
+      + reflected_orthocenter.replace("\n", "\r")
+      + "\n\n"
+      + right_angles.replace("\n", " ")
+    expect run_with_known(altitude_feet, "--objects 0", [("camp.txt", camp)])
+      == refusal("camp.txt: line 13: `Take any points` has to begin a new line")
+  })
+}
+
+test "a figure with no points is a mistake" with scenarios {
+  with_tool(() => {
+    start: Text = each(altitude_feet.replace("\n", " "), "", "allow line")
+    expect run_command("- {each("", "--using A")}", input: start)
+      == refusal("the figure has no points")
+    expect run_command("-", input: "P = point").exit_code == 0
   })
 }
