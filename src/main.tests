@@ -701,3 +701,53 @@ test "a figure with no points is a mistake" with scenarios {
     expect run_command("-", input: "P = point").exit_code == 0
   })
 }
+
+// Gives each line an ending at random, and the last may have none.
+fn with_any_endings(lines: [Text], edit rng: random.Rng) -> Text {
+  var text = ""
+  for index, line in lines {
+    text.add(line)
+    var endings: List<Str> = ["\r", "\r\n"]
+    if not text.ends_with("\r") { endings.push("\n") }  // Those two would make one ending.
+    if index == lines.size - 1 { endings.push("") }
+    text.add(endings[rng.below(endings.size)])
+  }
+
+  text
+}
+
+// Returns a file's lines, among which there may be some blank ones, comments and mistakes.
+fn with_stray_lines(text: Str, edit rng: random.Rng) -> List<Text> {
+  var lines = text.lines().map(line => copy line)
+  for stray in rng.sample(["", "", "", " ", "# A comment.", "Oops."], rng.below(5)) {
+    lines.insert(rng.below(lines.size + 1), stray)
+  }
+
+  lines
+}
+
+test "line endings make no difference, even to a mistake's line" (seed: u64) with scenarios {
+  var rng = random.new(seed)
+  start = with_stray_lines(altitude_feet, edit rng)
+  camp = with_stray_lines(right_angles + reflected_orthocenter, edit rng)
+  (odd_start, odd_camp) = (with_any_endings(start, edit rng), with_any_endings(camp, edit rng))
+  with_tool(() => {
+    expect run_with_known(odd_start, "--objects 0", [("camp.txt", odd_camp)])
+      == run_with_known(start.join("\n"), "--objects 0", [("camp.txt", camp.join("\n"))])
+  })
+}
+
+test "joining some lines of a saved run never loses a problem without a word" with scenarios {
+  with_tool(() => {
+    lines = run_with_known(altitude_feet, "--objects 0", []).stdout.lines().map(line => copy line)
+    gap = each("", " ")
+    for first in 0..lines.size {
+      for end in first + 2..=lines.size {
+        camp = (lines[..first] + [lines[first..end].join(gap)] + lines[end..]).join("\n")
+        result = run_with_known(altitude_feet, "--objects 0", [("camp.txt", camp)])
+        expect (result.exit_code == 1 and result.stderr.contains("camp.txt: line "))
+          or result.stderr.contains("known: 2, restated: 0, printed: 0,")
+      }
+    }
+  })
+}
