@@ -17,6 +17,7 @@ None.
     exactly the rest.
 11. With `--using`, every conjecture that I'm shown has all the objects that I named.
 12. No problem about those objects is lost because it can also be put without them.
+13. A figure or known file means the same whichever of the three line endings it has.
 
 ## Other rules
 - "Used to define it" reaches all the way back: a point isn't reported on a line or circle that appears
@@ -53,6 +54,7 @@ None.
 - A "Take" line that comes before the last conjecture's "Then" leaves that conjecture unfinished.
 - A known conjecture may be obvious, or have two names for one object. A step that it doesn't need may be
   degenerate, but still has to follow the rules for names, kinds and incenters.
+- Only a known file has headings. In a figure, `Conjecture` is a name like any other.
 - A line of a known file that isn't UTF-8 is a mistake, even in a comment.
 - Only the first mistake is reported. The figure is checked first, even for a degenerate step or two names
   for one object. Then comes each `--using` name in turn, and then each known file.

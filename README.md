@@ -46,6 +46,9 @@ was lost.
     D = foot P a
     allow line foot intersect midpoint
 
+A figure with no points is a mistake. Here and in a known file, a line ends at a line feed, a carriage
+return, or a carriage return and a line feed together.
+
 Below, P, Q and R are points, l and m are lines, and k and j are circles.
 
 | Construction | What it makes |
@@ -104,8 +107,11 @@ problems, so knowing a lemma for the incenter doesn't hide the same lemma for an
 
 A known file holds conjectures in the program's own wording, saved or typed by hand. Each goes from a
 "Take any points" line to a "Then" line, and has its own names. Lines that begin with "Conjecture", blank
-lines, spaces around a line, `#` comments and steps that the conclusion doesn't need are ignored. Each
-conjecture has to pass the run's trials, so that a typing slip is reported, with its file and line.
+lines, spaces around a line, `#` comments and steps that the conclusion doesn't need are ignored. But a
+"Conjecture" line with "Take any points" in it, outside a comment, is a mistake, as when pasting has joined
+the lines.
+
+Each conjecture has to pass the run's trials, so that a typing slip is reported, with its file and line.
 
 ## Speed
 

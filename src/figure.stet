@@ -129,7 +129,8 @@ fn Reader.read_line(edit self, line: Str) {
 
 pub fn parse(text: Str) -> Figure {
   var reader = Reader {}
-  for index, line in text.trim_prefix("\u{feff}").lines() {
+  lines = text.trim_prefix("\u{feff}").lines().flat_map(line => line.split('\r').list())
+  for index, line in lines {
     reader.read_line(line) catch problem { fail Mistake { line_number: index + 1, problem } }
   }
 

@@ -43,9 +43,12 @@ fn read_figure(file: cli.FileOrDash) -> Figure {
   }
 
   text = bytes.utf8() else fail bad_figure("the figure isn't UTF-8 text")
-  figure.parse(text) catch mistake {
+  start = figure.parse(text) catch mistake {
     fail bad_figure("line {mistake.line_number}: {mistake.problem.message()}")
   }
+
+  if start.steps.is_empty() { fail bad_figure("the figure has no points") }
+  start
 }
 
 fn build_scene(start: Figure, count: Size, edit rng: random.Rng) -> Scene {
@@ -99,7 +102,10 @@ fn read_known(files: [cli.File], trials: [Trial]) -> Shelf {
   var problems = Shelf()
   for number, file in files {
     var contents = KnownFile(number)
-    io.reader(file.path()).each_line(line => contents.read_line(line)) catch e {
+    io.reader(file.path()).each_line(lines => {
+      // A lone carriage return ends a line too.
+      for line in lines.split('\r') { contents.read_line(line) }
+    }) catch e {
       fail Failure { exit_code: 2, message: "{e}" }
     }
 

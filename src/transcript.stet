@@ -7,6 +7,7 @@ import ./steps { Construction, Step }
 pub type Problem =
   | not_utf8
   | not_understood
+  | joined_to_heading
   | out_of_place
   | wrong_kind
   | as_in_figure(figure.Problem)
@@ -20,6 +21,7 @@ pub fn Problem.message(self) -> Text {
   match self {
     :not_utf8 => "the line isn't UTF-8 text"
     :not_understood => "expected a `Take any points`, `Let` or `Then` line, worded as it's printed"
+    :joined_to_heading => "`Take any points` has to begin a new line"
     :out_of_place => "a conjecture has to begin with `Take any points`"
     :wrong_kind | :as_in_figure(:wrong_inputs(_)) => "one of these objects is of the wrong kind"
     :as_in_figure(:misplaced_incenter) =>
@@ -133,7 +135,11 @@ pub fn Transcript.read_line(edit self, line: [u8]) -> Conjecture? {
   @line_number += 1
   whole = line.utf8() else fail @mistake(:not_utf8)
   text = whole.cut('#').0.trim()
-  if text.is_empty() or text.starts_with("Conjecture") { return none }
+  if text.is_empty() { return none }
+  if text.starts_with("Conjecture") {
+    if text.contains("Take any points") { fail @mistake(:joined_to_heading) }
+    return none
+  }
 
   sentence = Sentence.of(text) else fail @mistake(:not_understood)
   if not @is_open and sentence is not :points(_) { fail @mistake(:out_of_place) }

@@ -37,7 +37,7 @@ test "headings, comments, blank lines and steps that aren't needed are ignored" 
 
     Let N be the midpoint of Z and Z.
     \t Let M be the midpoint of A and B.   # the middle
-    Conjecture of mine
+    Conjecture of mine  # Take any points you like.
     Let m be the perpendicular bisector of A and B.
     Then M lies on m.
     """)
@@ -62,6 +62,7 @@ test mistake_in {
   "Let N be any point."                     => (4, :not_understood)
   "Let N be the midpoint of A."             => (4, :not_understood)
   "Let N be the midpoint of A and B and C." => (4, :not_understood)
+  "Conjecture 2: Take any points D."        => (4, :joined_to_heading)
   "Then A lies on l.\nThen B lies on l."    => (5, :out_of_place)
   "Then A lies on l.\n{incenter}"           => (5, :out_of_place)
   ""                                        => (1, :unfinished)
