@@ -751,3 +751,12 @@ test "joining some lines of a saved run never loses a problem without a word" wi
     }
   })
 }
+
+test "a slip that makes a conjecture true by definition is refused at its `Take` line"
+    with scenarios {
+  with_tool(() => {
+    camp = reflected_orthocenter + "\n\n" + right_angles.replace("Then P2", "Then P3")
+    expect run_with_known(altitude_feet, "--objects 0", [("camp.txt", camp)])
+      == refusal("camp.txt: line 12: this conjecture's `Then` line only repeats a `Let` line")
+  })
+}
