@@ -198,6 +198,12 @@ pub spec fn Conjecture.is_well_formed(self) -> Bool {
   @has_just_its_steps() and are_of_right_kinds(@steps, @point, @curve)
 }
 
+// The point is one of the curve's own inputs, or the curve is one of the point's.
+pub spec fn Conjecture.repeats_a_step(self) -> Bool {
+  (@steps.get(@curve) is some(curve) and curve.inputs().has(@point))
+    or (@steps.get(@point) is some(point) and point.inputs().has(@curve))
+}
+
 // The curve was used to define the point, or was itself drawn through the point.
 pub spec fn Conjecture.is_circular(self) -> Bool {
   is_used_to_define(@steps, @curve, @point)

@@ -73,7 +73,9 @@ fn count_passing(page: Page, trials: [Trial]) -> Size {
 // Returns the file's conjectures, or fails with its first mistake.
 pub fn KnownFile.finish(take self, trials: [Trial]) -> Page {
   claim if succeeds {
-    every entry in result.entries { has_passed(entry.conjecture, trials) }
+    every entry in result.entries {
+      has_passed(entry.conjecture, trials) and not entry.conjecture.repeats_a_step()
+    }
   }
 
   passing = count_passing(@page, trials)

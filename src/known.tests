@@ -1,4 +1,9 @@
 import random
+import ./plain_generalizing { extract }
+import ./plain_report { plain_conjecture_text }
+import ./samples { any_figure }
+import ./scene { grow }
+import ./steps { lies_on }
 
 // It takes five lines, and only holds if X is the midpoint of A and B.
 fn with_x(definition: Str) -> Text {
@@ -41,4 +46,33 @@ test "the first mistake is the one that's reported" {
   )
   text = right + first + each("", slip, slip + "Oops.\n", "Take any points A.\n")
   expect count_in(text, 1) fails Mistake { line_number: 6, problem }
+}
+
+// Says whether one name is in another's `Let` line, going by the words alone.
+fn is_in_definition(text: Str, input: Str, name: Str) -> Bool {
+  text.lines().any(line => {
+    line.strip_prefix("  Let {name} be ") is some(words)
+      and words.split_in(ascii_set(" ,.")).has(input)
+  })
+}
+
+test "any `Then` line is accepted just if it's true and repeats no `Let` line" (seed: u64) {
+  var rng = random.new(seed)
+  scene = grow(any_figure(edit rng).steps, [], 0, edit rng)
+  names = List.filled_by(scene.steps.size, id => "x{id}")
+  for point, p in scene.shapes {
+    for curve, k in scene.shapes {
+      if p.kind() is not :point or k.kind() is :point { continue }
+      conjecture = extract(scene.steps, u32(point), u32(curve), id => id)
+      text = plain_conjecture_text(1, conjecture, names, 8)
+      if not lies_on(scene.field, p.shape(), k.shape()) {
+        expect count_in(text, seed) fails Mistake { line_number: 2, problem: :untrue }
+      } else if is_in_definition(text, names[point], names[curve])
+          or is_in_definition(text, names[curve], names[point]) {
+        expect count_in(text, seed) fails Mistake { line_number: 2, .. }
+      } else {
+        expect count_in(text, seed) == 1
+      }
+    }
+  }
 }

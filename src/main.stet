@@ -96,7 +96,9 @@ fn objects_named(names: [Text], start: Figure) -> List<Id> {
 
 fn read_known(files: [cli.File], trials: [Trial]) -> Shelf {
   claim if succeeds {
-    every entry in result.entries { has_passed(entry.conjecture, trials) }
+    every entry in result.entries {
+      has_passed(entry.conjecture, trials) and not entry.conjecture.repeats_a_step()
+    }
   }
 
   var problems = Shelf()
@@ -191,6 +193,11 @@ fn run(options: Options) {
           every name in options.using { has_name(entry.conjecture, name, described) }
         }
     }
+  }
+
+  // Nothing that's printed would be refused as a slip that repeats a step.
+  claim before print_findings(_, chosen, _) {
+    every entry in chosen { not entry.conjecture.repeats_a_step() }
   }
 
   claim before Phrasebook.new(_, _, trial_count) { trial_count == options.trials }
