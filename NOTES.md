@@ -18,6 +18,7 @@ None.
 11. With `--using`, every conjecture that I'm shown has all the objects that I named.
 12. No problem about those objects is lost because it can also be put without them.
 13. A figure or known file means the same whichever of the three line endings it has.
+14. Whatever a run prints is accepted as a known file.
 
 ## Other rules
 - "Used to define it" reaches all the way back: a point isn't reported on a line or circle that appears
@@ -52,8 +53,10 @@ None.
 - A known file's lines are worded exactly as they're printed, with single spaces and the final period.
   Free points go in the "Take" line, and a line comes before the circle that it "meets".
 - A "Take" line that comes before the last conjecture's "Then" leaves that conjecture unfinished.
-- A known conjecture may be obvious, or have two names for one object. A step that it doesn't need may be
-  degenerate, but still has to follow the rules for names, kinds and incenters.
+- A known conjecture may have two names for one object. A step that it doesn't need may be degenerate, but
+  still has to follow the rules for names, kinds and incenters.
+- A known conjecture that's false or degenerate is reported as that, even if its point is in its curve's
+  "Let" line, as a circle's center is, or its curve in its point's.
 - Only a known file has headings. In a figure, `Conjecture` is a name like any other.
 - A line of a known file that isn't UTF-8 is a mistake, even in a comment.
 - Only the first mistake is reported. The figure is checked first, even for a degenerate step or two names

@@ -112,6 +112,10 @@ lines, spaces around a line, `#` comments and steps that the conclusion doesn't 
 the lines.
 
 Each conjecture has to pass the run's trials, so that a typing slip is reported, with its file and line.
+It's also a mistake if its curve's own "Let" line has its point as an input, or its point's own "Let" line
+has its curve. Any other true conjecture is accepted, however obvious, even if its curve was used further
+back. So **a slip that leaves such a conjecture isn't reported,** and the problem that you meant is shown
+again.
 
 ## Speed
 
@@ -187,7 +191,9 @@ src/proofs.
 **Known and restated problems**
 - Proved: a survivor is only left out as known if it's the same problem as a conjecture that was read from
   a known file, and as restated if it's the same problem as an earlier survivor.
-- Proved: each known conjecture that's used has passed the run's trials.
+- Proved: each known conjecture that's used has passed the run's trials, and neither its point nor its
+  curve is in the other's "Let" line. No printed conjecture breaks that rule. That every other true one is
+  accepted, and so any saved run, is only tested.
 - Only tested: that every known or restated problem is noticed, and that one that's both counts as known.
   So are reading a known file and reporting its mistakes, and that a saved `--top N` leaves exactly the
   rest, which test/known.sh tries with 160,000 conjectures.

@@ -199,7 +199,7 @@ pub spec fn Conjecture.is_well_formed(self) -> Bool {
 }
 
 // The point is one of the curve's own inputs, or the curve is one of the point's.
-pub spec fn Conjecture.repeats_a_step(self) -> Bool {
+pub fn Conjecture.repeats_a_step(self) -> Bool {
   (@steps.get(@curve) is some(curve) and curve.inputs().has(@point))
     or (@steps.get(@point) is some(point) and point.inputs().has(@curve))
 }

@@ -10,6 +10,9 @@ pub type KnownFile {
   mistake: Mistake? = none,  // It's kept until the end, since a trial may find an earlier one.
 }
   claim are_complete(@page.entries)
+  claim if @mistake is none {
+    every entry in @page.entries { not entry.conjecture.repeats_a_step() }
+  }
 
 pub fn KnownFile.new(page_number: Size) -> KnownFile { KnownFile { page: Page(page_number) } }
 
@@ -24,6 +27,11 @@ pub fn KnownFile.read_line(edit self, line: [u8]) {
   conjecture = finished else return
   @page.add(conjecture, swaps: List.filled(conjecture.steps.size, 0), hash: 0, named: 0)
   @take_lines.push(@transcript.take_line)
+
+  // It still goes to trial, so that one that's also false is reported as false.
+  if conjecture.repeats_a_step() {
+    @mistake = Mistake { line_number: @transcript.take_line, problem: :repeats_a_step }
+  }
 }
 
 // Looks among the first `count` conjectures. It stops early, since a degenerate one is slow to

@@ -69,7 +69,7 @@ test "any `Then` line is accepted just if it's true and repeats no `Let` line" (
         expect count_in(text, seed) fails Mistake { line_number: 2, problem: :untrue }
       } else if is_in_definition(text, names[point], names[curve])
           or is_in_definition(text, names[curve], names[point]) {
-        expect count_in(text, seed) fails Mistake { line_number: 2, .. }
+        expect count_in(text, seed) fails Mistake { line_number: 2, problem: :repeats_a_step }
       } else {
         expect count_in(text, seed) == 1
       }

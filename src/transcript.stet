@@ -14,6 +14,7 @@ pub type Problem =
   | unfinished
   | degenerate
   | untrue
+  | repeats_a_step
 
 pub data Mistake { line_number: Int, problem: Problem }
 
@@ -30,6 +31,7 @@ pub fn Problem.message(self) -> Text {
     :unfinished => "this conjecture has no `Then` line"
     :degenerate => "one of this conjecture's steps is degenerate"
     :untrue => "this conjecture is false"
+    :repeats_a_step => "this conjecture's `Then` line only repeats a `Let` line"
   }
 }
 
