@@ -760,3 +760,25 @@ test "a slip that makes a conjecture true by definition is refused at its `Take`
       == refusal("camp.txt: line 12: this conjecture's `Then` line only repeats a `Let` line")
   })
 }
+
+fn bad_option(message: Str) -> CommandResult {
+  CommandResult { exit_code: 2, stderr: "coincidences: {message} (see --help)\n" }
+}
+
+test "too many trials or objects is a bad option, whatever the figure" with scenarios {
+  with_tool(() => {
+    file = each("medians", "missing")
+    zeros = "0".repeat(each(0, 8, 40))
+    expect run_command("{file} --trials 100001{zeros}")
+      == bad_option("--trials must be 1 to 100000")
+    expect run_command("{file} --objects 10000001{zeros}")
+      == bad_option("--objects must be 0 to 10000000")
+  })
+}
+
+test "--help gives the limits" with scenarios {
+  with_tool(() => {
+    help = run_command("--help").stdout
+    expect help.contains("(0 to 10000000)") and help.contains("(1 to 100000)")
+  })
+}
