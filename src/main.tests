@@ -782,3 +782,16 @@ test "--help gives the limits" with scenarios {
     expect help.contains("(0 to 10000000)") and help.contains("(1 to 100000)")
   })
 }
+
+test "any option that takes a number either refuses a huge one or copes with it" with scenarios {
+  with_tool(() => {
+    number = "9".repeat(each(9, 13, 16, 18, 19, 20))
+    for line in run_command("--help").stdout.lines() {
+      [option, "N", ..] = line.words().list() else continue
+      size = if option == "--objects" { "" } else { "--objects 300" }
+      result = run_command("- {option} {number} {size}", input: incircle.utf8_lossy())
+      expect result.exit_code == 0
+        or (result.exit_code == 2 and result.stderr.starts_with("coincidences: {option} "))
+    }
+  })
+}
