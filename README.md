@@ -25,8 +25,8 @@ point on one of its lines or circles, or any point at all, then that's how it's 
 
 | Option | Meaning | Default |
 |-|-|-|
-| `--objects N` | how many objects to construct | 20,000 |
-| `--trials N` | how many new figures a conjecture has to pass | 8 |
+| `--objects N` | how many objects to construct, up to 10,000,000 | 20,000 |
+| `--trials N` | how many new figures a conjecture has to pass, up to 100,000 | 8 |
 | `--min-steps N` | leave out conjectures with fewer steps | 4 |
 | `--top N` | print only the first N | all |
 | `--seed N` | repeat an earlier run's random choices | random |
@@ -34,8 +34,8 @@ point on one of its lines or circles, or any point at all, then that's how it's 
 | `--using NAME` | print only conjectures that have the object NAME, which may be given several times | none |
 
 Give `-` as the file to read standard input. A line of counts goes to standard error. The exit code is
-1 for a mistake in the figure or a known file, 2 for a bad option or an unreadable file, and 3 if output
-was lost.
+1 for a mistake in the figure or a known file, 2 for a bad option or an unreadable file, 3 if output
+was lost, and 102 if memory ran out.
 
 ## Describing a figure
 

@@ -17,21 +17,35 @@ import ./trials { Trial, has_passed }
 // Looks for points that lie on lines and circles of a geometry figure, and prints them as unproved
 // conjectures, simplest first.
 data Options {
-  file: cli.FileOrDash,    // the starting figure and the allowed constructions
-  objects: Size = 20_000,  // how many points, lines and circles to construct
-  trials: Positive = 8,    // how many new random figures a conjecture has to pass
-  min_steps: Size = 4,     // leave out conjectures with fewer steps
-  top: Size?,              // print only this many conjectures
-  seed: u64?,              // repeat the random choices of an earlier run
-  known: List<cli.File>,   // leave out the problems that are in this file
-  using: List<Text>,       // print only the conjectures that have this object of the figure
+  file: cli.FileOrDash,           // the starting figure and the allowed constructions
+  objects: ObjectCount = 20_000,  // how many points, lines and circles to construct
+  trials: TrialCount = 8,         // how many new random figures a conjecture has to pass
+  min_steps: Size = 4,            // leave out conjectures with fewer steps
+  top: Size?,                     // print only this many conjectures
+  seed: u64?,                     // repeat the random choices of an earlier run
+  known: List<cli.File>,          // leave out the problems that are in this file
+  using: List<Text>,              // print only the conjectures that have this object of the figure
 }
 
 Options is cli.Cli {
   file as "FILE", known as "--known FILE", using as "--using NAME"
 }
 
-type Positive = Int where it >= 1
+const max_objects = 10_000_000
+const max_trials = 100_000
+
+type ObjectCount = Int where 0 <= it <= max_objects
+type TrialCount = Int where 1 <= it <= max_trials
+
+// The library doesn't give an option's limits if the number is too large even for an Int.
+fn with_limits(take error: cli.Error) -> cli.Error {
+  if error.reason is not :invalid { return error }
+  match "{error.name}" {
+    "--objects" => cli.invalid("coincidences", "--objects must be 0 to {max_objects}")
+    "--trials" => cli.invalid("coincidences", "--trials must be 1 to {max_trials}")
+    else => error
+  }
+}
 
 type Failure { exit_code: u8, message: Text }
 
@@ -232,7 +246,7 @@ claim never uses Stdout except [cli.read, cli.report, print_findings]
 claim never uses print_findings except [run]
 
 fn main() -> u8 {
-  options = cli.read<Options>("coincidences") catch e { return cli.report(e) }
+  options = cli.read<Options>("coincidences") catch e { return cli.report(with_limits(e)) }
   run(options) catch failure {
     return io.report(failure.exit_code, "coincidences: {system.unquoted_line(failure.message)}")
   }

@@ -17,3 +17,7 @@ four_points="$(dirname "$0")/../bench/four_points.txt"
 test "$("$PROGRAM" "$figure" --objects 500000 --seed 1 | cksum)" = "2576894911 45579226"
 test "$("$PROGRAM" "$four_points" --seed 1 | cksum)" = "3643556774 234143056"
 STET_CORES=1 "$PROGRAM" "$figure" --objects 100000 --seed 1 | cmp - first
+
+# The largest numbers that the options allow are accepted.
+"$PROGRAM" "$figure" --objects 100 --trials 100000 --seed 1 | grep "passed 100,000 fresh trials" > /dev/null
+echo "points A B" | "$PROGRAM" - --objects 10000000
