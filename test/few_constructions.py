@@ -1,5 +1,6 @@
 #!/usr/bin/env python3
-"""Runs every choice of up to three constructions, on several figures, at the default size.
+"""Runs every choice of up to three constructions, on several figures, at the default size. It also adds
+`circle` to each choice, since that has a step to try for every three points.
 
 With so few, a search can be narrow and very deep. It still has to answer in seconds, and to make as
 many objects as were asked for, unless it comes to an end after a few.
@@ -39,5 +40,6 @@ def check(start, allowed):
 
 
 choices = [allowed for count in [1, 2, 3] for allowed in itertools.combinations(CONSTRUCTIONS, count)]
+choices += [allowed + ("circle",) for allowed in choices if len(allowed) == 3 and "circle" not in allowed]
 with concurrent.futures.ThreadPoolExecutor(3) as pool:
     list(pool.map(lambda case: check(*case), itertools.product(STARTS, choices)))
