@@ -9,7 +9,7 @@ import ./family { Family, Pool, are_sorted_by_kind }
 import ./field { Field }
 import ./id_table { IdTable }
 import ./modulus { Modulus }
-import ./projective { is_on }
+import ./projective { cross, is_on }
 import ./steps { Construction, Id, Kind, Step, draw }
 import ./stored { Stored }
 import ./definitions
@@ -151,12 +151,13 @@ fn Grower.families(self, allowed: [Construction], total_cost: Int) -> List<Famil
   families
 }
 
-fn Grower.are_points_concyclic(self) -> Bool {
+// Says whether the points are all on one line, drawn or not, or on a circle that's already there.
+fn Grower.has_every_circle(self) -> Bool {
   m = Modulus(@scene.field)
-  @by_kind[Int(Kind.circle)].any(circle => {
-    curve = @scene.shapes[circle].coordinates()
-    @by_kind[Int(Kind.point)].all(point => is_on(m, @scene.shapes[point].coordinates(), curve))
-  })
+  points = @by_kind[Int(Kind.point)].map(id => @scene.shapes[id].coordinates())
+  [first, second, ..] = points else return true
+  circles = @by_kind[Int(Kind.circle)].map(id => @scene.shapes[id].coordinates())
+  (circles + [cross(m, first, second)]).any(curve => points.all(point => is_on(m, point, curve)))
 }
 
 // Returns all the steps that take a new object. `older` says how many of each Kind aren't new.
@@ -165,8 +166,8 @@ fn Grower.generation(self, allowed: [Construction], older: [Size; 3]) -> List<Fa
 
   var families = List<Family>()
   for construction in allowed {
-    // Thousands of points on one circle would give it back billions of times.
-    if construction is :circle and @are_points_concyclic() { continue }
+    // Thousands of points on one line or circle would give billions of steps, and nothing new.
+    if construction is :circle and @has_every_circle() { continue }
 
     for first_new in 0..construction.inputs.size {
       pools = List.filled_by(construction.inputs.size, i => {

@@ -139,6 +139,18 @@ test "a figure grows as in the plain version past the cost limit" {
   expect_same_as_plain(figure.parse(text), 2 * count, 1)
 }
 
+test "a generation leaves out circles only if there's no new one to make" (seed: u64) {
+  (start, curve) = each(("points A B", "A B"), ("points A B C\nk = circle A B C", "k"))
+  described = figure.parse("{start}\nP = on {curve}\nQ = {each("on {curve}", "point")}")
+  var rng = random.new(seed)
+  scene = grow(described.steps, [], 0, edit rng)
+  var grower = Grower { scene, final_size: scene.steps.size }
+  for id, step in scene.steps { grower.by_kind[Int(step.kind())].push(u32(id)) }
+
+  has_more = grow(described.steps, [:circle], 1, edit rng).steps.size > scene.steps.size
+  expect grower.generation([:circle], [0; 3]).is_empty() != has_more
+}
+
 test "no step is missed past the cost limit" {
   (text, count) = narrow_figure()
   (early, late) = (grown(text, count), grown(text, 4 * count))
