@@ -11,6 +11,7 @@
 import random { Rng }
 import ./buffers { resized }
 import ./conjecture { Conjecture, Extractor, are_of_right_kinds }
+import ./dependents { Dependents }
 import ./field { Field }
 import ./gradients { attached, lift, pass_back, polar }
 import ./modulus { Modulus }
@@ -45,8 +46,8 @@ pub type Sketch {
   curves: List<Id> = [],
   // The rest are scratch space.
   extractor: Extractor = Extractor(),
-  redrawn: List<Object> = [],
-  moves: List<Bool> = [],
+  redrawn: List<Object> = [],         // Between loosenings, it's empty or the same as `objects`.
+  moving: Dependents = Dependents(),  // of the object whose turn it is
   touching: List<Id> = [],
   origins: List<Id?> = [],
 }
@@ -81,6 +82,7 @@ inline fn choose(m: Modulus, step: Step, edit objects: [Object], id: Int, base: 
 // Gradients need each shape exactly as its formula makes it, and not just a multiple of that.
 fn Sketch.draw_as_in(edit self, scene: Scene) {
   m = @modulus
+  @redrawn.clear()
   edit objects = resized(edit @objects, @conjecture.steps.size, Object {})
   for id, step in @conjecture.steps {
     if step.construction.makes_choice() or step.construction is :incenter {
@@ -160,26 +162,13 @@ inline fn Sketch.finish_gradients(edit self, wanted: Id) {
   @passed_back = wanted + 1
 }
 
-// Marks an object and all that it's used to define.
-fn Sketch.mark_dependents(edit self, id: Id) {
-  steps = @conjecture.steps[..]
-  @moves.clear()
-  @moves.grow_to(steps.size, false)
-  edit moves = @moves[..]
-  moves[id] = true
-  for other in id + 1..steps.size {
-    [a, b, c] = steps[other].slots
-    moves[other] = moves[a] | moves[b] | moves[c]
-  }
-}
-
-// Draws the marked objects again, from `first` on. Says whether the point is still on the curve.
+// Draws the moving objects again, from `first` on. Says whether the point is still on the curve.
 fn Sketch.redraw(edit self, first: Id, edit rng: Rng) -> Bool {
   m = @modulus
   steps = @conjecture.steps[..]
   edit objects = @redrawn[..]
-  for id in first..@moves.size {
-    if not @moves[id] { continue }
+  for id in first..@objects.size {
+    if not @moving.has(steps, id) { continue }
     step = steps[id]
     is_choice = step.construction.makes_choice()
     if is_choice { objects[id].shape = random_point(@field, edit rng) }
@@ -210,13 +199,14 @@ fn Sketch.adopt(edit self, point: Id, curve: Id) {
   ids = @extractor.ids[..]
   edit origins = resized(edit @conjecture.origins, ids.size, none)
   @origins.grow_to(@redrawn.size, none)
-  for id, moves in @moves {
-    if moves { @origins[id] = none }
+  for id in 0..@objects.size {
+    if @moving.has(@conjecture.steps, id) { @origins[id] = none }
   }
 
   for position, id in ids { origins[position] = @origins[id] }
   edit objects = resized(edit @objects, ids.size, Object {})
   for position, id in ids { objects[position] = @redrawn[id] }
+  @redrawn.clear()
 
   @extractor.move_steps(edit @conjecture.steps)
   (@conjecture.point, @conjecture.curve) = (point, curve)
@@ -267,13 +257,13 @@ fn Sketch.loosen(
   // It can only be tied to what doesn't move with it.
   if given.any(input => @conjecture.steps[input].slots.has(id)) { return false }
   if @only_swaps_free_points(id, construction, given) { return true }
-  @mark_dependents(id)
-  if given.any(input => @moves[input]) { return false }
+  for input in given {
+    if @moving.has(@conjecture.steps, input) { return false }
+  }
 
   size = @conjecture.steps.size
   earlier = copy @conjecture.steps[id]
-  @redrawn.clear()
-  @redrawn.extend(@objects)
+  if @redrawn.is_empty() { @redrawn.extend(@objects) }
   var inputs: [Id; 3] = [0; 3]
   for position in 0..construction.inputs.size {
     invariant every done in 0..position {
@@ -309,6 +299,8 @@ fn Sketch.loosen(
 
   @conjecture.steps.truncate(size)
   @conjecture.steps[id] = earlier
+  @redrawn.truncate(size)
+  @redrawn[id..@moving.end].copy_from(@objects[id..@moving.end])
   survives
 }
 
@@ -464,6 +456,7 @@ fn Sketch.loosen_each(edit self, edit rng: Rng) {
     invariant @is_ready()
 
     if id + 1 < @passed_back { @finish_gradients(id) }
+    @moving.start(@conjecture.steps, id)
     match @conjecture.steps[id].kind() {
       :point => @loosen_point(id, edit rng)
       :line => @loosen_line(id, edit rng)
