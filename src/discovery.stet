@@ -2,6 +2,7 @@
 import parallel
 import random { Rng }
 import ./conjecture { Conjecture, are_of_right_kinds }
+import ./contacts { find_contacts, is_deep }
 import ./generalizing { Sketch }
 import ./incidence { Hits, Incidence, find_hits, is_hit }
 import ./modulus { Modulus }
@@ -275,7 +276,11 @@ fn survivors(take candidates: Shelf, trials: [Trial]) -> Shelf {
 }
 
 // A sketch draws everything but the starting figure for itself, so this frees the other shapes.
-fn with_start_shapes(take scene: Scene) -> Scene {
+fn for_sketches(take scene: Scene) -> Scene {
+  proved require scene.is_well_formed()
+  claim result.steps == scene.steps and result.start_size == scene.start_size
+
+  if is_deep(scene.steps) { scene.contacts = find_contacts(scene) }
   scene.shapes = copy scene.shapes[..scene.start_size]
   scene
 }
@@ -304,7 +309,7 @@ pub fn discover(take scene: Scene, trials: [Trial], using: [Id], seed: u64) -> D
   }
 
   claim every hit in result.hits {
-    is_accounted_for(with_start_shapes(scene), hit, using, result.candidates)
+    is_accounted_for(for_sketches(scene), hit, using, result.candidates)
   }
 
   claim every candidate in result.candidates {
@@ -314,7 +319,7 @@ pub fn discover(take scene: Scene, trials: [Trial], using: [Id], seed: u64) -> D
   Hits { count: hit_count, kept } = notable_hits(scene)
   prove every hit in kept { is_hit(scene, hit) }
   hits: ProofOnly<List<Incidence>> = proof_only(kept)
-  shortlisted = promising(with_start_shapes(scene), kept, using, seed)
+  shortlisted = promising(for_sketches(scene), kept, using, seed)
   candidates: ProofOnly<List<Entry>> = proof_only(shortlisted.entries)
   promising_count = shortlisted.entries.size
   findings = survivors(shortlisted, trials)

@@ -11,6 +11,7 @@
 import random { Rng }
 import ./buffers { resized }
 import ./conjecture { Conjecture, Extractor, are_of_right_kinds }
+import ./contacts { Tracker }
 import ./dependents { Dependents }
 import ./field { Field }
 import ./gradients { attached, lift, pass_back, polar }
@@ -44,10 +45,12 @@ pub type Sketch {
   has_changed: Bool = false,  // since the turns were listed
   points: List<Id> = [],
   curves: List<Id> = [],
+  tracker: Tracker = Tracker(),  // only used if the scene lists its contacts
   // The rest are scratch space.
   extractor: Extractor = Extractor(),
   redrawn: List<Object> = [],         // Between loosenings, it's empty or the same as `objects`.
   moving: Dependents = Dependents(),  // of the object whose turn it is
+  nearby: List<Id> = [],
   touching: List<Id> = [],
   origins: List<Id?> = [],
 }
@@ -207,6 +210,7 @@ fn Sketch.adopt(edit self, point: Id, curve: Id) {
   edit objects = resized(edit @objects, ids.size, Object {})
   for position, id in ids { objects[position] = @redrawn[id] }
   @redrawn.clear()
+  @tracker.renumber(ids)
 
   @extractor.move_steps(edit @conjecture.steps)
   (@conjecture.point, @conjecture.curve) = (point, curve)
@@ -236,8 +240,8 @@ fn Sketch.only_swaps_free_points(self, id: Id, construction: Construction, given
     and inputs.all(input => given.has(input) or @conjecture.is_loose_end(input))
 }
 
-// Makes an object in a freer way, if the hit survives that, and says whether it does. The inputs
-// that aren't given are new free points.
+// Makes an object in a freer way, if the hit survives that, and says whether it does. The given
+// inputs mustn't move with it, and the others are new free points.
 fn Sketch.loosen(
   edit self,
   id: Id,
@@ -254,12 +258,7 @@ fn Sketch.loosen(
       and @curves == old @curves
       and @touching == old @touching)
 
-  // It can only be tied to what doesn't move with it.
-  if given.any(input => @conjecture.steps[input].slots.has(id)) { return false }
   if @only_swaps_free_points(id, construction, given) { return true }
-  for input in given {
-    if @moving.has(@conjecture.steps, input) { return false }
-  }
 
   size = @conjecture.steps.size
   earlier = copy @conjecture.steps[id]
@@ -312,29 +311,28 @@ fn Sensitivity.is_flat(self) -> Bool { (@gradient.x | @gradient.y | @gradient.z)
 // The same goes for a line that's only crossed with one other.
 fn Sensitivity.is_pinned(self) -> Bool { (@ties == 1) & (not @is_flat()) }
 
-// Returns the next of some objects for which the prime divides a number, and moves `next` past it.
-inline fn next_zero(
-  m: Modulus,
-  objects: [Object],
-  ids: [Id],
-  edit next: Size,
-  number: fn(Coordinates) -> Int,
-) -> Id? {
-  claim if result is some(id) { ids.has(id) }
-
-  for position in next..ids.size {
-    if m.divides(number(objects[ids[position]].shape)) {
-      next = position + 1
-      return ids[position]
+// Lists, in order, what an object could be tied to: the curves through a point, or the points on a
+// curve, that don't move with it. `touches` has to test for that, and may rule out others too.
+inline fn Sketch.find_touching(edit self, scene: Scene, id: Id, touches: fn(Coordinates) -> Bool) {
+  steps = @conjecture.steps[..]
+  is_point = steps[id].kind() is :point
+  all = if is_point { @curves[..] } else { @points[..] }
+  is_narrowed =
+    not scene.contacts.is_empty() and @tracker.list_contacts(scene, id, all.size / 8, edit @nearby)
+  others = if is_narrowed { @nearby[..] } else { all }
+  @touching.clear()
+  for other in others {
+    if touches(@objects[other].shape)
+        and not steps[other].slots.has(id)
+        and not @moving.has(steps, other) {
+      @touching.push(other)
     }
   }
-
-  none
 }
 
 // These three try an object's loosenings, freest first, until one survives.
 
-fn Sketch.loosen_point(edit self, id: Id, edit rng: Rng) {
+fn Sketch.loosen_point(edit self, scene: Scene, id: Id, edit rng: Rng) {
   proved require @can_loosen(id, :point)
   claim @is_ready()
 
@@ -353,20 +351,22 @@ fn Sketch.loosen_point(edit self, id: Id, edit rng: Rng) {
     p = copy @objects[id].shape
     (for_x, for_y) = (m.fold(p.z * g.y), m.fold(-(p.z * g.x)))
     for_w = m.fold(2 * (p.x * g.y - p.y * g.x))
-    var next: Size = 0
-    while next_zero(m, @objects, @curves, edit next, k => k.x * for_x + k.y * for_y + k.w * for_w)
-        is some(other) {
+    @find_touching(
+      scene,
+      id,
+      k => m.divides(k.x * for_x + k.y * for_y + k.w * for_w) and is_on(m, p, k),
+    )
+    for i in 0..@touching.size {
       invariant @can_loosen(id, :point) and @conjecture == old @conjecture
 
+      other = copy @touching[i]
       construction: Construction = if @conjecture.steps[other].kind() is :line {
         :any_on_line
       } else {
         :any_on_circle
       }
 
-      if is_on(m, p, @objects[other].shape) and @loosen(id, construction, [other], edit rng) {
-        return
-      }
+      if @loosen(id, construction, [other], edit rng) { return }
     }
   }
 
@@ -378,7 +378,7 @@ fn Sketch.loosen_point(edit self, id: Id, edit rng: Rng) {
 
 // A looser line goes through at most one of the same points. Its gradient is the point about which
 // it can start to turn.
-fn Sketch.loosen_line(edit self, id: Id, edit rng: Rng) {
+fn Sketch.loosen_line(edit self, scene: Scene, id: Id, edit rng: Rng) {
   proved require @can_loosen(id, :line)
   claim @is_ready()
 
@@ -387,16 +387,16 @@ fn Sketch.loosen_line(edit self, id: Id, edit rng: Rng) {
   if found.is_pinned() or (found.is_flat() and @loosen(id, :line, [], edit rng)) { return }
 
   g = found.gradient
-  var next: Size = 0
-  while next_zero(m, @objects, @points, edit next, p => g.x * p.z - g.z * p.x) is some(other) {
-    is_touching = is_on(m, @objects[other].shape, @objects[id].shape)
-    if is_touching and @loosen(id, :line, [other], edit rng) { return }
+  line = copy @objects[id].shape
+  @find_touching(scene, id, p => m.divides(g.x * p.z - g.z * p.x) and is_on(m, p, line))
+  for i in 0..@touching.size {
+    if @loosen(id, :line, [@touching[i]], edit rng) { return }
   }
 }
 
 // A looser circle goes through at most two of the same points. Its gradient, read as a point, has
 // to be the one, or on the line through the two.
-fn Sketch.loosen_circle(edit self, id: Id, edit rng: Rng) {
+fn Sketch.loosen_circle(edit self, scene: Scene, id: Id, edit rng: Rng) {
   proved require @can_loosen(id, :circle)
   claim @is_ready()
 
@@ -404,12 +404,8 @@ fn Sketch.loosen_circle(edit self, id: Id, edit rng: Rng) {
   g = copy @sensitivities[id].gradient
   if @sensitivities[id].is_flat() and @loosen(id, :circle, [], edit rng) { return }
 
-  @touching.clear()
   circle = copy @objects[id].shape
-  for other in @points {
-    if is_on(m, @objects[other].shape, circle) { @touching.push(other) }
-  }
-
+  @find_touching(scene, id, p => is_on(m, p, circle))
   for i in 0..@touching.size {
     point = copy @touching[i]
     p = copy @objects[point].shape
@@ -430,7 +426,7 @@ fn Sketch.loosen_circle(edit self, id: Id, edit rng: Rng) {
 }
 
 // Gives each object one turn to be loosened.
-fn Sketch.loosen_each(edit self, edit rng: Rng) {
+fn Sketch.loosen_each(edit self, scene: Scene, edit rng: Rng) {
   proved require @conjecture.is_well_formed()
   claim @conjecture.is_well_formed()
 
@@ -458,9 +454,9 @@ fn Sketch.loosen_each(edit self, edit rng: Rng) {
     if id + 1 < @passed_back { @finish_gradients(id) }
     @moving.start(@conjecture.steps, id)
     match @conjecture.steps[id].kind() {
-      :point => @loosen_point(id, edit rng)
-      :line => @loosen_line(id, edit rng)
-      :circle => @loosen_circle(id, edit rng)
+      :point => @loosen_point(scene, id, edit rng)
+      :line => @loosen_line(scene, id, edit rng)
+      :circle => @loosen_circle(scene, id, edit rng)
     }
   }
 }
@@ -473,8 +469,9 @@ pub fn Sketch.generalize(edit self, scene: Scene, edit rng: Rng) {
   // One change can allow another, as when a line no longer holds a point in place. This ends, since
   // each change drops a step, or leaves one freer than it was.
   @draw_as_in(scene)
+  if not scene.contacts.is_empty() { @tracker = Tracker.of(@conjecture.origins) }
   loop {
-    @loosen_each(edit rng)
+    @loosen_each(scene, edit rng)
     if not @has_changed { return }
   }
 }

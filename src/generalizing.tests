@@ -1,4 +1,5 @@
 import ./figure
+import ./incidence { find_hits }
 import ./plain_generalizing { extract, plain_generalize }
 import ./plain_report { plain_conjecture_text }
 import ./samples { any_figure, medians, stated }
@@ -178,5 +179,58 @@ test "hits in generated figures are generalized as the plain version does" (seed
       sketch.generalize(scene, edit rng)
       expect sketch.conjecture == plain_generalize(special, scene, edit rng)
     }
+  }
+}
+
+fn with_contacts(described: figure.Figure, count: Size, edit rng: Rng) -> Scene {
+  var scene = grow(described.steps, described.allowed, count, edit rng)
+  scene.contacts = contacts.find_contacts(scene)
+  scene
+}
+
+test "an object's contacts include all that touches it in the general form" (seed: u64) {
+  var rng = random.new(seed)
+  scene = with_contacts(any_figure(edit rng), 60, edit rng)
+  var sketch = Sketch(scene.field), listed = List<Id>()
+  for hit in find_hits(scene, _ => true).kept {
+    sketch.load(scene, hit.point, hit.curve)
+    if sketch.conjecture.is_by_definition() { continue }
+    sketch.generalize(scene, edit rng)
+    sketch.sort_by_kind()
+    for point in sketch.points {
+      for curve in sketch.curves {
+        if not is_on(sketch.modulus, sketch.objects[point].shape, sketch.objects[curve].shape) {
+          continue
+        }
+
+        expect sketch.tracker.list_contacts(scene, curve, scene.steps.size, edit listed)
+        expect listed.has(point) and listed == sketch.points.filter(id => listed.has(id))
+        if sketch.conjecture.steps[point].construction is :any_point { continue }
+        expect sketch.tracker.list_contacts(scene, point, scene.steps.size, edit listed)
+        expect listed.has(curve) and listed == sketch.curves.filter(id => listed.has(id))
+      }
+    }
+  }
+}
+
+test "long hits are generalized from their contacts as the plain version does" {
+  described = figure.parse("""
+    points A B C
+    j = circle_around A B
+    l = line A B
+    m = {each("line A C", "perpendicular_bisector B C")}
+    D = {each("reflect A B\nk = circle_around D B", "reflect C l\nn = line A D")}
+    allow second {each("parallel", "perpendicular")}
+    """)
+
+  var rng = random.new(1)
+  scene = with_contacts(described, 400, edit rng)
+  var sketch = Sketch(scene.field)
+  for hit in find_hits(scene, _ => true).kept {
+    sketch.load(scene, hit.point, hit.curve)
+    if sketch.conjecture.is_by_definition() { continue }
+    plain = plain_generalize(sketch.conjecture, scene, edit rng)
+    sketch.generalize(scene, edit rng)
+    expect sketch.conjecture == plain
   }
 }
