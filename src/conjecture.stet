@@ -15,15 +15,24 @@ pub data Conjecture {
 // keeps its buffers from one use to the next.
 pub type Extractor {
   pub readonly steps: List<Step> = [],
-  pub readonly ids: List<Id> = [],               // the id that each of those steps had
-  pending: List<Id> = [],                        // steps that are waiting for an input
-  places: [Place; hashes] = [Place {}; hashes],  // of the first id that has each hash
+  pub readonly ids: List<Id> = [],  // the id that each of those steps had
+  pending: List<Id> = [],  // steps that are waiting for an input
+  places: List<Place> = List.filled(fewest_places, Place {}),  // of the first id that has each hash
 }
   claim are_places_of(@places, @ids)
 
 data Place { id: Id = 0, position_after: Id = 0 }
 
-const hashes = 1024
+// An id whose place is taken has to be searched for, so there are many more places than ids.
+const fewest_places = 1024
+const places_per_id = 8
+
+// The number of places is a power of two.
+inline fn place_for(id: Id, count: Size) -> Int {
+  claim if count > 0 { 0 <= result < count }
+
+  Int(id) & (count - 1)
+}
 
 pub fn Extractor.new() -> Extractor { Extractor {} }
 
@@ -35,7 +44,10 @@ pub spec fn Extractor.has_copied(self, from: [Step]) -> Bool {
 pub fn Extractor.clear(edit self) {
   claim @steps.is_empty() and @ids.is_empty() and @pending.is_empty()
 
-  for id in @ids { @places[id % hashes] = Place {} }
+  for id in @ids { @places[place_for(id, @places.size)] = Place {} }
+
+  // The next goals are likely to need as many steps as the last.
+  while @places.size < places_per_id * @ids.size { @places.grow_by(@places.size, Place {}) }
 
   @pending.clear()
   @steps.clear()
@@ -49,7 +61,7 @@ pub fn Extractor.move_steps(edit self, edit to: List<Step>) { swap(edit @steps, 
 pub inline fn Extractor.position(self, id: Id) -> Id? {
   claim if result is some(at) { at < @ids.size and @ids[at] == id } else { not @ids.has(id) }
 
-  place = @places[id % hashes]
+  place = @places[place_for(id, @places.size)]
   if place.position_after == 0 { return none }
   if place.id == id { place.position_after - 1 } else { u32(try @ids.find(id)) }
 }
@@ -113,9 +125,8 @@ fn Extractor.pick(edit self, from: [Step], goal: Id) -> Id {
     @ids.push(id)
     @steps.push(Step.of_slots(step.construction, [a, b, c]))
     position_after = u32(@ids.size)
-    if @places[id % hashes].position_after == 0 {
-      @places[id % hashes] = Place { id, position_after }
-    }
+    edit place = @places[place_for(id, @places.size)]
+    if place.position_after == 0 { place = Place { id, position_after } }
 
     id = @pending.pop() else return position_after - 1
   }

@@ -39,10 +39,10 @@ test "what follows by adding vectors is obvious, but concurrent lines aren't" {
 
 test "an extractor copes with a figure that's deep, and with ids that have the same hash" {
   var steps = [Step(:any_point, []), Step(:any_point, [])].list()
-  for id in 1..3 * hashes { steps.push(Step(:midpoint, [u32(id), u32(id / 2)])) }
+  for id in 1..3 * fewest_places { steps.push(Step(:midpoint, [u32(id), u32(id / 2)])) }
 
   var extractor = Extractor()
-  for goal in [u32(3 * hashes), hashes + 7, 5] {
+  for goal in [u32(3 * fewest_places), fewest_places + 7, 5] {
     extractor.clear()
     position = extractor.pick(steps, goal)
     plain = extract(steps, goal, goal, id => id)

@@ -1,15 +1,18 @@
 part of conjecture
 
 // No id is listed twice, and each hash that's in use has the place of one of them.
-spec fn are_places_of(places: [Place; hashes], ids: [Id]) -> Bool {
-  (every j in 0..ids.size {
-    every i in 0..j { ids[i] != ids[j] }
-  })
-    and (every i in 0..ids.size { places[ids[i] % hashes].position_after != 0 })
-    and every hash in 0..hashes {
+spec fn are_places_of(places: [Place], ids: [Id]) -> Bool {
+  places.size > 0
+    and (every j in 0..ids.size {
+      every i in 0..j { ids[i] != ids[j] }
+    })
+    and (every i in 0..ids.size { places[place_for(ids[i], places.size)].position_after != 0 })
+    and every hash in 0..places.size {
       Place { id, position_after } = places[hash]
       position_after == 0
-        or (position_after <= ids.size and ids[position_after - 1] == id and id % hashes == hash)
+        or (position_after <= ids.size
+          and ids[position_after - 1] == id
+          and place_for(id, places.size) == hash)
     }
 }
 
