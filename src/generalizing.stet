@@ -314,6 +314,8 @@ fn Sensitivity.is_pinned(self) -> Bool { (@ties == 1) & (not @is_flat()) }
 // Lists, in order, what an object could be tied to: the curves through a point, or the points on a
 // curve, that don't move with it. `touches` has to test for that, and may rule out others too.
 inline fn Sketch.find_touching(edit self, scene: Scene, id: Id, touches: fn(Coordinates) -> Bool) {
+  claim @can_tie(id)
+
   steps = @conjecture.steps[..]
   is_point = steps[id].kind() is :point
   all = if is_point { @curves[..] } else { @points[..] }
@@ -322,9 +324,12 @@ inline fn Sketch.find_touching(edit self, scene: Scene, id: Id, touches: fn(Coor
   others = if is_narrowed { @nearby[..] } else { all }
   @touching.clear()
   for other in others {
+    invariant @can_tie(id)
+
     if touches(@objects[other].shape)
         and not steps[other].slots.has(id)
         and not @moving.has(steps, other) {
+      if (steps[other].kind() is :point) == is_point { panic("a contact is a point and a curve") }
       @touching.push(other)
     }
   }
@@ -357,7 +362,7 @@ fn Sketch.loosen_point(edit self, scene: Scene, id: Id, edit rng: Rng) {
       k => m.divides(k.x * for_x + k.y * for_y + k.w * for_w) and is_on(m, p, k),
     )
     for i in 0..@touching.size {
-      invariant @can_loosen(id, :point) and @conjecture == old @conjecture
+      invariant @can_loosen(id, :point) and @can_tie(id) and @conjecture == old @conjecture
 
       other = copy @touching[i]
       construction: Construction = if @conjecture.steps[other].kind() is :line {
@@ -413,7 +418,7 @@ fn Sketch.loosen_circle(edit self, scene: Scene, id: Id, edit rng: Rng) {
   }
 
   for i in 0..@touching.size {
-    invariant @can_loosen(id, :circle) and every other in @touching { @points.has(other) }
+    invariant @can_loosen(id, :circle) and @can_tie(id)
 
     line = cross(m, g, @objects[@touching[i]].shape)
     for j in i + 1..@touching.size {

@@ -17,6 +17,14 @@ spec fn Sketch.can_loosen(self, id: Id, kind: Kind) -> Bool {
     and @conjecture.steps.get(id)?.kind() == kind
 }
 
+// What's listed as touching a point is a curve, and the other way around.
+spec fn Sketch.can_tie(self, id: Id) -> Bool {
+  steps = @conjecture.steps
+  id < steps.size and every other in @touching {
+    other < steps.size and (steps[other].kind() is :point) != (steps[id].kind() is :point)
+  }
+}
+
 spec fn is_input(id: Id, construction: Construction, slot: Int, steps: [Step]) -> Bool {
   id < steps.size and construction.inputs.get(slot) == steps[id].kind()
 }
