@@ -23,7 +23,8 @@ None.
 ## Other rules
 - "Used to define it" reaches all the way back: a point isn't reported on a line or circle that appears
   anywhere in its construction. So the orthocenter's reflection in a side isn't reported on the
-  circumcircle k if it was built from `center k`.
+  circumcircle k if it was built from `center k`. It goes by the general form, so a hit is also dropped if
+  only that breaks the rule.
 - A curve isn't reported for passing through a point that it was drawn through. It may be for a point
   from further back in its construction, as in "XY passes through A".
 - A foot uses only the point and the line that it's given. So "the foot from A to l lies on the
@@ -47,6 +48,7 @@ None.
 - Objects are added in order of cost: 1 for a line or circle through points, 2 for a crossing and 3 for
   any other step, plus the costs of its inputs. Past a cost of 100, which only a narrow search reaches,
   they're added a generation at a time: all that can be made from the objects so far.
+- The seed may now and then change which true conjectures are found, and their order.
 - A trial whose random figure is degenerate by chance draws another. One that can't be drawn fails.
 - Free points aren't counted as steps. Among conjectures with as many steps, those with fewer free
   points come first.

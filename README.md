@@ -123,14 +123,17 @@ On four cores with AVX-512, the sample figures take about 0.02 s by default, 0.6
 500,000 objects, and 3.5 s and 140 MB for two million. Four points with just `line` and `intersect`,
 where nearly everything coincides, give 160,000 conjectures in 0.5 s and 55 MB. With only AVX2 it takes
 about a third longer. `bench/time.sh tmp/main` times these loads. Giving those 160,000 as a known file,
-of 235 MB, adds about 1.2 s and 35 MB.
+of 235 MB, adds about 1.2 s and 35 MB. A known file that has no line feeds is held in memory whole.
 
 - Nearly every line shares a point with many others, and nearly every circle shares two. Within such
   a pencil, one vector instruction tests a point against 512 curves. The rest go through a 16-bit
   sieve, so `perpendicular_bisector`, `diameter` and `circle_around` cost more to test.
 - A narrow search, such as `parallel` and `second` with one circle, tries nearly every pair of objects.
-  That takes about 3 s by default, and the time grows with the square of `--objects`.
-- To generalize a hit, one pass of derivatives rules out most loosenings without trying them.
+  That takes about 3 s by default, and the time grows with the square of `--objects`. With two equal circles,
+  its conjectures can have thousands of steps. Then it can take twice as long, and about 500 MB, which
+  grows with the square too.
+- To generalize a hit, one pass of derivatives rules out most loosenings without trying them. In a
+  long hit, what touches each object is looked up among the search's hits.
 - Eight trials run side by side, one in each lane of a vector.
 
 src/main.counts guides the optimizer, and bench/train.sh says how to take it again.
@@ -171,6 +174,7 @@ src/proofs.
 - Only tested: that the general form is right, and that it's only judged obvious if it breaks the first
   rule above or adding vectors settles it. A mistake in either could lose a good problem. It's also only
   tested that every repeat is noticed.
+- Checked on every call: generalizing only puts a point on a curve, or a curve through a point.
 
 **Chosen objects**
 - Proved: every printed conjecture has each object that `--using` names, and the search is asked for no
@@ -214,5 +218,6 @@ src/proofs.
 The tests also compare growing the figure, the search, generalizing, merging repeats, the trials, telling
 the same problem and the wording with plain versions, on generated figures. Since a plain version can
 share a mistake, others check the results directly: that no point could be any freer, that none is built
-on its own curve, and that shuffling a conjecture makes no difference. test/few_constructions.py times
-the narrow searches.
+on its own curve, and that shuffling a conjecture makes no difference. That line endings make none, and
+that joined lines and a figure with no points are refused, is only tested. test/few_constructions.py,
+test/narrow.sh and test/long_hits.py time the narrow searches.
