@@ -324,8 +324,6 @@ inline fn Sketch.find_touching(edit self, scene: Scene, id: Id, touches: fn(Coor
   others = if is_narrowed { @nearby[..] } else { all }
   @touching.clear()
   for other in others {
-    invariant @can_tie(id)
-
     if touches(@objects[other].shape)
         and not steps[other].slots.has(id)
         and not @moving.has(steps, other) {
