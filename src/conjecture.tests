@@ -50,3 +50,13 @@ test "an extractor copes with a figure that's deep, and with ids that have the s
     expect extractor.ids.map(id => some(id)) == plain.origins
   }
 }
+
+test "ids that share a place are told apart each time an extractor is used" {
+  steps = List.filled(2 * fewest_places + 1, Step(:any_point, []))
+  var extractor = Extractor()
+  for first in [u32(0), fewest_places, 0] {
+    expect extractor.pick_both(steps, first, first + fewest_places) == (0, 1)
+    expect extractor.position(first) == 0 and extractor.position(first + fewest_places) == 1
+    expect extractor.position(first + 2 * fewest_places) is none
+  }
+}
