@@ -1,6 +1,7 @@
 import random
 import ./figure
 import ./generalizing { Sketch }
+import ./outline { Outline }
 import ./plain_canonical { canonical_form, with_sorted_inputs }
 import ./plain_generalizing { extract }
 import ./samples { any_figure, medians, stated }
@@ -140,12 +141,13 @@ test "the same conjectures are merged as in the plain version" (seed: u64) {
   var rng = random.new(seed)
   described = any_figure(edit rng)
   scene = grow(described.steps, described.allowed, 30, edit rng)
+  outline = Outline.of(scene)
   var sketch = Sketch(scene.field), forms = List<(Form, Conjecture)>()
   for point, p in scene.shapes {
     for curve, k in scene.shapes {
       if not lies_on(scene.field, p.shape(), k.shape()) or forms.size >= 80 { continue }
-      sketch.load(scene, u32(point), u32(curve))
-      if not sketch.conjecture.is_by_definition() { sketch.generalize(scene, edit rng) }
+      sketch.load(outline, u32(point), u32(curve))
+      if not sketch.conjecture.is_by_definition() { sketch.generalize(outline, edit rng) }
       for conjecture in [sketch.conjecture, shuffled(sketch.conjecture, rng.next())] {
         forms.push((conjecture.form(), canonical_form(conjecture)))
       }

@@ -5,7 +5,7 @@
 import ./id_table { IdTable }
 import ./incidence { find_hits }
 import ./scene { Scene }
-import ./steps { Id, Step }
+import ./steps { Id, Kind, Step }
 
 // Up to this depth, conjectures are short, and a list of every hit would cost more than it saves.
 const shallow_depth = 64
@@ -22,8 +22,10 @@ pub fn is_deep(steps: [Step]) -> Bool {
   false
 }
 
-// Lists the curves through each point, and the points on each curve.
-pub fn find_contacts(scene: Scene) -> List<List<Id>> {
+// For each object of a scene, the curves through it or the points on it.
+pub type Contacts = List<List<Id>>
+
+pub fn find_contacts(scene: Scene) -> Contacts {
   proved require scene.is_well_formed()
 
   var contacts = List.filled(scene.steps.size, List<Id>())
@@ -69,13 +71,20 @@ pub fn Tracker.renumber(edit self, ids: [Id]) {
 
 // Lists, in order, the curves that a point may be on, or the points that may be on a curve. Returns
 // false if it can't narrow them down to fewer than `most`.
-pub fn Tracker.list_contacts(self, scene: Scene, id: Id, most: Size, edit found: List<Id>) -> Bool {
+pub fn Tracker.list_contacts(
+  self,
+  contacts: Contacts,
+  id: Id,
+  kind: Kind,
+  most: Size,
+  edit found: List<Id>,
+) -> Bool {
   some(some(source)) = @sources.get(id) else return false
-  if scene.contacts[source].size >= most { return false }
+  if contacts[source].size >= most { return false }
 
   found.clear()
-  if scene.steps[source].kind() is not :point { found.extend(@new_points) }
-  for contact in scene.contacts[source] {
+  if kind is not :point { found.extend(@new_points) }
+  for contact in contacts[source] {
     _ = @by_source.has(hash(contact), other => {
       if @sources[other] == contact { found.push(other) }
       @sources[other] == contact

@@ -2,10 +2,10 @@
 import parallel
 import random { Rng }
 import ./conjecture { Conjecture, are_of_right_kinds }
-import ./contacts { find_contacts, is_deep }
 import ./generalizing { Sketch }
 import ./incidence { Hits, Incidence, find_hits, is_hit }
 import ./modulus { Modulus }
+import ./outline { Outline }
 import ./projective { is_on }
 import ./scene { Scene }
 import ./shelf { Entry, Page, Shelf, Unpacked, are_simplest_first }
@@ -54,27 +54,27 @@ fn is_no_surprise(sketch: Sketch) -> Bool {
 
 // Leaves what a hit says in the sketch, in its most general form. Returns false if it's no
 // surprise.
-fn is_promising(scene: Scene, hit: Incidence, edit sketch: Sketch, edit rng: Rng) -> Bool {
-  proved require are_of_right_kinds(scene.steps, hit.point, hit.curve)
+fn is_promising(outline: Outline, hit: Incidence, edit sketch: Sketch, edit rng: Rng) -> Bool {
+  proved require are_of_right_kinds(outline.steps, hit.point, hit.curve)
   claim if result { sketch.conjecture.is_proper() } else { is_no_surprise(sketch) }
 
-  sketch.load(scene, hit.point, hit.curve)
+  sketch.load(outline, hit.point, hit.curve)
   if sketch.conjecture.is_obvious() { return false }
-  sketch.generalize(scene, edit rng)
+  sketch.generalize(outline, edit rng)
   not is_no_surprise(sketch)
 }
 
 // The steps of a deep hit are far apart, so this starts to fetch those of the next two.
-fn prefetch_steps(scene: Scene, hits: [Incidence]) {
+fn prefetch_steps(outline: Outline, hits: [Incidence]) {
   [_, next, after_next, ..] = hits else return
-  for goal in [after_next.point, after_next.curve] { scene.steps.prefetch(goal) }
+  for goal in [after_next.point, after_next.curve] { outline.steps.prefetch(goal) }
   for goal in [next.point, next.curve] {
-    for input in scene.steps[goal].slots { scene.steps.prefetch(input) }
+    for input in outline.steps[goal].slots { outline.steps.prefetch(input) }
   }
 }
 
-spec fn can_examine(scene: Scene, hits: [Incidence]) -> Bool {
-  every hit in hits { are_of_right_kinds(scene.steps, hit.point, hit.curve) }
+spec fn can_examine(outline: Outline, hits: [Incidence]) -> Bool {
+  every hit in hits { are_of_right_kinds(outline.steps, hit.point, hit.curve) }
 }
 
 // The split is fixed, so the result doesn't depend on the number of cores.
@@ -82,17 +82,17 @@ const hits_per_page = 128
 const pages_per_round = 128
 
 // What a hit says, in its most general form. Only claims call this.
-fn general_form(scene: Scene, hit: Incidence, last_sketch: Sketch, last_rng: Rng) -> Sketch {
-  proved require are_of_right_kinds(scene.steps, hit.point, hit.curve)
+fn general_form(outline: Outline, hit: Incidence, last_sketch: Sketch, last_rng: Rng) -> Sketch {
+  proved require are_of_right_kinds(outline.steps, hit.point, hit.curve)
 
   var sketch = copy last_sketch, rng = copy last_rng
-  _ = is_promising(scene, hit, edit sketch, edit rng)
+  _ = is_promising(outline, hit, edit sketch, edit rng)
   sketch
 }
 
 // Only the starting figure's objects can be asked for, since only they keep their names.
-spec fn are_in_start(scene: Scene, objects: [Id]) -> Bool {
-  every object in objects { object < scene.start_size }
+spec fn are_in_start(outline: Outline, objects: [Id]) -> Bool {
+  every object in objects { object < outline.start_size() }
 }
 
 spec fn are_about(entries: [Entry], objects: [Id]) -> Bool {
@@ -101,72 +101,72 @@ spec fn are_about(entries: [Entry], objects: [Id]) -> Bool {
 
 // The hit was generalized with some random choices. What it then said is no surprise, or lacks one
 // of the objects, or is among the entries, or repeats one.
-spec fn is_accounted_for(scene: Scene, hit: Incidence, using: [Id], entries: [Entry]) -> Bool {
-  are_of_right_kinds(scene.steps, hit.point, hit.curve) and any sketch: Sketch {
+spec fn is_accounted_for(outline: Outline, hit: Incidence, using: [Id], entries: [Entry]) -> Bool {
+  are_of_right_kinds(outline.steps, hit.point, hit.curve) and any sketch: Sketch {
     any rng: Rng {
-      general_form(scene, hit, sketch, rng) returns _
-        and is_dismissed_or_listed(general_form(scene, hit, sketch, rng), using, entries)
+      general_form(outline, hit, sketch, rng) returns _
+        and is_dismissed_or_listed(general_form(outline, hit, sketch, rng), using, entries)
     }
   }
 }
 
 fn draft_page(
-  scene: Scene,
+  outline: Outline,
   hits: [Incidence],
   using: [Id],
   number: Size,
   seed: u64,
   shortlist: Shortlist,
 ) -> Page {
-  proved require can_examine(scene, hits) and are_in_start(scene, using)
+  proved require can_examine(outline, hits) and are_in_start(outline, using)
   claim are_proper(result.entries) and are_about(result.entries, using)
   claim every hit in hits {
-    is_accounted_for(scene, hit, using, result.entries)
-      or is_accounted_for(scene, hit, using, shortlist.shelf.entries)
+    is_accounted_for(outline, hit, using, result.entries)
+      or is_accounted_for(outline, hit, using, shortlist.shelf.entries)
   }
 
-  var sketch = Sketch(scene.field), rng = random.stream(seed, number)
-  var draft = Draft(number, hits_per_page, scene.start_size)
+  var sketch = Sketch(outline.field), rng = random.stream(seed, number)
+  var draft = Draft(number, hits_per_page, outline.start_size())
   for i, hit in hits {
-    invariant draft.named == scene.start_size and are_about(draft.page.entries, using)
+    invariant draft.named == outline.start_size() and are_about(draft.page.entries, using)
     invariant every done in hits[..i] {
-      is_accounted_for(scene, done, using, draft.page.entries)
-        or is_accounted_for(scene, done, using, shortlist.shelf.entries)
+      is_accounted_for(outline, done, using, draft.page.entries)
+        or is_accounted_for(outline, done, using, shortlist.shelf.entries)
     }
 
-    prefetch_steps(scene, hits[i..])
+    prefetch_steps(outline, hits[i..])
     spec last_sketch = sketch
     spec last_rng = rng
 
     // One that lacks an object is never listed, so it can't hide another labeling or wording.
-    if is_promising(scene, hit, edit sketch, edit rng) and sketch.conjecture.has_objects(using) {
+    if is_promising(outline, hit, edit sketch, edit rng) and sketch.conjecture.has_objects(using) {
       draft.offer(sketch.conjecture, shortlist)
     }
 
-    prove general_form(scene, hit, last_sketch, last_rng) returns _
-    prove identical(general_form(scene, hit, last_sketch, last_rng), sketch)
+    prove general_form(outline, hit, last_sketch, last_rng) returns _
+    prove identical(general_form(outline, hit, last_sketch, last_rng), sketch)
   }
 
   draft.finish()
 }
 
-fn promising(take scene: Scene, take hits: List<Incidence>, using: [Id], seed: u64) -> Shelf {
-  proved require can_examine(scene, hits) and are_in_start(scene, using)
+fn promising(take outline: Outline, take hits: List<Incidence>, using: [Id], seed: u64) -> Shelf {
+  proved require can_examine(outline, hits) and are_in_start(outline, using)
   claim are_proper(result.entries) and are_about(result.entries, using)
-  claim every hit in hits { is_accounted_for(scene, hit, using, result.entries) }
+  claim every hit in hits { is_accounted_for(outline, hit, using, result.entries) }
 
   var shortlist = Shortlist()
   page_count = hits.size.ceil_div(hits_per_page)
   for round in 0..page_count.ceil_div(pages_per_round) {
     invariant are_about(shortlist.shelf.entries, using)
     invariant every done in 0..min(round * pages_per_round * hits_per_page, hits.size) {
-      is_accounted_for(scene, hits[done], using, shortlist.shelf.entries)
+      is_accounted_for(outline, hits[done], using, shortlist.shelf.entries)
     }
 
     first = round * pages_per_round
     pages = parallel.filled_by(min(page_count - first, pages_per_round), index => {
       draft_page(
-        scene,
+        outline,
         hits.chunk_up_to(first + index, hits_per_page),
         using,
         first + index,
@@ -180,22 +180,24 @@ fn promising(take scene: Scene, take hits: List<Incidence>, using: [Id], seed: u
     shortlist.add_pages(pages)
     spec after = shortlist.shelf.entries
     prove every hit in hits {
-      if is_accounted_for(scene, hit, using, before) { is_accounted_for(scene, hit, using, after) }
+      if is_accounted_for(outline, hit, using, before) {
+        is_accounted_for(outline, hit, using, after)
+      }
     } by {
-      accounted_for_in_turn(scene, hit, using, before, after)
+      accounted_for_in_turn(outline, hit, using, before, after)
     }
 
     prove every done in first * hits_per_page
         ..min((first + drafted.size) * hits_per_page, hits.size) {
-      is_accounted_for(scene, hits[done], using, after)
+      is_accounted_for(outline, hits[done], using, after)
     } by {
       number = done / hits_per_page
       page = drafted[number - first]
       prove hits.chunk_up_to(number, hits_per_page)[done % hits_per_page] == hits[done]
-      prove is_accounted_for(scene, hits[done], using, page.entries)
-        or is_accounted_for(scene, hits[done], using, before)
-      if is_accounted_for(scene, hits[done], using, page.entries) {
-        accounted_for_in_turn(scene, hits[done], using, page.entries, after)
+      prove is_accounted_for(outline, hits[done], using, page.entries)
+        or is_accounted_for(outline, hits[done], using, before)
+      if is_accounted_for(outline, hits[done], using, page.entries) {
+        accounted_for_in_turn(outline, hits[done], using, page.entries, after)
       }
     }
   }
@@ -275,16 +277,6 @@ fn survivors(take candidates: Shelf, trials: [Trial]) -> Shelf {
   candidates
 }
 
-// A sketch draws everything but the starting figure for itself, so this frees the other shapes.
-fn for_sketches(take scene: Scene) -> Scene {
-  proved require scene.is_well_formed()
-  claim result.steps == scene.steps and result.start_size == scene.start_size
-
-  if is_deep(scene.steps) { scene.contacts = find_contacts(scene) }
-  scene.shapes = copy scene.shapes[..scene.start_size]
-  scene
-}
-
 // Finds just the conjectures that have all of the starting figure's objects in `using`.
 pub fn discover(take scene: Scene, trials: [Trial], using: [Id], seed: u64) -> Discovery {
   proved require scene.is_well_formed()
@@ -309,7 +301,7 @@ pub fn discover(take scene: Scene, trials: [Trial], using: [Id], seed: u64) -> D
   }
 
   claim every hit in result.hits {
-    is_accounted_for(for_sketches(scene), hit, using, result.candidates)
+    is_accounted_for(Outline.of(scene), hit, using, result.candidates)
   }
 
   claim every candidate in result.candidates {
@@ -319,7 +311,7 @@ pub fn discover(take scene: Scene, trials: [Trial], using: [Id], seed: u64) -> D
   Hits { count: hit_count, kept } = notable_hits(scene)
   prove every hit in kept { is_hit(scene, hit) }
   hits: ProofOnly<List<Incidence>> = proof_only(kept)
-  shortlisted = promising(for_sketches(scene), kept, using, seed)
+  shortlisted = promising(Outline.of(scene), kept, using, seed)
   candidates: ProofOnly<List<Entry>> = proof_only(shortlisted.entries)
   promising_count = shortlisted.entries.size
   findings = survivors(shortlisted, trials)

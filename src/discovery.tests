@@ -199,7 +199,7 @@ test "generated figures give the plain version's conjectures, in its order" (see
   hits = notable_hits(scene).kept
   for count in 0..=2 {
     using = List.filled_by(count, _ => u32(rng.below(scene.start_size)))
-    expect promising(scene, hits, using, rng.next()).conjectures()
+    expect promising(Outline.of(scene), hits, using, rng.next()).conjectures()
       == plain_candidates(scene, hits, using, edit rng)
   }
 }
@@ -208,8 +208,8 @@ test "a conjecture isn't listed again in a later page or round" {
   scene = scene_of("{medians}\nallow midpoint foot line circle intersect", 100, 1)
   hits = notable_hits(scene).kept
   repeated = hits.repeat((hits_per_page * pages_per_round).ceil_div(hits.size) + 1)
-  expect promising(scene, repeated, [], 1).conjectures()
-    == promising(scene, hits, [], 1).conjectures()
+  expect promising(Outline.of(scene), repeated, [], 1).conjectures()
+    == promising(Outline.of(scene), hits, [], 1).conjectures()
 }
 
 // Returns the steps that would leave one of a conjecture's points freer than it is.

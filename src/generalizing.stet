@@ -16,8 +16,8 @@ import ./dependents { Dependents }
 import ./field { Field }
 import ./gradients { attached, lift, pass_back, polar }
 import ./modulus { Modulus }
+import ./outline { Outline }
 import ./projective { Coordinates, cross, dot, is_on, random_point, with_formula }
-import ./scene { Scene }
 import ./steps { Construction, Id, Kind, Step }
 
 part proofs/generalizing
@@ -58,10 +58,10 @@ pub type Sketch {
 pub fn Sketch.new(field: Field) -> Sketch { Sketch { field, modulus: Modulus(field) } }
 
 // Starts again, with just the steps of the scene that a point and a curve need.
-pub fn Sketch.load(edit self, scene: Scene, point: Id, curve: Id) {
-  claim if are_of_right_kinds(scene.steps, point, curve) { @conjecture.is_well_formed() }
+pub fn Sketch.load(edit self, outline: Outline, point: Id, curve: Id) {
+  claim if are_of_right_kinds(outline.steps, point, curve) { @conjecture.is_well_formed() }
 
-  (@conjecture.point, @conjecture.curve) = @extractor.pick_both(scene.steps, point, curve)
+  (@conjecture.point, @conjecture.curve) = @extractor.pick_both(outline.steps, point, curve)
   @extractor.move_steps(edit @conjecture.steps)
   ids = @extractor.ids[..]
   edit origins = resized(edit @conjecture.origins, ids.size, none)
@@ -83,14 +83,14 @@ inline fn choose(m: Modulus, step: Step, edit objects: [Object], id: Int, base: 
 }
 
 // Gradients need each shape exactly as its formula makes it, and not just a multiple of that.
-fn Sketch.draw_as_in(edit self, scene: Scene) {
+fn Sketch.draw_as_in(edit self, outline: Outline) {
   m = @modulus
   @redrawn.clear()
   edit objects = resized(edit @objects, @conjecture.steps.size, Object {})
   for id, step in @conjecture.steps {
     if step.construction.makes_choice() or step.construction is :incenter {
       origin = @conjecture.origins[id] else panic("it's from the scene")
-      choose(m, step, edit objects, id, scene.shapes[origin].coordinates())
+      choose(m, step, edit objects, id, outline.start_shapes[origin].coordinates())
       continue
     }
 
@@ -313,14 +313,19 @@ fn Sensitivity.is_pinned(self) -> Bool { (@ties == 1) & (not @is_flat()) }
 
 // Lists, in order, what an object could be tied to: the curves through a point, or the points on a
 // curve, that don't move with it. `touches` has to test for that, and may rule out others too.
-inline fn Sketch.find_touching(edit self, scene: Scene, id: Id, touches: fn(Coordinates) -> Bool) {
+inline fn Sketch.find_touching(
+  edit self,
+  outline: Outline,
+  id: Id,
+  touches: fn(Coordinates) -> Bool,
+) {
   claim @can_tie(id)
 
   steps = @conjecture.steps[..]
   is_point = steps[id].kind() is :point
   all = if is_point { @curves[..] } else { @points[..] }
-  is_narrowed =
-    not scene.contacts.is_empty() and @tracker.list_contacts(scene, id, all.size / 8, edit @nearby)
+  is_narrowed = outline.contacts is some(contacts)
+    and @tracker.list_contacts(contacts, id, steps[id].kind(), all.size / 8, edit @nearby)
   others = if is_narrowed { @nearby[..] } else { all }
   @touching.clear()
   for other in others {
@@ -335,7 +340,7 @@ inline fn Sketch.find_touching(edit self, scene: Scene, id: Id, touches: fn(Coor
 
 // These three try an object's loosenings, freest first, until one survives.
 
-fn Sketch.loosen_point(edit self, scene: Scene, id: Id, edit rng: Rng) {
+fn Sketch.loosen_point(edit self, outline: Outline, id: Id, edit rng: Rng) {
   proved require @can_loosen(id, :point)
   claim @is_ready()
 
@@ -355,7 +360,7 @@ fn Sketch.loosen_point(edit self, scene: Scene, id: Id, edit rng: Rng) {
     (for_x, for_y) = (m.fold(p.z * g.y), m.fold(-(p.z * g.x)))
     for_w = m.fold(2 * (p.x * g.y - p.y * g.x))
     @find_touching(
-      scene,
+      outline,
       id,
       k => m.divides(k.x * for_x + k.y * for_y + k.w * for_w) and is_on(m, p, k),
     )
@@ -381,7 +386,7 @@ fn Sketch.loosen_point(edit self, scene: Scene, id: Id, edit rng: Rng) {
 
 // A looser line goes through at most one of the same points. Its gradient is the point about which
 // it can start to turn.
-fn Sketch.loosen_line(edit self, scene: Scene, id: Id, edit rng: Rng) {
+fn Sketch.loosen_line(edit self, outline: Outline, id: Id, edit rng: Rng) {
   proved require @can_loosen(id, :line)
   claim @is_ready()
 
@@ -391,7 +396,7 @@ fn Sketch.loosen_line(edit self, scene: Scene, id: Id, edit rng: Rng) {
 
   g = found.gradient
   line = copy @objects[id].shape
-  @find_touching(scene, id, p => m.divides(g.x * p.z - g.z * p.x) and is_on(m, p, line))
+  @find_touching(outline, id, p => m.divides(g.x * p.z - g.z * p.x) and is_on(m, p, line))
   for i in 0..@touching.size {
     if @loosen(id, :line, [@touching[i]], edit rng) { return }
   }
@@ -399,7 +404,7 @@ fn Sketch.loosen_line(edit self, scene: Scene, id: Id, edit rng: Rng) {
 
 // A looser circle goes through at most two of the same points. Its gradient, read as a point, has
 // to be the one, or on the line through the two.
-fn Sketch.loosen_circle(edit self, scene: Scene, id: Id, edit rng: Rng) {
+fn Sketch.loosen_circle(edit self, outline: Outline, id: Id, edit rng: Rng) {
   proved require @can_loosen(id, :circle)
   claim @is_ready()
 
@@ -408,7 +413,7 @@ fn Sketch.loosen_circle(edit self, scene: Scene, id: Id, edit rng: Rng) {
   if @sensitivities[id].is_flat() and @loosen(id, :circle, [], edit rng) { return }
 
   circle = copy @objects[id].shape
-  @find_touching(scene, id, p => is_on(m, p, circle))
+  @find_touching(outline, id, p => is_on(m, p, circle))
   for i in 0..@touching.size {
     point = copy @touching[i]
     p = copy @objects[point].shape
@@ -429,7 +434,7 @@ fn Sketch.loosen_circle(edit self, scene: Scene, id: Id, edit rng: Rng) {
 }
 
 // Gives each object one turn to be loosened.
-fn Sketch.loosen_each(edit self, scene: Scene, edit rng: Rng) {
+fn Sketch.loosen_each(edit self, outline: Outline, edit rng: Rng) {
   proved require @conjecture.is_well_formed()
   claim @conjecture.is_well_formed()
 
@@ -457,24 +462,24 @@ fn Sketch.loosen_each(edit self, scene: Scene, edit rng: Rng) {
     if id + 1 < @passed_back { @finish_gradients(id) }
     @moving.start(@conjecture.steps, id)
     match @conjecture.steps[id].kind() {
-      :point => @loosen_point(scene, id, edit rng)
-      :line => @loosen_line(scene, id, edit rng)
-      :circle => @loosen_circle(scene, id, edit rng)
+      :point => @loosen_point(outline, id, edit rng)
+      :line => @loosen_line(outline, id, edit rng)
+      :circle => @loosen_circle(outline, id, edit rng)
     }
   }
 }
 
 // The conjecture has to come straight from the scene. It ends with no more steps than it had.
-pub fn Sketch.generalize(edit self, scene: Scene, edit rng: Rng) {
+pub fn Sketch.generalize(edit self, outline: Outline, edit rng: Rng) {
   proved require @conjecture.is_well_formed()
   claim @conjecture.is_well_formed()
 
   // One change can allow another, as when a line no longer holds a point in place. This ends, since
   // each change drops a step, or leaves one freer than it was.
-  @draw_as_in(scene)
-  if not scene.contacts.is_empty() { @tracker = Tracker.of(@conjecture.origins) }
+  @draw_as_in(outline)
+  if outline.contacts is not none { @tracker = Tracker.of(@conjecture.origins) }
   loop {
-    @loosen_each(scene, edit rng)
+    @loosen_each(outline, edit rng)
     if not @has_changed { return }
   }
 }

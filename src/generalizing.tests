@@ -1,24 +1,25 @@
+import ./contacts { find_contacts }
 import ./figure
 import ./incidence { find_hits }
 import ./plain_generalizing { extract, plain_generalize }
 import ./plain_report { plain_conjecture_text }
 import ./samples { any_figure, medians, stated }
-import ./scene { grow }
+import ./scene { Scene, grow }
 import ./steps { lies_on }
 
 // Returns the general form of the conjecture, in words, without its heading.
 fn general(text: Str, point: Str, curve: Str, seed: u64) -> Text {
   described = figure.parse(text)
   var rng = random.new(seed)
-  drawn = grow(described.steps, [], 0, edit rng)
+  outline = Outline.of(grow(described.steps, [], 0, edit rng))
   special = stated(text, point, curve)
   [point_id, curve_id] = [
     special.origins[special.point] else 0,
     special.origins[special.curve] else 0,
   ]
-  var sketch = Sketch(drawn.field)
-  sketch.load(drawn, point_id, curve_id)
-  sketch.generalize(drawn, edit rng)
+  var sketch = Sketch(outline.field)
+  sketch.load(outline, point_id, curve_id)
+  sketch.generalize(outline, edit rng)
   words(sketch.conjecture, described.names)
 }
 
@@ -168,34 +169,36 @@ test "hits in generated figures are generalized as the plain version does" (seed
   var rng = random.new(seed)
   described = any_figure(edit rng)
   scene = grow(described.steps, described.allowed, 60, edit rng)
+  outline = Outline.of(scene)
   var sketch = Sketch(scene.field)
   for point, p in scene.shapes {
     for curve, k in scene.shapes {
       if not lies_on(scene.field, p.shape(), k.shape()) { continue }
       special = extract(scene.steps, u32(point), u32(curve), id => id)
-      sketch.load(scene, u32(point), u32(curve))
+      sketch.load(outline, u32(point), u32(curve))
       expect sketch.conjecture == special
       if special.is_by_definition() { continue }
-      sketch.generalize(scene, edit rng)
+      sketch.generalize(outline, edit rng)
       expect sketch.conjecture == plain_generalize(special, scene, edit rng)
     }
   }
 }
 
-fn with_contacts(described: figure.Figure, count: Size, edit rng: Rng) -> Scene {
-  var scene = grow(described.steps, described.allowed, count, edit rng)
-  scene.contacts = contacts.find_contacts(scene)
-  scene
+// Lists the contacts however shallow the scene is.
+fn with_contacts(scene: Scene) -> Outline {
+  Outline { ..Outline.of(scene), contacts: find_contacts(scene) }
 }
 
 test "an object's contacts include all that touches it in the general form" (seed: u64) {
   var rng = random.new(seed)
-  scene = with_contacts(any_figure(edit rng), 60, edit rng)
+  described = any_figure(edit rng)
+  scene = grow(described.steps, described.allowed, 60, edit rng)
+  (outline, contacts) = (with_contacts(scene), find_contacts(scene))
   var sketch = Sketch(scene.field), listed = List<Id>()
   for hit in find_hits(scene, _ => true).kept {
-    sketch.load(scene, hit.point, hit.curve)
+    sketch.load(outline, hit.point, hit.curve)
     if sketch.conjecture.is_by_definition() { continue }
-    sketch.generalize(scene, edit rng)
+    sketch.generalize(outline, edit rng)
     sketch.sort_by_kind()
     for point in sketch.points {
       for curve in sketch.curves {
@@ -203,10 +206,16 @@ test "an object's contacts include all that touches it in the general form" (see
           continue
         }
 
-        expect sketch.tracker.list_contacts(scene, curve, scene.steps.size, edit listed)
+        expect sketch.tracker.list_contacts(
+          contacts,
+          curve,
+          sketch.conjecture.steps[curve].kind(),
+          scene.steps.size,
+          edit listed,
+        )
         expect listed.has(point) and listed == sketch.points.filter(id => listed.has(id))
         if sketch.conjecture.steps[point].construction is :any_point { continue }
-        expect sketch.tracker.list_contacts(scene, point, scene.steps.size, edit listed)
+        expect sketch.tracker.list_contacts(contacts, point, :point, scene.steps.size, edit listed)
         expect listed.has(curve) and listed == sketch.curves.filter(id => listed.has(id))
       }
     }
@@ -224,13 +233,14 @@ test "long hits are generalized from their contacts as the plain version does" {
     """)
 
   var rng = random.new(1)
-  scene = with_contacts(described, 400, edit rng)
+  scene = grow(described.steps, described.allowed, 400, edit rng)
+  outline = with_contacts(scene)
   var sketch = Sketch(scene.field)
   for hit in find_hits(scene, _ => true).kept {
-    sketch.load(scene, hit.point, hit.curve)
+    sketch.load(outline, hit.point, hit.curve)
     if sketch.conjecture.is_by_definition() { continue }
     plain = plain_generalize(sketch.conjecture, scene, edit rng)
-    sketch.generalize(scene, edit rng)
+    sketch.generalize(outline, edit rng)
     expect sketch.conjecture == plain
   }
 }

@@ -21,7 +21,6 @@ pub data Scene {
   steps: List<Step>,
   shapes: List<Stored>,
   kind_counts: [Size; 3] = [0; 3],
-  contacts: List<List<Id>> = [],  // what touches each object, if ./contacts has listed that
 }
 
 // Each shape is what its step defines, from earlier shapes, and no step is degenerate.

@@ -7,16 +7,16 @@ spec fn is_dismissed_or_listed(sketch: Sketch, using: [Id], entries: [Entry]) ->
 }
 
 proof fn accounted_for_in_turn(
-  scene: Scene,
+  outline: Outline,
   hit: Incidence,
   using: [Id],
   entries: [Entry],
   kept: [Entry],
 ) {
-  require is_accounted_for(scene, hit, using, entries)
+  require is_accounted_for(outline, hit, using, entries)
   require (every entry in entries { kept.has(entry) })
     or (every entry in entries { is_listed(entry.conjecture, kept) })
-  claim is_accounted_for(scene, hit, using, kept)
+  claim is_accounted_for(outline, hit, using, kept)
 
   prove every found: Conjecture {
     if is_listed(found, entries) { is_listed(found, kept) }
