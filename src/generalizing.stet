@@ -11,7 +11,6 @@
 import random { Rng }
 import ./buffers { resized }
 import ./conjecture { Conjecture, Extractor, are_of_right_kinds }
-import ./contacts { Tracker }
 import ./dependents { Dependents }
 import ./field { Field }
 import ./gradients { attached, lift, pass_back, polar }
@@ -19,6 +18,7 @@ import ./modulus { Modulus }
 import ./outline { Outline }
 import ./projective { Coordinates, cross, dot, is_on, random_point, with_formula }
 import ./steps { Construction, Id, Kind, Step }
+import ./tracker { Tracker }
 
 part proofs/generalizing
 
@@ -45,14 +45,13 @@ pub type Sketch {
   has_changed: Bool = false,  // since the turns were listed
   points: List<Id> = [],
   curves: List<Id> = [],
-  tracker: Tracker = Tracker(),  // only used if the scene lists its contacts
+  tracker: Tracker = Tracker(),
   // The rest are scratch space.
   extractor: Extractor = Extractor(),
   redrawn: List<Object> = [],         // Between loosenings, it's empty or the same as `objects`.
   moving: Dependents = Dependents(),  // of the object whose turn it is
   nearby: List<Id> = [],
   touching: List<Id> = [],
-  origins: List<Id?> = [],
 }
 
 pub fn Sketch.new(field: Field) -> Sketch { Sketch { field, modulus: Modulus(field) } }
@@ -63,9 +62,8 @@ pub fn Sketch.load(edit self, outline: Outline, point: Id, curve: Id) {
 
   (@conjecture.point, @conjecture.curve) = @extractor.pick_both(outline.steps, point, curve)
   @extractor.move_steps(edit @conjecture.steps)
-  ids = @extractor.ids[..]
-  edit origins = resized(edit @conjecture.origins, ids.size, none)
-  for position, id in ids { origins[position] = id }
+  @tracker.start(@extractor.ids)
+  @tracker.list_origins(edit @conjecture.origins)
 }
 
 // Makes an object that has no formula, or that makes a free choice, from the point that it comes
@@ -198,19 +196,12 @@ fn Sketch.adopt(edit self, point: Id, curve: Id) {
   claim @conjecture.origins.size == old @extractor.ids.size
   claim @turns.is_empty() or are_sorted_by_kind(@points, @curves, @conjecture.steps)
 
-  swap(edit @origins, edit @conjecture.origins)
   ids = @extractor.ids[..]
-  edit origins = resized(edit @conjecture.origins, ids.size, none)
-  @origins.grow_to(@redrawn.size, none)
-  for id in 0..@objects.size {
-    if @moving.has(@conjecture.steps, id) { @origins[id] = none }
-  }
-
-  for position, id in ids { origins[position] = @origins[id] }
+  @tracker.renumber(ids, id => @moving.has(@conjecture.steps, id))
+  @tracker.list_origins(edit @conjecture.origins)
   edit objects = resized(edit @objects, ids.size, Object {})
   for position, id in ids { objects[position] = @redrawn[id] }
   @redrawn.clear()
-  @tracker.renumber(ids)
 
   @extractor.move_steps(edit @conjecture.steps)
   (@conjecture.point, @conjecture.curve) = (point, curve)
@@ -311,6 +302,10 @@ fn Sensitivity.is_flat(self) -> Bool { (@gradient.x | @gradient.y | @gradient.z)
 // The same goes for a line that's only crossed with one other.
 fn Sensitivity.is_pinned(self) -> Bool { (@ties == 1) & (not @is_flat()) }
 
+// Looking up one of an object's contacts is reckoned to cost as much as testing this many objects.
+// So if it has too many, it's quicker to test them all.
+const tests_per_lookup = 8
+
 // Lists, in order, what an object could be tied to: the curves through a point, or the points on a
 // curve, that don't move with it. `touches` has to test for that, and may rule out others too.
 inline fn Sketch.find_touching(
@@ -322,17 +317,20 @@ inline fn Sketch.find_touching(
   claim @can_tie(id)
 
   steps = @conjecture.steps[..]
-  is_point = steps[id].kind() is :point
-  all = if is_point { @curves[..] } else { @points[..] }
+  kind = steps[id].kind()
+  all = if kind is :point { @curves[..] } else { @points[..] }
   is_narrowed = outline.contacts is some(contacts)
-    and @tracker.list_contacts(contacts, id, steps[id].kind(), all.size / 8, edit @nearby)
+    and @tracker.list_contacts(contacts, id, kind, all.size / tests_per_lookup, edit @nearby)
   others = if is_narrowed { @nearby[..] } else { all }
   @touching.clear()
   for other in others {
     if touches(@objects[other].shape)
         and not steps[other].slots.has(id)
         and not @moving.has(steps, other) {
-      if (steps[other].kind() is :point) == is_point { panic("a contact is a point and a curve") }
+      if (steps[other].kind() is :point) == (kind is :point) {
+        panic("a contact is a point and a curve")
+      }
+
       @touching.push(other)
     }
   }
@@ -477,7 +475,6 @@ pub fn Sketch.generalize(edit self, outline: Outline, edit rng: Rng) {
   // One change can allow another, as when a line no longer holds a point in place. This ends, since
   // each change drops a step, or leaves one freer than it was.
   @draw_as_in(outline)
-  if outline.contacts is not none { @tracker = Tracker.of(@conjecture.origins) }
   loop {
     @loosen_each(outline, edit rng)
     if not @has_changed { return }

@@ -1,4 +1,4 @@
-import ./contacts { find_contacts }
+import ./contacts { Contacts, find_contacts }
 import ./figure
 import ./incidence { find_hits }
 import ./plain_generalizing { extract, plain_generalize }
@@ -189,34 +189,35 @@ fn with_contacts(scene: Scene) -> Outline {
   Outline { ..Outline.of(scene), contacts: find_contacts(scene) }
 }
 
+fn Sketch.all_contacts(edit self, contacts: Contacts, id: Id) -> List<Id> {
+  var found = List<Id>()
+  kind = @conjecture.steps[id].kind()
+  expect @tracker.list_contacts(contacts, id, kind, contacts.size, edit found)
+  found
+}
+
 test "an object's contacts include all that touches it in the general form" (seed: u64) {
   var rng = random.new(seed)
   described = any_figure(edit rng)
   scene = grow(described.steps, described.allowed, 60, edit rng)
   (outline, contacts) = (with_contacts(scene), find_contacts(scene))
-  var sketch = Sketch(scene.field), listed = List<Id>()
+  var sketch = Sketch(scene.field)
   for hit in find_hits(scene, _ => true).kept {
     sketch.load(outline, hit.point, hit.curve)
     if sketch.conjecture.is_by_definition() { continue }
     sketch.generalize(outline, edit rng)
     sketch.sort_by_kind()
-    for point in sketch.points {
-      for curve in sketch.curves {
+    for point in copy sketch.points {
+      for curve in copy sketch.curves {
         if not is_on(sketch.modulus, sketch.objects[point].shape, sketch.objects[curve].shape) {
           continue
         }
 
-        expect sketch.tracker.list_contacts(
-          contacts,
-          curve,
-          sketch.conjecture.steps[curve].kind(),
-          scene.steps.size,
-          edit listed,
-        )
-        expect listed.has(point) and listed == sketch.points.filter(id => listed.has(id))
+        on_curve = sketch.all_contacts(contacts, curve)
+        expect on_curve.has(point) and on_curve == sketch.points.filter(id => on_curve.has(id))
         if sketch.conjecture.steps[point].construction is :any_point { continue }
-        expect sketch.tracker.list_contacts(contacts, point, :point, scene.steps.size, edit listed)
-        expect listed.has(curve) and listed == sketch.curves.filter(id => listed.has(id))
+        through = sketch.all_contacts(contacts, point)
+        expect through.has(curve) and through == sketch.curves.filter(id => through.has(id))
       }
     }
   }
