@@ -13,24 +13,29 @@ import ./buffers { resized }
 import ./conjecture { Conjecture, Extractor, are_of_right_kinds }
 import ./dependents { Dependents }
 import ./field { Field }
-import ./gradients { attached, lift, pass_back, polar }
+import ./gradients { Object, attached }
 import ./modulus { Modulus }
 import ./outline { Outline }
 import ./projective { Coordinates, cross, dot, is_on, random_point, with_formula }
+import ./sensitivities { Sensitivities }
 import ./steps { Construction, Id, Kind, Step }
 import ./tracker { Tracker }
 
 part proofs/generalizing
 
-// What we know about an object of the sketch.
-data Object {
-  shape: Coordinates = Coordinates {},
-  base: Coordinates = Coordinates {},  // for a point that's chosen on a curve: see `attached`
+// A round gives each object one turn to be loosened.
+data Round {
+  turns: List<Id> = [],       // the objects that are still to be loosened, last first
+  has_changed: Bool = false,  // since the turns were listed
+  points: List<Id> = [],      // all of the conjecture's, while there are turns left
+  curves: List<Id> = [],
 }
 
-data Sensitivity {
-  gradient: Coordinates = Coordinates {},
-  ties: Int = 0,  // one for each `line` or `intersect` that uses it, and more for any other step
+// What's worked out about the object whose turn it is.
+data Turn {
+  moving: Dependents = Dependents(),
+  nearby: List<Id> = [],    // what may touch it, going by its contacts
+  touching: List<Id> = [],  // what it could be tied to
 }
 
 // A conjecture on one figure, while it's being changed. One sketch serves for many hits in turn.
@@ -39,19 +44,12 @@ pub type Sketch {
   modulus: Modulus,
   pub readonly conjecture: Conjecture = Conjecture {},
   objects: List<Object> = [],
-  sensitivities: List<Sensitivity> = [],
-  passed_back: Size = 0,      // The steps from here on have passed their gradients to their inputs.
-  turns: List<Id> = [],       // the objects that are still to be loosened, last first
-  has_changed: Bool = false,  // since the turns were listed
-  points: List<Id> = [],
-  curves: List<Id> = [],
+  redrawn: List<Object> = [],  // Between loosenings, it's empty or the same as `objects`.
+  sensitivities: Sensitivities = Sensitivities(),
   tracker: Tracker = Tracker(),
-  // The rest are scratch space.
   extractor: Extractor = Extractor(),
-  redrawn: List<Object> = [],         // Between loosenings, it's empty or the same as `objects`.
-  moving: Dependents = Dependents(),  // of the object whose turn it is
-  nearby: List<Id> = [],
-  touching: List<Id> = [],
+  round: Round = Round {},
+  turn: Turn = Turn {},
 }
 
 pub fn Sketch.new(field: Field) -> Sketch { Sketch { field, modulus: Modulus(field) } }
@@ -99,23 +97,10 @@ fn Sketch.draw_as_in(edit self, outline: Outline) {
   }
 }
 
-// Starts on the gradient, with respect to each object, of the curve's equation at the point.
-fn Sketch.start_gradients(edit self) {
-  m = @modulus
-  @sensitivities.clear()
-  @sensitivities.grow_to(@objects.size, Sensitivity {})
-  point = @objects[@conjecture.point].shape
-  @sensitivities[@conjecture.point].gradient = polar(m, @objects[@conjecture.curve].shape, point)
-  @sensitivities[@conjecture.point].ties = 2  // The conclusion uses it.
-  @sensitivities[@conjecture.curve].gradient = lift(m, point)
-  @passed_back = @objects.size
-}
-
 // Lists the points and the curves, each in order.
-fn Sketch.sort_by_kind(edit self) {
-  claim are_sorted_by_kind(@points, @curves, @conjecture.steps)
+fn Round.sort_by_kind(edit self, steps: [Step]) {
+  claim are_sorted_by_kind(@points, @curves, steps)
 
-  steps = @conjecture.steps[..]
   edit points = resized(edit @points, steps.size, 0)
   edit curves = resized(edit @curves, steps.size, 0)
   var point_count = 0
@@ -128,48 +113,13 @@ fn Sketch.sort_by_kind(edit self) {
   @curves.truncate(steps.size - point_count)
 }
 
-// Finishes the gradients of this object and later ones. Earlier ones may never be needed, since the
-// next change to the figure starts them all again.
-inline fn Sketch.finish_gradients(edit self, wanted: Id) {
-  m = @modulus
-  steps = @conjecture.steps[..]
-  objects = @objects[..steps.size]
-  edit found = @sensitivities[..steps.size]
-  for id in reverse wanted + 1..@passed_back {
-    step = steps[id]
-    if step.construction is :any_point { continue }
-    [a, b, c] = step.slots
-    third = if step.construction.makes_choice() { objects[id].base } else { objects[c].shape }
-    g = copy found[id].gradient
-    ties = if step.construction is :line | :intersect { 1 } else { 2 }
-    pass_back(
-      m,
-      step.construction,
-      objects[a].shape,
-      objects[b].shape,
-      third,
-      g,
-      (position, share) => {
-        edit input = found[step.slots[position]]
-        input.ties += ties
-        input.gradient.x = m.add(input.gradient.x, share.x)
-        input.gradient.y = m.add(input.gradient.y, share.y)
-        input.gradient.z = m.add(input.gradient.z, share.z)
-        if share.w != 0 { input.gradient.w = m.add(input.gradient.w, share.w) }
-      },
-    )
-  }
-
-  @passed_back = wanted + 1
-}
-
 // Draws the moving objects again, from `first` on. Says whether the point is still on the curve.
 fn Sketch.redraw(edit self, first: Id, edit rng: Rng) -> Bool {
   m = @modulus
   steps = @conjecture.steps[..]
   edit objects = @redrawn[..]
   for id in first..@objects.size {
-    if not @moving.has(steps, id) { continue }
+    if not @turn.moving.has(steps, id) { continue }
     step = steps[id]
     is_choice = step.construction.makes_choice()
     if is_choice { objects[id].shape = random_point(@field, edit rng) }
@@ -194,10 +144,11 @@ fn Sketch.adopt(edit self, point: Id, curve: Id) {
   claim @conjecture.steps == old @extractor.steps
   claim @conjecture.point == point and @conjecture.curve == curve
   claim @conjecture.origins.size == old @extractor.ids.size
-  claim @turns.is_empty() or are_sorted_by_kind(@points, @curves, @conjecture.steps)
+  claim @round.turns.is_empty()
+    or are_sorted_by_kind(@round.points, @round.curves, @conjecture.steps)
 
   ids = @extractor.ids[..]
-  @tracker.renumber(ids, id => @moving.has(@conjecture.steps, id))
+  @tracker.renumber(ids, id => @turn.moving.has(@conjecture.steps, id))
   @tracker.list_origins(edit @conjecture.origins)
   edit objects = resized(edit @objects, ids.size, Object {})
   for position, id in ids { objects[position] = @redrawn[id] }
@@ -205,19 +156,19 @@ fn Sketch.adopt(edit self, point: Id, curve: Id) {
 
   @extractor.move_steps(edit @conjecture.steps)
   (@conjecture.point, @conjecture.curve) = (point, curve)
-  @has_changed = true
+  @round.has_changed = true
 
   var kept = 0
-  edit turns = @turns[..]
+  edit turns = @round.turns[..]
   for i in 0..turns.size {
     turns[kept] = @extractor.position(turns[i]) else continue
     kept += 1
   }
 
-  @turns.truncate(kept)
+  @round.turns.truncate(kept)
   if kept > 0 {
-    @sort_by_kind()
-    @start_gradients()
+    @round.sort_by_kind(@conjecture.steps)
+    @sensitivities.start(@modulus, @conjecture, @objects)
   }
 }
 
@@ -245,9 +196,9 @@ fn Sketch.loosen(
   claim @is_ready()
   claim result
     or (@conjecture == old @conjecture
-      and @points == old @points
-      and @curves == old @curves
-      and @touching == old @touching)
+      and @round.points == old @round.points
+      and @round.curves == old @round.curves
+      and @turn.touching == old @turn.touching)
 
   if @only_swaps_free_points(id, construction, given) { return true }
 
@@ -290,17 +241,11 @@ fn Sketch.loosen(
   @conjecture.steps.truncate(size)
   @conjecture.steps[id] = earlier
   @redrawn.truncate(size)
-  @redrawn[id..@moving.end].copy_from(@objects[id..@moving.end])
+  @redrawn[id..@turn.moving.end].copy_from(@objects[id..@turn.moving.end])
   survives
 }
 
 fn free_points(steps: [Step]) -> Int { steps.count(step => step.construction is :any_point) }
-
-fn Sensitivity.is_flat(self) -> Bool { (@gradient.x | @gradient.y | @gradient.z) == 0 }
-
-// If a point is only joined to one other, it can only slide along that line, which moves with it.
-// The same goes for a line that's only crossed with one other.
-fn Sensitivity.is_pinned(self) -> Bool { (@ties == 1) & (not @is_flat()) }
 
 // Looking up one of an object's contacts is reckoned to cost as much as testing this many objects.
 // So if it has too many, it's quicker to test them all.
@@ -318,20 +263,20 @@ inline fn Sketch.find_touching(
 
   steps = @conjecture.steps[..]
   kind = steps[id].kind()
-  all = if kind is :point { @curves[..] } else { @points[..] }
+  all = if kind is :point { @round.curves[..] } else { @round.points[..] }
   is_narrowed = outline.contacts is some(contacts)
-    and @tracker.list_contacts(contacts, id, kind, all.size / tests_per_lookup, edit @nearby)
-  others = if is_narrowed { @nearby[..] } else { all }
-  @touching.clear()
+    and @tracker.list_contacts(contacts, id, kind, all.size / tests_per_lookup, edit @turn.nearby)
+  others = if is_narrowed { @turn.nearby[..] } else { all }
+  @turn.touching.clear()
   for other in others {
     if touches(@objects[other].shape)
         and not steps[other].slots.has(id)
-        and not @moving.has(steps, other) {
+        and not @turn.moving.has(steps, other) {
       if (steps[other].kind() is :point) == (kind is :point) {
         panic("a contact is a point and a curve")
       }
 
-      @touching.push(other)
+      @turn.touching.push(other)
     }
   }
 }
@@ -347,7 +292,7 @@ fn Sketch.loosen_point(edit self, outline: Outline, id: Id, edit rng: Rng) {
 
   m = @modulus
   step = copy @conjecture.steps[id]
-  found = copy @sensitivities[id]
+  found = @sensitivities.of(id)
   if found.is_flat() and @loosen(id, :any_point, [], edit rng) { return }
   if step.construction.makes_choice() { return }
 
@@ -362,10 +307,10 @@ fn Sketch.loosen_point(edit self, outline: Outline, id: Id, edit rng: Rng) {
       id,
       k => m.divides(k.x * for_x + k.y * for_y + k.w * for_w) and is_on(m, p, k),
     )
-    for i in 0..@touching.size {
+    for i in 0..@turn.touching.size {
       invariant @can_loosen(id, :point) and @can_tie(id) and @conjecture == old @conjecture
 
-      other = copy @touching[i]
+      other = copy @turn.touching[i]
       construction: Construction = if @conjecture.steps[other].kind() is :line {
         :any_on_line
       } else {
@@ -389,14 +334,14 @@ fn Sketch.loosen_line(edit self, outline: Outline, id: Id, edit rng: Rng) {
   claim @is_ready()
 
   m = @modulus
-  found = copy @sensitivities[id]
+  found = @sensitivities.of(id)
   if found.is_pinned() or (found.is_flat() and @loosen(id, :line, [], edit rng)) { return }
 
   g = found.gradient
   line = copy @objects[id].shape
   @find_touching(outline, id, p => m.divides(g.x * p.z - g.z * p.x) and is_on(m, p, line))
-  for i in 0..@touching.size {
-    if @loosen(id, :line, [@touching[i]], edit rng) { return }
+  for i in 0..@turn.touching.size {
+    if @loosen(id, :line, [@turn.touching[i]], edit rng) { return }
   }
 }
 
@@ -407,23 +352,24 @@ fn Sketch.loosen_circle(edit self, outline: Outline, id: Id, edit rng: Rng) {
   claim @is_ready()
 
   m = @modulus
-  g = copy @sensitivities[id].gradient
-  if @sensitivities[id].is_flat() and @loosen(id, :circle, [], edit rng) { return }
+  found = @sensitivities.of(id)
+  if found.is_flat() and @loosen(id, :circle, [], edit rng) { return }
 
+  g = found.gradient
   circle = copy @objects[id].shape
   @find_touching(outline, id, p => is_on(m, p, circle))
-  for i in 0..@touching.size {
-    point = copy @touching[i]
+  for i in 0..@turn.touching.size {
+    point = copy @turn.touching[i]
     p = copy @objects[point].shape
     if m.divides(g.x * p.z - g.z * p.x) and @loosen(id, :circle, [point], edit rng) { return }
   }
 
-  for i in 0..@touching.size {
+  for i in 0..@turn.touching.size {
     invariant @can_loosen(id, :circle) and @can_tie(id)
 
-    line = cross(m, g, @objects[@touching[i]].shape)
-    for j in i + 1..@touching.size {
-      pair = [@touching[i], @touching[j]]
+    line = cross(m, g, @objects[@turn.touching[i]].shape)
+    for j in i + 1..@turn.touching.size {
+      pair = [@turn.touching[i], @turn.touching[j]]
       if m.divides(dot(line, @objects[pair[1]].shape)) and @loosen(id, :circle, pair, edit rng) {
         return
       }
@@ -438,27 +384,27 @@ fn Sketch.loosen_each(edit self, outline: Outline, edit rng: Rng) {
 
   // Later objects go first, since loosening one of those can drop many steps at once. Curves wait
   // until the points are done, so that they don't get new free points where old ones would do.
-  @sort_by_kind()
-  edit turns = resized(edit @turns, @conjecture.steps.size, 0)
+  @round.sort_by_kind(@conjecture.steps)
+  edit turns = resized(edit @round.turns, @conjecture.steps.size, 0)
   var count = 0
-  for id in @curves {
+  for id in @round.curves {
     turns[count] = id
     count += Int(id != @conjecture.curve)
   }
 
-  for id in @points {
+  for id in @round.points {
     turns[count] = id
     count += Int(@conjecture.steps[id].construction is not :any_point)
   }
 
-  @turns.truncate(count)
-  @has_changed = false
-  @start_gradients()
-  while @turns.pop() is some(id) {
+  @round.turns.truncate(count)
+  @round.has_changed = false
+  @sensitivities.start(@modulus, @conjecture, @objects)
+  while @round.turns.pop() is some(id) {
     invariant @is_ready()
 
-    if id + 1 < @passed_back { @finish_gradients(id) }
-    @moving.start(@conjecture.steps, id)
+    @sensitivities.finish(@modulus, @conjecture.steps, @objects, id)
+    @turn.moving.start(@conjecture.steps, id)
     match @conjecture.steps[id].kind() {
       :point => @loosen_point(outline, id, edit rng)
       :line => @loosen_line(outline, id, edit rng)
@@ -477,7 +423,7 @@ pub fn Sketch.generalize(edit self, outline: Outline, edit rng: Rng) {
   @draw_as_in(outline)
   loop {
     @loosen_each(outline, edit rng)
-    if not @has_changed { return }
+    if not @round.has_changed { return }
   }
 }
 

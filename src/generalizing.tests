@@ -206,18 +206,19 @@ test "an object's contacts include all that touches it in the general form" (see
     sketch.load(outline, hit.point, hit.curve)
     if sketch.conjecture.is_by_definition() { continue }
     sketch.generalize(outline, edit rng)
-    sketch.sort_by_kind()
-    for point in copy sketch.points {
-      for curve in copy sketch.curves {
+    var round = Round {}
+    round.sort_by_kind(sketch.conjecture.steps)
+    for point in round.points {
+      for curve in round.curves {
         if not is_on(sketch.modulus, sketch.objects[point].shape, sketch.objects[curve].shape) {
           continue
         }
 
         on_curve = sketch.all_contacts(contacts, curve)
-        expect on_curve.has(point) and on_curve == sketch.points.filter(id => on_curve.has(id))
+        expect on_curve.has(point) and on_curve == round.points.filter(id => on_curve.has(id))
         if sketch.conjecture.steps[point].construction is :any_point { continue }
         through = sketch.all_contacts(contacts, point)
-        expect through.has(curve) and through == sketch.curves.filter(id => through.has(id))
+        expect through.has(curve) and through == round.curves.filter(id => through.has(id))
       }
     }
   }

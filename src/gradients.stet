@@ -35,6 +35,12 @@ inline fn scaled(m: Modulus, a: Coordinates, factor: Int) -> Coordinates {
   }
 }
 
+// An object of a figure, with what it takes to differentiate its step.
+pub data Object {
+  shape: Coordinates = Coordinates {},
+  base: Coordinates = Coordinates {},  // for a point that's chosen on a curve: see `attached`
+}
+
 // A point that's chosen on a curve has no formula to differentiate. We let it follow the curve
 // along the normal, which takes no division if its coordinates are these multiples of `base`.
 pub inline fn attached(m: Modulus, curve: Coordinates, base: Coordinates) -> Coordinates {

@@ -8,19 +8,20 @@ spec fn are_sorted_by_kind(points: [Id], curves: [Id], steps: [Step]) -> Bool {
 // It's ready for the next turn, if there is one.
 spec fn Sketch.is_ready(self) -> Bool {
   @conjecture.is_well_formed()
-    and (@turns.is_empty() or are_sorted_by_kind(@points, @curves, @conjecture.steps))
+    and (@round.turns.is_empty()
+      or are_sorted_by_kind(@round.points, @round.curves, @conjecture.steps))
 }
 
 spec fn Sketch.can_loosen(self, id: Id, kind: Kind) -> Bool {
   @conjecture.is_well_formed()
-    and are_sorted_by_kind(@points, @curves, @conjecture.steps)
+    and are_sorted_by_kind(@round.points, @round.curves, @conjecture.steps)
     and @conjecture.steps.get(id)?.kind() == kind
 }
 
 // What's listed as touching a point is a curve, and the other way around.
 spec fn Sketch.can_tie(self, id: Id) -> Bool {
   steps = @conjecture.steps
-  id < steps.size and every other in @touching {
+  id < steps.size and every other in @turn.touching {
     other < steps.size and (steps[other].kind() is :point) != (steps[id].kind() is :point)
   }
 }
