@@ -50,7 +50,7 @@ pub const altitude_feet = """
 
   """
 
-// The first of the two conjectures that `altitude_feet` gives.
+// The conjecture that `two_feet` gives. `altitude_feet` gives it too, in other labels.
 pub const right_angles = """
   Conjecture 1 (unproved): 5 steps, passed 8 fresh trials
     Take any points A, B, C, P1.
@@ -67,18 +67,20 @@ pub fn with_tool(scene: fn()) {
   scenarios.run(main, autostart: false, files: [("medians", medians)], scene)
 }
 
-pub fn run_with_known(start: Str, options: Str, files: [(Str, Str)]) -> CommandResult {
-  var command = "- --seed 1 {options}"
-  for (name, text) in files {
+// Runs the tool on a figure with seed 1. Each known file is given as a name and its text.
+pub fn run_on(
+  start: Str,
+  options: Str = "",
+  known: [(Str, Str)] = [],
+  objects: Size = 0,
+) -> CommandResult {
+  var command = "- --seed 1 --objects {objects} {options}"
+  for (name, text) in known {
     scenarios.write_file(name, text)
     command.add(" --known {name}")
   }
 
   run_command(command, input: start)
-}
-
-pub fn run_using(start: Str, options: Str) -> CommandResult {
-  run_command("- --objects 0 --seed 1 {options}", input: start)
 }
 
 pub fn refusal(message: Str) -> CommandResult {
@@ -117,7 +119,7 @@ test "finds that the medians meet" with scenarios {
 
 test "a problem isn't printed again in other words" with scenarios {
   with_tool(() => {
-    result = run_command("- --objects 0 --seed 1", input: touch_points)
+    result = run_on(touch_points)
     expect result.exit_code == 0
     expect result.stderr.contains("survived: 2, known: 0, restated: 1, printed: 1,")
     expect result.stdout == """

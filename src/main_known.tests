@@ -2,8 +2,8 @@
 import random
 import server/scenarios { CommandResult, run_command }
 import ./main {
-  altitude_feet, incircle, problems_in, refusal, right_angles, run_using, run_with_known,
-  touch_points, triangle, two_feet, with_tool,
+  altitude_feet, incircle, problems_in, refusal, right_angles, run_on, touch_points, triangle,
+  two_feet, with_tool,
 }
 
 // It's true, but no run prints it, since R is built from k.
@@ -35,15 +35,7 @@ test "a run's first few, once they're known, leave exactly the rest" with scenar
 }
 
 test "--top applies to what's left by several known files" with scenarios {
-  camp = """
-    Conjecture 1 (unproved): 5 steps, passed 8 fresh trials
-      Take any points A, B, C, P1.
-      Let c be the line through A and B.
-      Let P2 be the foot of the perpendicular from P1 to c.
-      Let b be the line through C and A.
-      Let P3 be the foot of the perpendicular from P1 to b.
-      Let k1 be the circle through A, P1 and P3.
-      Then P2 lies on k1.
+  camp = right_angles + """
 
     Conjecture 2 (unproved): 5 steps, passed 8 fresh trials
       Take any points A, B, C, P1.
@@ -77,10 +69,8 @@ test "--top applies to what's left by several known files" with scenarios {
     """
 
   with_tool(() => {
-    result = run_with_known(incircle.utf8_lossy(), "--objects 20000 --top 2", [
-      ("camp.txt", camp),
-      ("exam.txt", exam),
-    ])
+    files = [("camp.txt", camp[..]), ("exam.txt", exam[..])]
+    result = run_on(incircle.utf8_lossy(), "--top 2", known: files, objects: 20_000)
     expect result.exit_code == 0 and result.stderr.contains("known: 5, restated: 27,")
     expect result.stdout == """
       Conjecture 1 (unproved): 6 steps, passed 8 fresh trials
@@ -124,7 +114,7 @@ test "a problem is known under other names, and with another point on its circle
     """
 
   with_tool(() => {
-    result = run_with_known(altitude_feet, "--objects 0", [("lemmas.txt", lemmas)])
+    result = run_on(altitude_feet, known: [("lemmas.txt", lemmas)])
     expect result.exit_code == 0 and result.stderr.contains("known: 1, restated: 0,")
     expect result.stdout == """
       Conjecture 1 (unproved): 5 steps, passed 8 fresh trials
@@ -175,24 +165,13 @@ test "concurrent lines are known whichever two of them cross" with scenarios {
     """
 
   with_tool(() => {
-    result = run_with_known(start, "--objects 0", [("altitudes.txt", altitudes)])
+    result = run_on(start, known: [("altitudes.txt", altitudes)])
     expect result.exit_code == 0 and result.stderr.contains("known: 1, restated: 1,")
     expect result.stdout == ""
   })
 }
 
 test "a known special case doesn't hide its general form" with scenarios {
-  start = """
-    points A B C
-    b = line C A
-    c = line A B
-    I = incenter A B C
-    E = foot I b
-    F = foot I c
-    k = circle A I E
-    allow line
-    """
-
   special = """
     Take any points A, B, C.
     Let b be the line through C and A.
@@ -205,26 +184,16 @@ test "a known special case doesn't hide its general form" with scenarios {
     """
 
   with_tool(() => {
-    result = run_with_known(start, "--objects 0", [("empty.txt", ""), ("special.txt", special)])
+    result = run_on(two_feet, known: [("empty.txt", ""), ("special.txt", special)])
     expect result.exit_code == 0 and result.stderr.contains("known: 0, restated: 0,")
-    expect result.stdout == """
-      Conjecture 1 (unproved): 5 steps, passed 8 fresh trials
-        Take any points A, B, C, P1.
-        Let c be the line through A and B.
-        Let P2 be the foot of the perpendicular from P1 to c.
-        Let b be the line through C and A.
-        Let P3 be the foot of the perpendicular from P1 to b.
-        Let k1 be the circle through A, P1 and P3.
-        Then P2 lies on k1.
-
-      """
+    expect result.stdout == right_angles
   })
 }
 
 test "a problem that's known without the object is still known with --using" with scenarios {
   with_tool(() => {
-    scenarios.write_file("saved", run_using(touch_points, "--using D").stdout)
-    result = run_using(touch_points, "--using F --known saved")
+    saved = run_on(touch_points, "--using D").stdout
+    result = run_on(touch_points, "--using F", known: [("saved", saved)])
     expect problems_in(result).is_empty()
     expect result.stderr.contains("survived: 1, known: 1, restated: 0, printed: 0,")
   })
@@ -262,7 +231,7 @@ test "a false conjecture is refused at its `Take` line" with scenarios {
     """
 
   with_tool(() => {
-    expect run_with_known(touch_points, "--objects 0", [("lemmas.txt", lemmas)])
+    expect run_on(touch_points, known: [("lemmas.txt", lemmas)])
       == refusal("lemmas.txt: line 4: this conjecture is false")
   })
 }
@@ -281,7 +250,7 @@ test "a name belongs to its own conjecture" with scenarios {
     """
 
   with_tool(() => {
-    expect run_with_known(touch_points, "--objects 0", [("lemmas.txt", lemmas)])
+    expect run_on(touch_points, known: [("lemmas.txt", lemmas)])
       == refusal("lemmas.txt: line 7: a isn't defined above this line")
   })
 }
@@ -290,7 +259,7 @@ test "a slip that makes a conjecture true by definition is refused at its `Take`
     with scenarios {
   with_tool(() => {
     camp = reflected_orthocenter + "\n\n" + right_angles.replace("Then P2", "Then P3")
-    expect run_with_known(altitude_feet, "--objects 0", [("camp.txt", camp)])
+    expect run_on(altitude_feet, known: [("camp.txt", camp)])
       == refusal("camp.txt: line 12: this conjecture's `Then` line only repeats a `Let` line")
   })
 }
@@ -301,19 +270,19 @@ test "a conjecture that was pasted onto its heading is a mistake" with scenarios
       + reflected_orthocenter.replace("\n", "\r")
       + "\n\n"
       + right_angles.replace("\n", " ")
-    expect run_with_known(altitude_feet, "--objects 0", [("camp.txt", camp)])
+    expect run_on(altitude_feet, known: [("camp.txt", camp)])
       == refusal("camp.txt: line 13: `Take any points` has to begin a new line")
   })
 }
 
 test "joining some lines of a saved run never loses a problem without a word" with scenarios {
   with_tool(() => {
-    lines = run_with_known(altitude_feet, "--objects 0", []).stdout.lines().map(line => copy line)
+    lines = run_on(altitude_feet).stdout.lines().map(line => copy line)
     gap = each("", " ")
     for first in 0..lines.size {
       for end in first + 2..=lines.size {
         camp = (lines[..first] + [lines[first..end].join(gap)] + lines[end..]).join("\n")
-        result = run_with_known(altitude_feet, "--objects 0", [("camp.txt", camp)])
+        result = run_on(altitude_feet, known: [("camp.txt", camp)])
         expect (result.exit_code == 1 and result.stderr.contains("camp.txt: line "))
           or result.stderr.contains("known: 2, restated: 0, printed: 0,")
       }
@@ -335,7 +304,7 @@ test "reads a known file from Windows, and counts what the options wouldn't prin
 test "reads a figure and a known file whose lines end in carriage returns" with scenarios {
   with_tool(() => {
     camp = right_angles.replace("\n", "\r")
-    result = run_with_known(altitude_feet.replace("\n", "\r"), "--objects 0", [("camp.txt", camp)])
+    result = run_on(altitude_feet.replace("\n", "\r"), known: [("camp.txt", camp)])
     expect result.exit_code == 0 and result.stderr.contains("known: 1, restated: 0, printed: 1,")
     expect result.stdout == """
       Conjecture 1 (unproved): 7 steps, passed 8 fresh trials
@@ -383,7 +352,7 @@ test "line endings make no difference, even to a mistake's line" (seed: u64) wit
   camp = with_stray_lines(right_angles + reflected_orthocenter, edit rng)
   (odd_start, odd_camp) = (with_any_endings(start, edit rng), with_any_endings(camp, edit rng))
   with_tool(() => {
-    expect run_with_known(odd_start, "--objects 0", [("camp.txt", odd_camp)])
-      == run_with_known(start.join("\n"), "--objects 0", [("camp.txt", camp.join("\n"))])
+    expect run_on(odd_start, known: [("camp.txt", odd_camp)])
+      == run_on(start.join("\n"), known: [("camp.txt", camp.join("\n"))])
   })
 }

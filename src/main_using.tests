@@ -1,14 +1,14 @@
 // These tests run the real main with --using.
 import server/scenarios { CommandResult, run_command }
 import ./main {
-  incircle, problems_in, refusal, right_angles, run_using, touch_points, two_feet, with_tool,
+  incircle, problems_in, refusal, right_angles, run_on, touch_points, two_feet, with_tool,
 }
 
 // Which problems are printed.
 
 test "--using prints a problem in the wording that has the object" with scenarios {
   with_tool(() => {
-    expect run_using(touch_points, "--using F") == CommandResult {
+    expect run_on(touch_points, "--using F") == CommandResult {
       stdout: """
         Conjecture 1 (unproved): 6 steps, passed 8 fresh trials
           Take any points A, B, C.
@@ -28,7 +28,7 @@ test "--using prints a problem in the wording that has the object" with scenario
 
 test "--using prints a problem in the labeling that has the object" with scenarios {
   with_tool(() => {
-    result = run_using(touch_points.replace("line I K", "line I L"), "--using F")
+    result = run_on(touch_points.replace("line I K", "line I L"), "--using F")
     expect result.exit_code == 0
     expect result.stdout == """
       Conjecture 1 (unproved): 6 steps, passed 8 fresh trials
@@ -47,7 +47,7 @@ test "--using prints a problem in the labeling that has the object" with scenari
 
 test "with several --using, one conjecture has to have them all" with scenarios {
   with_tool(() => {
-    expect run_using(touch_points, "--using D --using F") == CommandResult {
+    expect run_on(touch_points, "--using D --using F") == CommandResult {
       stderr: "points: 10, lines: 4, circles: 0, hits: 14, tried again: 0, survived: 0, known: 0, restated: 0, printed: 0, seed: 1\n",
     }
   })
@@ -55,26 +55,15 @@ test "with several --using, one conjecture has to have them all" with scenarios 
 
 test "--using goes by the general form" with scenarios {
   with_tool(() => {
-    result = run_using(two_feet, "--using {each("I", "F", "ω")}")
+    result = run_on(two_feet, "--using {each("I", "F", "ω")}")
     expect problems_in(result).is_empty() and result.stderr.contains("tried again: 0, survived: 0,")
   })
 }
 
 test "--using takes lines and free points, and a name may be given twice" with scenarios {
   with_tool(() => {
-    result = run_using(two_feet, "--using b --using A --using b")
-    expect result.exit_code == 0
-    expect result.stdout == """
-      Conjecture 1 (unproved): 5 steps, passed 8 fresh trials
-        Take any points A, B, C, P1.
-        Let c be the line through A and B.
-        Let P2 be the foot of the perpendicular from P1 to c.
-        Let b be the line through C and A.
-        Let P3 be the foot of the perpendicular from P1 to b.
-        Let k1 be the circle through A, P1 and P3.
-        Then P2 lies on k1.
-
-      """
+    result = run_on(two_feet, "--using b --using A --using b")
+    expect result.exit_code == 0 and result.stdout == right_angles
   })
 }
 
@@ -97,7 +86,7 @@ test "--using goes straight to a problem about the orthocenter" with scenarios {
     """
 
   with_tool(() => {
-    result = run_command("- --objects 20000 --seed 1 --top 1 --using H", input: start)
+    result = run_on(start, "--top 1 --using H", objects: 20_000)
     expect result.exit_code == 0
     expect result.stdout == """
       Conjecture 1 (unproved): 9 steps, passed 8 fresh trials
@@ -139,7 +128,7 @@ test "--min-steps and --top apply to what --using leaves" with scenarios {
     """
 
   with_tool(() => {
-    result = run_using(start, "--min-steps 5 --top 1 --using b")
+    result = run_on(start, "--min-steps 5 --top 1 --using b")
     expect result.exit_code == 0
     expect result.stdout == """
       Conjecture 1 (unproved): 7 steps, passed 8 fresh trials
@@ -193,21 +182,20 @@ test "--using refuses a name that the figure doesn't define, before any known fi
     // P1 is printed, but it isn't the coach's name.
     name = each("Omega", "Ω", "i", "P1")
     start = if name == "Omega" { two_feet.replace("ω", "omega") } else { copy two_feet }
-    expect run_using(start, "--using A --using {name} --using Z --known slip.txt")
-      == CommandResult {
-        exit_code: 2,
-        stderr: "coincidences: --using: the figure doesn't define `{name}`\n",
-      }
+    expect run_on(start, "--using A --using {name} --using Z --known slip.txt") == CommandResult {
+      exit_code: 2,
+      stderr: "coincidences: --using: the figure doesn't define `{name}`\n",
+    }
   })
 }
 
 test "a mistake in the figure comes before one in --using" with scenarios {
   with_tool(() => {
-    expect run_using("points A\nM = midpoint A B", "--using Z")
+    expect run_on("points A\nM = midpoint A B", "--using Z")
       == refusal("line 2: B isn't defined above this line")
-    expect run_using("points A\nl = line A A", "--using Z")
+    expect run_on("points A\nl = line A A", "--using Z")
       == refusal("the construction of l is degenerate")
-    expect run_using("points A B\nl = line A B\nm = line B A", "--using Z")
+    expect run_on("points A B\nl = line A B\nm = line B A", "--using Z")
       == refusal("m is always the same as l")
   })
 }
