@@ -4,9 +4,7 @@ import ./generalizing { Sketch }
 import ./outline { Outline }
 import ./plain_canonical { canonical_form, with_sorted_inputs }
 import ./plain_generalizing { extract }
-import ./samples { any_figure, medians, stated }
-import ./scene { grow }
-import ./steps { lies_on }
+import ./samples { any_scene, every_hit, id_of, medians, stated }
 
 data Form { conjecture: Conjecture, swaps: List<Swaps> = [], hash: u32 = 0 }
 
@@ -139,18 +137,14 @@ test "inputs that can't be swapped keep conjectures apart" {
 
 test "the same conjectures are merged as in the plain version" (seed: u64) {
   var rng = random.new(seed)
-  described = any_figure(edit rng)
-  scene = grow(described.steps, described.allowed, 30, edit rng)
+  scene = any_scene(30, edit rng)
   outline = Outline.of(scene)
   var sketch = Sketch(scene.field), forms = List<(Form, Conjecture)>()
-  for point, p in scene.shapes {
-    for curve, k in scene.shapes {
-      if not lies_on(scene.field, p.shape(), k.shape()) or forms.size >= 80 { continue }
-      sketch.load(outline, u32(point), u32(curve))
-      if not sketch.conjecture.is_by_definition() { sketch.generalize(outline, edit rng) }
-      for conjecture in [sketch.conjecture, shuffled(sketch.conjecture, rng.next())] {
-        forms.push((conjecture.form(), canonical_form(conjecture)))
-      }
+  for (point, curve) in every_hit(scene).first_items(40) {
+    sketch.load(outline, point, curve)
+    if not sketch.conjecture.is_by_definition() { sketch.generalize(outline, edit rng) }
+    for conjecture in [sketch.conjecture, shuffled(sketch.conjecture, rng.next())] {
+      forms.push((conjecture.form(), canonical_form(conjecture)))
     }
   }
 
@@ -175,9 +169,8 @@ fn are_named_alike(first: Str, second: Str) -> Bool {
     Y' = midpoint M' D
     """)
 
-  [one, other] = [first, second].map(names => {
-    names.words().map(name => u32(described.names.find(name) else panic("it's in the figure")))
-  }) else panic("there are two")
+  [one, other] = [first, second].map(names => names.words().map(name => id_of(described, name)))
+    else panic("there are two")
 
   var matcher = Matcher()
   matcher.are_alike(described.steps, one, described.steps, other)

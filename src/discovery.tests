@@ -1,16 +1,9 @@
 import ./field { Field }
-import ./figure
 import ./plain_canonical { canonical_form }
 import ./plain_generalizing { construction_order, extract, plain_generalize }
-import ./samples { any_figure, conjectures_on, medians, stated }
+import ./samples { any_figure, any_scene, conjectures_on, every_hit, medians, scene_of, stated }
 import ./scene { grow }
 import ./steps { Construction, Id, Step, draw, lies_on }
-
-fn scene_of(text: Str, count: Size, seed: u64) -> Scene {
-  described = figure.parse(text)
-  var rng = random.new(seed)
-  grow(described.steps, described.allowed, count, edit rng)
-}
 
 // This mustn't share the scene's random numbers, or a point that's set free could land on an old
 // one.
@@ -20,11 +13,9 @@ fn discover_with(scene: Scene, seed: u64, using: [Id] = []) -> Discovery {
   discover(scene, trials, using, rng.next())
 }
 
-fn Shelf.conjectures(self) -> List<Conjecture> { conjectures_on(self) }
-
 // Returns the scene's ids for each finding's point and curve.
 fn Discovery.pairs(self) -> List<(Id?, Id?)> {
-  @findings.conjectures().map(found => (found.origins[found.point], found.origins[found.curve]))
+  conjectures_on(@findings).map(found => (found.origins[found.point], found.origins[found.curve]))
 }
 
 test "finds that the medians meet, and nothing else" (seed: u64) {
@@ -34,7 +25,7 @@ test "finds that the medians meet, and nothing else" (seed: u64) {
 }
 
 test "the midpoint of two points on a line isn't a second finding" {
-  expect discover_with(scene_of("{medians}\nM = midpoint G F", 0, 1), 1).pairs() == [(9, 8)]
+  expect discover_with(scene_of("{medians}\nM = midpoint G F", 0), 1).pairs() == [(9, 8)]
 }
 
 test "a point isn't reported on the line that an earlier one was chosen on" (seed: u64) {
@@ -78,50 +69,43 @@ test "a conjecture isn't tried unless one labeling has all the chosen objects" (
 }
 
 test "a hit that's an accident of the first figure is tried, and dropped" {
-  var scene = scene_of("points A B C D E\nl = line A B\nk = circle C D E\nO = center k", 0, 1)
+  var scene = scene_of("points A B C D E\nl = line A B\nk = circle C D E\nO = center k", 0)
   scene.shapes[7] = scene.shapes[0]
   discovery = discover_with(scene, 1)
   expect discovery.promising_count == 1 and discovery.findings.entries.is_empty()
 }
 
 test "the hits are those of a plain test of every pair, less the immediate ones" {
-  scene = scene_of("{medians}\nallow midpoint reflect foot line circle intersect", 400, 1)
+  scene = scene_of("{medians}\nallow midpoint reflect foot line circle intersect", 400)
   shapes = scene.shapes.map(shape => shape.shape())
-  var count = 0, expected = Set<Incidence>()
-  for point, a in shapes {
-    for curve, b in shapes {
-      if not lies_on(scene.field, a, b) { continue }
-      count += 1
-      step = scene.steps[point]
-      is_input = step.inputs().has(u32(curve)) or scene.steps[curve].inputs().has(u32(point))
-      is_between = step.construction is :midpoint | :reflect_in_point
-        and b is :line(_)
-        and step.inputs().all(input => lies_on(scene.field, shapes[input], b))
+  hits = every_hit(scene)
+  var expected = Set<Incidence>()
+  for (point, curve) in hits {
+    step = scene.steps[point]
+    is_input = step.inputs().has(curve) or scene.steps[curve].inputs().has(point)
+    is_between = step.construction is :midpoint | :reflect_in_point
+      and shapes[curve] is :line(_)
+      and step.inputs().all(input => lies_on(scene.field, shapes[input], shapes[curve]))
 
-      if not is_input and not is_between {
-        expected.add(Incidence { point: u32(point), curve: u32(curve) })
-      }
-    }
+    if not is_input and not is_between { expected.add(Incidence { point, curve }) }
   }
 
   found = notable_hits(scene)
-  expect found.count == count
+  expect found.count == hits.size
   expect found.kept.size == expected.size and Set.of(found.kept) == expected
 }
 
 test "findings come simplest first" {
-  scene = scene_of("{medians}\nallow midpoint foot line circle intersect", 400, 1)
-  sizes = discover_with(scene, 1).findings.conjectures().map(found => found.complexity())
+  scene = scene_of("{medians}\nallow midpoint foot line circle intersect", 400)
+  sizes = conjectures_on(discover_with(scene, 1).findings).map(found => found.complexity())
   expect sizes.is_sorted() and sizes.first() != sizes.last()
 }
 
 test "the medians are reported once, however many triangles they meet in" {
-  scene = scene_of("points A B C\nallow midpoint line intersect", 3000, 1)
+  scene = scene_of("points A B C\nallow midpoint line intersect", 3000)
   wanted = canonical_form(stated(medians, "G", "c"))
-  expect discover_with(scene, 1).findings
-      .conjectures()
-      .count(found => canonical_form(found) == wanted)
-    == 1
+  found = conjectures_on(discover_with(scene, 1).findings)
+  expect found.count(conjecture => canonical_form(conjecture) == wanted) == 1
 }
 
 test "rediscovers the altitudes and the nine-point circle from a bare triangle" {
@@ -137,9 +121,9 @@ test "rediscovers the altitudes and the nine-point circle from a bare triangle" 
     ),
   )
 
-  findings = discover_with(scene_of("points A B C\nallow {allowed}", 4000, 1), 1).findings
+  findings = discover_with(scene_of("points A B C\nallow {allowed}", 4000), 1).findings
   wanted = canonical_form(stated(sides + theorem, "P", "k"))
-  expect findings.conjectures().any(found => canonical_form(found) == wanted)
+  expect conjectures_on(findings).any(found => canonical_form(found) == wanted)
 }
 
 // Compares shapes, so it doesn't matter how a curve is made, or whether it has a step of its own.
@@ -164,7 +148,7 @@ test "no finding's point is built on its curve, under any name" (seed: u64) {
   described = any_figure(edit rng)
   start = described.steps + [Step(:any_collinear, [0, 1])]
   scene = grow(start, described.allowed, 3000, edit rng)
-  for found in discover_with(scene, seed).findings.conjectures() {
+  for found in conjectures_on(discover_with(scene, seed).findings) {
     expect not is_built_on_its_curve(found, scene.field, edit rng)
   }
 }
@@ -194,22 +178,21 @@ fn plain_candidates(
 
 test "generated figures give the plain version's conjectures, in its order" (seed: u64) {
   var rng = random.new(seed)
-  described = any_figure(edit rng)
-  scene = grow(described.steps, described.allowed, 200, edit rng)
+  scene = any_scene(200, edit rng)
   hits = notable_hits(scene).kept
   for count in 0..=2 {
     using = List.filled_by(count, _ => u32(rng.below(scene.start_size)))
-    expect promising(Outline.of(scene), hits, using, rng.next()).conjectures()
+    expect conjectures_on(promising(Outline.of(scene), hits, using, rng.next()))
       == plain_candidates(scene, hits, using, edit rng)
   }
 }
 
 test "a conjecture isn't listed again in a later page or round" {
-  scene = scene_of("{medians}\nallow midpoint foot line circle intersect", 100, 1)
+  scene = scene_of("{medians}\nallow midpoint foot line circle intersect", 100)
   hits = notable_hits(scene).kept
   repeated = hits.repeat((hits_per_page * pages_per_round).ceil_div(hits.size) + 1)
-  expect promising(Outline.of(scene), repeated, [], 1).conjectures()
-    == promising(Outline.of(scene), hits, [], 1).conjectures()
+  expect conjectures_on(promising(Outline.of(scene), repeated, [], 1))
+    == conjectures_on(promising(Outline.of(scene), hits, [], 1))
 }
 
 // Returns the steps that would leave one of a conjecture's points freer than it is.
@@ -234,10 +217,9 @@ fn freer_steps(found: Conjecture, id: Id, trial: Trial) -> List<Step> {
 
 test "no finding still holds with one of its points any freer" (seed: u64) {
   var rng = random.new(seed)
-  described = any_figure(edit rng)
-  scene = grow(described.steps, described.allowed, 600, edit rng)
+  scene = any_scene(600, edit rng)
   trial = Trial.random(edit rng)
-  for found in discover_with(scene, seed).findings.conjectures().first_items(30) {
+  for found in conjectures_on(discover_with(scene, seed).findings).first_items(30) {
     for id, step in found.steps {
       if step.kind() is not :point { continue }
       for freer in freer_steps(found, u32(id), trial) {

@@ -3,22 +3,15 @@ import ./figure
 import ./incidence { find_hits }
 import ./plain_generalizing { extract, plain_generalize }
 import ./plain_report { plain_conjecture_text }
-import ./samples { any_figure, medians, stated }
-import ./scene { Scene, grow }
-import ./steps { lies_on }
+import ./samples { any_scene, every_hit, id_of, medians, scene_of, stated }
+import ./scene { Scene }
 
 // Returns the general form of the conjecture, in words, without its heading.
 fn general(text: Str, point: Str, curve: Str, seed: u64) -> Text {
+  outline = Outline.of(scene_of(text, 0, seed))
+  var sketch = Sketch(outline.field), rng = random.stream(seed, 1)  // The scene has other numbers.
   described = figure.parse(text)
-  var rng = random.new(seed)
-  outline = Outline.of(grow(described.steps, [], 0, edit rng))
-  special = stated(text, point, curve)
-  [point_id, curve_id] = [
-    special.origins[special.point] else 0,
-    special.origins[special.curve] else 0,
-  ]
-  var sketch = Sketch(outline.field)
-  sketch.load(outline, point_id, curve_id)
+  sketch.load(outline, id_of(described, point), id_of(described, curve))
   sketch.generalize(outline, edit rng)
   words(sketch.conjecture, described.names)
 }
@@ -167,20 +160,16 @@ test "the conjecture's own point is set free if the curve moves with it" (seed: 
 
 test "hits in generated figures are generalized as the plain version does" (seed: u64) {
   var rng = random.new(seed)
-  described = any_figure(edit rng)
-  scene = grow(described.steps, described.allowed, 60, edit rng)
+  scene = any_scene(60, edit rng)
   outline = Outline.of(scene)
   var sketch = Sketch(scene.field)
-  for point, p in scene.shapes {
-    for curve, k in scene.shapes {
-      if not lies_on(scene.field, p.shape(), k.shape()) { continue }
-      special = extract(scene.steps, u32(point), u32(curve), id => id)
-      sketch.load(outline, u32(point), u32(curve))
-      expect sketch.conjecture == special
-      if special.is_by_definition() { continue }
-      sketch.generalize(outline, edit rng)
-      expect sketch.conjecture == plain_generalize(special, scene, edit rng)
-    }
+  for (point, curve) in every_hit(scene) {
+    special = extract(scene.steps, point, curve, id => id)
+    sketch.load(outline, point, curve)
+    expect sketch.conjecture == special
+    if special.is_by_definition() { continue }
+    sketch.generalize(outline, edit rng)
+    expect sketch.conjecture == plain_generalize(special, scene, edit rng)
   }
 }
 
@@ -198,8 +187,7 @@ fn Sketch.all_contacts(edit self, contacts: Contacts, id: Id) -> List<Id> {
 
 test "an object's contacts include all that touches it in the general form" (seed: u64) {
   var rng = random.new(seed)
-  described = any_figure(edit rng)
-  scene = grow(described.steps, described.allowed, 60, edit rng)
+  scene = any_scene(60, edit rng)
   (outline, contacts) = (with_contacts(scene), find_contacts(scene))
   var sketch = Sketch(scene.field)
   for hit in find_hits(scene, _ => true).kept {
@@ -225,19 +213,18 @@ test "an object's contacts include all that touches it in the general form" (see
 }
 
 test "long hits are generalized from their contacts as the plain version does" {
-  described = figure.parse("""
+  text = """
     points A B C
     j = circle_around A B
     l = line A B
     m = {each("line A C", "perpendicular_bisector B C")}
     D = {each("reflect A B\nk = circle_around D B", "reflect C l\nn = line A D")}
     allow second {each("parallel", "perpendicular")}
-    """)
+    """
 
-  var rng = random.new(1)
-  scene = grow(described.steps, described.allowed, 400, edit rng)
+  scene = scene_of(text, 400)
   outline = with_contacts(scene)
-  var sketch = Sketch(scene.field)
+  var sketch = Sketch(scene.field), rng = random.stream(1, 1)
   for hit in find_hits(scene, _ => true).kept {
     sketch.load(outline, hit.point, hit.curve)
     if sketch.conjecture.is_by_definition() { continue }

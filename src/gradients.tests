@@ -1,6 +1,7 @@
 import random { Rng }
 import ./field { Field }
 import ./projective { with_formula }
+import ./samples { searchable }
 import ./steps { Kind }
 
 fn any_coordinates(field: Field, kind: Kind, edit rng: Rng) -> Coordinates {
@@ -26,7 +27,7 @@ test "each gradient is the slope of its formula" (seed: u64) {
   var rng = random.new(seed)
   field = Field.random(edit rng)
   m = Modulus(field)
-  for construction in Construction.all[Int(Construction.midpoint)..] {
+  for construction in searchable {
     kinds = construction.inputs + [Kind.point, Kind.point]
     inputs = kinds.map(kind => any_coordinates(field, kind, edit rng))
     g = any_coordinates(field, construction.output, edit rng)

@@ -1,9 +1,7 @@
 import random { Rng }
 import ./field { Field }
-import ./figure
 import ./matching { curves_per_group }
-import ./samples { any_figure }
-import ./scene { grow }
+import ./samples { any_scene, scene_of }
 import ./steps { Construction, Shape, Step }
 import ./stored { Stored }
 
@@ -40,8 +38,7 @@ fn expect_same_as_plain(scene: Scene) {
 
 test "the search matches a plain one on generated figures" (seed: u64, count: u8) {
   var rng = random.new(seed)
-  described = any_figure(edit rng)
-  expect_same_as_plain(grow(described.steps, described.allowed, 4 * Int(count), edit rng))
+  expect_same_as_plain(any_scene(4 * Int(count), edit rng))
 }
 
 // The points are on a small grid about the origin, so many coincide, and many lines are vertical.
@@ -96,14 +93,13 @@ test "the search matches a plain one when a pencil has several groups" {
 }
 
 test "the search matches a plain one in each kind of pencil" {
-  described = figure.parse("""
+  text = """
     points A B C
     l = line A B
     allow midpoint reflect line circle parallel perpendicular circle_around tangent
-    """)
+    """
 
-  var rng = random.new(1)
-  scene = grow(described.steps, described.allowed, 4000, edit rng)
+  scene = scene_of(text, 4000)
   pencils = sort_curves(scene).pencils
   expect pencils.any(pencil => pencil.first is :constant(_))
   expect pencils.any(pencil => pencil.first is :bearing(_))

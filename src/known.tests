@@ -1,9 +1,7 @@
 import random
 import ./plain_generalizing { extract }
 import ./plain_report { plain_conjecture_text }
-import ./samples { any_figure }
-import ./scene { grow }
-import ./steps { lies_on }
+import ./samples { any_scene, every_hit, every_pair }
 
 // It takes five lines, and only holds if X is the midpoint of A and B.
 fn with_x(definition: Str) -> Text {
@@ -58,21 +56,19 @@ fn is_in_definition(text: Str, input: Str, name: Str) -> Bool {
 
 test "any `Then` line is accepted just if it's true and repeats no `Let` line" (seed: u64) {
   var rng = random.new(seed)
-  scene = grow(any_figure(edit rng).steps, [], 0, edit rng)
+  scene = any_scene(0, edit rng)
+  hits = every_hit(scene)
   names = List.filled_by(scene.steps.size, id => "x{id}")
-  for point, p in scene.shapes {
-    for curve, k in scene.shapes {
-      if p.kind() is not :point or k.kind() is :point { continue }
-      conjecture = extract(scene.steps, u32(point), u32(curve), id => id)
-      text = plain_conjecture_text(1, conjecture, names, 8)
-      if not lies_on(scene.field, p.shape(), k.shape()) {
-        expect count_in(text, seed) fails Mistake { line_number: 2, problem: :untrue }
-      } else if is_in_definition(text, names[point], names[curve])
-          or is_in_definition(text, names[curve], names[point]) {
-        expect count_in(text, seed) fails Mistake { line_number: 2, problem: :repeats_a_step }
-      } else {
-        expect count_in(text, seed) == 1
-      }
+  for (point, curve) in every_pair(scene.steps) {
+    conjecture = extract(scene.steps, point, curve, id => id)
+    text = plain_conjecture_text(1, conjecture, names, 8)
+    if not hits.has((point, curve)) {
+      expect count_in(text, seed) fails Mistake { line_number: 2, problem: :untrue }
+    } else if is_in_definition(text, names[point], names[curve])
+        or is_in_definition(text, names[curve], names[point]) {
+      expect count_in(text, seed) fails Mistake { line_number: 2, problem: :repeats_a_step }
+    } else {
+      expect count_in(text, seed) == 1
     }
   }
 }

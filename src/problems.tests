@@ -1,7 +1,7 @@
 import random
 import ./plain_generalizing { extract }
 import ./plain_problems { plain_is_same_problem }
-import ./samples { any_figure, medians, stated }
+import ./samples { any_figure, every_pair, medians, stated }
 import ./scene
 
 // A conjecture needn't be true to be compared.
@@ -50,17 +50,11 @@ test in_common {
 }
 
 test "the same problems are recognized as in the plain version" (seed: u64) {
-  var rng = random.new(seed), conjectures = List<Conjecture>()
+  var rng = random.new(seed)
   described = any_figure(edit rng)
   steps = scene.grow(described.steps, described.allowed + [:line, :intersect], 60, edit rng).steps
-  for point, p in steps {
-    for curve, k in steps {
-      if p.kind() is :point and k.kind() is not :point {
-        conjectures.push(extract(steps, u32(point), u32(curve), _ => none))
-      }
-    }
-  }
-
+  var conjectures =
+    every_pair(steps).map(((point, curve)) => extract(steps, point, curve, _ => none))
   rng.shuffle(edit conjectures)
   conjectures.truncate(40)
   for first in conjectures {

@@ -1,4 +1,4 @@
-import ./samples { every_step, tangled_figure }
+import ./samples { every_pair, every_step, searchable, tangled_figure }
 import ./steps { lies_on }
 
 fn Coordinates.is_multiple_of(self, field: Field, other: Coordinates) -> Bool {
@@ -22,7 +22,7 @@ test "the formulas make what the plain constructions do, and refuse the same ste
     blend(m, 1 + rng.below(field.prime - 1), Coordinates.of(shape), 0, Coordinates {})
   })
 
-  for construction in Construction.all[Int(Construction.midpoint)..] {
+  for construction in searchable {
     for step in every_step(construction, steps) {
       inputs = step.inputs().map(input => scaled[input]) + [Coordinates {}, Coordinates {}]
       found = with_formula(construction, formula => formula(m, inputs[0], inputs[1], inputs[2]))
@@ -34,11 +34,7 @@ test "the formulas make what the plain constructions do, and refuse the same ste
     }
   }
 
-  for point, p in shapes {
-    for curve, k in shapes {
-      if p is :point(_) and k is not :point(_) {
-        expect is_on(m, scaled[point], scaled[curve]) == lies_on(field, p, k)
-      }
-    }
+  for (point, curve) in every_pair(steps) {
+    expect is_on(m, scaled[point], scaled[curve]) == lies_on(field, shapes[point], shapes[curve])
   }
 }

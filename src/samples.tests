@@ -1,13 +1,14 @@
-// Figures that several modules' tests share.
+// Figures and helpers that several modules' tests share.
 import random { Rng }
 import ./conjecture { Conjecture }
 import ./discovery { discover }
+import ./family { can_be_searched }
 import ./field { Field }
 import ./figure { Figure }
 import ./plain_generalizing { extract }
-import ./scene { grow }
+import ./scene { Scene, grow }
 import ./shelf { Shelf, Unpacked }
-import ./steps { Construction, Id, Shape, Step, draw }
+import ./steps { Construction, Id, Shape, Step, draw, lies_on }
 import ./trials { Trial }
 
 pub const medians = """
@@ -21,15 +22,39 @@ pub const medians = """
   G = intersect a b
   """
 
+pub const searchable: List<Construction> = Construction.all.filter(each => can_be_searched(each))
+
+// Draws a figure, and adds up to `count` objects by the constructions that it allows.
+pub fn scene_of(text: Str, count: Size, seed: u64 = 1) -> Scene {
+  described = figure.parse(text)
+  var rng = random.new(seed)
+  grow(described.steps, described.allowed, count, edit rng)
+}
+
+// Returns each point with each line or circle.
+pub fn every_pair(steps: [Step]) -> List<(Id, Id)> {
+  ids = List.filled_by(steps.size, id => u32(id))
+  curves = ids.filter(id => steps[id].kind() is not :point)
+  ids
+    .filter(id => steps[id].kind() is :point)
+    .flat_map(point => curves.map(curve => (point, curve)))
+}
+
+// Returns the pairs whose point is on their curve, by a plain test of each.
+pub fn every_hit(scene: Scene) -> List<(Id, Id)> {
+  shapes = scene.shapes.map(shape => shape.shape())
+  every_pair(scene.steps)
+    .filter(((point, curve)) => lies_on(scene.field, shapes[point], shapes[curve]))
+}
+
+pub fn id_of(described: Figure, name: Str) -> Id {
+  u32(described.names.find(name) else panic("it's in the figure"))
+}
+
 // Returns the conjecture that a figure's named point is on its named curve.
 pub fn stated(text: Str, point: Str, curve: Str) -> Conjecture {
   described = figure.parse(text) catch _ { panic("a test's figure is valid") }
-  extract(
-    described.steps,
-    u32(described.names.find(point) else panic("the point is in the figure")),
-    u32(described.names.find(curve) else panic("the curve is in the figure")),
-    id => id,
-  )
+  extract(described.steps, id_of(described, point), id_of(described, curve), id => id)
 }
 
 // Has collinear points, parallel lines, a tangent, and circles that touch or share a center.
@@ -74,11 +99,10 @@ const starts = [
 // Returns a valid figure, with some random steps after its start, that allows random constructions.
 pub fn any_figure(edit rng: Rng) -> Figure {
   var made = figure.parse(starts[rng.below(starts.size)]) catch _ { panic("it's valid") }
-  searchable = Construction.all[Int(Construction.midpoint)..]
   made.allowed = rng.sample(searchable, 2 + rng.below(searchable.size - 1))
   for number in 0..rng.below(16) {
     construction =
-      rng.choice(Construction.all[1..].filter(each => each is not :incenter)) else break
+      rng.choice(Construction.all.filter(each => each is not :any_point | :incenter)) else break
     step = rng.choice(every_step(construction, made.steps)) else continue
     _ = grow(made.steps + [step], [], 0, edit rng) catch _ { continue }
     made.steps.push(step)
@@ -86,6 +110,11 @@ pub fn any_figure(edit rng: Rng) -> Figure {
   }
 
   made
+}
+
+pub fn any_scene(count: Size, edit rng: Rng) -> Scene {
+  described = any_figure(edit rng)
+  grow(described.steps, described.allowed, count, edit rng) catch _ { panic("it's valid") }
 }
 
 pub fn conjectures_on(shelf: Shelf) -> List<Conjecture> {
@@ -100,8 +129,7 @@ pub fn conjectures_on(shelf: Shelf) -> List<Conjecture> {
 
 // Returns the simplest survivors of a search on a random figure.
 pub fn any_survivors(edit rng: Rng) -> List<Conjecture> {
-  described = any_figure(edit rng)
-  scene = grow(described.steps, described.allowed, 600, edit rng) catch _ { panic("it's valid") }
+  scene = any_scene(600, edit rng)
   trial = Trial.random(edit rng)
   copy conjectures_on(discover(scene, [trial], [], rng.next()).findings).first_items(40)
 }

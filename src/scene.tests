@@ -1,60 +1,55 @@
 import random
 import ./figure
 import ./plain_scene { plain_grow }
-import ./samples { any_figure, every_step }
+import ./samples { any_figure, every_step, scene_of, searchable }
 import ./steps
-
-fn grown(text: Str, count: Size) -> Scene {
-  described = figure.parse(text)
-  var rng = random.new(1)
-  grow(described.steps, described.allowed, count, edit rng)
-}
 
 fn Scene.count(self, construction: Construction) -> Int {
   @steps.count(step => step.construction == construction)
 }
 
 test "stops when there's nothing more to make" {
-  expect grown("", 100).steps.size == 0
-  expect grown("points A B C D E\nallow line circle", 100).steps.size == 5 + 10 + 10
+  expect scene_of("", 100).steps.size == 0
+  expect scene_of("points A B C D E\nallow line circle", 100).steps.size == 5 + 10 + 10
 
   // A triangle's sides only cross at its vertices.
-  expect grown("points A B C\nallow line intersect", 100).steps.size == 6
+  expect scene_of("points A B C\nallow line intersect", 100).steps.size == 6
 }
 
 test "makes as many objects as it's asked for" {
   count = each(0, 1, 500)
-  expect grown("points A B C\nallow line midpoint", count).steps.size == 3 + count
+  expect scene_of("points A B C\nallow line midpoint", count).steps.size == 3 + count
 }
 
 test "a figure that grows by one chain of objects keeps growing" {
-  expect grown("points A B C\nl = line A B\nm = line A C\nallow foot", 300).steps.size == 305
+  expect scene_of("points A B C\nl = line A B\nm = line A C\nallow foot", 300).steps.size == 305
 }
 
 test "a figure keeps growing when each new object costs twice as much as the last" {
   text = "points A B C\nk = circle A B C\nO = center k\nM = midpoint A B\nallow line second"
-  expect grown(text, 20_000).steps.size == 20_006
+  expect scene_of(text, 20_000).steps.size == 20_006
 }
 
 test "degenerate constructions are discarded" {
-  expect grown("points A B\nC = on A B\nallow circle", 9).count(:circle) == 0
-  expect grown("points A B C\nl = line A B\nm = parallel C l\nallow intersect", 9).count(:intersect)
+  expect scene_of("points A B\nC = on A B\nallow circle", 9).count(:circle) == 0
+  expect scene_of("points A B C\nl = line A B\nm = parallel C l\nallow intersect", 9)
+      .count(:intersect)
     == 0
 }
 
 test "a starting figure can't be degenerate, or name an object twice" {
-  expect grown("points A B\nM = midpoint A B\nk = circle A M B", 9) fails steps.Degenerate {
+  expect scene_of("points A B\nM = midpoint A B\nk = circle A M B", 9) fails steps.Degenerate {
     step: 3,
   }
 
-  expect grown("points A B\nl = line A B\nM = on l\nm = line A M", 9) fails Duplicate {
+  expect scene_of("points A B\nl = line A B\nM = on l\nm = line A M", 9) fails Duplicate {
     first: 2,
     second: 4,
   }
 }
 
 test "constructions share the last objects" {
-  scene = grown("points A B C D E F\nallow midpoint diameter", 10)
+  scene = scene_of("points A B C D E F\nallow midpoint diameter", 10)
   expect scene.count(:midpoint) == 5 and scene.count(:circle_on_diameter) == 5
 }
 
@@ -68,7 +63,7 @@ fn costs(scene: Scene, start_size: Size) -> List<Int> {
 }
 
 test "objects are distinct and in order of cost, and no cheaper one is missed" {
-  scene = grown(
+  scene = scene_of(
     """
       points A B C
       allow midpoint reflect foot intersect second center line parallel perpendicular
@@ -84,7 +79,7 @@ test "objects are distinct and in order of cost, and no cheaper one is missed" {
 
   // Try every construction on every list of inputs that's cheap enough, in every order.
   var rng = random.new(2)
-  for construction in Construction.all[Int(Construction.midpoint)..] {
+  for construction in searchable {
     var partial = [(List<Id>(), cost(construction))].map(start => copy start)
     for kind in construction.inputs {
       var longer = List<(List<Id>, Int)>()
@@ -153,7 +148,7 @@ test "a generation leaves out circles only if there's no new one to make" (seed:
 
 test "no step is missed past the cost limit" {
   (text, count) = narrow_figure()
-  (early, late) = (grown(text, count), grown(text, 4 * count))
+  (early, late) = (scene_of(text, count), scene_of(text, 4 * count))
   expect costs(early, early.start_size).any(total => total > cost_limit)
 
   shapes = late.shapes.map(shape => shape.shape())

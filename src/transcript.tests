@@ -1,7 +1,7 @@
 import random
 import ./plain_generalizing { extract }
 import ./plain_report { plain_conjecture_text }
-import ./samples { any_figure, stated }
+import ./samples { any_figure, every_pair, stated }
 
 fn parse(text: Str) -> List<Conjecture> {
   var transcript = Transcript(), found = List<Conjecture>()
@@ -20,13 +20,10 @@ test "a printed conjecture is read back, even if its names are words" (seed: u64
   steps = any_figure(edit rng).steps
   var names = awkward_names.words().map(name => copy name) + List.filled_by(steps.size, i => "P{i}")
   rng.shuffle(edit names)
-  for point, p in steps {
-    for curve, k in steps {
-      if p.kind() is not :point or k.kind() is :point { continue }
-      text = plain_conjecture_text(1, extract(steps, u32(point), u32(curve), id => id), names, 8)
-      unnamed = extract(steps, u32(point), u32(curve), _ => none)
-      expect parse(text + text) == [unnamed, unnamed]
-    }
+  for (point, curve) in every_pair(steps) {
+    text = plain_conjecture_text(1, extract(steps, point, curve, id => id), names, 8)
+    unnamed = extract(steps, point, curve, _ => none)
+    expect parse(text + text) == [unnamed, unnamed]
   }
 }
 

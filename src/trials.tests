@@ -1,6 +1,6 @@
 import ./figure
 import ./plain_generalizing { extract }
-import ./samples { medians, stated }
+import ./samples { every_pair, medians, stated }
 import ./steps { lies_on }
 
 fn trial(seed: u64) -> Trial {
@@ -84,15 +84,12 @@ test "a panel agrees with its trials, and they agree with figures that are drawn
   trials = List.filled_by(each(1, 3, panel_size), seed => trial(u64(seed)))
   panel = Panel(trials, described.steps.size)
   var rows = List<Row>(), passed = 0
-  for point, a in described.steps {
-    for curve, b in described.steps {
-      if a.kind() is not :point or b.kind() is :point { continue }
-      conjecture = extract(described.steps, u32(point), u32(curve), _ => none)
-      expected = trials[0].passes_plainly(conjecture)
-      expect trials[0].passes(conjecture) == expected
-      expect panel.passes(conjecture, edit rows) == expected
-      passed += Int(expected)
-    }
+  for (point, curve) in every_pair(described.steps) {
+    conjecture = extract(described.steps, point, curve, _ => none)
+    expected = trials[0].passes_plainly(conjecture)
+    expect trials[0].passes(conjecture) == expected
+    expect panel.passes(conjecture, edit rows) == expected
+    passed += Int(expected)
   }
 
   expect passed > 30
