@@ -3,7 +3,7 @@ import ./figure
 import ./incidence { find_hits }
 import ./plain_generalizing { extract, plain_generalize }
 import ./plain_report { plain_conjecture_text }
-import ./samples { any_scene, every_hit, id_of, medians, scene_of, stated }
+import ./samples { any_scene, every_hit, id_of, medians, midline, scene_of, simson, stated }
 import ./scene { Scene }
 
 // Returns the general form of the conjecture, in words, without its heading.
@@ -47,44 +47,12 @@ test "a point that could be anywhere loses its steps, and its name" (seed: u64) 
 }
 
 test "Simson's line only needs its point to be on the circumcircle" (seed: u64) {
-  text = general(
-    """
-      points A B C
-      k = circle A B C
-      t = tangent A k
-      m = parallel B t
-      Q = second B m k
-      a = line B C
-      b = line C A
-      c = line A B
-      D = foot Q a
-      E = foot Q b
-      F = foot Q c
-      l = line E F
-      """,
-    "D",
-    "l",
-    seed,
-  )
-
+  text = general(simson, "D", "l", seed)
   expect text.contains("Let P1 be any point on k.") and not text.contains("tangent")
 }
 
 test "a midpoint that could be anywhere on its line is loosened to that" (seed: u64) {
-  text = general(
-    """
-      points A B C
-      D = midpoint B C
-      M = midpoint A D
-      E = midpoint A B
-      F = midpoint A C
-      l = line E F
-      """,
-    "M",
-    "l",
-    seed,
-  )
-
+  text = general(midline, "M", "l", seed)
   expect text.contains("Let P1 be any point on the line through B and C.")
 }
 

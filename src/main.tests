@@ -1,7 +1,7 @@
 // These tests run the real main on a simulated machine. Those of --known and --using have files of
 // their own, which share the helpers here.
 import server/scenarios { CommandResult, run_command }
-import ./samples { medians }
+import ./samples { medians, midline, simson }
 
 pub const triangle: [u8] = embed "../figures/triangle.txt"
 pub const incircle: [u8] = embed "../figures/incircle.txt"
@@ -154,6 +154,100 @@ test "options choose which conjectures are printed" with scenarios {
   })
 }
 
+// Expects a run to print this, and its counts to begin with these.
+fn expect_printed(result: CommandResult, stdout: Str, counts: Str) {
+  expect result.exit_code == 0 and result.stdout == stdout and result.stderr.starts_with(counts)
+}
+
+test "a hit is printed in its general form" with scenarios {
+  general_form = """
+    Conjecture 1 (unproved): 9 steps, passed 8 fresh trials
+      Take any points A, B, C.
+      Let k be the circle through A, B and C.
+      Let P1 be any point on k.
+      Let a be the line through B and C.
+      Let P2 be the foot of the perpendicular from P1 to a.
+      Let b be the line through C and A.
+      Let P3 be the foot of the perpendicular from P1 to b.
+      Let c be the line through A and B.
+      Let P4 be the foot of the perpendicular from P1 to c.
+      Let m1 be the line through P3 and P4.
+      Then P2 lies on m1.
+
+    """
+
+  with_tool(() => {
+    expect_printed(
+      run_on(simson),
+      general_form,
+      "points: 7, lines: 6, circles: 1, hits: 19, tried again: 1,",
+    )
+  })
+}
+
+test "a general form's new objects get names that the coach hasn't used" with scenarios {
+  start = "points A B P1 m1\nk = diameter A B\nO = center k\nl = perpendicular_bisector A B\n"
+  general_form = """
+    Conjecture 1 (unproved): 3 steps, passed 1 fresh trial
+      Take any points A, B, P2.
+      Let k1 be the circle through A, B and P2.
+      Let P3 be the center of k1.
+      Let l be the perpendicular bisector of A and B.
+      Then P3 lies on l.
+
+    """
+
+  with_tool(() => {
+    result = run_on(start, "--min-steps 0 --trials 1")
+    expect_printed(
+      result,
+      general_form,
+      "points: 5, lines: 1, circles: 1, hits: 3, tried again: 1,",
+    )
+  })
+}
+
+test "a long chain of steps is dropped if any point would do" with scenarios {
+  var start = "points A B C X0\n"
+  for i in 0..70 {
+    start.add("X{i + 1} = midpoint X{i} {["A", "B", "C"][i % 3]}\n")
+  }
+
+  start.add("b = line C A\nc = line A B\nE = foot X70 b\nF = foot X70 c\nk = circle A X70 E\n")
+  with_tool(() => {
+    expect_printed(
+      run_on(start),
+      right_angles,
+      "points: 76, lines: 2, circles: 1, hits: 10, tried again: 1,",
+    )
+  })
+}
+
+test "a hit that adding vectors settles isn't tried" with scenarios {
+  with_tool(() => {
+    result = run_on(midline, "--min-steps 0")
+    expect_printed(result, "", "points: 7, lines: 1, circles: 0, hits: 3, tried again: 0,")
+  })
+}
+
+test "a point isn't reported on a circle that's far back in its construction" with scenarios {
+  start = """
+    points A B C
+    k = circle A B C
+    O = center k
+    a = line B C
+    Q = reflect O a
+    N = midpoint A Q
+    H = reflect O N
+    R = reflect H a
+    """
+
+  with_tool(() => {
+    result = run_on(start, "--min-steps 0")
+    expect_printed(result, "", "points: 8, lines: 1, circles: 1, hits: 6, tried again: 0,")
+  })
+}
+
 // Mistakes in the figure.
 
 test "says what's wrong with a figure" with scenarios {
@@ -166,6 +260,23 @@ test "says what's wrong with a figure" with scenarios {
       == refusal("m is always the same as l")
     scenarios.write_file("binary", [u8(255)])
     expect run_command("binary") == refusal("the figure isn't UTF-8 text")
+  })
+}
+
+test "parallel lines can't cross, and one center can't have two names" with scenarios {
+  parallels = "points A B C\nl = line A B\nm = parallel C l\nX = intersect l m\n"
+  two_centers = """
+    points A B C
+    k = circle A B C
+    O = center k
+    p = perpendicular_bisector A B
+    q = perpendicular_bisector B C
+    X = intersect p q
+    """
+
+  with_tool(() => {
+    expect run_on(parallels) == refusal("the construction of X is degenerate")
+    expect run_on(two_centers) == refusal("X is always the same as O")
   })
 }
 

@@ -236,6 +236,25 @@ test "a false conjecture is refused at its `Take` line" with scenarios {
   })
 }
 
+test "a degenerate conjecture is reported before a later one that's unfinished" with scenarios {
+  camp = """
+    # The circle is flat, and the second conjecture is unfinished.
+    Take any points A, B.
+    Let M be the midpoint of A and B.
+    Let k be the circle through A, M and B.
+    Let O be the center of k.
+    Let m be the perpendicular bisector of A and B.
+    Then O lies on m.
+    Take any points A.
+
+    """
+
+  with_tool(() => {
+    expect run_on("points A B C\nallow line\n", known: [("camp.txt", camp)])
+      == refusal("camp.txt: line 2: one of this conjecture's steps is degenerate")
+  })
+}
+
 test "a name belongs to its own conjecture" with scenarios {
   lemmas = """
     Take any points A, B, C.

@@ -22,6 +22,32 @@ pub const medians = """
   G = intersect a b
   """
 
+// D is on l, as it would be for any Q on k.
+pub const simson = """
+  points A B C
+  k = circle A B C
+  t = tangent A k
+  m = parallel B t
+  Q = second B m k
+  a = line B C
+  b = line C A
+  c = line A B
+  D = foot Q a
+  E = foot Q b
+  F = foot Q c
+  l = line E F
+  """
+
+// M is on l, as it would be for any D on the line BC.
+pub const midline = """
+  points A B C
+  D = midpoint B C
+  M = midpoint A D
+  E = midpoint A B
+  F = midpoint A C
+  l = line E F
+  """
+
 pub const searchable: List<Construction> = Construction.all.filter(each => can_be_searched(each))
 
 // Draws a figure, and adds up to `count` objects by the constructions that it allows.
