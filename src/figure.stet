@@ -1,6 +1,7 @@
 // Reads a coach's description of a starting figure and of the constructions to try on it.
 import unicode
 import ./family { can_be_searched }
+import ./lines { each_line_of }
 import ./steps { Construction, Id, Kind, Step }
 
 pub data Figure {
@@ -129,10 +130,11 @@ fn Reader.read_line(edit self, line: Str) {
 
 pub fn parse(text: Str) -> Figure {
   var reader = Reader {}
-  lines = text.trim_prefix("\u{feff}").lines().flat_map(line => line.split('\r').list())
-  for index, line in lines {
-    reader.read_line(line) catch problem { fail Mistake { line_number: index + 1, problem } }
-  }
+
+  // A figure may begin with two byte-order marks.
+  each_line_of(text.trim_prefix("\u{feff}"), (line_number, line) => {
+    reader.read_line(line) catch problem { fail Mistake { line_number, problem } }
+  })
 
   reader.figure
 }

@@ -16,7 +16,8 @@ test "reads points, definitions, allowed constructions and comments" {
 }
 
 test "reads a file that was saved on Windows" {
-  expect parse("\u{feff}points A B\r\nl = line A B\r\n").names == ["A", "B", "l"]
+  marks = "\u{feff}".repeat(each(1, 2))
+  expect parse("{marks}points A B\r\nl = line A B\r\n").names == ["A", "B", "l"]
 }
 
 fn complaint(line: Str) -> Text {

@@ -1,9 +1,10 @@
 // Reads a file of the problems that a coach already has, and tries each one to catch typing slips.
+import ./lines { each_line }
 import ./shelf { Page, Unpacked, are_complete }
 import ./transcript { Mistake, Problem, Transcript }
 import ./trials { Panel, Row, Trial, has_passed, panel_size }
 
-pub type KnownFile {
+type KnownFile {
   page: Page,
   take_lines: List<Int> = [],  // one for each of the page's conjectures
   transcript: Transcript = Transcript(),
@@ -14,11 +15,9 @@ pub type KnownFile {
     every entry in @page.entries { not entry.conjecture.repeats_a_step() }
   }
 
-pub fn KnownFile.new(page_number: Size) -> KnownFile { KnownFile { page: Page(page_number) } }
-
-pub fn KnownFile.read_line(edit self, line: [u8]) {
+fn KnownFile.read_line(edit self, number: Int, line: [u8]) {
   if @mistake is not none { return }
-  finished = @transcript.read_line(line) catch mistake {
+  finished = @transcript.read_line(number, line) catch mistake {
     @mistake = mistake
     return
   }
@@ -78,8 +77,7 @@ fn count_passing(page: Page, trials: [Trial]) -> Size {
   count
 }
 
-// Returns the file's conjectures, or fails with its first mistake.
-pub fn KnownFile.finish(take self, trials: [Trial]) -> Page {
+fn KnownFile.finish(take self, trials: [Trial]) -> Page {
   claim if succeeds {
     every entry in result.entries {
       has_passed(entry.conjecture, trials) and not entry.conjecture.repeats_a_step()
@@ -102,4 +100,21 @@ pub fn KnownFile.finish(take self, trials: [Trial]) -> Page {
   if @mistake is some(mistake) { fail mistake }
   @transcript.check_finished()
   take @page
+}
+
+// Returns a file's conjectures, or fails with its first mistake.
+pub fn read_known_file<E>(
+  page_number: Size,
+  trials: [Trial],
+  next_chunk: fn() -> List<u8>? fails E,
+) -> Page {
+  claim if succeeds {
+    every entry in result.entries {
+      has_passed(entry.conjecture, trials) and not entry.conjecture.repeats_a_step()
+    }
+  }
+
+  var file = KnownFile { page: Page(page_number) }
+  each_line(next_chunk, (number, line) => file.read_line(number, line))
+  file.finish(trials)
 }

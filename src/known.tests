@@ -19,10 +19,9 @@ const right = with_x("the midpoint of A and B")
 const slip = with_x("the midpoint of A and C")
 
 fn count_in(text: Str, seed: u64) -> Size {
-  var rng = random.new(seed), file = KnownFile(0)
-  for line in text.lines() { file.read_line(line) }
-  count = 1 + rng.below(20)
-  file.finish(List.filled_by(count, _ => Trial.random(edit rng))).entries.size
+  var rng = random.new(seed), whole: List<u8>? = copy text.bytes
+  trials = List.filled_by(1 + rng.below(20), _ => Trial.random(edit rng))
+  read_known_file(0, trials, () => whole.take()).entries.size
 }
 
 test "true conjectures are kept, even repeats, or none at all" (seed: u64) {
@@ -44,6 +43,15 @@ test "the first mistake is the one that's reported" {
   )
   text = right + first + each("", slip, slip + "Oops.\n", "Take any points A.\n")
   expect count_in(text, 1) fails Mistake { line_number: 6, problem }
+}
+
+test "a file reads the same with any line ending" {
+  ending = each("\n", "\r", "\r\n")
+  expect count_in((right + right).replace("\n", ending), 1) == 2
+  expect count_in((right + slip).replace("\n", ending), 1) fails Mistake {
+    line_number: 6,
+    problem: :untrue,
+  }
 }
 
 // Says whether one name is in another's `Let` line, going by the words alone.

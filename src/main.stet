@@ -6,12 +6,13 @@ import ./conjecture { Conjecture }
 import ./discovery { Discovery, discover }
 import ./figure { Figure }
 import ./freshness { Verdict, are_deserved, fresh_ones, just_the_fresh, sift }
-import ./known { KnownFile }
+import ./known { read_known_file }
 import ./printing { print_findings }
 import ./report { Phrasebook }
 import ./scene { Duplicate, Scene }
 import ./shelf { Entry, Shelf, are_simplest_first }
 import ./steps { Degenerate, Id }
+import ./transcript
 import ./trials { Trial, has_passed }
 
 // Looks for points that lie on lines and circles of a geometry figure, and prints them as unproved
@@ -117,17 +118,17 @@ fn read_known(files: [cli.File], trials: [Trial]) -> Shelf {
 
   var problems = Shelf()
   for number, file in files {
-    var contents = KnownFile(number)
-    io.reader(file.path()).each_line(lines => {
-      // A lone carriage return ends a line too.
-      for line in lines.split('\r') { contents.read_line(line) }
-    }) catch e {
-      fail Failure { exit_code: 2, message: "{e}" }
-    }
-
-    page = contents.finish(trials) catch mistake {
-      message = "{file.text()}: line {mistake.line_number}: {mistake.problem.message()}"
-      fail Failure { exit_code: 1, message }
+    page = {
+      var reader = io.reader(file.path())
+      read_known_file(number, trials, () => reader.next())
+    } catch e {
+      fail match e {
+        io.Error(error) => Failure { exit_code: 2, message: "{error}" }
+        transcript.Mistake(mistake) => Failure {
+          exit_code: 1,
+          message: "{file.text()}: line {mistake.line_number}: {mistake.problem.message()}",
+        }
+      }
     }
 
     problems.add_pages([page])

@@ -130,11 +130,11 @@ fn Transcript.conclude(edit self, point_name: Str, curve_name: Str) -> Conjectur
   Conjecture { steps, origins: List.filled(steps.size, none), point, curve }
 }
 
-// Reads the next line, and returns the conjecture that it finishes, if any.
-pub fn Transcript.read_line(edit self, line: [u8]) -> Conjecture? {
+// Reads a line, and returns the conjecture that it finishes, if any.
+pub fn Transcript.read_line(edit self, number: Int, line: [u8]) -> Conjecture? {
   claim if succeeds and result is some(conjecture) { conjecture.has_just_its_steps() }
 
-  @line_number += 1
+  @line_number = number
   whole = line.utf8() else fail @mistake(:not_utf8)
   text = whole.cut('#').0.trim()
   if text.is_empty() { return none }

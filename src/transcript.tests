@@ -5,8 +5,8 @@ import ./samples { any_figure, every_pair, stated }
 
 fn parse(text: Str) -> List<Conjecture> {
   var transcript = Transcript(), found = List<Conjecture>()
-  for line in text.lines() {
-    if transcript.read_line(line) is some(conjecture) { found.push(conjecture) }
+  for index, line in text.lines() {
+    if transcript.read_line(index + 1, line) is some(conjecture) { found.push(conjecture) }
   }
 
   transcript.check_finished()
