@@ -1,7 +1,7 @@
 // Reads a coach's description of a starting figure and of the constructions to try on it.
 import unicode
 import ./family { can_be_searched }
-import ./lines { each_line_of }
+import ./lines { Mistake, each_line_of }
 import ./steps { Construction, Id, Kind, Step }
 
 pub data Figure {
@@ -10,7 +10,7 @@ pub data Figure {
   allowed: List<Construction> = [],
 }
 
-pub type Problem =
+pub type FigureError =
   | not_understood
   | bad_name(Text)
   | name_reused(Text)
@@ -20,9 +20,7 @@ pub type Problem =
   | only_for_start(Text)
   | misplaced_incenter
 
-pub data Mistake { line_number: Int, problem: Problem }
-
-pub fn Problem.message(self) -> Text {
+pub fn FigureError.message(self) -> Text {
   match self {
     :not_understood =>
       "expected `points NAME...`, `NAME = CONSTRUCTION INPUT...` or `allow CONSTRUCTION...`"
@@ -63,11 +61,13 @@ pub type Reader { pub readonly figure: Figure = Figure {}, ids: Map<Text, Id> = 
 
 pub fn Reader.new() -> Reader { Reader {} }
 
-pub fn Reader.id_of(self, name: Str) -> Id { @ids.get(name) else fail Problem.unknown_name(name) }
+pub fn Reader.id_of(self, name: Str) -> Id {
+  @ids.get(name) else fail FigureError.unknown_name(name)
+}
 
 pub fn Reader.add(edit self, name: Str, step: Step) {
-  if not is_name(name) { fail Problem.bad_name(name) }
-  if @ids.has(name) { fail Problem.name_reused(name) }
+  if not is_name(name) { fail FigureError.bad_name(name) }
+  if @ids.has(name) { fail FigureError.name_reused(name) }
   @ids[name] = u32(@figure.steps.size)
   @figure.steps.push(step)
   @figure.names.push(name)
@@ -85,14 +85,14 @@ pub fn Reader.define(edit self, name: Str, choices: [Construction], input_names:
   }
 
   construction = choices.first_where(choice => choice.inputs == kinds)
-    else fail Problem.wrong_inputs(choices[0].word)
+    else fail FigureError.wrong_inputs(choices[0].word)
 
   // Modulo a prime, an incenter can't be told from an excenter, which only does no harm if the
   // vertices are free. A second one would make a figure that has both much harder to draw.
   if construction is :incenter {
     are_free = inputs.all(input => @figure.steps[input].construction is :any_point)
     is_first = not @figure.steps.any(step => step.construction is :incenter)
-    if not are_free or not is_first { fail Problem.misplaced_incenter }
+    if not are_free or not is_first { fail FigureError.misplaced_incenter }
   }
 
   @add(name, Step(construction, inputs))
@@ -100,9 +100,9 @@ pub fn Reader.define(edit self, name: Str, choices: [Construction], input_names:
 
 fn Reader.allow(edit self, word: Str) {
   choices = called(word)
-  if choices.is_empty() { fail Problem.unknown_construction(word) }
+  if choices.is_empty() { fail FigureError.unknown_construction(word) }
   for construction in choices {
-    if not can_be_searched(construction) { fail Problem.only_for_start(word) }
+    if not can_be_searched(construction) { fail FigureError.only_for_start(word) }
     @figure.allowed.push_unique(construction)
   }
 }
@@ -112,9 +112,9 @@ fn Reader.read_line(edit self, line: Str) {
   (left, right) = code.cut('=')
   if right is some(definition) {
     words = definition.words().list()
-    word = words.first() else fail Problem.not_understood
+    word = words.first() else fail FigureError.not_understood
     choices = called(word)
-    if choices.is_empty() { fail Problem.unknown_construction(word) }
+    if choices.is_empty() { fail FigureError.unknown_construction(word) }
     @define(left.trim(), choices, words[1..])
     return
   }
@@ -124,7 +124,7 @@ fn Reader.read_line(edit self, line: Str) {
     [] => {}
     ["points", _, ..] => for name in words[1..] { @add(name, Step(:any_point, [])) }
     ["allow", _, ..] => for word in words[1..] { @allow(word) }
-    else => fail Problem.not_understood
+    else => fail FigureError.not_understood
   }
 }
 
@@ -133,7 +133,7 @@ pub fn parse(text: Str) -> Figure {
 
   // A figure may begin with two byte-order marks.
   each_line_of(text.trim_prefix("\u{feff}"), (line_number, line) => {
-    reader.read_line(line) catch problem { fail Mistake { line_number, problem } }
+    reader.read_line(line) catch error { fail Mistake { line_number, message: error.message() } }
   })
 
   reader.figure

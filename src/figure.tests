@@ -22,7 +22,7 @@ test "reads a file that was saved on Windows" {
 
 fn complaint(line: Str) -> Text {
   _ = parse("points A B C\nl = line A B\nM = midpoint A C\n{line}") catch mistake {
-    return "{mistake.line_number}: {mistake.problem.message()}"
+    return "{mistake.line_number}: {mistake.message}"
   }
 
   "accepted"

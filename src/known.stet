@@ -1,8 +1,17 @@
 // Reads a file of the problems that a coach already has, and tries each one to catch typing slips.
-import ./lines { each_line }
+import ./lines { Mistake, each_line }
 import ./shelf { Page, Unpacked, are_complete }
-import ./transcript { Mistake, Problem, Transcript }
+import ./transcript { Transcript }
 import ./trials { Panel, Row, Trial, has_passed, panel_size }
+
+// Why a conjecture is refused, though there's nothing wrong with its wording.
+table Refusal    | message: Str {
+  degenerate     | "one of this conjecture's steps is degenerate"
+  untrue         | "this conjecture is false"
+  repeats_a_step | "this conjecture's `Then` line only repeats a `Let` line"
+}
+
+fn Refusal.at(self, line_number: Int) -> Mistake { Mistake { line_number, message: @message } }
 
 type KnownFile {
   page: Page,
@@ -28,9 +37,7 @@ fn KnownFile.read_line(edit self, number: Int, line: [u8]) {
   @take_lines.push(@transcript.take_line)
 
   // It still goes to trial, so that one that's also false is reported as false.
-  if conjecture.repeats_a_step() {
-    @mistake = Mistake { line_number: @transcript.take_line, problem: :repeats_a_step }
-  }
+  if conjecture.repeats_a_step() { @mistake = Refusal.repeats_a_step.at(@transcript.take_line) }
 }
 
 // Looks among the first `count` conjectures. It stops early, since a degenerate one is slow to
@@ -88,13 +95,9 @@ fn KnownFile.finish(take self, trials: [Trial]) -> Page {
   if passing < @page.entries.size {
     var failed = Unpacked {}
     @page.unpack(passing, edit failed)
-    problem: Problem = if trials.all(trial => trial.can_draw(failed.conjecture)) {
-      :untrue
-    } else {
-      :degenerate
-    }
-
-    fail Mistake { line_number: @take_lines[passing], problem }
+    can_draw = trials.all(trial => trial.can_draw(failed.conjecture))
+    refusal: Refusal = if can_draw { :untrue } else { :degenerate }
+    fail refusal.at(@take_lines[passing])
   }
 
   if @mistake is some(mistake) { fail mistake }

@@ -2,6 +2,7 @@ import random
 import ./plain_generalizing { extract }
 import ./plain_report { plain_conjecture_text }
 import ./samples { any_scene, every_hit, every_pair }
+import ./transcript { WordingError }
 
 // It takes five lines, and only holds if X is the midpoint of A and B.
 fn with_x(definition: Str) -> Text {
@@ -24,34 +25,36 @@ fn count_in(text: Str, seed: u64) -> Size {
   read_known_file(0, trials, () => whole.take()).entries.size
 }
 
+fn mistake_in(text: Str, seed: u64) -> Mistake? {
+  _ = count_in(text, seed) catch mistake { return mistake }
+  none
+}
+
 test "true conjectures are kept, even repeats, or none at all" (seed: u64) {
   count = each(0, 1, 3)
   expect count_in(right.repeat(count), seed) == count
 }
 
 test "a false or degenerate conjecture is a mistake at its first line" (seed: u64) {
-  expect count_in(right + slip, seed) fails Mistake { line_number: 6, problem: :untrue }
+  expect mistake_in(right + slip, seed) == Refusal.untrue.at(6)
   flat = with_x(each("the midpoint of A and A", "the incenter of A, B and A"))
-  expect count_in(right + flat, seed) fails Mistake { line_number: 6, problem: :degenerate }
+  expect mistake_in(right + flat, seed) == Refusal.degenerate.at(6)
 }
 
 test "the first mistake is the one that's reported" {
-  (first, problem) = each(
-    (slip, Problem.untrue),
-    ("Oops.\n", :not_understood),
-    ("Take any points A.\n", :unfinished),
+  (first, mistake) = each(
+    (slip, Refusal.untrue.at(6)),
+    ("Oops.\n", WordingError.not_understood.at(6)),
+    ("Take any points A.\n", WordingError.unfinished.at(6)),
   )
   text = right + first + each("", slip, slip + "Oops.\n", "Take any points A.\n")
-  expect count_in(text, 1) fails Mistake { line_number: 6, problem }
+  expect mistake_in(text, 1) == mistake
 }
 
 test "a file reads the same with any line ending" {
   ending = each("\n", "\r", "\r\n")
   expect count_in((right + right).replace("\n", ending), 1) == 2
-  expect count_in((right + slip).replace("\n", ending), 1) fails Mistake {
-    line_number: 6,
-    problem: :untrue,
-  }
+  expect mistake_in((right + slip).replace("\n", ending), 1) == Refusal.untrue.at(6)
 }
 
 // Says whether one name is in another's `Let` line, going by the words alone.
@@ -71,10 +74,10 @@ test "any `Then` line is accepted just if it's true and repeats no `Let` line" (
     conjecture = extract(scene.steps, point, curve, id => id)
     text = plain_conjecture_text(1, conjecture, names, 8)
     if not hits.has((point, curve)) {
-      expect count_in(text, seed) fails Mistake { line_number: 2, problem: :untrue }
+      expect mistake_in(text, seed) == Refusal.untrue.at(2)
     } else if is_in_definition(text, names[point], names[curve])
         or is_in_definition(text, names[curve], names[point]) {
-      expect count_in(text, seed) fails Mistake { line_number: 2, problem: :repeats_a_step }
+      expect mistake_in(text, seed) == Refusal.repeats_a_step.at(2)
     } else {
       expect count_in(text, seed) == 1
     }

@@ -1,4 +1,8 @@
-// Splits a figure or a known file into lines.
+// Splits a figure or a known file into lines, and says on which one a mistake is.
+
+pub data Mistake { line_number: Int, message: Text }
+
+pub fn Mistake.description(self) -> Text { "line {@line_number}: {@message}" }
 
 const endings = ascii_set("\r\n")
 

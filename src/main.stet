@@ -7,12 +7,12 @@ import ./discovery { Discovery, discover }
 import ./figure { Figure }
 import ./freshness { Verdict, are_deserved, fresh_ones, just_the_fresh, sift }
 import ./known { read_known_file }
+import ./lines { Mistake }
 import ./printing { print_findings }
 import ./report { Phrasebook }
 import ./scene { Duplicate, Scene }
 import ./shelf { Entry, Shelf, are_simplest_first }
 import ./steps { Degenerate, Id }
-import ./transcript
 import ./trials { Trial, has_passed }
 
 // Looks for points that lie on lines and circles of a geometry figure, and prints them as unproved
@@ -50,25 +50,22 @@ fn with_limits(take error: cli.Error) -> cli.Error {
 
 type Failure { exit_code: u8, message: Text }
 
-fn bad_figure(message: Str) -> Failure { Failure { exit_code: 1, message } }
+fn bad_input(message: Str) -> Failure { Failure { exit_code: 1, message } }
+fn unreadable(error: io.Error) -> Failure { Failure { exit_code: 2, message: "{error}" } }
 
 fn read_figure(file: cli.FileOrDash) -> Figure {
-  bytes = io.reader_or_stdin(file.path()).read_all() catch e {
-    fail Failure { exit_code: 2, message: "{e}" }
-  }
+  bytes = io.reader_or_stdin(file.path()).read_all() catch e { fail unreadable(e) }
 
-  text = bytes.utf8() else fail bad_figure("the figure isn't UTF-8 text")
-  start = figure.parse(text) catch mistake {
-    fail bad_figure("line {mistake.line_number}: {mistake.problem.message()}")
-  }
+  text = bytes.utf8() else fail bad_input("the figure isn't UTF-8 text")
+  start = figure.parse(text) catch mistake { fail bad_input(mistake.description()) }
 
-  if start.steps.is_empty() { fail bad_figure("the figure has no points") }
+  if start.steps.is_empty() { fail bad_input("the figure has no points") }
   start
 }
 
 fn build_scene(start: Figure, count: Size, edit rng: random.Rng) -> Scene {
   scene.grow(start.steps, start.allowed, count, edit rng) catch e {
-    fail bad_figure(match e {
+    fail bad_input(match e {
       Degenerate(found) => "the construction of {start.names[found.step]} is degenerate"
       Duplicate(found) =>
         "{start.names[found.second]} is always the same as {start.names[found.first]}"
@@ -123,11 +120,8 @@ fn read_known(files: [cli.File], trials: [Trial]) -> Shelf {
       read_known_file(number, trials, () => reader.next())
     } catch e {
       fail match e {
-        io.Error(error) => Failure { exit_code: 2, message: "{error}" }
-        transcript.Mistake(mistake) => Failure {
-          exit_code: 1,
-          message: "{file.text()}: line {mistake.line_number}: {mistake.problem.message()}",
-        }
+        io.Error(error) => unreadable(error)
+        Mistake(mistake) => bad_input("{file.text()}: {mistake.description()}")
       }
     }
 

@@ -1,24 +1,20 @@
 // Reads conjectures back from the words that ./report gives them.
 import ./conjecture { Conjecture, Extractor }
-import ./figure
+import ./figure { FigureError }
+import ./lines { Mistake }
 import ./report { phrase }
 import ./steps { Construction, Step }
 
-pub type Problem =
+pub type WordingError =
   | not_utf8
   | not_understood
   | joined_to_heading
   | out_of_place
   | wrong_kind
-  | as_in_figure(figure.Problem)
+  | as_in_figure(FigureError)
   | unfinished
-  | degenerate
-  | untrue
-  | repeats_a_step
 
-pub data Mistake { line_number: Int, problem: Problem }
-
-pub fn Problem.message(self) -> Text {
+pub fn WordingError.message(self) -> Text {
   match self {
     :not_utf8 => "the line isn't UTF-8 text"
     :not_understood => "expected a `Take any points`, `Let` or `Then` line, worded as it's printed"
@@ -27,12 +23,13 @@ pub fn Problem.message(self) -> Text {
     :wrong_kind | :as_in_figure(:wrong_inputs(_)) => "one of these objects is of the wrong kind"
     :as_in_figure(:misplaced_incenter) =>
       "a conjecture can have one incenter, of three points from its `Take` line"
-    :as_in_figure(problem) => problem.message()
+    :as_in_figure(error) => error.message()
     :unfinished => "this conjecture has no `Then` line"
-    :degenerate => "one of this conjecture's steps is degenerate"
-    :untrue => "this conjecture is false"
-    :repeats_a_step => "this conjecture's `Then` line only repeats a `Let` line"
   }
+}
+
+pub fn WordingError.at(self, line_number: Int) -> Mistake {
+  Mistake { line_number, message: @message() }
 }
 
 // The words before, between and after a definition's inputs, and the constructions that use them.
@@ -79,7 +76,6 @@ fn Sentence.of(line: Str) -> Sentence? {
 }
 
 pub type Transcript {
-  line_number: Int = 0,
   pub readonly take_line: Int = 0,  // where the latest conjecture began
   is_open: Bool = false,            // until that one's `Then` line
   objects: figure.Reader = figure.Reader(),
@@ -88,19 +84,13 @@ pub type Transcript {
 
 pub fn Transcript.new() -> Transcript { Transcript {} }
 
-fn Transcript.mistake(self, problem: Problem) -> Mistake {
-  Mistake { line_number: @line_number, problem }
-}
-
 pub fn Transcript.check_finished(self) {
-  if @is_open {
-    fail Mistake { line_number: @take_line, problem: :unfinished }
-  }
+  if @is_open { fail WordingError.unfinished.at(@take_line) }
 }
 
-fn Transcript.begin(edit self, names: Str) {
+fn Transcript.begin(edit self, line_number: Int, names: Str) {
   @check_finished()
-  (@take_line, @is_open) = (@line_number, true)
+  (@take_line, @is_open) = (line_number, true)
   @objects = figure.Reader()
   for name in names.split_text(", ") { @objects.add(name, Step(:any_point, [])) }
 }
@@ -112,7 +102,7 @@ fn Transcript.define(edit self, name: Str, words: Str) {
     return
   }
 
-  fail @mistake(:not_understood)
+  fail WordingError.not_understood
 }
 
 fn Transcript.conclude(edit self, point_name: Str, curve_name: Str) -> Conjecture {
@@ -121,7 +111,7 @@ fn Transcript.conclude(edit self, point_name: Str, curve_name: Str) -> Conjectur
   (point_id, curve_id) = (@objects.id_of(point_name), @objects.id_of(curve_name))
   given = @objects.figure.steps[..]
   if given[point_id].kind() is not :point or given[curve_id].kind() is :point {
-    fail @mistake(:wrong_kind)
+    fail WordingError.wrong_kind
   }
 
   @is_open = false
@@ -130,30 +120,37 @@ fn Transcript.conclude(edit self, point_name: Str, curve_name: Str) -> Conjectur
   Conjecture { steps, origins: List.filled(steps.size, none), point, curve }
 }
 
-// Reads a line, and returns the conjecture that it finishes, if any.
-pub fn Transcript.read_line(edit self, number: Int, line: [u8]) -> Conjecture? {
+fn Transcript.interpret(edit self, line_number: Int, line: [u8]) -> Conjecture? {
   claim if succeeds and result is some(conjecture) { conjecture.has_just_its_steps() }
 
-  @line_number = number
-  whole = line.utf8() else fail @mistake(:not_utf8)
+  whole = line.utf8() else fail WordingError.not_utf8
   text = whole.cut('#').0.trim()
   if text.is_empty() { return none }
   if text.starts_with("Conjecture") {
-    if text.contains("Take any points") { fail @mistake(:joined_to_heading) }
+    if text.contains("Take any points") { fail WordingError.joined_to_heading }
     return none
   }
 
-  sentence = Sentence.of(text) else fail @mistake(:not_understood)
-  if not @is_open and sentence is not :points(_) { fail @mistake(:out_of_place) }
-  {
-    match sentence {
-      :points(names) => @begin(names)
-      :definition(name, words) => @define(name, words)
-      :conclusion(point, curve) => return @conclude(point, curve)
-    }
-  } catch figure.Problem(problem) {
-    fail @mistake(:as_in_figure(problem))
+  sentence = Sentence.of(text) else fail WordingError.not_understood
+  if not @is_open and sentence is not :points(_) { fail WordingError.out_of_place }
+  match sentence {
+    :points(names) => @begin(line_number, names)
+    :definition(name, words) => @define(name, words)
+    :conclusion(point, curve) => return @conclude(point, curve)
   }
 
   none
+}
+
+// Reads a line, and returns the conjecture that it finishes, if any.
+pub fn Transcript.read_line(edit self, line_number: Int, line: [u8]) -> Conjecture? {
+  claim if succeeds and result is some(conjecture) { conjecture.has_just_its_steps() }
+
+  @interpret(line_number, line) catch e {
+    fail match e {
+      WordingError(error) => error.at(line_number)
+      FigureError(error) => WordingError.as_in_figure(error).at(line_number)
+      Mistake(earlier) => earlier
+    }
+  }
 }

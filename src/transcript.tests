@@ -44,31 +44,33 @@ test "headings, comments, blank lines and steps that aren't needed are ignored" 
   expect parse(each("", "Conjecture 1\n\n# nothing")) == []
 }
 
-fn mistake_in(lines: Str) -> (Int, Problem)? {
+fn mistake_in(lines: Str) -> Mistake? {
   start = "Take any points A, B, C.\nLet l be the line through A and B.\nLet M be any point on l."
-  _ = parse("{start}\n{lines}") catch mistake { return (mistake.line_number, mistake.problem) }
+  _ = parse("{start}\n{lines}") catch mistake { return mistake }
   none
 }
+
+fn on_line(number: Int, error: WordingError) -> Mistake { error.at(number) }
 
 const incenter = "Let I be the incenter of A, B and C.\n"
 
 test mistake_in {
   "Then A lies on l."                       => none
-  "Then A lies on l"                        => (4, :not_understood)
-  "Then A is on l."                         => (4, :not_understood)
-  "Let N be any point."                     => (4, :not_understood)
-  "Let N be the midpoint of A."             => (4, :not_understood)
-  "Let N be the midpoint of A and B and C." => (4, :not_understood)
-  "Conjecture 2: Take any points D."        => (4, :joined_to_heading)
-  "Then A lies on l.\nThen B lies on l."    => (5, :out_of_place)
-  "Then A lies on l.\n{incenter}"           => (5, :out_of_place)
-  ""                                        => (1, :unfinished)
-  "Take any points D."                      => (1, :unfinished)
+  "Then A lies on l"                        => on_line(4, :not_understood)
+  "Then A is on l."                         => on_line(4, :not_understood)
+  "Let N be any point."                     => on_line(4, :not_understood)
+  "Let N be the midpoint of A."             => on_line(4, :not_understood)
+  "Let N be the midpoint of A and B and C." => on_line(4, :not_understood)
+  "Conjecture 2: Take any points D."        => on_line(4, :joined_to_heading)
+  "Then A lies on l.\nThen B lies on l."    => on_line(5, :out_of_place)
+  "Then A lies on l.\n{incenter}"           => on_line(5, :out_of_place)
+  ""                                        => on_line(1, :unfinished)
+  "Take any points D."                      => on_line(1, :unfinished)
 }
 
 fn complaint(lines: Str) -> Text {
-  (line_number, problem) = mistake_in(lines) else return "accepted"
-  "{line_number}: {problem.message()}"
+  Mistake { line_number, message } = mistake_in(lines) else return "accepted"
+  "{line_number}: {message}"
 }
 
 test complaint {
