@@ -6,10 +6,7 @@ import ./shelf { Page }
 
 fn shelf_of(conjectures: [Conjecture]) -> Shelf {
   var page = Page(0), shelf = Shelf()
-  for conjecture in conjectures {
-    page.add(conjecture, List.filled(conjecture.steps.size, 0), 0, 0)
-  }
-
+  for conjecture in conjectures { page.add(conjecture) }
   shelf.add_pages([page])
   shelf
 }

@@ -31,9 +31,8 @@ fn KnownFile.read_line(edit self, number: Int, line: [u8]) {
     return
   }
 
-  // Only the shortlist looks at an entry's swaps and hash.
   conjecture = finished else return
-  @page.add(conjecture, swaps: List.filled(conjecture.steps.size, 0), hash: 0, named: 0)
+  @page.add(conjecture)
   @take_lines.push(@transcript.take_line)
 
   // It still goes to trial, so that one that's also false is reported as false.

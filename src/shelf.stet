@@ -60,7 +60,7 @@ inline fn next_row(words: [u32], edit at: Size) -> (u8, u32, u32, u32) {
 pub type Entry {
   page: u32,
   start: u32,
-  pub readonly hash: u32,
+  pub readonly hash: u32,  // zero unless it came from `add_hashed`
   pub readonly step_count: u32,
   pub readonly size: u32,
   pub readonly conjecture: ProofOnly<Conjecture>,
@@ -128,7 +128,9 @@ inline fn pack(
   rows
 }
 
-pub fn Page.add(edit self, conjecture: Conjecture, swaps: [Swaps], hash: u32, named: Size) {
+// Adds a conjecture with the coach's names, and with the swaps and the hash that a shortlist finds
+// its repeats by.
+pub fn Page.add_hashed(edit self, conjecture: Conjecture, swaps: [Swaps], hash: u32, named: Size) {
   proved require conjecture.origins.size == conjecture.steps.size
   proved require swaps.size == conjecture.steps.size
   claim @entries.size == old @entries.size + 1 and (old @entries).is_prefix_of(@entries)
@@ -148,6 +150,15 @@ pub fn Page.add(edit self, conjecture: Conjecture, swaps: [Swaps], hash: u32, na
     swaps: proof_only(swaps),
     rows,
   })
+}
+
+// Adds just a conjecture's steps and conclusion. Its entry swaps nothing, and has no hash.
+pub fn Page.add(edit self, conjecture: Conjecture) {
+  proved require conjecture.origins.size == conjecture.steps.size
+  claim @entries.size == old @entries.size + 1 and (old @entries).is_prefix_of(@entries)
+  claim @entries[@entries.size - 1].conjecture == with_names(conjecture, 0)
+
+  @add_hashed(conjecture, swaps: List.filled(conjecture.steps.size, 0), hash: 0, named: 0)
 }
 
 // Copying the words leaves no spare room, and frees a block that the next page can use.

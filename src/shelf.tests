@@ -14,7 +14,7 @@ test "conjectures come back as they were, but for the origins that have no name"
   for number in 0..2 {
     var page = Page(number)
     for conjecture in conjectures {
-      page.add(conjecture, List.filled_by(conjecture.steps.size, id => u8(id % 8)), 9, named)
+      page.add_hashed(conjecture, List.filled_by(conjecture.steps.size, id => u8(id % 8)), 9, named)
     }
 
     shelf.add_pages([page])

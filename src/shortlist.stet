@@ -68,7 +68,7 @@ pub fn Draft.offer(edit self, conjecture: Conjecture, shortlist: Shortlist) {
 
   if not is_repeat {
     @on_page.add(hash, u32(@page.entries.size))
-    @page.add(conjecture, @swaps, hash, @named)
+    @page.add_hashed(conjecture, @swaps, hash, @named)
     proof canonical.repeats_itself(conjecture, @page.entries[@page.entries.size - 1].conjecture)
   }
 }
