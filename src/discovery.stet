@@ -1,9 +1,9 @@
-// Turns a scene's incidences into findings: conjectures that have survived every trial.
+// Turns a scene's hits into findings: conjectures that have survived every trial.
 import parallel
 import random { Rng }
 import ./conjecture { Conjecture, are_of_right_kinds }
 import ./generalizing { Sketch }
-import ./incidence { Hits, Incidence, find_hits, is_hit }
+import ./incidence { Hit, Hits, find_hits, is_hit }
 import ./modulus { Modulus }
 import ./outline { Outline }
 import ./projective { is_on }
@@ -20,12 +20,12 @@ pub data Discovery {
   hit_count: Size,
   promising_count: Size,  // how many conjectures went to trial
   // For claims: the hits that were examined, and the conjectures that went to trial.
-  hits: ProofOnly<List<Incidence>>,
+  hits: ProofOnly<List<Hit>>,
   candidates: ProofOnly<List<Entry>>,
 }
 
 // Rules out the commonest hits without looking beyond the two objects' own steps.
-inline fn is_immediate(scene: Scene, m: Modulus, hit: Incidence) -> Bool {
+inline fn is_immediate(scene: Scene, m: Modulus, hit: Hit) -> Bool {
   // A spare slot repeats an input, and a free point's slots hold 0, which is never a curve.
   step = scene.steps[hit.point]
   if scene.steps[hit.curve].slots.has(hit.point) or step.slots.has(hit.curve) { return true }
@@ -39,7 +39,7 @@ inline fn is_immediate(scene: Scene, m: Modulus, hit: Incidence) -> Bool {
 
 fn notable_hits(scene: Scene) -> Hits {
   proved require scene.is_well_formed()
-  claim every hit: Incidence {
+  claim every hit: Hit {
     result.kept.count_of(hit)
       == Int(is_hit(scene, hit) and not is_immediate(scene, Modulus(scene.field), hit))
   }
@@ -54,7 +54,7 @@ fn is_no_surprise(sketch: Sketch) -> Bool {
 
 // Leaves what a hit says in the sketch, in its most general form. Returns false if it's no
 // surprise.
-fn is_promising(outline: Outline, hit: Incidence, edit sketch: Sketch, edit rng: Rng) -> Bool {
+fn is_promising(outline: Outline, hit: Hit, edit sketch: Sketch, edit rng: Rng) -> Bool {
   proved require are_of_right_kinds(outline.steps, hit.point, hit.curve)
   claim if result { sketch.conjecture.is_proper() } else { is_no_surprise(sketch) }
 
@@ -65,7 +65,7 @@ fn is_promising(outline: Outline, hit: Incidence, edit sketch: Sketch, edit rng:
 }
 
 // The steps of a deep hit are far apart, so this starts to fetch those of the next two.
-fn prefetch_steps(outline: Outline, hits: [Incidence]) {
+fn prefetch_steps(outline: Outline, hits: [Hit]) {
   [_, next, after_next, ..] = hits else return
   for goal in [after_next.point, after_next.curve] { outline.steps.prefetch(goal) }
   for goal in [next.point, next.curve] {
@@ -73,7 +73,7 @@ fn prefetch_steps(outline: Outline, hits: [Incidence]) {
   }
 }
 
-spec fn can_examine(outline: Outline, hits: [Incidence]) -> Bool {
+spec fn can_examine(outline: Outline, hits: [Hit]) -> Bool {
   every hit in hits { are_of_right_kinds(outline.steps, hit.point, hit.curve) }
 }
 
@@ -82,7 +82,7 @@ const hits_per_page = 128
 const pages_per_round = 128
 
 // What a hit says, in its most general form. Only claims call this.
-fn general_form(outline: Outline, hit: Incidence, last_sketch: Sketch, last_rng: Rng) -> Sketch {
+fn general_form(outline: Outline, hit: Hit, last_sketch: Sketch, last_rng: Rng) -> Sketch {
   proved require are_of_right_kinds(outline.steps, hit.point, hit.curve)
 
   var sketch = copy last_sketch, rng = copy last_rng
@@ -101,7 +101,7 @@ spec fn are_about(entries: [Entry], objects: [Id]) -> Bool {
 
 // The hit was generalized with some random choices. What it then said is no surprise, or lacks one
 // of the objects, or is among the entries, or repeats one.
-spec fn is_accounted_for(outline: Outline, hit: Incidence, using: [Id], entries: [Entry]) -> Bool {
+spec fn is_accounted_for(outline: Outline, hit: Hit, using: [Id], entries: [Entry]) -> Bool {
   are_of_right_kinds(outline.steps, hit.point, hit.curve) and any sketch: Sketch {
     any rng: Rng {
       general_form(outline, hit, sketch, rng) returns _
@@ -112,7 +112,7 @@ spec fn is_accounted_for(outline: Outline, hit: Incidence, using: [Id], entries:
 
 fn draft_page(
   outline: Outline,
-  hits: [Incidence],
+  hits: [Hit],
   using: [Id],
   number: Size,
   seed: u64,
@@ -150,7 +150,7 @@ fn draft_page(
   draft.finish()
 }
 
-fn promising(take outline: Outline, take hits: List<Incidence>, using: [Id], seed: u64) -> Shelf {
+fn promising(take outline: Outline, take hits: List<Hit>, using: [Id], seed: u64) -> Shelf {
   proved require can_examine(outline, hits) and are_in_start(outline, using)
   claim are_proper(result.entries) and are_about(result.entries, using)
   claim every hit in hits { is_accounted_for(outline, hit, using, result.entries) }
@@ -295,7 +295,7 @@ pub fn discover(take scene: Scene, trials: [Trial], using: [Id], seed: u64) -> D
   // Nothing is lost on the way. Each hit is examined unless it's immediate, each one that's
   // promising and has the objects goes to trial unless it repeats a candidate, and each candidate
   // that passes is a finding.
-  claim every hit: Incidence {
+  claim every hit: Hit {
     result.hits.has(hit)
       == (is_hit(scene, hit) and not is_immediate(scene, Modulus(scene.field), hit))
   }
@@ -310,7 +310,7 @@ pub fn discover(take scene: Scene, trials: [Trial], using: [Id], seed: u64) -> D
 
   Hits { count: hit_count, kept } = notable_hits(scene)
   prove every hit in kept { is_hit(scene, hit) }
-  hits: ProofOnly<List<Incidence>> = proof_only(kept)
+  hits: ProofOnly<List<Hit>> = proof_only(kept)
   shortlisted = promising(Outline.of(scene), kept, using, seed)
   candidates: ProofOnly<List<Entry>> = proof_only(shortlisted.entries)
   promising_count = shortlisted.entries.size

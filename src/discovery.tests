@@ -79,7 +79,7 @@ test "the hits are those of a plain test of every pair, less the immediate ones"
   scene = scene_of("{medians}\nallow midpoint reflect foot line circle intersect", 400)
   shapes = scene.shapes.map(shape => shape.shape())
   hits = every_hit(scene)
-  var expected = Set<Incidence>()
+  var expected = Set<Hit>()
   for (point, curve) in hits {
     step = scene.steps[point]
     is_input = step.inputs().has(curve) or scene.steps[curve].inputs().has(point)
@@ -87,7 +87,7 @@ test "the hits are those of a plain test of every pair, less the immediate ones"
       and shapes[curve] is :line(_)
       and step.inputs().all(input => lies_on(scene.field, shapes[input], shapes[curve]))
 
-    if not is_input and not is_between { expected.add(Incidence { point, curve }) }
+    if not is_input and not is_between { expected.add(Hit { point, curve }) }
   }
 
   found = notable_hits(scene)
@@ -153,12 +153,7 @@ test "no finding's point is built on its curve, under any name" (seed: u64) {
   }
 }
 
-fn plain_candidates(
-  scene: Scene,
-  hits: [Incidence],
-  using: [Id],
-  edit rng: Rng,
-) -> List<Conjecture> {
+fn plain_candidates(scene: Scene, hits: [Hit], using: [Id], edit rng: Rng) -> List<Conjecture> {
   var by_form = Map<Conjecture, Conjecture>()
   for hit in hits {
     special = extract(scene.steps, hit.point, hit.curve, id => id)

@@ -15,17 +15,18 @@ import ./readings {
   item, pair,
 }
 import ./scene { Scene }
-import ./sieve { Hit }
+import ./sieve { LocalHit }
 import ./steps { Id }
 
 part proofs/incidence
 
-pub data Incidence { point: Id, curve: Id }
+// A point of the scene that lies on one of its lines or circles.
+pub data Hit { point: Id, curve: Id }
 
-pub data Hits { count: Size = 0, kept: List<Incidence> = [] }
+pub data Hits { count: Size = 0, kept: List<Hit> = [] }
 
 // The plain test of one pair: the point's coordinates satisfy the curve's equation.
-pub spec fn is_hit(scene: Scene, hit: Incidence) -> Bool {
+pub spec fn is_hit(scene: Scene, hit: Hit) -> Bool {
   opaque
 
   claim if result { scene.is_point(hit.point) and scene.is_curve(hit.curve) }
@@ -43,29 +44,29 @@ pub spec fn is_hit(scene: Scene, hit: Incidence) -> Bool {
 const bands_per_kind = 16
 const band_count = 2 * bands_per_kind
 
-type Tally { count: Size = 0, bands: List<List<Incidence>> = List.filled(band_count, []) }
+type Tally { count: Size = 0, bands: List<List<Hit>> = List.filled(band_count, []) }
   claim @bands.size == band_count
 
 // Counts some hits, which are positions in two lists of ids, and keeps the wanted ones.
 inline fn Tally.add(
   edit self,
   scene: Scene,
-  hits: [Hit],
+  hits: [LocalHit],
   points: [Id],
   curves: [Id],
-  is_wanted: fn(Incidence) -> Bool,
+  is_wanted: fn(Hit) -> Bool,
 ) {
   proved require are_distinct(points)
     and are_distinct(curves)
     and are_hits_among(scene, hits, points, curves)
-  claim every hit: Incidence {
+  claim every hit: Hit {
     @times(hit)
       == (old self).times(hit) + Int(
         points.has(hit.point) and curves.has(hit.curve) and is_hit(scene, hit) and is_wanted(hit)
       )
   }
 
-  prove every hit: Incidence {
+  prove every hit: Hit {
     times_among(hits, points, curves, hit)
       == Int(points.has(hit.point) and curves.has(hit.curve) and is_hit(scene, hit))
   } by {
@@ -74,7 +75,7 @@ inline fn Tally.add(
 
   @count += hits.size
   for at, found in hits {
-    invariant @bands.size == band_count and every hit: Incidence {
+    invariant @bands.size == band_count and every hit: Hit {
       @times(hit)
         == (old self).times(hit)
           + if is_hit(scene, hit) and is_wanted(hit) {
@@ -84,7 +85,7 @@ inline fn Tally.add(
           }
     }
 
-    hit = Incidence { point: points[found.point], curve: curves[found.curve] }
+    hit = Hit { point: points[found.point], curve: curves[found.curve] }
     prove hits.count_of(found) > 0 and is_hit(scene, hit)
     if not is_wanted(hit) { continue }
     kind = Int(scene.shapes[hit.curve].kind() is :circle)
@@ -100,15 +101,15 @@ inline fn confirm(
   tile: [Id],
   curves: [Id],
   poles: [Size],
-  matches: [Hit],
-  edit hits: List<Hit>,
+  matches: [LocalHit],
+  edit hits: List<LocalHit>,
 ) {
   proved require m.field == scene.field and can_confirm(scene, tile, curves, poles, matches)
   claim are_hits_among(scene, hits, tile, curves)
 
   hits.clear()
   for at, found in matches {
-    invariant every hit: Hit {
+    invariant every hit: LocalHit {
       hits.count_of(hit)
         == if is_hit_among(scene, hit, tile, curves) and not poles.has(hit.point) {
           matches[..at].count_of(hit)
@@ -128,12 +129,12 @@ inline fn confirm(
     prove poles.count_of(point) <= 1 and not poles[at + 1..].has(point) or curves.is_empty()
     if point >= tile.size { continue }
     for curve in 0..curves.size {
-      invariant every hit: Hit {
+      invariant every hit: LocalHit {
         is_done = not poles[at..].has(hit.point) or (hit.point == point and hit.curve < curve)
         hits.count_of(hit) == Int(is_hit_among(scene, hit, tile, curves) and is_done)
       }
 
-      hits.push(Hit { point, curve })
+      hits.push(LocalHit { point, curve })
     }
   }
 }
@@ -143,12 +144,12 @@ simd fn search_pencils(
   scene: Scene,
   pencils: [Pencil],
   tile: [Id],
-  is_wanted: fn(Incidence) -> Bool,
+  is_wanted: fn(Hit) -> Bool,
 ) -> Tally {
   proved require scene.is_well_formed() and are_points(scene, tile)
   proved require (every pencil in pencils { pencil.is_true(scene) })
     and every id: Id { times_in(pencils, id) <= 1 }
-  claim every hit: Incidence {
+  claim every hit: Hit {
     result.times(hit) == Int(
       tile.has(hit.point)
         and times_in(pencils, hit.curve) == 1
@@ -164,11 +165,11 @@ simd fn search_pencils(
   var firsts = Map<Reading, Vectors>(), second = Vectors {}
   var matcher = Matcher(points.size), index: Index = empty_index
   var keys = List<Keys>.filled(points.size, [0; block_size])
-  var matches = List<Hit>(), hits = List<Hit>(), tally = Tally {}
+  var matches = List<LocalHit>(), hits = List<LocalHit>(), tally = Tally {}
   for number, pencil in pencils {
     invariant every reading, vectors in firsts { vectors.are_of(m, reading, points) }
     invariant number == 0 or second.are_of(m, pencils[number - 1].second, points)
-    invariant every hit: Incidence {
+    invariant every hit: Hit {
       tally.times(hit)
         == if tile.has(hit.point) and is_hit(scene, hit) and is_wanted(hit) {
           times_in(pencils[..number], hit.curve)
@@ -258,14 +259,14 @@ fn sieve_curves(
   points: [Point],
   curve_ids: [Id],
   shared: Point?,
-) -> List<Hit> {
+) -> List<LocalHit> {
   proved require scene.is_well_formed() and are_points_for(scene, point_ids, points)
   proved require are_through(scene, curve_ids, shared)
     and every id in curve_ids { scene.is_curve(id) }
   claim are_hits_among(scene, result, point_ids, curve_ids)
 
   curves = curve_ids.map(id => scene.shapes[id].coordinates())
-  prove every hit: Hit {
+  prove every hit: LocalHit {
     sieve.is_hit(scene.field, points, curves, hit) == is_hit_among(scene, hit, point_ids, curve_ids)
   }
 
@@ -285,11 +286,11 @@ fn search_loose(
   scene: Scene,
   point_ids: [Id],
   curve_ids: [Id],
-  is_wanted: fn(Incidence) -> Bool,
+  is_wanted: fn(Hit) -> Bool,
 ) -> Tally {
   proved require scene.is_well_formed() and are_points(scene, point_ids)
   proved require every id: Id { curve_ids.count_of(id) <= Int(scene.is_curve(id)) }
-  claim every hit: Incidence {
+  claim every hit: Hit {
     result.times(hit) == Int(
       point_ids.has(hit.point)
         and curve_ids.has(hit.curve)
@@ -315,7 +316,7 @@ fn search_loose(
         == curve_ids.count_of(id)
     }
 
-    invariant every hit: Incidence {
+    invariant every hit: Hit {
       tally.times(hit)
         == if point_ids.has(hit.point) and is_hit(scene, hit) and is_wanted(hit) {
           sieved.count_of(hit.curve)
@@ -348,13 +349,13 @@ fn search_loose(
 }
 
 // Orders one band of all the tallies by curve, and then by point.
-fn gather_band(tallies: [Tally], band: Size, object_count: Size) -> List<Incidence> {
+fn gather_band(tallies: [Tally], band: Size, object_count: Size) -> List<Hit> {
   require band < band_count
-  claim every hit: Incidence {
+  claim every hit: Hit {
     result.count_of(hit) == tallies.sum(tally => tally.times_in(band, hit))
   }
 
-  var hits = List<Incidence>()
+  var hits = List<Hit>()
   hits.reserve_exact(tallies.sum(tally => tally.bands[band].size))
   for tally in tallies { hits.extend(tally.bands[band]) }
 
@@ -363,23 +364,23 @@ fn gather_band(tallies: [Tally], band: Size, object_count: Size) -> List<Inciden
 }
 
 fn gather(take tallies: List<Tally>, object_count: Size) -> Hits {
-  claim every hit: Incidence {
+  claim every hit: Hit {
     result.kept.count_of(hit) == tallies.sum(tally => tally.times(hit))
   }
 
   count = tallies.sum(tally => tally.count)
   bands = parallel.filled_by(band_count, band => gather_band(tallies, band, object_count))
-  prove every hit: Incidence {
+  prove every hit: Hit {
     bands.sum(band => band.count_of(hit)) == tallies.sum(tally => tally.times(hit))
   } by {
     bands_add_up(tallies, bands, hit)
   }
 
   tallies = []
-  var kept = List<Incidence>()
+  var kept = List<Hit>()
   kept.reserve_exact(bands.sum(band => band.size))
   for at, band in bands {
-    invariant every hit: Incidence {
+    invariant every hit: Hit {
       kept.count_of(hit) == bands[..at].sum(each => each.count_of(hit))
     }
 
@@ -406,11 +407,11 @@ const tiles_multiple = 8
 
 // Counts every hit, and keeps the wanted ones. Those on lines come first, and they're ordered by
 // curve and then by point.
-pub fn find_hits(scene: Scene, is_wanted: pure fn(Incidence) -> Bool) -> Hits {
+pub fn find_hits(scene: Scene, is_wanted: pure fn(Hit) -> Bool) -> Hits {
   proved require scene.is_well_formed()
 
   // It keeps each wanted pair that passes the plain test, once, and nothing else.
-  claim every hit: Incidence {
+  claim every hit: Hit {
     result.kept.count_of(hit) == Int(is_hit(scene, hit) and is_wanted(hit))
   }
 
@@ -421,7 +422,7 @@ pub fn find_hits(scene: Scene, is_wanted: pure fn(Incidence) -> Bool) -> Hits {
   tiles = split(point_ids, point_ids.size.ceil_div(tile_count).round_up(block_size))
   prove every tile in tiles { are_points(scene, tile) } by { tile_has_points(scene, tiles, tile) }
   var tallies = parallel.map(tiles, tile => search_pencils(scene, pencils, tile, is_wanted))
-  prove every hit: Incidence {
+  prove every hit: Hit {
     tallies.sum(tally => tally.times(hit))
       == Int(times_in(pencils, hit.curve) == 1 and is_hit(scene, hit) and is_wanted(hit))
   } by {

@@ -6,9 +6,9 @@ import ./steps { Construction, Shape, Step }
 import ./stored { Stored }
 
 // This shares no code with the search, not even its exact test.
-fn plain_hits(scene: Scene) -> List<Incidence> {
+fn plain_hits(scene: Scene) -> List<Hit> {
   shapes = scene.shapes.map(shape => shape.shape())
-  var points = List<(Id, Point)>(), on_lines = List<Incidence>(), on_circles = List<Incidence>()
+  var points = List<(Id, Point)>(), on_lines = List<Hit>(), on_circles = List<Hit>()
   for id, shape in shapes {
     if shape is :point(p) { points.push((u32(id), p)) }
   }
@@ -19,11 +19,11 @@ fn plain_hits(scene: Scene) -> List<Incidence> {
     match shape {
       :point(_) => {}
       :line(l) => for (point, p) in points {
-        if (l.a * p.x + l.b * p.y + l.c) % prime == 0 { on_lines.push(Incidence { point, curve }) }
+        if (l.a * p.x + l.b * p.y + l.c) % prime == 0 { on_lines.push(Hit { point, curve }) }
       }
       :circle(k) => for (point, p) in points {
         value = p.x * p.x + p.y * p.y + k.a * p.x + k.b * p.y + k.c
-        if value % prime == 0 { on_circles.push(Incidence { point, curve }) }
+        if value % prime == 0 { on_circles.push(Hit { point, curve }) }
       }
     }
   }

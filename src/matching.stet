@@ -1,7 +1,7 @@
 // Compares many points' keys with many curves' keys, at one bit of a vector for each pair.
 import masks
 import ./readings { Keys, block_size, item }
-import ./sieve { Hit }
+import ./sieve { LocalHit }
 
 part proofs/matching
 
@@ -127,9 +127,15 @@ inline fn scan(index: Index, points: [Rows], edit runs: [Run]) -> Size {
 }
 
 // Adds those of a run's points that have a curve's key.
-inline fn match_curve(keys: [u32], start: Size, key: u32, curve: Size, edit matches: List<Hit>) {
+inline fn match_curve(
+  keys: [u32],
+  start: Size,
+  key: u32,
+  curve: Size,
+  edit matches: List<LocalHit>,
+) {
   require keys.size == points_per_run
-  claim every hit: Hit {
+  claim every hit: LocalHit {
     matches.count_of(hit)
       == (old matches).count_of(hit)
         + Int(hit.curve == curve and has_key(keys, start, hit.point, key))
@@ -146,14 +152,14 @@ inline fn match_curve(keys: [u32], start: Size, key: u32, curve: Size, edit matc
       has_bit(equal, k) == (from <= k < points_per_run and keys[k] == key)
     }
 
-    invariant every hit: Hit {
+    invariant every hit: LocalHit {
       matches.count_of(hit)
         == (old matches).count_of(hit) + Int(
           hit.curve == curve and hit.point < start + from and has_key(keys, start, hit.point, key)
         )
     }
 
-    matches.push(Hit { point: start + masks.first_set_bit(equal), curve })
+    matches.push(LocalHit { point: start + masks.first_set_bit(equal), curve })
     spec from = masks.first_set_bit(equal) + 1
     equal = masks.clear_first_set_bit(equal)
   }
@@ -167,11 +173,11 @@ inline fn match_word(
   first: Size,
   index: Index,
   word: Size,
-  edit matches: List<Hit>,
+  edit matches: List<LocalHit>,
 ) {
   require keys.size == points_per_run, word < words_per_row
   proved require every curve in 0..group.size { lists(index, group[curve], curve) }
-  claim every hit: Hit {
+  claim every hit: LocalHit {
     matches.count_of(hit)
       == (old matches).count_of(hit)
         + Int(is_match(keys, start, group, first, hit) and (hit.curve - first) / 32 == word)
@@ -193,7 +199,7 @@ inline fn match_word(
   while bits != 0 {
     invariant 0 <= from <= 32
       and every k in 0..64 { has_bit(bits, k) == (from <= k < 32 and has_bit(found, k)) }
-    invariant every hit: Hit {
+    invariant every hit: LocalHit {
       matches.count_of(hit)
         == (old matches).count_of(hit) + Int(
           is_match(keys, start, group, first, hit)
@@ -214,10 +220,10 @@ inline fn match_run(
   group: [u32],
   first: Size,
   index: Index,
-  edit matches: List<Hit>,
+  edit matches: List<LocalHit>,
 ) {
   proved require every curve in 0..group.size { lists(index, group[curve], curve) }
-  claim every hit: Hit {
+  claim every hit: LocalHit {
     matches.count_of(hit)
       == (old matches).count_of(hit) + Int(
         is_in_group(points, group, first, hit)
@@ -234,7 +240,7 @@ inline fn match_run(
       has_bit(words, k) == (from <= k < 16 and has_bit(run.words, k))
     }
 
-    invariant every hit: Hit {
+    invariant every hit: LocalHit {
       word = (hit.curve - first) / 32
       matches.count_of(hit)
         == (old matches).count_of(hit) + Int(
@@ -255,10 +261,10 @@ inline fn match_group(
   first: Size,
   edit index: Index,
   edit runs: [Run],
-  edit matches: List<Hit>,
+  edit matches: List<LocalHit>,
 ) {
   proved require are_rows_of(rows, points)
-  claim every hit: Hit {
+  claim every hit: LocalHit {
     matches.count_of(hit)
       == (old matches).count_of(hit) + Int(is_in_group(points, group, first, hit))
   }
@@ -266,14 +272,14 @@ inline fn match_group(
   fill_index(edit index, group)
   run_count = scan(index, rows, edit runs)
   listed = runs[..run_count]
-  prove every hit: Hit {
+  prove every hit: LocalHit {
     if is_in_group(points, group, first, hit) {
       is_listed(listed, hit.point, (hit.curve - first) / 32)
     }
   }
 
   for at, run in listed {
-    invariant every hit: Hit {
+    invariant every hit: LocalHit {
       matches.count_of(hit)
         == (old matches).count_of(hit) + Int(
           is_in_group(points, group, first, hit)
@@ -287,7 +293,7 @@ inline fn match_group(
   clear_index(edit index, group)
 }
 
-pub spec fn have_one_key(points: [Keys], curves: [u32], hit: Hit) -> Bool {
+pub spec fn have_one_key(points: [Keys], curves: [u32], hit: LocalHit) -> Bool {
   hit.point < points.size * block_size
     and hit.curve < curves.size
     and item(points, hit.point) == curves[hit.curve]
@@ -299,9 +305,9 @@ pub inline fn Matcher.match_keys(
   points: [Keys],
   curves: [u32],
   edit index: Index,
-  edit matches: List<Hit>,
+  edit matches: List<LocalHit>,
 ) {
-  claim every hit: Hit {
+  claim every hit: LocalHit {
     matches.count_of(hit) == Int(have_one_key(points, curves, hit))
   }
 
@@ -309,7 +315,7 @@ pub inline fn Matcher.match_keys(
   find_rows(points, edit rows)
   matches.clear()
   for number in 0..curves.size.ceil_div(curves_per_group) {
-    invariant every hit: Hit {
+    invariant every hit: LocalHit {
       matches.count_of(hit)
         == Int(have_one_key(points, curves, hit) and hit.curve < number * curves_per_group)
     }

@@ -15,8 +15,8 @@ import ./projective { Coordinates }
 
 part proofs/sieve
 
-// These are positions in the lists that were searched.
-pub data Hit { curve: Size, point: Size }
+// A point and a curve, by their positions in the lists that were searched and not by their ids.
+pub data LocalHit { curve: Size, point: Size }
 
 const lanes = 64
 const blocks_per_tile = 32  // A tile stays in the L1 cache while a batch of curves passes over it.
@@ -202,13 +202,13 @@ inline fn confirm(
   curve: Size,
   first: Size,
   suspects: [Size],
-  edit hits: List<Hit>,
+  edit hits: List<LocalHit>,
 ) {
   proved require every j in 0..suspects.size {
     every i in 0..j { suspects[i] < suspects[j] }
   }
 
-  claim every hit: Hit {
+  claim every hit: LocalHit {
     hits.count_of(hit)
       == (old hits).count_of(hit) + Int(
         hit.curve == curve
@@ -219,7 +219,7 @@ inline fn confirm(
   }
 
   for at, suspect in suspects {
-    invariant every hit: Hit {
+    invariant every hit: LocalHit {
       hits.count_of(hit)
         == (old hits).count_of(hit) + Int(
           hit.curve == curve
@@ -232,7 +232,7 @@ inline fn confirm(
     p = points.get(first + suspect) else continue
     k = curves[curve]
     if field.reduce(k.w * field.reduce(p.x * p.x + p.y * p.y) + k.x * p.x + k.y * p.y + k.z) == 0 {
-      hits.push(Hit { curve, point: first + suspect })
+      hits.push(LocalHit { curve, point: first + suspect })
     }
   }
 }
@@ -244,9 +244,9 @@ fn search_batch(
   blocks: [Block],
   curves: [Coordinates],
   batch: Size,
-) -> List<Hit> {
+) -> List<LocalHit> {
   proved require are_packed(field, blocks, points)
-  claim every hit: Hit {
+  claim every hit: LocalHit {
     result.count_of(hit)
       == Int(hit.curve / curves_per_batch == batch and is_hit(field, points, curves, hit))
   }
@@ -254,13 +254,13 @@ fn search_batch(
   first_curve = batch * curves_per_batch
   equations = curves.chunk_up_to(batch, curves_per_batch)
     .map(curve => equation(field, curve.x, curve.y, curve.z))
-  var hits = List<Hit>(), suspects = List<Size>()
+  var hits = List<LocalHit>(), suspects = List<Size>()
   for number in 0..blocks.size.ceil_div(blocks_per_tile) {
     spec start = number * points_per_tile
 
     tile = blocks.chunk_up_to(number, blocks_per_tile)
     for i, each in equations {
-      invariant every hit: Hit {
+      invariant every hit: LocalHit {
         end = start + if hit.curve < first_curve + i { points_per_tile } else { 0 }
         hits.count_of(hit) == Int(
           hit.curve / curves_per_batch == batch
@@ -279,7 +279,7 @@ fn search_batch(
   hits
 }
 
-pub spec fn is_hit(field: Field, points: [Point], curves: [Coordinates], hit: Hit) -> Bool {
+pub spec fn is_hit(field: Field, points: [Point], curves: [Coordinates], hit: LocalHit) -> Bool {
   hit.point < points.size
     and hit.curve < curves.size
     and is_incident(field, points[hit.point].at(), curves[hit.curve])
@@ -287,18 +287,18 @@ pub spec fn is_hit(field: Field, points: [Point], curves: [Coordinates], hit: Hi
 
 // They have each point that's on each curve, once, and nothing else.
 pub spec fn are_the_hits(
-  hits: [Hit],
+  hits: [LocalHit],
   field: Field,
   points: [Point],
   curves: [Coordinates],
 ) -> Bool {
-  every hit: Hit {
+  every hit: LocalHit {
     hits.count_of(hit) == Int(is_hit(field, points, curves, hit))
   }
 }
 
 // Returns every point on every line or circle, ordered by curve and then by point.
-pub fn points_on(field: Field, points: [Point], curves: [Coordinates]) -> List<Hit> {
+pub fn points_on(field: Field, points: [Point], curves: [Coordinates]) -> List<LocalHit> {
   claim are_the_hits(result, field, points, curves)
 
   if curves.is_empty() { return [] }
@@ -307,9 +307,9 @@ pub fn points_on(field: Field, points: [Point], curves: [Coordinates]) -> List<H
     search_batch(field, points, blocks, curves, batch)
   })
 
-  var hits = List<Hit>()
+  var hits = List<LocalHit>()
   for batch, found in batches {
-    invariant every hit: Hit {
+    invariant every hit: LocalHit {
       hits.count_of(hit)
         == Int(hit.curve / curves_per_batch < batch and is_hit(field, points, curves, hit))
     }
@@ -329,7 +329,7 @@ pub fn points_on_circles_through(
   pole: Point,
   points: [Point],
   circles: [Coordinates],
-) -> List<Hit> {
+) -> List<LocalHit> {
   spec can_project = is_a(field, :point, pole.at())
     and (every p in points { is_a(field, :point, p.at()) })
     and every circle in circles { circle.w == 1 and is_incident(field, pole.at(), circle) }
@@ -346,7 +346,7 @@ pub fn points_on_circles_through(
   })
 
   lines = circles.map(circle => line_for(field, pole, circle))
-  prove every hit: Hit {
+  prove every hit: LocalHit {
     if can_project
         and hit.point < points.size
         and hit.curve < circles.size
@@ -361,7 +361,7 @@ pub fn points_on_circles_through(
   var hits = points_on(field, images, lines)
   hits.retain(hit => points.get(hit.point)?.y != pole.y)
   for point, p in points {
-    invariant not can_project or every hit: Hit {
+    invariant not can_project or every hit: LocalHit {
       hits.count_of(hit) == Int(
         is_hit(field, points, circles, hit) and (hit.point < point or points[hit.point].y != pole.y)
       )
@@ -369,7 +369,7 @@ pub fn points_on_circles_through(
 
     if p.y != pole.y { continue }
     for curve in 0..circles.size {
-      invariant not can_project or every hit: Hit {
+      invariant not can_project or every hit: LocalHit {
         is_done = hit.point < point or (hit.point == point and hit.curve < curve)
         hits.count_of(hit)
           == Int(is_hit(field, points, circles, hit) and (is_done or points[hit.point].y != pole.y))

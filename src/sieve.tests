@@ -1,7 +1,7 @@
 import random { Rng }
 import ./geometry { Circle, Line }
 
-fn points_on_lines(field: Field, points: [Point], lines: [Line]) -> List<Hit> {
+fn points_on_lines(field: Field, points: [Point], lines: [Line]) -> List<LocalHit> {
   points_on(field, points, lines.map(line => Coordinates.of(:line(line))))
 }
 
@@ -9,28 +9,28 @@ fn as_curves(circles: [Circle]) -> List<Coordinates> {
   circles.map(k => Coordinates.of(:circle(k)))
 }
 
-fn points_on_circles(field: Field, points: [Point], circles: [Circle]) -> List<Hit> {
+fn points_on_circles(field: Field, points: [Point], circles: [Circle]) -> List<LocalHit> {
   points_on(field, points, as_curves(circles))
 }
 
 // The plain versions share no code with the search, not even its exact test.
-fn plain_points_on_lines(prime: Int, points: [Point], lines: [Line]) -> List<Hit> {
-  var hits = List<Hit>()
+fn plain_points_on_lines(prime: Int, points: [Point], lines: [Line]) -> List<LocalHit> {
+  var hits = List<LocalHit>()
   for curve, l in lines {
     for point, p in points {
-      if (l.a * p.x + l.b * p.y + l.c) % prime == 0 { hits.push(Hit { curve, point }) }
+      if (l.a * p.x + l.b * p.y + l.c) % prime == 0 { hits.push(LocalHit { curve, point }) }
     }
   }
 
   hits
 }
 
-fn plain_points_on_circles(prime: Int, points: [Point], circles: [Circle]) -> List<Hit> {
-  var hits = List<Hit>()
+fn plain_points_on_circles(prime: Int, points: [Point], circles: [Circle]) -> List<LocalHit> {
+  var hits = List<LocalHit>()
   for curve, k in circles {
     for point, p in points {
       value = p.x * p.x + p.y * p.y + k.a * p.x + k.b * p.y + k.c
-      if value % prime == 0 { hits.push(Hit { curve, point }) }
+      if value % prime == 0 { hits.push(LocalHit { curve, point }) }
     }
   }
 

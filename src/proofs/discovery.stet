@@ -8,7 +8,7 @@ spec fn is_dismissed_or_listed(sketch: Sketch, using: [Id], entries: [Entry]) ->
 
 proof fn accounted_for_in_turn(
   outline: Outline,
-  hit: Incidence,
+  hit: Hit,
   using: [Id],
   entries: [Entry],
   kept: [Entry],

@@ -1,8 +1,8 @@
 part of incidence
 
-spec fn Tally.times(self, hit: Incidence) -> Int { @bands.sum(band => band.count_of(hit)) }
+spec fn Tally.times(self, hit: Hit) -> Int { @bands.sum(band => band.count_of(hit)) }
 
-spec fn Tally.times_in(self, band: Int, hit: Incidence) -> Int {
+spec fn Tally.times_in(self, band: Int, hit: Hit) -> Int {
   if 0 <= band < @bands.size { @bands[band].count_of(hit) } else { 0 }
 }
 
@@ -14,23 +14,23 @@ spec fn are_points(scene: Scene, ids: [Id]) -> Bool {
   are_distinct(ids) and every id in ids { scene.is_point(id) }
 }
 
-spec fn is_hit_among(scene: Scene, hit: Hit, points: [Id], curves: [Id]) -> Bool {
+spec fn is_hit_among(scene: Scene, hit: LocalHit, points: [Id], curves: [Id]) -> Bool {
   hit.point < points.size
     and hit.curve < curves.size
-    and is_hit(scene, Incidence { point: points[hit.point], curve: curves[hit.curve] })
+    and is_hit(scene, Hit { point: points[hit.point], curve: curves[hit.curve] })
 }
 
-spec fn are_hits_among(scene: Scene, hits: [Hit], points: [Id], curves: [Id]) -> Bool {
-  every hit: Hit {
+spec fn are_hits_among(scene: Scene, hits: [LocalHit], points: [Id], curves: [Id]) -> Bool {
+  every hit: LocalHit {
     hits.count_of(hit) == Int(is_hit_among(scene, hit, points, curves))
   }
 }
 
-spec fn names(found: Hit, points: [Id], curves: [Id], hit: Incidence) -> Bool {
+spec fn names(found: LocalHit, points: [Id], curves: [Id], hit: Hit) -> Bool {
   points.get(found.point) == hit.point and curves.get(found.curve) == hit.curve
 }
 
-spec fn times_among(hits: [Hit], points: [Id], curves: [Id], hit: Incidence) -> Int {
+spec fn times_among(hits: [LocalHit], points: [Id], curves: [Id], hit: Hit) -> Int {
   hits.count(found => names(found, points, curves, hit))
 }
 
@@ -39,17 +39,17 @@ proof fn has_one_position(ids: [Id], at: Int) {
   claim every other in 0..ids.size { other == at or ids[other] != ids[at] }
 }
 
-proof fn named_by_one(hits: [Hit], points: [Id], curves: [Id], hit: Incidence, only: Hit) {
-  require every found: Hit { names(found, points, curves, hit) == (found == only) }
+proof fn named_by_one(hits: [LocalHit], points: [Id], curves: [Id], hit: Hit, only: LocalHit) {
+  require every found: LocalHit { names(found, points, curves, hit) == (found == only) }
   claim times_among(hits, points, curves, hit) == hits.count_of(only)
 }
 
 proof fn each_hit_is_named_once(
   scene: Scene,
-  hits: [Hit],
+  hits: [LocalHit],
   points: [Id],
   curves: [Id],
-  hit: Incidence,
+  hit: Hit,
 ) {
   require are_distinct(points), are_distinct(curves), are_hits_among(scene, hits, points, curves)
   require points.size <= 1 << 48, curves.size <= 1 << 48
@@ -59,17 +59,23 @@ proof fn each_hit_is_named_once(
   if points.find(hit.point) is some(point) and curves.find(hit.curve) is some(curve) {
     has_one_position(points, point)
     has_one_position(curves, curve)
-    named_by_one(hits, points, curves, hit, Hit { point, curve })
+    named_by_one(hits, points, curves, hit, LocalHit { point, curve })
   }
 }
 
 // A pole is on every curve, and each other hit is among the matches.
-spec fn can_confirm(scene: Scene, tile: [Id], curves: [Id], poles: [Size], matches: [Hit]) -> Bool {
+spec fn can_confirm(
+  scene: Scene,
+  tile: [Id],
+  curves: [Id],
+  poles: [Size],
+  matches: [LocalHit],
+) -> Bool {
   scene.is_well_formed()
     and (every id in tile { scene.is_point(id) })
     and (every id in curves { scene.is_curve(id) })
     and (curves.size == 0 or every position: Size { poles.count_of(position) <= 1 })
-    and every hit: Hit { is_covered(scene, tile, curves, poles, matches, hit) }
+    and every hit: LocalHit { is_covered(scene, tile, curves, poles, matches, hit) }
 }
 
 spec fn is_covered(
@@ -77,8 +83,8 @@ spec fn is_covered(
   tile: [Id],
   curves: [Id],
   poles: [Size],
-  matches: [Hit],
-  hit: Hit,
+  matches: [LocalHit],
+  hit: LocalHit,
 ) -> Bool {
   if hit.point >= tile.size or hit.curve >= curves.size { return true }
   if poles.has(hit.point) { return is_hit_among(scene, hit, tile, curves) }
@@ -115,7 +121,7 @@ proof fn hit_has_key(
   tile: [Id],
   points: [Block],
   keys: [Keys],
-  hit: Hit,
+  hit: LocalHit,
 ) {
   spec m = Modulus(scene.field)
 
@@ -153,14 +159,14 @@ proof fn hits_are_matches(
   first: Vectors,
   second: Vectors,
   keys: [Keys],
-  matches: [Hit],
+  matches: [LocalHit],
 ) {
   spec m = Modulus(scene.field)
 
   require scene.is_well_formed(), pencil.is_true(scene), are_blocks_for(scene, tile, points)
   require first.are_of(m, pencil.first, points), second.are_of(m, pencil.second, points)
   require readings.are_keys_from(m, first.blocks, second.blocks, keys)
-  require every hit: Hit {
+  require every hit: LocalHit {
     matches.count_of(hit) == Int(have_one_key(keys, pencil.keys, hit))
   }
 
@@ -172,7 +178,7 @@ proof fn hits_are_matches(
     pair_agrees(scene, pencil, points, position, 0)
   }
 
-  prove every hit: Hit { is_covered(scene, tile, pencil.curves, poles, matches, hit) } by {
+  prove every hit: LocalHit { is_covered(scene, tile, pencil.curves, poles, matches, hit) } by {
     hit_has_key(scene, pencil, tile, points, keys, hit)
   }
 }
@@ -202,13 +208,13 @@ spec fn are_points_for(scene: Scene, ids: [Id], points: [Point]) -> Bool {
   }
 }
 
-spec fn times_below(tallies: [Tally], band: Int, hit: Incidence) -> Int {
+spec fn times_below(tallies: [Tally], band: Int, hit: Hit) -> Int {
   require 0 <= band <= band_count
 
   tallies.sum(tally => tally.bands[..band].sum(each => each.count_of(hit)))
 }
 
-proof fn bands_add_up(tallies: [Tally], bands: [List<Incidence>], hit: Incidence) {
+proof fn bands_add_up(tallies: [Tally], bands: [List<Hit>], hit: Hit) {
   require bands.size <= band_count
   require every band in 0..bands.size {
     bands[band].count_of(hit) == tallies.sum(tally => tally.times_in(band, hit))
@@ -228,7 +234,7 @@ proof fn tile_has_points(scene: Scene, tiles: [List<Id>], tile: List<Id>) {
   claim are_points(scene, tile)
 }
 
-proof fn tiles_add_up(tallies: [Tally], tiles: [List<Id>], hit: Incidence, is_counted: Bool) {
+proof fn tiles_add_up(tallies: [Tally], tiles: [List<Id>], hit: Hit, is_counted: Bool) {
   require tallies.size == tiles.size, every tile in tiles { are_distinct(tile) }
   require every i in 0..tiles.size {
     tallies[i].times(hit) == Int(tiles[i].has(hit.point) and is_counted)

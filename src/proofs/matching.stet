@@ -51,12 +51,12 @@ spec fn has_key(keys: [u32], start: Int, point: Int, key: u32) -> Bool {
   start <= point < start + keys.size and keys[point - start] == key
 }
 
-spec fn is_match(keys: [u32], start: Int, group: [u32], first: Int, hit: Hit) -> Bool {
+spec fn is_match(keys: [u32], start: Int, group: [u32], first: Int, hit: LocalHit) -> Bool {
   first <= hit.curve < first + group.size
     and has_key(keys, start, hit.point, group[hit.curve - first])
 }
 
-spec fn is_in_group(points: [Keys], group: [u32], first: Int, hit: Hit) -> Bool {
+spec fn is_in_group(points: [Keys], group: [u32], first: Int, hit: LocalHit) -> Bool {
   first <= hit.curve < first + group.size
     and hit.point < points.size * block_size
     and item(points, hit.point) == group[hit.curve - first]
