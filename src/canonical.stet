@@ -253,10 +253,10 @@ fn have_same_steps(first: Side, second: Side, edit partners: List<Id>) -> Bool {
         partners.get(step.slots[order[done]]) == other.slots[other_order[done]]
       }
 
-      edit known = partners[step.slots[order[position]]]
+      edit found = partners[step.slots[order[position]]]
       wanted = other.slots[other_order[position]]
-      if (known != unknown) & (known != wanted) { return false }
-      known = wanted
+      if (found != unknown) & (found != wanted) { return false }
+      found = wanted
     }
 
     proof if is_usual {
@@ -362,7 +362,7 @@ pub fn says_the_same(
 }
 
 // Compares goals that may come in any order. It keeps its buffers from one use to the next.
-pub type Matcher {
+pub type GoalMatcher {
   first_colorer: Colorer = Colorer(),
   second_colorer: Colorer = Colorer(),
   first_swaps: List<Swaps> = [],
@@ -370,9 +370,9 @@ pub type Matcher {
   partners: List<Id> = [],
 }
 
-pub fn Matcher.new() -> Matcher { Matcher {} }
+pub fn GoalMatcher.new() -> GoalMatcher { GoalMatcher {} }
 
-pub fn Matcher.are_alike(
+pub fn GoalMatcher.are_alike(
   edit self,
   first: [Step],
   first_goals: [Id],

@@ -172,7 +172,7 @@ fn are_named_alike(first: Str, second: Str) -> Bool {
   [one, other] = [first, second].map(names => names.words().map(name => id_of(described, name)))
     else panic("there are two")
 
-  var matcher = Matcher()
+  var matcher = GoalMatcher()
   matcher.are_alike(described.steps, one, described.steps, other)
 }
 
@@ -189,7 +189,7 @@ test are_named_alike {
 }
 
 test "goals are alike in any order, whatever other steps there are" (seed: u64) {
-  var rng = random.new(seed), matcher = Matcher(), colorer = Colorer()
+  var rng = random.new(seed), matcher = GoalMatcher(), colorer = Colorer()
   for _ in 0..200 {
     drawn = nearly_symmetric(edit rng)
     other = shuffled(drawn, rng.next())

@@ -92,7 +92,7 @@ fn Extractor.pick(edit self, from: [Step], goal: Id) -> Id {
   // It picks nothing that the goal doesn't need.
   claim every id in old @steps.size..@steps.size { id == result or is_an_input(@steps, id) }
 
-  if @position(goal) is some(known) { return known }
+  if @position(goal) is some(picked) { return picked }
 
   // A figure can be deeper than the stack, so this keeps its own.
   var id = goal

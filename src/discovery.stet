@@ -256,7 +256,7 @@ fn survivors(take candidates: Shelf, trials: [Trial]) -> Shelf {
 
   claim are_simplest_first(result.entries)
 
-  most_steps = candidates.most_steps()
+  most_objects = candidates.most_objects()
   for first in 0..trials.size by panel_size {
     invariant every found in candidates.entries {
       (old candidates).entries.has(found)
@@ -269,7 +269,7 @@ fn survivors(take candidates: Shelf, trials: [Trial]) -> Shelf {
 
     keep_those_that_pass(
       edit candidates,
-      Panel(trials[first..].first_items(panel_size), most_steps),
+      Panel(trials[first..].first_items(panel_size), most_objects),
     )
   }
 

@@ -6,7 +6,7 @@ import ./definitions { is_a }
 import ./field { Field, Residue }
 import ./id_table { IdTable }
 import ./modulus { Modulus }
-import ./projective { Coordinates, is_on, with_formula }
+import ./projective { Coordinates, Made, is_on, with_formula }
 import ./steps { Construction, Id, Kind, Step }
 import ./stored { Stored, makes }
 
@@ -18,13 +18,14 @@ pub data Pool { start: Size, end: Size }
 // A family counts through its steps like an odometer, with a wheel for each input.
 data Wheel { kind: Kind, pool: Pool, position: Size }
 
-pub data Made { step: Step, shape: Stored, hash: u32 }
+// An object that waits for its family's turn, and then joins the scene unless it's already there.
+pub data Queued { step: Step, shape: Stored, hash: u32 }
 
 pub type Family {
   construction: Construction,
   wheels: List<Wheel>,
   pub readonly is_finished: Bool = false,  // It has made everything, though some may be waiting.
-  queue: List<Made> = [],
+  queue: List<Queued> = [],
   taken: Size = 0,
 }
   claim can_be_searched(@construction)
@@ -38,7 +39,9 @@ pub fn can_be_searched(construction: Construction) -> Bool {
 
 // Each object in its queue is made from these shapes, by a step that isn't degenerate.
 pub spec fn Family.is_sound(self, field: Field, shapes: [Stored]) -> Bool {
-  every made in @queue { made.shape.is_made_by(field, made.step, shapes, shapes.size) }
+  every queued in @queue {
+    queued.shape.is_made_by(field, queued.step, shapes, shapes.size)
+  }
 }
 
 // The shapes are standard, and each kind's ids are of that kind.
@@ -61,7 +64,7 @@ pub fn Family.new(construction: Construction, pools: [Pool]) -> Family {
   Family { construction, wheels }
 }
 
-pub fn Family.step_count(self) -> Int {
+pub fn Family.steps_to_try(self) -> Int {
   var count = 1
   for wheel in @wheels {
     count = count.saturating_mul(wheel.pool.end - wheel.pool.start)
@@ -73,10 +76,10 @@ pub fn Family.step_count(self) -> Int {
 pub inline fn Family.waiting(self) -> Size { @queue.size - @taken }
 
 // Starts to fetch the part of the table that a later call will need.
-pub inline fn Family.next(edit self, known: IdTable) -> Made {
+pub inline fn Family.next(edit self, seen: IdTable) -> Queued {
   claim @queue == old @queue and @queue.has(result)
 
-  if @queue.get(@taken + 4) is some(later) { known.prefetch(later.hash) }
+  if @queue.get(@taken + 4) is some(later) { seen.prefetch(later.hash) }
   @taken += 1
   @queue[@taken - 1]
 }
@@ -108,7 +111,7 @@ inline fn needs_incidence(construction: Construction) -> Bool {
 // Tries each choice from `first` on as the last input, and returns where it stopped.
 inline fn try_choices(
   construction: Construction,
-  formula: fn(Modulus, Coordinates, Coordinates, Coordinates) -> projective.Made,
+  formula: fn(Modulus, Coordinates, Coordinates, Coordinates) -> Made,
   m: Modulus,
   shapes: [Stored],
   inputs: [Id; 3],
@@ -271,18 +274,18 @@ fn Family.enqueue(
     (raw, scale) = (item.shape, item.divisor)
     shape = Stored(kind, m.fold(raw.x * scale), m.fold(raw.y * scale), m.fold(raw.z * scale))
     proof scaling_keeps(m, item, shapes, shape)
-    @queue.push(Made { step: item.step, shape, hash: shape.hash() })
+    @queue.push(Queued { step: item.step, shape, hash: shape.hash() })
   }
 }
 
-// Makes objects that aren't known yet, until so many are waiting or there are no more.
+// Makes objects that aren't in `seen` yet, until so many are waiting or there are no more.
 pub fn Family.make_ahead(
   edit self,
   wanted: Size,
   field: Field,
   shapes: [Stored],
   by_kind: [List<Id>; 3],
-  known: IdTable,
+  seen: IdTable,
 ) {
   proved require are_sorted_by_kind(field, shapes, by_kind) and @is_sound(field, shapes)
   claim @is_sound(field, shapes)
@@ -302,11 +305,11 @@ pub fn Family.make_ahead(
 
     var kept = @queue.size
     @enqueue(field, m, proof_only(shapes), edit batch)
-    for made in @queue[kept..] { known.prefetch(made.hash) }
+    for queued in @queue[kept..] { seen.prefetch(queued.hash) }
     for i in kept..@queue.size {
-      made = copy @queue[i]
-      @queue[kept] = made
-      kept += Int(not known.has(made.hash, id => shapes[id] == made.shape))
+      queued = copy @queue[i]
+      @queue[kept] = queued
+      kept += Int(not seen.has(queued.hash, id => shapes[id] == queued.shape))
     }
 
     @queue.truncate(kept)

@@ -3,7 +3,7 @@
 // Each thing that a conjecture says gets a card with a hash. Only conjectures whose cards have the
 // same hash are compared, and that comparison has the last word.
 import parallel
-import ./canonical { Colorer, Matcher }
+import ./canonical { Colorer, GoalMatcher }
 import ./problems { Relation, are_same_by, is_same_problem, subjects }
 import ./shelf { Entry, Shelf, Unpacked, are_complete, are_simplest_first }
 
@@ -61,7 +61,7 @@ fn catalog(shelf: Shelf) -> List<Card> {
 type Comparer {
   own: Unpacked = Unpacked {},
   other: Unpacked = Unpacked {},
-  matcher: Matcher = Matcher(),
+  matcher: GoalMatcher = GoalMatcher(),
 }
 
 // Says whether one of a shelf's first `count` conjectures says what's on a survivor's card.

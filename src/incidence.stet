@@ -6,7 +6,7 @@
 import parallel
 import ./definitions { is_a, is_incident }
 import ./geometry { Point, is_on_circle }
-import ./matching { Index, Matcher, empty_index, have_one_key }
+import ./matching { Index, KeyMatcher, empty_index, have_one_key }
 import ./modulus { Modulus }
 import ./pencils { Pencil, Sorted, point_at, sort_curves, times_in }
 import ./projective { is_on }
@@ -163,7 +163,7 @@ simd fn search_pencils(
 
   // Few readings come first in a pencil, so we keep them all.
   var firsts = Map<Reading, Vectors>(), second = Vectors {}
-  var matcher = Matcher(points.size), index: Index = empty_index
+  var matcher = KeyMatcher(points.size), index: Index = empty_index
   var keys = List<Keys>.filled(points.size, [0; block_size])
   var matches = List<LocalHit>(), hits = List<LocalHit>(), tally = Tally {}
   for number, pencil in pencils {

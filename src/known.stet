@@ -67,7 +67,7 @@ fn count_passing(page: Page, trials: [Trial]) -> Size {
   claim every i in 0..result { has_passed(page.entries[i].conjecture, trials) }
   claim result == page.entries.size or not has_passed(page.entries[result].conjecture, trials)
 
-  most_steps = page.entries.max_by(entry => entry.size)?.size else 0
+  most_objects = page.entries.max_by(entry => entry.size)?.size else 0
   var count: Size = page.entries.size
   for first in 0..trials.size by panel_size {
     invariant count <= page.entries.size and every i in 0..count {
@@ -76,7 +76,7 @@ fn count_passing(page: Page, trials: [Trial]) -> Size {
 
     invariant count == page.entries.size or not has_passed(page.entries[count].conjecture, trials)
 
-    panel = Panel(trials[first..].first_items(panel_size), most_steps)
+    panel = Panel(trials[first..].first_items(panel_size), most_objects)
     count = first_failure(page, count, panel) else count
   }
 

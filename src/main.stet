@@ -224,11 +224,11 @@ fn run(options: Options) {
   verdicts = sift(found.findings, known_problems)
   fresh = fresh_ones(found.findings.entries, verdicts)
   chosen = selection(fresh, options.min_steps, options.top)
-  most_steps = chosen.max_by(entry => entry.size)?.size else 0
+  most_objects = chosen.max_by(entry => entry.size)?.size else 0
   _ = print_findings(
     found.findings,
     chosen,
-    Phrasebook(start.names, most_steps, trials.size),
+    Phrasebook(start.names, most_objects, trials.size),
   ) catch e {
     fail Failure { exit_code: 3, message: "the output is incomplete: {e}" }
   }

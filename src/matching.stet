@@ -59,10 +59,10 @@ const runs_per_block = block_size / points_per_run
 data Run { number: u16, words: u16 }
 
 // Keeps its buffers from one pencil to the next.
-pub type Matcher { rows: List<Rows>, runs: List<Run> }
+pub type KeyMatcher { rows: List<Rows>, runs: List<Run> }
 
-pub fn Matcher.new(block_count: Size) -> Matcher {
-  Matcher {
+pub fn KeyMatcher.new(block_count: Size) -> KeyMatcher {
+  KeyMatcher {
     rows: List.filled(block_count, Rows { low: [0; block_size], high: [0; block_size] }),
     runs: List.filled(block_count * runs_per_block, Run { number: 0, words: 0 }),
   }
@@ -300,7 +300,7 @@ pub spec fn have_one_key(points: [Keys], curves: [u32], hit: LocalHit) -> Bool {
 }
 
 // Lists each point and curve whose keys are equal, once. The index starts and ends empty.
-pub inline fn Matcher.match_keys(
+pub inline fn KeyMatcher.match_keys(
   edit self,
   points: [Keys],
   curves: [u32],

@@ -1,5 +1,5 @@
 // Recognizes conjectures that are the same problem, even if they put it differently.
-import ./canonical { Matcher, are_constructed_alike }
+import ./canonical { GoalMatcher, are_constructed_alike }
 import ./conjecture { Conjecture }
 import ./steps { Id }
 
@@ -60,7 +60,7 @@ pub fn are_same_by(
   relation: Relation,
   first: Conjecture,
   second: Conjecture,
-  edit matcher: Matcher,
+  edit matcher: GoalMatcher,
 ) -> Bool {
   claim if result and first.has_just_its_steps() and second.has_just_its_steps() {
     is_same_problem(first, second)

@@ -23,7 +23,7 @@ const more_objects = """
   """
 
 fn shared_relations(first: Conjecture, second: Conjecture) -> List<Relation> {
-  var matcher = Matcher()
+  var matcher = GoalMatcher()
   Relation.all.filter(relation => are_same_by(relation, first, second, edit matcher))
 }
 

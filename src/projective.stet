@@ -285,7 +285,7 @@ pub proof fn formulas_are_right(
 // Calls `apply` with a construction's formula, so that a loop over lanes has no `match` inside it.
 //
 // A formula takes the step's inputs. One that makes a free choice takes a random point as its
-// third, and `any_on_circle` takes a known point of the circle as its second. An incenter needs
+// third, and `any_on_circle` takes a point of the circle as its second. An incenter needs
 // square roots, so it has no formula, and is never sound.
 pub inline fn with_formula<R>(
   construction: Construction,

@@ -79,15 +79,15 @@ pub type Phrasebook {
   trials: Text,
 }
 
-// It can word conjectures of up to `most_steps`, counting free points.
-pub fn Phrasebook.new(given_names: [Text], most_steps: Size, trial_count: Int) -> Phrasebook {
+// It can word conjectures that have up to `most_objects` objects.
+pub fn Phrasebook.new(given_names: [Text], most_objects: Size, trial_count: Int) -> Phrasebook {
   // Objects of the starting figure keep the coach's names. Others get ones that the coach hasn't
   // used.
   taken = Set.of(given_names)
   var texts = copy given_names
   for kind in Kind.all {
     var number = 0
-    for _ in 0..most_steps {
+    for _ in 0..most_objects {
       number += 1
       while taken.has("{name_prefix(kind)}{number}") { number += 1 }
       texts.push("{name_prefix(kind)}{number}")
@@ -107,7 +107,7 @@ pub fn Phrasebook.new(given_names: [Text], most_steps: Size, trial_count: Int) -
     given: copy names[..given_names.size],
     made_up: List.filled_by(
       Kind.all.size,
-      kind => copy names[given_names.size..].chunk(kind, most_steps),
+      kind => copy names[given_names.size..].chunk(kind, most_objects),
     ),
     longest_name: names.max_by(name => name.size)?.size else 0,
     trials: ", passed {trial_count.with_noun("fresh trial", "fresh trials")}\n  Take any points ",

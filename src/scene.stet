@@ -60,7 +60,7 @@ pub const cost_limit = 100
 type Grower {
   scene: Scene,
   final_size: Size,
-  known: IdTable = IdTable(0),
+  seen: IdTable = IdTable(0),  // the scene's objects, by the hashes of their shapes
   by_kind: [List<Id>; 3] = [[], [], []],
   pools: [Map<Int, Pool>; 3] = [Map(), Map(), Map()],  // for each Kind, by cost
   pooled: [Size; 3] = [0; 3],                          // how many of each Kind are in a pool
@@ -79,12 +79,12 @@ fn Grower.reserve(edit self, more: Size) {
   claim @scene == old @scene
 
   needed = @scene.steps.size + min(more, @room())
-  if needed <= @known.capacity() { return }
+  if needed <= @seen.capacity() { return }
 
   // Rehashing is slow once the table outgrows the cache, so the last jump is a large one.
   capacity = if 32 * needed >= @final_size { @final_size } else { 4 * needed }
-  @known = IdTable(capacity)
-  for id, shape in @scene.shapes { @known.add(shape.hash(), u32(id)) }
+  @seen = IdTable(capacity)
+  for id, shape in @scene.shapes { @seen.add(shape.hash(), u32(id)) }
   @scene.steps.reserve_exact(capacity - @scene.steps.size)
   @scene.shapes.reserve_exact(capacity - @scene.shapes.size)
 }
@@ -95,9 +95,9 @@ inline fn Grower.add(edit self, step: Step, shape: Stored, hash: u32) -> Bool {
   claim @scene.field == old @scene.field
   claim @scene.shapes == if result { old @scene.shapes + [shape] } else { old @scene.shapes }
 
-  if @known.has(hash, other => @scene.shapes[other] == shape) { return false }
+  if @seen.has(hash, other => @scene.shapes[other] == shape) { return false }
   id = u32(@scene.steps.size)
-  @known.add(hash, id)
+  @seen.add(hash, id)
   @scene.steps.push(step)
   @scene.shapes.push(shape)
   @by_kind[Int(shape.kind())].push(id)
@@ -195,13 +195,13 @@ fn Grower.make_ahead(edit self, edit families: [Family]) {
   claim @can_use(families) and @scene == old @scene
 
   wanted = min(@room(), objects_ahead) / families.size + 8
-  if families.sum(family => min(family.step_count(), steps_worth_sharing)) < steps_worth_sharing {
+  if families.sum(family => min(family.steps_to_try(), steps_worth_sharing)) < steps_worth_sharing {
     for edit family in families {
-      family.make_ahead(wanted, @scene.field, @scene.shapes, @by_kind, @known)
+      family.make_ahead(wanted, @scene.field, @scene.shapes, @by_kind, @seen)
     }
   } else {
     families.parallel_each((_, edit family) => {
-      family.make_ahead(wanted, @scene.field, @scene.shapes, @by_kind, @known)
+      family.make_ahead(wanted, @scene.field, @scene.shapes, @by_kind, @seen)
     })
   }
 
@@ -220,8 +220,8 @@ fn Grower.add_all(edit self, take families: List<Family>) {
       loop {
         if @room() == 0 { return }
         if families[turn].waiting() > 0 {
-          made = families[turn].next(@known)
-          if @add(made.step, made.shape, made.hash) { break }
+          queued = families[turn].next(@seen)
+          if @add(queued.step, queued.shape, queued.hash) { break }
         } else if families[turn].is_finished {
           has_ended = true
           break

@@ -74,8 +74,8 @@ test "objects are distinct and in order of cost, and no cheaper one is missed" {
 
   totals = costs(scene, 3)
   shapes = scene.shapes.map(shape => shape.shape())
-  known = Map.of_pairs(List.filled_by(shapes.size, id => (shapes[id], totals[id])))
-  expect known.size == 403 and totals.is_sorted()
+  seen = Map.of_pairs(List.filled_by(shapes.size, id => (shapes[id], totals[id])))
+  expect seen.size == 403 and totals.is_sorted()
 
   // Try every construction on every list of inputs that's cheap enough, in every order.
   var rng = random.new(2)
@@ -96,7 +96,7 @@ test "objects are distinct and in order of cost, and no cheaper one is missed" {
 
     for (inputs, total) in partial {
       shape = Step(construction, inputs).construct(scene.field, shapes, edit rng) else continue
-      expect known.get(shape) is some(lowest) and lowest <= total
+      expect seen.get(shape) is some(lowest) and lowest <= total
     }
   }
 }
@@ -152,12 +152,12 @@ test "no step is missed past the cost limit" {
   expect costs(early, early.start_size).any(total => total > cost_limit)
 
   shapes = late.shapes.map(shape => shape.shape())
-  known = Set.of(shapes)
+  seen = Set.of(shapes)
   var rng = random.new(2)
   for construction in figure.parse(text).allowed {
     for step in every_step(construction, early.steps) {
       shape = step.construct(late.field, shapes, edit rng) else continue
-      expect known.has(shape)
+      expect seen.has(shape)
     }
   }
 }

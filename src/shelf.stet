@@ -62,7 +62,7 @@ pub type Entry {
   start: u32,
   pub readonly hash: u32,  // zero unless it came from `add_hashed`
   pub readonly step_count: u32,
-  pub readonly size: u32,
+  pub readonly size: u32,  // how many objects it has, which includes its free points
   pub readonly conjecture: ProofOnly<Conjecture>,
   pub readonly swaps: ProofOnly<List<Swaps>>,
   rows: ProofOnly<List<Row>>,
@@ -266,8 +266,7 @@ pub fn Shelf.keep_last(edit self, stays: [Bool]) {
   @entries.truncate(kept)
 }
 
-// Counts free points too.
-pub fn Shelf.most_steps(self) -> Size {
+pub fn Shelf.most_objects(self) -> Size {
   claim every entry in @entries { entry.size <= result }
 
   @entries.max_by(entry => entry.size)?.size else 0
@@ -288,7 +287,7 @@ pub spec fn are_simplest_first(entries: [Entry]) -> Bool {
 pub fn Shelf.sort_by_complexity(edit self) {
   claim is_permutation(@entries, old @entries) and are_simplest_first(@entries)
 
-  sizes = i32(@most_steps() + 1)  // With 31 bits, no key can overflow.
+  sizes = i32(@most_objects() + 1)  // With 31 bits, no key can overflow.
   @entries.sort_by_int(entry => Int(entry.step_count) * sizes + entry.size)
 }
 

@@ -10,7 +10,7 @@ import ./steps { Id }
 
 part proofs/shortlist
 
-pub type Shortlist { pub readonly shelf: Shelf = Shelf(), known: IdTable = IdTable(0) }
+pub type Shortlist { pub readonly shelf: Shelf = Shelf(), seen: IdTable = IdTable(0) }
   claim are_proper(@shelf.entries)
 
 pub spec fn are_proper(entries: [Entry]) -> Bool {
@@ -61,7 +61,7 @@ pub fn Draft.offer(edit self, conjecture: Conjecture, shortlist: Shortlist) {
     @page.unpack(index, edit @comparer.other)
     @comparer.other_says(conjecture, @swaps)
   })
-    or shortlist.known.has(hash, index => {
+    or shortlist.seen.has(hash, index => {
       shortlist.shelf.unpack(shortlist.shelf.entries[index], edit @comparer.other)
       @comparer.other_says(conjecture, @swaps)
     })
@@ -133,24 +133,24 @@ pub fn Shortlist.add_pages(edit self, take pages: List<Page>) {
     (old @shelf.entries).has(entry) or any page in pages { page.entries.has(entry) }
   }
 
-  var first_unknown = @shelf.entries.size
+  var first_new = @shelf.entries.size
   @shelf.add_pages(pages)
-  spec added = @shelf.entries[first_unknown..]
+  spec added = @shelf.entries[first_new..]
 
-  stays = find_firsts(@shelf, first_unknown)
+  stays = find_firsts(@shelf, first_new)
   @shelf.keep_last(stays)
   prove every i in 0..added.size { is_listed(added[i].conjecture, @shelf.entries) } by {
     firsts_cover(added, stays, @shelf.entries, i)
   }
 
   entries = @shelf.entries[..]
-  if entries.size > @known.capacity() {
-    @known = IdTable(2 * entries.size)
-    first_unknown = 0
+  if entries.size > @seen.capacity() {
+    @seen = IdTable(2 * entries.size)
+    first_new = 0
   }
 
-  for entry in entries[first_unknown..] { @known.prefetch(entry.hash) }
-  for index in first_unknown..entries.size { @known.add(entries[index].hash, u32(index)) }
+  for entry in entries[first_new..] { @seen.prefetch(entry.hash) }
+  for index in first_new..entries.size { @seen.add(entries[index].hash, u32(index)) }
 }
 
 pub fn Shortlist.finish(take self) -> Shelf {

@@ -187,8 +187,8 @@ fn corner(trials: [Trial; panel_size], position: Size) -> Row {
   Row.of(lane => trials[lane].triangle[position])
 }
 
-// It can judge conjectures of up to `most_steps`, counting free points.
-pub fn Panel.new(given: [Trial], most_steps: Size) -> Panel {
+// It can judge conjectures that have up to `most_objects` objects.
+pub fn Panel.new(given: [Trial], most_objects: Size) -> Panel {
   require 1 <= given.size <= panel_size
   claim every trial in given { result.trials.has(trial) }
   claim every trial in result.trials { given.has(trial) }
@@ -201,7 +201,7 @@ pub fn Panel.new(given: [Trial], most_steps: Size) -> Panel {
     primes: array_of(lane => moduli[lane].prime),
     inverses: array_of(lane => moduli[lane].inverse),
     ones: array_of(lane => moduli[lane].one),
-    chances: List.filled_by(most_steps, id => Row.of(lane => trials[lane].chance(id))),
+    chances: List.filled_by(most_objects, id => Row.of(lane => trials[lane].chance(id))),
     triangle: [corner(trials, 0), corner(trials, 1), corner(trials, 2), corner(trials, 3)],
   }
 }

@@ -39,7 +39,7 @@ proof fn formula_makes(
   a: Coordinates,
   b: Coordinates,
   c: Coordinates,
-  made: projective.Made,
+  made: Made,
 ) {
   spec count = step.construction.inputs.size
 

@@ -56,10 +56,10 @@ proof fn circle_has_point(field: Field, steps: [Step], shapes: [Coordinates], id
     steps[id].kind() is :circle,
     is_drawn(field, steps[id], shapes, id)
 
-  spec known = steps[id].slots[if steps[id].construction is :circle { 2 } else { 1 }]
-  claim known < id
-    and steps[known].kind() is :point
-    and is_incident(field, shapes[known], shapes[id])
+  spec on_circle = steps[id].slots[if steps[id].construction is :circle { 2 } else { 1 }]
+  claim on_circle < id
+    and steps[on_circle].kind() is :point
+    and is_incident(field, shapes[on_circle], shapes[id])
 }
 
 proof fn Trial.formula_is_drawn(
