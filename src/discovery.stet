@@ -8,10 +8,10 @@ import ./modulus { Modulus }
 import ./outline { Outline }
 import ./projective { is_on }
 import ./scene { Scene }
-import ./shelf { Entry, Page, Shelf, Unpacked, are_simplest_first }
+import ./shelf { Entry, Page, Shelf, Unpacked, are_simplest_first, most_objects }
 import ./shortlist { Draft, Shortlist, are_proper, is_listed, listed_in_turn }
 import ./steps { Id }
-import ./trials { Panel, Row, Trial, has_passed, panel_size, passing_confirms }
+import ./trials { Panel, Row, Trial, each_panel, has_passed, passing_confirms }
 
 part proofs/discovery
 
@@ -256,8 +256,7 @@ fn survivors(take candidates: Shelf, trials: [Trial]) -> Shelf {
 
   claim are_simplest_first(result.entries)
 
-  most_objects = candidates.most_objects()
-  for first in 0..trials.size by panel_size {
+  each_panel(trials, most_objects(candidates.entries), (first, panel) => {
     invariant every found in candidates.entries {
       (old candidates).entries.has(found)
         and has_passed(found.conjecture, trials[..min(first, trials.size)])
@@ -267,11 +266,9 @@ fn survivors(take candidates: Shelf, trials: [Trial]) -> Shelf {
       if has_passed(candidate.conjecture, trials) { candidates.entries.has(candidate) }
     }
 
-    keep_those_that_pass(
-      edit candidates,
-      Panel(trials[first..].first_items(panel_size), most_objects),
-    )
-  }
+    prove every trial in panel.trials { trials.has(trial) }
+    keep_those_that_pass(edit candidates, panel)
+  })
 
   candidates.sort_by_complexity()
   candidates

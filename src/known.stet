@@ -1,8 +1,8 @@
 // Reads a file of the problems that a coach already has, and tries each one to catch typing slips.
 import ./lines { Mistake, each_line }
-import ./shelf { Page, Unpacked, are_complete }
+import ./shelf { Page, Unpacked, are_complete, most_objects }
 import ./transcript { Transcript }
-import ./trials { Panel, Row, Trial, has_passed, panel_size }
+import ./trials { Panel, Row, Trial, each_panel, has_passed }
 
 // Why a conjecture is refused, though there's nothing wrong with its wording.
 table Refusal    | message: Str {
@@ -67,18 +67,16 @@ fn count_passing(page: Page, trials: [Trial]) -> Size {
   claim every i in 0..result { has_passed(page.entries[i].conjecture, trials) }
   claim result == page.entries.size or not has_passed(page.entries[result].conjecture, trials)
 
-  most_objects = page.entries.max_by(entry => entry.size)?.size else 0
   var count: Size = page.entries.size
-  for first in 0..trials.size by panel_size {
+  each_panel(trials, most_objects(page.entries), (first, panel) => {
     invariant count <= page.entries.size and every i in 0..count {
       has_passed(page.entries[i].conjecture, trials[..min(first, trials.size)])
     }
 
     invariant count == page.entries.size or not has_passed(page.entries[count].conjecture, trials)
 
-    panel = Panel(trials[first..].first_items(panel_size), most_objects)
     count = first_failure(page, count, panel) else count
-  }
+  })
 
   count
 }

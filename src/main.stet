@@ -11,7 +11,7 @@ import ./lines { Mistake }
 import ./printing { print_findings }
 import ./report { Phrasebook }
 import ./scene { Duplicate, Scene }
-import ./shelf { Entry, Shelf, are_simplest_first }
+import ./shelf { Entry, Shelf, are_simplest_first, most_objects }
 import ./steps { Degenerate, Id }
 import ./trials { Trial, has_passed }
 
@@ -224,11 +224,10 @@ fn run(options: Options) {
   verdicts = sift(found.findings, known_problems)
   fresh = fresh_ones(found.findings.entries, verdicts)
   chosen = selection(fresh, options.min_steps, options.top)
-  most_objects = chosen.max_by(entry => entry.size)?.size else 0
   _ = print_findings(
     found.findings,
     chosen,
-    Phrasebook(start.names, most_objects, trials.size),
+    Phrasebook(start.names, most_objects(chosen), trials.size),
   ) catch e {
     fail Failure { exit_code: 3, message: "the output is incomplete: {e}" }
   }

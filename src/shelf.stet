@@ -266,10 +266,10 @@ pub fn Shelf.keep_last(edit self, stays: [Bool]) {
   @entries.truncate(kept)
 }
 
-pub fn Shelf.most_objects(self) -> Size {
-  claim every entry in @entries { entry.size <= result }
+pub fn most_objects(entries: [Entry]) -> Size {
+  claim every entry in entries { entry.size <= result }
 
-  @entries.max_by(entry => entry.size)?.size else 0
+  entries.max_by(entry => entry.size)?.size else 0
 }
 
 pub spec fn are_complete(entries: [Entry]) -> Bool {
@@ -287,7 +287,7 @@ pub spec fn are_simplest_first(entries: [Entry]) -> Bool {
 pub fn Shelf.sort_by_complexity(edit self) {
   claim is_permutation(@entries, old @entries) and are_simplest_first(@entries)
 
-  sizes = i32(@most_objects() + 1)  // With 31 bits, no key can overflow.
+  sizes = i32(most_objects(@entries) + 1)  // With 31 bits, no key can overflow.
   @entries.sort_by_int(entry => Int(entry.step_count) * sizes + entry.size)
 }
 

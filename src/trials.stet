@@ -352,3 +352,11 @@ pub fn Panel.passes(self, conjecture: Conjecture, edit rows: List<Row>) -> Bool 
   rows.grow_to(conjecture.steps.size, Row {})
   @verdict(conjecture, edit rows) else @trials.all(trial => trial.passes(conjecture))
 }
+
+// Cuts the trials into panels, and passes on each with the number of trials that came before it.
+// Only one is held at a time, since there can be thousands.
+pub inline fn each_panel(trials: [Trial], most_objects: Size, use_panel: fn(Int, Panel)) {
+  for first in 0..trials.size by panel_size {
+    use_panel(first, Panel(trials[first..].first_items(panel_size), most_objects))
+  }
+}

@@ -103,3 +103,14 @@ test "a panel fails a conjecture that any one of its trials fails" {
   trials[each(0..panel_size)] = trial(1)
   expect not Panel(trials, conjecture.steps.size).passes(conjecture, edit rows)
 }
+
+test "each trial is in the panel that starts at or just before it" {
+  trials = List.filled_by(each(1, panel_size, 2 * panel_size + 1), seed => trial(u64(seed)))
+  var tried = List<Trial>()
+  each_panel(trials, 1, (first, panel) => {
+    expect first == tried.size
+    tried.extend(panel.trials.first_items(trials.size - first))
+  })
+
+  expect tried == trials
+}
