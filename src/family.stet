@@ -2,9 +2,11 @@
 //
 // Their inputs are cheaper than they are, so a family can make its objects ahead of its turn, on
 // any core. It makes a batch at a time, which needs just one inverse.
+import ./buffers { resized }
 import ./definitions { is_a }
 import ./field { Field, Residue }
 import ./id_table { IdTable }
+import ./inverses { invert_all }
 import ./modulus { Modulus }
 import ./projective { Coordinates, Made, is_on, with_formula }
 import ./steps { Construction, Id, Kind, Step }
@@ -98,8 +100,8 @@ fn Family.carry(edit self) {
   @is_finished = true
 }
 
-// A step's result before it's scaled. `before` is the product of the batch's earlier divisors.
-data Unscaled { step: Step, shape: Coordinates, divisor: Residue = 0, before: Residue = 0 }
+// A step's result before it's scaled.
+data Unscaled { step: Step, shape: Coordinates }
 
 const batch_size = 256
 
@@ -212,68 +214,28 @@ inline fn leading(kind: Kind, shape: Coordinates) -> Residue {
   }
 }
 
-// Sets each divisor to the inverse of its shape's leading coordinate. One inverse of their product
-// gives them all.
-inline fn invert_all(field: Field, m: Modulus, kind: Kind, edit batch: [Unscaled]) {
-  proved require m.field == field
-  claim every i in 0..batch.size {
-    is_same_shape(batch[i], (old batch)[i]) and is_inverted(m, kind, batch[i])
-  }
-
-  var product = m.one
-  for at, edit item in batch {
-    invariant every i in 0..at {
-      is_link(m, kind, batch[i], if i + 1 == at { product } else { batch[i + 1].before })
-    }
-
-    item.divisor = leading(kind, item.shape)
-    item.before = product
-    product = m.fold(product * item.divisor)
-  }
-
-  var inverse = field.reduce(m.one * (field.inverse(product) else panic("the steps are sound")))
-  spec linked = batch
-  for at, edit item in reverse batch {
-    spec after = if at == linked.size { product } else { linked[at].before }
-
-    invariant field.is_zero(inverse * after - m.one)
-    invariant every i in 0..at { batch[i] == linked[i] }
-    invariant every i in at..batch.size {
-      is_same_shape(batch[i], linked[i]) and is_inverted(m, kind, batch[i])
-    }
-
-    proof m.unwinds(
-      inverse,
-      item.before,
-      item.divisor,
-      if at + 1 == linked.size { product } else { linked[at + 1].before },
-      m.one,
-    )
-    (item.divisor, inverse) = (m.fold(inverse * item.before), m.fold(inverse * item.divisor))
-  }
-}
-
 // Scales the batch's shapes so that each has just one form, and adds them to the queue.
 fn Family.enqueue(
   edit self,
   field: Field,
   m: Modulus,
   shapes: ProofOnly<List<Stored>>,
-  edit batch: [Unscaled],
+  batch: [Unscaled],
+  edit scratch: List<Residue>,
 ) {
   proved require m.field == field and @is_sound(field, shapes)
   proved require are_sound(batch, field, @construction, shapes)
   claim @is_sound(field, shapes) and @construction == old @construction
 
   kind = @construction.output
-  invert_all(field, m, kind, edit batch)
-  prove are_sound(batch, field, @construction, shapes)
-  for item in batch {
+  edit scales = resized(edit scratch, batch.size, 0)
+  invert_all(field, m, m.one, edit scales, i => leading(kind, batch[i].shape))
+  for i, item in batch {
     invariant @is_sound(field, shapes) and @construction == old @construction
 
-    (raw, scale) = (item.shape, item.divisor)
+    (raw, scale) = (item.shape, scales[i])
     shape = Stored(kind, m.fold(raw.x * scale), m.fold(raw.y * scale), m.fold(raw.z * scale))
-    proof scaling_keeps(m, item, shapes, shape)
+    proof scaling_keeps(m, item, scale, shapes, shape)
     @queue.push(Queued { step: item.step, shape, hash: shape.hash() })
   }
 }
@@ -295,7 +257,7 @@ pub fn Family.make_ahead(
   @taken = 0
 
   m = Modulus(field)
-  var batch = List<Unscaled>()
+  var batch = List<Unscaled>(), scratch = List<Residue>()
   while @queue.size < wanted and not @is_finished {
     limit = (wanted - @queue.size).clamp(16, batch_size)
     batch.clear()
@@ -304,7 +266,7 @@ pub fn Family.make_ahead(
     }
 
     var kept = @queue.size
-    @enqueue(field, m, proof_only(shapes), edit batch)
+    @enqueue(field, m, proof_only(shapes), batch, edit scratch)
     for queued in @queue[kept..] { seen.prefetch(queued.hash) }
     for i in kept..@queue.size {
       queued = copy @queue[i]

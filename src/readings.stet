@@ -1,6 +1,7 @@
 // Works out vectors and keys for many points at once, for ./pencils.
 import ./definitions { Vector }
 import ./field { Field, Residue, residue_limit }
+import ./inverses { invert_all, is_link }
 import ./modulus { Modulus, narrow }
 
 part proofs/readings
@@ -153,47 +154,6 @@ simd fn shift(m: Modulus, vector: Pair, points: [Block], edit out: [Block]) {
 
 type Lanes = [Residue; block_size]
 
-// Takes one inverse, of the product of them all. None can be zero.
-fn inverted(field: Field, m: Modulus, numbers: Lanes) -> Lanes {
-  proved require m.field == field
-  claim every k in 0..block_size { are_inverses(m, result[k], numbers[k]) }
-
-  var inverses: Lanes = [0; block_size], product = m.one
-  for k, number in numbers {
-    invariant every done in 0..k {
-      is_link(
-        m,
-        inverses[done],
-        numbers[done],
-        if done + 1 == k { product } else { inverses[done + 1] },
-      )
-    }
-
-    inverses[k] = product
-    product = m.fold(product * number)
-  }
-
-  plain_inverse = field.inverse(product) else panic("none is zero")
-  var inverse = field.reduce(field.reduce(m.one * m.one) * plain_inverse)
-  spec before = inverses
-  for k, number in reverse numbers {
-    invariant every left in 0..k { inverses[left] == before[left] }
-    invariant every done in k..block_size { are_inverses(m, inverses[done], numbers[done]) }
-
-    proof m.unwinds(
-      inverse,
-      before[k],
-      number,
-      if k + 1 == block_size { product } else { before[k + 1] },
-      m.one * m.one,
-    )
-    inverses[k] = m.fold(inverse * inverses[k])
-    inverse = m.fold(inverse * number)
-  }
-
-  inverses
-}
-
 // Isn't reduced, so a product of two of these counts as four of those that `fold` can take.
 inline fn offset(a: Residue, b: Residue) -> Int {
   claim result == a + b
@@ -270,7 +230,8 @@ inline fn unwind(
 
 // Says whether any of the points is the pole. Each of the others is divided by its squared
 // distance, so each lane multiplies those together, and then works back from the inverse of their
-// product.
+// product. That repeats `invert_all` for speed: its one chain of products can't use vectors, so it
+// only gets the lanes' products.
 simd fn read_bearings(
   field: Field,
   m: Modulus,
@@ -300,7 +261,8 @@ simd fn read_bearings(
     out[i] = wind(m, to_origin, block, edit products, edit has_pole)
   }
 
-  var inverses = inverted(field, m, products)
+  var inverses: Lanes = [0; block_size]
+  invert_all(field, m, field.reduce(m.one * m.one), edit inverses, k => products[k])
   spec saved = out
   for i, block in reverse points {
     invariant every k in 0..block_size {

@@ -10,6 +10,7 @@ import parallel
 import ./definitions { is_a, is_incident }
 import ./field { Field, Residue }
 import ./geometry { Point }
+import ./inverses { invert_all }
 import ./modulus { Modulus }
 import ./projective { Coordinates }
 
@@ -391,46 +392,27 @@ fn line_for(field: Field, pole: Point, circle: Coordinates) -> Coordinates {
   }
 }
 
-// One inverse, of the product of the divisors, gives those of them all.
 fn project(field: Field, pole: Point, edit points: [Point]) {
   claim every i in 0..points.size { is_image(field, pole, (old points)[i], points[i]) }
 
   m = Modulus(field)
-  var earlier = List<Residue>(), product = m.one
   for at, edit p in points {
-    invariant earlier.size == at and every i in at..points.size { points[i] == (old points)[i] }
-    invariant every i in 0..at {
-      after = if i + 1 == at { product } else { earlier[i + 1] }
-      is_offset(field, pole, (old points)[i], points[i])
-        and field.is_zero(after - m.scale() * earlier[i] * points[i].y)
-    }
+    invariant every i in at..points.size { points[i] == (old points)[i] }
+    invariant every i in 0..at { is_offset(field, pole, (old points)[i], points[i]) }
 
     p = Point { x: m.subtract(p.x, pole.x), y: max(m.subtract(p.y, pole.y), 1) }
-    earlier.push(product)
-    product = m.fold(product * p.y)
   }
 
+  var scales = List<Residue>.filled(points.size, 0)
+  invert_all(field, m, m.one, edit scales, i => points[i].y)
   one_squared = field.reduce(m.one * m.one)
-  var inverse = field.reduce(m.one * (field.inverse(product) else panic("no divisor is zero")))
   spec offsets = points
-  for at, edit p in reverse points {
-    invariant field.is_zero(
-      inverse * (if at == points.size { product } else { earlier[at] }) - m.one
-    )
-    invariant every i in 0..at { points[i] == offsets[i] }
-    invariant every i in at..points.size { is_image(field, pole, (old points)[i], points[i]) }
+  for at, edit p in points {
+    invariant every i in at..points.size { points[i] == offsets[i] }
+    invariant every i in 0..at { is_image(field, pole, (old points)[i], points[i]) }
 
-    proof m.unwinds(
-      inverse,
-      earlier[at],
-      p.y,
-      if at + 1 == offsets.size { product } else { earlier[at + 1] },
-      m.one,
-    )
-    scale = m.fold(inverse * earlier[at])
-    inverse = m.fold(inverse * p.y)
-    proof divides_offset(m, pole, (old points)[at], p, scale, one_squared)
-    p = divided(m, p, scale, one_squared)
+    proof divides_offset(m, pole, (old points)[at], p, scales[at], one_squared)
+    p = divided(m, p, scales[at], one_squared)
   }
 }
 

@@ -69,19 +69,6 @@ proof fn formula_makes(
   )
 }
 
-spec fn is_same_shape(item: Unscaled, other: Unscaled) -> Bool {
-  item.step == other.step and item.shape == other.shape
-}
-
-spec fn is_link(m: Modulus, kind: Kind, item: Unscaled, after: Int) -> Bool {
-  item.divisor == leading(kind, item.shape)
-    and m.field.is_zero(after - m.scale() * item.before * item.divisor)
-}
-
-spec fn is_inverted(m: Modulus, kind: Kind, item: Unscaled) -> Bool {
-  m.field.is_zero(item.divisor * leading(kind, item.shape) - m.one)
-}
-
 proof fn standardizes(
   m: Modulus,
   kind: Kind,
@@ -106,24 +93,25 @@ proof fn standardizes(
   prove m.field.is_zero(m.fold(leading(kind, raw) * scale) - 1)
 }
 
-proof fn scaling_keeps(m: Modulus, item: Unscaled, shapes: [Stored], shape: Stored) {
+proof fn scaling_keeps(
+  m: Modulus,
+  item: Unscaled,
+  scale: Residue,
+  shapes: [Stored],
+  shape: Stored,
+) {
   spec raw = item.shape
   spec kind = item.step.kind()
 
   require can_be_searched(item.step.construction),
     makes(m.field, item.step, shapes, shapes.size, raw),
-    is_inverted(m, kind, item)
-  require shape == Stored(
-    kind,
-    m.fold(raw.x * item.divisor),
-    m.fold(raw.y * item.divisor),
-    m.fold(raw.z * item.divisor),
-  )
+    m.field.is_zero(scale * leading(kind, raw) - m.one)
+  require shape == Stored(kind, m.fold(raw.x * scale), m.fold(raw.y * scale), m.fold(raw.z * scale))
 
   claim shape.is_made_by(m.field, item.step, shapes, shapes.size)
 
   [a, b, c] = item.step.slots
-  standardizes(m, kind, raw, item.divisor, shape.coordinates())
+  standardizes(m, kind, raw, scale, shape.coordinates())
   definitions.multiple_is_result(
     m.field,
     item.step.construction,
@@ -131,7 +119,7 @@ proof fn scaling_keeps(m: Modulus, item: Unscaled, shapes: [Stored], shape: Stor
     shapes[b].coordinates(),
     shapes[c].coordinates(),
     raw,
-    m.scale() * item.divisor,
+    m.scale() * scale,
     shape.coordinates(),
   )
 }

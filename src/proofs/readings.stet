@@ -17,10 +17,6 @@ pub spec fn are_read(m: Modulus, reading: Reading, points: [Block], vectors: [Bl
   }
 }
 
-spec fn is_link(m: Modulus, before: Int, number: Int, after: Int) -> Bool {
-  m.field.is_zero(after - m.scale() * before * number)
-}
-
 spec fn are_inverses(m: Modulus, a: Int, b: Int) -> Bool { m.field.is_zero(a * b - m.one * m.one) }
 
 spec fn is_saved(
