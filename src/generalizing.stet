@@ -10,8 +10,9 @@
 // we only redraw the figure for the loosenings that the object's gradient allows.
 import random { Rng }
 import ./buffers { resized }
-import ./conjecture { Conjecture, Extractor, are_of_right_kinds }
+import ./conjecture { Conjecture, are_of_right_kinds }
 import ./dependents { Dependents }
+import ./extractor { Extractor }
 import ./field { Field }
 import ./gradients { Object, attached }
 import ./modulus { Modulus }

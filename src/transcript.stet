@@ -1,5 +1,6 @@
 // Reads conjectures back from the words that ./report gives them.
-import ./conjecture { Conjecture, Extractor }
+import ./conjecture { Conjecture }
+import ./extractor { Extractor }
 import ./figure { FigureError }
 import ./lines { Mistake }
 import ./report { phrase }
