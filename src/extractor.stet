@@ -10,14 +10,21 @@ part proofs/extractor
 pub type Extractor {
   pub readonly steps: List<Step> = [],
   pub readonly ids: List<Id> = [],  // the id that each of those steps had
-  pending: List<Id> = [],  // steps that are waiting for an input
-  places: List<Place> = List.filled(fewest_places, Place {}),  // of the first id that has each hash
+  pending: List<Id> = [],           // steps that are waiting for an input
+  places: List<Place> = List.filled(fewest_places, empty_place),
 }
   claim are_places_of(@places, @ids)
 
-data Place { id: Id = 0, position_after: Id = 0 }
+// A slot of a hash table, which holds an id and its position among those that have been picked.
+// That's stored plus one, so that zero can mean an empty place.
+data Place { id: Id, position_plus_one: Id }
 
-// An id whose place is taken has to be searched for, so there are many more places than ids.
+const empty_place = Place { id: 0, position_plus_one: 0 }
+
+inline fn Place.is_empty(self) -> Bool { @position_plus_one == 0 }
+
+// A place goes to the first id that has its hash. Any other has to be searched for, so there are
+// many more places than ids.
 const fewest_places = 1024
 const places_per_id = 8
 
@@ -38,10 +45,10 @@ pub spec fn Extractor.has_copied(self, from: [Step]) -> Bool {
 pub fn Extractor.clear(edit self) {
   claim @steps.is_empty() and @ids.is_empty() and @pending.is_empty()
 
-  for id in @ids { @places[place_for(id, @places.size)] = Place {} }
+  for id in @ids { @places[place_for(id, @places.size)] = empty_place }
 
   // The next goals are likely to need as many steps as the last.
-  while @places.size < places_per_id * @ids.size { @places.grow_by(@places.size, Place {}) }
+  while @places.size < places_per_id * @ids.size { @places.grow_by(@places.size, empty_place) }
 
   @pending.clear()
   @steps.clear()
@@ -56,8 +63,8 @@ pub inline fn Extractor.position(self, id: Id) -> Id? {
   claim if result is some(at) { at < @ids.size and @ids[at] == id } else { not @ids.has(id) }
 
   place = @places[place_for(id, @places.size)]
-  if place.position_after == 0 { return none }
-  if place.id == id { place.position_after - 1 } else { u32(try @ids.find(id)) }
+  if place.is_empty() { return none }
+  if place.id == id { place.position_plus_one - 1 } else { u32(try @ids.find(id)) }
 }
 
 // Starts again, with just the steps that a point and a curve need. Returns their new numbers.
@@ -118,10 +125,10 @@ fn Extractor.pick(edit self, from: [Step], goal: Id) -> Id {
 
     @ids.push(id)
     @steps.push(Step.of_slots(step.construction, [a, b, c]))
-    position_after = u32(@ids.size)
+    position_plus_one = u32(@ids.size)
     edit place = @places[place_for(id, @places.size)]
-    if place.position_after == 0 { place = Place { id, position_after } }
+    if place.is_empty() { place = Place { id, position_plus_one } }
 
-    id = @pending.pop() else return position_after - 1
+    id = @pending.pop() else return position_plus_one - 1
   }
 }

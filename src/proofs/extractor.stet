@@ -6,12 +6,12 @@ spec fn are_places_of(places: [Place], ids: [Id]) -> Bool {
     and (every j in 0..ids.size {
       every i in 0..j { ids[i] != ids[j] }
     })
-    and (every i in 0..ids.size { places[place_for(ids[i], places.size)].position_after != 0 })
+    and (every i in 0..ids.size { not places[place_for(ids[i], places.size)].is_empty() })
     and every hash in 0..places.size {
-      Place { id, position_after } = places[hash]
-      position_after == 0
-        or (position_after <= ids.size
-          and ids[position_after - 1] == id
+      Place { id, position_plus_one } = places[hash]
+      places[hash].is_empty()
+        or (position_plus_one <= ids.size
+          and ids[position_plus_one - 1] == id
           and place_for(id, places.size) == hash)
     }
 }
