@@ -61,8 +61,7 @@ pub fn Sketch.load(edit self, outline: Outline, point: Id, curve: Id) {
 
   (@conjecture.point, @conjecture.curve) = @extractor.pick_both(outline.steps, point, curve)
   @extractor.move_steps(edit @conjecture.steps)
-  @tracker.start(@extractor.ids)
-  @tracker.list_origins(edit @conjecture.origins)
+  @tracker.start(@extractor.ids, edit @conjecture.origins)
 }
 
 // Makes an object that has no formula, or that makes a free choice, from the point that it comes
@@ -149,8 +148,7 @@ fn Sketch.adopt(edit self, point: Id, curve: Id) {
     or are_sorted_by_kind(@round.points, @round.curves, @conjecture.steps)
 
   ids = @extractor.ids[..]
-  @tracker.renumber(ids, id => @turn.moving.has(@conjecture.steps, id))
-  @tracker.list_origins(edit @conjecture.origins)
+  @tracker.renumber(ids, id => @turn.moving.has(@conjecture.steps, id), edit @conjecture.origins)
   edit objects = resized(edit @objects, ids.size, Object {})
   for position, id in ids { objects[position] = @redrawn[id] }
   @redrawn.clear()

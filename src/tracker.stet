@@ -9,6 +9,11 @@ data Lineage {
   has_moved: Bool = false,  // It has been loosened, or is built from an object that has.
 }
 
+// An object's id in the scene, if it's still defined as it is there.
+inline fn Lineage.origin(self) -> Id? {
+  if @has_moved { none } else { @source }
+}
+
 // Leads the other way, from the scene to the conjecture.
 type Directory { by_source: IdTable, new_points: List<Id> }
 
@@ -27,7 +32,8 @@ fn Directory.of(lineages: [Lineage]) -> Directory {
   Directory { by_source, new_points }
 }
 
-// It keeps its buffers from one conjecture to the next.
+// It keeps its buffers from one conjecture to the next. It sets the conjecture's origins as it
+// goes, since another loop for each hit would slow the whole run.
 pub type Tracker {
   lineages: List<Lineage> = [],  // one for each of the conjecture's objects
   directory: Directory? = none,  // It's made when it's first needed, and is lost with any change.
@@ -37,33 +43,37 @@ pub type Tracker {
 pub fn Tracker.new() -> Tracker { Tracker {} }
 
 // Turns to a conjecture whose objects are these of the scene.
-pub inline fn Tracker.start(edit self, sources: [Id]) {
+pub inline fn Tracker.start(edit self, sources: [Id], edit origins: List<Id?>) {
   edit lineages = resized(edit @lineages, sources.size, Lineage {})
-  for id, source in sources { lineages[id] = Lineage { source } }
+  edit new_origins = resized(edit origins, sources.size, none)
+  for id, source in sources {
+    (lineages[id], new_origins[id]) = (Lineage { source }, source)
+  }
+
   @directory = none
 }
 
 // Follows a loosening. It takes the id that each object had before, where new free points were
 // numbered on from the rest.
-pub inline fn Tracker.renumber(edit self, old_ids: [Id], is_moving: fn(Size) -> Bool) {
+pub inline fn Tracker.renumber(
+  edit self,
+  old_ids: [Id],
+  is_moving: fn(Size) -> Bool,
+  edit origins: List<Id?>,
+) {
   swap(edit @lineages, edit @spare)
   edit lineages = resized(edit @lineages, old_ids.size, Lineage {})
+  edit new_origins = resized(edit origins, old_ids.size, none)
   for id, old_id in old_ids {
-    lineages[id] = match @spare.get(old_id) {
+    lineage = match @spare.get(old_id) {
       some(earlier) => Lineage { ..earlier, has_moved: earlier.has_moved | is_moving(old_id) }
       none => Lineage {}
     }
+
+    (lineages[id], new_origins[id]) = (lineage, lineage.origin())
   }
 
   @directory = none
-}
-
-// Lists each object's id in the scene, if it's still defined as it is there.
-pub inline fn Tracker.list_origins(self, edit origins: List<Id?>) {
-  edit items = resized(edit origins, @lineages.size, none)
-  for id, lineage in @lineages {
-    items[id] = if lineage.has_moved { none } else { lineage.source }
-  }
 }
 
 // Lists, in order, the curves that a point may be on, or the points that may be on a curve. Returns
