@@ -32,6 +32,7 @@ pub inline fn invert_all(
   var inverse = field.reduce(ratio * (field.inverse(product) else panic("no number is zero")))
   spec before = inverses
   for at in reverse 0..inverses.size {
+    // `inverse` is the ratio divided by the product of the numbers that are left.
     invariant field.is_zero(
       inverse * (if at == before.size { product } else { before[at] }) - ratio
     )

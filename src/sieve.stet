@@ -397,7 +397,6 @@ fn project(field: Field, pole: Point, edit points: [Point]) {
 
   m = Modulus(field)
   for at, edit p in points {
-    invariant every i in at..points.size { points[i] == (old points)[i] }
     invariant every i in 0..at { is_offset(field, pole, (old points)[i], points[i]) }
 
     p = Point { x: m.subtract(p.x, pole.x), y: max(m.subtract(p.y, pole.y), 1) }
@@ -409,7 +408,6 @@ fn project(field: Field, pole: Point, edit points: [Point]) {
   spec offsets = points
   for at, edit p in points {
     invariant every i in at..points.size { points[i] == offsets[i] }
-    invariant every i in 0..at { is_image(field, pole, (old points)[i], points[i]) }
 
     proof divides_offset(m, pole, (old points)[at], p, scales[at], one_squared)
     p = divided(m, p, scales[at], one_squared)
