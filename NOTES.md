@@ -21,16 +21,16 @@ None.
 14. Whatever a run prints is accepted as a known file.
 
 ## Other rules
-- "Used to define it" reaches all the way back, and goes by the general form. It covers the line in "any
-  point on the line through A and B", however that line is made. It also covers a curve that's drawn
-  through the point, but not one that only has the point further back, as in "XY passes through A". A
-  step uses just its own inputs, so "a midpoint lies on the perpendicular bisector" is a conjecture.
+- "Used to define it" covers the line in "any point on the line through A and B", however that line is made.
+  It also covers a curve that's drawn through the point, but not one that only has the point further back,
+  as in "XY passes through A". A step uses just its own inputs, so "a midpoint lies on the perpendicular
+  bisector" is a conjecture.
 - A hit isn't reported if adding vectors settles it. Either its point is the midpoint or reflection of,
   or any point collinear with, two points on the same line, or its only constructions are midpoints,
   reflections in points, lines, parallels and free choices on lines.
 - An object keeps the coach's name only if it's still defined as the coach defined it.
 - Conjectures that differ only in their labels are one survivor, so they aren't counted as restated. The
-  first is printed, or with `--using` the first that has all the objects. None is relabeled to give it one.
+  first is printed, or with `--using` the first that has all the objects.
 - Being the same problem doesn't pass along a chain. If X and Y share their collinear points, and Y and Z
   their concurrent lines, then knowing X makes Y known but not Z. Z is restated if Y comes before it.
 - A starting figure is refused if one of its steps is always degenerate, or if two of its names are
@@ -39,8 +39,6 @@ None.
 - Objects are added in order of cost: 1 for a line or circle through points, 2 for a crossing and 3 for
   any other step, plus the costs of its inputs. Past a cost of 100, which only a narrow search reaches,
   they're added a generation at a time: all that can be made from the objects so far.
-- The seed may now and then change which true conjectures are found, and their order.
-- Free points aren't counted as steps.
 - A known file is UTF-8, even in its comments. Its lines are worded exactly as they're printed, with single
   spaces and the final period. Free points go in the "Take" line, and a line comes before the circle that
   it "meets". A "Take" line that comes before the last conjecture's "Then" leaves that one unfinished.

@@ -1,27 +1,85 @@
 # Coincidences in a Triangle
 
-A command that finds geometry problems for olympiad students. You describe a starting figure and the
-constructions to allow. It builds thousands of points, lines and circles modulo a prime, tests every
-point against every line and circle with SIMD, and repeats the promising hits on new random figures,
-each with a new prime. It prints the survivors as unproved conjectures, simplest first.
+This command helps a coach find fresh geometry problems for olympiad students. You describe a starting
+figure and the constructions to allow. It constructs thousands of points, lines and circles, and looks for
+points that happen to lie on those lines and circles. It prints what it finds as conjectures, simplest
+first, for the students to prove.
+
+## A first run
+
+The file figures/incircle.txt holds this figure:
+
+    # A triangle with its circumcircle, and the points where its incircle touches the sides.
+    points A B C
+    a = line B C
+    b = line C A
+    c = line A B
+    Γ = circle A B C
+    I = incenter A B C
+    D = foot I a
+    E = foot I b
+    F = foot I c
+    ω = circle D E F
+    allow line intersect midpoint foot circle second tangent
+
+From the top of the project, build the program, and ask for the two simplest conjectures that have at
+least six steps:
 
     stet build -o tmp/coincidences
-    tmp/coincidences figures/incircle.txt --min-steps 6 --top 3
+    tmp/coincidences figures/incircle.txt --seed 1 --min-steps 6 --top 2
 
-The last of those three is a well-known lemma:
+It prints this, with the last line on standard error:
 
-    Conjecture 3 (unproved): 6 steps, passed 8 fresh trials
+    Conjecture 1 (unproved): 6 steps, passed 8 fresh trials
       Take any points A, B, C.
       Let I be the incenter of A, B and C.
-      Let m1 be the line through B and I.
-      Let P1 be the foot of the perpendicular from A to m1.
-      Let P2 be the midpoint of A and B.
-      Let P3 be the midpoint of A and C.
-      Let m2 be the line through P2 and P3.
+      Let k1 be the circle through A, B and I.
+      Let m1 be the tangent at A to k1.
+      Let Γ be the circle through A, B and C.
+      Let P1 be the point other than A where m1 meets Γ.
+      Let m2 be the tangent at B to k1.
       Then P1 lies on m2.
 
-A conjecture has only the steps that it needs. If a hit still holds when one of its points is any
-point on one of its lines or circles, or any point at all, then that's how it's printed.
+    Conjecture 2 (unproved): 6 steps, passed 8 fresh trials
+      Take any points A, B, C.
+      Let I be the incenter of A, B and C.
+      Let c be the line through A and B.
+      Let F be the foot of the perpendicular from I to c.
+      Let P1 be the midpoint of C and F.
+      Let P2 be the midpoint of A and B.
+      Let m1 be the line through I and P2.
+      Then P1 lies on m1.
+    points: 7320, lines: 4961, circles: 7731, hits: 51115, tried again: 1281, survived: 1281, known: 0, restated: 28, printed: 2, seed: 1
+
+## What a run does
+
+1. It draws your figure at random, and adds points, lines and circles to it, which are all called
+   *objects*. It works modulo a large prime, so nothing is ever rounded.
+2. It tests every point against every line and circle, many at once. A point that lies on one of those
+   curves is a *hit*.
+3. It puts each hit in its *general form*. If the hit still holds when one of its points is any point on
+   one of its curves, or any point at all, then that's how it's stated, and its curves are loosened in the
+   same way. Only the steps that it then needs are kept, and free points aren't counted as steps.
+4. It drops the obvious ones, such as a point that lies on a curve that was used to define it, and those
+   that only repeat another in different labels. The rest go through *trials*, each of which draws a new
+   random figure with a new prime. A conjecture that holds in every trial is a *survivor*.
+5. It prints the survivors, but leaves out the problems that you already have, and any that only restate
+   an earlier one.
+
+The line on standard error has these counts:
+
+| Count | What it says |
+|-|-|
+| `points`, `lines`, `circles` | how many objects of each kind were tested, including those of your figure |
+| `hits` | how many hits there were, including the obvious ones |
+| `tried again` | how many different general forms went to trial |
+| `survived` | how many of those passed every trial |
+| `known` | how many survivors were left out because they're in a file that you gave with `--known` |
+| `restated` | how many others were left out because they're the same problem as an earlier survivor |
+| `printed` | how many of the rest were printed, after `--min-steps` and `--top` |
+| `seed` | the number to give `--seed` to repeat this run |
+
+## Options
 
 | Option | Meaning | Default |
 |-|-|-|
@@ -33,9 +91,8 @@ point on one of its lines or circles, or any point at all, then that's how it's 
 | `--known FILE` | leave out the problems in FILE, which may be given several times | none |
 | `--using NAME` | print only conjectures that have the object NAME, which may be given several times | none |
 
-Give `-` as the file to read standard input. A line of counts goes to standard error. The exit code is
-1 for a mistake in the figure or a known file, 2 for a bad option or an unreadable file, 3 if output
-was lost, and 102 if memory ran out.
+Give `-` as the file to read standard input. The exit code is 1 for a mistake in the figure or a known file,
+2 for a bad option or an unreadable file, 3 if output was lost, and 102 if memory ran out.
 
 ## Describing a figure
 
@@ -80,8 +137,8 @@ doesn't define is a bad option. A conjecture is printed only if it has every obj
 "Take" line or in a "Let" line of its own. That goes by the general form, so a hit on the incenter I that
 holds for any point doesn't have I.
 
-This finds more than searching the output does. A lemma that's otherwise printed with F for D, or in
-another wording without D, is shown in the labels and wording that have D.
+This can find more than searching the output does. If the search finds a problem both with D and without it,
+then `--using D` shows it in the labels and wording that have D.
 
 The same objects are constructed as without `--using`, and the other options apply to what's left. On
 standard error, `tried again` and the counts after it cover only the conjectures that have the objects.
@@ -117,22 +174,36 @@ has its curve. Any other true conjecture is accepted, however obvious, even if i
 back. So **a slip that leaves such a conjecture isn't reported,** and the problem that you meant is shown
 again.
 
+## Limits to keep in mind
+
+- **`--using` doesn't try the figure's symmetries.** It only chooses among the hits that the search finds.
+  The search may reach a lemma with F and not its mirror image with D, and then `--using D` doesn't show it.
+- **Some true theorems are hidden.** A point is never reported on a curve that was used to define it, and
+  that reaches all the way back through its construction. So the orthocenter's reflection in a side isn't
+  reported on the circumcircle k if it was built from `center k`. The rule goes by the general form, so a
+  hit is also dropped if only that form breaks it.
+- **One fact can be printed as several problems,** if its objects can be constructed in several ways. For
+  figures/incircle.txt with `--seed 1`, seven of the first 13 conjectures (1, 2 and 9 to 13) say that two
+  right angles on one segment give four concyclic points. Knowing one of them doesn't hide the others.
+- **The seed can now and then change which true conjectures are found, and their order.** So when you cite
+  a conjecture by its number, give the seed too.
+
 ## Speed
 
 On four cores with AVX-512, the sample figures take about 0.02 s by default, 0.6 s and 40 MB for
 500,000 objects, and 3.5 s and 140 MB for two million. Four points with just `line` and `intersect`,
 where nearly everything coincides, give 160,000 conjectures in 0.5 s and 55 MB. With only AVX2 it takes
 about a third longer. `bench/time.sh tmp/main` times these loads. Giving those 160,000 as a known file,
-of 235 MB, adds about 1.2 s and 35 MB. A known file that has no line feeds is held in memory whole.
+of 235 MB, adds about 1.2 s and 35 MB.
 
 - Nearly every line shares a point with many others, and nearly every circle shares two. Within such
-  a pencil, one vector instruction tests a point against 512 curves. The rest go through a 16-bit
+  a group, one vector instruction tests a point against 512 curves. The rest go through a 16-bit
   sieve, so `perpendicular_bisector`, `diameter` and `circle_around` cost more to test.
-- A narrow search, such as `parallel` and `second` with one circle, tries nearly every pair of objects.
-  That takes about 3 s by default, and the time grows with the square of `--objects`. With two equal circles,
-  its conjectures can have thousands of steps. Then it can take twice as long, and about 500 MB, which
-  grows with the square too.
-- To generalize a hit, one pass of derivatives rules out most loosenings without trying them. In a
+- In a *narrow search*, such as `parallel` and `second` with one circle, few steps make anything new, so it
+  tries nearly every pair of objects. That takes about 3 s by default, and the time grows with the square of
+  `--objects`. With two equal circles, its conjectures can have thousands of steps. Then it can take twice
+  as long, and about 500 MB, which grows with the square too.
+- To generalize a hit, one pass of derivatives rules out most ways to loosen it without trying them. In a
   long hit, what touches each object is looked up among the search's hits.
 - Eight trials run side by side, one in each lane of a vector.
 
@@ -140,9 +211,10 @@ src/main.counts guides the optimizer, and bench/train.sh says how to take it aga
 
 ## What's proved and what's tested
 
-The conjectures themselves are never proved. What follows is about the program. Its proofs hold for
-any run that finishes, and don't show that a run won't panic or run out of memory. The lemmas are in
-src/proofs.
+The conjectures themselves are never proved. What follows is about the program. "Proved" means that
+`stet prove` shows it for every input, and "only tested" means that `stet test --scripts` tries examples. The
+proofs hold for any run that finishes, and don't show that a run won't crash or run out of memory. The
+lemmas are in src/proofs.
 
 **Constructions**
 - Proved: in the figure that's searched and in each trial's, every object is what its construction
@@ -158,9 +230,8 @@ src/proofs.
 - Checked on every call: the search only uses constructions that may follow `allow`.
 
 **The search**
-- Proved: the fast search finds exactly the *hits*, or points on lines and circles, that a plain test of
-  each pair finds, once each. It keeps all but those that it judges immediate, such as the midpoint of A
-  and B lying on the line AB.
+- Proved: the fast search finds exactly the hits that a plain test of each pair finds, once each. It keeps
+  all but those that it judges immediate, such as the midpoint of A and B lying on the line AB.
 - Only tested: which hits are judged immediate, and the order of the hits.
 
 **From hits to conjectures**
@@ -182,8 +253,7 @@ src/proofs.
   restatement of it.
 - Only tested: that an object of yours keeps its name for just as long as it's defined as you defined it.
   Both proofs rely on that. test/using.sh looks for the names in 25,000 printed conjectures.
-- Nothing says that every problem about the object is found. The search may reach a lemma with F and
-  not its mirror image with D, and then `--using D` doesn't show it.
+- Nothing says that every problem about the object is found, as the limits above explain.
 
 **Trials**
 - Proved: each printed conjecture holds on the figure of every trial, and there are as many trials as
@@ -220,4 +290,5 @@ the same problem and the wording with plain versions, on generated figures. Sinc
 share a mistake, others check the results directly: that no point could be any freer, that none is built
 on its own curve, and that shuffling a conjecture makes no difference. That line endings make none, and
 that joined lines and a figure with no points are refused, is only tested. test/few_constructions.py,
-test/narrow.sh and test/long_hits.py time the narrow searches.
+test/narrow.sh and test/long_hits.py time the narrow searches, and test/readme.py runs the first example
+above.
